@@ -1,0 +1,45 @@
+// slope FOLDER
+//
+// Watches the hillside whose files are in FOLDER, until the user quits.
+import cli
+import io
+import screen_io { ScreenIo }
+import terminal
+import extra/term_ui as ui
+import ./site { Site }
+import ./view
+
+// Watches a hillside for acceleration. FOLDER holds site.json, movement.csv and rain.csv.
+data Options { folder: cli.File }
+
+Options is cli.Cli { folder as "FOLDER" }
+
+// How long the program has to finish after a signal such as SIGTERM.
+const time_to_stop = 5s
+
+// Takes over the terminal, runs the view until it ends, and then puts the terminal back.
+fn run_on_screen(site: Site) -> ui.Ending {
+  (ending, received) = terminal.full_screen(time_to_stop, screen => with ScreenIo = screen.io() {
+    // `ui.run` would carry on after a panic, with an old picture that might look calm.
+    ui.run_without_undo((edit provider) => with ui.View = edit provider { view.show(site) })
+  })
+
+  // If a signal stopped the program, it exits by that signal once main has returned.
+  if received is some(signal) { Signals.exit_with_signal(signal) }
+  ending
+}
+
+fn main() -> u8 {
+  options = cli.read<Options>("slope") catch e { return cli.report(e) }
+  folder = options.folder.path()
+  site = Site.from_json(io.read("{folder}/site.json")) catch e {
+    return io.report(2, "slope: can't use site.json: {e}")
+  }
+
+  ending = run_on_screen(site) catch e { return io.report(1, "slope: can't use the terminal: {e}") }
+
+  match ending {
+    :quit => 0
+    :interrupted => 130  // as a shell reports Ctrl-C
+  }
+}
