@@ -1,4 +1,41 @@
 // What several files of tests share.
+import random
+import ./site { Millimeters }
+import ./speed { Speed }
+import ./track { Reading }
 
 // The start of 2027, plus some hours.
 pub fn hour(count: Int) -> Moment { Moment.from_seconds(1_798_761_600) + 1h * count }
+
+pub fn day(count: Int) -> Moment { hour(24 * count) }
+
+// Reads an instrument every few hours, on ground whose speed in mm a day depends on the day.
+// `scatter` is the standard deviation of the instrument's error, in mm.
+pub fn simulated_speeds(
+  days: Int,
+  every_hours: Int = 6,
+  scatter: F64 = 0.0,
+  seed: Int = 0,
+  ground_speed: fn(F64) -> F64,
+) -> List<Speed> {
+  var readings = List<Reading>(), moved = 0.0, errors = random.new(seed)
+  for at in 0..=days * 24 {
+    if at % every_hours == 0 {
+      shown = Millimeters.from_float(moved + scatter * errors.normal(), :half_even)
+      readings.push(Reading { at: hour(at), position: shown else panic("it's in range") })
+    }
+
+    moved += ground_speed((F64(at) + 0.5) / 24.0) / 24.0
+  }
+
+  speed.speeds(track.steps(readings, 10), 24h).filter(each_speed => not each_speed.is_partial)
+}
+
+// Creeps at 1 mm a day until day 20. From then 1/speed falls in a line, to zero on day 40.
+pub fn failing_on_day_40(day_number: F64) -> F64 { 20.0 / (40.0 - max(day_number, 20.0)) }
+
+// Extra speed that builds up over a day from `start`, and then dies away.
+pub fn pulse(day_number: F64, start: F64, height: F64) -> F64 {
+  age = day_number - start
+  if age <= 0.0 { 0.0 } else { height * age * (1.0 - age).exp() }
+}

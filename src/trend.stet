@@ -1,0 +1,129 @@
+// Tells steady creep and brief responses to rain from sustained acceleration, and finds where a
+// trend began.
+import ./rain { Rainfall }
+import ./site { MmPerDay, Rules }
+import ./speed { Speed }
+
+pub type Behavior =
+  | steady
+  | rising         // faster than it was, but not yet for long enough to tell why
+  | accelerating   // a sustained rise
+  | rain_response  // rose briefly after rain, and has fallen back since
+  | slowing        // any other fall
+
+// `began` is the index of the speed at which the rise or the fall set in.
+pub data Trend { behavior: Behavior, began: Size, follows_rain: Bool = false }
+
+table Direction | sign: Int {
+  faster        | 1
+  slower        | -1
+}
+
+// How far the speed went in this direction.
+fn Direction.gain(self, from: MmPerDay, to: MmPerDay) -> MmPerDay { (to - from) * @sign }
+
+// A change of up to this much is scatter.
+fn margin(speed: MmPerDay, rules: Rules) -> MmPerDay {
+  max(rules.noise_mm_per_day, speed.abs().div(20, :down))
+}
+
+// One test serves both directions. With two, a marker could fall between them as it turned, and be
+// called steady at its fastest.
+fn Direction.is_clear(self, from: MmPerDay, to: MmPerDay, rules: Rules) -> Bool {
+  @gain(from, to) > 2 * max(margin(from, rules), margin(to, rules))
+}
+
+// Walks back from the last speed for as long as that keeps undoing a change in this direction, and
+// returns the index of the furthest speed that it met. It bears with a lull of `sustained_after`,
+// so that neither scatter nor a shower in the middle of a trend is taken for its start.
+fn find_origin(speeds: [Speed], direction: Direction, rules: Rules) -> Size {
+  last = speeds.size - 1
+  var origin = last, headway = last
+  for at, speed in reverse speeds {
+    lull = speeds[headway].centered_at - speed.centered_at
+    if lull > rules.sustained_after.duration() and headway - at > 2 { break }
+
+    // Anything clearly beyond the last speed belongs to an earlier swing.
+    if direction.is_clear(speeds[last].mm_per_day, speed.mm_per_day, rules) { break }
+
+    reached = speeds[headway].mm_per_day
+    if direction.gain(speed.mm_per_day, reached) > margin(reached, rules) { headway = at }
+    if direction.gain(speed.mm_per_day, speeds[origin].mm_per_day) > 0 { origin = at }
+  }
+
+  origin
+}
+
+// The median speed over the time that leads up to the last of these.
+fn usual_speed(speeds: [Speed], rules: Rules) -> MmPerDay {
+  since = speeds[speeds.size - 1].centered_at - rules.sustained_after.duration()
+  recent = speeds[speeds.partition_point(speed => speed.centered_at < since)..]
+  recent.map(speed => speed.mm_per_day).sorted()[recent.size / 2]
+}
+
+// If the speeds end in a clear change in this direction, returns the last index before it at which
+// the speed was still at its usual value.
+fn find_onset(speeds: [Speed], direction: Direction, rules: Rules) -> Size? {
+  origin = find_origin(speeds, direction, rules)
+  start = speeds[origin].mm_per_day
+  if not direction.is_clear(start, speeds[speeds.size - 1].mm_per_day, rules) { return none }
+
+  // After an earlier swing, the usual speed says nothing about where this one started from.
+  scatter = margin(start, rules)
+  usual = usual_speed(speeds[..origin + 1], rules).clamp(start - scatter, start + scatter)
+
+  // Half of all steady speeds are above the median, so without some slack, a run of them would put
+  // the onset days early.
+  slack = scatter.div(8, :down)
+  speeds.find_last_where(speed => direction.gain(usual, speed.mm_per_day) <= slack) else origin
+}
+
+// A rise is timed from when it last was near its foot until it first came near its top, so that
+// neither scatter before a brief rise nor a new steady speed after one makes it look long.
+fn is_sustained(rise: [Speed], rules: Rules) -> Bool {
+  near_foot = rise[0].mm_per_day + margin(rise[0].mm_per_day, rules)
+  departure = rise.find_last_where(speed => speed.mm_per_day <= near_foot) else panic("it's near")
+  top = rise.map(speed => speed.mm_per_day).max() else panic("a rise has speeds")
+  near_top = top - margin(top, rules)
+  arrival = rise.find_where(speed => speed.mm_per_day >= near_top) else panic("it's near")
+  rise.size > rules.rising_readings
+    and rise[arrival].centered_at - rise[departure].centered_at >= rules.sustained_after.duration()
+}
+
+// Rain explains a rise if enough fell shortly before it, or as it got going.
+fn follows_rain(onset: Speed, falls: [Rainfall], rules: Rules) -> Bool {
+  lag = rules.rain_lag.duration()
+  rain.total(falls, onset.centered_at - lag, onset.read_at + lag) >= rules.rain_mm
+}
+
+fn rise(speeds: [Speed], falls: [Rainfall], rules: Rules) -> Trend? {
+  claim if result is some(found) { found.behavior is :rising | :accelerating }
+
+  began = try find_onset(speeds, :faster, rules)
+  Trend {
+    behavior: if is_sustained(speeds[began..], rules) { :accelerating } else { :rising },
+    began,
+    follows_rain: follows_rain(speeds[began], falls, rules),
+  }
+}
+
+// Only a rise that has already turned can be called a response to rain.
+fn fall(speeds: [Speed], falls: [Rainfall], rules: Rules) -> Trend? {
+  turn = try find_onset(speeds, :slower, rules)
+  if rise(speeds[..turn + 1], falls, rules) is some(before)
+      and before.behavior is :rising
+      and before.follows_rain {
+    return Trend { ..before, behavior: :rain_response }
+  }
+
+  Trend { behavior: :slowing, began: turn }
+}
+
+// Describes what the speeds are doing at their end. They have to be in order of time.
+pub fn classify(speeds: [Speed], falls: [Rainfall], rules: Rules) -> Trend {
+  require not speeds.is_empty()
+
+  rise(speeds, falls, rules)
+    else fall(speeds, falls, rules)
+    else Trend { behavior: :steady, began: 0 }
+}

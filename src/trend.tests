@@ -1,0 +1,87 @@
+import ./helpers { day, failing_on_day_40, hour, pulse, simulated_speeds }
+
+const storm = [Rainfall { at: Moment.from_seconds(1_798_761_600) + 24h * 20, depth: 40 }]
+
+type Interval = Int where 1 <= it <= 12
+
+// What's said after each reading, without repeats.
+fn story(speeds: [Speed], falls: [Rainfall] = []) -> List<Behavior> {
+  var told = List.filled_by(speeds.size, at => classify(speeds[..at + 1], falls, Rules {}).behavior)
+  told.dedup()
+  told
+}
+
+test "creep is steady at any speed, with or without rain" (seed: u8, hours: Interval, speed: u8) {
+  speeds = simulated_speeds(25, hours, 0.02, seed, _ => F64(speed) / 4.0)
+  expect story(speeds, storm) == [:steady]
+}
+
+test "a pulse after rain rises, is known for a response once it turns, and passes" {
+  speeds = simulated_speeds(40, ground_speed: at => 1.0 + pulse(at, 20.2, 6.0))
+  expect story(speeds, storm) == [:steady, :rising, :rain_response, :steady]
+}
+
+test "the same pulse isn't put down to rain that's too light, too early or too late" {
+  speeds = simulated_speeds(40, ground_speed: at => 1.0 + pulse(at, 20.2, 6.0))
+  (at, depth) = each((20, 9), (17, 40), (23, 40))
+  falls = [Rainfall { at: day(at), depth: rain.Depth.units(depth * 1000) }]
+  expect story(speeds, falls) == [:steady, :rising, :slowing, :steady]
+}
+
+test "a brief pulse is never sustained" (seed: u8, hours: Interval, height: u8) {
+  speeds = simulated_speeds(30, hours, 0.02, seed, at => 1.0 + pulse(at, 20.2, F64(height)))
+  expect not story(speeds, storm).has(:accelerating)
+}
+
+test "a jump to a new steady speed is never sustained" {
+  speeds = simulated_speeds(40, ground_speed: at => if at < 20.0 { 1.0 } else { 8.0 })
+  expect story(speeds) == [:steady, :rising, :steady]
+}
+
+test "acceleration is found though rain began it, and so is its start" (seed: u8, hours: Interval) {
+  speeds = simulated_speeds(36, hours, 0.02, seed, failing_on_day_40)
+  found = classify(speeds, storm, Rules {})
+  expect found.behavior is :accelerating
+  expect (speeds[found.began].centered_at - day(20)).abs() <= 24h * 3
+}
+
+test "a shower in the middle of a trend doesn't move its start" {
+  speeds = simulated_speeds(37, ground_speed: at => failing_on_day_40(at) + pulse(at, 29.0, 0.7))
+  found = classify(speeds, [], Rules {})
+  expect found.behavior is :accelerating and speeds[found.began].centered_at < day(23)
+}
+
+test "a long rise that turns is slowing, and isn't put down to rain" {
+  speeds = simulated_speeds(33, ground_speed: at => 11.0 - min((at - 30.0).abs(), 10.0))
+  expect story(speeds, storm) == [:steady, :rising, :accelerating, :slowing]
+}
+
+test "weekly readings have to rise several times to be sustained" {
+  expect story(simulated_speeds(35, 168, ground_speed: at => max(at - 20.0, 1.0))).last() == :rising
+  expect story(simulated_speeds(56, 168, ground_speed: at => max(at - 20.0, 1.0))).last()
+    == :accelerating
+}
+
+test "rain never changes whether a marker is accelerating" (values: List<i8>, wet: List<u8>) {
+  if values.is_empty() { return }
+  speeds = List.filled_by(values.size, at => Speed {
+    read_at: day(at),
+    centered_at: day(at),
+    mm_per_day: MmPerDay.units(values[at] * 1000),
+  })
+
+  falls = wet.sorted().map(at => Rainfall { at: hour(at), depth: 50 })
+  expect (classify(speeds, falls, Rules {}).behavior is :accelerating)
+    == (classify(speeds, [], Rules {}).behavior is :accelerating)
+}
+
+test "a small pulse after scatter that happens to run high isn't sustained" {
+  speeds = simulated_speeds(30, 11, 0.02, 3, at => 1.0 + pulse(at, 20.2, 1.0))
+  expect not story(speeds, storm).has(:accelerating)
+}
+
+test "scatter that happens to run high doesn't put the onset early" {
+  (seed, hours) = each((100, 11), (231, 7))
+  speeds = simulated_speeds(36, hours, 0.02, seed, failing_on_day_40)
+  expect (speeds[classify(speeds, [], Rules {}).began].centered_at - day(20)).abs() <= 24h * 3
+}
