@@ -1,0 +1,86 @@
+import ./helpers { hour }
+
+const levels = [Level { name: "Watch", mm_per_day: 5 }, Level { name: "Alarm", mm_per_day: 50 }]
+
+// Speeds in mm a day, each with the hour at which it was read.
+fn speeds(values: [(Int, Int)]) -> List<Speed> {
+  values.map(((at, value)) => Speed {
+    read_at: hour(at),
+    centered_at: hour(at),
+    mm_per_day: MmPerDay.units(value * 1000),
+  })
+}
+
+fn Lamp.shown(self) -> Text { "{@level()?.name else "off"}" }
+
+fn Lamp.after(edit self, values: [(Int, Int)]) -> Text {
+  @observe(speeds(values), levels)
+  @shown()
+}
+
+test "a level is lit at exactly its speed, in either direction" {
+  (value, expected) = each((4, "off"), (5, "Watch"), (49, "Watch"), (50, "Alarm"), (-50, "Alarm"))
+  var lamp = Lamp.new()
+  expect lamp.after([(0, value)]) == expected
+}
+
+test "a warning that has passed stays lit until it's acknowledged, and then stays out" {
+  var lamp = Lamp.new()
+  expect lamp.after([(0, 1), (1, 60), (2, 1)]) == "Alarm"
+  lamp.acknowledge()
+  expect lamp.after([(0, 1), (1, 60), (2, 1), (3, 1)]) == "off"
+}
+
+test "an acknowledged warning stays lit while it lasts, and a higher one is new" {
+  var lamp = Lamp.new()
+  _ = lamp.after([(0, 6)])
+  lamp.acknowledge()
+  expect lamp.after([(0, 6), (1, 7)]) == "Watch" and lamp.unacknowledged.is_empty()
+  expect lamp.after([(0, 6), (1, 7), (2, 60)]) == "Alarm"
+  expect lamp.worst_unacknowledged() == Warning { level: levels[1], began: hour(2) }
+}
+
+test "a spell in readings that arrive late is lit" {
+  var lamp = Lamp.new()
+  _ = lamp.after([(0, 6), (1, 1), (9, 1)])
+  lamp.acknowledge()
+  expect lamp.after([(0, 6), (1, 1), (4, 6), (9, 1)]) == "Watch"
+}
+
+test "the last level outlasts a file that's emptied or rolled back" {
+  var lamp = Lamp.new()
+  _ = lamp.after([(0, 1), (1, 60)])
+  lamp.acknowledge()
+  expect lamp.after([]) == "Alarm" and lamp.after([(0, 1)]) == "Alarm"
+  expect lamp.after([(0, 1), (1, 60), (2, 1)]) == "off"
+}
+
+test "a partial speed can't lower a level" {
+  var lamp = Lamp.new()
+  _ = lamp.after([(0, 60)])
+  lamp.acknowledge()
+  lamp.observe(speeds([(1, 0)]).map(speed => Speed { ..speed, is_partial: true }), levels)
+  expect lamp.shown() == "Alarm"
+}
+
+test "the lamp shows the fastest speed since it was last acknowledged" (events: List<i8?>) {
+  var lamp = Lamp.new(), values = List<(Int, Int)>(), latest = 0, fastest = 0
+  var standing = 0  // The lowest speed since then. Spells up to it have been acknowledged.
+  for event in events {
+    if event is some(value) {
+      values.push((values.size, Int(value)))
+      latest = Int(value).abs()
+      standing = min(standing, latest)
+      if levels.any(level => standing * 1000 < level.mm_per_day.units <= latest * 1000) {
+        fastest = max(fastest, latest)
+      }
+    } else {
+      lamp.acknowledge()
+      (fastest, standing) = (0, latest)
+    }
+
+    shown = max(fastest, latest)
+    expect lamp.after(values)
+      == if shown >= 50 { "Alarm" } else if shown >= 5 { "Watch" } else { "off" }
+  }
+}
