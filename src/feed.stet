@@ -1,0 +1,108 @@
+// Follows a CSV file that a logger keeps adding to, and lists the lines that can't be used.
+import csv
+import time
+import ./site { Millimeters }
+
+pub table Refusal | message: Str {
+  bad_header      | "the header lacks a column, or has one twice, so no row can be read"
+  damaged         | "the row isn't valid CSV, or has more cells than the header"
+  bad_time        | "the time isn't like 2027-01-08T06:00:00Z"
+  bad_number      | "mm isn't a number"
+  out_of_range    | "mm is out of range"
+  unknown_marker  | "the marker isn't in site.json"
+  unknown_event   | "the event isn't blank or reset"
+}
+
+pub data Refused { line_number: Size, reason: Refusal }
+
+// `cells` has the columns that were asked for, in that order. In a damaged row, they're a guess.
+pub data Row { cells: List<Text>, is_damaged: Bool }
+
+type Header = awaited | unusable | found(Columns)
+data Columns { wanted: List<Size>, count: Size }
+
+pub type Feed {
+  seen: List<u8> = [],
+  line_count: Size = 0,
+  header: Header = :awaited,
+  pub readonly refused: List<Refused> = [],
+  pub readonly has_unfinished_line: Bool = false,
+}
+
+pub fn Feed.new() -> Feed { Feed {} }
+
+// False if the file has been edited or replaced, and so has to be read from its start again.
+pub fn Feed.is_continued_by(self, contents: [u8]) -> Bool { contents.starts_with(@seen) }
+
+// Passes on each row that's new. A last line with no line break waits, since "12" may become "125".
+pub fn Feed.read(edit self, contents: [u8], names: [Str], use: fn(Row) fails Refusal) {
+  require @seen.size <= contents.size
+
+  (complete, rest) = split_unfinished(contents[@seen.size..])
+  @seen.extend(complete)
+  @has_unfinished_line = not rest.trim().is_empty()
+  if complete.is_empty() { return }
+
+  var reader = csv.line_reader(',')
+  for line in complete[..complete.size - 1].split('\n') {
+    @line_count += 1
+    if line.trim().is_empty() { continue }
+    @read_row(parse_line(edit reader, line.trim()), names, use) catch reason {
+      @refused.push(Refused { line_number: @line_count, reason })
+    }
+  }
+}
+
+fn split_unfinished(bytes: [u8]) -> ([u8], [u8]) {
+  end = (bytes.find_last('\n') else -1) + 1
+  (bytes[..end], bytes[end..])
+}
+
+// A row is always one line, so that a stray quote can't swallow the readings after it.
+fn parse_line(edit reader: csv.LineReader, line: [u8]) -> Row {
+  if reader.add_line(line) is :row { return Row { cells: reader.row, is_damaged: false } }
+
+  reader = csv.line_reader(',')
+  Row {
+    cells: line.utf8_lossy().replace("\"", "").split(',').map(cell => copy cell),
+    is_damaged: true,
+  }
+}
+
+fn Feed.read_row(edit self, row: Row, names: [Str], use: fn(Row) fails Refusal) {
+  match @header {
+    :awaited => {
+      @header = :unusable
+      @header = :found(find_columns(row, names))
+    }
+    :unusable => {}
+    :found(columns) => use(Row {
+      // A row may leave out the blank cells at its end.
+      cells: columns.wanted.map(at => if at < row.cells.size {
+        copy row.cells[at].trim()
+      } else {
+        ""
+      }),
+      is_damaged: row.is_damaged or row.cells.size > columns.count,
+    })
+  }
+}
+
+fn find_columns(header: Row, names: [Str]) -> Columns {
+  titles = header.cells.map(cell => cell.trim().lower_ascii())
+  wanted: List<Size> = names.map(name => {
+    if titles.count(title => title == name) > 1 { fail Refusal.bad_header }
+    titles.find_where(title => title == name) else fail Refusal.bad_header
+  })
+
+  Columns { wanted, count: titles.size }
+}
+
+// Drops any fraction of a second.
+pub fn parse_time(cell: Str) -> Moment? { time.parse(cell).map(at => at.round_down(1s)) }
+
+// Rounds to the micron.
+pub fn parse_millimeters(cell: Str) -> Millimeters {
+  number = cell.to_float() else fail Refusal.bad_number
+  Millimeters.from_float(number, :half_even) else fail Refusal.out_of_range
+}
