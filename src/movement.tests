@@ -1,0 +1,94 @@
+import time
+import ./helpers { hour }
+import ./site { Millimeters }
+
+// Each row starts with an hour, which is turned into a time if it's a number.
+fn log_of(rows: [Str]) -> MovementLog {
+  var contents = "time,marker,mm,event\n"
+  for row in rows {
+    (first, rest) = row.cut(',')
+    at = if first.to_int() is some(count) { time.format(hour(count)) } else { first }
+    contents.add("{at},{rest else ""}\n")
+  }
+
+  var log = MovementLog.new(["A", "B"])
+  log.read(contents)
+  log
+}
+
+fn moves_of_a(rows: [Str]) -> List<Millimeters> {
+  track.steps(log_of(rows).readings("A"), 10).map(step => step.distance)
+}
+
+test "markers are kept apart, and late or repeated rows fall into place" {
+  expect moves_of_a(["0,A,0", "0,B,70", "3,A,6,", "1,A,1", "3,A,6", "2,B,0,reset", "2,A,3"])
+    == [1, 2, 3]
+}
+
+test "a reset is honored however it's written" {
+  reset = each(
+    "2,A,500,reset",
+    "2,A,500,RESET",
+    "2,A,,reset",
+    "2,A,oops,reset",
+    "2,A,500,rezeroed",
+    "2,A,500,,reset",
+    "2,A,\"500,reset",
+    "noon,A,500,reset",
+  )
+  expect moves_of_a(["0,A,0", "1,A,1", reset, "3,A,500", "4,A,502"]).sum() == 3
+}
+
+test "a reset can be recorded afterward" {
+  reset = each("2,A,,reset", "2,A,500,reset")
+  expect moves_of_a(["0,A,0", "1,A,1", "2,A,500", "3,A,500", "4,A,502", reset]).sum() == 3
+}
+
+test "a reading at the time of a reset may be from before it" {
+  reset = each("2,A,,reset", "2,A,500,reset")
+  expect moves_of_a(["0,A,0", "1,A,1", reset, "2,A,1", "3,A,500", "4,A,502"]).sum() == 3
+}
+
+test "a bad row with no event loses no movement" {
+  rows: List<Str> = ["0,A,0", "1,A,", "1,C,5", "1,A,10000000.001", "2,A,40"]
+  expect moves_of_a(rows) == [40]
+  expect log_of(rows).feed.refused.map(refused => refused.reason)
+    == [:bad_number, :unknown_marker, :out_of_range]
+}
+
+test "a file with no event column is refused, since its resets would be missed" {
+  var log = MovementLog.new(["A"])
+  log.read("time,marker,mm,note\n2027-01-01T00:00:00Z,A,1,reset\n")
+  expect log.feed.refused[0].reason is :bad_header and log.readings("A").is_empty()
+}
+
+test "a file that's replaced leaves no readings behind" {
+  var log = log_of(["0,A,0", "1,A,1"])
+  log.read("time,marker,mm,event\n")
+  expect log.readings("A").is_empty()
+}
+
+type Event = reading | reset_with_reading(i16) | reset_alone(i16)
+
+test "still ground never moves, in any order of rows" (events: List<(Event, u8, u8)>) {
+  var rows = List<(u8, Text)>(), shown = 0, at = 0
+  for (event, place_in_file, wait) in events {
+    at += 1 + wait % 3
+    match event {
+      :reading => rows.push((place_in_file, "{at},A,{shown}"))
+      :reset_with_reading(value) => {
+        if wait > 127 { rows.push((wait, "{at},A,{shown}")) }
+        shown = value
+        rows.push((place_in_file, "{at},A,{shown},reset"))
+      }
+      :reset_alone(value) => {
+        rows.push((wait, "{at},A,{if wait > 127 { shown } else { Int(value) }}"))
+        shown = value
+        rows.push((place_in_file, "{at},A,,reset"))
+      }
+    }
+  }
+
+  rows.sort()
+  expect moves_of_a(rows.map(row => row.1[..])).all(distance => distance == 0)
+}
