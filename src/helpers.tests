@@ -1,6 +1,6 @@
 // What several files of tests share.
 import random
-import ./site { Millimeters }
+import ./site { Level, Marker, Millimeters, Site }
 import ./speed { Speed }
 import ./track { Reading }
 
@@ -11,13 +11,13 @@ pub fn day(count: Int) -> Moment { hour(24 * count) }
 
 // Reads an instrument every few hours, on ground whose speed in mm a day depends on the day.
 // `scatter` is the standard deviation of the instrument's error, in mm.
-pub fn simulated_speeds(
+pub fn simulated_readings(
   days: Int,
   every_hours: Int = 6,
   scatter: F64 = 0.0,
   seed: Int = 0,
   ground_speed: fn(F64) -> F64,
-) -> List<Speed> {
+) -> List<Reading> {
   var readings = List<Reading>(), moved = 0.0, errors = random.new(seed)
   for at in 0..=days * 24 {
     if at % every_hours == 0 {
@@ -28,6 +28,17 @@ pub fn simulated_speeds(
     moved += ground_speed((F64(at) + 0.5) / 24.0) / 24.0
   }
 
+  readings
+}
+
+pub fn simulated_speeds(
+  days: Int,
+  every_hours: Int = 6,
+  scatter: F64 = 0.0,
+  seed: Int = 0,
+  ground_speed: fn(F64) -> F64,
+) -> List<Speed> {
+  readings = simulated_readings(days, every_hours, scatter, seed, ground_speed)
   speed.speeds(track.steps(readings, 10), 24h).filter(each_speed => not each_speed.is_partial)
 }
 
@@ -38,4 +49,18 @@ pub fn failing_on_day_40(day_number: F64) -> F64 { 20.0 / (40.0 - max(day_number
 pub fn pulse(day_number: F64, start: F64, height: F64) -> F64 {
   age = day_number - start
   if age <= 0.0 { 0.0 } else { height * age * (1.0 - age).exp() }
+}
+
+// A, B and C stand in a line, 40 m apart, and D is far from them.
+pub fn test_site() -> Site {
+  Site {
+    name: "Test hill",
+    markers: [
+      Marker { name: "A", east_m: 0.0, north_m: 0.0 },
+      Marker { name: "B", east_m: 40.0, north_m: 0.0 },
+      Marker { name: "C", east_m: 80.0, north_m: 0.0 },
+      Marker { name: "D", east_m: 0.0, north_m: 500.0 },
+    ],
+    levels: [Level { name: "Watch", mm_per_day: 3 }, Level { name: "Alarm", mm_per_day: 50 }],
+  }
 }

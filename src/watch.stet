@@ -1,0 +1,112 @@
+// All that's known about one marker, and what may be said of it at a given time.
+import ./forecast { DateRange, Projection, has_risen }
+import ./lamp { Lamp }
+import ./rain { Rainfall }
+import ./site { Level, Marker, Rules, Site }
+import ./speed { Speed }
+import ./track { Reading, Step }
+import ./trend { Behavior, Trend }
+
+pub type Watch {
+  pub readonly marker: Marker,
+  pub readonly lamp: Lamp,
+  pub readonly last_read_at: Moment? = none,
+  pub readonly steps: List<Step> = [],
+  pub readonly latest_speed: Speed? = none,
+  // The speeds that aren't partial. The trend's `began` is an index into these.
+  pub readonly speeds: List<Speed> = [],
+  pub readonly trend: Trend? = none,
+  pub readonly projection: Projection? = none,
+}
+
+pub type Condition =
+  | silent
+  | unmeasured  // It reports, but has no recent full speed, as after a start or repeated resets.
+  | measured(Behavior)
+
+pub fn Watch.new(marker: Marker, lamp: Lamp) -> Watch { Watch { marker, lamp } }
+
+// Starts over from all of the marker's readings, in order of time. Only the lamp carries on.
+pub fn Watch.assess(edit self, readings: [Reading], falls: [Rainfall], site: Site) {
+  claim if @dates() is not none { has_risen(@speeds, site.rules.rising_readings) }
+  claim @last_read_at == readings.last()?.at
+  claim every warning in old @lamp.unacknowledged { @lamp.unacknowledged.has(warning) }
+
+  @last_read_at = readings.last()?.at
+  @steps = track.steps(readings, site.rules.reset_drop_mm)
+  var speeds = speed.speeds(@steps, site.rules.speed_window.duration())
+  @lamp.observe(speeds, site.levels)
+  @latest_speed = speeds.last()
+
+  speeds.retain(speed => not speed.is_partial)
+  @speeds = speeds
+  @trend = if @speeds.is_empty() { none } else { trend.classify(@speeds, falls, site.rules) }
+  @projection = none
+  if @trend is some(found)
+      and deserves_date(found.behavior, @speeds[@speeds.size - 1], site.levels) {
+    @projection = forecast.project(@speeds, found.began, site.rules.rising_readings)
+  }
+}
+
+// A young rise is usually a response to rain, and gets no date. But a slope can fail sooner than
+// `sustained_after`, so at the team's highest level there's no waiting to see.
+fn deserves_date(behavior: Behavior, latest: Speed, levels: [Level]) -> Bool {
+  match behavior {
+    :accelerating => true
+    :rising => levels.all(level => latest.mm_per_day >= level.mm_per_day)
+    :steady | :rain_response | :slowing => false
+  }
+}
+
+pub fn Watch.acknowledge(edit self) {
+  claim @lamp.unacknowledged.is_empty() and @lamp.last_level == old @lamp.last_level
+
+  @lamp.acknowledge()
+}
+
+pub fn Watch.dates(self) -> DateRange? {
+  if @projection is some(:dated(range, _)) { range } else { none }
+}
+
+// When the rise or the fall that's going on began.
+pub fn Watch.onset(self) -> Moment? {
+  found = try @trend
+  if found.behavior is :steady { none } else { @speeds[found.began].centered_at }
+}
+
+// A reading has come in within the time that the team allows.
+pub spec fn Watch.is_reporting(self, now: Moment, rules: Rules) -> Bool {
+  @last_read_at is some(at) and now - at <= rules.silent_after.duration()
+}
+
+pub fn Watch.condition(self, now: Moment, rules: Rules) -> Condition {
+  claim (result is :silent) == (not @is_reporting(now, rules))
+
+  limit = rules.silent_after.duration()
+  if now - (@last_read_at else return :silent) > limit { return :silent }
+
+  latest = @latest_speed else return :unmeasured
+  if latest.is_partial or now - latest.read_at > limit { return :unmeasured }
+  :measured(@trend?.behavior else return :unmeasured)
+}
+
+// What stands in the level's place on the screen.
+pub type Signal = lit(Level) | calm | unlit
+
+pub fn Watch.signal(self, now: Moment, rules: Rules) -> Signal {
+  claim if result is :calm {
+    @is_reporting(now, rules) and @lamp.unacknowledged.is_empty()
+  }
+
+  // However late it is, the last level or a higher one is shown.
+  claim if @lamp.last_level is some(last) {
+    result is :lit(shown) and shown.mm_per_day >= last.mm_per_day
+  }
+
+  claim every warning in @lamp.unacknowledged {
+    result is :lit(shown) and shown.mm_per_day >= warning.level.mm_per_day
+  }
+
+  if @lamp.level() is some(level) { return :lit(level) }
+  if @condition(now, rules) is :measured(:steady) { :calm } else { :unlit }
+}
