@@ -64,3 +64,17 @@ pub fn test_site() -> Site {
     levels: [Level { name: "Watch", mm_per_day: 3 }, Level { name: "Alarm", mm_per_day: 50 }],
   }
 }
+
+// Writes movement.csv for these markers.
+pub fn movement_csv(markers: [(Str, List<Reading>)]) -> Text {
+  var text = "time,marker,mm,event\n"
+  for (name, readings) in markers {
+    for reading in readings {
+      text.add(
+        "{reading.at},{name},{reading.position},{if reading.is_reset { "reset" } else { "" }}\n"
+      )
+    }
+  }
+
+  text
+}

@@ -6,7 +6,8 @@ import io
 import screen_io { ScreenIo }
 import terminal
 import extra/term_ui as ui
-import ./site { Site }
+import ./folder { Folder }
+import ./monitor { Monitor }
 import ./view
 
 // Watches a hillside for acceleration. FOLDER holds site.json, movement.csv and rain.csv.
@@ -17,11 +18,16 @@ Options is cli.Cli { folder as "FOLDER" }
 // How long the program has to finish after a signal such as SIGTERM.
 const time_to_stop = 5s
 
+const poll_interval = 1s
+
 // Takes over the terminal, runs the view until it ends, and then puts the terminal back.
-fn run_on_screen(site: Site) -> ui.Ending {
+fn run_on_screen(edit files: Folder, edit monitor: Monitor) -> ui.Ending {
   (ending, received) = terminal.full_screen(time_to_stop, screen => with ScreenIo = screen.io() {
     // `ui.run` would carry on after a panic, with an old picture that might look calm.
-    ui.run_without_undo((edit provider) => with ui.View = edit provider { view.show(site) })
+    ui.run_without_undo((edit provider) => with ui.View = edit provider {
+      if ui.every("poll", poll_interval) { files.refresh(edit monitor) }
+      view.show(monitor.site)
+    })
   })
 
   // If a signal stopped the program, it exits by that signal once main has returned.
@@ -31,12 +37,14 @@ fn run_on_screen(site: Site) -> ui.Ending {
 
 fn main() -> u8 {
   options = cli.read<Options>("slope") catch e { return cli.report(e) }
-  folder = options.folder.path()
-  site = Site.from_json(io.read("{folder}/site.json")) catch e {
-    return io.report(2, "slope: can't use site.json: {e}")
+  var (files, monitor) = folder.open(options.folder.path()) catch e {
+    return io.report(2, "slope: {e.message}")
   }
 
-  ending = run_on_screen(site) catch e { return io.report(1, "slope: can't use the terminal: {e}") }
+  files.refresh(edit monitor)
+  ending = run_on_screen(edit files, edit monitor) catch e {
+    return io.report(1, "slope: can't use the terminal: {e}")
+  }
 
   match ending {
     :quit => 0
