@@ -22,11 +22,12 @@ const poll_interval = 1s
 
 // Takes over the terminal, runs the view until it ends, and then puts the terminal back.
 fn run_on_screen(edit files: Folder, edit monitor: Monitor) -> ui.Ending {
+  var focus = view.Focus {}
   (ending, received) = terminal.full_screen(time_to_stop, screen => with ScreenIo = screen.io() {
     // `ui.run` would carry on after a panic, with an old picture that might look calm.
     ui.run_without_undo((edit provider) => with ui.View = edit provider {
       if ui.every("poll", poll_interval) { files.refresh(edit monitor) }
-      view.show(monitor.site)
+      view.show(edit focus, edit monitor)
     })
   })
 

@@ -1,9 +1,135 @@
 // What the screen shows, and what each key does.
 import extra/term_ui as ui
-import ./site { Site }
+import extra/tui { Run, Style }
+import ./monitor { Monitor }
+import ./styles
+import ./watch { Watch }
+import ./words
 
-pub fn show(site: Site) {
-  ui.panel(site.name, height: :fill, () => for marker in site.markers { ui.label(marker.name) })
+// What the user is looking at.
+pub data Focus { selected: Size = 0 }
+
+table Column | title: Str  | align: ui.Align {
+  marker     | "Marker"    | :left
+  level      | "Level"     | :left
+  condition  | "State"     | :left
+  speed      | "mm/day"    | :right
+  group      | "Group"     | :right
+  age        | "Age"       | :right
+  dates      | "Projected" | :left
+}
+
+pub fn show(edit focus: Focus, edit monitor: Monitor) {
+  heading(monitor)
+  lamps(monitor)
+  marker_table(edit focus, monitor)
+
+  if ui.is_pressed(:char('a'), help: "acknowledge") { monitor.acknowledge(focus.selected) }
+  if ui.is_pressed(:char('n'), help: "next !") { select_next_unacknowledged(edit focus, monitor) }
   if ui.is_pressed(:char('q'), help: "quit") { ui.quit() }
   ui.key_help()
+}
+
+fn heading(monitor: Monitor) {
+  ui.row(gap: 1, () => {
+    ui.label("{monitor.site.name}: is it accelerating?", width: :fill)
+    ui.label("{words.date_and_time(monitor.now, monitor.now)} UTC", style: styles.muted)
+  })
+
+  verdict = monitor.verdict()
+  for line in words.verdict(monitor, verdict) { ui.text(line, style: styles.of_verdict(verdict)) }
+}
+
+// Counts the markers at each level, so that nothing is missed when the table has scrolled.
+fn lamps(monitor: Monitor) {
+  lit = monitor.watches.filter_map(watch => watch.lamp.level())
+  var levels = monitor.site.levels, runs = List<Run>()
+  for level in lit { levels.push_unique(level) }  // It may have left site.json since it was lit.
+  for level in levels {
+    count = lit.count(other => other == level)
+    style = if count == 0 { styles.muted } else { styles.of_level(level, monitor.site, true) }
+    runs += [Run { text: " {level.name} {count} ", style }, Run { text: " " }]
+  }
+
+  waiting = monitor.watches.count(is_unacknowledged)
+  if waiting > 0 {
+    runs.push(Run { text: " ! {waiting} to acknowledge ", style: styles.rising })
+  }
+
+  silent =
+    monitor.watches.count(watch => watch.condition(monitor.now, monitor.site.rules) is :silent)
+  if silent > 0 {
+    runs.push(Run { text: " {silent} silent", style: styles.missing })
+  }
+
+  ui.styled_text(runs)
+}
+
+fn is_unacknowledged(watch: Watch) -> Bool { not watch.lamp.unacknowledged.is_empty() }
+
+fn select_next_unacknowledged(edit focus: Focus, monitor: Monitor) {
+  count = monitor.watches.size
+  for ahead in 1..=count {
+    at = (focus.selected + ahead) % count
+    if is_unacknowledged(monitor.watches[at]) {
+      focus.selected = at
+      return
+    }
+  }
+}
+
+// The rows keep the order of site.json, so a new reading can't move another marker under the
+// cursor.
+fn marker_table(edit focus: Focus, monitor: Monitor) {
+  count = monitor.watches.size
+  cells = List.filled_by(count, at => Column.all.map(column => cell(monitor, at, column)))
+  columns = Column.all.map(column => {
+    widest = cells.map(row => tui.display_width(row[Int(column)].text)).max() else 0
+    width: ui.Length = if column is :dates { :fill } else { :fixed(max(widest, column.title.size)) }
+    ui.TableColumn { title: column.title, width, align: column.align }
+  })
+
+  focus.selected = ui.table_list("markers", columns, count, focus.selected, (row, column) => {
+    ui.label(cells[row][column].text, style: cells[row][column].style, align: columns[column].align)
+  })
+}
+
+fn cell(monitor: Monitor, at: Size, column: Column) -> Run {
+  watch = monitor.watches[at]
+  condition = watch.condition(monitor.now, monitor.site.rules)
+  style = if condition is :measured(_) { Style {} } else { styles.muted }
+  match column {
+    :marker => Run { text: watch.marker.name }
+    :level => level_cell(monitor, watch)
+    :condition => Run { text: words.condition(condition), style: styles.of_condition(condition) }
+    :speed => {
+      latest = watch.latest_speed else return Run { text: "" }
+      Run {
+        text: "{if latest.is_partial { "≥" } else { "" }}{words.speed(latest.mm_per_day)}",
+        style,
+      }
+    }
+    :group => {
+      group = monitor.groups.find_where(members => members.has(at))
+      Run { text: group.map(index => "{index + 1}") else "" }
+    }
+    :age => Run {
+      text: watch.last_read_at.map(read_at => words.age(monitor.now - read_at)) else "never",
+    }
+    :dates => Run {
+      text: watch.dates().map(range => words.days_of(range, monitor.now)) else "",
+      style,
+    }
+  }
+}
+
+fn level_cell(monitor: Monitor, watch: Watch) -> Run {
+  match watch.signal(monitor.now, monitor.site.rules) {
+    :lit(level) => Run {
+      text: "{if is_unacknowledged(watch) { "! " } else { "" }}{level.name}",
+      style: styles.of_level(level, monitor.site, is_unacknowledged(watch)),
+    }
+    :calm => Run { text: "calm", style: styles.calm }
+    :unlit => Run { text: "-" }
+  }
 }

@@ -1,0 +1,77 @@
+// A Session runs the view with no terminal.
+import ./helpers { day, failing_on_day_40, movement_csv, simulated_readings, test_site }
+
+const down = "\x1b[B"
+
+type Screen { session: ui.Session, focus: Focus, monitor: Monitor }
+
+// A and B are failing, C creeps, and D crept until day 30.
+fn screen_on(now: Moment, size: (Int, Int) = (80, 24)) -> Screen {
+  failing = simulated_readings(36, ground_speed: failing_on_day_40)
+  creeping = simulated_readings(36, ground_speed: _ => 1.0)
+  markers = [("A"[..], failing), ("B", failing), ("C", creeping), ("D", copy creeping[..121])]
+  var monitor = Monitor.new(test_site())
+  monitor.read_movement(movement_csv(markers))
+  monitor.advance(now)
+  Screen { session: ui.Session.new(size), focus: Focus {}, monitor }
+}
+
+fn Screen.after(edit self, keys: Str) -> Text {
+  @session.send_keys(keys)
+  frame = @session.render((edit provider) => with ui.View = edit provider {
+    show(edit @focus, edit @monitor)
+  })
+
+  frame.text()
+}
+
+// A marker's row in the table, with single spaces.
+fn row(text: Str, marker: Str) -> Text {
+  line = text.lines().first_where(line => line.words().first() == marker) else panic("no such row")
+  line.words().list().join(" ")
+}
+
+test "a quiet slope is calm, and has no dates" {
+  var screen = screen_on(day(15))
+  text = screen.after("")
+  expect text.contains("NO. Every marker is reporting") and not text.contains("Projected failure")
+  expect row(text, "A") == "A calm steady 1.00 1 0 min"
+}
+
+test "shared acceleration is named, with its dates" {
+  var screen = screen_on(day(36))
+  text = screen.after("")
+  expect text.contains("YES. Sustained acceleration is shared by A, B.")
+  expect text.contains("Projected failure: 9 Feb") and text.contains("! 2 to acknowledge")
+  expect row(text, "B") == "B ! Watch ACCELERATING 4.46 1 0 min 9 Feb"
+  expect row(text, "D") == "D - SILENT 1.00 6 d"
+}
+
+test "once all are silent, the levels stay and nothing is calm" {
+  var screen = screen_on(day(45))
+  text = screen.after("a")
+  expect row(text, "A") == "A Watch SILENT 4.46 1 9 d 9 Feb"
+  expect text.contains("4 silent") and text.contains("already due") and not text.contains("calm")
+}
+
+test "a acknowledges the selected marker, and n finds the next that's waiting" {
+  var screen = screen_on(day(36))
+  text = screen.after("{down}a")
+  expect row(text, "A").starts_with("A ! Watch") and row(text, "B").starts_with("B Watch")
+  expect not screen.after("na").contains("to acknowledge")
+}
+
+test "no key but a puts a warning out, on a screen of any size" (
+  choices: List<u8>,
+  size: (u8, u8),
+) {
+  var screen = screen_on(day(36), (Int(size.0), Int(size.1)))
+  _ = screen.after("")
+  for choice in choices.first_items(20) {
+    events = screen.session.active_events().filter(event => event is not :key(:char('a'), _))
+    screen.session.send_event(events[choice % events.size])
+    _ = screen.after("")
+  }
+
+  expect screen.monitor.watches.count(is_unacknowledged) == 2
+}
