@@ -1,12 +1,28 @@
 // Keeps a Monitor in step with the files in the site's folder.
 import io
+import json { Json }
+import ./lamp { Lamp }
 import ./monitor { Monitor }
 import ./site { Site }
 
 // A file that someone else writes. `problem` says why it couldn't be read at the last try.
 pub type Source { path: Path, read_as: io.Stat? = none, pub readonly problem: Text? = none }
 
-pub type Folder { pub readonly movement: Source, pub readonly rain: Source }
+// What saved/warnings.json holds.
+data Saved { lamps: Map<Text, Lamp> }
+
+Saved is Json { is_saved = true }
+
+pub type Folder {
+  pub readonly movement: Source,
+  pub readonly rain: Source,
+  // Says why the lamps on the screen aren't the ones on the disk.
+  pub readonly save_problem: Text? = none,
+  saved_path: Path,
+  saved: Saved,
+  // Two copies of the program would overwrite each other's acknowledgments.
+  lock: io.Lock,
+}
 
 pub data Unusable { message: LogLine }
 
@@ -15,12 +31,41 @@ pub fn open(path: Path) -> (Folder, Monitor) {
     fail Unusable { message: "can't use site.json: {e}" }
   }
 
-  folder = Folder {
-    movement: Source { path: "{path}/movement.csv" },
-    rain: Source { path: "{path}/rain.csv" },
+  lock = take_lock(path)
+  saved_path: Path = "{path}/saved/warnings.json"
+  saved = load(saved_path) catch e {
+    fail Unusable { message: "can't use saved/warnings.json, which may hold lit warnings: {e}" }
   }
 
-  (folder, Monitor.new(site))
+  for name, lamp in saved.lamps {
+    if not lamp.unacknowledged.is_empty() and not site.markers.any(marker => marker.name == name) {
+      fail Unusable {
+        message: "{name} has a warning lit. Put it back in site.json, and acknowledge that first",
+      }
+    }
+  }
+
+  monitor = Monitor.new(site, saved.lamps)
+  movement = Source { path: "{path}/movement.csv" }
+  (Folder { movement, rain: Source { path: "{path}/rain.csv" }, saved_path, saved, lock }, monitor)
+}
+
+fn take_lock(path: Path) -> io.Lock {
+  {
+    io.make_folders("{path}/saved")
+    io.lock("{path}/saved/", 0s)
+  } catch e {
+    if e.reason is :busy {
+      fail Unusable { message: "another copy is watching this folder" }
+    }
+
+    fail Unusable { message: "can't keep warnings in this folder: {e}" }
+  }
+}
+
+fn load(path: Path) -> Saved {
+  contents = io.read(path) catch io.Error { reason: :missing, .. } { return Saved { lamps: Map() } }
+  json.decode_saved<Saved>(contents)
 }
 
 // Returns the file's contents if they may have changed.
@@ -48,4 +93,19 @@ pub fn Folder.refresh(edit self, edit monitor: Monitor) {
   if @movement.poll() is some(contents) { monitor.read_movement(contents) }
   if @rain.poll() is some(contents) { monitor.read_rain(contents) }
   monitor.advance(Clock.now())
+  @save(monitor)
+}
+
+// The watch goes on through a full disk, so a failure is only noted, and the next call tries again.
+pub fn Folder.save(edit self, monitor: Monitor) {
+  is_unchanged = monitor.watches.all(watch => @saved.lamps.get(watch.marker.name) == watch.lamp)
+  if is_unchanged and @save_problem is none { return }
+
+  latest = Saved { lamps: Map.of(monitor.watches, watch => (watch.marker.name, watch.lamp)) }
+  io.save(@saved_path, json.encode(latest)) catch e {
+    @save_problem = e.unquoted()
+    return
+  }
+
+  (@saved, @save_problem) = (latest, none)
 }

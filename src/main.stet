@@ -27,7 +27,7 @@ fn run_on_screen(edit files: Folder, edit monitor: Monitor) -> ui.Ending {
     // `ui.run` would carry on after a panic, with an old picture that might look calm.
     ui.run_without_undo((edit provider) => with ui.View = edit provider {
       if ui.every("poll", poll_interval) { files.refresh(edit monitor) }
-      view.show(edit focus, edit monitor)
+      if view.show(edit focus, edit monitor) { files.save(monitor) }
     })
   })
 
@@ -45,6 +45,11 @@ fn main() -> u8 {
   files.refresh(edit monitor)
   ending = run_on_screen(edit files, edit monitor) catch e {
     return io.report(1, "slope: can't use the terminal: {e}")
+  }
+
+  files.save(monitor)
+  if files.save_problem is some(problem) {
+    return io.report(1, "slope: the latest warnings and acknowledgments weren't saved: {problem}")
   }
 
   match ending {

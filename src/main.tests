@@ -1,8 +1,9 @@
-// These tests run the real main on a fake terminal. Time is simulated, so waiting takes no time.
-import sockets { FakeSignals }
-import system { FakeDisk, FakeEnv, FakeLog, FakeStdin, FakeStdout }
-import unix { FakeTerminal }
+// These tests run the real main on a simulated machine, where waiting takes no time.
 import extra/tui
+import server/scenarios {
+  HostProcess, becomes_true, power_loss, read_file, remove_file, run_command, set_disk_fault,
+  start_command, wait, write_file,
+}
 
 const site_json = """
   \{"name": "Test hill",
@@ -10,55 +11,156 @@ const site_json = """
    "levels": [\{"name": "Watch", "mm_per_day": 5}, \{"name": "Alarm", "mm_per_day": 50}]}
   """
 
-fn disk_with_site() -> FakeDisk {
-  var disk = FakeDisk.new()
-  disk.write_file("hill/site.json", site_json)
-  disk
+const saved_file = "hill/saved/warnings.json"
+
+// Writes A's readings, which are a day apart and end now.
+fn write_movement(positions: [Int]) {
+  var text = "time,marker,mm,event\n"
+  for at, position in positions {
+    text.add("{Clock.now() - 24h * (positions.size - 1 - at)},A,{position}\n")
+  }
+
+  write_file("hill/movement.csv", text)
 }
 
-with Env = FakeEnv { vars: Map(), arguments: ["hill"] },
-  Fs, Disk = disk_with_site(),
-  Log = FakeLog.new(),
-  Signals = FakeSignals.new(),
-  Stdin = FakeStdin { input: [], stays_open: true },
-  Stdout, Console = FakeStdout.new(),
-  Terminal = FakeTerminal.new()
+fn on_hill(scene: fn()) {
+  scenarios.run(main, autostart: false, () => {
+    write_file("hill/site.json", site_json)
+    write_file("hill/rain.csv", "time,mm\n")
+    write_movement([0, 1, 2])
+    scene()
+  })
+}
 
-// What the terminal showed just before the program gave it back.
-fn last_screen() -> Text {
+fn screen(app: HostProcess) -> Text {
   var pane = tui.Pane.new(80, 24, 0)
-  _ = pane.push(Stdout.out.cut_bytes("\x1b[?1049l").0)
+  _ = pane.push(app.terminal_output().bytes)
   pane.frame(0).text()
 }
 
-test "q quits, and the terminal is put back" {
-  // If the q were lost, the program would rightly keep running.
-  run_as_written()
-  Stdin.after(2s, "q")
-  expect main() == 0 and Terminal.mode is :normal
-  expect last_screen().contains("Test hill")
+fn shows(app: HostProcess, text: Str) -> Bool { becomes_true(5s, () => screen(app).contains(text)) }
+
+fn start_showing(text: Str) -> HostProcess {
+  app = start_command("hill", has_terminal: true)
+  expect shows(app, text)
+  app
 }
 
-test "Ctrl-C isn't a success" {
-  run_as_written()
-  Stdin.after(1s, "\x03")
-  expect main() == 130
+fn exit_after(app: HostProcess, keys: Str) -> Int? {
+  app.type_text(keys)
+  app.wait_for_exit(5s)
 }
 
-test "the terminal is put back after SIGTERM" {
-  run_as_written()  // If the signal were lost, the program would rightly keep running.
-  Signals.after(1s, :term)
-  _ = main()
-  expect Terminal.mode is :normal and Signals.exit_signal == :term
+// Returns the message of a run that won't start.
+fn refusal() -> Text {
+  ran = run_command("hill", has_terminal: true)
+  expect ran.exit_code == 2
+  ran.stderr
 }
 
-test "it says so if there's no terminal" {
-  Terminal.attached = false
-  expect main() == 1 and Log.lines.any(line => line.contains("can't use the terminal"))
+test "q, Ctrl-C and SIGTERM all end it, and put the terminal back" with scenarios {
+  on_hill(() => {
+    app = start_showing("Test hill")
+    match each("q", "Ctrl-C", "SIGTERM") {
+      "q" => expect exit_after(app, "q") == 0
+      "Ctrl-C" => expect exit_after(app, "\x03") == 130
+      else => {
+        app.signal(:term)
+        expect app.wait_for_exit(5s) == 143
+      }
+    }
+
+    expect app.terminal_output().contains("\x1b[?1049l")
+  })
 }
 
-test "it says what's wrong with site.json" {
-  run_as_written()
-  Fs.write_file("hill/site.json", site_json.replace("50", "2"))
-  expect main() == 2 and Log.lines.any(line => line.contains("from slowest to fastest"))
+test "it says so if there's no terminal" with scenarios {
+  on_hill(() => {
+    ran = run_command("hill")
+    expect ran.exit_code == 1 and ran.stderr.contains("can't use the terminal")
+  })
+}
+
+test "it says what's wrong with site.json" with scenarios {
+  on_hill(() => {
+    write_file("hill/site.json", site_json.replace("50", "2"))
+    expect refusal().contains("from slowest to fastest")
+  })
+}
+
+test "a warning outlasts a power cut and its readings, and so does an acknowledgment"
+    with scenarios {
+  on_hill(() => {
+    first = start_showing("calm")
+    write_movement([0, 60, 70])
+    expect shows(first, "! Alarm")
+    remove_file("hill/movement.csv")
+    power_loss()
+
+    second = start_showing("! Alarm SILENT")
+    second.type_text("a")
+    expect shows(second, " Watch SILENT")
+    power_loss()
+
+    third = start_showing(" Watch SILENT")
+    expect not screen(third).contains("to acknowledge") and exit_after(third, "q") == 0
+  })
+}
+
+test "a warning from while it wasn't running is lit at the next start" with scenarios {
+  on_hill(() => {
+    expect exit_after(start_showing("calm"), "aq") == 0
+    write_movement([0, 60, 61])
+    expect exit_after(start_showing("! Alarm"), "q") == 0
+  })
+}
+
+test "a marker goes silent while nobody touches a key" with scenarios {
+  on_hill(() => {
+    write_file("hill/site.json", site_json.replace("]}", `], "rules": {"silent_after": "1m"}}`))
+    app = start_showing("calm")
+    wait(1m)
+    expect shows(app, "SILENT") and not screen(app).contains("calm") and exit_after(app, "q") == 0
+  })
+}
+
+test "of two copies that start together, just one watches" with scenarios {
+  on_hill(() => {
+    apps = [start_command("hill", has_terminal: true), start_command("hill", has_terminal: true)]
+    wait(2s)
+    expect apps.count(app => app.exit_code() == 2 and app.stderr().contains("another copy")) == 1
+    expect exit_after(
+      apps.first_where(app => app.exit_code() is none) else panic("both ended"),
+      "q",
+    ) == 0
+  })
+}
+
+test "saved warnings aren't dropped because their file is damaged, or their marker is gone"
+    with scenarios {
+  on_hill(() => {
+    write_movement([0, 60, 61])
+    expect exit_after(start_showing("! Alarm"), "q") == 0
+    write_file("hill/site.json", site_json.replace(`"A"`, `"B"`))
+    expect refusal().contains("has a warning lit")
+
+    write_file(saved_file, "oops")
+    expect refusal().contains("may hold lit warnings") and read_file(saved_file) == "oops"
+  })
+}
+
+test "a save that fails is tried again, and is reported if it never works" with scenarios {
+  on_hill(() => {
+    app = start_showing("calm")
+    write_movement([0, 60, 61])
+    set_disk_fault(:full)
+    expect shows(app, "! Alarm")
+    if each(true, false) {
+      expect exit_after(app, "q") == 1 and app.stderr().contains("weren't saved")
+    } else {
+      set_disk_fault(:ok)
+      expect becomes_true(5s, () => read_file(saved_file)?.contains("Alarm") == true)
+      expect exit_after(app, "q") == 0
+    }
+  })
 }

@@ -21,12 +21,13 @@ pub type Monitor {
   has_new_rows: Bool = true,
 }
 
-pub fn Monitor.new(site: Site) -> Monitor {
+// `lamps` holds what an earlier run saved, by marker.
+pub fn Monitor.new(site: Site, lamps: Map<Text, Lamp> = Map()) -> Monitor {
   Monitor {
     site,
     movement: MovementLog.new(site.markers.map(marker => marker.name)),
     rain: RainLog.new(),
-    watches: site.markers.map(marker => Watch.new(marker, Lamp.new())),
+    watches: site.markers.map(marker => Watch.new(marker, lamps.get(marker.name) else Lamp.new())),
   }
 }
 

@@ -19,15 +19,18 @@ table Column | title: Str  | align: ui.Align {
   dates      | "Projected" | :left
 }
 
-pub fn show(edit focus: Focus, edit monitor: Monitor) {
+// Returns true if the user has just acknowledged a warning.
+pub fn show(edit focus: Focus, edit monitor: Monitor) -> Bool {
   heading(monitor)
   lamps(monitor)
   marker_table(edit focus, monitor)
 
-  if ui.is_pressed(:char('a'), help: "acknowledge") { monitor.acknowledge(focus.selected) }
+  is_acknowledged = ui.is_pressed(:char('a'), help: "acknowledge")
+  if is_acknowledged { monitor.acknowledge(focus.selected) }
   if ui.is_pressed(:char('n'), help: "next !") { select_next_unacknowledged(edit focus, monitor) }
   if ui.is_pressed(:char('q'), help: "quit") { ui.quit() }
   ui.key_help()
+  is_acknowledged
 }
 
 fn heading(monitor: Monitor) {

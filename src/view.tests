@@ -19,7 +19,7 @@ fn screen_on(now: Moment, size: (Int, Int) = (80, 24)) -> Screen {
 fn Screen.after(edit self, keys: Str) -> Text {
   @session.send_keys(keys)
   frame = @session.render((edit provider) => with ui.View = edit provider {
-    show(edit @focus, edit @monitor)
+    _ = show(edit @focus, edit @monitor)
   })
 
   frame.text()
