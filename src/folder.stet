@@ -6,7 +6,7 @@ import ./monitor { Monitor }
 import ./site { Site }
 
 // A file that someone else writes. `problem` says why it couldn't be read at the last try.
-pub type Source { path: Path, read_as: io.Stat? = none, pub readonly problem: Text? = none }
+type Source { path: Path, read_as: io.Stat? = none, problem: Text? = none }
 
 // What saved/warnings.json holds.
 data Saved { lamps: Map<Text, Lamp> }
@@ -14,8 +14,8 @@ data Saved { lamps: Map<Text, Lamp> }
 Saved is Json { is_saved = true }
 
 pub type Folder {
-  pub readonly movement: Source,
-  pub readonly rain: Source,
+  movement: Source,
+  rain: Source,
   // Says why the lamps on the screen aren't the ones on the disk.
   pub readonly save_problem: Text? = none,
   saved_path: Path,
@@ -108,4 +108,12 @@ pub fn Folder.save(edit self, monitor: Monitor) {
   }
 
   (@saved, @save_problem) = (latest, none)
+}
+
+pub fn Folder.problems(self) -> List<Text> {
+  [
+    @save_problem.map(problem => "Warnings aren't being saved: {problem}"),
+    @movement.problem.map(problem => "Can't read {problem}"),
+    @rain.problem.map(problem => "Can't read {problem}"),
+  ].filter_map(line => line)
 }

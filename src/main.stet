@@ -27,7 +27,7 @@ fn run_on_screen(edit files: Folder, edit monitor: Monitor) -> ui.Ending {
     // `ui.run` would carry on after a panic, with an old picture that might look calm.
     ui.run_without_undo((edit provider) => with ui.View = edit provider {
       if ui.every("poll", poll_interval) { files.refresh(edit monitor) }
-      if view.show(edit focus, edit monitor) { files.save(monitor) }
+      if view.show(edit focus, edit monitor, files.problems()) { files.save(monitor) }
     })
   })
 

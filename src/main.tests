@@ -98,6 +98,7 @@ test "a warning outlasts a power cut and its readings, and so does an acknowledg
     power_loss()
 
     second = start_showing("! Alarm SILENT")
+    expect screen(second).contains("Can't read hill/movement.csv")
     second.type_text("a")
     expect shows(second, " Watch SILENT")
     power_loss()
@@ -154,7 +155,7 @@ test "a save that fails is tried again, and is reported if it never works" with 
     app = start_showing("calm")
     write_movement([0, 60, 61])
     set_disk_fault(:full)
-    expect shows(app, "! Alarm")
+    expect shows(app, "! Alarm") and shows(app, "Warnings aren't being saved")
     if each(true, false) {
       expect exit_after(app, "q") == 1 and app.stderr().contains("weren't saved")
     } else {

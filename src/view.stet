@@ -2,12 +2,13 @@
 import extra/term_ui as ui
 import extra/tui { Run, Style }
 import ./monitor { Monitor }
+import ./notices
 import ./styles
 import ./watch { Watch }
 import ./words
 
 // What the user is looking at.
-pub data Focus { selected: Size = 0 }
+pub data Focus { selected: Size = 0, shows_refused: Bool = false }
 
 table Column | title: Str  | align: ui.Align {
   marker     | "Marker"    | :left
@@ -20,17 +21,42 @@ table Column | title: Str  | align: ui.Align {
 }
 
 // Returns true if the user has just acknowledged a warning.
-pub fn show(edit focus: Focus, edit monitor: Monitor) -> Bool {
+pub fn show(edit focus: Focus, edit monitor: Monitor, disk_problems: [Text]) -> Bool {
   heading(monitor)
   lamps(monitor)
+  notices.show(monitor, disk_problems)
+  if focus.shows_refused {
+    refused_page(edit focus, monitor)
+    return false
+  }
+
   marker_table(edit focus, monitor)
 
   is_acknowledged = ui.is_pressed(:char('a'), help: "acknowledge")
   if is_acknowledged { monitor.acknowledge(focus.selected) }
   if ui.is_pressed(:char('n'), help: "next !") { select_next_unacknowledged(edit focus, monitor) }
+  if notices.refused_count(monitor) > 0 and ui.is_pressed(:char('u'), help: "unused") {
+    focus.shows_refused = true
+  }
+
+  footer()
+  is_acknowledged
+}
+
+fn footer() {
   if ui.is_pressed(:char('q'), help: "quit") { ui.quit() }
   ui.key_help()
-  is_acknowledged
+}
+
+// This takes the table's place and isn't a dialog, so that it never covers the verdict or the
+// lamps.
+fn refused_page(edit focus: Focus, monitor: Monitor) {
+  ui.panel("Rows that weren't used", () => notices.list_refused(monitor))
+  if ui.is_pressed(:char('u'), help: "back") or ui.is_pressed(:escape) {
+    focus.shows_refused = false
+  }
+
+  footer()
 }
 
 fn heading(monitor: Monitor) {

@@ -19,7 +19,7 @@ fn screen_on(now: Moment, size: (Int, Int) = (80, 24)) -> Screen {
 fn Screen.after(edit self, keys: Str) -> Text {
   @session.send_keys(keys)
   frame = @session.render((edit provider) => with ui.View = edit provider {
-    _ = show(edit @focus, edit @monitor)
+    _ = show(edit @focus, edit @monitor, [])
   })
 
   frame.text()
@@ -74,4 +74,20 @@ test "no key but a puts a warning out, on a screen of any size" (
   }
 
   expect screen.monitor.watches.count(is_unacknowledged) == 2
+}
+
+test "rows that aren't used are counted on the screen, and u lists them" {
+  var screen = screen_on(day(36))
+  screen.monitor.read_movement("time,marker,mm,event\nnoon,A,1\n{day(1)},Z,1\n{day(99)},A,1\n2027")
+  screen.monitor.read_rain("time,inches\n")
+  screen.monitor.advance(day(36))
+  text = screen.after("")
+  expect text.contains("2 not used. movement.csv line 3: the marker isn't in site.json")
+  expect text.contains("1 not used. rain.csv line 1: the header")
+  expect text.contains("1 row is dated in the future") and text.contains("its line break")
+
+  // The marker is out of sight here, so a does nothing.
+  listed = screen.after("ua")
+  expect listed.contains("movement.csv line 2: the time") and listed.contains("2 to acknowledge")
+  expect row(screen.after("u"), "A") == "A ! Watch SILENT never"
 }
