@@ -7,6 +7,7 @@ import ./watch { Condition }
 pub const muted = Style { dim: true }
 pub const calm = Style { color: :green }
 pub const missing = Style { color: :magenta, bold: true }
+pub const rain = Style { color: :cyan }
 pub const rising = Style { color: :yellow, bold: true }
 pub const danger = Style { color: :red, bold: true }
 
@@ -27,7 +28,7 @@ pub fn of_condition(condition: Condition) -> Style {
     :silent | :unmeasured => missing
     :measured(:accelerating) => danger
     :measured(:rising) => rising
-    :measured(:rain_response) => Style { color: :cyan }
+    :measured(:rain_response) => rain
     :measured(:steady | :slowing) => Style {}
   }
 }
