@@ -10,7 +10,7 @@ pub data Point { at: Moment, value: F64 }
 // `is_line` joins two points with a straight line, which is cut off at the chart's edges.
 pub data Series { points: List<Point>, style: Style, is_line: Bool = false }
 
-// An upright line at a time, with a label at its top.
+// An upright line at a time, with a label above it.
 pub data Mark { at: Moment, label: Text, style: Style }
 
 // Later series are drawn over earlier ones.
@@ -82,13 +82,12 @@ fn Area.draw_points(self, edit frame: Frame, points: [Point], style: Style) {
   }
 }
 
-fn Area.draw_mark(self, edit frame: Frame, mark: Mark) {
+fn Area.draw_mark(self, edit frame: Frame, edit labels: Frame, mark: Mark) {
   column = (@dot_column(mark.at) else return) / 2
   for row in 0..@rows { frame.put(axis_columns + column, row, "┊", mark.style) }
 
   width = tui.display_width(mark.label)
-  start = if column + width < @columns { column + 1 } else { column - width }
-  frame.put(axis_columns + start, 0, mark.label, mark.style)
+  labels.put(axis_columns + min(column - width / 2, @columns - width), 0, mark.label, mark.style)
 }
 
 fn Area.draw_scale(self, edit frame: Frame) {
@@ -106,7 +105,7 @@ fn Area.draw_rain(self, edit frame: Frame, falls: [Rainfall]) {
   })
 
   deepest = depths.max() else return
-  label = if deepest == 0 { "no rain" } else { "{deepest.ceil_div(1000)} mm" }
+  label = "{deepest.ceil_div(1000)} mm"
   frame.put(0, @rows, "{label.pad_start(axis_columns - 1)}│", styles.rain)
   for column, depth in depths {
     if depth == 0 { continue }
@@ -126,18 +125,22 @@ fn Area.draw_dates(self, edit frame: Frame, now: Moment) {
   }
 }
 
+// The labels of the marks take the first row, and the rain and the dates take the last two.
 pub fn Chart.draw(self, edit frame: Frame, falls: [Rainfall], now: Moment) {
-  area = Area { chart: self, columns: frame.columns - axis_columns, rows: frame.rows - 2 }
+  area = Area { chart: self, columns: frame.columns - axis_columns, rows: frame.rows - 3 }
   if area.columns < 2 or area.rows < 2 {
     return frame.put(0, 0, "There's no room for the chart.", styles.muted)
   }
 
-  area.draw_scale(edit frame)
-  area.draw_rain(edit frame, falls)
-  area.draw_dates(edit frame, now)
-  for mark in @marks { area.draw_mark(edit frame, mark) }
+  var body = Frame.new((frame.columns, frame.rows - 1))
+  area.draw_scale(edit body)
+  area.draw_rain(edit body, falls)
+  area.draw_dates(edit body, now)
+  for mark in @marks { area.draw_mark(edit body, edit frame, mark) }
   for series in @series {
     points = if series.is_line { area.trace(series.points) } else { series.points }
-    area.draw_points(edit frame, points, series.style)
+    area.draw_points(edit body, points, series.style)
   }
+
+  frame.put_frame(0, 1, body)
 }

@@ -1,7 +1,7 @@
 import ./helpers { day }
 
 fn drawn(series: List<Series>, marks: List<Mark> = [], falls: [Rainfall] = []) -> List<Text> {
-  var frame = Frame.new((18, 4))
+  var frame = Frame.new((18, 5))
   chart = Chart { from: day(0), to: day(10), low: 0.0, high: 8.0, series, marks }
   chart.draw(edit frame, falls, day(0))
   frame.text().lines().map(line => copy line)
@@ -14,7 +14,8 @@ test "points, a mark and the rain share one time axis" {
   marks = [Mark { at: day(5), label: "now", style: Style {} }]
   falls = [Rainfall { at: day(5) + 1h, depth: 8 }, Rainfall { at: day(6) + 1h, depth: 1 }]
   expect drawn([Series { points, style: Style {} }], marks, falls) == [
-    "   8.00┤⠁ ^  ┊now",
+    "            now",
+    "   8.00┤⠁ ^  ┊",
     "  0.000┤     ⠂   ⢀",
     "   8 mm│     █▁",
     "        └1 Jan",
@@ -23,5 +24,5 @@ test "points, a mark and the rain share one time axis" {
 
 test "a line is cut off at the chart's edges" {
   line = Series { points: [point(-5, 28.0), point(9, 0.0)], style: Style {}, is_line: true }
-  expect drawn([line])[..2] == ["   8.00┤     ⠑⢄", "  0.000┤       ⠑⢄"]
+  expect drawn([line])[1..3] == ["   8.00┤     ⠑⢄", "  0.000┤       ⠑⢄"]
 }

@@ -39,7 +39,7 @@ pub spec fn Lamp.knows(self, warning: Warning) -> Bool {
   @unacknowledged.has(warning) or @acknowledged.has(warning)
 }
 
-// The highest level that's still waiting to be acknowledged, and its first spell.
+// The highest level that's still waiting to be acknowledged, and its latest spell.
 pub fn Lamp.worst_unacknowledged(self) -> Warning? {
   claim every warning in @unacknowledged {
     result is some(worst) and worst.level.mm_per_day >= warning.level.mm_per_day
@@ -47,7 +47,7 @@ pub fn Lamp.worst_unacknowledged(self) -> Warning? {
 
   claim if result is some(worst) { @unacknowledged.has(worst) }
 
-  @unacknowledged.keys().min_by(warning => (-warning.level.mm_per_day.units, warning.began))
+  @unacknowledged.keys().max_by(warning => (warning.level.mm_per_day, warning.began))
 }
 
 // The level that's lit.

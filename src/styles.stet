@@ -42,3 +42,8 @@ pub fn of_verdict(verdict: Verdict) -> Style {
     :not_accelerating => Style { bold: true }
   }
 }
+
+const fit_colors: [Color; 4] = [:blue, :cyan, :yellow, :red]
+
+// From the longest span to the shortest.
+pub fn of_fit(index: Size) -> Style { Style { color: fit_colors[index % fit_colors.size] } }

@@ -1,14 +1,21 @@
 // What the screen shows, and what each key does.
 import extra/term_ui as ui
 import extra/tui { Run, Style }
+import ./detail
 import ./monitor { Monitor }
 import ./notices
+import ./plots { Plot, Zoom, most_zoom }
 import ./styles
 import ./watch { Watch }
 import ./words
 
 // What the user is looking at.
-pub data Focus { selected: Size = 0, shows_refused: Bool = false }
+pub data Focus {
+  selected: Size = 0,
+  plot: Plot = :inverse_speed,
+  zoom: Zoom = 0,
+  shows_refused: Bool = false,
+}
 
 table Column | title: Str  | align: ui.Align {
   marker     | "Marker"    | :left
@@ -30,11 +37,18 @@ pub fn show(edit focus: Focus, edit monitor: Monitor, disk_problems: [Text]) -> 
     return false
   }
 
-  marker_table(edit focus, monitor)
+  ui.with_size((_, rows) => {
+    // The table scrolls, so that the chart always has most of the height.
+    marker_table(edit focus, monitor, min(monitor.watches.size + 1, max(rows / 3, 2)))
+    detail.show(monitor, focus.selected, focus.plot, focus.zoom)
+  })
 
   is_acknowledged = ui.is_pressed(:char('a'), help: "acknowledge")
   if is_acknowledged { monitor.acknowledge(focus.selected) }
   if ui.is_pressed(:char('n'), help: "next !") { select_next_unacknowledged(edit focus, monitor) }
+  if ui.is_pressed(:char('c'), help: "chart") { focus.plot = focus.plot.next() }
+  if ui.is_pressed(:char('+'), help: "in") { focus.zoom = min(focus.zoom + 1, most_zoom) }
+  if ui.is_pressed(:char('-'), help: "out") { focus.zoom = max(focus.zoom - 1, -most_zoom) }
   if notices.refused_count(monitor) > 0 and ui.is_pressed(:char('u'), help: "unused") {
     focus.shows_refused = true
   }
@@ -109,7 +123,7 @@ fn select_next_unacknowledged(edit focus: Focus, monitor: Monitor) {
 
 // The rows keep the order of site.json, so a new reading can't move another marker under the
 // cursor.
-fn marker_table(edit focus: Focus, monitor: Monitor) {
+fn marker_table(edit focus: Focus, monitor: Monitor, height: Size) {
   count = monitor.watches.size
   cells = List.filled_by(count, at => Column.all.map(column => cell(monitor, at, column)))
   columns = Column.all.map(column => {
@@ -118,9 +132,20 @@ fn marker_table(edit focus: Focus, monitor: Monitor) {
     ui.TableColumn { title: column.title, width, align: column.align }
   })
 
-  focus.selected = ui.table_list("markers", columns, count, focus.selected, (row, column) => {
-    ui.label(cells[row][column].text, style: cells[row][column].style, align: columns[column].align)
-  })
+  focus.selected = ui.table_list(
+    "markers",
+    columns,
+    count,
+    focus.selected,
+    height: :fixed(height),
+    (row, column) => {
+      ui.label(
+        cells[row][column].text,
+        style: cells[row][column].style,
+        align: columns[column].align,
+      )
+    },
+  )
 }
 
 fn cell(monitor: Monitor, at: Size, column: Column) -> Run {

@@ -1,5 +1,6 @@
 // A Session runs the view with no terminal.
 import ./helpers { day, failing_on_day_40, movement_csv, simulated_readings, test_site }
+import ./track
 
 const down = "\x1b[B"
 
@@ -90,4 +91,37 @@ test "rows that aren't used are counted on the screen, and u lists them" {
   listed = screen.after("ua")
   expect listed.contains("movement.csv line 2: the time") and listed.contains("2 to acknowledge")
   expect row(screen.after("u"), "A") == "A ! Watch SILENT never"
+}
+
+test "the panel gives the onset and each span's date, and c goes round the charts" {
+  var screen = screen_on(day(36))
+  text = screen.after("")
+  expect text.contains("A: 1/speed") and text.contains("Acceleration began on 21 Jan")
+  expect text.contains(" onset ") and text.count("→ 9 Feb") == 4
+  expect screen.after("c").contains("A: speed") and screen.after("c").contains("A: movement")
+  expect screen.after("c").contains("A: 1/speed")
+}
+
+test "when a reading fails to rise, every date goes, and the panel says why" {
+  var screen = screen_on(day(36))
+  var readings = simulated_readings(36, ground_speed: failing_on_day_40)
+  readings[readings.size - 1].position -= 0.4
+  screen.monitor.read_movement(movement_csv([("A", readings)]))
+  screen.monitor.advance(day(36))
+  text = screen.after("")
+  expect text.contains("ACCELERATING") and text.contains("No date:")
+  expect not text.contains("9 Feb") and not text.contains("10 Feb") and not text.contains("→")
+}
+
+test "any readings can be drawn" (rows: List<(u8, i16, Bool)>, zoom: Zoom, plot: Plot) {
+  var readings = List<track.Reading>(), at = day(0), screen = screen_on(day(0))
+  for (hours, mm, is_reset) in rows {
+    at += 1h * hours
+    readings.push(track.Reading { at, position: track.Position.units(mm * 1000), is_reset })
+  }
+
+  screen.monitor.read_movement(movement_csv([("A", readings)]))
+  screen.monitor.advance(at)
+  screen.focus = Focus { plot, zoom }
+  expect screen.after("").contains(plot.title)
 }

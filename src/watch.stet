@@ -1,5 +1,5 @@
 // All that's known about one marker, and what may be said of it at a given time.
-import ./forecast { DateRange, Projection, has_risen }
+import ./forecast { DateRange, Fit, Projection, has_risen }
 import ./lamp { Lamp }
 import ./rain { Rainfall }
 import ./site { Level, Marker, Rules, Site }
@@ -66,6 +66,13 @@ pub fn Watch.acknowledge(edit self) {
 
 pub fn Watch.dates(self) -> DateRange? {
   if @projection is some(:dated(range, _)) { range } else { none }
+}
+
+// The lines that the dates come from.
+pub fn Watch.fits(self) -> List<Fit> {
+  claim if @dates() is none { result.is_empty() }
+
+  if @projection is some(:dated(_, fits)) { fits } else { [] }
 }
 
 // When the rise or the fall that's going on began.

@@ -1,0 +1,80 @@
+// The panel on the selected marker: what it's doing and why, its chart, and its fits.
+import extra/term_ui as ui
+import ./forecast { Fit }
+import ./monitor { Monitor }
+import ./plots { Plot, Zoom }
+import ./styles
+import ./watch { Watch }
+import ./words
+
+const columns_per_fit = 38
+
+pub fn show(monitor: Monitor, selected: Size, plot: Plot, zoom: Zoom) {
+  watch = monitor.watches[selected]
+  ui.panel("{watch.marker.name}: {plot.title}", height: :fill, () => {
+    ui.text(sentences(watch, monitor).join(" "))
+    ui.canvas((edit frame) => if plot.chart(watch, monitor, zoom) is some(chart) {
+      chart.draw(edit frame, monitor.falls, monitor.now)
+    })
+
+    list_fits(watch.fits(), monitor.now)
+  })
+}
+
+fn sentences(watch: Watch, monitor: Monitor) -> List<Text> {
+  warning = watch.lamp.worst_unacknowledged().map(worst => {
+    "Reached {worst.level.name} on {words.date_and_time(worst.began, monitor.now)}."
+  })
+
+  [
+    warning,
+    contact(watch, monitor),
+    movement(watch, monitor.now),
+    why_no_date(watch, monitor),
+  ].filter_map(sentence => sentence)
+}
+
+fn contact(watch: Watch, monitor: Monitor) -> Text? {
+  last = watch.last_read_at else return "There are no readings."
+  match watch.condition(monitor.now, monitor.site.rules) {
+    :silent => "Silent since {words.date_and_time(last, monitor.now)}."
+    :unmeasured => "Too little has been measured since a start or a reset."
+    :measured(_) => none
+  }
+}
+
+// These are true of the last speeds that were measured, however long ago that was.
+fn movement(watch: Watch, now: Moment) -> Text? {
+  found = try watch.trend
+  since = words.date_and_time(watch.onset() else return "Its last speeds were steady.", now)
+  cause = if found.follows_rain { ", around rain" } else { "" }
+  match found.behavior {
+    :steady => panic("steady speeds have no onset")
+    :rising => "A rise began on {since}{cause}, and isn't yet sustained."
+    :accelerating => "Acceleration began on {since}{cause}."
+    :rain_response => "A brief rise began on {since}{cause}, and has turned."
+    :slowing => "It began to slow on {since}."
+  }
+}
+
+fn why_no_date(watch: Watch, monitor: Monitor) -> Text? {
+  match try watch.projection {
+    :too_few_rises(count) => "No date: speed has risen at {count} of the {monitor.site.rules.rising_readings} readings in a row that it takes."
+    :no_line_falls => "No date: no fitted line falls to zero."
+    :dated(_, _) => none
+  }
+}
+
+// Two to a row, each in the color of its line on the chart.
+fn list_fits(fits: [Fit], now: Moment) {
+  for first in 0..fits.size by 2 {
+    ui.row(
+      () => for index in first..min(first + 2, fits.size) {
+        fit = fits[index]
+        date = fit.zero_at().map(at => words.date_and_time(at, now)) else "no date"
+        text = "last {words.age(fit.to - fit.from)} → {date}, R² {fit.r_squared.to_fixed(2)}"
+        ui.label(text, style: styles.of_fit(index), width: :fixed(columns_per_fit))
+      }
+    )
+  }
+}
