@@ -52,6 +52,7 @@ fn movement(watch: Watch, now: Moment) -> Text? {
     :steady => panic("steady speeds have no onset")
     :rising => "A rise began on {since}{cause}, and isn't yet sustained."
     :accelerating => "Acceleration began on {since}{cause}."
+    :paused => "Acceleration began on {since}{cause}. It has eased, and may resume."
     :rain_response => "A brief rise began on {since}{cause}, and has turned."
     :slowing => "It began to slow on {since}."
   }

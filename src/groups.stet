@@ -13,7 +13,7 @@ fn motion(watch: Watch, now: Moment, rules: Rules) -> Motion? {
   latest = try watch.speeds.last()
   is_current = watch.condition(now, rules) is :measured(_)
   match try watch.trend?.behavior {
-    :rising | :accelerating => :speeding_up(try watch.onset(), latest.read_at)
+    :rising | :accelerating | :paused => :speeding_up(try watch.onset(), latest.read_at)
     :rain_response | :slowing if is_current => :falling_back
     :steady if is_current and latest.mm_per_day > rules.noise_mm_per_day =>
       :creeping(latest.mm_per_day)
@@ -57,7 +57,7 @@ pub fn find(watches: [Watch], now: Moment, rules: Rules) -> List<Group> {
 pub type Verdict =
   | shared(List<Size>)     // sustained acceleration, at two or more markers of one group
   | isolated(List<Size>)   // sustained acceleration that no neighbor shares
-  | too_early(List<Size>)  // a rise that's not yet sustained
+  | too_early(List<Size>)  // a rise that's not yet sustained, or has paused
   | unknown(List<Size>)    // markers that are silent or have no speed
   | not_accelerating
 
@@ -78,7 +78,7 @@ pub fn verdict(watches: [Watch], groups: [Group], now: Moment, rules: Rules) -> 
   // The slope is never given the all clear while one marker is silent, or speeding up.
   claim if result is :not_accelerating {
     every watch in watches {
-      watch.is_reporting(now, rules) and watch.trend?.behavior is not some(:rising | :accelerating)
+      watch.is_reporting(now, rules) and not watch.is_speeding_up()
     }
   }
 
@@ -90,7 +90,7 @@ pub fn verdict(watches: [Watch], groups: [Group], now: Moment, rules: Rules) -> 
   accelerating = indexes_where(watches, is_accelerating)
   if not accelerating.is_empty() { return :isolated(accelerating) }
 
-  rising = indexes_where(watches, watch => watch.trend?.behavior == :rising)
+  rising = indexes_where(watches, watch => watch.is_speeding_up())
   if not rising.is_empty() { return :too_early(rising) }
 
   unheard = indexes_where(watches, watch => watch.condition(now, rules) is not :measured(_))

@@ -29,8 +29,7 @@ data Span { from: Moment, to: Moment }
 // projected dates, unless they'd squeeze the readings into less than half of the width.
 fn span(watch: Watch, zoom: Zoom, now: Moment) -> Span? {
   last = try watch.last_read_at
-  history = if watch.trend?.behavior is some(:rising | :accelerating)
-      and watch.onset() is some(onset) {
+  history = if watch.is_speeding_up() and watch.onset() is some(onset) {
     max((last - onset) * 3 / 2, 1h)
   } else {
     usual_history

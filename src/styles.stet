@@ -27,7 +27,7 @@ pub fn of_condition(condition: Condition) -> Style {
   match condition {
     :silent | :unmeasured => missing
     :measured(:accelerating) => danger
-    :measured(:rising) => rising
+    :measured(:rising | :paused) => rising
     :measured(:rain_response) => rain
     :measured(:steady | :slowing) => Style {}
   }

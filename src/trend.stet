@@ -8,6 +8,7 @@ pub type Behavior =
   | steady
   | rising         // faster than it was, but not yet for long enough to tell why
   | accelerating   // a sustained rise
+  | paused         // fell back lately from a sustained rise, but only part of the way
   | rain_response  // rose briefly after rain, and has fallen back since
   | slowing        // any other fall
 
@@ -110,20 +111,39 @@ fn rise(speeds: [Speed], falls: [Rainfall], rules: Rules) -> Trend? {
 // Only a rise that has already turned can be called a response to rain.
 fn fall(speeds: [Speed], falls: [Rainfall], rules: Rules) -> Trend? {
   turn = try find_onset(speeds, :slower, rules)
-  if rise(speeds[..turn + 1], falls, rules) is some(before)
-      and before.behavior is :rising
-      and before.follows_rain {
-    return Trend { ..before, behavior: :rain_response }
+  slowing = Trend { behavior: :slowing, began: turn }
+  before = rise(speeds[..turn + 1], falls, rules) else return slowing
+  if before.behavior is :rising {
+    return if before.follows_rain { Trend { ..before, behavior: :rain_response } } else { slowing }
   }
 
-  Trend { behavior: :slowing, began: turn }
+  // A storm on an accelerating slope leaves a fall behind it, while the acceleration goes on
+  // beneath.
+  last = speeds[speeds.size - 1]
+  is_recent = last.centered_at - speeds[turn].centered_at <= 2 * rules.sustained_after.duration()
+  is_still_fast = Direction.faster.is_clear(speeds[before.began].mm_per_day, last.mm_per_day, rules)
+  if is_recent and is_still_fast { Trend { ..before, behavior: :paused } } else { slowing }
 }
 
 // Describes what the speeds are doing at their end. They have to be in order of time.
 pub fn classify(speeds: [Speed], falls: [Rainfall], rules: Rules) -> Trend {
   require not speeds.is_empty()
 
-  rise(speeds, falls, rules)
-    else fall(speeds, falls, rules)
-    else Trend { behavior: :steady, began: 0 }
+  latest = rise(speeds, falls, rules)
+    else return fall(speeds, falls, rules) else Trend { behavior: :steady, began: 0 }
+
+  // A rise out of a pause carries on the trend from before it, and needn't prove itself again.
+  if latest.behavior is :rising
+      and fall(speeds[..latest.began + 1], falls, rules) is some(before)
+      and before.behavior is :paused {
+    return Trend { ..before, behavior: :accelerating }
+  }
+
+  latest
+}
+
+// The marker is in a rise that hasn't been seen to end.
+pub table is_speeding_up(behavior: Behavior) -> Bool {
+  :rising or :accelerating or :paused   => true
+  :steady or :rain_response or :slowing => false
 }

@@ -51,9 +51,9 @@ test "a shower in the middle of a trend doesn't move its start" {
   expect found.behavior is :accelerating and speeds[found.began].centered_at < day(23)
 }
 
-test "a long rise that turns is slowing, and isn't put down to rain" {
-  speeds = simulated_speeds(33, ground_speed: at => 11.0 - min((at - 30.0).abs(), 10.0))
-  expect story(speeds, storm) == [:steady, :rising, :accelerating, :slowing]
+test "a long rise that turns pauses and then slows, and isn't put down to rain" {
+  speeds = simulated_speeds(40, ground_speed: at => 11.0 - min((at - 30.0).abs(), 10.0))
+  expect story(speeds, storm) == [:steady, :rising, :accelerating, :paused, :slowing]
 }
 
 test "weekly readings have to rise several times to be sustained" {
@@ -84,4 +84,13 @@ test "scatter that happens to run high doesn't put the onset early" {
   (seed, hours) = each((100, 11), (231, 7))
   speeds = simulated_speeds(36, hours, 0.02, seed, failing_on_day_40)
   expect (speeds[classify(speeds, [], Rules {}).began].centered_at - day(20)).abs() <= 24h * 3
+}
+
+test "a storm on an accelerating slope never gives it the all clear" {
+  (start, height) = (each(28, 30, 32), each(1.0, 2.0, 4.0, 8.0))
+  speeds =
+    simulated_speeds(39, ground_speed: at => failing_on_day_40(at) + pulse(at, F64(start), height))
+  told = story(speeds, [Rainfall { at: day(start), depth: 40 }])
+  expect told == [:steady, :rising, :accelerating]
+    or told == [:steady, :rising, :accelerating, :paused, :accelerating]
 }

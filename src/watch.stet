@@ -54,7 +54,7 @@ fn deserves_date(behavior: Behavior, latest: Speed, levels: [Level]) -> Bool {
   match behavior {
     :accelerating => true
     :rising => levels.all(level => latest.mm_per_day >= level.mm_per_day)
-    :steady | :rain_response | :slowing => false
+    :steady | :paused | :rain_response | :slowing => false
   }
 }
 
@@ -73,6 +73,12 @@ pub fn Watch.fits(self) -> List<Fit> {
   claim if @dates() is none { result.is_empty() }
 
   if @projection is some(:dated(_, fits)) { fits } else { [] }
+}
+
+pub fn Watch.is_speeding_up(self) -> Bool {
+  claim result == (@trend?.behavior is some(:rising | :accelerating | :paused))
+
+  @trend is some(found) and trend.is_speeding_up(found.behavior)
 }
 
 // When the rise or the fall that's going on began.

@@ -52,6 +52,7 @@ pub table condition(state: Condition) -> Str {
   :measured(:steady)        => "steady"
   :measured(:rising)        => "rising"
   :measured(:accelerating)  => "ACCELERATING"
+  :measured(:paused)        => "paused"
   :measured(:rain_response) => "rain response"
   :measured(:slowing)       => "slowing"
 }
@@ -70,7 +71,7 @@ pub fn verdict(monitor: Monitor, answer: Verdict) -> List<Text> {
   (opening, markers) = match answer {
     :shared(markers) => ("YES. Sustained acceleration is shared by", markers)
     :isolated(markers) => ("IN PLACES. No neighbor shares the acceleration of", markers)
-    :too_early(markers) => ("TOO EARLY TO TELL. Speed is rising at", markers)
+    :too_early(markers) => ("TOO EARLY TO TELL. Speed has risen at", markers)
     :unknown(markers) => ("UNKNOWN. There's no recent speed from", markers)
     :not_accelerating => return ["NO. Every marker is reporting, and none is speeding up."]
   }
