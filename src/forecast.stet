@@ -49,6 +49,22 @@ pub spec fn has_risen(speeds: [Speed], count: Int) -> Bool {
   }
 }
 
+// The speeds that rises are counted over: all of them, unless the team has set a spacing. Readings
+// a few minutes apart differ mostly by scatter, so they'd seldom rise several times in a row.
+pub fn spaced(speeds: [Speed], spacing: Duration?) -> List<Speed> {
+  claim if spacing is none { result == speeds }
+  claim result.last() == speeds.last()
+
+  gap = spacing else return copy speeds
+  var kept = List<Speed>()
+  for speed in reverse speeds {
+    if kept.last() is some(later) and later.read_at - speed.read_at < gap { continue }
+    kept.push(speed)
+  }
+
+  kept.reversed()
+}
+
 fn count_rises(speeds: [Speed]) -> Size {
   require not speeds.is_empty()
 
@@ -101,12 +117,17 @@ fn fit_spans(trend: [Speed], required: RiseCount) -> List<Fit> {
 }
 
 // Projects the trend that began at the index `began`.
-pub fn project(speeds: [Speed], began: Size, required: RiseCount) -> Projection {
+pub fn project(
+  speeds: [Speed],
+  began: Size,
+  required: RiseCount,
+  spacing: Duration? = none,
+) -> Projection {
   require began < speeds.size
 
-  claim (result is :too_few_rises(_)) == (not has_risen(speeds, required))
+  claim (result is :too_few_rises(_)) == (not has_risen(spaced(speeds, spacing), required))
 
-  rises = count_rises(speeds)
+  rises = count_rises(spaced(speeds, spacing))
   if rises < required { return :too_few_rises(rises) }
 
   fits = fit_spans(speeds[min(began, speeds.size - 1 - required)..], required)

@@ -56,3 +56,18 @@ test "any dates cover their lines, and come after their spans begin" (values: Li
     }
   }
 }
+
+test "with a spacing, rises are counted over readings that far apart, back from the latest" {
+  speeds = daily([9, 1, 5, 2, 9, 3, 4])
+  expect spaced(speeds, 48h) == [speeds[0], speeds[2], speeds[4], speeds[6]]
+  expect project(speeds, 0, 2, 48h) == :too_few_rises(0)
+  expect project(speeds, 0, 2, 48h + 1s) == :too_few_rises(1)
+  expect project(daily([1, 9, 2, 1, 4]), 0, 2, 48h) is not :too_few_rises(_)
+}
+
+test "a spacing keeps the date through frequent, noisy readings" {
+  speeds = simulated_speeds(36, 1, 0.02, 1, failing_on_day_40)
+  counts = List.filled_by(48, back => speeds.size - back)
+  expect counts.any(count => project(speeds[..count], 480, 4) is :too_few_rises(_))
+  expect counts.all(count => project(speeds[..count], 480, 4, 6h) is :dated(_, _))
+}

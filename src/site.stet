@@ -24,6 +24,7 @@ pub data Level { name: Name, mm_per_day: Threshold }
 // README.md says what each of these does.
 pub data Rules {
   rising_readings: RiseCount = 4,
+  rise_spacing: Period? = none,
   speed_window: Period = NanoDuration.of(24h),
   sustained_after: Period = NanoDuration.of(96h),
   silent_after: Period = NanoDuration.of(12h),
@@ -36,6 +37,8 @@ pub data Rules {
   // Averaging stretches any sudden change of speed over one window, which mustn't look sustained.
   where sustained_after.ns / 2 >= speed_window.ns,
     "sustained_after must be at least twice speed_window"
+
+pub fn Rules.spacing(self) -> Duration? { @rise_spacing.map(period => period.duration()) }
 
 pub data Site { name: Name, markers: Markers, levels: Levels, rules: Rules = Rules {} }
 

@@ -1,5 +1,5 @@
 // All that's known about one marker, and what may be said of it at a given time.
-import ./forecast { DateRange, Fit, Projection, has_risen }
+import ./forecast { DateRange, Fit, Projection, has_risen, spaced }
 import ./lamp { Lamp }
 import ./rain { Rainfall }
 import ./site { Level, Marker, Rules, Site }
@@ -28,7 +28,10 @@ pub fn Watch.new(marker: Marker, lamp: Lamp) -> Watch { Watch { marker, lamp } }
 
 // Starts over from all of the marker's readings, in order of time. Only the lamp carries on.
 pub fn Watch.assess(edit self, readings: [Reading], falls: [Rainfall], site: Site) {
-  claim if @dates() is not none { has_risen(@speeds, site.rules.rising_readings) }
+  claim if @dates() is not none {
+    has_risen(spaced(@speeds, site.rules.spacing()), site.rules.rising_readings)
+  }
+
   claim @last_read_at == readings.last()?.at
   claim every warning in old @lamp.unacknowledged { @lamp.unacknowledged.has(warning) }
 
@@ -44,7 +47,8 @@ pub fn Watch.assess(edit self, readings: [Reading], falls: [Rainfall], site: Sit
   @projection = none
   if @trend is some(found)
       and deserves_date(found.behavior, @speeds[@speeds.size - 1], site.levels) {
-    @projection = forecast.project(@speeds, found.began, site.rules.rising_readings)
+    @projection =
+      forecast.project(@speeds, found.began, site.rules.rising_readings, site.rules.spacing())
   }
 }
 
