@@ -158,10 +158,8 @@ fn cell(monitor: Monitor, at: Size, column: Column) -> Run {
     :condition => Run { text: words.condition(condition), style: styles.of_condition(condition) }
     :speed => {
       latest = watch.latest_speed else return Run { text: "" }
-      Run {
-        text: "{if latest.is_partial { "≥" } else { "" }}{words.speed(latest.mm_per_day)}",
-        style,
-      }
+      bound = if not latest.is_partial { "" } else if latest.mm_per_day < 0 { "≤" } else { "≥" }
+      Run { text: "{bound}{words.speed(latest.mm_per_day)}", style }
     }
     :group => {
       group = monitor.groups.find_where(members => members.has(at))
