@@ -87,8 +87,16 @@ fn is_sustained(rise: [Speed], rules: Rules) -> Bool {
   top = rise.map(speed => speed.mm_per_day).max() else panic("a rise has speeds")
   near_top = top - margin(top, rules)
   arrival = rise.find_where(speed => speed.mm_per_day >= near_top) else panic("it's near")
-  rise.size > rules.rising_readings
-    and rise[arrival].centered_at - rise[departure].centered_at >= rules.sustained_after.duration()
+
+  // No one gap counts for more than its share, or an outage would stand in for days of watching.
+  needed = rules.sustained_after.duration()
+  share = needed / rules.rising_readings + 1us
+  var watched = 0s
+  for at in departure..arrival {
+    watched += min(rise[at + 1].centered_at - rise[at].centered_at, share)
+  }
+
+  watched >= needed
 }
 
 // Rain explains a rise if enough fell shortly before it, or as it got going.

@@ -1,4 +1,5 @@
-import ./helpers { day, failing_on_day_40, hour, pulse, simulated_speeds }
+import ./helpers { day, failing_on_day_40, hour, pulse, simulated_readings, simulated_speeds }
+import ./track
 
 const storm = [Rainfall { at: Moment.from_seconds(1_798_761_600) + 24h * 20, depth: 40 }]
 
@@ -93,4 +94,10 @@ test "a storm on an accelerating slope never gives it the all clear" {
   told = story(speeds, [Rainfall { at: day(start), depth: 40 }])
   expect told == [:steady, :rising, :accelerating]
     or told == [:steady, :rising, :accelerating, :paused, :accelerating]
+}
+
+test "an outage doesn't make a brief rise after it look sustained" {
+  readings = simulated_readings(23, 1, ground_speed: at => 1.0 + pulse(at, 20.2, 6.0))
+    .filter(reading => not (day(10) < reading.at < day(20) + 18h))
+  expect not story(speed.speeds(track.steps(readings, 10), 24h)[12..]).has(:accelerating)
 }
