@@ -125,3 +125,10 @@ test "any readings can be drawn" (rows: List<(u8, i16, Bool)>, zoom: Zoom, plot:
   screen.focus = Focus { plot, zoom }
   expect screen.after("").contains(plot.title)
 }
+
+test "a logger whose clock has gone back to the year 1 can be drawn" {
+  var screen = screen_on(day(0))
+  screen.monitor.read_movement("time,marker,mm,event\n0001-01-01T00:00:00Z,A,0\n")
+  screen.monitor.advance(day(0))
+  expect screen.after("--------").contains("Silent since 1 Jan 1 00:00")
+}
