@@ -11,6 +11,7 @@ pub type Name = Text
 type Period = NanoDuration where it.ns >= 60_000_000_000, "must be at least 1m"
 type Distance = Millimeters where it > 0, "must be above 0"
 type Threshold = MmPerDay where it > 0, "must be above 0"
+type Noise = MmPerDay where 0 < it <= 1_000_000, "must be above 0, and at most a kilometer a day"
 type Meters = F64 where it >= 0.0, "can't be negative"
 
 // Two rises take three speeds, which are the fewest that can disagree with a straight line.
@@ -28,7 +29,7 @@ pub data Rules {
   speed_window: Period = NanoDuration.of(24h),
   sustained_after: Period = NanoDuration.of(96h),
   silent_after: Period = NanoDuration.of(12h),
-  noise_mm_per_day: Threshold = 0.2,
+  noise_mm_per_day: Noise = 0.2,
   reset_drop_mm: Distance = 10,
   rain_mm: Distance = 10,
   rain_lag: Period = NanoDuration.of(48h),

@@ -20,6 +20,7 @@ test "a rule that's misspelled or makes no sense is refused" {
     `"speed_window":"0s"`,
     `"speed_window":"49h"`,
     `"noise_mm_per_day":0`,
+    `"noise_mm_per_day":9000000000000000`,
     `"neighbor_m":-1`,
   )
   expect site_with(rules: rule) fails json.Error { .. }
