@@ -62,7 +62,8 @@ pub fn Lamp.level(self) -> Level? {
 
 // The lamp then follows the marker's last level, so it stays lit for as long as that does.
 pub fn Lamp.acknowledge(edit self) {
-  claim @unacknowledged.is_empty() and @last_level == old @last_level
+  claim @unacknowledged.is_empty()
+  claim @last_level == old @last_level and @last_read_at == old @last_read_at
   claim every warning: Warning { @acknowledged.has(warning) == (old self).knows(warning) }
 
   @acknowledged.add_all(@unacknowledged)
@@ -91,6 +92,11 @@ pub fn Lamp.observe(edit self, speeds: [Speed], levels: [Level]) {
 
   claim if severity(@last_level) < severity(old @last_level) {
     speeds.last() is some(latest) and not latest.is_partial and (old self).is_news(latest)
+  }
+
+  claim match speeds.last() {
+    some(latest) => @last_read_at == max(latest.read_at, (old @last_read_at) else latest.read_at)
+    none => @last_read_at == old @last_read_at
   }
 
   for level in levels {

@@ -1,6 +1,6 @@
 // All that's known about one marker, and what may be said of it at a given time.
 import ./forecast { DateRange, Fit, Projection, has_risen, spaced }
-import ./lamp { Lamp }
+import ./lamp { Lamp, severity }
 import ./rain { Rainfall }
 import ./site { Level, Marker, Rules, Site }
 import ./speed { Speed }
@@ -34,6 +34,11 @@ pub fn Watch.assess(edit self, readings: [Reading], falls: [Rainfall], site: Sit
 
   claim @last_read_at == readings.last()?.at
   claim every warning in old @lamp.unacknowledged { @lamp.unacknowledged.has(warning) }
+  claim if severity(@lamp.last_level) < severity(old @lamp.last_level) {
+    @latest_speed is some(latest)
+      and not latest.is_partial
+      and not ((old @lamp.last_read_at) is some(before) and latest.read_at <= before)
+  }
 
   @last_read_at = readings.last()?.at
   @steps = track.steps(readings, site.rules.reset_drop_mm)
@@ -64,6 +69,7 @@ fn deserves_date(behavior: Behavior, latest: Speed, levels: [Level]) -> Bool {
 
 pub fn Watch.acknowledge(edit self) {
   claim @lamp.unacknowledged.is_empty() and @lamp.last_level == old @lamp.last_level
+  claim identical(self, Watch { ..old self, lamp: @lamp })
 
   @lamp.acknowledge()
 }
