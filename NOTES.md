@@ -3,10 +3,14 @@
 ## Open questions
 - **What is "risen over the required number of readings"?** Taken strictly: the speed rose at every
   one of the latest `rising_readings` readings. So one flat reading withdraws the date, though the
-  marker is still shown as accelerating. With frequent, noisy readings the date will come and go.
+  marker is still shown as accelerating. With frequent, noisy readings the date will come and go,
+  unless the team sets `rise_spacing`, which then overlooks dips between the readings that it counts.
 - **How is a reset known?** The movement file says so. A large step uphill is taken for one too. An
-  unmarked step downhill can't be told from a slip, so it counts as movement.
+  unmarked step downhill can't be told from a slip, so it counts as movement. So does the return
+  from a logger's stand-in value, such as -9999.
 - **What lights a warning level?** A marker's speed alone. Rain and neighbors never hold one back.
+- **What is "moving together"?** Neighbors that are both speeding up over the same time, both falling
+  back, or both creeping faster than the noise and within a factor of two. Groups are chains of those.
 
 ## Rules that must always hold
 1. No date is projected unless speed has risen over the required number of readings.
@@ -17,3 +21,28 @@
    hides acceleration that goes on.
 6. Only neighbors that move together are grouped.
 7. A row or a file that can't be used is reported, and never passed over in silence.
+
+## Other rules that a user would notice
+- Times on the screen are in UTC. Fractions of a second are dropped, and mm are rounded to 0.001.
+- A reading can be up to 10 km either side of zero, and a row of rain up to 10 m.
+- Only an accelerating marker gets a date, or a rising one that's at the highest level.
+- The spans are the whole trend and its last three quarters, half and quarter. A span that's shorter
+  than the required rises is stretched to hold them. A miss counts relative to the size of its value.
+- A silent marker keeps its dates, and if it was speeding up, its group and its part in the answer.
+- Acceleration is shared if two markers of one group are accelerating.
+- A pause ends after twice `sustained_after`. A rise out of one carries on the same trend.
+- A rise that gains less than the scatter in each `sustained_after` counts as steady.
+- A gap between readings counts toward `sustained_after` as at most one `rising_readings`th of it.
+- Movement uphill lights a level too, but is never called acceleration.
+- A speed over less than half a window is a bound, shown with ≥ or ≤. It can only raise a level.
+- The interval that holds a reset is left out, with any real movement in it.
+- A row that can't be used is taken for a reset if it's damaged or has anything under `event`.
+- A second movement row for one time is just a new starting point. Of two rain rows, the last counts.
+- A row that's dated in the future waits for its time, and a last line waits for its line break.
+- A file that's edited or replaced is read again. If one can't be read, its earlier rows stand.
+- The first start lights every level that the file's history reached. Each new spell at a level needs
+  its own acknowledgment, even if it's in readings that arrive late.
+- Correcting a file doesn't put out a warning, and a marker's last level waits for its next reading.
+- It won't start (exit code 2) if site.json or the saved warnings can't be read, if another copy is
+  watching the folder, or if a marker with a `!` has been taken out of site.json.
+- If the warnings can't be saved, it says so and keeps trying. Quitting then exits with 1.
