@@ -35,6 +35,7 @@
 - A gap between readings counts toward `sustained_after` as at most one `rising_readings`th of it.
 - Movement uphill lights a level too, but is never called acceleration.
 - A speed over less than half a window is a bound, shown with ≥ or ≤. It can only raise a level.
+  So a marker's last level is the highest of its last full speed's and those of any bounds since.
 - The interval that holds a reset is left out, with any real movement in it.
 - A row that can't be used is taken for a reset if it's damaged or has anything under `event`.
 - A second movement row for one time is just a new starting point. Of two rain rows, the last counts.

@@ -1,7 +1,7 @@
 // One marker's warning lamp. It's the only state that can't be worked out from the readings again.
 import json { Json }
 import ./site { Level, MmPerDay }
-import ./speed { Speed }
+import ./speed { Speed, are_in_order }
 
 // A spell at or above a level. It's known by when it began, so reading the same file again doesn't
 // light it again, while a spell in readings that arrive late still does.
@@ -10,7 +10,8 @@ pub data Warning { level: Level, began: Moment }
 pub type Lamp {
   pub readonly unacknowledged: Set<Warning> = Set(),
   pub readonly acknowledged: Set<Warning> = Set(),
-  // The level of the latest speed, and when that was read. They outlast the readings themselves.
+  // The highest level since the last full speed, counting that one, and when the latest speed was
+  // read. They outlast the readings themselves.
   pub readonly last_level: Level? = none,
   pub readonly last_read_at: Moment? = none,
 }
@@ -23,16 +24,27 @@ pub fn Lamp.new() -> Lamp { Lamp {} }
 pub fn severity(level: Level?) -> MmPerDay { level?.mm_per_day else 0 }
 
 // Either direction counts, so an instrument that's wired backward still warns.
+pub spec fn is_at(speed: Speed, level: Level) -> Bool {
+  speed.mm_per_day >= level.mm_per_day or speed.mm_per_day <= -level.mm_per_day
+}
+
 fn reaches(speed: Speed, level: Level) -> Bool {
-  claim result == (speed.mm_per_day >= level.mm_per_day or speed.mm_per_day <= -level.mm_per_day)
+  claim result == is_at(speed, level)
 
   speed.mm_per_day.abs() >= level.mm_per_day
 }
 
 spec fn begins_spell(speeds: [Speed], at: Int, level: Level) -> Bool {
   0 <= at < speeds.size
-    and reaches(speeds[at], level)
-    and (at == 0 or not reaches(speeds[at - 1], level))
+    and is_at(speeds[at], level)
+    and (at == 0 or not is_at(speeds[at - 1], level))
+}
+
+// A speed came up to this level, and no full speed has been measured since.
+pub spec fn stands_at(speeds: [Speed], level: Level) -> Bool {
+  any at in 0..speeds.size {
+    is_at(speeds[at], level) and every later in at + 1..speeds.size { speeds[later].is_partial }
+  }
 }
 
 pub spec fn Lamp.knows(self, warning: Warning) -> Bool {
@@ -70,28 +82,60 @@ pub fn Lamp.acknowledge(edit self) {
   @unacknowledged = Set()
 }
 
-// Takes in all of a marker's speeds, in order of time.
-pub fn Lamp.observe(edit self, speeds: [Speed], levels: [Level]) {
-  // Each time that the speed comes up to a level, that's lit, unless it's been acknowledged.
-  claim every level in levels {
+// The lamp shows all that these speeds call for.
+pub spec fn Lamp.covers(self, speeds: [Speed], levels: [Level]) -> Bool {
+  @knows_spells(speeds, levels) and @holds_level(speeds, levels)
+}
+
+// Each time that the speed came up to a level, that was lit, though it may have been acknowledged.
+spec fn Lamp.knows_spells(self, speeds: [Speed], levels: [Level]) -> Bool {
+  every level in levels {
     every at in 0..speeds.size {
       if begins_spell(speeds, at, level) { @knows(Warning { level, began: speeds[at].read_at }) }
     }
   }
+}
 
-  // No readings put a warning out.
+spec fn Lamp.holds_level(self, speeds: [Speed], levels: [Level]) -> Bool {
+  every level in levels {
+    if stands_at(speeds, level) { severity(@last_level) >= level.mm_per_day }
+  }
+}
+
+// The last full speed of these was read after all that the lamp has been given.
+pub spec fn Lamp.is_outdated_by(self, speeds: [Speed]) -> Bool {
+  speeds.find_last_where(speed => not speed.is_partial) is some(at)
+    and not (@last_read_at is some(before) and speeds[at].read_at <= before)
+}
+
+// Nothing in the last level comes from other speeds than these. With `covers`, that leaves just one
+// level that it can be.
+spec fn Lamp.follows_only(self, speeds: [Speed]) -> Bool {
+  @last_read_at == speeds.last()?.read_at
+    and if @last_level is some(level) { stands_at(speeds, level) }
+}
+
+// Takes in all of a marker's speeds, in order of time.
+pub fn Lamp.observe(edit self, speeds: [Speed], levels: [Level]) {
+  claim @covers(speeds, levels)
+
+  // No readings put a warning out, and none is lit without a speed that's at its level.
   claim every warning in old @unacknowledged { @unacknowledged.has(warning) }
   claim identical(@acknowledged, old @acknowledged)
-
-  // The last level is as high as the latest speed, and only a newer, full measurement lowers it.
-  claim if speeds.last() is some(latest) {
-    every level in levels {
-      if reaches(latest, level) { severity(@last_level) >= level.mm_per_day }
-    }
+  claim every warning in @unacknowledged {
+    (old @unacknowledged).has(warning) or is_due(warning, speeds, levels)
   }
 
-  claim if severity(@last_level) < severity(old @last_level) {
-    speeds.last() is some(latest) and not latest.is_partial and (old self).is_news(latest)
+  // Only a newer, full speed lowers the last level, and then to no more than the speeds call for.
+  claim severity(@last_level) >= severity(old @last_level) or (old self).is_outdated_by(speeds)
+  claim if @last_level is some(level) {
+    (levels.has(level) and stands_at(speeds, level))
+      or (level == old @last_level and not (old self).is_outdated_by(speeds))
+  }
+
+  // It makes no difference how many of these speeds the lamp had been given already.
+  claim every seen in 0..=speeds.size {
+    if are_in_order(speeds) and (old self).follows_only(speeds[..seen]) { @follows_only(speeds) }
   }
 
   claim match speeds.last() {
@@ -99,30 +143,62 @@ pub fn Lamp.observe(edit self, speeds: [Speed], levels: [Level]) {
     none => @last_read_at == old @last_read_at
   }
 
-  for level in levels {
-    for at, speed in speeds {
-      if reaches(speed, level) and (at == 0 or not reaches(speeds[at - 1], level)) {
-        warning = Warning { level, began: speed.read_at }
-        if not @acknowledged.has(warning) { @unacknowledged.add(warning) }
-      }
+  for level in levels { @light_spells(speeds, level) }
+
+  // Partial speeds may have come along with the last full one, and mustn't hide it.
+  latest = speeds.last() else return
+  last_full = speeds.find_last_where(speed => not speed.is_partial)
+  reached = highest_level(speeds[(last_full else 0)..], levels)
+  if severity(reached) > severity(@last_level) or (last_full is some(at) and @is_news(speeds[at])) {
+    @last_level = reached
+  }
+
+  if @is_news(latest) { @last_read_at = latest.read_at }
+}
+
+pub spec fn is_due(warning: Warning, speeds: [Speed], levels: [Level]) -> Bool {
+  levels.has(warning.level) and any speed in speeds {
+    speed.read_at == warning.began and is_at(speed, warning.level)
+  }
+}
+
+fn Lamp.light_spells(edit self, speeds: [Speed], level: Level) {
+  claim identical(self, Lamp { ..old self, unacknowledged: @unacknowledged })
+  claim every warning in old @unacknowledged { @unacknowledged.has(warning) }
+  claim every at in 0..speeds.size {
+    if begins_spell(speeds, at, level) { @knows(Warning { level, began: speeds[at].read_at }) }
+  }
+
+  claim every warning in @unacknowledged {
+    (old @unacknowledged).has(warning) or is_due(warning, speeds, [level])
+  }
+
+  for at, speed in speeds {
+    if reaches(speed, level) and (at == 0 or not reaches(speeds[at - 1], level)) {
+      warning = Warning { level, began: speed.read_at }
+      if not @acknowledged.has(warning) { @unacknowledged.add(warning) }
+    }
+  }
+}
+
+fn highest_level(speeds: [Speed], levels: [Level]) -> Level? {
+  claim if result is some(level) {
+    levels.has(level) and any speed in speeds { is_at(speed, level) }
+  }
+
+  claim every level in levels {
+    every speed in speeds {
+      if is_at(speed, level) { severity(result) >= level.mm_per_day }
     }
   }
 
-  if speeds.last() is some(latest) { @follow(latest, levels) }
+  levels
+    .filter(level => speeds.any(speed => reaches(speed, level)))
+    .max_by(level => level.mm_per_day)
 }
 
 fn Lamp.is_news(self, speed: Speed) -> Bool {
   claim result == (@last_read_at is none or (@last_read_at is some(at) and at < speed.read_at))
 
   speed.read_at > (@last_read_at else return true)
-}
-
-fn Lamp.follow(edit self, latest: Speed, levels: [Level]) {
-  reached = levels.filter(level => reaches(latest, level)).max_by(level => level.mm_per_day)
-  is_news = @is_news(latest)
-  if severity(reached) > severity(@last_level) or (is_news and not latest.is_partial) {
-    @last_level = reached
-  }
-
-  if is_news { @last_read_at = latest.read_at }
 }

@@ -84,3 +84,45 @@ test "the lamp shows the fastest speed since it was last acknowledged" (events: 
       == if shown >= 50 { "Alarm" } else if shown >= 5 { "Watch" } else { "off" }
   }
 }
+
+// One speed an hour, each with whether it's partial.
+fn hourly(values: [(Int, Bool)]) -> List<Speed> {
+  List.filled_by(values.size, at => Speed {
+    read_at: hour(at),
+    centered_at: hour(at),
+    mm_per_day: MmPerDay.units(values[at].0 * 1000),
+    is_partial: values[at].1,
+  })
+}
+
+test "a partial speed doesn't displace a speed that came along with it" {
+  var lamp = Lamp.new()
+  lamp.observe(hourly([(1, false), (60, each(false, true)), (2, true)]), levels)
+  expect lamp.last_level == levels[1]
+}
+
+test "a full speed lowers the level, though a partial one came along after it" {
+  var lamp = Lamp.new()
+  lamp.observe(hourly([(60, false)]), levels)
+  lamp.observe(hourly([(60, false), (6, false), (2, true)]), levels)
+  expect lamp.last_level == levels[0]
+}
+
+test "a newer partial speed doesn't let a corrected full one lower the level" {
+  var lamp = Lamp.new()
+  lamp.observe(hourly([(60, false)]), levels)
+  lamp.observe(hourly([(1, false), (2, true)]), levels)
+  expect lamp.last_level == levels[1]
+}
+
+test "the last level is the same however the speeds are batched" (values: List<(i8, Bool, Bool)>) {
+  all_speeds = hourly(values.map(((value, is_partial, _)) => (Int(value), is_partial)))
+  var lamp = Lamp.new(), held = 0
+  for at, (value, is_partial, ends_batch) in values {
+    held = max(Int(value).abs(), if is_partial { held } else { 0 })
+    if ends_batch or at == values.size - 1 {
+      lamp.observe(all_speeds[..at + 1], levels)
+      expect severity(lamp.last_level) == if held >= 50 { 50 } else if held >= 5 { 5 } else { 0 }
+    }
+  }
+}

@@ -165,3 +165,28 @@ test "a save that fails is tried again, and is reported if it never works" with 
     }
   })
 }
+
+test "a silent marker keeps its level, though its last speed was partial" with scenarios {
+  on_hill(() => {
+    write_file("hill/site.json", site_json.replace("50", "25"))
+    now = Clock.now()
+    var moving = "time,marker,mm,event\n"
+    for hours in 0..=48 {
+      moving.add("{now - 108h + 1h * hours},A,{F64(hours) * 1.25}\n")
+    }
+
+    whole = "{moving}{now - 36h},A,0,reset\n{now - 35h},A,1.25\n"
+
+    before = each("not running", "stopped in between", "running")
+    write_file("hill/movement.csv", if before == "not running" { whole } else { moving })
+    var app = start_showing("! Alarm SILENT")
+    if before == "stopped in between" { expect exit_after(app, "q") == 0 }
+    write_file("hill/movement.csv", whole)
+    if before == "stopped in between" { app = start_showing("! Alarm SILENT") }
+
+    expect shows(app, "≥2.50")
+    app.type_text("a")
+    expect becomes_true(5s, () => not screen(app).contains("to acknowledge"))
+    expect screen(app).contains(" Alarm SILENT") and exit_after(app, "q") == 0
+  })
+}

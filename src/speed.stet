@@ -14,6 +14,12 @@ pub data Speed {
   is_partial: Bool = false,
 }
 
+pub spec fn are_in_order(speeds: [Speed]) -> Bool {
+  every later in 0..speeds.size {
+    every earlier in 0..later { speeds[earlier].read_at < speeds[later].read_at }
+  }
+}
+
 // Sums over some steps. `time_weight` adds up each one's length times twice its middle, in seconds.
 data Totals { microns: i128 = 0, seconds: i128 = 0, time_weight: i128 = 0 }
 

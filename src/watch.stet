@@ -35,9 +35,10 @@ pub fn Watch.assess(edit self, readings: [Reading], falls: [Rainfall], site: Sit
   claim @last_read_at == readings.last()?.at
   claim every warning in old @lamp.unacknowledged { @lamp.unacknowledged.has(warning) }
   claim if severity(@lamp.last_level) < severity(old @lamp.last_level) {
-    @latest_speed is some(latest)
-      and not latest.is_partial
-      and not ((old @lamp.last_read_at) is some(before) and latest.read_at <= before)
+    any speed in @speeds {
+      not speed.is_partial
+        and not ((old @lamp.last_read_at) is some(before) and speed.read_at <= before)
+    }
   }
 
   @last_read_at = readings.last()?.at
