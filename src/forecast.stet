@@ -49,17 +49,46 @@ pub spec fn has_risen(speeds: [Speed], count: Int) -> Bool {
   }
 }
 
-// The speeds that rises are counted over: all of them, unless the team has set a spacing. Readings
-// a few minutes apart differ mostly by scatter, so they'd seldom rise several times in a row.
+// The speeds that rises are counted over. That's all of them, unless the team has set a spacing.
+// Then it's the latest, the last one that's at least that long before it, and so on back.
+pub spec fn counted(speeds: [Speed], spacing: Duration?) -> [Speed] {
+  // No speed is made up, and none are closer together than the team allows.
+  claim result.last() == speeds.last() and every speed in result { speeds.has(speed) }
+  claim if spacing is some(gap) {
+    every i in 1..result.size { result[i].read_at - result[i - 1].read_at >= gap }
+  }
+
+  gap = spacing else return speeds
+  latest = speeds.last() else return []
+  earlier = speeds[..speeds.size - 1]
+  at = earlier.find_last_where(speed => latest.read_at - speed.read_at >= gap) else return [latest]
+  counted(speeds[..at + 1], spacing) + [latest]
+}
+
+// Readings a few minutes apart differ mostly by scatter, so they'd seldom rise several times in a
+// row.
 pub fn spaced(speeds: [Speed], spacing: Duration?) -> List<Speed> {
+  claim result == counted(speeds, spacing)
   claim if spacing is none { result == speeds }
   claim result.last() == speeds.last()
 
   gap = spacing else return copy speeds
   var kept = List<Speed>()
-  for speed in reverse speeds {
+  spec var last_kept = speeds.size
+  for at, speed in reverse speeds {
+    invariant at <= last_kept <= speeds.size and kept.is_empty() == (at == speeds.size)
+    invariant if kept.last() is some(later) {
+      last_kept < speeds.size
+        and later == speeds[last_kept]
+        and kept[0] == speeds[speeds.size - 1]
+        and (every skipped in at..last_kept { later.read_at - speeds[skipped].read_at < gap })
+        and counted(speeds, spacing)
+          == counted(speeds[..last_kept + 1], spacing) + kept[..kept.size - 1].reversed()
+    }
+
     if kept.last() is some(later) and later.read_at - speed.read_at < gap { continue }
     kept.push(speed)
+    spec last_kept = at
   }
 
   kept.reversed()
@@ -125,7 +154,7 @@ pub fn project(
 ) -> Projection {
   require began < speeds.size
 
-  claim (result is :too_few_rises(_)) == (not has_risen(spaced(speeds, spacing), required))
+  claim (result is :too_few_rises(_)) == (not has_risen(counted(speeds, spacing), required))
 
   rises = count_rises(spaced(speeds, spacing))
   if rises < required { return :too_few_rises(rises) }

@@ -1,5 +1,5 @@
 // All that's known about one marker, and what may be said of it at a given time.
-import ./forecast { DateRange, Fit, Projection, has_risen, spaced }
+import ./forecast { DateRange, Fit, Projection, counted, has_risen }
 import ./lamp { Lamp, severity }
 import ./rain { Rainfall }
 import ./site { Level, Marker, Rules, Site }
@@ -29,7 +29,7 @@ pub fn Watch.new(marker: Marker, lamp: Lamp) -> Watch { Watch { marker, lamp } }
 // Starts over from all of the marker's readings, in order of time. Only the lamp carries on.
 pub fn Watch.assess(edit self, readings: [Reading], falls: [Rainfall], site: Site) {
   claim if @dates() is not none {
-    has_risen(spaced(@speeds, site.rules.spacing()), site.rules.rising_readings)
+    has_risen(counted(@speeds, site.rules.spacing()), site.rules.rising_readings)
   }
 
   claim @last_read_at == readings.last()?.at
