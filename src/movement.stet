@@ -66,6 +66,8 @@ fn Instrument.add_bare_reset(edit self, row: Row) {
 // Returns a listed marker's readings in order of time. A reading at the very time of a reset could
 // be from either side of it, so only the one on the reset's own row is trusted to be from after.
 pub fn MovementLog.readings(self, marker: Str) -> List<Reading> {
+  claim track.are_sorted(result)
+
   instrument = @instruments.get(marker) else panic("the log was made with every marker")
   var readings = instrument.readings.sorted_by(reading => (reading.at, reading.is_reset))
   for at in reverse 1..readings.size {

@@ -25,6 +25,10 @@ data Totals { microns: i128 = 0, seconds: i128 = 0, time_weight: i128 = 0 }
 
 // The part of a step that comes after the second `start`, taking its speed to be even.
 fn part_after(step: Step, start: Int) -> Totals {
+  claim if start < step.to.seconds() {
+    result.seconds == seconds_after(step, start) and result.microns == microns_after(step, start)
+  }
+
   to = i128(step.to.seconds())
   from = i128(max(step.from.seconds(), start))
   Totals {
@@ -52,25 +56,96 @@ fn Totals.speed(self, read_at: Moment, window: Duration) -> Speed {
   }
 }
 
-// Returns a speed for each step. The steps have to be in order, and on whole seconds.
+// The second at which the window that ends with this step begins.
 //
 // A step that's longer than the window is used whole when it's the latest. After that, only its
 // part in the window counts, so that a long outage doesn't water down the readings that follow it.
+spec fn window_start(latest: Step, window: Duration) -> Int {
+  min(latest.to - window, latest.from).seconds()
+}
+
+spec fn seconds_after(step: Step, start: Int) -> Int {
+  max(step.to.seconds() - max(step.from.seconds(), start), 0)
+}
+
+spec fn microns_after(step: Step, start: Int) -> Int {
+  (from, to) = (step.from.seconds(), step.to.seconds())
+  if to <= start { return 0 }
+  if from >= start { step.distance.units } else { step.distance.units * (to - start) / (to - from) }
+}
+
+// The speed is the distance in the window that ends with the last of these steps, over the time
+// that was measured in it, or over half a window if that's more.
+spec fn is_average(speed: Speed, steps: [Step], window: Duration) -> Bool {
+  latest = steps.last() else return false
+  start = window_start(latest, window)
+  seconds = steps.sum(step => seconds_after(step, start))
+  microns = steps.sum(step => microns_after(step, start))
+  spread_over = max(seconds, window.seconds() / 2)
+  speed.read_at == latest.to
+    and speed.is_partial == (seconds < window.seconds() / 2)
+    and spread_over > 0
+    and speed.mm_per_day.units == microns * seconds_per_day / spread_over
+}
+
+// There's a speed for each step, which depends on no later one.
+pub spec fn are_speeds_of(speeds: [Speed], steps: [Step], window: Duration) -> Bool {
+  speeds.size == steps.size
+    and every at in 0..steps.size { is_average(speeds[at], steps[..at + 1], window) }
+}
+
+// Returns a speed for each step.
 pub fn speeds(steps: [Step], window: Duration) -> List<Speed> {
+  proved require track.are_in_order(steps)
+
+  claim are_speeds_of(result, steps, window)
+  claim are_in_order(result)
+
   var found = List<Speed>(), oldest = 0, after_oldest = Totals {}
   for latest, step in steps {
+    invariant found.size == latest and 0 <= oldest <= max(latest - 1, 0)
+    invariant every at in 0..latest { found[at].read_at == steps[at].to }
+    invariant every at in 0..latest { is_average(found[at], steps[..at + 1], window) }
+    invariant after_oldest.adds_up(steps[min(oldest + 1, latest)..latest])
+    invariant oldest == 0
+      or steps[oldest - 1].to.seconds() <= window_start(steps[latest - 1], window)
+
     if latest > 0 { after_oldest.add(whole(step)) }
 
-    start = min(step.to - window, step.from)
-    while steps[oldest].to <= start {
+    start = min(step.to - window, step.from).seconds()
+    prove latest == 0 or window_start(steps[latest - 1], window) <= start
+    while steps[oldest].to.seconds() <= start {
+      invariant 0 <= oldest <= latest
+      invariant after_oldest.adds_up(steps[oldest + 1..latest + 1])
+      invariant oldest == 0 or steps[oldest - 1].to.seconds() <= start
+
       oldest += 1
       after_oldest.add(whole(steps[oldest]), sign: -1)
     }
 
-    var totals = part_after(steps[oldest], start.seconds())
+    var totals = part_after(steps[oldest], start)
     totals.add(after_oldest)
+    proof window_sums(steps[..latest + 1], oldest, start)
     found.push(totals.speed(step.to, window))
   }
 
   found
+}
+
+spec fn Totals.adds_up(self, steps: [Step]) -> Bool {
+  @microns == steps.sum(step => step.distance.units)
+    and @seconds == steps.sum(step => step.to.seconds() - step.from.seconds())
+}
+
+// The steps before `oldest` are out of the window, and those after it are wholly inside.
+proof fn window_sums(steps: [Step], oldest: Int, start: Int) {
+  require track.are_in_order(steps), 0 <= oldest < steps.size
+  require start < steps[oldest].to.seconds()
+  require oldest == 0 or steps[oldest - 1].to.seconds() <= start
+
+  claim steps.sum(step => seconds_after(step, start))
+    == seconds_after(steps[oldest], start)
+      + steps[oldest + 1..].sum(step => step.to.seconds() - step.from.seconds())
+  claim steps.sum(step => microns_after(step, start))
+    == microns_after(steps[oldest], start) + steps[oldest + 1..].sum(step => step.distance.units)
 }

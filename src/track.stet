@@ -8,8 +8,9 @@ pub type Position = Millimeters where -10_000_000 <= it <= 10_000_000
 // `is_reset` says that the zero has changed since the reading before this one.
 pub data Reading { at: Moment, position: Position, is_reset: Bool = false }
 
-// The ground moved this far downhill between two readings.
-pub data Step { from: Moment, to: Moment, distance: Millimeters } where from < to
+// The ground moved this far downhill between two readings. Speeds count time in whole seconds.
+pub data Step { from: Moment, to: Moment, distance: Millimeters }
+  where from.seconds() < to.seconds()
 
 // Ground doesn't jump uphill, so a drop of `reset_drop` or more is a reset that nobody recorded.
 fn is_reset_between(before: Reading, after: Reading, reset_drop: Millimeters) -> Bool {
@@ -17,7 +18,9 @@ fn is_reset_between(before: Reading, after: Reading, reset_drop: Millimeters) ->
 }
 
 spec fn is_measured(before: Reading, after: Reading, reset_drop: Millimeters) -> Bool {
-  before.at < after.at and not after.is_reset and before.position - after.position < reset_drop
+  before.at.seconds() < after.at.seconds()
+    and not after.is_reset
+    and before.position - after.position < reset_drop
 }
 
 spec fn joins(step: Step, before: Reading, after: Reading) -> Bool {
@@ -26,29 +29,52 @@ spec fn joins(step: Step, before: Reading, after: Reading) -> Bool {
     and step.distance == after.position - before.position
 }
 
-// The time around a reset is left out along with its distance. Counting it as a time of no movement
-// would make a marker look slower just when its instrument runs out of travel.
-pub fn steps(readings: [Reading], reset_drop: Millimeters) -> List<Step> {
-  // Every step joins two successive readings that have no reset between them.
-  claim every step in result {
+pub spec fn are_sorted(readings: [Reading]) -> Bool {
+  every later in 0..readings.size {
+    every earlier in 0..later { readings[earlier].at <= readings[later].at }
+  }
+}
+
+// No time is counted twice.
+pub spec fn are_in_order(steps: [Step]) -> Bool {
+  every later in 0..steps.size {
+    every earlier in 0..later { steps[earlier].to <= steps[later].from }
+  }
+}
+
+// Every step joins two successive readings that have no reset between them, and no other movement
+// is left out.
+pub spec fn are_steps_of(steps: [Step], readings: [Reading], reset_drop: Millimeters) -> Bool {
+  is_each_measured = every step in steps {
     any i in 1..readings.size {
       is_measured(readings[i - 1], readings[i], reset_drop)
         and joins(step, readings[i - 1], readings[i])
     }
   }
 
-  // No other movement is left out.
-  claim every i in 1..readings.size {
+  is_each_measured and every i in 1..readings.size {
     if is_measured(readings[i - 1], readings[i], reset_drop) {
-      any step in result { joins(step, readings[i - 1], readings[i]) }
+      any step in steps { joins(step, readings[i - 1], readings[i]) }
     }
   }
+}
+
+// The time around a reset is left out along with its distance. Counting it as a time of no movement
+// would make a marker look slower just when its instrument runs out of travel.
+pub fn steps(readings: [Reading], reset_drop: Millimeters) -> List<Step> {
+  claim are_steps_of(result, readings, reset_drop)
+  claim if are_sorted(readings) { are_in_order(result) }
 
   var found = List<Step>()
   for i in 1..readings.size {
+    invariant if are_sorted(readings) {
+      are_in_order(found) and every step in found { step.to <= readings[i - 1].at }
+    }
+
     before = readings[i - 1]
     after = readings[i]
-    if before.at < after.at and not is_reset_between(before, after, reset_drop) {
+    if before.at.seconds() < after.at.seconds()
+        and not is_reset_between(before, after, reset_drop) {
       found.push(Step { from: before.at, to: after.at, distance: after.position - before.position })
     }
   }

@@ -28,6 +28,8 @@ pub fn Watch.new(marker: Marker, lamp: Lamp) -> Watch { Watch { marker, lamp } }
 
 // Starts over from all of the marker's readings, in order of time. Only the lamp carries on.
 pub fn Watch.assess(edit self, readings: [Reading], falls: [Rainfall], site: Site) {
+  proved require track.are_sorted(readings)
+
   claim if @dates() is not none {
     has_risen(counted(@speeds, site.rules.spacing()), site.rules.rising_readings)
   }
