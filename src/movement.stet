@@ -45,6 +45,19 @@ fn parse_reading(row: Row) -> Reading? {
 }
 
 fn Instrument.add_row(edit self, row: Row) {
+  require row.cells.size == 4
+
+  // A row is used or refused, and nothing that came before it is lost.
+  claim fails or @readings.size > old @readings.size or @has_newer_reset(old self)
+  claim (old @readings).is_prefix_of(@readings) and (old @bare_resets).is_prefix_of(@bare_resets)
+
+  // Any row that may tell of a reset leaves one on record, whether it can be used or not.
+  claim if row.is_damaged or not row.cells[3].is_empty() { @has_newer_reset(old self) }
+  claim if old @is_reset_pending {
+    @is_reset_pending
+      or (@readings.size > old @readings.size and @readings[old @readings.size].is_reset)
+  }
+
   parsed = parse_reading(row) catch reason {
     // If this row told of a reset, dropping it would turn the reset into movement.
     if row.is_damaged or not row.cells[3].is_empty() { @add_bare_reset(row) }
@@ -56,6 +69,12 @@ fn Instrument.add_row(edit self, row: Row) {
   @is_reset_pending = false
 }
 
+spec fn Instrument.has_newer_reset(self, before: Instrument) -> Bool {
+  @is_reset_pending
+    or @bare_resets.size > before.bare_resets.size
+    or any i in before.readings.size..@readings.size { @readings[i].is_reset }
+}
+
 fn Instrument.add_bare_reset(edit self, row: Row) {
   match feed.parse_time(row.cells[1]) {
     some(at) => @bare_resets.push(at)
@@ -63,24 +82,145 @@ fn Instrument.add_bare_reset(edit self, row: Row) {
   }
 }
 
+// The marker has a row with this time and value.
+pub spec fn MovementLog.has_row(self, marker: Str, at: Moment, position: Position) -> Bool {
+  @instruments.get(marker) is some(instrument)
+    and any row in instrument.readings { row.at == at and row.position == position }
+}
+
+// The file tells of a reset that may have come between readings at these two times.
+pub spec fn MovementLog.has_reset(self, marker: Str, from: Moment, to: Moment) -> Bool {
+  @instruments.get(marker) is some(instrument) and instrument.has_reset(from, to)
+}
+
+spec fn Instrument.has_reset(self, from: Moment, to: Moment) -> Bool {
+  (any at in @bare_resets { from <= at <= to })
+    or any row in @readings { row.is_reset and from < row.at <= to }
+}
+
+// If the instrument was reset on a row of this reading's time, the reading is from such a row.
+spec fn Instrument.is_from_new_zero(self, reading: Reading) -> Bool {
+  (every row in @readings { not (row.is_reset and row.at == reading.at) }) or any row in @readings {
+    row.is_reset and row.at == reading.at and row.position == reading.position
+  }
+}
+
+// These are the marker's rows, and no other's, in order of time. Wherever time passes between two
+// of them, the later is marked just if the file tells of a reset in between.
+pub spec fn MovementLog.gives(self, marker: Str, readings: [Reading]) -> Bool {
+  instrument = @instruments.get(marker) else return false
+  track.are_sorted(readings)
+    and are_same_rows(readings, instrument.readings)
+    and every i in 1..readings.size {
+      (from, to) = (readings[i - 1].at, readings[i].at)
+      if from < to {
+        readings[i].is_reset == instrument.has_reset(from, to)
+          and instrument.is_from_new_zero(readings[i - 1])
+      }
+    }
+}
+
+spec fn is_among(reading: Reading, rows: [Reading]) -> Bool {
+  any row in rows { row.at == reading.at and row.position == reading.position }
+}
+
+spec fn are_same_rows(a: [Reading], b: [Reading]) -> Bool {
+  a.size == b.size and (every row in a { is_among(row, b) }) and every row in b { is_among(row, a) }
+}
+
 // Returns a listed marker's readings in order of time. A reading at the very time of a reset could
 // be from either side of it, so only the one on the reset's own row is trusted to be from after.
 pub fn MovementLog.readings(self, marker: Str) -> List<Reading> {
-  claim track.are_sorted(result)
+  claim @gives(marker, result)
 
   instrument = @instruments.get(marker) else panic("the log was made with every marker")
   var readings = instrument.readings.sorted_by(reading => (reading.at, reading.is_reset))
+  spec rows = readings
+  prove track.are_sorted(rows)
+  prove every row in rows { instrument.readings.has(row) }
+  prove every row in instrument.readings { rows.has(row) }
+  prove every i in 1..rows.size {
+    if rows[i - 1].at < rows[i].at { instrument.is_from_new_zero(rows[i - 1]) }
+  }
+
+  share_resets(edit readings)
+  spec shared = readings
+  prove every i in 1..rows.size {
+    if rows[i - 1].at < rows[i].at {
+      shared[i].is_reset
+        == any row in instrument.readings { row.is_reset and rows[i - 1].at < row.at <= rows[i].at }
+    }
+  }
+
+  mark_resets(edit readings, instrument.bare_resets)
+  prove are_same_rows(readings, instrument.readings)
+  readings
+}
+
+spec fn differ_only_in_marks(a: [Reading], b: [Reading]) -> Bool {
+  a.size == b.size
+    and every i in 0..a.size { a[i].at == b[i].at and a[i].position == b[i].position }
+}
+
+// Marks each reading that comes before a marked one of the same time.
+fn share_resets(edit readings: List<Reading>) {
+  proved require track.are_sorted(readings)
+
+  claim differ_only_in_marks(readings, old readings)
+  claim every i in 0..readings.size { readings[i].is_reset == has_reset_from(old readings, i) }
+
   for at in reverse 1..readings.size {
+    invariant differ_only_in_marks(readings, old readings)
+    invariant every i in 0..readings.size {
+      readings[i].is_reset
+        == if i >= at - 1 { has_reset_from(old readings, i) } else { (old readings)[i].is_reset }
+    }
+
     if readings[at].is_reset and readings[at - 1].at == readings[at].at {
       readings[at - 1].is_reset = true
     }
   }
+}
 
-  for reset in instrument.bare_resets {
-    first = readings.partition_point(reading => reading.at < reset)
-    first_after = readings.partition_point(reading => reading.at <= reset)
-    for at in first..min(first_after + 1, readings.size) { readings[at].is_reset = true }
+spec fn has_reset_from(readings: [Reading], first: Int) -> Bool {
+  0 <= first and any i in first..readings.size {
+    readings[i].is_reset and readings[i].at == readings[first].at
+  }
+}
+
+// Marks the readings at the time of each reset, and the first one after it.
+fn mark_resets(edit readings: List<Reading>, resets: [Moment]) {
+  proved require track.are_sorted(readings)
+
+  claim differ_only_in_marks(readings, old readings)
+  claim every i in 1..readings.size {
+    readings[i].is_reset
+      == ((old readings)[i].is_reset
+        or any at in resets { readings[i - 1].at <= at <= readings[i].at })
   }
 
-  readings
+  for done, reset in resets {
+    invariant differ_only_in_marks(readings, old readings)
+    invariant every i in 1..readings.size {
+      readings[i].is_reset
+        == ((old readings)[i].is_reset
+          or any at in resets[..done] { readings[i - 1].at <= at <= readings[i].at })
+    }
+
+    first = readings.partition_point(reading => reading.at < reset)
+    first_after = readings.partition_point(reading => reading.at <= reset)
+    spec before = readings
+    prove every i in 1..readings.size {
+      (first <= i <= first_after) == (readings[i - 1].at <= reset <= readings[i].at)
+    }
+
+    for at in first..min(first_after + 1, readings.size) {
+      invariant differ_only_in_marks(readings, before)
+      invariant every i in 0..readings.size {
+        readings[i].is_reset == (before[i].is_reset or first <= i < at)
+      }
+
+      readings[at].is_reset = true
+    }
+  }
 }
