@@ -137,6 +137,8 @@ fn fall(speeds: [Speed], falls: [Rainfall], rules: Rules) -> Trend? {
 pub fn classify(speeds: [Speed], falls: [Rainfall], rules: Rules) -> Trend {
   require not speeds.is_empty()
 
+  claim result.began < speeds.size
+
   latest = rise(speeds, falls, rules)
     else return fall(speeds, falls, rules) else Trend { behavior: :steady, began: 0 }
 

@@ -1,5 +1,5 @@
 // All that's known about one marker, and what may be said of it at a given time.
-import ./forecast { DateRange, Fit, Projection, counted, has_risen }
+import ./forecast { DateRange, Fit, Projection, counted }
 import ./lamp { Lamp, severity }
 import ./rain { Rainfall }
 import ./site { Level, Marker, Rules, Site }
@@ -12,12 +12,16 @@ pub type Watch {
   pub readonly lamp: Lamp,
   pub readonly last_read_at: Moment? = none,
   pub readonly steps: List<Step> = [],
+  pub readonly all_speeds: ProofOnly<List<Speed>> = proof_only([]),
   pub readonly latest_speed: Speed? = none,
   // The speeds that aren't partial. The trend's `began` is an index into these.
   pub readonly speeds: List<Speed> = [],
   pub readonly trend: Trend? = none,
   pub readonly projection: Projection? = none,
 }
+  claim @speeds == @all_speeds.filter(speed => not speed.is_partial)
+  claim @latest_speed == @all_speeds.last()
+  claim if @trend is some(found) { found.began < @speeds.size } else { @speeds.is_empty() }
 
 pub type Condition =
   | silent
@@ -26,27 +30,46 @@ pub type Condition =
 
 pub fn Watch.new(marker: Marker, lamp: Lamp) -> Watch { Watch { marker, lamp } }
 
+// Its steps and its last contact are those of these readings.
+pub spec fn Watch.follows(self, readings: [Reading], rules: Rules) -> Bool {
+  @last_read_at == readings.last()?.at
+    and track.are_steps_of(@steps, readings, rules.reset_drop_mm)
+    and track.are_in_order(@steps)
+}
+
+// Its speeds are those of its steps, its lamp has been given them all, and its dates are earned.
+pub spec fn Watch.is_sound(self, site: Site) -> Bool {
+  has_risen = forecast.has_risen(counted(@speeds, site.rules.spacing()), site.rules.rising_readings)
+  speed.are_speeds_of(@all_speeds, @steps, site.rules.speed_window.duration())
+    and @lamp.covers(@all_speeds, site.levels)
+    and match @projection {
+      some(:dated(_, _) | :no_line_falls) => has_risen
+      some(:too_few_rises(_)) => not has_risen
+      none => @trend?.behavior is not some(:accelerating)
+    }
+}
+
+// Only the user puts a warning out, and only a newer, full speed lowers the last level.
+pub spec fn Watch.carries_on(self, before: Lamp) -> Bool {
+  (every warning in before.unacknowledged { @lamp.unacknowledged.has(warning) })
+    and identical(@lamp.acknowledged, before.acknowledged)
+    and (severity(@lamp.last_level) >= severity(before.last_level)
+      or before.is_outdated_by(@all_speeds))
+}
+
 // Starts over from all of the marker's readings, in order of time. Only the lamp carries on.
 pub fn Watch.assess(edit self, readings: [Reading], falls: [Rainfall], site: Site) {
   proved require track.are_sorted(readings)
 
-  claim if @dates() is not none {
-    has_risen(counted(@speeds, site.rules.spacing()), site.rules.rising_readings)
-  }
-
-  claim @last_read_at == readings.last()?.at
-  claim every warning in old @lamp.unacknowledged { @lamp.unacknowledged.has(warning) }
-  claim if severity(@lamp.last_level) < severity(old @lamp.last_level) {
-    any speed in @speeds {
-      not speed.is_partial
-        and not ((old @lamp.last_read_at) is some(before) and speed.read_at <= before)
-    }
-  }
+  claim identical(@marker, old @marker)
+  claim @follows(readings, site.rules) and @is_sound(site) and @carries_on(old @lamp)
+  claim @speeds.is_empty() or @trend == trend.classify(@speeds, falls, site.rules)
 
   @last_read_at = readings.last()?.at
   @steps = track.steps(readings, site.rules.reset_drop_mm)
   var speeds = speed.speeds(@steps, site.rules.speed_window.duration())
   @lamp.observe(speeds, site.levels)
+  @all_speeds = proof_only(speeds)
   @latest_speed = speeds.last()
 
   speeds.retain(speed => not speed.is_partial)
@@ -73,6 +96,9 @@ fn deserves_date(behavior: Behavior, latest: Speed, levels: [Level]) -> Bool {
 pub fn Watch.acknowledge(edit self) {
   claim @lamp.unacknowledged.is_empty() and @lamp.last_level == old @lamp.last_level
   claim identical(self, Watch { ..old self, lamp: @lamp })
+  claim every site: Site {
+    if (old self).is_sound(site) { @is_sound(site) }
+  }
 
   @lamp.acknowledge()
 }
@@ -105,8 +131,16 @@ pub spec fn Watch.is_reporting(self, now: Moment, rules: Rules) -> Bool {
   @last_read_at is some(at) and now - at <= rules.silent_after.duration()
 }
 
+pub spec fn Watch.has_recent_speed(self, now: Moment, rules: Rules) -> Bool {
+  @latest_speed is some(latest)
+    and not latest.is_partial
+    and now - latest.read_at <= rules.silent_after.duration()
+}
+
 pub fn Watch.condition(self, now: Moment, rules: Rules) -> Condition {
   claim (result is :silent) == (not @is_reporting(now, rules))
+  claim (result is :measured(_)) == (@is_reporting(now, rules) and @has_recent_speed(now, rules))
+  claim if result is :measured(behavior) { @trend?.behavior == behavior }
 
   limit = rules.silent_after.duration()
   if now - (@last_read_at else return :silent) > limit { return :silent }
@@ -123,6 +157,9 @@ pub fn Watch.signal(self, now: Moment, rules: Rules) -> Signal {
   claim if result is :calm {
     @is_reporting(now, rules) and @lamp.unacknowledged.is_empty()
   }
+
+  claim (result is :calm)
+    == (@lamp.level() is none and @condition(now, rules) is :measured(:steady))
 
   // However late it is, the last level or a higher one is shown.
   claim if @lamp.last_level is some(last) {
