@@ -33,23 +33,200 @@ fn are_neighbors(a: Marker, b: Marker, rules: Rules) -> Bool {
   (a.east_m - b.east_m).hypot(a.north_m - b.north_m) <= rules.neighbor_m
 }
 
+// Both are speeding up over the same time, both are falling back, or both creep faster than the
+// noise and within a factor of two.
+spec fn move_together(a: Watch, b: Watch, now: Moment, rules: Rules) -> Bool {
+  (some(a_trend), some(b_trend)) = (a.trend, b.trend) else return false
+  (some(a_last), some(b_last)) = (a.speeds.last(), b.speeds.last()) else return false
+  if a.is_speeding_up() and b.is_speeding_up() {
+    return a.speeds[a_trend.began].centered_at <= b_last.read_at
+      and b.speeds[b_trend.began].centered_at <= a_last.read_at
+  }
+
+  are_current = a.is_reporting(now, rules)
+    and a.has_recent_speed(now, rules)
+    and b.is_reporting(now, rules)
+    and b.has_recent_speed(now, rules)
+  slower = min(a_last.mm_per_day, b_last.mm_per_day)
+  are_current and match (a_trend.behavior, b_trend.behavior) {
+    (:rain_response | :slowing, :rain_response | :slowing) => true
+    (:steady, :steady) => slower > rules.noise_mm_per_day
+      and max(a_last.mm_per_day, b_last.mm_per_day).units <= 2 * slower.units
+    else => false
+  }
+}
+
+// The markers at these two indexes are neighbors that move together.
+pub spec fn are_linked(watches: [Watch], a: Int, b: Int, now: Moment, rules: Rules) -> Bool {
+  opaque
+  0 <= b < a < watches.size
+    and are_neighbors(watches[a].marker, watches[b].marker, rules)
+    and move_together(watches[a], watches[b], now, rules)
+}
+
+// No link leads from a marker in `side` to one outside it.
+spec fn is_cut_off(side: [Int], watches: [Watch], now: Moment, rules: Rules) -> Bool {
+  every a in 0..watches.size {
+    every b in 0..a {
+      if are_linked(watches, a, b, now, rules) { side.has(a) == side.has(b) }
+    }
+  }
+}
+
+// Each lists two or more of `count` markers, and no marker is listed twice.
+pub spec fn are_separate(groups: [Group], count: Int) -> Bool {
+  every i, group in groups {
+    group.size >= 2
+      and (every at in group { at < count })
+      and (every k in 0..group.size {
+        every j in 0..k { group[j] < group[k] }
+      })
+      and every j in 0..i {
+        every at in group { not groups[j].has(at) }
+      }
+  }
+}
+
+// A group is a chain: it can't be split without parting two neighbors that move together. And any
+// two of those are in one group.
+pub spec fn are_groups_of(groups: [Group], watches: [Watch], now: Moment, rules: Rules) -> Bool {
+  are_chains = every side: List<Int> {
+    if is_cut_off(side, watches, now, rules) {
+      every group in groups {
+        every a in group {
+          every b in group { side.has(a) == side.has(b) }
+        }
+      }
+    }
+  }
+
+  are_whole = every a in 0..watches.size {
+    every b in 0..a {
+      if are_linked(watches, a, b, now, rules) {
+        any group in groups { group.has(a) and group.has(b) }
+      }
+    }
+  }
+
+  are_separate(groups, watches.size) and are_chains and are_whole
+}
+
 // Returns the groups in the order of their first markers.
 pub fn find(watches: [Watch], now: Moment, rules: Rules) -> List<Group> {
+  claim are_groups_of(result, watches, now, rules)
+
+  gather(roots(watches, now, rules))
+}
+
+// Returns a number for each marker, which it shares with those of its group.
+fn roots(watches: [Watch], now: Moment, rules: Rules) -> List<Size> {
+  claim result.size == watches.size
+  claim every a in 0..watches.size {
+    every b in 0..a {
+      if are_linked(watches, a, b, now, rules) { result[a] == result[b] }
+    }
+  }
+
+  claim every side: List<Int> {
+    if is_cut_off(side, watches, now, rules) {
+      every at in 0..watches.size { side.has(at) == side.has(result[at]) }
+    }
+  }
+
   motions = watches.map(watch => motion(watch, now, rules))
   var joined = graph.UnionFind.new()
   for a, watch in watches {
-    mine = motions[a] else continue
+    invariant joins_only_links(joined, watches, now, rules)
+    invariant every x in 0..a { joins_links_of(joined, x, x, watches, now, rules) }
+
     for b in 0..a {
-      if motions[b] is some(theirs)
-          and mine.matches(theirs)
-          and are_neighbors(watch.marker, watches[b].marker, rules) {
-        _ = joined.union(a, b)
+      invariant joins_only_links(joined, watches, now, rules)
+      invariant every x in 0..a { joins_links_of(joined, x, x, watches, now, rules) }
+      invariant joins_links_of(joined, a, b, watches, now, rules)
+
+      is_linked = motions[a] is some(mine)
+        and motions[b] is some(theirs)
+        and mine.matches(theirs)
+        and are_neighbors(watch.marker, watches[b].marker, rules)
+      prove is_linked == are_linked(watches, a, b, now, rules) by {
+        unfold are_linked(watches, a, b, now, rules)
+      }
+
+      if is_linked { _ = joined.union(a, b) }
+    }
+  }
+
+  var found = List<Size>()
+  spec settled = joined
+  for at in 0..watches.size {
+    invariant every k: Int { joined.smallest_in_set(k) == settled.smallest_in_set(k) }
+    invariant found.size == at and every k in 0..at { found[k] == settled.smallest_in_set(k) }
+
+    found.push(joined.find(at))
+  }
+
+  found
+}
+
+spec fn joins_only_links(
+  joined: graph.UnionFind,
+  watches: [Watch],
+  now: Moment,
+  rules: Rules,
+) -> Bool {
+  every side: List<Int> {
+    if is_cut_off(side, watches, now, rules) {
+      every at in 0..watches.size { side.has(at) == side.has(joined.smallest_in_set(at)) }
+    }
+  }
+}
+
+spec fn joins_links_of(
+  joined: graph.UnionFind,
+  a: Int,
+  until: Int,
+  watches: [Watch],
+  now: Moment,
+  rules: Rules,
+) -> Bool {
+  every b in 0..until {
+    if are_linked(watches, a, b, now, rules) {
+      joined.smallest_in_set(a) == joined.smallest_in_set(b)
+    }
+  }
+}
+
+// Lists the indexes that have the same root, wherever there are two or more.
+fn gather(roots: [Size]) -> List<Group> {
+  claim are_separate(result, roots.size)
+  claim every group in result {
+    every a in group {
+      every b in group { roots[a] == roots[b] }
+    }
+  }
+
+  claim every a in 0..roots.size {
+    every b in 0..a {
+      if roots[a] == roots[b] {
+        any group in result { group.has(a) and group.has(b) }
       }
     }
   }
 
   var by_root = Map<Size, Group>()
-  for at in 0..watches.size { by_root.get_or_insert(joined.find(at), []).push(at) }
+  for at, root in roots {
+    invariant every key, group in by_root {
+      (every member in group { member < at and roots[member] == key })
+        and every k in 0..group.size {
+          every j in 0..k { group[j] < group[k] }
+        }
+    }
+
+    invariant every done in 0..at { by_root.get(roots[done]) is some(group) and group.has(done) }
+
+    by_root.get_or_insert(root, []).push(at)
+  }
+
   by_root.values().filter(group => group.size >= 2)
 }
 
