@@ -251,18 +251,84 @@ fn indexes_where(watches: [Watch], test: fn(Watch) -> Bool) -> List<Size> {
   found
 }
 
-pub fn verdict(watches: [Watch], groups: [Group], now: Moment, rules: Rules) -> Verdict {
-  // The slope is never given the all clear while one marker is silent, or speeding up.
-  claim if result is :not_accelerating {
-    every watch in watches {
-      watch.is_reporting(now, rules) and not watch.is_speeding_up()
+// This marker is accelerating, and so is another of its group.
+pub spec fn shares_acceleration(at: Int, watches: [Watch], groups: [Group]) -> Bool {
+  any group in groups {
+    any other in group {
+      group.has(at) and other != at and accelerates(at, watches) and accelerates(other, watches)
+    }
+  }
+}
+
+spec fn accelerates(at: Int, watches: [Watch]) -> Bool {
+  0 <= at < watches.size and watches[at].trend?.behavior is some(:accelerating)
+}
+
+// "YES" names just the markers that share acceleration, and is the answer if there are any.
+pub spec fn is_yes_right(answer: Verdict, watches: [Watch], groups: [Group]) -> Bool {
+  :shared(named) = answer
+    else return every at in 0..watches.size { not shares_acceleration(at, watches, groups) }
+  named.size > 0
+    and (every at in named { shares_acceleration(at, watches, groups) })
+    and every at in 0..watches.size {
+      if shares_acceleration(at, watches, groups) { named.has(at) }
+    }
+}
+
+// The slope is given the all clear just if every marker is reporting, and is known not to be
+// speeding up.
+pub spec fn is_all_clear(watches: [Watch], now: Moment, rules: Rules) -> Bool {
+  every watch in watches {
+    watch.is_reporting(now, rules)
+      and watch.has_recent_speed(now, rules)
+      and not watch.is_speeding_up()
+  }
+}
+
+// Returns the accelerating markers of a group, unless there's just one.
+fn sharers(group: Group, watches: [Watch]) -> List<Size> {
+  proved require every k in 0..group.size {
+    every j in 0..k { group[j] < group[k] }
+  }
+
+  claim every at in result {
+    group.has(at)
+      and accelerates(at, watches)
+      and any other in group { other != at and accelerates(other, watches) }
+  }
+
+  claim every at in group {
+    every other in group {
+      if other != at and accelerates(at, watches) and accelerates(other, watches) { result.has(at) }
     }
   }
 
-  shared = groups
-    .map(group => group.filter(at => is_accelerating(watches[at])))
-    .filter(members => members.size >= 2)
-  if not shared.is_empty() { return :shared(shared.flat_map(members => members)) }
+  members = group.filter(at => is_accelerating(watches[at]))
+  prove if members.size >= 2 { members[0] != members[1] }
+  if members.size >= 2 { members } else { [] }
+}
+
+pub fn verdict(watches: [Watch], groups: [Group], now: Moment, rules: Rules) -> Verdict {
+  proved require are_separate(groups, watches.size)
+
+  claim is_yes_right(result, watches, groups)
+  claim (result is :not_accelerating) == is_all_clear(watches, now, rules)
+
+  // Acceleration is never left out of the answer.
+  claim (result is :shared(_) | :isolated(_))
+    == any at in 0..watches.size { accelerates(at, watches) }
+
+  var shared = List<Size>()
+  for done, group in groups {
+    invariant every at in shared { shares_acceleration(at, watches, groups) }
+    invariant every at in 0..watches.size {
+      if shares_acceleration(at, watches, groups[..done]) { shared.has(at) }
+    }
+
+    shared += sharers(group, watches)
+  }
+
+  if not shared.is_empty() { return :shared(shared) }
 
   accelerating = indexes_where(watches, is_accelerating)
   if not accelerating.is_empty() { return :isolated(accelerating) }

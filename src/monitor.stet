@@ -20,6 +20,7 @@ pub type Monitor {
   next_row_due: Moment? = none,
   has_new_rows: Bool = true,
 }
+  claim groups.are_separate(@groups, @watches.size)
 
 // `lamps` holds what an earlier run saved, by marker.
 pub fn Monitor.new(site: Site, lamps: Map<Text, Lamp> = Map()) -> Monitor {
