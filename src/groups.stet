@@ -111,6 +111,30 @@ pub spec fn are_groups_of(groups: [Group], watches: [Watch], now: Moment, rules:
   are_separate(groups, watches.size) and are_chains and are_whole
 }
 
+// Groups don't depend on the lamps.
+pub proof fn lamps_part_nothing(
+  groups: [Group],
+  before: [Watch],
+  after: [Watch],
+  now: Moment,
+  rules: Rules,
+) {
+  require are_groups_of(groups, before, now, rules), before.size == after.size
+  require every at in 0..after.size { after[at].differs_only_in_lamp(before[at]) }
+
+  claim are_groups_of(groups, after, now, rules)
+
+  prove every a in 0..after.size {
+    every b in 0..a {
+      are_linked(before, a, b, now, rules) == are_linked(after, a, b, now, rules)
+    }
+  }
+
+  prove every side: List<Int> {
+    is_cut_off(side, before, now, rules) == is_cut_off(side, after, now, rules)
+  }
+}
+
 // Returns the groups in the order of their first markers.
 pub fn find(watches: [Watch], now: Moment, rules: Rules) -> List<Group> {
   claim are_groups_of(result, watches, now, rules)

@@ -108,6 +108,31 @@ pub spec fn Lamp.is_outdated_by(self, speeds: [Speed]) -> Bool {
     and not (@last_read_at is some(before) and speeds[at].read_at <= before)
 }
 
+spec fn is_due(warning: Warning, speeds: [Speed], levels: [Level]) -> Bool {
+  levels.has(warning.level) and any speed in speeds {
+    speed.read_at == warning.began and is_at(speed, warning.level)
+  }
+}
+
+// All that these speeds may do to a lamp.
+pub spec fn Lamp.carries_on(self, before: Lamp, speeds: [Speed], levels: [Level]) -> Bool {
+  // No readings put a warning out, and none is lit without a speed that's at its level.
+  keeps_warnings = identical(@acknowledged, before.acknowledged)
+    and (every warning in before.unacknowledged { @unacknowledged.has(warning) })
+    and every warning in @unacknowledged {
+      before.unacknowledged.has(warning) or is_due(warning, speeds, levels)
+    }
+
+  // Only a newer, full speed lowers the last level, and it leaves no more than the speeds call for.
+  is_outdated = before.is_outdated_by(speeds)
+  keeps_warnings
+    and (is_outdated or severity(@last_level) >= severity(before.last_level))
+    and if @last_level is some(level) {
+      (levels.has(level) and stands_at(speeds, level))
+        or (level == before.last_level and not is_outdated)
+    }
+}
+
 // Nothing in the last level comes from other speeds than these. With `covers`, that leaves just one
 // level that it can be.
 spec fn Lamp.follows_only(self, speeds: [Speed]) -> Bool {
@@ -118,20 +143,8 @@ spec fn Lamp.follows_only(self, speeds: [Speed]) -> Bool {
 // Takes in all of a marker's speeds, in order of time.
 pub fn Lamp.observe(edit self, speeds: [Speed], levels: [Level]) {
   claim @covers(speeds, levels)
-
-  // No readings put a warning out, and none is lit without a speed that's at its level.
-  claim every warning in old @unacknowledged { @unacknowledged.has(warning) }
-  claim identical(@acknowledged, old @acknowledged)
-  claim every warning in @unacknowledged {
-    (old @unacknowledged).has(warning) or is_due(warning, speeds, levels)
-  }
-
-  // Only a newer, full speed lowers the last level, and then to no more than the speeds call for.
-  claim severity(@last_level) >= severity(old @last_level) or (old self).is_outdated_by(speeds)
-  claim if @last_level is some(level) {
-    (levels.has(level) and stands_at(speeds, level))
-      or (level == old @last_level and not (old self).is_outdated_by(speeds))
-  }
+  claim @carries_on(old self, speeds, levels)
+  claim if are_in_order(speeds) { not @is_outdated_by(speeds) }
 
   // It makes no difference how many of these speeds the lamp had been given already.
   claim every seen in 0..=speeds.size {
@@ -154,12 +167,6 @@ pub fn Lamp.observe(edit self, speeds: [Speed], levels: [Level]) {
   }
 
   if @is_news(latest) { @last_read_at = latest.read_at }
-}
-
-pub spec fn is_due(warning: Warning, speeds: [Speed], levels: [Level]) -> Bool {
-  levels.has(warning.level) and any speed in speeds {
-    speed.read_at == warning.began and is_at(speed, warning.level)
-  }
 }
 
 fn Lamp.light_spells(edit self, speeds: [Speed], level: Level) {

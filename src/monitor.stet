@@ -3,7 +3,8 @@ import ./groups { Group, Verdict }
 import ./lamp { Lamp }
 import ./movement { MovementLog }
 import ./rain { RainLog, Rainfall }
-import ./site { Site }
+import ./site { Rules, Site }
+import ./track { Reading }
 import ./watch { Watch }
 
 pub type Monitor {
@@ -20,10 +21,46 @@ pub type Monitor {
   next_row_due: Moment? = none,
   has_new_rows: Bool = true,
 }
-  claim groups.are_separate(@groups, @watches.size)
+  claim @watches.size == @site.markers.size
+    and every at, watch in @watches { identical(watch.marker, @site.markers[at]) }
+
+  claim every watch in @watches { watch.is_sound(@site) }
+  claim groups.are_groups_of(@groups, @watches, @now, @site.rules)
+
+  // `advance` skips its work when nothing has changed, and that never leaves a marker out of date.
+  claim @has_new_rows or every watch in @watches {
+    follows_rows(watch, @movement, @now, @next_row_due, @site.rules)
+  }
+
+// It has been given all of its own rows up to `now`, and no others. The rest come at `due` or
+// later.
+spec fn follows_rows(
+  watch: Watch,
+  movement: MovementLog,
+  now: Moment,
+  due: Moment?,
+  rules: Rules,
+) -> Bool {
+  any rows: List<Reading> {
+    any count in 0..=rows.size {
+      movement.gives(watch.marker.name, rows)
+        and watch.follows(rows[..count], rules)
+        and (every at in 0..count { rows[at].at <= now })
+        and every at in count..rows.size { due is some(first) and now < first <= rows[at].at }
+    }
+  }
+}
+
+// Every row that has been read and whose time has come has been taken in.
+pub spec fn Monitor.is_current(self) -> Bool { not @has_new_rows }
 
 // `lamps` holds what an earlier run saved, by marker.
 pub fn Monitor.new(site: Site, lamps: Map<Text, Lamp> = Map()) -> Monitor {
+  claim identical(result.site, site)
+  claim every watch in result.watches {
+    if lamps.get(watch.marker.name) is some(saved) { identical(watch.lamp, saved) }
+  }
+
   Monitor {
     site,
     movement: MovementLog.new(site.markers.map(marker => marker.name)),
@@ -43,35 +80,59 @@ pub fn Monitor.read_rain(edit self, contents: [u8]) {
   @has_new_rows = true
 }
 
-// Every warning that was waiting to be acknowledged still is.
-spec fn keeps_warnings(before: [Watch], after: [Watch]) -> Bool {
-  after.size == before.size and every at in 0..before.size {
-    every warning in before[at].lamp.unacknowledged { after[at].lamp.unacknowledged.has(warning) }
-  }
+// No warning was put out, and no last level was lowered but by a newer, full speed.
+pub spec fn Monitor.carries_on(self, before: Monitor) -> Bool {
+  identical(@site, before.site)
+    and @watches.size == before.watches.size
+    and every at, watch in @watches { watch.carries_on(before.watches[at], @site) }
 }
 
 // Brings everything up to this time, which is earlier than before if the clock has been set back.
 pub fn Monitor.advance(edit self, now: Moment) {
-  claim keeps_warnings(old @watches, @watches)
+  claim @now == now and @is_current()
+  claim @carries_on(old self)
 
-  is_outdated = @has_new_rows or now < @now or (@next_row_due is some(due) and due <= now)
+  if @has_new_rows or now < @now or (@next_row_due is some(due) and due <= now) {
+    var future = List<Moment>()
+    @falls = up_to(@rain.in_order(), now, fall => fall.at, edit future)
+    for done in 0..@watches.size {
+      invariant @watches.size == (old @watches).size and every at in future { now < at }
+      invariant every at in done..@watches.size { identical(@watches[at], (old @watches)[at]) }
+      invariant every at in 0..done {
+        @watches[at].carries_on((old @watches)[at], @site)
+          and @watches[at].is_sound(@site)
+          and follows_rows(@watches[at], @movement, now, future.min(), @site.rules)
+      }
+
+      assess(edit @watches[done], @movement, @falls, @site, now, edit future)
+    }
+
+    (@future_rows, @next_row_due, @has_new_rows) = (future.size, future.min(), false)
+  }
+
   @now = now
-  if is_outdated { @assess() }
   @groups = groups.find(@watches, now, @site.rules)
 }
 
-fn Monitor.assess(edit self) {
-  claim keeps_warnings(old @watches, @watches)
+fn assess(
+  edit watch: Watch,
+  movement: MovementLog,
+  falls: [Rainfall],
+  site: Site,
+  now: Moment,
+  edit future: List<Moment>,
+) {
+  proved require every at in future { now < at }
 
-  var future = List<Moment>()
-  @falls = up_to(@rain.in_order(), @now, fall => fall.at, edit future)
-  for edit watch in @watches {
-    readings =
-      up_to(@movement.readings(watch.marker.name), @now, reading => reading.at, edit future)
-    watch.assess(readings, @falls, @site)
-  }
+  claim (old future).is_prefix_of(future) and every at in future { now < at }
+  claim watch.carries_on(old watch, site)
+  claim watch.is_sound(site) and follows_rows(watch, movement, now, future.min(), site.rules)
 
-  (@future_rows, @next_row_due, @has_new_rows) = (future.size, future.min(), false)
+  var readings = movement.readings(watch.marker.name)
+  spec rows = readings
+  readings = up_to(readings, now, reading => reading.at, edit future)
+  prove readings == rows[..readings.size]
+  watch.assess(readings, falls, site)
 }
 
 // Drops the rows at the end that come after `now`, and adds their times to `future`.
@@ -82,7 +143,7 @@ fn up_to<T: Owned>(
   edit future: List<Moment>,
 ) -> List<T> {
   count = rows.partition_point(row => at(row) <= now)
-  for row in rows[count..] { future.push(at(row)) }
+  future += rows[count..].map(at)
   rows.truncate(count)
   rows
 }
@@ -96,6 +157,12 @@ pub fn Monitor.acknowledge(edit self, marker: Size) {
   claim @watches[marker].lamp.last_level == (old @watches)[marker].lamp.last_level
 
   @watches[marker].acknowledge()
+  proof groups.lamps_part_nothing(@groups, old @watches, @watches, @now, @site.rules)
 }
 
-pub fn Monitor.verdict(self) -> Verdict { groups.verdict(@watches, @groups, @now, @site.rules) }
+pub fn Monitor.verdict(self) -> Verdict {
+  claim groups.is_yes_right(result, @watches, @groups)
+  claim (result is :not_accelerating) == groups.is_all_clear(@watches, @now, @site.rules)
+
+  groups.verdict(@watches, @groups, @now, @site.rules)
+}

@@ -1,6 +1,6 @@
 // All that's known about one marker, and what may be said of it at a given time.
 import ./forecast { DateRange, Fit, Projection, counted }
-import ./lamp { Lamp, severity }
+import ./lamp { Lamp }
 import ./rain { Rainfall }
 import ./site { Level, Marker, Rules, Site }
 import ./speed { Speed }
@@ -42,6 +42,7 @@ pub spec fn Watch.is_sound(self, site: Site) -> Bool {
   has_risen = forecast.has_risen(counted(@speeds, site.rules.spacing()), site.rules.rising_readings)
   speed.are_speeds_of(@all_speeds, @steps, site.rules.speed_window.duration())
     and @lamp.covers(@all_speeds, site.levels)
+    and not @lamp.is_outdated_by(@all_speeds)
     and match @projection {
       some(:dated(_, _) | :no_line_falls) => has_risen
       some(:too_few_rises(_)) => not has_risen
@@ -49,20 +50,16 @@ pub spec fn Watch.is_sound(self, site: Site) -> Bool {
     }
 }
 
-// Only the user puts a warning out, and only a newer, full speed lowers the last level.
-pub spec fn Watch.carries_on(self, before: Lamp) -> Bool {
-  (every warning in before.unacknowledged { @lamp.unacknowledged.has(warning) })
-    and identical(@lamp.acknowledged, before.acknowledged)
-    and (severity(@lamp.last_level) >= severity(before.last_level)
-      or before.is_outdated_by(@all_speeds))
+// It's the same marker, and its lamp has changed only as its speeds allow.
+pub spec fn Watch.carries_on(self, before: Watch, site: Site) -> Bool {
+  identical(@marker, before.marker) and @lamp.carries_on(before.lamp, @all_speeds, site.levels)
 }
 
 // Starts over from all of the marker's readings, in order of time. Only the lamp carries on.
 pub fn Watch.assess(edit self, readings: [Reading], falls: [Rainfall], site: Site) {
   proved require track.are_sorted(readings)
 
-  claim identical(@marker, old @marker)
-  claim @follows(readings, site.rules) and @is_sound(site) and @carries_on(old @lamp)
+  claim @follows(readings, site.rules) and @is_sound(site) and @carries_on(old self, site)
   claim @speeds.is_empty() or @trend == trend.classify(@speeds, falls, site.rules)
 
   @last_read_at = readings.last()?.at
@@ -93,9 +90,13 @@ fn deserves_date(behavior: Behavior, latest: Speed, levels: [Level]) -> Bool {
   }
 }
 
+pub spec fn Watch.differs_only_in_lamp(self, other: Watch) -> Bool {
+  identical(self, Watch { ..other, lamp: @lamp })
+}
+
 pub fn Watch.acknowledge(edit self) {
   claim @lamp.unacknowledged.is_empty() and @lamp.last_level == old @lamp.last_level
-  claim identical(self, Watch { ..old self, lamp: @lamp })
+  claim @differs_only_in_lamp(old self)
   claim every site: Site {
     if (old self).is_sound(site) { @is_sound(site) }
   }
