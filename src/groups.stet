@@ -111,6 +111,23 @@ pub spec fn are_groups_of(groups: [Group], watches: [Watch], now: Moment, rules:
   are_separate(groups, watches.size) and are_chains and are_whole
 }
 
+pub proof fn has_link(
+  groups: [Group],
+  watches: [Watch],
+  now: Moment,
+  rules: Rules,
+  group: Group,
+  at: Size,
+) {
+  require are_groups_of(groups, watches, now, rules), groups.has(group), group.has(at)
+
+  claim any other in group {
+    are_linked(watches, max(at, other), min(at, other), now, rules)
+  }
+
+  prove not is_cut_off([at], watches, now, rules) by { prove group[0] != group[1] }
+}
+
 // Groups don't depend on the lamps.
 pub proof fn lamps_part_nothing(
   groups: [Group],

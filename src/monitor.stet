@@ -1,10 +1,14 @@
 // The whole hillside. There are no ports here, so the caller brings the files and the time.
+part promises
+
+import ./forecast
 import ./groups { Group, Verdict }
 import ./lamp { Lamp }
 import ./movement { MovementLog }
 import ./rain { RainLog, Rainfall }
-import ./site { Rules, Site }
-import ./track { Reading }
+import ./site { Level, Rules, Site }
+import ./speed
+import ./track { Reading, Step }
 import ./watch { Watch }
 
 pub type Monitor {

@@ -82,10 +82,9 @@ fn Instrument.add_bare_reset(edit self, row: Row) {
   }
 }
 
-// The marker has a row with this time and value.
-pub spec fn MovementLog.has_row(self, marker: Str, at: Moment, position: Position) -> Bool {
-  @instruments.get(marker) is some(instrument)
-    and any row in instrument.readings { row.at == at and row.position == position }
+// The marker's usable rows, in the file's order.
+pub spec fn MovementLog.rows(self, marker: Str) -> [Reading] {
+  if @instruments.get(marker) is some(instrument) { instrument.readings } else { [] }
 }
 
 // The file tells of a reset that may have come between readings at these two times.

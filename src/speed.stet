@@ -149,3 +149,9 @@ proof fn window_sums(steps: [Step], oldest: Int, start: Int) {
   claim steps.sum(step => microns_after(step, start))
     == microns_after(steps[oldest], start) + steps[oldest + 1..].sum(step => step.distance.units)
 }
+
+pub proof fn no_distance_is_no_speed(speeds: [Speed], steps: [Step], window: Duration) {
+  require are_speeds_of(speeds, steps, window), every step in steps { step.distance == 0 }
+
+  claim every speed in speeds { speed.mm_per_day == 0 }
+}

@@ -23,7 +23,7 @@ spec fn is_measured(before: Reading, after: Reading, reset_drop: Millimeters) ->
     and before.position - after.position < reset_drop
 }
 
-spec fn joins(step: Step, before: Reading, after: Reading) -> Bool {
+pub spec fn joins(step: Step, before: Reading, after: Reading) -> Bool {
   step.from == before.at
     and step.to == after.at
     and step.distance == after.position - before.position

@@ -1,0 +1,118 @@
+// What the team can rely on, in terms of the rows that were read. Each of these holds of any
+// Monitor, and `at` is any of its markers. The numbers are those of the rules in NOTES.md.
+part of monitor
+
+spec fn Monitor.rows(self, at: Int) -> [Reading] {
+  if @watches.get(at) is some(watch) { @movement.rows(watch.marker.name) } else { [] }
+}
+
+spec fn Monitor.has_reset(self, at: Int, from: Moment, to: Moment) -> Bool {
+  @watches.get(at) is some(watch) and @movement.has_reset(watch.marker.name, from, to)
+}
+
+// Rule 1. A marker has no date unless the full speeds of its own steps have risen for long enough.
+pub proof fn dates_are_earned(monitor: Monitor, at: Size, rules: Rules) {
+  require at < monitor.watches.size, identical(rules, monitor.site.rules)
+  require monitor.watches[at].dates() is not none
+
+  spec watch = monitor.watches[at]
+  spec full = watch.all_speeds.filter(measured => not measured.is_partial)
+  claim speed.are_speeds_of(watch.all_speeds, watch.steps, rules.speed_window.duration())
+  claim forecast.has_risen(forecast.counted(full, rules.spacing()), rules.rising_readings)
+}
+
+// Rule 2. All movement is the difference of two of the marker's own rows with no reset between.
+pub proof fn no_step_spans_a_reset(monitor: Monitor, at: Size, step: Step) {
+  require monitor.is_current(), at < monitor.watches.size, monitor.watches[at].steps.has(step)
+
+  claim not monitor.has_reset(at, step.from, step.to) and step.to <= monitor.now
+  claim any first in monitor.rows(at) {
+    any second in monitor.rows(at) { track.joins(step, first, second) }
+  }
+}
+
+// The marker's value changes only where it's reset.
+spec fn Monitor.stands_still(self, at: Int) -> Bool {
+  every first in @rows(at) {
+    every second in @rows(at) {
+      first.at >= second.at
+        or first.position == second.position
+        or @has_reset(at, first.at, second.at)
+    }
+  }
+}
+
+// Ground that stands still has no speed and lights no warning, however its instrument is reset.
+pub proof fn resets_light_nothing(before: Monitor, after: Monitor, at: Size) {
+  require after.is_current(), after.carries_on(before), at < after.watches.size
+  require after.stands_still(at)
+
+  spec watch = after.watches[at]
+  claim every measured in watch.all_speeds { measured.mm_per_day == 0 }
+  claim every warning in watch.lamp.unacknowledged {
+    before.watches[at].lamp.unacknowledged.has(warning)
+  }
+
+  prove every step in watch.steps { step.distance == 0 } by {
+    no_step_spans_a_reset(after, at, step)
+  }
+
+  speed.no_distance_is_no_speed(
+    watch.all_speeds,
+    watch.steps,
+    after.site.rules.speed_window.duration(),
+  )
+}
+
+// Rule 3. Once a speed has reached a level, that or a higher one is shown until there's a full
+// speed after it, whatever has been acknowledged, and whatever the time is.
+pub proof fn levels_stay_lit(monitor: Monitor, at: Size, level: Level, now: Moment) {
+  require at < monitor.watches.size, monitor.site.levels.has(level)
+  require lamp.stands_at(monitor.watches[at].all_speeds, level)
+
+  claim monitor.watches[at].signal(now, monitor.site.rules) is :lit(shown)
+    and shown.mm_per_day >= level.mm_per_day
+}
+
+// A marker with no row since its lamp's latest speed keeps its level, whatever else the file holds.
+pub proof fn silence_lowers_nothing(before: Monitor, after: Monitor, at: Size, last: Moment) {
+  require after.is_current(), after.carries_on(before), at < after.watches.size
+  require before.watches[at].lamp.last_read_at == last
+  require every row in after.rows(at) { row.at <= last or row.at > after.now }
+
+  claim lamp.severity(after.watches[at].lamp.last_level)
+    >= lamp.severity(before.watches[at].lamp.last_level)
+
+  prove every step in after.watches[at].steps { step.to <= last } by {
+    no_step_spans_a_reset(after, at, step)
+  }
+}
+
+// Neither "calm" nor "NO" is said without a recent row of the marker's. One from the future won't
+// do.
+pub proof fn silence_is_never_calm(monitor: Monitor, at: Size) {
+  require monitor.is_current(), at < monitor.watches.size
+  require monitor.watches[at].signal(monitor.now, monitor.site.rules) is :calm
+    or monitor.verdict() is :not_accelerating
+
+  claim any row in monitor.rows(at) {
+    0s <= monitor.now - row.at <= monitor.site.rules.silent_after.duration()
+  }
+}
+
+// Rule 6. Every marker in a group moves together with a neighbor that's in it too.
+pub proof fn nobody_is_grouped_alone(monitor: Monitor, group: Group, at: Size) {
+  require monitor.groups.has(group), group.has(at)
+
+  claim any other in group {
+    groups.are_linked(
+      monitor.watches,
+      max(at, other),
+      min(at, other),
+      monitor.now,
+      monitor.site.rules,
+    )
+  }
+
+  groups.has_link(monitor.groups, monitor.watches, monitor.now, monitor.site.rules, group, at)
+}
