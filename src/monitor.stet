@@ -132,6 +132,7 @@ fn assess(
   claim watch.carries_on(old watch, site)
   claim watch.is_sound(site) and follows_rows(watch, movement, now, future.min(), site.rules)
 
+  future += movement.bare_resets(watch.marker.name).filter(at => at > now)
   var readings = movement.readings(watch.marker.name)
   spec rows = readings
   readings = up_to(readings, now, reading => reading.at, edit future)

@@ -56,3 +56,11 @@ test "no times or positions are too extreme" (rows: List<(Extreme, u8, track.Pos
   monitor = monitor_of(movement_csv([("A", readings)]), Moment.from_seconds(253_402_300_799))
   expect monitor.movement.feed.refused.is_empty() and monitor.future_rows == 0
 }
+
+test "a reset with a mistyped year is reported, though its row has no reading" {
+  var monitor = monitor_of("time,marker,mm,event\n{day(3650)},A,,reset\n", day(6))
+  expect monitor.future_rows == 1
+
+  monitor.advance(day(3650))
+  expect monitor.future_rows == 0
+}

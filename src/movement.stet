@@ -82,6 +82,13 @@ fn Instrument.add_bare_reset(edit self, row: Row) {
   }
 }
 
+// Returns the times of a listed marker's resets that came with no reading.
+pub fn MovementLog.bare_resets(self, marker: Str) -> [Moment] { @instrument(marker).bare_resets }
+
+fn MovementLog.instrument(self, marker: Str) -> read Instrument {
+  @instruments.get(marker) else panic("the log was made with every marker")
+}
+
 // The marker's usable rows, in the file's order.
 pub spec fn MovementLog.rows(self, marker: Str) -> [Reading] {
   if @instruments.get(marker) is some(instrument) { instrument.readings } else { [] }
@@ -132,7 +139,7 @@ spec fn are_same_rows(a: [Reading], b: [Reading]) -> Bool {
 pub fn MovementLog.readings(self, marker: Str) -> List<Reading> {
   claim @gives(marker, result)
 
-  instrument = @instruments.get(marker) else panic("the log was made with every marker")
+  instrument = @instrument(marker)
   var readings = instrument.readings.sorted_by(reading => (reading.at, reading.is_reset))
   spec rows = readings
   prove track.are_sorted(rows)
