@@ -27,6 +27,13 @@ pub type Folder {
 pub data Unusable { message: LogLine }
 
 pub fn open(path: Path) -> (Folder, Monitor) {
+  // Each marker starts with the lamp that was loaded for it.
+  claim if succeeds {
+    every watch in result.1.watches {
+      if result.0.saved.lamps.get(watch.marker.name) is some(lamp) { identical(watch.lamp, lamp) }
+    }
+  }
+
   site = Site.from_json(io.read("{path}/site.json")) catch e {
     fail Unusable { message: "can't use site.json: {e}" }
   }
@@ -90,14 +97,31 @@ fn Source.read_if_changed(edit self) -> List<u8>? {
 
 // If a file can't be read, what it held before still stands, and its markers go silent in time.
 pub fn Folder.refresh(edit self, edit monitor: Monitor) {
+  claim monitor.is_current() and last Clock.now returned time and monitor.now == time
+  claim monitor.carries_on(old monitor)
+  claim @save_problem is not none or @has_saved(monitor)
+
   if @movement.poll() is some(contents) { monitor.read_movement(contents) }
   if @rain.poll() is some(contents) { monitor.read_rain(contents) }
   monitor.advance(Clock.now())
   @save(monitor)
 }
 
+// Every marker's lamp is in what was last loaded or saved.
+pub spec fn Folder.has_saved(self, monitor: Monitor) -> Bool {
+  every watch in monitor.watches { @saved.lamps.get(watch.marker.name) == watch.lamp }
+}
+
 // The watch goes on through a full disk, so a failure is only noted, and the next call tries again.
 pub fn Folder.save(edit self, monitor: Monitor) {
+  claim @save_problem is not none or @has_saved(monitor)
+
+  // Nothing counts as saved, and no problem as over, until it's safely on the disk.
+  claim (identical(@saved, old @saved) and (@save_problem is not none or old @save_problem is none))
+    or any io.save(path, contents, durable) returned _ {
+      path == @saved_path and durable and contents == json.encode(@saved).bytes
+    }
+
   is_unchanged = monitor.watches.all(watch => @saved.lamps.get(watch.marker.name) == watch.lamp)
   if is_unchanged and @save_problem is none { return }
 

@@ -7,6 +7,7 @@ import screen_io { ScreenIo }
 import terminal
 import extra/term_ui as ui
 import ./folder { Folder }
+import ./lamp { Lamp }
 import ./monitor { Monitor }
 import ./view
 
@@ -20,14 +21,34 @@ const time_to_stop = 5s
 
 const poll_interval = 1s
 
+// Only the key that's for it puts a warning out.
+claim never uses Lamp.acknowledge except [view.show]
+
+fn update(edit focus: view.Focus, edit files: Folder, edit monitor: Monitor) {
+  proved require are_in_step(files, monitor)
+
+  claim are_in_step(files, monitor)
+
+  if ui.every("poll", poll_interval) { files.refresh(edit monitor) }
+  if view.show(edit focus, edit monitor, files.problems()) { files.save(monitor) }
+}
+
+// No marker lags the rows that were read, and no lamp is unsaved unless that has been noted.
+spec fn are_in_step(files: Folder, monitor: Monitor) -> Bool {
+  monitor.is_current() and (files.has_saved(monitor) or files.save_problem is not none)
+}
+
 // Takes over the terminal, runs the view until it ends, and then puts the terminal back.
 fn run_on_screen(edit files: Folder, edit monitor: Monitor) -> ui.Ending {
+  proved require are_in_step(files, monitor)
+
   var focus = view.Focus {}
   (ending, received) = terminal.full_screen(time_to_stop, screen => with ScreenIo = screen.io() {
     // `ui.run` would carry on after a panic, with an old picture that might look calm.
-    ui.run_without_undo((edit provider) => with ui.View = edit provider {
-      if ui.every("poll", poll_interval) { files.refresh(edit monitor) }
-      if view.show(edit focus, edit monitor, files.problems()) { files.save(monitor) }
+    ui.run_without_undo((edit provider) => {
+      invariant are_in_step(files, monitor)
+
+      with ui.View = edit provider { update(edit focus, edit files, edit monitor) }
     })
   })
 

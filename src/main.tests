@@ -190,3 +190,21 @@ test "a silent marker keeps its level, though its last speed was partial" with s
     expect screen(app).contains(" Alarm SILENT") and exit_after(app, "q") == 0
   })
 }
+
+test "whatever fails while the lamps are saved, a warning that was lit still is" with scenarios {
+  on_hill(() => {
+    write_movement([0, 60, 61])
+    expect exit_after(start_showing("! Alarm"), "q") == 0
+
+    // Now only the saved file has the Alarm, and a new spell at Watch has to be saved beside it.
+    write_movement([0, 1, 7])
+    simulate(() => {
+      app = start_command("hill", has_terminal: true)
+      wait(2s)
+      app.signal(:kill)
+    })
+
+    power_loss()
+    expect exit_after(start_showing("! Alarm"), "q") == 0
+  })
+}

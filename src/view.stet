@@ -29,6 +29,12 @@ table Column | title: Str  | align: ui.Align {
 
 // Returns true if the user has just acknowledged a warning.
 pub fn show(edit focus: Focus, edit monitor: Monitor, disk_problems: [Text]) -> Bool {
+  claim result or identical(monitor, old monitor)
+  claim monitor.is_current() == (old monitor).is_current()
+  claim before Monitor.acknowledge(_, _) {
+    last ui.is_pressed(key, _, _) returned true and key is :char('a')
+  }
+
   heading(monitor)
   lamps(monitor)
   notices.show(monitor, disk_problems)
