@@ -79,9 +79,28 @@ fn find_onset(speeds: [Speed], direction: Direction, rules: Rules) -> Size? {
   speeds.find_last_where(speed => direction.gain(usual, speed.mm_per_day) <= slack) else origin
 }
 
+// From the speed at `from` to the one at `to` took at least `sustained_after`, and all that time
+// the speed stayed above the first and below the second.
+spec fn rises_slowly(speeds: [Speed], from: Int, to: Int, rules: Rules) -> Bool {
+  0 <= from < to < speeds.size
+    and speeds[to].centered_at - speeds[from].centered_at >= rules.sustained_after.duration()
+    and speeds[from].mm_per_day < speeds[to].mm_per_day
+    and every at in from + 1..to {
+      speeds[from].mm_per_day < speeds[at].mm_per_day < speeds[to].mm_per_day
+    }
+}
+
+pub spec fn has_long_rise(speeds: [Speed], began: Int, rules: Rules) -> Bool {
+  any from in began..speeds.size {
+    any to in from..speeds.size { rises_slowly(speeds, from, to, rules) }
+  }
+}
+
 // A rise is timed from when it last was near its foot until it first came near its top, so that
 // neither scatter before a brief rise nor a new steady speed after one makes it look long.
 fn is_sustained(rise: [Speed], rules: Rules) -> Bool {
+  claim if result { has_long_rise(rise, 0, rules) }
+
   near_foot = rise[0].mm_per_day + margin(rise[0].mm_per_day, rules)
   departure = rise.find_last_where(speed => speed.mm_per_day <= near_foot) else panic("it's near")
   top = rise.map(speed => speed.mm_per_day).max() else panic("a rise has speeds")
@@ -93,9 +112,12 @@ fn is_sustained(rise: [Speed], rules: Rules) -> Bool {
   share = needed / rules.rising_readings + 1us
   var watched = 0s
   for at in departure..arrival {
+    invariant watched <= rise[at].centered_at - rise[departure].centered_at
+
     watched += min(rise[at + 1].centered_at - rise[at].centered_at, share)
   }
 
+  prove if watched >= needed { rises_slowly(rise, departure, arrival, rules) }
   watched >= needed
 }
 
@@ -105,8 +127,23 @@ fn follows_rain(onset: Speed, falls: [Rainfall], rules: Rules) -> Bool {
   rain.total(falls, onset.centered_at - lag, onset.read_at + lag) >= rules.rain_mm
 }
 
+// Nothing is called acceleration, or a pause in it, without a long rise since it's said to begin.
+pub spec fn Trend.fits(self, speeds: [Speed], rules: Rules) -> Bool {
+  @began < speeds.size
+    and if @behavior is :accelerating | :paused { has_long_rise(speeds, @began, rules) }
+}
+
+spec fn is_within_noise(speeds: [Speed], rules: Rules) -> Bool {
+  every a in speeds {
+    every b in speeds {
+      a.mm_per_day.units - b.mm_per_day.units <= rules.noise_mm_per_day.units
+    }
+  }
+}
+
 fn rise(speeds: [Speed], falls: [Rainfall], rules: Rules) -> Trend? {
   claim if result is some(found) { found.behavior is :rising | :accelerating }
+  claim if result is some(found) { found.fits(speeds, rules) }
 
   began = try find_onset(speeds, :faster, rules)
   Trend {
@@ -118,6 +155,8 @@ fn rise(speeds: [Speed], falls: [Rainfall], rules: Rules) -> Trend? {
 
 // Only a rise that has already turned can be called a response to rain.
 fn fall(speeds: [Speed], falls: [Rainfall], rules: Rules) -> Trend? {
+  claim if result is some(found) { found.fits(speeds, rules) }
+
   turn = try find_onset(speeds, :slower, rules)
   slowing = Trend { behavior: :slowing, began: turn }
   before = rise(speeds[..turn + 1], falls, rules) else return slowing
@@ -137,7 +176,10 @@ fn fall(speeds: [Speed], falls: [Rainfall], rules: Rules) -> Trend? {
 pub fn classify(speeds: [Speed], falls: [Rainfall], rules: Rules) -> Trend {
   require not speeds.is_empty()
 
-  claim result.began < speeds.size
+  claim result.fits(speeds, rules)
+
+  // Creep whose speeds all lie within the noise of each other is steady, at any speed.
+  claim if is_within_noise(speeds, rules) { result.behavior is :steady }
 
   latest = rise(speeds, falls, rules)
     else return fall(speeds, falls, rules) else Trend { behavior: :steady, began: 0 }
@@ -150,6 +192,16 @@ pub fn classify(speeds: [Speed], falls: [Rainfall], rules: Rules) -> Trend {
   }
 
   latest
+}
+
+// Rain can only turn "slowing" into "rain response", so it never hides a rise or moves its onset.
+pub proof fn rain_hides_nothing(speeds: [Speed], wet: [Rainfall], dry: [Rainfall], rules: Rules) {
+  require not speeds.is_empty()
+
+  claim if classify(speeds, dry, rules) returns a and classify(speeds, wet, rules) returns b {
+    (a.behavior == b.behavior and a.began == b.began)
+      or (a.behavior is :slowing | :rain_response and b.behavior is :slowing | :rain_response)
+  }
 }
 
 // The marker is in a rise that hasn't been seen to end.

@@ -43,6 +43,7 @@ pub spec fn Watch.is_sound(self, site: Site) -> Bool {
   speed.are_speeds_of(@all_speeds, @steps, site.rules.speed_window.duration())
     and @lamp.covers(@all_speeds, site.levels)
     and not @lamp.is_outdated_by(@all_speeds)
+    and (if @trend is some(found) { found.fits(@speeds, site.rules) })
     and match @projection {
       some(:dated(_, _) | :no_line_falls) => has_risen
       some(:too_few_rises(_)) => not has_risen
