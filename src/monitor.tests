@@ -1,5 +1,6 @@
-import ./helpers { day, failing_on_day_40, movement_csv, simulated_readings, test_site }
-import ./track { Reading }
+import json
+import ./helpers { day, failing_on_day_40, hour, movement_csv, simulated_readings, test_site }
+import ./site { Millimeters }
 
 fn monitor_of(contents: Str, now: Moment) -> Monitor {
   var monitor = Monitor.new(test_site())
@@ -63,4 +64,119 @@ test "a reset with a mistyped year is reported, though its row has no reading" {
 
   monitor.advance(day(3650))
   expect monitor.future_rows == 0
+}
+
+// Half of the window is 12 hours, so after a reset these give both partial speeds and full ones.
+table Wait    | hours: Int {
+  brief       | 1
+  half_window | 12
+  long        | 30
+}
+
+table Pace | microns_per_hour: Int {
+  still    | 0
+  creep    | 40
+  watch    | 125
+  alarm    | 2500
+}
+
+type Who = a | b
+
+type Event =
+  | reading(Who, Wait, Pace)
+  | reset(Who, Wait, zero: i16, has_reading: Bool)
+  | junk(Who)
+  | refresh
+  | acknowledge(Who)
+  | restart
+
+// The hillside as it really is, and the file that its logger has written.
+data Ground {
+  contents: Text = "time,marker,mm,event\n",
+  hours: Int = 0,
+  shown: [Int; 2] = [0, 0],
+  last_read: [Int?; 2] = [none, none],  // none once it's been reset since
+  steps: [List<Step>; 2] = [[], []],
+  junk_rows: Int = 0,
+}
+
+fn Ground.write(edit self, who: Who, mm: Str, event: Str) {
+  @contents.add("{hour(@hours)},{who.name.upper_ascii()},{mm},{event}\n")
+}
+
+fn Ground.write_reading(edit self, who: Who, event: Str) {
+  @write(who, "{Millimeters.units(@shown[Int(who)])}", event)
+  @last_read[Int(who)] = @hours
+}
+
+fn Ground.apply(edit self, event: Event) {
+  match event {
+    :reading(who, wait, pace) => {
+      @hours += wait.hours
+      if @last_read[Int(who)] is some(before) {
+        microns = pace.microns_per_hour * (@hours - before)
+        @shown[Int(who)] += microns
+        @steps[Int(who)].push(Step {
+          from: hour(before),
+          to: hour(@hours),
+          distance: Millimeters.units(microns),
+        })
+      }
+
+      @write_reading(who, "")
+    }
+    :reset(who, wait, zero, has_reading) => {
+      @hours += wait.hours
+      (@shown[Int(who)], @last_read[Int(who)]) = (Int(zero) * 1000, none)
+      if has_reading { @write_reading(who, "reset") } else { @write(who, "", "reset") }
+    }
+    :junk(who) => {
+      @write(who, "oops", "")
+      @junk_rows += 1
+    }
+    :refresh | :acknowledge(_) | :restart => {}
+  }
+}
+
+// Starts again with nothing but the lamps, as they'd be saved.
+fn restarted(monitor: Monitor) -> Monitor {
+  lamps = Map.of(monitor.watches, watch => (watch.marker.name, watch.lamp))
+  Monitor.new(monitor.site, json.decode<Map<Text, Lamp>>(json.encode(lamps)))
+}
+
+fn expect_same_picture(live: Monitor, fresh: Monitor) {
+  expect live.groups == fresh.groups and live.verdict() == fresh.verdict()
+  for at, watch in live.watches {
+    other = fresh.watches[at]
+    expect watch.speeds == other.speeds
+      and watch.trend == other.trend
+      and watch.dates() == other.dates()
+    expect watch.lamp.last_level == other.lamp.last_level
+    expect watch.lamp.unacknowledged.union(watch.lamp.acknowledged) == other.lamp.unacknowledged
+  }
+}
+
+test "batches, restarts and rows that come early make no difference" (
+  events: List<Event>,
+  is_written_ahead: Bool,
+) {
+  var whole = Ground {}, ground = Ground {}, live = Monitor.new(test_site())
+  for event in events { whole.apply(event) }
+
+  for event in events + [Event.refresh] {
+    ground.apply(event)
+    match event {
+      :acknowledge(who) => live.acknowledge(Int(who))
+      :restart => live = restarted(live)
+      :refresh => {
+        live.read_movement(if is_written_ahead { whole.contents } else { ground.contents })
+        live.advance(hour(ground.hours))
+        for at, steps in ground.steps { expect live.watches[at].steps == steps }
+        expect_same_picture(live, monitor_of(ground.contents, hour(ground.hours)))
+      }
+      :reading(_, _, _) | :reset(_, _, _, _) | :junk(_) => {}
+    }
+  }
+
+  expect live.movement.feed.refused.size == ground.junk_rows and live.future_rows == 0
 }
