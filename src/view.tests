@@ -1,5 +1,6 @@
 // A Session runs the view with no terminal.
-import ./helpers { day, failing_on_day_40, movement_csv, simulated_readings, test_site }
+import ./helpers { day, failing_on_day_40, movement_csv, pulse, simulated_readings, test_site }
+import ./site { Level, Site }
 import ./track
 
 const down = "\x1b[B"
@@ -131,4 +132,80 @@ test "a logger whose clock has gone back to the year 1 can be drawn" {
   screen.monitor.read_movement("time,marker,mm,event\n0001-01-01T00:00:00Z,A,0\n")
   screen.monitor.advance(day(0))
   expect screen.after("--------").contains("Silent since 1 Jan 1 00:00")
+}
+
+// How the answer and the marker's row begin on such ground, and some of what its panel says.
+table Ground  | answer: Str          | cells: Str                      | account: Str {
+  creep       | "NO."                | "A calm steady 1.00 1 0 min"    | "speeds were steady"
+  rained_on   | "NO."                | "A ! Watch rain response"       | "around rain, and has turned"
+  just_rising | "TOO EARLY TO TELL." | "A ! Watch rising"              | "isn't yet sustained"
+  stormy      | "TOO EARLY TO TELL." | "A ! Watch paused"              | "eased, and may resume"
+  failing     | "IN PLACES."         | "A ! Watch ACCELERATING 4.46 0" | "Acceleration began"
+  just_reset  | "UNKNOWN."           | "A - no speed ≥0.50 0 min"      | "Too little has been"
+  lost        | "UNKNOWN."           | "A - SILENT 1.00 24 h"          | "Silent since 5 Feb"
+}
+
+fn readings_on(ground: Ground) -> List<track.Reading> {
+  var readings = simulated_readings(
+    if ground is :lost { 35 } else { 36 },
+    ground_speed: at => match ground {
+      :creep | :just_reset | :lost => 1.0
+      :rained_on => 1.0 + pulse(at, 33.0, 6.0)
+      :just_rising => 1.0 + pulse(at, 35.0, 6.0)
+      :failing => failing_on_day_40(at)
+      :stormy => failing_on_day_40(at) + pulse(at, 33.0, 8.0)
+    },
+  )
+
+  if ground is :just_reset {
+    for edit reading in readings[138..144] { reading.is_reset = true }
+  }
+
+  readings
+}
+
+// It's day 36, and it rained on day 33.
+fn screen_of(a: [track.Reading], others: Ground = :creep) -> Screen {
+  var screen = screen_on(day(0))
+  rest = readings_on(others)
+  screen.monitor.read_movement(movement_csv([("A", copy a), ("B", rest), ("C", rest), ("D", rest)]))
+  screen.monitor.read_rain("time,mm\n{day(33)},40\n")
+  screen.monitor.advance(day(36))
+  screen
+}
+
+test "each kind of ground has its own answer, row and account" {
+  ground = each(Ground.all)
+  var screen = screen_of(readings_on(ground))
+  text = screen.after("")
+  answer = text.lines()[1]
+  expect answer.starts_with(ground.answer) and (ground.answer == "NO." or answer.ends_with(" A."))
+  expect row(text, "A").starts_with(ground.cells)
+  expect text.replace("│", " ").words().list().join(" ").contains(ground.account)
+  expect text.contains("Projected failure") == (ground is :failing)
+}
+
+test "a marker that isn't known to be calm doesn't have calm's color either" {
+  screen = screen_of(readings_on(each(Ground.lost, Ground.just_reset)))
+  expect cell(screen.monitor, 1, :level).style == styles.calm
+  for column in Column.all {
+    expect cell(screen.monitor, 0, column).style.color != styles.calm.color
+  }
+}
+
+test "the answer's dates cover those of all the markers that it names" {
+  later = simulated_readings(36, ground_speed: at => failing_on_day_40(at - 5.0))
+  var screen = screen_of(later, :failing)
+  line = screen.after("").lines()[2]
+  expect line.starts_with("Projected failure: 9 Feb") and line.contains(" to 14 Feb")
+}
+
+test "an acknowledged level is still counted, even if it has left site.json" {
+  var screen = screen_on(day(45))
+  expect screen.after("ana").contains(" Watch 2   Alarm 0 ")
+
+  site = Site { ..test_site(), levels: [Level { name: "Stop", mm_per_day: 90 }] }
+  screen.monitor =
+    Monitor.new(site, Map.of(screen.monitor.watches, watch => (watch.marker.name, watch.lamp)))
+  expect screen.after("").contains(" Stop 0   Watch 2 ")
 }

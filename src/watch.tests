@@ -2,7 +2,7 @@ import ./helpers { day, failing_on_day_40, hour, pulse, simulated_readings, test
 import ./site { Millimeters }
 
 fn watch_of(readings: [Reading]) -> Watch {
-  proved require track.are_sorted(readings)
+  require readings.map(reading => reading.at).is_sorted()
 
   var watch = Watch.new(test_site().markers[0], Lamp.new())
   watch.assess(readings, [Rainfall { at: day(20), depth: 40 }], test_site())
