@@ -1,4 +1,5 @@
 import system { FakeDisk }
+import tasks
 
 const site_json = `{"name":"Hill","markers":[{"name":"A","east_m":0,"north_m":0}],`
   + `"levels":[{"name":"Watch","mm_per_day":5}]}`
@@ -37,4 +38,21 @@ test "a file is followed as it appears, grows, vanishes and comes back" {
   io.rename("hill/away.csv", "hill/movement.csv")
   files.refresh(edit monitor)
   expect files.movement.problem is none
+}
+
+test "a correction that leaves the file's size the same is read" {
+  var (files, monitor) = open("hill")
+  write_movement([0, 1])
+  files.refresh(edit monitor)
+  _ = tasks.sleep(1s)
+  write_movement([0, 7])
+  files.refresh(edit monitor)
+  expect monitor.watches[0].lamp.level()?.name == "Watch"
+}
+
+test "each file that can't be read is reported" {
+  var (files, monitor) = open("hill")
+  files.refresh(edit monitor)
+  [movement, rain] = files.problems() else panic("both are missing")
+  expect movement.contains("movement.csv") and rain.contains("rain.csv")
 }

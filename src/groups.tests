@@ -90,3 +90,14 @@ test "groups are just the chains of neighbors" (places: [(Place, Place); 6]) {
       == if reached.size == 1 { [] } else { [reached.sorted()] }
   }
 }
+
+test "neighbors are as close as the team says, in a straight line" (
+  a: (i8, i8),
+  b: (i8, i8),
+  limit: u8,
+) {
+  markers = [a, b].map(((x, y)) => Marker { name: "M", east_m: F64(x), north_m: F64(y) })
+  squared = (Int(a.0) - b.0).pow(2) + (Int(a.1) - b.1).pow(2)
+  expect are_neighbors(markers[0], markers[1], Rules { neighbor_m: F64(limit) })
+    == (squared <= Int(limit).pow(2))
+}

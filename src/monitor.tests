@@ -1,5 +1,7 @@
 import json
-import ./helpers { day, failing_on_day_40, hour, movement_csv, simulated_readings, test_site }
+import ./helpers {
+  day, failing_on_day_40, hour, movement_csv, pulse, simulated_readings, test_site,
+}
 import ./site { Millimeters }
 
 fn monitor_of(contents: Str, now: Moment) -> Monitor {
@@ -179,4 +181,18 @@ test "batches, restarts and rows that come early make no difference" (
   }
 
   expect live.movement.feed.refused.size == ground.junk_rows and live.future_rows == 0
+}
+
+test "rain that's logged late explains a rise, and rain from the future waits" {
+  readings = simulated_readings(23, ground_speed: at => 1.0 + pulse(at, 20.2, 6.0))
+  var monitor = monitor_of(movement_csv([("A", readings)]), day(23))
+  expect monitor.watches[0].trend?.behavior == :slowing
+
+  monitor.read_rain("time,mm\n{day(20)},40\n{day(24)},5\n")
+  monitor.advance(day(23))
+  expect monitor.watches[0].trend?.behavior == :rain_response
+  expect monitor.falls.size == 1 and monitor.future_rows == 1
+
+  monitor.advance(day(24))
+  expect monitor.falls.size == 2 and monitor.future_rows == 0
 }

@@ -39,3 +39,8 @@ test "levels go from slowest to fastest" {
   )
   expect site_with(levels: levels) fails json.Error { .. }
 }
+
+test "rises are spaced as the team wrote, and otherwise not at all" {
+  expect site_with(rules: `"rise_spacing":"6h"`).rules.spacing() == 6h
+  expect site_with().rules.spacing() is none
+}
