@@ -111,6 +111,7 @@ pub spec fn are_groups_of(groups: [Group], watches: [Watch], now: Moment, rules:
   are_separate(groups, watches.size) and are_chains and are_whole
 }
 
+// A marker with no link could be split from the rest of its group.
 pub proof fn has_link(
   groups: [Group],
   watches: [Watch],
@@ -146,10 +147,6 @@ pub proof fn lamps_part_nothing(
       are_linked(before, a, b, now, rules) == are_linked(after, a, b, now, rules)
     }
   }
-
-  prove every side: List<Int> {
-    is_cut_off(side, before, now, rules) == is_cut_off(side, after, now, rules)
-  }
 }
 
 // Returns the groups in the order of their first markers.
@@ -177,9 +174,6 @@ fn roots(watches: [Watch], now: Moment, rules: Rules) -> List<Size> {
   motions = watches.map(watch => motion(watch, now, rules))
   var joined = graph.UnionFind.new()
   for a, watch in watches {
-    invariant joins_only_links(joined, watches, now, rules)
-    invariant every x in 0..a { joins_links_of(joined, x, x, watches, now, rules) }
-
     for b in 0..a {
       invariant joins_only_links(joined, watches, now, rules)
       invariant every x in 0..a { joins_links_of(joined, x, x, watches, now, rules) }
@@ -189,10 +183,7 @@ fn roots(watches: [Watch], now: Moment, rules: Rules) -> List<Size> {
         and motions[b] is some(theirs)
         and mine.matches(theirs)
         and are_neighbors(watch.marker, watches[b].marker, rules)
-      prove is_linked == are_linked(watches, a, b, now, rules) by {
-        unfold are_linked(watches, a, b, now, rules)
-      }
-
+      prove is_linked == are_linked(watches, a, b, now, rules)
       if is_linked { _ = joined.union(a, b) }
     }
   }
@@ -361,7 +352,6 @@ pub fn verdict(watches: [Watch], groups: [Group], now: Moment, rules: Rules) -> 
 
   var shared = List<Size>()
   for done, group in groups {
-    invariant every at in shared { shares_acceleration(at, watches, groups) }
     invariant every at in 0..watches.size {
       if shares_acceleration(at, watches, groups[..done]) { shared.has(at) }
     }

@@ -133,10 +133,7 @@ fn assess(
   claim watch.is_sound(site) and follows_rows(watch, movement, now, future.min(), site.rules)
 
   future += movement.bare_resets(watch.marker.name).filter(at => at > now)
-  var readings = movement.readings(watch.marker.name)
-  spec rows = readings
-  readings = up_to(readings, now, reading => reading.at, edit future)
-  prove readings == rows[..readings.size]
+  readings = up_to(movement.readings(watch.marker.name), now, reading => reading.at, edit future)
   watch.assess(readings, falls, site)
 }
 

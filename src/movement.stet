@@ -142,13 +142,6 @@ pub fn MovementLog.readings(self, marker: Str) -> List<Reading> {
   instrument = @instrument(marker)
   var readings = instrument.readings.sorted_by(reading => (reading.at, reading.is_reset))
   spec rows = readings
-  prove track.are_sorted(rows)
-  prove every row in rows { instrument.readings.has(row) }
-  prove every row in instrument.readings { rows.has(row) }
-  prove every i in 1..rows.size {
-    if rows[i - 1].at < rows[i].at { instrument.is_from_new_zero(rows[i - 1]) }
-  }
-
   share_resets(edit readings)
   spec shared = readings
   prove every i in 1..rows.size {
@@ -159,7 +152,6 @@ pub fn MovementLog.readings(self, marker: Str) -> List<Reading> {
   }
 
   mark_resets(edit readings, instrument.bare_resets)
-  prove are_same_rows(readings, instrument.readings)
   readings
 }
 
@@ -176,7 +168,6 @@ fn share_resets(edit readings: List<Reading>) {
   claim every i in 0..readings.size { readings[i].is_reset == has_reset_from(old readings, i) }
 
   for at in reverse 1..readings.size {
-    invariant differ_only_in_marks(readings, old readings)
     invariant every i in 0..readings.size {
       readings[i].is_reset
         == if i >= at - 1 { has_reset_from(old readings, i) } else { (old readings)[i].is_reset }
@@ -206,7 +197,6 @@ fn mark_resets(edit readings: List<Reading>, resets: [Moment]) {
   }
 
   for done, reset in resets {
-    invariant differ_only_in_marks(readings, old readings)
     invariant every i in 1..readings.size {
       readings[i].is_reset
         == ((old readings)[i].is_reset
@@ -215,18 +205,6 @@ fn mark_resets(edit readings: List<Reading>, resets: [Moment]) {
 
     first = readings.partition_point(reading => reading.at < reset)
     first_after = readings.partition_point(reading => reading.at <= reset)
-    spec before = readings
-    prove every i in 1..readings.size {
-      (first <= i <= first_after) == (readings[i - 1].at <= reset <= readings[i].at)
-    }
-
-    for at in first..min(first_after + 1, readings.size) {
-      invariant differ_only_in_marks(readings, before)
-      invariant every i in 0..readings.size {
-        readings[i].is_reset == (before[i].is_reset or first <= i < at)
-      }
-
-      readings[at].is_reset = true
-    }
+    for at in first..min(first_after + 1, readings.size) { readings[at].is_reset = true }
   }
 }

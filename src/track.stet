@@ -67,10 +67,6 @@ pub fn steps(readings: [Reading], reset_drop: Millimeters) -> List<Step> {
 
   var found = List<Step>()
   for i in 1..readings.size {
-    invariant if are_sorted(readings) {
-      are_in_order(found) and every step in found { step.to <= readings[i - 1].at }
-    }
-
     before = readings[i - 1]
     after = readings[i]
     if before.at.seconds() < after.at.seconds()

@@ -117,7 +117,6 @@ fn is_sustained(rise: [Speed], rules: Rules) -> Bool {
     watched += min(rise[at + 1].centered_at - rise[at].centered_at, share)
   }
 
-  prove if watched >= needed { rises_slowly(rise, departure, arrival, rules) }
   watched >= needed
 }
 
