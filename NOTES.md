@@ -7,7 +7,8 @@
   unless the team sets `rise_spacing`, which then overlooks dips between the readings that it counts.
 - **How is a reset known?** The movement file says so. A large step uphill is taken for one too. An
   unmarked step downhill can't be told from a slip, so it counts as movement. So does the return
-  from a logger's stand-in value, such as -9999.
+  from a logger's stand-in value, such as -9999, and a reset whose row is dated in the future
+  by mistake. The screen says that such a row is waiting.
 - **What lights a warning level?** A marker's speed alone. Rain and neighbors never hold one back.
 - **What is "moving together"?** Neighbors that are both speeding up over the same time, both falling
   back, or both creeping faster than the noise and within a factor of two. Groups are chains of those.
@@ -43,7 +44,9 @@
 - A file that's edited or replaced is read again. If one can't be read, its earlier rows stand.
 - The first start lights every level that the file's history reached. Each new spell at a level needs
   its own acknowledgment, even if it's in readings that arrive late.
-- Correcting a file doesn't put out a warning, and a marker's last level waits for its next reading.
+- A bound that's below a level ends a spell, so after a reset the level may need acknowledging again.
+- Correcting a file or cutting it short doesn't put out a warning. It can raise a marker's last level,
+  but lowering that waits for a full speed that's newer than any speed before.
 - It won't start (exit code 2) if site.json or the saved warnings can't be read, if another copy is
   watching the folder, or if a marker with a `!` has been taken out of site.json.
 - If the warnings can't be saved, it says so and keeps trying. Quitting then exits with 1.

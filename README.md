@@ -107,21 +107,47 @@ for your own instruments, and `noise_mm_per_day` above all. Write times in hours
 | neighbor_m | 50 | Markers this close are neighbors |
 
 ## What's proved
-- A marker has dates only if its speed rose at each of the last `rising_readings` readings that have
-  a full speed. Working out the speeds is only tested, and so is which readings `rise_spacing` picks.
-- Every step of movement lies between two successive readings with no reset between them, and no
-  other step is left out. Ground that stands still shows no step, whatever its instrument is reset
-  to. Reading the resets from the file is only tested.
-- A silent marker is never given as calm, and the answer is never "NO" while any marker is silent or
-  has been found to be speeding up. A marker's last level is shown, or a higher one, however late it
-  is, and only a newer, full speed lowers it.
-- Each time that a speed comes up to a level, a warning is raised. No readings and no passing of time
-  put it out, and acknowledging one marker changes no other. That the lamp is given every speed,
-  and that it's still lit after a restart or a power cut, is only tested.
+The proofs begin with each marker's rows, once they've been parsed, and end with the values that the
+screen is drawn from. They hold at every frame, for any rows and any clock, and cover the work that's
+skipped when nothing has changed. They don't rule out a crash. src/promises.stet has the main ones.
 
-The rest is only tested, on simulated ground and not on records of real slides: the states, the
-onset, the fits, the groups, the files and the screen. Two years of ten-minute readings from 30
-markers load in about a second, and take about 430 MB.
+- **Movement.** Every step is the difference of two successive rows of that marker's own, with no
+  recorded reset or large jump uphill between them. No other step is left out, and none is counted
+  twice or before its time. Ground that stands still has no speed and lights no warning, whatever
+  its instrument is reset to, if the file records the reset. Parsing the rows, and giving each to
+  its marker, is only tested.
+- **Speeds.** Each is the average of that marker's steps over its window, and is partial just if less
+  than half of the window was measured. The time at which it's plotted is only tested.
+- **Dates.** A marker has dates only if its speed rose at each of the last `rising_readings` readings
+  that have a full speed. With `rise_spacing`, those are the latest, the last one that's at least
+  that long before it, and so on back. The fits, the dates themselves, and that a failing slope gets
+  any, are only tested.
+- **Levels.** Once a speed reaches a level, that or a higher one is shown until a later, full speed
+  is measured, however the readings were batched. Only a full speed that's newer than any the lamp
+  has seen lowers a last level, so silence, a reset, a lost file or a change of the clock can't. That
+  speed does bring it down, to the highest level that it or a partial speed since has reached.
+- **Silence.** A marker is never calm, and the answer is never "NO", without a row of that marker's
+  from the last `silent_after`. It's "NO" just if every marker has a recent full speed, and none has
+  been found to be speeding up.
+- **Warnings.** Each time that a speed comes up to a level, a warning is raised, and none is raised
+  without a speed at its level. No readings and no passing of time put it out. Only `a` does, and for
+  one marker. Before a frame is drawn, every lamp has been saved or the failure has been noted, and
+  each marker starts with the lamp that was loaded for it. That the saved file reads back after a
+  restart, a kill or a power cut, and that `a` goes to the selected marker, is only tested.
+- **States.** Nothing is called ACCELERATING or paused unless its speed took at least
+  `sustained_after` to climb from one value to a higher one, and stayed between them. A marker whose
+  speeds are all within the noise of each other is steady. Rain changes no state, except from slowing
+  to rain response. That real acceleration is found, where it began, and when a state ends are only
+  tested.
+- **Groups.** They're just the chains of neighbors that move together, going by the states that were
+  found. The answer is "YES" just if two markers of one group are accelerating, and it's about just
+  those markers. The distance between two markers is only tested.
+
+Also only tested are the rain's totals, the notices about rows and files that can't be used, and all
+that turns these values into words and charts. One test plays readings, resets, batches and restarts
+against the real movement of the ground. All the ground in the tests is simulated, and none is from
+records of real slides. Two years of ten-minute readings from 30 markers load in about a second, and
+take about 430 MB.
 
 ## The code
 | In src/ | What it does |
@@ -131,6 +157,7 @@ markers load in about a second, and take about 430 MB.
 | trend, forecast | Find the state and the onset, and fit the dates |
 | lamp, watch | Keep one marker's warnings, and all else that's known of it |
 | groups, monitor | Put the markers together |
+| promises | State the main rules in terms of the rows, for the prover |
 | folder, main | Reach the disk, the clock and the terminal |
 | view, detail, plots, chart, notices, words, styles | Draw the screen |
 | sample/ | Makes up a hillside |
