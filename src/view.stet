@@ -31,6 +31,7 @@ table Column | title: Str  | align: ui.Align {
 pub fn show(edit focus: Focus, edit monitor: Monitor, disk_problems: [Text]) -> Bool {
   claim result or identical(monitor, old monitor)
   claim monitor.is_current() == (old monitor).is_current()
+  claim Monitor.acknowledge.calls.size <= 1
   claim before Monitor.acknowledge(_, _) {
     last ui.is_pressed(key, _, _) returned true and key is :char('a')
   }
