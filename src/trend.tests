@@ -101,3 +101,35 @@ test "an outage doesn't make a brief rise after it look sustained" {
     .filter(reading => not (day(10) < reading.at < day(20) + 18h))
   expect not story(speed.speeds(track.steps(readings, 10), 24h)[12..]).has(:accelerating)
 }
+
+// Each storm is the day that it began, and the height of the pulse that it caused.
+fn pulses(day_number: F64, storms: [(F64, F64)]) -> F64 {
+  storms.sum(((start, height)) => pulse(day_number, start, height))
+}
+
+fn rain_of(storms: [(F64, F64)]) -> List<Rainfall> {
+  storms.map(((start, _)) => Rainfall {
+    at: hour((start * 24.0).to_int_clamped(0, 9999)),
+    depth: 40,
+  })
+}
+
+test "a second, smaller storm doesn't give an accelerating slope the all clear" {
+  storms = [(28.0, 12.0), (33.0, 6.0)]
+  speeds = simulated_speeds(39, ground_speed: at => failing_on_day_40(at) + pulses(at, storms))
+  expect story(speeds, rain_of(storms))
+    == [:steady, :rising, :accelerating, :paused, :accelerating, :paused, :accelerating]
+}
+
+// The slope isn't given the all clear at any reading since this time.
+fn is_speeding_up_since(since: Moment, speeds: [Speed], falls: [Rainfall]) -> Bool {
+  every at in speeds.partition_point(speed => speed.read_at < since)..speeds.size {
+    is_speeding_up(classify(speeds[..at + 1], falls, Rules {}).behavior)
+  }
+}
+
+test "nor do storms that began before the acceleration could be told" {
+  storms = [(23.0, 20.0), (27.0, 12.0), (31.0, 8.0), (34.0, 6.0)]
+  speeds = simulated_speeds(39, ground_speed: at => failing_on_day_40(at) + pulses(at, storms))
+  expect is_speeding_up_since(day(33), speeds, rain_of(storms))
+}
