@@ -133,3 +133,38 @@ test "nor do storms that began before the acceleration could be told" {
   speeds = simulated_speeds(39, ground_speed: at => failing_on_day_40(at) + pulses(at, storms))
   expect is_speeding_up_since(day(33), speeds, rain_of(storms))
 }
+
+// Storms from this day on, up to six days apart, with pulses of up to 25 mm a day.
+fn storms_from(first_day: F64, draws: [(u8, u8)]) -> List<(F64, F64)> {
+  var start = first_day, storms = List<(F64, F64)>()
+  for (wait, height) in draws {
+    start += 6.0 * F64(wait) / 255.0
+    storms.push((start, F64(height) / 10.0))
+  }
+
+  storms
+}
+
+test "once a failing slope is known to accelerate, no storms give it the all clear" (
+  seed: u8,
+  hours: Interval,
+  draws: [(u8, u8); 6],
+) {
+  storms = storms_from(30.0, draws)
+  speeds = simulated_speeds(39, hours, 0.02, seed, at => failing_on_day_40(at) + pulses(at, storms))
+  expect is_speeding_up_since(day(30), speeds, rain_of(storms))
+}
+
+type StormGap = Int where 24 <= it <= 168
+
+// The pulses are up to six times its creep. Larger ones can mask it for longer, as NOTES.md says.
+test "a slope that fails in a wet season doesn't get the all clear in its last days" (
+  seed: u8,
+  hours: Interval,
+  gap_hours: StormGap,
+  height: u8,
+) {
+  storms = List.filled_by(40, at => (F64(at * gap_hours) / 24.0, 6.0 * F64(height) / 255.0))
+  speeds = simulated_speeds(39, hours, 0.02, seed, at => failing_on_day_40(at) + pulses(at, storms))
+  expect is_speeding_up_since(day(36), speeds, rain_of(storms))
+}
