@@ -31,7 +31,10 @@
   than the required rises is stretched to hold them. A miss counts relative to the size of its value.
 - A silent marker keeps its dates, and if it was speeding up, its group and its part in the answer.
 - Acceleration is shared if two markers of one group are accelerating.
-- A pause ends after twice `sustained_after`. A rise out of one carries on the same trend.
+- A pause ends after about twice `sustained_after`, unless the speed beneath its swings is still
+  climbing. Any rise out of one carries on the same trend, however many storms there have been.
+- Swings that peak for longer than `sustained_after`, and stay clearly above where they began, are
+  "rising" even while they fall.
 - A rise that gains less than the scatter in each `sustained_after` counts as steady.
 - A gap between readings counts toward `sustained_after` as at most one `rising_readings`th of it.
 - Movement uphill lights a level too, but is never called acceleration.

@@ -57,9 +57,9 @@ a acknowledge  n next !  c chart  + in  - out  q quit
 | State | Meaning |
 |-|-|
 | steady | The speed isn't changing. It's also `calm` if no level is lit |
-| rising | It has risen, but not yet for long |
+| rising | It has risen, but not yet for long, or in one swing after another that it hasn't come back from |
 | ACCELERATING | It has gone on rising for `sustained_after` |
-| paused | It has lately fallen part of the way back from that, as after a storm |
+| paused | It has lately leveled off, or fallen part of the way back from that, as after a storm |
 | rain response | It rose briefly around rain, and has turned |
 | slowing | Any other fall |
 | no speed | Too little has been measured since a start or a reset |

@@ -6,9 +6,9 @@ import ./speed { Speed }
 
 pub type Behavior =
   | steady
-  | rising         // faster than it was, but not yet for long enough to tell why
+  | rising         // faster than it was, but it's too early to tell why
   | accelerating   // a sustained rise
-  | paused         // fell back lately from a sustained rise, but only part of the way
+  | paused         // a sustained rise has lately eased, and the speed hasn't come back from it
   | rain_response  // rose briefly after rain, and has fallen back since
   | slowing        // any other fall
 
@@ -96,6 +96,11 @@ pub spec fn has_long_rise(speeds: [Speed], began: Int, rules: Rules) -> Bool {
   }
 }
 
+// The part of `sustained_after` that falls to each of the required readings.
+fn share(rules: Rules) -> Duration {
+  rules.sustained_after.duration() / rules.rising_readings + 1us
+}
+
 // A rise is timed from when it last was near its foot until it first came near its top, so that
 // neither scatter before a brief rise nor a new steady speed after one makes it look long.
 fn is_sustained(rise: [Speed], rules: Rules) -> Bool {
@@ -108,16 +113,14 @@ fn is_sustained(rise: [Speed], rules: Rules) -> Bool {
   arrival = rise.find_where(speed => speed.mm_per_day >= near_top) else panic("it's near")
 
   // No one gap counts for more than its share, or an outage would stand in for days of watching.
-  needed = rules.sustained_after.duration()
-  share = needed / rules.rising_readings + 1us
   var watched = 0s
   for at in departure..arrival {
     invariant watched <= rise[at].centered_at - rise[departure].centered_at
 
-    watched += min(rise[at + 1].centered_at - rise[at].centered_at, share)
+    watched += min(rise[at + 1].centered_at - rise[at].centered_at, share(rules))
   }
 
-  watched >= needed
+  watched >= rules.sustained_after.duration()
 }
 
 // Rain explains a rise if enough fell shortly before it, or as it got going.
@@ -140,7 +143,8 @@ spec fn is_within_noise(speeds: [Speed], rules: Rules) -> Bool {
   }
 }
 
-fn rise(speeds: [Speed], falls: [Rainfall], rules: Rules) -> Trend? {
+// The rise that the speeds end in, if there is one.
+fn rise(speeds: [Speed], rules: Rules) -> Trend? {
   claim if result is some(found) { found.behavior is :rising | :accelerating }
   claim if result is some(found) { found.fits(speeds, rules) }
 
@@ -148,8 +152,81 @@ fn rise(speeds: [Speed], falls: [Rainfall], rules: Rules) -> Trend? {
   Trend {
     behavior: if is_sustained(speeds[began..], rules) { :accelerating } else { :rising },
     began,
-    follows_rain: follows_rain(speeds[began], falls, rules),
   }
+}
+
+// Where the recent past begins. That's twice `sustained_after` ago, or if the speed beneath its
+// swings has been climbing, that long before it last stood still.
+fn find_recent(speeds: [Speed], rules: Rules) -> Size {
+  var headway = speeds[speeds.size - 1]
+  for at, speed in reverse speeds {
+    if headway.centered_at - speed.centered_at > 2 * rules.sustained_after.duration() {
+      return at + 1
+    }
+
+    if Direction.faster.is_clear(speed.mm_per_day, headway.mm_per_day, rules) { headway = speed }
+  }
+
+  0
+}
+
+// The index of the fastest speed in each share of the recent past, from the latest back.
+fn recent_peaks(speeds: [Speed], rules: Rules) -> List<Size> {
+  claim every peak in result { peak < speeds.size }
+
+  var peaks = List<Size>(), until = speeds[speeds.size - 1].centered_at
+  for at in reverse find_recent(speeds, rules)..speeds.size {
+    if edit peaks.last() is some(peak) and until - speeds[at].centered_at < share(rules) {
+      if speeds[at].mm_per_day > speeds[peak].mm_per_day { peak = at }
+    } else {
+      peaks.push(at)
+      until = speeds[at].centered_at
+    }
+  }
+
+  peaks
+}
+
+// A recent rise that the speed has never come back from: a sustained one, or else the earliest.
+// Storms on an accelerating slope leave falls and lulls behind them while it goes on beneath, so
+// this looks past any number of those.
+fn standing_rise(speeds: [Speed], rules: Rules) -> Trend? {
+  claim if result is some(found) { found.behavior is :rising | :accelerating }
+  claim if result is some(found) { found.fits(speeds, rules) }
+
+  var earliest: Trend? = none
+  for peak in recent_peaks(speeds, rules) {
+    found = rise(speeds[..peak + 1], rules) else continue
+    foot = speeds[found.began].mm_per_day
+    if speeds[peak..].all(speed => Direction.faster.is_clear(foot, speed.mm_per_day, rules)) {
+      if found.behavior is :accelerating { return found }
+      earliest = found
+    }
+  }
+
+  earliest
+}
+
+// If the speeds end in a rise, or in one that isn't known to be over, returns that.
+fn ongoing_rise(speeds: [Speed], rules: Rules) -> Trend? {
+  claim if result is some(found) { found.behavior is :rising | :accelerating | :paused }
+  claim if result is some(found) { found.fits(speeds, rules) }
+
+  latest = rise(speeds, rules)
+  if latest?.behavior == :accelerating { return latest }
+
+  // A rise out of a pause carries on the trend from before it, and needn't prove itself again.
+  standing = standing_rise(speeds, rules) else return latest
+  if standing.behavior is :accelerating {
+    return if latest is none { Trend { ..standing, behavior: :paused } } else { standing }
+  }
+
+  if latest is not none { return latest }
+
+  // One swing after another can hide acceleration, so only a brief rise is over once it turns.
+  turn = try find_onset(speeds, :slower, rules)
+  took = speeds[turn].centered_at - speeds[standing.began].centered_at
+  if took >= rules.sustained_after.duration() { standing } else { none }
 }
 
 // Only a rise that has already turned can be called a response to rain.
@@ -157,18 +234,13 @@ fn fall(speeds: [Speed], falls: [Rainfall], rules: Rules) -> Trend? {
   claim if result is some(found) { found.fits(speeds, rules) }
 
   turn = try find_onset(speeds, :slower, rules)
-  slowing = Trend { behavior: :slowing, began: turn }
-  before = rise(speeds[..turn + 1], falls, rules) else return slowing
-  if before.behavior is :rising {
-    return if before.follows_rain { Trend { ..before, behavior: :rain_response } } else { slowing }
+  if rise(speeds[..turn + 1], rules) is some(before)
+      and before.behavior is :rising
+      and follows_rain(speeds[before.began], falls, rules) {
+    return Trend { behavior: :rain_response, began: before.began, follows_rain: true }
   }
 
-  // A storm on an accelerating slope leaves a fall behind it, while the acceleration goes on
-  // beneath.
-  last = speeds[speeds.size - 1]
-  is_recent = last.centered_at - speeds[turn].centered_at <= 2 * rules.sustained_after.duration()
-  is_still_fast = Direction.faster.is_clear(speeds[before.began].mm_per_day, last.mm_per_day, rules)
-  if is_recent and is_still_fast { Trend { ..before, behavior: :paused } } else { slowing }
+  Trend { behavior: :slowing, began: turn }
 }
 
 // Describes what the speeds are doing at their end. They have to be in order of time.
@@ -180,17 +252,11 @@ pub fn classify(speeds: [Speed], falls: [Rainfall], rules: Rules) -> Trend {
   // Creep whose speeds all lie within the noise of each other is steady, at any speed.
   claim if is_within_noise(speeds, rules) { result.behavior is :steady }
 
-  latest = rise(speeds, falls, rules)
-    else return fall(speeds, falls, rules) else Trend { behavior: :steady, began: 0 }
-
-  // A rise out of a pause carries on the trend from before it, and needn't prove itself again.
-  if latest.behavior is :rising
-      and fall(speeds[..latest.began + 1], falls, rules) is some(before)
-      and before.behavior is :paused {
-    return Trend { ..before, behavior: :accelerating }
+  if ongoing_rise(speeds, rules) is some(found) {
+    return Trend { ..found, follows_rain: follows_rain(speeds[found.began], falls, rules) }
   }
 
-  latest
+  fall(speeds, falls, rules) else Trend { behavior: :steady, began: 0 }
 }
 
 // Rain can only turn "slowing" into "rain response", so it never hides a rise or moves its onset.
