@@ -196,3 +196,15 @@ test "rain that's logged late explains a rise, and rain from the future waits" {
   monitor.advance(day(24))
   expect monitor.falls.size == 2 and monitor.future_rows == 0
 }
+
+test "a dead instrument whose logger writes -9999 is silent, and keeps its level" {
+  var readings = simulated_readings(45, ground_speed: at => failing_on_day_40(min(at, 37.0)))
+  for edit reading in readings {
+    if reading.at > day(37) { reading.position = -9999 }
+  }
+
+  var monitor = monitor_of(movement_csv([("A", readings)]), day(45))
+  monitor.acknowledge(0)
+  expect monitor.watches[0].signal(day(45), Rules {}) == :lit(test_site().levels[0])
+  expect monitor.watches[0].condition(day(45), Rules {}) is :silent
+}
