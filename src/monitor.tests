@@ -208,3 +208,20 @@ test "a dead instrument whose logger writes -9999 is silent, and keeps its level
   expect monitor.watches[0].signal(day(45), Rules {}) == :lit(test_site().levels[0])
   expect monitor.watches[0].condition(day(45), Rules {}) is :silent
 }
+
+test "a logger's stand-in values give the same picture as missing rows" (
+  rows: List<(Wait, Pace, Bool)>,
+) {
+  var written = "time,marker,mm,event\n", measured = copy written, hours = 0, microns = 0
+  for (wait, pace, is_lost) in rows {
+    hours += wait.hours
+    microns += pace.microns_per_hour * wait.hours
+    row = "{hour(hours)},A,{Millimeters.units(microns)},\n"
+    written.add(if is_lost { "{hour(hours)},A,{["-9999", "-9999.00"][hours % 2]},\n" } else { row })
+    if not is_lost { measured.add(row) }
+  }
+
+  monitor = monitor_of(written, hour(hours))
+  expect_same_picture(monitor, monitor_of(measured, hour(hours)))
+  expect monitor.movement.feed.refused.size == rows.count(row => row.2)
+}
