@@ -6,9 +6,8 @@
   marker is still shown as accelerating. With frequent, noisy readings the date will come and go,
   unless the team sets `rise_spacing`, which then overlooks dips between the readings that it counts.
 - **How is a reset known?** The movement file says so. A large step uphill is taken for one too. An
-  unmarked step downhill can't be told from a slip, so it counts as movement. So does the return
-  from a logger's stand-in value, such as -9999, and a reset whose row is dated in the future
-  by mistake. The screen says that such a row is waiting.
+  unmarked step downhill can't be told from a slip, so it counts as movement. So does a reset
+  whose row is dated in the future by mistake. The screen says that such a row is waiting.
 - **What lights a warning level?** A marker's speed alone. Rain and neighbors never hold one back.
 - **What is "moving together"?** Neighbors that are both speeding up over the same time, both falling
   back, or both creeping faster than the noise and within a factor of two. Groups are chains of those.

@@ -103,6 +103,7 @@ for your own instruments, and `noise_mm_per_day` above all. Write times in hours
 | silent_after | "12h" | A marker is silent after this long with no reading |
 | noise_mm_per_day | 0.2 | A change of speed up to this, or up to 5%, is scatter. A clear change is twice that |
 | reset_drop_mm | 10 | A step this far uphill is taken for a reset |
+| no_reading_mm | [-9999] | What your loggers write in place of a reading. Such rows are listed as not used, so a dead instrument goes silent |
 | rain_mm, rain_lag | 10, "48h" | This much rain, within this long of a rise's start, can explain it |
 | neighbor_m | 50 | Markers this close are neighbors |
 

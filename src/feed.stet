@@ -9,6 +9,7 @@ pub table Refusal | message: Str {
   bad_time        | "the time isn't like 2027-01-08T06:00:00Z"
   bad_number      | "mm isn't a number"
   out_of_range    | "mm is out of range"
+  no_reading      | "mm is the logger's stand-in for no reading"
   unknown_marker  | "the marker isn't in site.json"
   unknown_event   | "the event isn't blank or reset"
 }

@@ -1,6 +1,6 @@
 // What several files of tests share.
 import random
-import ./site { Level, Marker, Millimeters, Site }
+import ./site { Level, Marker, Millimeters, Rules, Site }
 import ./speed { Speed }
 import ./track { Reading }
 
@@ -51,7 +51,7 @@ pub fn pulse(day_number: F64, start: F64, height: F64) -> F64 {
   if age <= 0.0 { 0.0 } else { height * age * (1.0 - age).exp() }
 }
 
-// A, B and C stand in a line, 40 m apart, and D is far from them.
+// A, B and C stand in a line, 40 m apart, and D is far from them. Any position is a reading.
 pub fn test_site() -> Site {
   Site {
     name: "Test hill",
@@ -62,6 +62,7 @@ pub fn test_site() -> Site {
       Marker { name: "D", east_m: 0.0, north_m: 500.0 },
     ],
     levels: [Level { name: "Watch", mm_per_day: 3 }, Level { name: "Alarm", mm_per_day: 50 }],
+    rules: Rules { no_reading_mm: [] },
   }
 }
 

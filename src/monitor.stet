@@ -67,7 +67,7 @@ pub fn Monitor.new(site: Site, lamps: Map<Text, Lamp> = Map()) -> Monitor {
 
   Monitor {
     site,
-    movement: MovementLog.new(site.markers.map(marker => marker.name)),
+    movement: MovementLog.new(site.markers.map(marker => marker.name), site.rules.no_reading_mm),
     rain: RainLog.new(),
     watches: site.markers.map(marker => Watch.new(marker, lamps.get(marker.name) else Lamp.new())),
   }

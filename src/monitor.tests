@@ -4,8 +4,8 @@ import ./helpers {
 }
 import ./site { Millimeters }
 
-fn monitor_of(contents: Str, now: Moment) -> Monitor {
-  var monitor = Monitor.new(test_site())
+fn monitor_of(contents: Str, now: Moment, rules: Rules = test_site().rules) -> Monitor {
+  var monitor = Monitor.new(Site { ..test_site(), rules })
   monitor.read_movement(contents)
   monitor.advance(now)
   monitor
@@ -203,7 +203,7 @@ test "a dead instrument whose logger writes -9999 is silent, and keeps its level
     if reading.at > day(37) { reading.position = -9999 }
   }
 
-  var monitor = monitor_of(movement_csv([("A", readings)]), day(45))
+  var monitor = monitor_of(movement_csv([("A", readings)]), day(45), Rules {})
   monitor.acknowledge(0)
   expect monitor.watches[0].signal(day(45), Rules {}) == :lit(test_site().levels[0])
   expect monitor.watches[0].condition(day(45), Rules {}) is :silent
@@ -221,7 +221,7 @@ test "a logger's stand-in values give the same picture as missing rows" (
     if not is_lost { measured.add(row) }
   }
 
-  monitor = monitor_of(written, hour(hours))
+  monitor = monitor_of(written, hour(hours), Rules {})
   expect_same_picture(monitor, monitor_of(measured, hour(hours)))
   expect monitor.movement.feed.refused.size == rows.count(row => row.2)
 }

@@ -1,6 +1,6 @@
 // Each marker's readings and resets, as movement.csv gives them.
 import ./feed { Feed, Refusal, Row }
-import ./site { Name }
+import ./site { Millimeters, Name }
 import ./track { Position, Reading }
 
 type Instrument {
@@ -11,10 +11,19 @@ type Instrument {
   is_reset_pending: Bool = false,
 }
 
-pub type MovementLog { pub readonly feed: Feed, instruments: Map<Text, Instrument> }
+pub type MovementLog {
+  pub readonly feed: Feed,
+  instruments: Map<Text, Instrument>,
+  // What a logger writes when its instrument doesn't answer.
+  stand_ins: List<Millimeters>,
+}
 
-pub fn MovementLog.new(markers: [Name]) -> MovementLog {
-  MovementLog { feed: Feed.new(), instruments: Map.of(markers, name => (name, Instrument {})) }
+pub fn MovementLog.new(markers: [Name], stand_ins: [Millimeters] = []) -> MovementLog {
+  MovementLog {
+    feed: Feed.new(),
+    instruments: Map.of(markers, name => (name, Instrument {})),
+    stand_ins,
+  }
 }
 
 // Takes in the whole file as it is now.
@@ -26,12 +35,12 @@ pub fn MovementLog.read(edit self, contents: [u8]) {
 
   @feed.read(contents, ["marker", "time", "mm", "event"], row => {
     edit instrument = @instruments.get(row.cells[0]) else fail Refusal.unknown_marker
-    instrument.add_row(row)
+    instrument.add_row(row, @stand_ins)
   })
 }
 
 // Returns none for a row that only records a reset.
-fn parse_reading(row: Row) -> Reading? {
+fn parse_reading(row: Row, stand_ins: [Millimeters]) -> Reading? {
   [_, time, mm, event] = row.cells else panic("four columns were asked for")
   if row.is_damaged { fail Refusal.damaged }
 
@@ -40,11 +49,14 @@ fn parse_reading(row: Row) -> Reading? {
   if not is_reset and not event.is_empty() { fail Refusal.unknown_event }
   if is_reset and mm.is_empty() { return none }
 
-  position = Position.of(feed.parse_millimeters(mm)) else fail Refusal.out_of_range
+  shown = feed.parse_millimeters(mm)
+  if stand_ins.has(shown) { fail Refusal.no_reading }
+
+  position = Position.of(shown) else fail Refusal.out_of_range
   Reading { at, position, is_reset }
 }
 
-fn Instrument.add_row(edit self, row: Row) {
+fn Instrument.add_row(edit self, row: Row, stand_ins: [Millimeters]) {
   require row.cells.size == 4
 
   // A row is used or refused, and nothing that came before it is lost.
@@ -58,7 +70,7 @@ fn Instrument.add_row(edit self, row: Row) {
       or (@readings.size > old @readings.size and @readings[old @readings.size].is_reset)
   }
 
-  parsed = parse_reading(row) catch reason {
+  parsed = parse_reading(row, stand_ins) catch reason {
     // If this row told of a reset, dropping it would turn the reset into movement.
     if row.is_damaged or not row.cells[3].is_empty() { @add_bare_reset(row) }
     fail reason

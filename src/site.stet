@@ -31,6 +31,7 @@ pub data Rules {
   silent_after: Period = NanoDuration.of(12h),
   noise_mm_per_day: Noise = 0.2,
   reset_drop_mm: Distance = 10,
+  no_reading_mm: List<Millimeters> = [-9999],
   rain_mm: Distance = 10,
   rain_lag: Period = NanoDuration.of(48h),
   neighbor_m: Meters = 50.0,

@@ -44,3 +44,8 @@ test "rises are spaced as the team wrote, and otherwise not at all" {
   expect site_with(rules: `"rise_spacing":"6h"`).rules.spacing() == 6h
   expect site_with().rules.spacing() is none
 }
+
+test "the team's stand-in values replace the usual one" {
+  expect site_with().rules.no_reading_mm == [-9999]
+  expect site_with(rules: `"no_reading_mm":[7999,-99.9]`).rules.no_reading_mm == [7999, -99.9]
+}
