@@ -168,3 +168,9 @@ test "a slope that fails in a wet season doesn't get the all clear in its last d
   speeds = simulated_speeds(39, hours, 0.02, seed, at => failing_on_day_40(at) + pulses(at, storms))
   expect is_speeding_up_since(day(36), speeds, rain_of(storms))
 }
+
+test "two storms on steady creep aren't acceleration, though the second is larger" {
+  storms = [(20.0, 8.0), (24.0, 16.0)]
+  speeds = simulated_speeds(40, ground_speed: at => 1.0 + pulses(at, storms))
+  expect not story(speeds, rain_of(storms)).has(:accelerating)
+}
