@@ -174,3 +174,20 @@ test "two storms on steady creep aren't acceleration, though the second is large
   speeds = simulated_speeds(40, ground_speed: at => 1.0 + pulses(at, storms))
   expect not story(speeds, rain_of(storms)).has(:accelerating)
 }
+
+type SecondStorm = Int where 72 <= it <= 240
+
+// The first is large enough, and far enough ahead, to be seen to turn.
+test "two separate responses to rain are never sustained" (
+  seed: u8,
+  hours: Interval,
+  hours_later: SecondStorm,
+  heights: (u8, u8),
+) {
+  storms = [
+    (10.0, 3.0 + F64(heights.0) / 10.0),
+    (10.0 + F64(hours_later) / 24.0, F64(heights.1) / 5.0),
+  ]
+  speeds = simulated_speeds(28, hours, 0.02, seed, at => 1.0 + pulses(at, storms))
+  expect not story(speeds, rain_of(storms)).has(:accelerating)
+}
