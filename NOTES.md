@@ -35,7 +35,8 @@
 - Swings that peak for longer than `sustained_after`, and stay clearly above where they began, are
   "rising" even while they fall.
 - A rise that gains less than the scatter in each `sustained_after` counts as steady.
-- A gap between readings counts toward `sustained_after` as at most one `rising_readings`th of it.
+- A gap between readings, or a swing that's clearly undone, counts toward `sustained_after` as at
+  most one `rising_readings`th of it.
 - Movement uphill lights a level too, but is never called acceleration.
 - A speed over less than half a window is a bound, shown with ≥ or ≤. It can only raise a level.
   So a marker's last level is the highest of its last full speed's and those of any bounds since.

@@ -113,11 +113,18 @@ fn is_sustained(rise: [Speed], rules: Rules) -> Bool {
   arrival = rise.find_where(speed => speed.mm_per_day >= near_top) else panic("it's near")
 
   // No one gap counts for more than its share, or an outage would stand in for days of watching.
-  var watched = 0s
-  for at in departure..arrival {
-    invariant watched <= rise[at].centered_at - rise[departure].centered_at
+  // Nor does a swing that was clearly undone, or two storms would pass for one long rise.
+  var watched = 0s, trough = top, watched_since_trough = 0s, is_in_swing = false
+  for at in reverse departure..arrival {
+    invariant watched <= rise[arrival].centered_at - rise[at].centered_at
 
     watched += min(rise[at + 1].centered_at - rise[at].centered_at, share(rules))
+    speed = rise[at].mm_per_day
+    if Direction.slower.is_clear(speed, trough, rules) { is_in_swing = true }
+    if speed <= trough {
+      if is_in_swing { watched = min(watched, watched_since_trough + share(rules)) }
+      (trough, watched_since_trough, is_in_swing) = (speed, watched, false)
+    }
   }
 
   watched >= rules.sustained_after.duration()
