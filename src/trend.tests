@@ -157,6 +157,12 @@ test "once a failing slope is known to accelerate, no storms give it the all cle
 
 type StormGap = Int where 24 <= it <= 168
 
+test "a lull between storms isn't the end of a rise that has gone on through them" {
+  storms = List.filled_by(8, at => (F64(at) * 5.25, 6.0 * 142.0 / 255.0))
+  speeds = simulated_speeds(39, 10, 0.02, 10, at => failing_on_day_40(at) + pulses(at, storms))
+  expect is_speeding_up_since(day(36), speeds, rain_of(storms))
+}
+
 // The pulses are up to six times its creep. Larger ones can mask it for longer, as NOTES.md says.
 test "a slope that fails in a wet season doesn't get the all clear in its last days" (
   seed: u8,
