@@ -33,7 +33,7 @@
 - A pause ends after about twice `sustained_after`, unless the speed beneath its swings is still
   climbing. Any rise out of one carries on the same trend, however many storms there have been.
 - Swings that peak for longer than `sustained_after`, and stay clearly above where they began, are
-  "rising" even while they fall.
+  "rising" even while they fall or level off.
 - A rise that gains less than the scatter in each `sustained_after` counts as steady.
 - A gap between readings, or a swing that's clearly undone, counts toward `sustained_after` as at
   most one `rising_readings`th of it.

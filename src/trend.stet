@@ -230,8 +230,12 @@ fn ongoing_rise(speeds: [Speed], rules: Rules) -> Trend? {
 
   if latest is not none { return latest }
 
-  // One swing after another can hide acceleration, so only a brief rise is over once it turns.
-  turn = try find_onset(speeds, :slower, rules)
+  // One swing after another can hide acceleration, so only a brief rise is over once it turns or
+  // levels off.
+  last = speeds[speeds.size - 1].mm_per_day
+  turn = find_onset(speeds, :slower, rules) else try speeds.find_last_where(
+    speed => Direction.faster.is_clear(speed.mm_per_day, last, rules)
+  )
   took = speeds[turn].centered_at - speeds[standing.began].centered_at
   if took >= rules.sustained_after.duration() { standing } else { none }
 }
