@@ -68,3 +68,8 @@ test "a file reads the same whole or as it grows and shrinks" (
   whole = log_of(contents)
   expect log.falls == whole.falls and log.feed.refused == whole.feed.refused
 }
+
+test "a byte-order mark doesn't spoil a row, wherever the file was when it came" {
+  log = log_of("\u{feff}time,mm\n\u{feff}2027-01-01T01:00:00Z,3\n\u{feff}\n")
+  expect log.in_order() == [Rainfall { at: hour(1), depth: 3 }] and log.feed.refused.is_empty()
+}
