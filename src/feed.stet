@@ -47,8 +47,9 @@ pub fn Feed.read(edit self, contents: [u8], names: [Str], use: fn(Row) fails Ref
   var reader = csv.line_reader(',')
   for line in complete[..complete.size - 1].split('\n') {
     @line_count += 1
-    if line.trim().is_empty() { continue }
-    @read_row(parse_line(edit reader, line.trim()), names, use) catch reason {
+    content = without_marks(line)
+    if content.is_empty() { continue }
+    @read_row(parse_line(edit reader, content), names, use) catch reason {
       @refused.push(Refused { line_number: @line_count, reason })
     }
   }
@@ -57,6 +58,13 @@ pub fn Feed.read(edit self, contents: [u8], names: [Str], use: fn(Row) fails Ref
 fn split_unfinished(bytes: [u8]) -> ([u8], [u8]) {
   end = (bytes.find_last('\n') else -1) + 1
   (bytes[..end], bytes[end..])
+}
+
+// Trims a line. Some tools write a byte-order mark each time that they add to a file.
+fn without_marks(line: [u8]) -> [u8] {
+  var rest = line.trim()
+  while rest.strip_prefix("\u{feff}") is some(after) { rest = after.trim() }
+  rest
 }
 
 // A row is always one line, so that a stray quote can't swallow the readings after it.
