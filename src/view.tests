@@ -209,3 +209,23 @@ test "an acknowledged level is still counted, even if it has left site.json" {
     Monitor.new(site, Map.of(screen.monitor.watches, watch => (watch.marker.name, watch.lamp)))
   expect screen.after("").contains(" Stop 0   Watch 2 ")
 }
+
+// Ground that gives way in two days, and is at the highest level on day 36.
+fn collapsing() -> List<track.Reading> {
+  simulated_readings(36, 1, ground_speed: at => if at < 34.0 { 1.0 } else { 60.0 / (36.5 - at) })
+}
+
+// What's said above the lamps, as one line.
+fn headline(markers: [(Str, List<track.Reading>)]) -> Text {
+  var screen = screen_on(day(0))
+  screen.monitor.read_movement(movement_csv(markers))
+  screen.monitor.advance(day(36))
+  screen.after("").cut_text(" Watch ").0.words().list().join(" ")
+}
+
+test "a failure that's projected for today isn't left out for one that's days away" {
+  failing = readings_on(:failing)
+  text = headline([("A", failing), ("B", failing), ("D", collapsing())])
+  expect text.contains("YES.") and text.contains("Projected failure: 9 Feb")
+  expect text.contains("Projected failure at D: 6 Feb")
+}
