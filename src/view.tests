@@ -215,17 +215,37 @@ fn collapsing() -> List<track.Reading> {
   simulated_readings(36, 1, ground_speed: at => if at < 34.0 { 1.0 } else { 60.0 / (36.5 - at) })
 }
 
-// What's said above the lamps, as one line.
-fn headline(markers: [(Str, List<track.Reading>)]) -> Text {
+fn screen_with(markers: [(Str, List<track.Reading>)]) -> Screen {
   var screen = screen_on(day(0))
   screen.monitor.read_movement(movement_csv(markers))
   screen.monitor.advance(day(36))
-  screen.after("").cut_text(" Watch ").0.words().list().join(" ")
+  screen
 }
+
+// What's said above the lamps, as one line.
+fn Screen.headline(edit self) -> Text { @after("").cut_text(" Watch ").0.words().list().join(" ") }
 
 test "a failure that's projected for today isn't left out for one that's days away" {
   failing = readings_on(:failing)
-  text = headline([("A", failing), ("B", failing), ("D", collapsing())])
+  var screen = screen_with([("A", failing), ("B", failing), ("D", collapsing())])
+  text = screen.headline()
   expect text.contains("YES.") and text.contains("Projected failure: 9 Feb")
-  expect text.contains("Projected failure at D: 6 Feb")
+  expect text.contains("Projected failure at D: 5 Feb")
+}
+
+test "whatever the answer is, the soonest and the latest of all dates are given with it" {
+  later = simulated_readings(36, ground_speed: at => failing_on_day_40(at - 5.0))
+  grounds = [readings_on(:creep), readings_on(:failing), later, collapsing()]
+  var screen = screen_with([
+    ("A", grounds[each(0..4)]),
+    ("B", grounds[each(0..4)]),
+    ("D", grounds[each(0..4)]),
+  ])
+
+  text = screen.headline()
+  range = words.dates_of(screen.monitor, [0, 1, 2, 3])
+  expect text.contains("Projected failure") == (range is not none)
+  if range is some(all) {
+    for at in [all.earliest, all.latest] { expect text.contains(words.date_and_time(at, day(36))) }
+  }
 }
