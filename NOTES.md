@@ -26,6 +26,7 @@
 - Times on the screen are in UTC. Fractions of a second are dropped, and mm are rounded to 0.001.
 - A reading can be up to 10 km either side of zero, and a row of rain up to 10 m.
 - Only an accelerating marker gets a date, or a rising one that's at the highest level.
+- The dates of markers that the answer doesn't name get a line of their own beneath it.
 - The spans are the whole trend and its last three quarters, half and quarter. A span that's shorter
   than the required rises is stretched to hold them. A miss counts relative to the size of its value.
 - A silent marker keeps its dates, and if it was speeding up, its group and its part in the answer.
