@@ -197,3 +197,8 @@ test "two separate responses to rain are never sustained" (
   speeds = simulated_speeds(28, hours, 0.02, seed, at => 1.0 + pulses(at, storms))
   expect not story(speeds, rain_of(storms)).has(:accelerating)
 }
+
+test "movement uphill that's coming to rest isn't acceleration" {
+  speeds = simulated_speeds(35, ground_speed: at => (at - 31.0).clamp(-11.0, -1.0))
+  expect not story(speeds).has(:accelerating)
+}
