@@ -80,11 +80,12 @@ fn find_onset(speeds: [Speed], direction: Direction, rules: Rules) -> Size? {
 }
 
 // From the speed at `from` to the one at `to` took at least `sustained_after`, and all that time
-// the speed stayed above the first and below the second.
+// the speed stayed downhill, above the first and below the second.
 spec fn rises_slowly(speeds: [Speed], from: Int, to: Int, rules: Rules) -> Bool {
   0 <= from < to < speeds.size
     and speeds[to].centered_at - speeds[from].centered_at >= rules.sustained_after.duration()
     and speeds[from].mm_per_day < speeds[to].mm_per_day
+    and speeds[from + 1].mm_per_day > 0
     and every at in from + 1..to {
       speeds[from].mm_per_day < speeds[at].mm_per_day < speeds[to].mm_per_day
     }
@@ -136,10 +137,13 @@ fn follows_rain(onset: Speed, falls: [Rainfall], rules: Rules) -> Bool {
   rain.total(falls, onset.centered_at - lag, onset.read_at + lag) >= rules.rain_mm
 }
 
-// Nothing is called acceleration, or a pause in it, without a long rise since it's said to begin.
+// Nothing is called acceleration, or a pause in it, unless it's moving downhill, and has had a long
+// rise in that direction since it's said to begin.
 pub spec fn Trend.fits(self, speeds: [Speed], rules: Rules) -> Bool {
   @began < speeds.size
-    and if @behavior is :accelerating | :paused { has_long_rise(speeds, @began, rules) }
+    and if @behavior is :accelerating | :paused {
+      speeds[speeds.size - 1].mm_per_day > 0 and has_long_rise(speeds, @began, rules)
+    }
 }
 
 spec fn is_within_noise(speeds: [Speed], rules: Rules) -> Bool {
