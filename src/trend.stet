@@ -102,12 +102,19 @@ fn share(rules: Rules) -> Duration {
   rules.sustained_after.duration() / rules.rising_readings + 1us
 }
 
+// A rise from an uphill speed is only the ground coming to rest, until it passes zero.
+fn downhill(speed: Speed) -> MmPerDay { max(speed.mm_per_day, 0) }
+
 // A rise is timed from when it last was near its foot until it first came near its top, so that
 // neither scatter before a brief rise nor a new steady speed after one makes it look long.
 fn is_sustained(rise: [Speed], rules: Rules) -> Bool {
-  claim if result { has_long_rise(rise, 0, rules) }
+  claim if result {
+    rise[rise.size - 1].mm_per_day > 0 and has_long_rise(rise, 0, rules)
+  }
 
-  near_foot = rise[0].mm_per_day + margin(rise[0].mm_per_day, rules)
+  if rise[rise.size - 1].mm_per_day <= 0 { return false }
+
+  near_foot = downhill(rise[0]) + margin(downhill(rise[0]), rules)
   departure = rise.find_last_where(speed => speed.mm_per_day <= near_foot) else panic("it's near")
   top = rise.map(speed => speed.mm_per_day).max() else panic("a rise has speeds")
   near_top = top - margin(top, rules)
@@ -208,7 +215,7 @@ fn standing_rise(speeds: [Speed], rules: Rules) -> Trend? {
   var earliest: Trend? = none
   for peak in recent_peaks(speeds, rules) {
     found = rise(speeds[..peak + 1], rules) else continue
-    foot = speeds[found.began].mm_per_day
+    foot = downhill(speeds[found.began])
     if speeds[peak..].all(speed => Direction.faster.is_clear(foot, speed.mm_per_day, rules)) {
       if found.behavior is :accelerating { return found }
       earliest = found
