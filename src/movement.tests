@@ -92,3 +92,12 @@ test "still ground never moves, in any order of rows" (events: List<(Event, u8, 
   rows.sort()
   expect moves_of_a(rows.map(row => row.1[..])).all(distance => distance == 0)
 }
+
+test "a reset with a mistyped time is honored in a file that has its newest rows first" {
+  expect moves_of_a(["4,A,502", "3,A,500", "noon,A,500,reset", "1,A,1", "0,A,0"]) == [1, 2]
+}
+
+test "a reset is honored though it was written onto the end of another marker's torn row" {
+  expect moves_of_a(["0,A,0", "1,A,1", "1,B,7.{hour(2)},A,500,reset", "3,A,500", "4,A,502"])
+    == [1, 2]
+}
