@@ -101,3 +101,49 @@ test "a reset is honored though it was written onto the end of another marker's 
   expect moves_of_a(["0,A,0", "1,A,1", "1,B,7.{hour(2)},A,500,reset", "3,A,500", "4,A,502"])
     == [1, 2]
 }
+
+type Damage = unharmed | mistyped_time | stray_quote | after_torn_row(kept: u8)
+
+test "damage to the rows of resets neither adds movement nor loses any" (
+  events: List<(i16, Damage)?>,
+  columns_are_swapped: Bool,
+  is_newest_first: Bool,
+) {
+  // The ground moves 1 mm an hour. Each reset is followed by two readings. A torn row keeps at
+  // least its marker's comma, since "BA" would just be a marker that isn't listed.
+  var lines = List<Text>(), shown = 0, at = 0, expected = 0
+  for event in [none] + events {
+    if event is some((zero, damage)) {
+      (at, shown) = (at + 1, Int(zero))
+      when = if damage is :mistyped_time { "noon" } else { time.format(hour(at)) }
+      row = line_of(when, "A", "{shown},reset", columns_are_swapped)
+      torn = line_of(time.format(hour(at)), "B", "7.25,", columns_are_swapped)
+      lines.push(match damage {
+        :unharmed | :mistyped_time => row
+        :stray_quote => "\"{row}"
+        :after_torn_row(kept) => "{torn.first_bytes(2 + kept % torn.size)}{row}"
+      })
+
+      if damage is :unharmed { expected += 1 }
+    } else if at > 0 {
+      expected += 1
+    }
+
+    for _ in 0..2 {
+      (at, shown) = (at + 1, shown + 1)
+      lines.push(line_of(time.format(hour(at)), "A", "{shown},", columns_are_swapped))
+    }
+
+    expected += 1
+  }
+
+  if is_newest_first { lines.reverse() }
+  var log = MovementLog.new(["A", "B"])
+  log.read("{line_of("time", "marker", "mm,event", columns_are_swapped)}\n{lines.join("\n")}\n")
+  steps = track.steps(log.readings("A"), 10)
+  expect steps.size == expected and steps.all(step => step.distance == 1)
+}
+
+fn line_of(when: Str, marker: Str, rest: Str, is_swapped: Bool) -> Text {
+  if is_swapped { "{marker},{when},{rest}" } else { "{when},{marker},{rest}" }
+}
