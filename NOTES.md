@@ -42,7 +42,9 @@
 - A speed over less than half a window is a bound, shown with ≥ or ≤. It can only raise a level.
   So a marker's last level is the highest of its last full speed's and those of any bounds since.
 - The interval that holds a reset is left out, with any real movement in it.
-- A row that can't be used is taken for a reset if it's damaged or has anything under `event`.
+- A listed marker's row that can't be used is taken for a reset if it's damaged or has anything under
+  `event`. A damaged line that says `reset` is one for every marker that it names. With no usable
+  time, a reset goes between that marker's rows on either side of it in the file.
 - A second movement row for one time is just a new starting point. Of two rain rows, the last counts.
 - A row that's dated in the future waits for its time, and a last line waits for its line break.
 - A file that's edited or replaced is read again. If one can't be read, its earlier rows stand.

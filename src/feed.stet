@@ -16,8 +16,9 @@ pub table Refusal | message: Str {
 
 pub data Refused { line_number: Size, reason: Refusal }
 
-// `cells` has the columns that were asked for, in that order. In a damaged row, they're a guess.
-pub data Row { cells: List<Text>, is_damaged: Bool }
+// `cells` has the columns that were asked for, in that order. In a damaged row, they're a guess,
+// so `all_cells` then has everything on the line.
+pub data Row { cells: List<Text>, is_damaged: Bool, all_cells: List<Text> = [] }
 
 type Header = awaited | unusable | found(Columns)
 data Columns { wanted: List<Size>, count: Size }
@@ -85,15 +86,17 @@ fn Feed.read_row(edit self, row: Row, names: [Str], use: fn(Row) fails Refusal) 
       @header = :found(find_columns(row, names))
     }
     :unusable => {}
-    :found(columns) => use(Row {
-      // A row may leave out the blank cells at its end.
-      cells: columns.wanted.map(at => if at < row.cells.size {
-        copy row.cells[at].trim()
-      } else {
-        ""
-      }),
-      is_damaged: row.is_damaged or row.cells.size > columns.count,
-    })
+    :found(columns) => use(columns.pick(row))
+  }
+}
+
+fn Columns.pick(self, row: Row) -> Row {
+  is_damaged = row.is_damaged or row.cells.size > @count
+  Row {
+    // A row may leave out the blank cells at its end.
+    cells: @wanted.map(at => if at < row.cells.size { copy row.cells[at].trim() } else { "" }),
+    is_damaged,
+    all_cells: if is_damaged { row.cells.map(cell => copy cell.trim()) } else { [] },
   }
 }
 

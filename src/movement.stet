@@ -7,7 +7,7 @@ type Instrument {
   readings: List<Reading> = [],  // in the file's order
   // Resets that came with no usable reading.
   bare_resets: List<Moment> = [],
-  // One that came with no usable time either, which is put on the next reading in the file.
+  // One that came with no usable time either, which waits for the next reading in the file.
   is_reset_pending: Bool = false,
 }
 
@@ -34,9 +34,22 @@ pub fn MovementLog.read(edit self, contents: [u8]) {
   }
 
   @feed.read(contents, ["marker", "time", "mm", "event"], row => {
+    note_stray_resets(edit @instruments, row)
     edit instrument = @instruments.get(row.cells[0]) else fail Refusal.unknown_marker
     instrument.add_row(row, @stand_ins)
   })
+}
+
+// A logger that loses power in the middle of a row writes its next one on the same line. That may
+// be another marker's reset, with the torn row's end in front of its first cell.
+fn note_stray_resets(edit instruments: Map<Text, Instrument>, row: Row) {
+  if not row.all_cells.any(cell => cell.equals_no_case_ascii("reset")) { return }
+
+  for name, edit instrument in instruments {
+    if name != row.cells[0] and row.all_cells.any(cell => cell.ends_with(name)) {
+      instrument.is_reset_pending = true
+    }
+  }
 }
 
 // Returns none for a row that only records a reset.
@@ -65,9 +78,14 @@ fn Instrument.add_row(edit self, row: Row, stand_ins: [Millimeters]) {
 
   // Any row that may tell of a reset leaves one on record, whether it can be used or not.
   claim if row.is_damaged or not row.cells[3].is_empty() { @has_newer_reset(old self) }
-  claim if old @is_reset_pending {
-    @is_reset_pending
-      or (@readings.size > old @readings.size and @readings[old @readings.size].is_reset)
+
+  // A reset with no time goes between the readings on either side of it, in whichever order.
+  claim if old @is_reset_pending and not @is_reset_pending {
+    @readings.size > old @readings.size
+      and @readings.last() is some(next)
+      and (next.is_reset
+        or ((old @readings).last() is some(before)
+          and @bare_resets.any(at => next.at <= at < before.at)))
   }
 
   parsed = parse_reading(row, stand_ins) catch reason {
@@ -77,8 +95,18 @@ fn Instrument.add_row(edit self, row: Row, stand_ins: [Millimeters]) {
   }
 
   reading = parsed else return @add_bare_reset(row)
+  if @is_reset_pending and @readings.last() is some(before) and @runs_back_to(reading) {
+    @bare_resets.push(before.at - 1us)
+    @is_reset_pending = false
+  }
+
   @readings.push(Reading { ..reading, is_reset: reading.is_reset or @is_reset_pending })
   @is_reset_pending = false
+}
+
+// The file has its newest rows first here. One row with a mistyped year doesn't make it so.
+fn Instrument.runs_back_to(self, next: Reading) -> Bool {
+  @readings.last_items(2).all(reading => reading.at > next.at)
 }
 
 spec fn Instrument.has_newer_reset(self, before: Instrument) -> Bool {

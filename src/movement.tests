@@ -102,6 +102,11 @@ test "a reset is honored though it was written onto the end of another marker's 
     == [1, 2]
 }
 
+test "a row with a mistyped year doesn't lead a reset with no time astray" {
+  expect moves_of_a(["0,A,0", "1,A,1", "9999,A,502", "noon,A,500,reset", "3,A,500", "4,A,502"])
+    == [1, 2, 0]
+}
+
 type Damage = unharmed | mistyped_time | stray_quote | after_torn_row(kept: u8)
 
 test "damage to the rows of resets neither adds movement nor loses any" (
