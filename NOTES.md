@@ -1,13 +1,26 @@
 # Notes
 
 ## Open questions
+- **In a wet season, which mistake is worse?** Both halves of rule 5 can't always be met when storms
+  come days apart and move the ground many times faster than its creep. A swing that's undone isn't
+  counted as rising. So such a slope can fail while the answer is TOO EARLY TO TELL, with no date
+  below the highest level, and it can get a NO as a storm dies away. Counting swings would find it
+  sooner, but would often say YES on steady creep. Storms that overlap can still give a false YES.
+- **Should a NO take longer to earn?** It needs just one full speed. A failing slope gets one if its
+  file is started afresh, or if one reading is low enough to undo the whole rise, and acceleration
+  then has to be sustained all over again. The alternative is UNKNOWN for `sustained_after`.
+- **Should an instrument that's stuck count as silent?** One that repeats a value looks like ground
+  that has stopped, and becomes calm, unless that value is in `no_reading_mm`.
+- **Should movement that speeds up uphill withhold the NO?** It lights a level, but it's shown as
+  "slowing", so an instrument that's wired backward never gives a YES or a date.
 - **What is "risen over the required number of readings"?** Taken strictly: the speed rose at every
   one of the latest `rising_readings` readings. So one flat reading withdraws the date, though the
   marker is still shown as accelerating. With frequent, noisy readings the date will come and go,
   unless the team sets `rise_spacing`, which then overlooks dips between the readings that it counts.
-- **How is a reset known?** The movement file says so. A large step uphill is taken for one too. An
-  unmarked step downhill can't be told from a slip, so it counts as movement. So does a reset
-  whose row is dated in the future by mistake. The screen says that such a row is waiting.
+- **How is a reset known?** The movement file says so. A large step uphill is taken for one too, with
+  no notice. Any other unmarked step can't be told from a slip, so it counts as movement. So does a
+  reset whose row has the wrong date or a misspelled marker, until it's corrected. The screen reports
+  the row if it's in the future or its marker isn't listed. Guessing would risk hiding a real slip.
 - **What lights a warning level?** A marker's speed alone. Rain and neighbors never hold one back.
 - **What is "moving together"?** Neighbors that are both speeding up over the same time, both falling
   back, or both creeping faster than the noise and within a factor of two. Groups are chains of those.
@@ -27,8 +40,9 @@
 - A reading can be up to 10 km either side of zero, and a row of rain up to 10 m.
 - Only an accelerating marker gets a date, or a rising one that's at the highest level.
 - The dates of markers that the answer doesn't name get a line of their own beneath it.
-- The spans are the whole trend and its last three quarters, half and quarter. A span that's shorter
-  than the required rises is stretched to hold them. A miss counts relative to the size of its value.
+- The spans are the whole trend and its last three quarters, half and quarter. A short one is
+  stretched to hold `rising_readings` + 1 speeds, whatever `rise_spacing` is. A miss counts relative
+  to the size of its value.
 - A silent marker keeps its dates, and if it was speeding up, its group and its part in the answer.
 - Acceleration is shared if two markers of one group are accelerating.
 - A pause ends after about twice `sustained_after`, unless the speed beneath its swings is still

@@ -67,7 +67,8 @@ a acknowledge  n next !  c chart  + in  - out  q quit
 
 ## The folder
 The program checks the two CSV files every second, and writes only in `saved/`, where it keeps the
-warnings. Columns are found by name, and rows may come in any order.
+warnings. Columns are found by name, and rows may come in any order. Keep the earlier rows in the
+files, since trends are found from them. A link that leads out of the folder isn't followed.
 
 **movement.csv** has what each instrument shows, in mm that grow downhill. Write `reset` on the first
 reading after an instrument is reset, or on a row with no mm at the time that it happened.
@@ -115,8 +116,8 @@ skipped when nothing has changed. They don't rule out a crash. src/promises.stet
 - **Movement.** Every step is the difference of two successive rows of that marker's own, with no
   recorded reset or large jump uphill between them. No other step is left out, and none is counted
   twice or before its time. Ground that stands still has no speed and lights no warning, whatever
-  its instrument is reset to, if the file records the reset. Parsing the rows, and giving each to
-  its marker, is only tested.
+  its instrument is reset to, if the reset is recorded with the right marker and time. Parsing the
+  rows, giving each to its marker, and finding a reset in a damaged one, is only tested.
 - **Speeds.** Each is the average of that marker's steps over its window, and is partial just if less
   than half of the window was measured. The time at which it's plotted is only tested.
 - **Dates.** A marker has dates only if its speed rose at each of the last `rising_readings` readings
@@ -127,19 +128,20 @@ skipped when nothing has changed. They don't rule out a crash. src/promises.stet
   is measured, however the readings were batched. Only a full speed that's newer than any the lamp
   has seen lowers a last level, so silence, a reset, a lost file or a change of the clock can't. That
   speed does bring it down, to the highest level that it or a partial speed since has reached.
-- **Silence.** A marker is never calm, and the answer is never "NO", without a row of that marker's
-  from the last `silent_after`. It's "NO" just if every marker has a recent full speed, and none has
-  been found to be speeding up.
+- **Silence.** A marker is never calm, and the answer is never "NO", without a reading of that
+  marker's from the last `silent_after`. It's "NO" just if every marker has a recent full speed, and
+  none has been found to be speeding up. That a logger's stand-in isn't a reading is only tested.
 - **Warnings.** Each time that a speed comes up to a level, a warning is raised, and none is raised
   without a speed at its level. No readings and no passing of time put it out. Only `a` does, and for
   one marker. Before a frame is drawn, every lamp has been saved or the failure has been noted, and
   each marker starts with the lamp that was loaded for it. That the saved file reads back after a
   restart, a kill or a power cut, and that `a` goes to the selected marker, is only tested.
-- **States.** Nothing is called ACCELERATING or paused unless its speed took at least
-  `sustained_after` to climb from one value to a higher one, and stayed between them. A marker whose
-  speeds are all within the noise of each other is steady. Rain changes no state, except from slowing
-  to rain response. That real acceleration is found, where it began, and when a state ends are only
-  tested.
+- **States.** Nothing is called ACCELERATING or paused unless it's moving downhill, and its speed took
+  at least `sustained_after` to climb from one value to a higher one, staying between them. A marker
+  whose speeds are all within the noise of each other is steady. What rain.csv says changes no state,
+  except from slowing to rain response. That real acceleration is found, where it began, when a state
+  ends, and that storms neither hide acceleration nor pass for it, are only tested. NOTES.md says
+  where a wet season can still do either.
 - **Groups.** They're just the chains of neighbors that move together, going by the states that were
   found. The answer is "YES" just if two markers of one group are accelerating, and it's about just
   those markers. The distance between two markers is only tested.
