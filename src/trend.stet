@@ -165,6 +165,7 @@ spec fn is_within_noise(speeds: [Speed], rules: Rules) -> Bool {
 fn rise(speeds: [Speed], rules: Rules) -> Trend? {
   claim if result is some(found) { found.behavior is :rising | :accelerating }
   claim if result is some(found) { found.fits(speeds, rules) }
+  claim if is_within_noise(speeds, rules) { result is none }
 
   began = try find_onset(speeds, :faster, rules)
   Trend {
@@ -211,6 +212,7 @@ fn recent_peaks(speeds: [Speed], rules: Rules) -> List<Size> {
 fn standing_rise(speeds: [Speed], rules: Rules) -> Trend? {
   claim if result is some(found) { found.behavior is :rising | :accelerating }
   claim if result is some(found) { found.fits(speeds, rules) }
+  claim if is_within_noise(speeds, rules) { result is none }
 
   var earliest: Trend? = none
   for peak in recent_peaks(speeds, rules) {
@@ -229,6 +231,7 @@ fn standing_rise(speeds: [Speed], rules: Rules) -> Trend? {
 fn ongoing_rise(speeds: [Speed], rules: Rules) -> Trend? {
   claim if result is some(found) { found.behavior is :rising | :accelerating | :paused }
   claim if result is some(found) { found.fits(speeds, rules) }
+  claim if is_within_noise(speeds, rules) { result is none }
 
   latest = rise(speeds, rules)
   if latest?.behavior == :accelerating { return latest }

@@ -202,3 +202,14 @@ test "movement uphill that's coming to rest isn't acceleration" {
   speeds = simulated_speeds(35, ground_speed: at => (at - 31.0).clamp(-11.0, -1.0))
   expect not story(speeds).has(:accelerating)
 }
+
+test "the recent peaks are the fastest speeds of each day or so" {
+  values = [9, 8, 8, 8, 8, 8, 7, 8, 7, 7]
+  speeds = List.filled_by(values.size, at => Speed {
+    read_at: hour(6 * at),
+    centered_at: hour(6 * at),
+    mm_per_day: MmPerDay.units(values[at] * 1000),
+  })
+
+  expect recent_peaks(speeds, Rules {}) == [7, 0]
+}
