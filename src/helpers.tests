@@ -79,3 +79,32 @@ pub fn movement_csv(markers: [(Str, List<Reading>)]) -> Text {
 
   text
 }
+
+// A reading every six hours up to day 40, from where the ground is on each day.
+pub fn readings_of(position: fn(F64) -> F64) -> List<Reading> {
+  List.filled_by(161, at => Reading {
+    at: hour(6 * at),
+    position: Millimeters.from_float(position(F64(at) / 4.0), :half_even) else panic("in range"),
+  })
+}
+
+// It creeps at 1 mm a day until day 22, and would fail on day 42.
+pub fn failing_slope() -> List<Reading> {
+  readings_of(at => if at < 22.0 { 60.0 + at } else { 82.0 + 20.0 * (20.0 / (42.0 - at)).ln() })
+}
+
+// Two neighbors, with the default rules.
+pub fn pair_site(first: Str = "A", second: Str = "B") -> Site {
+  Site {
+    name: "Test hill",
+    markers: [
+      Marker { name: first, east_m: 0.0, north_m: 0.0 },
+      Marker { name: second, east_m: 30.0, north_m: 0.0 },
+    ],
+    levels: [
+      Level { name: "Watch", mm_per_day: 3 },
+      Level { name: "Alert", mm_per_day: 8 },
+      Level { name: "Close", mm_per_day: 25 },
+    ],
+  }
+}

@@ -1,6 +1,9 @@
 // A Session runs the view with no terminal.
-import ./helpers { day, failing_on_day_40, movement_csv, pulse, simulated_readings, test_site }
-import ./site { Level, Site }
+import ./helpers {
+  day, failing_on_day_40, failing_slope, movement_csv, pair_site, pulse, simulated_readings,
+  test_site,
+}
+import ./site { Level, Millimeters, Site }
 import ./track
 
 const down = "\x1b[B"
@@ -247,5 +250,43 @@ test "whatever the answer is, the soonest and the latest of all dates are given 
   expect text.contains("Projected failure") == (range is not none)
   if range is some(all) {
     for at in [all.earliest, all.latest] { expect text.contains(words.date_and_time(at, day(36))) }
+  }
+}
+
+// It's day 40, and both markers have these readings.
+fn pair_screen(readings: List<track.Reading>, site: Site = pair_site()) -> Screen {
+  var monitor = Monitor.new(site)
+  monitor.read_movement(movement_csv(site.markers.map(marker => (marker.name[..], copy readings))))
+  monitor.advance(day(40))
+  Screen { session: ui.Session.new((80, 24)), focus: Focus {}, monitor }
+}
+
+// The answer and both markers' rows begin like this.
+fn Screen.expect_pair(edit self, answer: Str, cells: Str) {
+  text = @after("")
+  expect text.lines()[1].starts_with(answer)
+  for marker in ["A", "B"] { expect row(text, marker).starts_with("{marker} {cells}") }
+}
+
+fn with_low_reading(hours_ago: Int, by: Millimeters) -> List<track.Reading> {
+  var readings = failing_slope()
+  readings[160 - hours_ago / 6].position -= by
+  readings
+}
+
+test "a latest reading that's low only pauses a failing slope, even if it points uphill" {
+  var sound = pair_screen(failing_slope())
+  sound.expect_pair("YES.", "! Alert ACCELERATING 8.11 1")
+
+  var low = pair_screen(with_low_reading(0, 8)), lower = pair_screen(with_low_reading(0, 9.9))
+  low.expect_pair("TOO EARLY TO TELL.", "! Watch paused 0.11 1")
+  lower.expect_pair("TOO EARLY TO TELL.", "! Watch paused -1.79 1")
+}
+
+test "a failing slope keeps its trend and its onset after a low reading" {
+  onset = pair_screen(failing_slope()).monitor.watches[0].onset() else panic("it's accelerating")
+  for watch in pair_screen(with_low_reading(each(12, 36, 72, 144), 8)).monitor.watches {
+    expect watch.condition(day(40), pair_site().rules) is :measured(:accelerating | :paused)
+    expect watch.onset() is some(found) and (found - onset).abs() <= 24h
   }
 }
