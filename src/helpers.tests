@@ -38,7 +38,10 @@ pub fn simulated_speeds(
   seed: Int = 0,
   ground_speed: fn(F64) -> F64,
 ) -> List<Speed> {
-  readings = simulated_readings(days, every_hours, scatter, seed, ground_speed)
+  full_speeds(simulated_readings(days, every_hours, scatter, seed, ground_speed))
+}
+
+pub fn full_speeds(readings: [Reading]) -> List<Speed> {
   speed.speeds(track.steps(readings, 10), 24h).filter(each_speed => not each_speed.is_partial)
 }
 

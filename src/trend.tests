@@ -1,4 +1,7 @@
-import ./helpers { day, failing_on_day_40, hour, pulse, simulated_readings, simulated_speeds }
+import ./helpers {
+  day, failing_on_day_40, full_speeds, hour, pulse, simulated_readings, simulated_speeds,
+}
+import ./site { Millimeters }
 import ./track
 
 const storm = [Rainfall { at: Moment.from_seconds(1_798_761_600) + 24h * 20, depth: 40 }]
@@ -212,4 +215,79 @@ test "the recent peaks are the fastest speeds of each day or so" {
   })
 
   expect recent_peaks(speeds, Rules {}) == [7, 0]
+}
+
+// The speeds of the slope that fails on day 40, and the index of the first that a bad reading may
+// touch. That reading comes this many after the one at which the slope is first known to
+// accelerate.
+fn with_bad_reading(seed: Int, hours: Int, later: Int, microns: Int) -> (List<Speed>, Int) {
+  var readings = simulated_readings(39, hours, 0.02, seed, failing_on_day_40)
+  sound = full_speeds(readings)
+  var known = sound.partition_point(speed => speed.read_at < day(24))
+  while classify(sound[..known + 1], [], Rules {}).behavior is not :accelerating { known += 1 }
+
+  bad = known + 1 + later % (sound.size - known - 1)
+  edit reading = readings.first_where(one => one.at == sound[bad].read_at) else panic("it was read")
+  reading.position += Millimeters.units(microns)
+  (full_speeds(readings), bad)
+}
+
+// In microns. It's clear of the scatter, and too little to be taken for a reset.
+type Miss = Int where 1_500 <= it <= 9_900
+
+test "no one bad reading, high or low, gives the all clear once acceleration is sustained" (
+  seed: u8,
+  hours: Interval,
+  later: u16,
+  miss: Miss,
+) {
+  microns = each(-1, 1) * each(miss, miss / 7, miss * 7)
+  (speeds, bad) = with_bad_reading(seed, hours, later, microns)
+  expect is_speeding_up_since(speeds[bad - 1].read_at, speeds, [])
+}
+
+test "the trend carries on from the same onset, ever after a low reading" (
+  seed: u8,
+  hours: Interval,
+  later: u16,
+  miss: Miss,
+) {
+  (speeds, bad) = with_bad_reading(seed, hours, later, -miss)
+  for count in bad + 1..=speeds.size {
+    found = classify(speeds[..count], [], Rules {})
+    expect found.behavior is :accelerating | :paused
+    expect (speeds[found.began].centered_at - day(20)).abs() <= 24h * 3
+  }
+}
+
+type Spacing = Int where 1 <= it <= 30
+type Down = Int where -5_000 <= it <= 1_000
+
+// The speed climbs from 1 mm a day to 9 over eight days, and then is no higher than it began.
+test "a fall ends acceleration just when it has lasted a window, over two readings or more" (
+  hours: Spacing,
+  lows: [Down; 30],
+  pauses_first: Bool,
+) {
+  var values = List.filled_by(16 * 24 / hours, at => max(1_000 * at * hours / 24 - 7_000, 1_000))
+  if pauses_first { values.push(4_000) }
+  fell = values.size
+  values.extend(lows)
+  speeds = List.filled_by(values.size, at => Speed {
+    read_at: hour(at * hours),
+    centered_at: hour(at * hours),
+    mm_per_day: MmPerDay.units(values[at]),
+  })
+
+  began = classify(speeds[..fell], [], Rules {}).began
+  ends = fell + 24.ceil_div(hours)
+  for at in fell..ends {
+    expect classify(speeds[..at + 1], [], Rules {}) == Trend { behavior: :paused, began }
+  }
+
+  expect classify(speeds[..ends + 1], [], Rules {}).behavior is not :accelerating | :paused
+
+  // A rise just in time carries it on.
+  resumed = speeds[..ends] + [Speed { ..speeds[ends], mm_per_day: 5 }]
+  expect classify(resumed, [], Rules {}) == Trend { behavior: :accelerating, began }
 }
