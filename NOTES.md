@@ -7,8 +7,7 @@
   below the highest level, and it can get a NO as a storm dies away. Counting swings would find it
   sooner, but would often say YES on steady creep. Storms that overlap can still give a false YES.
 - **Should a NO take longer to earn?** It needs just one full speed. A failing slope gets one if its
-  file is started afresh, or if one reading is low enough to undo the whole rise, and acceleration
-  then has to be sustained all over again. The alternative is UNKNOWN for `sustained_after`.
+  file is started afresh. The alternative is UNKNOWN for `sustained_after`.
 - **Should an instrument that's stuck count as silent?** One that repeats a value looks like ground
   that has stopped, and becomes calm, unless that value is in `no_reading_mm`.
 - **Should movement that speeds up uphill withhold the NO?** It lights a level, but it's shown as
@@ -34,6 +33,7 @@
    hides acceleration that goes on.
 6. Only neighbors that move together are grouped.
 7. A row or a file that can't be used is reported, and never passed over in silence.
+8. One bad reading never turns sustained acceleration into a NO.
 
 ## Other rules that a user would notice
 - Times on the screen are in UTC. Fractions of a second are dropped, and mm are rounded to 0.001.
@@ -47,6 +47,11 @@
 - Acceleration is shared if two markers of one group are accelerating.
 - A pause ends after about twice `sustained_after`, unless the speed beneath its swings is still
   climbing. Any rise out of one carries on the same trend, however many storms there have been.
+- A fall ends acceleration, or a pause, once the speed has stayed down for `speed_window`, timed from
+  the first reading that's down. Down is not clearly above the speed at the onset. Until then the
+  marker is paused, even if its speed is uphill, and a rise out of that keeps the onset.
+- A sharp dip that's over within a window starts a pause's time again. Nor does one end a rise that
+  began `sustained_after` ago or more, which stays "rising".
 - Swings that peak for longer than `sustained_after`, and stay clearly above where they began, are
   "rising" even while they fall or level off.
 - A rise that gains less than the scatter in each `sustained_after` counts as steady.

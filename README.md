@@ -59,7 +59,7 @@ a acknowledge  n next !  c chart  + in  - out  q quit
 | steady | The speed isn't changing. It's also `calm` if no level is lit |
 | rising | It has risen, but not yet for long, or in one swing after another that it hasn't come back from |
 | ACCELERATING | It has gone on rising for `sustained_after` |
-| paused | It has lately leveled off, or fallen part of the way back from that, as after a storm |
+| paused | It has lately leveled off or fallen from that, as after a storm or a bad reading, but hasn't stayed all the way down for `speed_window` |
 | rain response | It rose briefly around rain, and has turned |
 | slowing | Any other fall |
 | no speed | Too little has been measured since a start or a reset |
@@ -108,6 +108,14 @@ for your own instruments, and `noise_mm_per_day` above all. Write times in hours
 | rain_mm, rain_lag | 10, "48h" | This much rain, within this long of a rise's start, can explain it |
 | neighbor_m | 50 | Markers this close are neighbors |
 
+## Limits
+Where the readings can't settle the truth, the program keeps to a simple rule, and can be wrong.
+
+- **Bad readings.** Ones that hold the speed down for `speed_window` look like ground that has
+  slowed, and can give a NO. So can a single one in the first days of a rise, before it's known for
+  acceleration, which then has to be sustained all over again. A bad reading stays in the speeds,
+  the levels and the fits until it's corrected in the file, and can put the dates late.
+
 ## What's proved
 The proofs begin with each marker's rows, once they've been parsed, and end with the values that the
 screen is drawn from. They hold at every frame, for any rows and any clock, and cover the work that's
@@ -136,12 +144,13 @@ skipped when nothing has changed. They don't rule out a crash. src/promises.stet
   one marker. Before a frame is drawn, every lamp has been saved or the failure has been noted, and
   each marker starts with the lamp that was loaded for it. That the saved file reads back after a
   restart, a kill or a power cut, and that `a` goes to the selected marker, is only tested.
-- **States.** Nothing is called ACCELERATING or paused unless it's moving downhill, and its speed took
-  at least `sustained_after` to climb from one value to a higher one, staying between them. A marker
-  whose speeds are all within the noise of each other is steady. What rain.csv says changes no state,
-  except from slowing to rain response. That real acceleration is found, where it began, when a state
-  ends, and that storms neither hide acceleration nor pass for it, are only tested. NOTES.md says
-  where a wet season can still do either.
+- **States.** Nothing is called ACCELERATING or paused unless its speed took at least
+  `sustained_after` to climb, downhill, from one value to a higher one, staying between them. An
+  ACCELERATING marker is moving downhill, and a paused one hasn't stopped doing so for a whole
+  `speed_window`. A marker whose speeds are all within the noise of each other is steady. What
+  rain.csv says changes no state, except from slowing to rain response. That real acceleration is
+  found, where it began, when a state ends, that one bad reading doesn't end it, and that storms
+  neither hide acceleration nor pass for it, are only tested.
 - **Groups.** They're just the chains of neighbors that move together, going by the states that were
   found. The answer is "YES" just if two markers of one group are accelerating, and it's about just
   those markers. The distance between two markers is only tested.

@@ -8,7 +8,7 @@ pub type Behavior =
   | steady
   | rising         // faster than it was, but it's too early to tell why
   | accelerating   // a sustained rise
-  | paused         // a sustained rise has lately eased, and the speed hasn't come back from it
+  | paused         // a sustained rise has lately eased, and the speed hasn't stayed down
   | rain_response  // rose briefly after rain, and has fallen back since
   | slowing        // any other fall
 
@@ -144,13 +144,23 @@ fn follows_rain(onset: Speed, falls: [Rainfall], rules: Rules) -> Bool {
   rain.total(falls, onset.centered_at - lag, onset.read_at + lag) >= rules.rain_mm
 }
 
-// Nothing is called acceleration, or a pause in it, unless it's moving downhill, and has had a long
-// rise in that direction since it's said to begin.
+// The last speed is downhill, or those since one that was have lasted less than a window.
+spec fn is_lately_downhill(speeds: [Speed], rules: Rules) -> Bool {
+  any at in 0..speeds.size {
+    speeds[at].mm_per_day > 0
+      and (at == speeds.size - 1
+        or speeds[speeds.size - 1].read_at - speeds[at + 1].read_at < rules.speed_window.duration())
+  }
+}
+
+// Nothing is called acceleration, or a pause in it, unless it has had a long rise downhill since
+// it's said to begin. Only a pause can be moving uphill, and not for long.
 pub spec fn Trend.fits(self, speeds: [Speed], rules: Rules) -> Bool {
-  @began < speeds.size
-    and if @behavior is :accelerating | :paused {
-      speeds[speeds.size - 1].mm_per_day > 0 and has_long_rise(speeds, @began, rules)
-    }
+  @began < speeds.size and match @behavior {
+    :accelerating => speeds[speeds.size - 1].mm_per_day > 0 and has_long_rise(speeds, @began, rules)
+    :paused => is_lately_downhill(speeds, rules) and has_long_rise(speeds, @began, rules)
+    :steady | :rising | :rain_response | :slowing => true
+  }
 }
 
 spec fn is_within_noise(speeds: [Speed], rules: Rules) -> Bool {
@@ -206,20 +216,59 @@ fn recent_peaks(speeds: [Speed], rules: Rules) -> List<Size> {
   peaks
 }
 
-// A recent rise that the speed has never come back from: a sustained one, or else the earliest.
+// The speed is clearly above that at the foot of a rise. Any other is down.
+fn is_up(speed: Speed, foot: Speed, rules: Rules) -> Bool {
+  Direction.faster.is_clear(downhill(foot), speed.mm_per_day, rules)
+}
+
+// The speeds begin up, and never stay down for a window. That's timed from the first that's down,
+// so it takes two of them, and longer than one bad reading can pull on the speeds.
+fn holds_up(speeds: [Speed], foot: Speed, rules: Rules) -> Bool {
+  require not speeds.is_empty()
+
+  claim if result { is_lately_downhill(speeds, rules) }
+
+  if not is_up(speeds[0], foot, rules) { return false }
+
+  var last_up = 0
+  for at, speed in speeds {
+    invariant 0 <= last_up <= max(at - 1, 0) and speeds[last_up].mm_per_day > 0
+    invariant last_up >= at - 1
+      or speeds[at - 1].read_at - speeds[last_up + 1].read_at < rules.speed_window.duration()
+
+    if is_up(speed, foot, rules) {
+      last_up = at
+    } else if speed.read_at - speeds[last_up + 1].read_at >= rules.speed_window.duration() {
+      return false
+    }
+  }
+
+  true
+}
+
+// What has become of acceleration that no fall has ended. A rise out of a pause carries on the
+// trend from before it, and needn't prove itself again.
+fn carry_on(began: Size, speeds: [Speed], rules: Rules) -> Trend {
+  is_rising = is_up(speeds[speeds.size - 1], speeds[began], rules)
+    and find_onset(speeds, :faster, rules) is not none
+  Trend { behavior: if is_rising { :accelerating } else { :paused }, began }
+}
+
+// A recent rise that the speed hasn't come back from: a sustained one, or else the earliest.
 // Storms on an accelerating slope leave falls and lulls behind them while it goes on beneath, so
 // this looks past any number of those.
 fn standing_rise(speeds: [Speed], rules: Rules) -> Trend? {
-  claim if result is some(found) { found.behavior is :rising | :accelerating }
+  claim if result is some(found) { found.behavior is :rising | :accelerating | :paused }
   claim if result is some(found) { found.fits(speeds, rules) }
   claim if is_within_noise(speeds, rules) { result is none }
 
   var earliest: Trend? = none
   for peak in recent_peaks(speeds, rules) {
     found = rise(speeds[..peak + 1], rules) else continue
-    foot = downhill(speeds[found.began])
-    if speeds[peak..].all(speed => Direction.faster.is_clear(foot, speed.mm_per_day, rules)) {
-      if found.behavior is :accelerating { return found }
+    foot = speeds[found.began]
+    if found.behavior is :accelerating {
+      if holds_up(speeds[peak..], foot, rules) { return carry_on(found.began, speeds, rules) }
+    } else if speeds[peak..].all(speed => is_up(speed, foot, rules)) {
       earliest = found
     }
   }
@@ -236,12 +285,8 @@ fn ongoing_rise(speeds: [Speed], rules: Rules) -> Trend? {
   latest = rise(speeds, rules)
   if latest?.behavior == :accelerating { return latest }
 
-  // A rise out of a pause carries on the trend from before it, and needn't prove itself again.
   standing = standing_rise(speeds, rules) else return latest
-  if standing.behavior is :accelerating {
-    return if latest is none { Trend { ..standing, behavior: :paused } } else { standing }
-  }
-
+  if standing.behavior is :accelerating | :paused { return standing }
   if latest is not none { return latest }
 
   // One swing after another can hide acceleration, so only a brief rise is over once it turns or
@@ -252,6 +297,55 @@ fn ongoing_rise(speeds: [Speed], rules: Rules) -> Trend? {
   )
   took = speeds[turn].centered_at - speeds[standing.began].centered_at
   if took >= rules.sustained_after.duration() { standing } else { none }
+}
+
+// The speed drops clearly here, below all those of the window before, and comes up again within a
+// window, or still may. One bad reading leaves such a dip: at once if it's low, and a window later
+// if it's high.
+fn is_dip(speeds: [Speed], at: Size, rules: Rules) -> Bool {
+  require 0 < at < speeds.size
+
+  (dip, window) = (speeds[at], rules.speed_window.duration())
+  if not Direction.slower.is_clear(speeds[at - 1].mm_per_day, dip.mm_per_day, rules) {
+    return false
+  }
+
+  as_low = speeds[..at].find_last_where(
+    speed => speed.mm_per_day <= dip.mm_per_day or dip.read_at - speed.read_at > window
+  )
+  if as_low is some(earlier) and dip.read_at - speeds[earlier].read_at <= window { return false }
+
+  for later in speeds[at..] {
+    if Direction.faster.is_clear(dip.mm_per_day, later.mm_per_day, rules) { return true }
+    if later.read_at - dip.read_at >= window { return false }
+  }
+
+  true
+}
+
+// The ongoing rise, or one that a recent dip broke into and didn't end. Looking back from the last
+// speed would take that dip for the foot of a new rise.
+fn rise_through_dips(speeds: [Speed], rules: Rules) -> Trend? {
+  claim if result is some(found) { found.behavior is :rising | :accelerating | :paused }
+  claim if result is some(found) { found.fits(speeds, rules) }
+  claim if is_within_noise(speeds, rules) { result is none }
+
+  var unproven: Trend? = none
+  for at in max(find_recent(speeds, rules), 1)..speeds.size {
+    if not is_dip(speeds, at, rules) { continue }
+    before = ongoing_rise(speeds[..at], rules) else continue
+    foot = speeds[before.began]
+    if not holds_up(speeds[at - 1..], foot, rules) { continue }
+    if before.behavior is not :rising { return carry_on(before.began, speeds, rules) }
+
+    // But for a dip to its foot, a rise this long might have been known for acceleration by now.
+    age = speeds[speeds.size - 1].centered_at - foot.centered_at
+    if age >= rules.sustained_after.duration() and not is_up(speeds[at], foot, rules) {
+      unproven = before
+    }
+  }
+
+  ongoing_rise(speeds, rules) else unproven
 }
 
 // Only a rise that has already turned can be called a response to rain.
@@ -277,7 +371,7 @@ pub fn classify(speeds: [Speed], falls: [Rainfall], rules: Rules) -> Trend {
   // Creep whose speeds all lie within the noise of each other is steady, at any speed.
   claim if is_within_noise(speeds, rules) { result.behavior is :steady }
 
-  if ongoing_rise(speeds, rules) is some(found) {
+  if rise_through_dips(speeds, rules) is some(found) {
     return Trend { ..found, follows_rain: follows_rain(speeds[found.began], falls, rules) }
   }
 

@@ -253,11 +253,19 @@ test "the trend carries on from the same onset, ever after a low reading" (
   miss: Miss,
 ) {
   (speeds, bad) = with_bad_reading(seed, hours, later, -miss)
+  if classify(speeds[..bad], [], Rules {}).behavior is :rising { return }  // as in the next test
+
   for count in bad + 1..=speeds.size {
     found = classify(speeds[..count], [], Rules {})
     expect found.behavior is :accelerating | :paused
     expect (speeds[found.began].centered_at - day(20)).abs() <= 24h * 3
   }
+}
+
+test "a bad reading gives no all clear though scatter had just put acceleration back to rising" {
+  (speeds, bad) = with_bad_reading(3, 6, 1, each(-1_500, 1_500))
+  expect story(speeds[..bad]).last_items(2) == [:accelerating, :rising]
+  expect is_speeding_up_since(speeds[bad - 1].read_at, speeds, [])
 }
 
 type Spacing = Int where 1 <= it <= 30
