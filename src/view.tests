@@ -1,7 +1,7 @@
 // A Session runs the view with no terminal.
 import ./helpers {
-  day, failing_on_day_40, failing_slope, movement_csv, pair_site, pulse, simulated_readings,
-  test_site,
+  day, failing_on_day_40, failing_slope, movement_csv, pair_site, pulse, readings_of,
+  simulated_readings, test_site,
 }
 import ./site { Level, Millimeters, Site }
 import ./track
@@ -289,4 +289,17 @@ test "a failing slope keeps its trend and its onset after a low reading" {
     expect watch.condition(day(40), pair_site().rules) is :measured(:accelerating | :paused)
     expect watch.onset() is some(found) and (found - onset).abs() <= 24h
   }
+}
+
+test "a failing slope whose file is started afresh is too new to judge" {
+  var screen = pair_screen(copy failing_slope().last_items(3))
+  screen.expect_pair("UNKNOWN.", "! Alert too new 8.92 0 min")
+  expect screen.monitor.groups.is_empty()
+}
+
+test "creep is too new until its full speeds are 96 hours apart" {
+  creep = readings_of(at => at / 2.0)
+  var young = pair_screen(copy creep.last_items(18)), older = pair_screen(copy creep.last_items(19))
+  young.expect_pair("UNKNOWN.", "- too new 0.50 0 min")
+  older.expect_pair("NO.", "calm steady 0.50 1 0 min")
 }
