@@ -34,6 +34,8 @@
 6. Only neighbors that move together are grouped.
 7. A row or a file that can't be used is reported, and never passed over in silence.
 8. One bad reading never turns sustained acceleration into a NO.
+9. The answer is never NO, and a marker is never calm, on less than `sustained_after` of its full
+   speeds.
 
 ## Other rules that a user would notice
 - Times on the screen are in UTC. Fractions of a second are dropped, and mm are rounded to 0.001.

@@ -116,3 +116,15 @@ pub proof fn nobody_is_grouped_alone(monitor: Monitor, group: Group, at: Size) {
 
   groups.has_link(monitor.groups, monitor.watches, monitor.now, monitor.site.rules, group, at)
 }
+
+// Rule 9. Neither "calm" nor "NO" is said on less than `sustained_after` of a marker's full speeds.
+pub proof fn calm_takes_time(monitor: Monitor, at: Size) {
+  require at < monitor.watches.size
+  require monitor.watches[at].signal(monitor.now, monitor.site.rules) is :calm
+    or monitor.verdict() is :not_accelerating
+
+  spec full = monitor.watches[at].all_speeds.filter(measured => not measured.is_partial)
+  claim full.first() is some(first)
+    and full.last() is some(latest)
+    and latest.read_at - first.read_at >= monitor.site.rules.sustained_after.duration()
+}
