@@ -6,8 +6,6 @@
   counted as rising. So such a slope can fail while the answer is TOO EARLY TO TELL, with no date
   below the highest level, and it can get a NO as a storm dies away. Counting swings would find it
   sooner, but would often say YES on steady creep. Storms that overlap can still give a false YES.
-- **Should a NO take longer to earn?** It needs just one full speed. A failing slope gets one if its
-  file is started afresh. The alternative is UNKNOWN for `sustained_after`.
 - **Should an instrument that's stuck count as silent?** One that repeats a value looks like ground
   that has stopped, and becomes calm, unless that value is in `no_reading_mm`.
 - **Should movement that speeds up uphill withhold the NO?** It lights a level, but it's shown as
@@ -56,6 +54,7 @@
   began `sustained_after` ago or more, which stays "rising".
 - Swings that peak for longer than `sustained_after`, and stay clearly above where they began, are
   "rising" even while they fall or level off.
+- A reset doesn't start the wait of a marker that's too new again.
 - A rise that gains less than the scatter in each `sustained_after` counts as steady.
 - A gap between readings, or a swing that's clearly undone, counts toward `sustained_after` as at
   most one `rising_readings`th of it.

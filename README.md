@@ -62,6 +62,7 @@ a acknowledge  n next !  c chart  + in  - out  q quit
 | paused | It has lately leveled off or fallen from that, as after a storm or a bad reading, but hasn't stayed all the way down for `speed_window` |
 | rain response | It rose briefly around rain, and has turned |
 | slowing | Any other fall |
+| too new | It would be steady, slowing or a rain response, but its full speeds don't yet span `sustained_after` |
 | no speed | Too little has been measured since a start or a reset |
 | SILENT | No reading has come for `silent_after` |
 
@@ -115,6 +116,8 @@ Where the readings can't settle the truth, the program keeps to a simple rule, a
   slowed, and can give a NO. So can a single one in the first days of a rise, before it's known for
   acceleration, which then has to be sustained all over again. A bad reading stays in the speeds,
   the levels and the fits until it's corrected in the file, and can put the dates late.
+- **A new file.** The wait is only from the first full speed to the latest, whatever gaps lie
+  between. A trend from before the file began is forgotten, and has to be found again.
 
 ## What's proved
 The proofs begin with each marker's rows, once they've been parsed, and end with the values that the
@@ -137,8 +140,10 @@ skipped when nothing has changed. They don't rule out a crash. src/promises.stet
   has seen lowers a last level, so silence, a reset, a lost file or a change of the clock can't. That
   speed does bring it down, to the highest level that it or a partial speed since has reached.
 - **Silence.** A marker is never calm, and the answer is never "NO", without a reading of that
-  marker's from the last `silent_after`. It's "NO" just if every marker has a recent full speed, and
-  none has been found to be speeding up. That a logger's stand-in isn't a reading is only tested.
+  marker's from the last `silent_after`. Nor is either said until that marker's first and latest full
+  speeds are `sustained_after` apart. It's "NO" just if every marker has a recent full speed, and has
+  been found to be steady, slowing or a rain response. That a logger's stand-in isn't a reading is
+  only tested.
 - **Warnings.** Each time that a speed comes up to a level, a warning is raised, and none is raised
   without a speed at its level. No readings and no passing of time put it out. Only `a` does, and for
   one marker. Before a frame is drawn, every lamp has been saved or the failure has been noted, and
@@ -147,7 +152,8 @@ skipped when nothing has changed. They don't rule out a crash. src/promises.stet
 - **States.** Nothing is called ACCELERATING or paused unless its speed took at least
   `sustained_after` to climb, downhill, from one value to a higher one, staying between them. An
   ACCELERATING marker is moving downhill, and a paused one hasn't stopped doing so for a whole
-  `speed_window`. A marker whose speeds are all within the noise of each other is steady. What
+  `speed_window`. A marker whose speeds are all within the noise of each other is steady, once
+  it's no longer too new. What
   rain.csv says changes no state, except from slowing to rain response. That real acceleration is
   found, where it began, when a state ends, that one bad reading doesn't end it, and that storms
   neither hide acceleration nor pass for it, are only tested.

@@ -46,15 +46,16 @@ fn contact(watch: Watch, monitor: Monitor) -> Text? {
 // These are true of the last speeds that were measured, however long ago that was.
 fn movement(watch: Watch, now: Moment) -> Text? {
   found = try watch.trend
-  since = words.date_and_time(watch.onset() else return "Its last speeds were steady.", now)
+  since = words.date_and_time(watch.speeds[found.began].centered_at, now)
   cause = if found.follows_rain { ", around rain" } else { "" }
   match found.behavior {
-    :steady => panic("steady speeds have no onset")
+    :steady => "Its last speeds were steady."
     :rising => "A rise began on {since}{cause}, and isn't yet sustained."
     :accelerating => "Acceleration began on {since}{cause}."
     :paused => "Acceleration began on {since}{cause}. It has eased, and may resume."
     :rain_response => "A brief rise began on {since}{cause}, and has turned."
     :slowing => "It began to slow on {since}."
+    :too_new => "It's too new to judge, as its speeds only go back to {since}."
   }
 }
 

@@ -267,7 +267,7 @@ pub type Verdict =
   | shared(List<Size>)     // sustained acceleration, at two or more markers of one group
   | isolated(List<Size>)   // sustained acceleration that no neighbor shares
   | too_early(List<Size>)  // a rise that's not yet sustained, or has paused
-  | unknown(List<Size>)    // markers that are silent or have no speed
+  | unknown(List<Size>)    // markers that are silent, have no speed or are too new
   | not_accelerating
 
 fn is_accelerating(watch: Watch) -> Bool { watch.trend?.behavior == :accelerating }
@@ -313,7 +313,7 @@ pub spec fn is_all_clear(watches: [Watch], now: Moment, rules: Rules) -> Bool {
   every watch in watches {
     watch.is_reporting(now, rules)
       and watch.has_recent_speed(now, rules)
-      and not watch.is_speeding_up()
+      and watch.trend?.behavior is some(:steady | :rain_response | :slowing)
   }
 }
 
@@ -367,6 +367,9 @@ pub fn verdict(watches: [Watch], groups: [Group], now: Moment, rules: Rules) -> 
   rising = indexes_where(watches, watch => watch.is_speeding_up())
   if not rising.is_empty() { return :too_early(rising) }
 
-  unheard = indexes_where(watches, watch => watch.condition(now, rules) is not :measured(_))
-  if unheard.is_empty() { :not_accelerating } else { :unknown(unheard) }
+  in_doubt = indexes_where(watches, watch => {
+    watch.condition(now, rules) is not :measured(:steady | :rain_response | :slowing)
+  })
+
+  if in_doubt.is_empty() { :not_accelerating } else { :unknown(in_doubt) }
 }

@@ -27,7 +27,7 @@ fn on_hill(scene: fn()) {
   scenarios.run(main, autostart: false, () => {
     write_file("hill/site.json", site_json)
     write_file("hill/rain.csv", "time,mm\n")
-    write_movement([0, 1, 2])
+    write_movement([0, 1, 2, 3, 4, 5])
     scene()
   })
 }

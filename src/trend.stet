@@ -11,8 +11,9 @@ pub type Behavior =
   | paused         // a sustained rise has lately eased, and the speed hasn't stayed down
   | rain_response  // rose briefly after rain, and has fallen back since
   | slowing        // any other fall
+  | too_new        // no rise is seen, but one could have been missed in so short a time
 
-// `began` is the index of the speed at which the rise or the fall set in.
+// `began` is the index of the speed at which the rise or the fall set in, and otherwise 0.
 pub data Trend { behavior: Behavior, began: Size, follows_rain: Bool = false }
 
 table Direction | sign: Int {
@@ -153,13 +154,22 @@ spec fn is_lately_downhill(speeds: [Speed], rules: Rules) -> Bool {
   }
 }
 
+// The first and the latest speed were read at least `sustained_after` apart.
+spec fn are_enough(speeds: [Speed], rules: Rules) -> Bool {
+  speeds.size > 0
+    and speeds[speeds.size - 1].read_at - speeds[0].read_at >= rules.sustained_after.duration()
+}
+
 // Nothing is called acceleration, or a pause in it, unless it has had a long rise downhill since
-// it's said to begin. Only a pause can be moving uphill, and not for long.
+// it's said to begin. Only a pause can be moving uphill, and not for long. Nothing reassuring is
+// said on too few speeds.
 pub spec fn Trend.fits(self, speeds: [Speed], rules: Rules) -> Bool {
   @began < speeds.size and match @behavior {
     :accelerating => speeds[speeds.size - 1].mm_per_day > 0 and has_long_rise(speeds, @began, rules)
     :paused => is_lately_downhill(speeds, rules) and has_long_rise(speeds, @began, rules)
-    :steady | :rising | :rain_response | :slowing => true
+    :steady | :rain_response | :slowing => are_enough(speeds, rules)
+    :too_new => not are_enough(speeds, rules)
+    :rising => true
   }
 }
 
@@ -350,7 +360,8 @@ fn rise_through_dips(speeds: [Speed], rules: Rules) -> Trend? {
 
 // Only a rise that has already turned can be called a response to rain.
 fn fall(speeds: [Speed], falls: [Rainfall], rules: Rules) -> Trend? {
-  claim if result is some(found) { found.fits(speeds, rules) }
+  claim if result is some(found) { found.behavior is :rain_response | :slowing }
+  claim if result is some(found) { found.began < speeds.size }
 
   turn = try find_onset(speeds, :slower, rules)
   if rise(speeds[..turn + 1], rules) is some(before)
@@ -369,11 +380,16 @@ pub fn classify(speeds: [Speed], falls: [Rainfall], rules: Rules) -> Trend {
   claim result.fits(speeds, rules)
 
   // Creep whose speeds all lie within the noise of each other is steady, at any speed.
-  claim if is_within_noise(speeds, rules) { result.behavior is :steady }
+  claim if is_within_noise(speeds, rules) {
+    result.behavior == if are_enough(speeds, rules) { Behavior.steady } else { :too_new }
+  }
 
   if rise_through_dips(speeds, rules) is some(found) {
     return Trend { ..found, follows_rain: follows_rain(speeds[found.began], falls, rules) }
   }
+
+  watched = speeds[speeds.size - 1].read_at - speeds[0].read_at
+  if watched < rules.sustained_after.duration() { return Trend { behavior: :too_new, began: 0 } }
 
   fall(speeds, falls, rules) else Trend { behavior: :steady, began: 0 }
 }
@@ -390,6 +406,6 @@ pub proof fn rain_hides_nothing(speeds: [Speed], wet: [Rainfall], dry: [Rainfall
 
 // The marker is in a rise that hasn't been seen to end.
 pub table is_speeding_up(behavior: Behavior) -> Bool {
-  :rising or :accelerating or :paused   => true
-  :steady or :rain_response or :slowing => false
+  :rising or :accelerating or :paused               => true
+  :steady or :rain_response or :slowing or :too_new => false
 }

@@ -17,19 +17,19 @@ fn story(speeds: [Speed], falls: [Rainfall] = []) -> List<Behavior> {
 
 test "creep is steady at any speed, with or without rain" (seed: u8, hours: Interval, speed: u8) {
   speeds = simulated_speeds(25, hours, 0.02, seed, _ => F64(speed) / 4.0)
-  expect story(speeds, storm) == [:steady]
+  expect story(speeds, storm) == [:too_new, :steady]
 }
 
 test "a pulse after rain rises, is known for a response once it turns, and passes" {
   speeds = simulated_speeds(40, ground_speed: at => 1.0 + pulse(at, 20.2, 6.0))
-  expect story(speeds, storm) == [:steady, :rising, :rain_response, :steady]
+  expect story(speeds, storm) == [:too_new, :steady, :rising, :rain_response, :steady]
 }
 
 test "the same pulse isn't put down to rain that's too light, too early or too late" {
   speeds = simulated_speeds(40, ground_speed: at => 1.0 + pulse(at, 20.2, 6.0))
   (at, depth) = each((20, 9), (17, 40), (23, 40))
   falls = [Rainfall { at: day(at), depth: rain.Depth.units(depth * 1000) }]
-  expect story(speeds, falls) == [:steady, :rising, :slowing, :steady]
+  expect story(speeds, falls) == [:too_new, :steady, :rising, :slowing, :steady]
 }
 
 test "a brief pulse is never sustained" (seed: u8, hours: Interval, height: u8) {
@@ -39,7 +39,7 @@ test "a brief pulse is never sustained" (seed: u8, hours: Interval, height: u8) 
 
 test "a jump to a new steady speed is never sustained" {
   speeds = simulated_speeds(40, ground_speed: at => if at < 20.0 { 1.0 } else { 8.0 })
-  expect story(speeds) == [:steady, :rising, :steady]
+  expect story(speeds) == [:too_new, :steady, :rising, :steady]
 }
 
 test "acceleration is found though rain began it, and so is its start" (seed: u8, hours: Interval) {
@@ -57,7 +57,7 @@ test "a shower in the middle of a trend doesn't move its start" {
 
 test "a long rise that turns pauses and then slows, and isn't put down to rain" {
   speeds = simulated_speeds(40, ground_speed: at => 11.0 - min((at - 30.0).abs(), 10.0))
-  expect story(speeds, storm) == [:steady, :rising, :accelerating, :paused, :slowing]
+  expect story(speeds, storm) == [:too_new, :steady, :rising, :accelerating, :paused, :slowing]
 }
 
 test "weekly readings have to rise several times to be sustained" {
@@ -95,8 +95,8 @@ test "a storm on an accelerating slope never gives it the all clear" {
   speeds =
     simulated_speeds(39, ground_speed: at => failing_on_day_40(at) + pulse(at, F64(start), height))
   told = story(speeds, [Rainfall { at: day(start), depth: 40 }])
-  expect told == [:steady, :rising, :accelerating]
-    or told == [:steady, :rising, :accelerating, :paused, :accelerating]
+  expect told == [:too_new, :steady, :rising, :accelerating]
+    or told == [:too_new, :steady, :rising, :accelerating, :paused, :accelerating]
 }
 
 test "an outage doesn't make a brief rise after it look sustained" {
@@ -121,7 +121,7 @@ test "a second, smaller storm doesn't give an accelerating slope the all clear" 
   storms = [(28.0, 12.0), (33.0, 6.0)]
   speeds = simulated_speeds(39, ground_speed: at => failing_on_day_40(at) + pulses(at, storms))
   expect story(speeds, rain_of(storms))
-    == [:steady, :rising, :accelerating, :paused, :accelerating, :paused, :accelerating]
+    == [:too_new, :steady, :rising, :accelerating, :paused, :accelerating, :paused, :accelerating]
 }
 
 // The slope isn't given the all clear at any reading since this time.

@@ -303,3 +303,22 @@ test "creep is too new until its full speeds are 96 hours apart" {
   young.expect_pair("UNKNOWN.", "- too new 0.50 0 min")
   older.expect_pair("NO.", "calm steady 0.50 1 0 min")
 }
+
+test "UNKNOWN gives each marker its own reason, and any rise outranks it" {
+  (creep, fresh) = (readings_on(:creep), copy readings_on(:creep).last_items(8))
+  var screen = screen_with([("A", fresh), ("B", readings_on(:lost)), ("C", creep), ("D", fresh)])
+  expect screen.headline().ends_with(
+    "UNKNOWN. There's no recent speed from B. The readings are too new to judge at A, D."
+  )
+  expect screen.after("").contains("It's too new to judge, as its speeds only go back to 4 Feb")
+
+  screen = screen_with([("A", fresh), ("B", readings_on(:just_rising))])
+  expect screen.headline().ends_with("TOO EARLY TO TELL. Speed has risen at B.")
+}
+
+test "a reset doesn't make a marker too new again" {
+  var creep = readings_of(at => at / 2.0)
+  for edit reading in creep[150..158] { reading.is_reset = true }
+  var screen = pair_screen(creep)
+  screen.expect_pair("NO.", "calm steady 0.50 1")
+}

@@ -55,6 +55,7 @@ pub table condition(state: Condition) -> Str {
   :measured(:paused)        => "paused"
   :measured(:rain_response) => "rain response"
   :measured(:slowing)       => "slowing"
+  :measured(:too_new)       => "too new"
 }
 
 pub fn names(monitor: Monitor, markers: [Size]) -> Text {
@@ -66,13 +67,39 @@ pub fn dates_of(monitor: Monitor, markers: [Size]) -> DateRange? {
   DateRange.covering(markers.filter_map(at => monitor.watches[at].dates()))
 }
 
+// Why a marker withholds the all clear.
+table Doubt | opening: Str {
+  no_speed  | "There's no recent speed from"
+  too_new   | "The readings are too new to judge at"
+}
+
+table doubt(state: Condition) -> Doubt? {
+  :silent or :unmeasured => :no_speed
+  :measured(:too_new)    => :too_new
+  else                   => none
+}
+
+// A sentence for each reason, which names the markers that it's true of.
+fn reasons(monitor: Monitor, markers: [Size]) -> Text {
+  sentences = Doubt.all.filter_map(reason => {
+    named = markers.filter(at => {
+      doubt(monitor.watches[at].condition(monitor.now, monitor.site.rules)) == reason
+    })
+
+    if named.is_empty() { none } else { "{reason.opening} {names(monitor, named)}." }
+  })
+
+  sentences.join(" ")
+}
+
 // The answer to "Is the slope accelerating?", and any dates that go with it.
 pub fn verdict(monitor: Monitor, answer: Verdict) -> List<Text> {
   (opening, markers) = match answer {
     :shared(markers) => ("YES. Sustained acceleration is shared by", markers)
     :isolated(markers) => ("IN PLACES. No neighbor shares the acceleration of", markers)
     :too_early(markers) => ("TOO EARLY TO TELL. Speed has risen at", markers)
-    :unknown(markers) => ("UNKNOWN. There's no recent speed from", markers)
+    // Only a marker that's speeding up has dates, so these two come with none.
+    :unknown(markers) => return ["UNKNOWN. {reasons(monitor, markers)}"]
     :not_accelerating => return ["NO. Every marker is reporting, and none is speeding up."]
   }
 
