@@ -96,6 +96,15 @@ pub fn failing_slope() -> List<Reading> {
   readings_of(at => if at < 22.0 { 60.0 + at } else { 82.0 + 20.0 * (20.0 / (42.0 - at)).ln() })
 }
 
+// Its instrument reaches the end of its travel on day 38.
+pub fn stuck_slope() -> List<Reading> {
+  readings = failing_slope()
+  readings.map(reading => Reading {
+    ..reading,
+    position: min(reading.position, readings[152].position),
+  })
+}
+
 // Two neighbors, with the default rules.
 pub fn pair_site(first: Str = "A", second: Str = "B") -> Site {
   Site {

@@ -1,6 +1,7 @@
 import json
 import ./helpers {
-  day, failing_on_day_40, hour, movement_csv, pulse, simulated_readings, test_site,
+  day, failing_on_day_40, hour, movement_csv, pair_site, pulse, simulated_readings, stuck_slope,
+  test_site,
 }
 import ./site { Millimeters }
 
@@ -224,4 +225,19 @@ test "a logger's stand-in values give the same picture as missing rows" (
   monitor = monitor_of(written, hour(hours), Rules {})
   expect_same_picture(monitor, monitor_of(measured, hour(hours)))
   expect monitor.movement.feed.refused.size == rows.count(row => row.2)
+}
+
+test "a stuck instrument keeps its level if its rows come one at a time, with a restart among them" {
+  (readings, restart_at) = (stuck_slope(), each(153..161))
+  var monitor = Monitor.new(pair_site())
+  for at in 152..161 {
+    if at == restart_at { monitor = restarted(monitor) }
+    monitor.read_movement(movement_csv(["A", "B"].map(name => (name, copy readings[..at + 1]))))
+    monitor.advance(readings[at].at)
+    monitor.acknowledge(0)
+    expect monitor.watches[0].signal(monitor.now, Rules {}) == :lit(pair_site().levels[0])
+    expect (monitor.watches[0].condition(monitor.now, Rules {}) is :silent) == (at >= 154)
+  }
+
+  expect monitor.verdict() == :shared([0, 1]) and monitor.watches[0].dates() is not none
 }

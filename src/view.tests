@@ -1,7 +1,7 @@
 // A Session runs the view with no terminal.
 import ./helpers {
   day, failing_on_day_40, failing_slope, movement_csv, pair_site, pulse, readings_of,
-  simulated_readings, test_site,
+  simulated_readings, stuck_slope, test_site,
 }
 import ./site { Level, Millimeters, Site }
 import ./track
@@ -321,4 +321,22 @@ test "a reset doesn't make a marker too new again" {
   for edit reading in creep[150..158] { reading.is_reset = true }
   var screen = pair_screen(creep)
   screen.expect_pair("NO.", "calm steady 0.50 1")
+}
+
+test "an instrument that sticks at a level is silent, keeps that level and is named" {
+  var screen = pair_screen(stuck_slope()), cut_short = pair_screen(copy failing_slope()[..153])
+  screen.expect_pair("YES.", "! Watch SILENT 4.46 1 2 d")
+  expect screen.after("").contains("Possibly stuck on one value: A, B")
+  expect screen.after("").lines()[2] == cut_short.after("").lines()[2]
+  expect screen.monitor.watches[0].dates() is not none and not cut_short.after("").contains("stuck")
+
+  _ = screen.after("ana")
+  screen.expect_pair("YES.", "Watch SILENT 4.46")
+}
+
+test "ground that stands still, or creeps uphill, is calm" {
+  (speed, shown) = each((0.0, "0.00"), (-2.0, "-2.00"))
+  var screen = pair_screen(readings_of(at => 100.0 + speed * at))
+  screen.expect_pair("NO.", "calm steady {shown}")
+  expect not screen.after("").contains("stuck")
 }
