@@ -34,6 +34,7 @@
 8. One bad reading never turns sustained acceleration into a NO.
 9. The answer is never NO, and a marker is never calm, on less than `sustained_after` of its full
    speeds.
+10. An instrument that sticks at a warning level keeps that level and is never calm.
 
 ## Other rules that a user would notice
 - Times on the screen are in UTC. Fractions of a second are dropped, and mm are rounded to 0.001.

@@ -141,6 +141,29 @@ fn Ground.apply(edit self, event: Event) {
   }
 }
 
+// The steps that are left if a stuck instrument's repeats are missing, and whether the last of all
+// was one of those.
+fn unless_stuck(steps: [Step]) -> (List<Step>, Bool) {
+  var kept = List<Step>(), is_stuck = false
+  for at, step in steps {
+    is_joined = at > 0 and steps[at - 1].to == step.from
+    if is_joined and step.distance == 0 {
+      if not is_stuck { kept.push(step) }
+      continue
+    }
+
+    kept.push(Step { ..step, from: if is_joined { kept[kept.size - 1].to } else { step.from } })
+    var until = step.to
+    for later in steps[at + 1..] {
+      if later.from == until and later.distance == 0 { until = later.to }
+    }
+
+    is_stuck = until - step.to >= 12h and speed.speeds(kept, 24h)[kept.size - 1].mm_per_day >= 3
+  }
+
+  (kept, is_stuck)
+}
+
 // Starts again with nothing but the lamps, as they'd be saved.
 fn restarted(monitor: Monitor) -> Monitor {
   lamps = Map.of(monitor.watches, watch => (watch.marker.name, watch.lamp))
@@ -174,7 +197,11 @@ test "batches, restarts and rows that come early make no difference" (
       :refresh => {
         live.read_movement(if is_written_ahead { whole.contents } else { ground.contents })
         live.advance(hour(ground.hours))
-        for at, steps in ground.steps { expect live.watches[at].steps == steps }
+        for at, steps in ground.steps {
+          (kept, _) = unless_stuck(steps)
+          expect live.watches[at].steps == kept
+        }
+
         expect_same_picture(live, monitor_of(ground.contents, hour(ground.hours)))
       }
       :reading(_, _, _) | :reset(_, _, _, _) | :junk(_) => {}
@@ -240,4 +267,41 @@ test "a stuck instrument keeps its level if its rows come one at a time, with a 
   }
 
   expect monitor.verdict() == :shared([0, 1]) and monitor.watches[0].dates() is not none
+}
+
+type Delivery = at_once | with_the_next | after_a_restart
+type Rush = Int where 3_000 <= it <= 60_000
+
+// It moves at a level for a day, whatever it did before. `rush` is in microns a day.
+test "an instrument that sticks at a warning level keeps that level, and is never calm" (
+  history: List<(Wait, Pace)>,
+  rush: Rush,
+  is_uphill: Bool,
+  repeats: List<(Wait, Delivery)>,
+) {
+  var ground = Ground {}, live = Monitor.new(test_site())
+  ground.write_reading(:a, "")
+  for (wait, pace) in history + [(Wait.brief, Pace.alarm)] {
+    ground.apply(:reading(:a, wait, pace))
+  }
+
+  moved = if is_uphill { -min(rush, 9_999) } else { rush }
+  ground.hours += 24
+  ground.shown[0] += moved
+  ground.write_reading(:a, "")
+  (stuck_at, level) = (ground.hours, test_site().levels[if moved >= 50_000 { 1 } else { 0 }])
+
+  for (wait, delivery) in repeats + [(Wait.half_window, Delivery.at_once)] {
+    ground.apply(:reading(:a, wait, :still))
+    if delivery is :with_the_next { continue }
+    if delivery is :after_a_restart { live = restarted(live) }
+
+    live.read_movement(ground.contents)
+    live.advance(hour(ground.hours))
+    live.acknowledge(0)
+    if ground.hours - stuck_at >= 12 {
+      expect live.watches[0].signal(live.now, Rules {}) == :lit(level)
+      expect live.watches[0].condition(live.now, Rules {}) is :silent
+    }
+  }
 }
