@@ -6,8 +6,6 @@
   counted as rising. So such a slope can fail while the answer is TOO EARLY TO TELL, with no date
   below the highest level, and it can get a NO as a storm dies away. Counting swings would find it
   sooner, but would often say YES on steady creep. Storms that overlap can still give a false YES.
-- **Should an instrument that's stuck count as silent?** One that repeats a value looks like ground
-  that has stopped, and becomes calm, unless that value is in `no_reading_mm`.
 - **Should movement that speeds up uphill withhold the NO?** It lights a level, but it's shown as
   "slowing", so an instrument that's wired backward never gives a YES or a date.
 - **What is "risen over the required number of readings"?** Taken strictly: the speed rose at every
@@ -45,6 +43,12 @@
   stretched to hold `rising_readings` + 1 speeds, whatever `rise_spacing` is. A miss counts relative
   to the size of its value.
 - A silent marker keeps its dates, and if it was speeding up, its group and its part in the answer.
+- A run of repeats is timed from the reading that it repeats. The run's first speed, partial or full,
+  decides if it's at a level. After a reset, that's the speed at the first repeat.
+- A stuck instrument's repeats stay missing after the run ends, so the next step spans them. A reset
+  ends the notice even if its row has no mm.
+- Like the answer, the notice of stuck instruments names four markers and counts the rest. Each
+  one's detail says so too.
 - Acceleration is shared if two markers of one group are accelerating.
 - A pause ends after about twice `sustained_after`, unless the speed beneath its swings is still
   climbing. Any rise out of one carries on the same trend, however many storms there have been.

@@ -64,7 +64,7 @@ a acknowledge  n next !  c chart  + in  - out  q quit
 | slowing | Any other fall |
 | too new | It would be steady, slowing or a rain response, but its full speeds don't yet span `sustained_after` |
 | no speed | Too little has been measured since a start or a reset |
-| SILENT | No reading has come for `silent_after` |
+| SILENT | No reading has come for `silent_after`. Exact repeats of a reading at a level count as missing once they've lasted that long, and a notice names the marker as possibly stuck |
 
 ## The folder
 The program checks the two CSV files every second, and writes only in `saved/`, where it keeps the
@@ -118,6 +118,12 @@ Where the readings can't settle the truth, the program keeps to a simple rule, a
   the levels and the fits until it's corrected in the file, and can put the dates late.
 - **A new file.** The wait is only from the first full speed to the latest, whatever gaps lie
   between. A trend from before the file began is forgotten, and has to be found again.
+- **A stuck instrument.** Until its repeats have lasted `silent_after` they're ordinary readings, so
+  for that long it can lose its level, be calm or give a NO. The level then comes back, and a higher
+  one that those repeats lit stays lit. One that sticks below the lowest level, flickers in its last
+  digit, or is still stuck after its run is ended by a reset, looks like ground that has stopped. So
+  does one whose file is started afresh. Ground that really stops dead from a level, or an instrument
+  too coarse to change within `silent_after`, is taken for stuck until a new value or a reset.
 
 ## What's proved
 The proofs begin with each marker's rows, once they've been parsed, and end with the values that the
@@ -125,8 +131,9 @@ screen is drawn from. They hold at every frame, for any rows and any clock, and 
 skipped when nothing has changed. They don't rule out a crash. src/promises.stet has the main ones.
 
 - **Movement.** Every step is the difference of two successive rows of that marker's own, with no
-  recorded reset or large jump uphill between them. No other step is left out, and none is counted
-  twice or before its time. Ground that stands still has no speed and lights no warning, whatever
+  recorded reset or large jump uphill between them. Only exact repeats that last `silent_after` may
+  be passed over. No other step is left out, and none is counted twice or before its time.
+  Ground that stands still has no speed and lights no warning, whatever
   its instrument is reset to, if the reset is recorded with the right marker and time. Parsing the
   rows, giving each to its marker, and finding a reset in a damaged one, is only tested.
 - **Speeds.** Each is the average of that marker's steps over its window, and is partial just if less
@@ -142,8 +149,9 @@ skipped when nothing has changed. They don't rule out a crash. src/promises.stet
 - **Silence.** A marker is never calm, and the answer is never "NO", without a reading of that
   marker's from the last `silent_after`. Nor is either said until that marker's first and latest full
   speeds are `sustained_after` apart. It's "NO" just if every marker has a recent full speed, and has
-  been found to be steady, slowing or a rain response. That a logger's stand-in isn't a reading is
-  only tested.
+  been found to be steady, slowing or a rain response. A marker whose latest rows were passed over as
+  repeats is SILENT. Which repeats those are, that it has the level at which it stuck, and that a
+  logger's stand-in isn't a reading, are only tested.
 - **Warnings.** Each time that a speed comes up to a level, a warning is raised, and none is raised
   without a speed at its level. No readings and no passing of time put it out. Only `a` does, and for
   one marker. Before a frame is drawn, every lamp has been saved or the failure has been noted, and
@@ -171,6 +179,7 @@ take about 430 MB.
 | In src/ | What it does |
 |-|-|
 | site, feed, movement, rain | Read the three files |
+| stuck | Leaves out the repeats of an instrument that has stuck |
 | track, speed | Turn readings into steps without resets, and steps into speeds |
 | trend, forecast | Find the state and the onset, and fit the dates |
 | lamp, watch | Keep one marker's warnings, and all else that's known of it |

@@ -37,6 +37,8 @@ fn sentences(watch: Watch, monitor: Monitor) -> List<Text> {
 fn contact(watch: Watch, monitor: Monitor) -> Text? {
   last = watch.last_read_at else return "There are no readings."
   match watch.condition(monitor.now, monitor.site.rules) {
+    :silent if monitor.seems_stuck(watch) =>
+      "Possibly stuck, as its value hasn't changed since {words.date_and_time(last, monitor.now)}."
     :silent => "Silent since {words.date_and_time(last, monitor.now)}."
     :unmeasured => "Too little has been measured since a start or a reset."
     :measured(_) => none

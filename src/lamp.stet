@@ -28,7 +28,7 @@ pub spec fn is_at(speed: Speed, level: Level) -> Bool {
   speed.mm_per_day >= level.mm_per_day or speed.mm_per_day <= -level.mm_per_day
 }
 
-fn reaches(speed: Speed, level: Level) -> Bool {
+pub fn reaches(speed: Speed, level: Level) -> Bool {
   claim result == is_at(speed, level)
 
   speed.mm_per_day.abs() >= level.mm_per_day

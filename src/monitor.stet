@@ -162,6 +162,13 @@ pub fn Monitor.acknowledge(edit self, marker: Size) {
   proof groups.lamps_part_nothing(@groups, old @watches, @watches, @now, @site.rules)
 }
 
+// A reset ends a run of repeats even if no reading has followed it yet.
+pub fn Monitor.seems_stuck(self, watch: Watch) -> Bool {
+  watch.is_stuck
+    and watch.last_read_at is some(last)
+    and not @movement.bare_resets(watch.marker.name).any(at => last < at <= @now)
+}
+
 pub fn Monitor.verdict(self) -> Verdict {
   claim groups.is_yes_right(result, @watches, @groups)
   claim (result is :not_accelerating) == groups.is_all_clear(@watches, @now, @site.rules)

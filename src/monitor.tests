@@ -198,8 +198,10 @@ test "batches, restarts and rows that come early make no difference" (
         live.read_movement(if is_written_ahead { whole.contents } else { ground.contents })
         live.advance(hour(ground.hours))
         for at, steps in ground.steps {
-          (kept, _) = unless_stuck(steps)
+          (kept, ends_stuck) = unless_stuck(steps)
+          is_in_run = ground.last_read[at].map(hour) == steps.last()?.to
           expect live.watches[at].steps == kept
+          expect live.seems_stuck(live.watches[at]) == (ends_stuck and is_in_run)
         }
 
         expect_same_picture(live, monitor_of(ground.contents, hour(ground.hours)))
@@ -304,4 +306,34 @@ test "an instrument that sticks at a warning level keeps that level, and is neve
       expect live.watches[0].condition(live.now, Rules {}) is :silent
     }
   }
+}
+
+test "a new value or a reset ends a stuck run, whose repeats stay missing" {
+  (ending, latest_step) = each(
+    ("200,", (day(38), day(40) + 6h)),
+    ("0,reset", (day(38) - 6h, day(38))),
+    (",reset", (day(38) - 6h, day(38))),
+  )
+
+  contents = "{movement_csv([("A", stuck_slope())])}{day(40) + 6h},A,{ending}\n"
+  var monitor = monitor_of(contents, day(40))
+  expect monitor.seems_stuck(monitor.watches[0])
+
+  monitor.advance(day(40) + 6h)
+  expect not monitor.seems_stuck(monitor.watches[0])
+  expect monitor.watches[0].steps.last().map(step => (step.from, step.to)) == latest_step
+}
+
+test "an instrument whose wire snaps, so that it drops to zero and stays there, is stuck" {
+  var readings = stuck_slope()
+  for edit reading in readings[153..] { reading.position = 0 }
+  monitor = monitor_of(movement_csv([("A", readings)]), day(40))
+  expect monitor.seems_stuck(monitor.watches[0]) and monitor.watches[0].lamp.last_level is not none
+}
+
+test "still ground isn't stuck, though a bad reading's echo is at a level" {
+  var readings = simulated_readings(20, ground_speed: _ => 0.0)
+  readings[8].position = -8
+  monitor = monitor_of(movement_csv([("A", readings)]), day(20))
+  expect monitor.watches[0].condition(day(20), Rules {}) == :measured(:steady)
 }

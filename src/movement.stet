@@ -166,6 +166,25 @@ pub spec fn MovementLog.gives(self, marker: Str, readings: [Reading]) -> Bool {
     }
 }
 
+// The file tells of no reset between two readings if none after the first of them is marked.
+pub proof fn no_mark_is_no_reset(
+  log: MovementLog,
+  marker: Str,
+  readings: [Reading],
+  first: Int,
+  last: Int,
+) {
+  require log.gives(marker, readings), 0 <= first < last < readings.size
+  require readings[first].at < readings[last].at
+  require every at in first + 1..last + 1 { not readings[at].is_reset }
+
+  claim not log.has_reset(marker, readings[first].at, readings[last].at)
+
+  if readings[first].at < readings[last - 1].at {
+    no_mark_is_no_reset(log, marker, readings, first, last - 1)
+  }
+}
+
 spec fn is_among(reading: Reading, rows: [Reading]) -> Bool {
   any row in rows { row.at == reading.at and row.position == reading.position }
 }

@@ -3,6 +3,7 @@ import extra/term_ui as ui
 import ./feed { Feed, Refused }
 import ./monitor { Monitor }
 import ./styles
+import ./words
 
 fn feeds(monitor: Monitor, visit: fn(Str, Feed)) {
   visit("movement.csv", monitor.movement.feed)
@@ -37,6 +38,13 @@ pub fn show(monitor: Monitor, disk_problems: [Text]) {
   }
 
   for line in lines { ui.label(line, style: styles.missing) }
+
+  stuck = List
+    .filled_by(monitor.watches.size, at => Size(at))
+    .filter(at => monitor.seems_stuck(monitor.watches[at]))
+  if not stuck.is_empty() {
+    ui.text("Possibly stuck on one value: {words.names(monitor, stuck)}", style: styles.missing)
+  }
 }
 
 pub fn list_refused(monitor: Monitor) {

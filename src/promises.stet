@@ -29,6 +29,21 @@ pub proof fn no_step_spans_a_reset(monitor: Monitor, at: Size, step: Step) {
   claim any first in monitor.rows(at) {
     any second in monitor.rows(at) { track.joins(step, first, second) }
   }
+
+  spec name = monitor.watches[at].marker.name
+  prove every rows: List<Reading> {
+    every last in 0..rows.size {
+      every first in 0..last {
+        if monitor.movement.gives(name, rows)
+            and track.joins(step, rows[first], rows[last])
+            and (every between in first + 1..last + 1 { not rows[between].is_reset }) {
+          not monitor.has_reset(at, step.from, step.to)
+        }
+      }
+    }
+  } by {
+    movement.no_mark_is_no_reset(monitor.movement, name, rows, first, last)
+  }
 }
 
 // The marker's value changes only where it's reset.

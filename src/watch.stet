@@ -4,6 +4,7 @@ import ./lamp { Lamp }
 import ./rain { Rainfall }
 import ./site { Level, Marker, Rules, Site }
 import ./speed { Speed }
+import ./stuck { Heard }
 import ./track { Reading, Step }
 import ./trend { Behavior, Trend }
 
@@ -11,6 +12,8 @@ pub type Watch {
   pub readonly marker: Marker,
   pub readonly lamp: Lamp,
   pub readonly last_read_at: Moment? = none,
+  // Its rows since then only repeat that one's value, and don't count.
+  pub readonly is_stuck: Bool = false,
   pub readonly steps: List<Step> = [],
   pub readonly all_speeds: ProofOnly<List<Speed>> = proof_only([]),
   pub readonly latest_speed: Speed? = none,
@@ -30,11 +33,15 @@ pub type Condition =
 
 pub fn Watch.new(marker: Marker, lamp: Lamp) -> Watch { Watch { marker, lamp } }
 
-// Its steps and its last contact are those of these readings.
+// Its steps and its last contact are those of these readings, apart from long runs of repeats.
 pub spec fn Watch.follows(self, readings: [Reading], rules: Rules) -> Bool {
-  @last_read_at == readings.last()?.at
-    and track.are_steps_of(@steps, readings, rules.reset_drop_mm)
-    and track.are_in_order(@steps)
+  are_unbroken = every step in @steps { stuck.has_no_mark(step, readings) }
+  track.are_in_order(@steps) and are_unbroken and any heard: Heard {
+    heard.is_from(readings, rules)
+      and @last_read_at == heard.readings.last()?.at
+      and @is_stuck == heard.is_stuck
+      and track.are_steps_of(@steps, heard.readings, rules.reset_drop_mm)
+  }
 }
 
 // Its speeds are those of its steps, its lamp has been given them all, and its dates are earned.
@@ -63,8 +70,10 @@ pub fn Watch.assess(edit self, readings: [Reading], falls: [Rainfall], site: Sit
   claim @follows(readings, site.rules) and @is_sound(site) and @carries_on(old self, site)
   claim @speeds.is_empty() or @trend == trend.classify(@speeds, falls, site.rules)
 
-  @last_read_at = readings.last()?.at
-  @steps = track.steps(readings, site.rules.reset_drop_mm)
+  heard = stuck.without_repeats(readings, site)
+  (@last_read_at, @is_stuck) = (heard.readings.last()?.at, heard.is_stuck)
+  @steps = track.steps(heard.readings, site.rules.reset_drop_mm)
+  proof stuck.skips_no_mark(heard, readings, @steps, site.rules)
   var speeds = speed.speeds(@steps, site.rules.speed_window.duration())
   @lamp.observe(speeds, site.levels)
   @all_speeds = proof_only(speeds)
@@ -128,9 +137,9 @@ pub fn Watch.onset(self) -> Moment? {
   if found.behavior is :steady | :too_new { none } else { @speeds[found.began].centered_at }
 }
 
-// A reading has come in within the time that the team allows.
+// A reading has come in within the time that the team allows, and the instrument isn't stuck.
 pub spec fn Watch.is_reporting(self, now: Moment, rules: Rules) -> Bool {
-  @last_read_at is some(at) and now - at <= rules.silent_after.duration()
+  not @is_stuck and @last_read_at is some(at) and now - at <= rules.silent_after.duration()
 }
 
 pub spec fn Watch.has_recent_speed(self, now: Moment, rules: Rules) -> Bool {
@@ -145,7 +154,7 @@ pub fn Watch.condition(self, now: Moment, rules: Rules) -> Condition {
   claim if result is :measured(behavior) { @trend?.behavior == behavior }
 
   limit = rules.silent_after.duration()
-  if now - (@last_read_at else return :silent) > limit { return :silent }
+  if @is_stuck or now - (@last_read_at else return :silent) > limit { return :silent }
 
   latest = @latest_speed else return :unmeasured
   if latest.is_partial or now - latest.read_at > limit { return :unmeasured }

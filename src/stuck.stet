@@ -1,0 +1,122 @@
+// Tells an instrument that has stuck, as at the end of its travel, from ground that stands still.
+import ./lamp
+import ./site { Rules, Site }
+import ./speed { Speed }
+import ./track { Reading, Step }
+
+// The readings that count. `is_stuck` says that repeats of the last of them were left out, and
+// `rows` gives the place of each among all the readings.
+pub data Heard { readings: List<Reading>, is_stuck: Bool, rows: ProofOnly<List<Int>> }
+
+// Each reading after the one at `first`, and before `end`, repeats its value with no reset.
+pub spec fn is_run(readings: [Reading], first: Int, end: Int) -> Bool {
+  0 <= first < end <= readings.size and every at in first + 1..end {
+    readings[at].position == readings[first].position and not readings[at].is_reset
+  }
+}
+
+// Nothing is left out after the reading at `kept` and before `end`, or else only its repeats are,
+// and they lasted for `silent_after`.
+spec fn skips_only_repeats(readings: [Reading], kept: Int, end: Int, rules: Rules) -> Bool {
+  is_run(readings, kept, end)
+    and (end == kept + 1
+      or readings[end - 1].at - readings[kept].at >= rules.silent_after.duration())
+}
+
+// It has these readings in order, from the first on, apart from long runs of repeats.
+pub spec fn Heard.is_from(self, readings: [Reading], rules: Rules) -> Bool {
+  @rows.size == @readings.size
+    and (@rows.first() else readings.size) == 0
+    and @is_stuck == (@rows.last() is some(latest) and latest < readings.size - 1)
+    and every at, row in @rows {
+      skips_only_repeats(readings, row, @rows.get(at + 1) else readings.size, rules)
+        and @readings[at] == readings[row]
+    }
+}
+
+fn end_of_run(readings: [Reading], first: Size) -> Size {
+  require first < readings.size
+
+  claim is_run(readings, first, result)
+
+  var end = first + 1
+  while end < readings.size
+      and readings[end].position == readings[first].position
+      and not readings[end].is_reset {
+    end += 1
+  }
+
+  end
+}
+
+// The speed at the last of these readings, unless it follows a start or a reset.
+fn last_speed(readings: [Reading], rules: Rules) -> Speed? {
+  proved require track.are_sorted(readings)
+
+  (read_at, window) = ((try readings.last()).at, rules.speed_window.duration())
+  first = readings.find_last_where(reading => read_at - reading.at >= window) else 0
+  latest = try speed.speeds(track.steps(readings[first..], rules.reset_drop_mm), window).last()
+  if latest.read_at == read_at { latest } else { none }
+}
+
+// The readings end in a run that begins at `first`. Its first speed decides, so that still ground
+// isn't called stuck when an old wobble leaves the window. Returns the reading that it stuck at.
+fn find_stuck(readings: [Reading], first: Size, site: Site) -> Size? {
+  require first < readings.size
+  proved require track.are_sorted(readings)
+
+  spec limit = site.rules.silent_after.duration()
+  claim if result is some(at) {
+    first <= at < readings.size and readings[readings.size - 1].at - readings[at].at >= limit
+  }
+
+  for at in first..readings.size {
+    if at > first and readings[at].at == readings[first].at { continue }
+
+    lasted = readings[readings.size - 1].at - readings[at].at
+    if lasted < site.rules.silent_after.duration() { return none }
+
+    speed = last_speed(readings[..at + 1], site.rules) else continue
+    return if site.levels.any(level => lamp.reaches(speed, level)) { at } else { none }
+  }
+
+  none
+}
+
+// Leaves out the repeats of a reading whose speed is at a level, if they last for `silent_after`.
+// That speed is found without the repeats that have been left out before it.
+pub fn without_repeats(readings: [Reading], site: Site) -> Heard {
+  proved require track.are_sorted(readings)
+
+  claim result.is_from(readings, site.rules) and track.are_sorted(result.readings)
+
+  var kept = List<Reading>(), is_stuck = false, next = 0
+  spec var rows = List<Int>()
+  while next < readings.size {
+    (first, end) = (kept.size, end_of_run(readings, next))
+    kept.extend(readings[next..end])
+    stuck_at = find_stuck(kept, first, site)
+    if stuck_at is some(at) { kept.truncate(at + 1) }
+    spec rows = rows + range_list(next, next + kept.size - first)
+    (is_stuck, next) = (stuck_at is not none, end)
+  }
+
+  Heard { readings: kept, is_stuck, rows: proof_only(rows) }
+}
+
+// The step joins two of these readings, and none after the first of them is marked as a reset.
+pub spec fn has_no_mark(step: Step, readings: [Reading]) -> Bool {
+  any last in 0..readings.size {
+    any first in 0..last {
+      track.joins(step, readings[first], readings[last])
+        and every at in first + 1..last + 1 { not readings[at].is_reset }
+    }
+  }
+}
+
+pub proof fn skips_no_mark(heard: Heard, readings: [Reading], steps: [Step], rules: Rules) {
+  require heard.is_from(readings, rules)
+  require track.are_steps_of(steps, heard.readings, rules.reset_drop_mm)
+
+  claim every step in steps { has_no_mark(step, readings) }
+}
