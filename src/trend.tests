@@ -253,8 +253,6 @@ test "the trend carries on from the same onset, ever after a low reading" (
   miss: Miss,
 ) {
   (speeds, bad) = with_bad_reading(seed, hours, later, -miss)
-  if classify(speeds[..bad], [], Rules {}).behavior is :rising { return }  // as in the next test
-
   for count in bad + 1..=speeds.size {
     found = classify(speeds[..count], [], Rules {})
     expect found.behavior is :accelerating | :paused
@@ -262,10 +260,22 @@ test "the trend carries on from the same onset, ever after a low reading" (
   }
 }
 
-test "a bad reading gives no all clear though scatter had just put acceleration back to rising" {
-  (speeds, bad) = with_bad_reading(3, 6, 1, each(-1_500, 1_500))
-  expect story(speeds[..bad]).last_items(2) == [:accelerating, :rising]
-  expect is_speeding_up_since(speeds[bad - 1].read_at, speeds, [])
+test "acceleration that's only just sustained isn't lost to scatter, or to a slightly low reading" {
+  (seed, hours, later, microns) = each((3, 6, 1, -1_500), (3, 6, 1, 1_500), (255, 11, 0, -214))
+  (speeds, bad) = with_bad_reading(seed, hours, later, microns)
+  for count in bad..=speeds.size {
+    expect classify(speeds[..count], [], Rules {}).behavior is :accelerating | :paused
+  }
+}
+
+test "a low reading doesn't end a long rise that's about to be sustained" {
+  var readings = simulated_readings(39, ground_speed: failing_on_day_40)
+  sound = full_speeds(readings)
+  var known = 0
+  while classify(sound[..known + 1], [], Rules {}).behavior is not :accelerating { known += 1 }
+
+  readings[known + 2].position -= 8  // The first two readings have no full speed.
+  expect is_speeding_up_since(sound[known].read_at, full_speeds(readings), [])
 }
 
 type Spacing = Int where 1 <= it <= 30
