@@ -4,6 +4,9 @@ import ./rain { Rainfall }
 import ./site { MmPerDay, Rules }
 import ./speed { Speed }
 
+// Each look back takes in days of speeds, so those that come minutes apart don't all get one.
+const most_looks = 100
+
 pub type Behavior =
   | steady
   | rising         // faster than it was, but it's too early to tell why
@@ -209,13 +212,13 @@ fn find_recent(speeds: [Speed], rules: Rules) -> Size {
   0
 }
 
-// The index of the fastest speed in each share of the recent past, from the latest back.
-fn recent_peaks(speeds: [Speed], rules: Rules) -> List<Size> {
+// The index of the fastest speed in each such stretch of time, from the latest back to `first`.
+fn find_peaks(speeds: [Speed], first: Size, stretch: Duration) -> List<Size> {
   claim every peak in result { peak < speeds.size }
 
   var peaks = List<Size>(), until = speeds[speeds.size - 1].centered_at
-  for at in reverse find_recent(speeds, rules)..speeds.size {
-    if edit peaks.last() is some(peak) and until - speeds[at].centered_at < share(rules) {
+  for at in reverse first..speeds.size {
+    if edit peaks.last() is some(peak) and until - speeds[at].centered_at < stretch {
       if speeds[at].mm_per_day > speeds[peak].mm_per_day { peak = at }
     } else {
       peaks.push(at)
@@ -273,7 +276,7 @@ fn standing_rise(speeds: [Speed], rules: Rules) -> Trend? {
   claim if is_within_noise(speeds, rules) { result is none }
 
   var earliest: Trend? = none
-  for peak in recent_peaks(speeds, rules) {
+  for peak in find_peaks(speeds, find_recent(speeds, rules), share(rules)) {
     found = rise(speeds[..peak + 1], rules) else continue
     foot = speeds[found.began]
     if found.behavior is :accelerating {
@@ -286,6 +289,27 @@ fn standing_rise(speeds: [Speed], rules: Rules) -> Trend? {
   earliest
 }
 
+// Acceleration that was sustained at any speed of the last `sustained_after`, and that no fall has
+// ended. While it's only just sustained, scatter decides at which, so one peak a share won't do.
+fn lately_sustained(speeds: [Speed], rules: Rules) -> Trend? {
+  claim if result is some(found) { found.behavior is :accelerating | :paused }
+  claim if result is some(found) { found.fits(speeds, rules) }
+  claim if is_within_noise(speeds, rules) { result is none }
+
+  span = rules.sustained_after.duration()
+  since = speeds[speeds.size - 1].centered_at - span
+  first = speeds.partition_point(speed => speed.centered_at < since)
+  for peak in find_peaks(speeds, first, span / most_looks) {
+    if rise(speeds[..peak + 1], rules) is some(found)
+        and found.behavior is :accelerating
+        and holds_up(speeds[peak..], speeds[found.began], rules) {
+      return carry_on(found.began, speeds, rules)
+    }
+  }
+
+  none
+}
+
 // If the speeds end in a rise, or in one that isn't known to be over, returns that.
 fn ongoing_rise(speeds: [Speed], rules: Rules) -> Trend? {
   claim if result is some(found) { found.behavior is :rising | :accelerating | :paused }
@@ -295,9 +319,11 @@ fn ongoing_rise(speeds: [Speed], rules: Rules) -> Trend? {
   latest = rise(speeds, rules)
   if latest?.behavior == :accelerating { return latest }
 
-  standing = standing_rise(speeds, rules) else return latest
-  if standing.behavior is :accelerating | :paused { return standing }
-  if latest is not none { return latest }
+  earlier = standing_rise(speeds, rules)
+  if earlier?.behavior is some(:accelerating | :paused) { return earlier }
+  if (lately_sustained(speeds, rules) else latest) is some(found) { return found }
+
+  standing = try earlier
 
   // One swing after another can hide acceleration, so only a brief rise is over once it turns or
   // levels off.

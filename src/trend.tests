@@ -214,7 +214,7 @@ test "the recent peaks are the fastest speeds of each day or so" {
     mm_per_day: MmPerDay.units(values[at] * 1000),
   })
 
-  expect recent_peaks(speeds, Rules {}) == [7, 0]
+  expect find_peaks(speeds, find_recent(speeds, Rules {}), share(Rules {})) == [7, 0]
 }
 
 // The speeds of the slope that fails on day 40, and the index of the first that a bad reading may
