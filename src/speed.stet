@@ -132,6 +132,23 @@ pub fn speeds(steps: [Step], window: Duration) -> List<Speed> {
   found
 }
 
+// Returns the speed at the last step, for a caller that has no use for the others.
+pub fn at_last(steps: [Step], window: Duration) -> Speed? {
+  claim if result is some(speed) { is_average(speed, steps, window) } else { steps.is_empty() }
+
+  last = try steps.last()
+  start = min(last.to - window, last.from).seconds()
+  var totals = Totals {}
+  for done, step in steps {
+    invariant totals.seconds == steps[..done].sum(earlier => seconds_after(earlier, start))
+    invariant totals.microns == steps[..done].sum(earlier => microns_after(earlier, start))
+
+    if step.to.seconds() > start { totals.add(part_after(step, start)) }
+  }
+
+  totals.speed(last.to, window)
+}
+
 spec fn Totals.adds_up(self, steps: [Step]) -> Bool {
   @microns == steps.sum(step => step.distance.units)
     and @seconds == steps.sum(step => step.to.seconds() - step.from.seconds())

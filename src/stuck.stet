@@ -51,11 +51,9 @@ fn end_of_run(readings: [Reading], first: Size) -> Size {
 
 // The speed at the last of these readings, unless it follows a start or a reset.
 fn last_speed(readings: [Reading], rules: Rules) -> Speed? {
-  proved require track.are_sorted(readings)
-
   (read_at, window) = ((try readings.last()).at, rules.speed_window.duration())
   first = readings.find_last_where(reading => read_at - reading.at >= window) else 0
-  latest = try speed.speeds(track.steps(readings[first..], rules.reset_drop_mm), window).last()
+  latest = try speed.at_last(track.steps(readings[first..], rules.reset_drop_mm), window)
   if latest.read_at == read_at { latest } else { none }
 }
 
@@ -63,7 +61,6 @@ fn last_speed(readings: [Reading], rules: Rules) -> Speed? {
 // isn't called stuck when an old wobble leaves the window. Returns the reading that it stuck at.
 fn find_stuck(readings: [Reading], first: Size, site: Site) -> Size? {
   require first < readings.size
-  proved require track.are_sorted(readings)
 
   spec limit = site.rules.silent_after.duration()
   claim if result is some(at) {
