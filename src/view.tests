@@ -340,3 +340,16 @@ test "ground that stands still, or creeps uphill, is calm" {
   screen.expect_pair("NO.", "calm steady {shown}")
   expect not screen.after("").contains("stuck")
 }
+
+test "a failing slope whose instruments are wired backward is uphill, and isn't cleared" {
+  var screen = pair_screen(failing_slope()
+    .map(reading => track.Reading { ..reading, position: -reading.position }))
+  screen.expect_pair("UNKNOWN. Movement is uphill at A, B.", "! Alert uphill -8.11 0 min")
+  text = screen.after("")
+  expect text.replace("│", " ")
+    .words()
+    .list()
+    .join(" ")
+    .contains("Check which way the instrument counts.")
+  expect screen.monitor.groups.is_empty() and screen.monitor.watches[0].dates() is none
+}
