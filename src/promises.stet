@@ -143,3 +143,13 @@ pub proof fn calm_takes_time(monitor: Monitor, at: Size) {
     and full.last() is some(latest)
     and latest.read_at - first.read_at >= monitor.site.rules.sustained_after.duration()
 }
+
+// "NO" is never said over a marker that's clearly moving uphill, unless it's doing so steadily.
+pub proof fn uphill_is_not_slowing(monitor: Monitor, at: Size) {
+  require at < monitor.watches.size, monitor.verdict() is :not_accelerating
+
+  spec watch = monitor.watches[at]
+  claim watch.trend?.behavior is some(:steady)
+    or (watch.speeds.last() is some(latest)
+      and latest.mm_per_day.units >= -2 * monitor.site.rules.noise_mm_per_day.units)
+}
