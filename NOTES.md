@@ -6,8 +6,6 @@
   counted as rising. So such a slope can fail while the answer is TOO EARLY TO TELL, with no date
   below the highest level, and it can get a NO as a storm dies away. Counting swings would find it
   sooner, but would often say YES on steady creep. Storms that overlap can still give a false YES.
-- **Should movement that speeds up uphill withhold the NO?** It lights a level, but it's shown as
-  "slowing", so an instrument that's wired backward never gives a YES or a date.
 - **What is "risen over the required number of readings"?** Taken strictly: the speed rose at every
   one of the latest `rising_readings` readings. So one flat reading withdraws the date, though the
   marker is still shown as accelerating. With frequent, noisy readings the date will come and go,
@@ -65,7 +63,8 @@
 - A rise that gains less than the scatter in each `sustained_after` counts as steady.
 - A gap between readings, or a swing that's clearly undone, counts toward `sustained_after` as at
   most one `rising_readings`th of it.
-- Movement uphill lights a level too, but is never called acceleration.
+- Movement uphill lights a level too, but is never called acceleration. A marker that's both too
+  new and uphill is shown as too new. Neither has an onset.
 - A speed over less than half a window is a bound, shown with ≥ or ≤. It can only raise a level.
   So a marker's last level is the highest of its last full speed's and those of any bounds since.
 - The interval that holds a reset is left out, with any real movement in it.

@@ -62,9 +62,13 @@ a acknowledge  n next !  c chart  + in  - out  q quit
 | paused | It has lately leveled off or fallen from that, as after a storm or a bad reading, but hasn't stayed all the way down for `speed_window` |
 | rain response | It rose briefly around rain, and has turned |
 | slowing | Any other fall |
-| too new | It would be steady, slowing or a rain response, but its full speeds don't yet span `sustained_after` |
+| uphill | It would be slowing or a rain response, but is moving uphill by more than twice `noise_mm_per_day`. Check which way the instrument counts |
+| too new | It would be steady, slowing, uphill or a rain response, but its full speeds don't yet span `sustained_after` |
 | no speed | Too little has been measured since a start or a reset |
 | SILENT | No reading has come for `silent_after`. Exact repeats of a reading at a level count as missing once they've lasted that long, and a notice names the marker as possibly stuck |
+
+A marker that's uphill or too new still lights levels, but has no date and isn't calm or grouped.
+Like one that's silent or has no speed, it turns a NO into UNKNOWN, which gives the reason for each.
 
 ## The folder
 The program checks the two CSV files every second, and writes only in `saved/`, where it keeps the
@@ -124,6 +128,8 @@ Where the readings can't settle the truth, the program keeps to a simple rule, a
   digit, or is still stuck after its run is ended by a reset, looks like ground that has stopped. So
   does one whose file is started afresh. Ground that really stops dead from a level, or an instrument
   too coarse to change within `silent_after`, is taken for stuck until a new value or a reset.
+- **An instrument that's wired backward** never gives a YES or a date, and gets a NO whenever its
+  speed is steady, even in what would be a pause. Ground that really heaves looks the same as one.
 
 ## What's proved
 The proofs begin with each marker's rows, once they've been parsed, and end with the values that the
@@ -161,7 +167,8 @@ skipped when nothing has changed. They don't rule out a crash. src/promises.stet
   `sustained_after` to climb, downhill, from one value to a higher one, staying between them. An
   ACCELERATING marker is moving downhill, and a paused one hasn't stopped doing so for a whole
   `speed_window`. A marker whose speeds are all within the noise of each other is steady, once
-  it's no longer too new. What
+  it's no longer too new. None is slowing or a rain response if its speed is uphill by more than twice
+  the noise. What
   rain.csv says changes no state, except from slowing to rain response. That real acceleration is
   found, where it began, when a state ends, that one bad reading doesn't end it, and that storms
   neither hide acceleration nor pass for it, are only tested.

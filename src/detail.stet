@@ -58,6 +58,7 @@ fn movement(watch: Watch, now: Moment) -> Text? {
     :rain_response => "A brief rise began on {since}{cause}, and has turned."
     :slowing => "It began to slow on {since}."
     :too_new => "It's too new to judge, as its speeds only go back to {since}."
+    :uphill => "Its last speed was uphill. Check which way the instrument counts."
   }
 }
 

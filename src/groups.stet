@@ -267,7 +267,7 @@ pub type Verdict =
   | shared(List<Size>)     // sustained acceleration, at two or more markers of one group
   | isolated(List<Size>)   // sustained acceleration that no neighbor shares
   | too_early(List<Size>)  // a rise that's not yet sustained, or has paused
-  | unknown(List<Size>)    // markers that are silent, have no speed or are too new
+  | unknown(List<Size>)    // markers that are silent, have no speed, or are too new or uphill
   | not_accelerating
 
 fn is_accelerating(watch: Watch) -> Bool { watch.trend?.behavior == :accelerating }

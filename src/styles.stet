@@ -25,7 +25,7 @@ pub fn of_level(level: Level, site: Site, is_unacknowledged: Bool) -> Style {
 
 pub fn of_condition(condition: Condition) -> Style {
   match condition {
-    :silent | :unmeasured | :measured(:too_new) => missing
+    :silent | :unmeasured | :measured(:too_new | :uphill) => missing
     :measured(:accelerating) => danger
     :measured(:rising | :paused) => rising
     :measured(:rain_response) => rain

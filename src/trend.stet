@@ -9,12 +9,13 @@ const most_looks = 100
 
 pub type Behavior =
   | steady
-  | rising         // faster than it was, but it's too early to tell why
-  | accelerating   // a sustained rise
-  | paused         // a sustained rise has lately eased, and the speed hasn't stayed down
+  | rising  // faster than it was, but it's too early to tell why
+  | accelerating  // a sustained rise
+  | paused  // a sustained rise has lately eased, and the speed hasn't stayed down
   | rain_response  // rose briefly after rain, and has fallen back since
-  | slowing        // any other fall
-  | too_new        // no rise is seen, but one could have been missed in so short a time
+  | slowing  // any other fall
+  | too_new  // no rise is seen, but one could have been missed in so short a time
+  | uphill  // a fall to clearly below zero, which is a rise if the instrument counts backward
 
 // `began` is the index of the speed at which the rise or the fall set in, and otherwise 0.
 pub data Trend { behavior: Behavior, began: Size, follows_rain: Bool = false }
@@ -163,14 +164,20 @@ spec fn are_enough(speeds: [Speed], rules: Rules) -> Bool {
     and speeds[speeds.size - 1].read_at - speeds[0].read_at >= rules.sustained_after.duration()
 }
 
+spec fn ends_uphill(speeds: [Speed], rules: Rules) -> Bool {
+  speeds.last() is some(last) and last.mm_per_day.units < -2 * rules.noise_mm_per_day.units
+}
+
 // Nothing is called acceleration, or a pause in it, unless it has had a long rise downhill since
 // it's said to begin. Only a pause can be moving uphill, and not for long. Nothing reassuring is
-// said on too few speeds.
+// said on too few speeds, or of a fall that ends uphill.
 pub spec fn Trend.fits(self, speeds: [Speed], rules: Rules) -> Bool {
   @began < speeds.size and match @behavior {
     :accelerating => speeds[speeds.size - 1].mm_per_day > 0 and has_long_rise(speeds, @began, rules)
     :paused => is_lately_downhill(speeds, rules) and has_long_rise(speeds, @began, rules)
-    :steady | :rain_response | :slowing => are_enough(speeds, rules)
+    :steady => are_enough(speeds, rules)
+    :rain_response | :slowing => are_enough(speeds, rules) and not ends_uphill(speeds, rules)
+    :uphill => are_enough(speeds, rules) and ends_uphill(speeds, rules)
     :too_new => not are_enough(speeds, rules)
     :rising => true
   }
@@ -414,10 +421,17 @@ pub fn classify(speeds: [Speed], falls: [Rainfall], rules: Rules) -> Trend {
     return Trend { ..found, follows_rain: follows_rain(speeds[found.began], falls, rules) }
   }
 
-  watched = speeds[speeds.size - 1].read_at - speeds[0].read_at
-  if watched < rules.sustained_after.duration() { return Trend { behavior: :too_new, began: 0 } }
+  last = speeds[speeds.size - 1]
+  if last.read_at - speeds[0].read_at < rules.sustained_after.duration() {
+    return Trend { behavior: :too_new, began: 0 }
+  }
 
-  fall(speeds, falls, rules) else Trend { behavior: :steady, began: 0 }
+  fallen = fall(speeds, falls, rules) else return Trend { behavior: :steady, began: 0 }
+  if last.mm_per_day < -2 * rules.noise_mm_per_day {
+    Trend { behavior: :uphill, began: 0 }
+  } else {
+    fallen
+  }
 }
 
 // Rain can only turn "slowing" into "rain response", so it never hides a rise or moves its onset.
@@ -432,6 +446,6 @@ pub proof fn rain_hides_nothing(speeds: [Speed], wet: [Rainfall], dry: [Rainfall
 
 // The marker is in a rise that hasn't been seen to end.
 pub table is_speeding_up(behavior: Behavior) -> Bool {
-  :rising or :accelerating or :paused               => true
-  :steady or :rain_response or :slowing or :too_new => false
+  :rising or :accelerating or :paused                          => true
+  :steady or :rain_response or :slowing or :too_new or :uphill => false
 }

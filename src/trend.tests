@@ -309,3 +309,15 @@ test "a fall ends acceleration just when it has lasted a window, over two readin
   resumed = speeds[..ends] + [Speed { ..speeds[ends], mm_per_day: 5 }]
   expect classify(resumed, [], Rules {}) == Trend { behavior: :accelerating, began }
 }
+
+test "a fall is uphill once it's more than twice the noise below zero, unless it's too new" {
+  (days, last, expected) =
+    each((9, -400, Behavior.slowing), (9, -401, :uphill), (3, -401, :too_new))
+  speeds = List.filled_by(days + 1, at => Speed {
+    read_at: day(at),
+    centered_at: day(at),
+    mm_per_day: MmPerDay.units(if at < days { 1_000 } else { last }),
+  })
+
+  expect classify(speeds, [], Rules {}).behavior == expected
+}

@@ -305,14 +305,16 @@ test "creep is too new until its full speeds are 96 hours apart" {
 }
 
 test "UNKNOWN gives each marker its own reason, and any rise outranks it" {
-  (creep, fresh) = (readings_on(:creep), copy readings_on(:creep).last_items(8))
-  var screen = screen_with([("A", fresh), ("B", readings_on(:lost)), ("C", creep), ("D", fresh)])
+  fresh = copy readings_on(:creep).last_items(8)
+  backward = simulated_readings(36, ground_speed: at => -failing_on_day_40(at))
+  var screen = screen_with([("A", fresh), ("B", readings_on(:lost)), ("C", backward), ("D", fresh)])
   expect screen.headline().ends_with(
     "UNKNOWN. There's no recent speed from B. The readings are too new to judge at A, D."
+      + " Movement is uphill at C."
   )
   expect screen.after("").contains("It's too new to judge, as its speeds only go back to 4 Feb")
 
-  screen = screen_with([("A", fresh), ("B", readings_on(:just_rising))])
+  screen = screen_with([("A", fresh), ("B", readings_on(:just_rising)), ("C", backward)])
   expect screen.headline().ends_with("TOO EARLY TO TELL. Speed has risen at B.")
 }
 

@@ -96,7 +96,7 @@ fn deserves_date(behavior: Behavior, latest: Speed, levels: [Level]) -> Bool {
   match behavior {
     :accelerating => true
     :rising => levels.all(level => latest.mm_per_day >= level.mm_per_day)
-    :steady | :paused | :rain_response | :slowing | :too_new => false
+    :steady | :paused | :rain_response | :slowing | :too_new | :uphill => false
   }
 }
 
@@ -134,7 +134,11 @@ pub fn Watch.is_speeding_up(self) -> Bool {
 // When the rise or the fall that's going on began.
 pub fn Watch.onset(self) -> Moment? {
   found = try @trend
-  if found.behavior is :steady | :too_new { none } else { @speeds[found.began].centered_at }
+  if found.behavior is :steady | :too_new | :uphill {
+    none
+  } else {
+    @speeds[found.began].centered_at
+  }
 }
 
 // A reading has come in within the time that the team allows, and the instrument isn't stuck.

@@ -56,6 +56,7 @@ pub table condition(state: Condition) -> Str {
   :measured(:rain_response) => "rain response"
   :measured(:slowing)       => "slowing"
   :measured(:too_new)       => "too new"
+  :measured(:uphill)        => "uphill"
 }
 
 pub fn names(monitor: Monitor, markers: [Size]) -> Text {
@@ -71,11 +72,13 @@ pub fn dates_of(monitor: Monitor, markers: [Size]) -> DateRange? {
 table Doubt | opening: Str {
   no_speed  | "There's no recent speed from"
   too_new   | "The readings are too new to judge at"
+  uphill    | "Movement is uphill at"
 }
 
 table doubt(state: Condition) -> Doubt? {
   :silent or :unmeasured => :no_speed
   :measured(:too_new)    => :too_new
+  :measured(:uphill)     => :uphill
   else                   => none
 }
 
