@@ -355,3 +355,16 @@ test "a failing slope whose instruments are wired backward is uphill, and isn't 
     .contains("Check which way the instrument counts.")
   expect screen.monitor.groups.is_empty() and screen.monitor.watches[0].dates() is none
 }
+
+test "long names are shortened in the table, so that the dates show" {
+  name = "Upper scarp north side - extensometer"
+  var screen = pair_screen(failing_slope(), pair_site("{name} 01", "{name} 02"))
+  rows =
+    screen.after("").lines().filter(line => line.contains("ACCELERATING")).map(line => copy line)
+  expect rows.size == 2
+  for at, line in rows {
+    expect line.starts_with("Upper")
+      and line.contains(" 0{at + 1} ! Alert")
+      and line.contains(" 12 Feb")
+  }
+}
