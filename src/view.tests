@@ -3,7 +3,7 @@ import ./helpers {
   day, failing_on_day_40, failing_slope, movement_csv, pair_site, pulse, readings_of,
   simulated_readings, stuck_slope, test_site,
 }
-import ./site { Level, Millimeters, Site }
+import ./site { Level, Marker, Millimeters, Site }
 import ./track
 
 const down = "\x1b[B"
@@ -367,4 +367,31 @@ test "long names are shortened in the table, so that the dates show" {
       and line.contains(" 0{at + 1} ! Alert")
       and line.contains(" 12 Feb")
   }
+}
+
+type Columns = Int where 80 <= it <= 160
+type Letters = Int where 0 <= it <= 60
+
+// A letter may take two columns, or be made of several characters. With nine markers, the table
+// scrolls.
+test "whatever the names, a row has all its other cells whole, and both ends of its name" (
+  columns: Columns,
+  letters: Letters,
+) {
+  (letter, count) = (each("x", "坡", "e\u{301}"), each(2, 9))
+  markers = List.filled_by(count, at => {
+    Marker { name: "<{letter.repeat(letters)}{at}>", east_m: 0.0, north_m: 0.0 }
+  })
+
+  var screen = pair_screen(failing_slope(), Site { ..pair_site(), markers })
+  screen.session = ui.Session.new((columns, 30))
+  text = screen.after("")
+  line = text.lines().first_where(one => one.contains("ACCELERATING")) else panic("it has no row")
+  (name, some(cells)) = line.cut(' ') else panic("it has one cell")
+  others = Column.all[1..].map(column => cell(screen.monitor, 0, column).text).join(" ")
+  expect cells.words().list().join(" ").starts_with(others)
+  expect name.starts_with("<") and name.ends_with("0>")
+
+  // It's shortened only if the row is full.
+  expect name == markers[0].name or (name.contains("…") and tui.display_width(line) >= columns - 6)
 }
