@@ -9,6 +9,8 @@ import ./styles
 import ./watch { Watch }
 import ./words
 
+const scroll_bar_columns = 1
+
 // What the user is looking at.
 pub data Focus {
   selected: Size = 0,
@@ -44,9 +46,9 @@ pub fn show(edit focus: Focus, edit monitor: Monitor, disk_problems: [Text]) -> 
     return false
   }
 
-  ui.with_size((_, rows) => {
+  ui.with_size((columns, rows) => {
     // The table scrolls, so that the chart always has most of the height.
-    marker_table(edit focus, monitor, min(monitor.watches.size + 1, max(rows / 3, 2)))
+    marker_table(edit focus, monitor, columns, min(monitor.watches.size + 1, max(rows / 3, 2)))
     detail.show(monitor, focus.selected, focus.plot, focus.zoom)
   })
 
@@ -128,14 +130,24 @@ fn select_next_unacknowledged(edit focus: Focus, monitor: Monitor) {
   }
 }
 
+fn width_of(column: Column, cells: [List<Run>]) -> Size {
+  widest = cells.map(row => tui.display_width(row[Int(column)].text)).max() else 0
+  max(widest, column.title.size)
+}
+
 // The rows keep the order of site.json, so a new reading can't move another marker under the
 // cursor.
-fn marker_table(edit focus: Focus, monitor: Monitor, height: Size) {
+fn marker_table(edit focus: Focus, monitor: Monitor, table_width: Size, height: Size) {
   count = monitor.watches.size
-  cells = List.filled_by(count, at => Column.all.map(column => cell(monitor, at, column)))
+  var cells = List.filled_by(count, at => Column.all.map(column => cell(monitor, at, column)))
+
+  // The names get what the rest leave, with a gap before each of those and a scroll bar after.
+  rest = Column.all[1..].sum(column => 1 + width_of(column, cells)) + scroll_bar_columns
+  room = max(table_width - rest, Column.marker.title.size)
+  for edit row in cells { row[0].text = words.shortened(row[0].text, room) }
+
   columns = Column.all.map(column => {
-    widest = cells.map(row => tui.display_width(row[Int(column)].text)).max() else 0
-    width: ui.Length = if column is :dates { :fill } else { :fixed(max(widest, column.title.size)) }
+    width: ui.Length = if column is :dates { :fill } else { :fixed(width_of(column, cells)) }
     ui.TableColumn { title: column.title, width, align: column.align }
   })
 

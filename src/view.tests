@@ -365,7 +365,7 @@ test "long names are shortened in the table, so that the dates show" {
   for at, line in rows {
     expect line.starts_with("Upper")
       and line.contains(" 0{at + 1} ! Alert")
-      and line.contains(" 12 Feb")
+      and line.ends_with(" 11 Feb")
   }
 }
 
@@ -383,13 +383,13 @@ test "whatever the names, a row has all its other cells whole, and both ends of 
     Marker { name: "<{letter.repeat(letters)}{at}>", east_m: 0.0, north_m: 0.0 }
   })
 
-  var screen = pair_screen(failing_slope(), Site { ..pair_site(), markers })
+  var screen = pair_screen(with_low_reading(72, 8), Site { ..pair_site(), markers })
   screen.session = ui.Session.new((columns, 30))
   text = screen.after("")
   line = text.lines().first_where(one => one.contains("ACCELERATING")) else panic("it has no row")
   (name, some(cells)) = line.cut(' ') else panic("it has one cell")
   others = Column.all[1..].map(column => cell(screen.monitor, 0, column).text).join(" ")
-  expect cells.words().list().join(" ").starts_with(others)
+  expect others.contains(" Feb to ") and cells.words().list().join(" ").starts_with(others)
   expect name.starts_with("<") and name.ends_with("0>")
 
   // It's shortened only if the row is full.

@@ -1,5 +1,6 @@
 // How the screen puts things. All times are in UTC.
 import time
+import unicode
 import ./forecast { DateRange }
 import ./groups { Verdict }
 import ./monitor { Monitor }
@@ -57,6 +58,14 @@ pub table condition(state: Condition) -> Str {
   :measured(:slowing)       => "slowing"
   :measured(:too_new)       => "too new"
   :measured(:uphill)        => "uphill"
+}
+
+// Takes out the middle, since names often differ only at one end.
+pub fn shortened(name: Str, columns: Size) -> Text {
+  if unicode.display_width(name) <= columns { return name }
+
+  start = unicode.truncate(name, columns.ceil_div(2))
+  start + unicode.truncate_start(name, columns - unicode.display_width(start), "")
 }
 
 pub fn names(monitor: Monitor, markers: [Size]) -> Text {
