@@ -1,9 +1,12 @@
 // These tests run the real main on a simulated machine, where waiting takes no time.
+import json
 import extra/tui
 import server/scenarios {
-  HostProcess, becomes_true, power_loss, read_file, remove_file, run_command, set_disk_fault,
-  start_command, wait, write_file,
+  HostProcess, becomes_true, main_host, power_loss, read_file, remove_file, run_command,
+  set_disk_fault, start_command, wait, write_file,
 }
+import ./helpers { day, failing_slope, movement_csv, pair_site }
+import ./track { Reading }
 
 const site_json = """
   \{"name": "Test hill",
@@ -206,5 +209,30 @@ test "whatever fails while the lamps are saved, a warning that was lit still is"
 
     power_loss()
     expect exit_after(start_showing("! Alarm"), "q") == 0
+  })
+}
+
+fn delete(path: Path) {
+  main_host().run_function(() => io.remove_tree(path) catch e { panic("{e}") })
+}
+
+test "an acknowledgment is saved though saved/ has been deleted" with scenarios {
+  on_hill(() => {
+    name = "Upper scarp north side - extensometer"
+    (site, shift) = (pair_site("{name} 01", "{name} 02"), Clock.now() - day(40))
+    readings = failing_slope().map(reading => Reading { ..reading, at: reading.at + shift })
+    write_file("hill/site.json", json.encode(site))
+    write_file(
+      "hill/movement.csv",
+      movement_csv(site.markers.map(marker => (marker.name[..], copy readings))),
+    )
+
+    first = start_showing("2 to acknowledge")
+    delete("hill/saved")
+    expect exit_after(first, "aq") == 0
+
+    second = start_showing("1 to acknowledge")
+    expect screen(second).contains(" 01 Alert") and screen(second).contains(" 02 ! Alert")
+    expect exit_after(second, "q") == 0
   })
 }
