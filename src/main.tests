@@ -236,3 +236,51 @@ test "an acknowledgment is saved though saved/ has been deleted" with scenarios 
     expect exit_after(second, "q") == 0
   })
 }
+
+type Mishap = folder_deleted | file_deleted | folder_emptied | second_copy | power_cut
+type Mishaps = List<Mishap> where it.size <= 5
+
+test "a warning outlasts whatever is done to saved/, and no second copy starts" (mishaps: Mishaps)
+    with scenarios {
+  on_hill(() => {
+    write_movement([0, 60, 61])
+    var app = start_showing("! Alarm")
+    remove_file("hill/movement.csv")  // Now the warning can't be worked out again.
+
+    for mishap in mishaps + [Mishap.second_copy, :power_cut] {
+      match mishap {
+        :folder_deleted => delete("hill/saved")
+        :file_deleted => delete(saved_file)
+        :folder_emptied => {
+          delete("hill/saved")
+          write_file("hill/saved/other", "")
+        }
+        :second_copy => {
+          other = start_command("hill", has_terminal: true)
+          expect other.wait_for_exit(5s) == 2 and other.stderr().contains("another copy")
+        }
+        :power_cut => {
+          power_loss()
+          app = start_showing("! Alarm")
+        }
+      }
+
+      wait(2s)
+      expect not screen(app).contains("aren't being saved")
+    }
+  })
+}
+
+test "if a second copy starts just as saved/ is deleted, only one of the two saves" with scenarios {
+  on_hill(() => {
+    write_movement([0, 60, 61])
+    first = start_showing("! Alarm")
+    delete("hill/saved")
+    second = start_showing("! Alarm")
+    expect shows(first, "Warnings aren't being saved: another copy is watching this folder")
+
+    before = read_file(saved_file)
+    expect exit_after(first, "aq") == 1 and read_file(saved_file) == before
+    expect exit_after(second, "q") == 0
+  })
+}
