@@ -82,4 +82,6 @@
   but lowering that waits for a full speed that's newer than any speed before.
 - It won't start (exit code 2) if site.json or the saved warnings can't be read, if another copy is
   watching the folder, or if a marker with a `!` has been taken out of site.json.
+- If saved/ or its file is deleted, it's made again within a second. Should a second copy start in
+  that second, it's the one that saves, and the first says that it can't until the other has quit.
 - If the warnings can't be saved, it says so and keeps trying. Quitting then exits with 1.

@@ -1,4 +1,5 @@
 // Keeps a Monitor in step with the files in the site's folder.
+import file_details
 import io
 import json { Json }
 import ./lamp { Lamp }
@@ -18,6 +19,7 @@ pub type Folder {
   rain: Source,
   // Says why the lamps on the screen aren't the ones on the disk.
   pub readonly save_problem: Text? = none,
+  saved_folder: Path,
   saved_path: Path,
   saved: Saved,
   // Two copies of the program would overwrite each other's acknowledgments.
@@ -38,7 +40,8 @@ pub fn open(path: Path) -> (Folder, Monitor) {
     fail Unusable { message: "can't use site.json: {e}" }
   }
 
-  lock = take_lock(path)
+  saved_folder: Path = "{path}/saved/"
+  lock = take_lock(saved_folder)
   saved_path: Path = "{path}/saved/warnings.json"
   saved = load(saved_path) catch e {
     fail Unusable { message: "can't use saved/warnings.json, which may hold lit warnings: {e}" }
@@ -54,13 +57,18 @@ pub fn open(path: Path) -> (Folder, Monitor) {
 
   monitor = Monitor.new(site, saved.lamps)
   movement = Source { path: "{path}/movement.csv" }
-  (Folder { movement, rain: Source { path: "{path}/rain.csv" }, saved_path, saved, lock }, monitor)
+  rain = Source { path: "{path}/rain.csv" }
+  (Folder { movement, rain, saved_folder, saved_path, saved, lock }, monitor)
 }
 
-fn take_lock(path: Path) -> io.Lock {
+fn take_lock(saved_folder: Path) -> io.Lock {
   {
-    io.make_folders("{path}/saved")
-    io.lock("{path}/saved/", 0s)
+    // Only this folder is made, since the site's may have been moved or unmounted.
+    file_details.make_folder(saved_folder, 0o777) catch io.Error { reason: :exists, .. } {
+      io.sync_parent(saved_folder)
+    }
+
+    io.lock(saved_folder, 0s)
   } catch e {
     if e.reason is :busy {
       fail Unusable { message: "another copy is watching this folder" }
@@ -112,6 +120,12 @@ pub spec fn Folder.has_saved(self, monitor: Monitor) -> Bool {
   every watch in monitor.watches { @saved.lamps.get(watch.marker.name) == watch.lamp }
 }
 
+// The lock is on the folder itself, so it keeps nobody out once that's deleted or replaced.
+fn Folder.has_lock(self) -> Bool {
+  there = file_details.metadata(@saved_folder, follow: true) else return false
+  there.is_same_file(file_details.metadata_of(@lock.file))
+}
+
 // The watch goes on through a full disk, so a failure is only noted, and the next call tries again.
 pub fn Folder.save(edit self, monitor: Monitor) {
   claim @save_problem is not none or @has_saved(monitor)
@@ -123,11 +137,20 @@ pub fn Folder.save(edit self, monitor: Monitor) {
     }
 
   is_unchanged = monitor.watches.all(watch => @saved.lamps.get(watch.marker.name) == watch.lamp)
-  if is_unchanged and @save_problem is none { return }
+  latest = {
+    has_lock = @has_lock()
+    if is_unchanged and @save_problem is none and has_lock and io.exists(@saved_path) { return }
+    if not has_lock { @lock = take_lock(@saved_folder) }
 
-  latest = Saved { lamps: Map.of(monitor.watches, watch => (watch.marker.name, watch.lamp)) }
-  io.save(@saved_path, json.encode(latest)) catch e {
-    @save_problem = e.unquoted()
+    saved = Saved { lamps: Map.of(monitor.watches, watch => (watch.marker.name, watch.lamp)) }
+    io.save(@saved_path, json.encode(saved))
+    saved
+  } catch e {
+    @save_problem = match e {
+      io.Error(failure) => failure.unquoted()
+      Unusable(refusal) => "{refusal.message}"
+    }
+
     return
   }
 

@@ -56,3 +56,15 @@ test "each file that can't be read is reported" {
   [movement, rain] = files.problems() else panic("both are missing")
   expect movement.contains("movement.csv") and rain.contains("rain.csv")
 }
+
+test "the site's own folder isn't made again if it's moved away" {
+  var (files, monitor) = open("hill")
+  files.refresh(edit monitor)
+  io.rename("hill", "away")
+  files.refresh(edit monitor)
+  expect files.save_problem is not none and not io.exists("hill")
+
+  io.rename("away", "hill")
+  files.refresh(edit monitor)
+  expect files.save_problem is none
+}
