@@ -75,6 +75,7 @@
 - A second movement row for one time is just a new starting point. Of two rain rows, the last counts.
 - A row that's dated in the future waits for its time, and a last line waits for its line break.
 - A file that's edited or replaced is read again. If one can't be read, its earlier rows stand.
+- A named pipe, a socket or a device in place of any of the files is one that can't be read.
 - The first start lights every level that the file's history reached. Each new spell at a level needs
   its own acknowledgment, even if it's in readings that arrive late.
 - A bound that's below a level ends a spell, so after a reset the level may need acknowledging again.

@@ -36,7 +36,7 @@ pub fn open(path: Path) -> (Folder, Monitor) {
     }
   }
 
-  site = Site.from_json(io.read("{path}/site.json")) catch e {
+  site = Site.from_json(read_file("{path}/site.json")) catch e {
     fail Unusable { message: "can't use site.json: {e}" }
   }
 
@@ -78,8 +78,14 @@ fn take_lock(saved_folder: Path) -> io.Lock {
   }
 }
 
+// `io.read` and `io.open` would wait forever on a named pipe.
+fn read_file(path: Path) -> List<u8> { file_details.open_regular_file(path).read_all() }
+
 fn load(path: Path) -> Saved {
-  contents = io.read(path) catch io.Error { reason: :missing, .. } { return Saved { lamps: Map() } }
+  contents = read_file(path) catch io.Error { reason: :missing, .. } {
+    return Saved { lamps: Map() }
+  }
+
   json.decode_saved<Saved>(contents)
 }
 
@@ -92,7 +98,7 @@ fn Source.poll(edit self) -> List<u8>? {
 }
 
 fn Source.read_if_changed(edit self) -> List<u8>? {
-  file = io.open(@path)
+  file = file_details.open_regular_file(@path)
   stat = file.stat()
   if stat == @read_as { return none }
 
