@@ -26,3 +26,11 @@ test "a line is cut off at the chart's edges" {
   line = Series { points: [point(-5, 28.0), point(9, 0.0)], style: Style {}, is_line: true }
   expect drawn([line])[1..3] == ["   8.00┤     ⠑⢄", "  0.000┤       ⠑⢄"]
 }
+
+test "onset doesn't run into now" {
+  marks = [
+    Mark { at: day(8), label: "now", style: Style {} },
+    Mark { at: day(5), label: "onset", style: Style {} },
+  ]
+  expect drawn([], marks)[0].trim() == "now"
+}
