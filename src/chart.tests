@@ -34,3 +34,22 @@ test "onset doesn't run into now" {
   ]
   expect drawn([], marks)[0].trim() == "now"
 }
+
+type Hours = Int where 0 <= it <= 240
+
+test "wherever the marks fall, the first is labeled, and each label is whole and on its own" (
+  times: [Hours; 5],
+) {
+  labels = ["now", "onset", "", "reset", "reset"]
+  marks = List.filled_by(5, at => Mark {
+    at: day(0) + 1h * times[at],
+    label: labels[at],
+    style: Style {},
+  })
+
+  shown = drawn([], marks)[0]
+  expect shown.words().has("now") and shown.words().all(word => labels.has(word))
+
+  // A label that has room isn't left out.
+  if (times[0] - times[1]).abs() >= 200 { expect shown.words().has("onset") }
+}
