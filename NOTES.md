@@ -35,6 +35,7 @@
 ## Other rules that a user would notice
 - Times on the screen are in UTC. Fractions of a second are dropped, and mm are rounded to 0.001.
 - A name that would push other cells off the table loses its middle there, down to six columns.
+- Of labels on the chart that would touch, "now" is shown before "onset", and that before "reset".
 - A reading can be up to 10 km either side of zero, and a row of rain up to 10 m.
 - Only an accelerating marker gets a date, or a rising one that's at the highest level.
 - The dates of markers that the answer doesn't name get a line of their own beneath it.

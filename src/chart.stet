@@ -13,7 +13,8 @@ pub data Series { points: List<Point>, style: Style, is_line: Bool = false }
 // An upright line at a time, with a label above it.
 pub data Mark { at: Moment, label: Text, style: Style }
 
-// Later series are drawn over earlier ones.
+// Later series are drawn over earlier ones. A mark's label is left out if it would touch an earlier
+// one's.
 pub data Chart {
   from: Moment,
   to: Moment,
@@ -82,12 +83,19 @@ fn Area.draw_points(self, edit frame: Frame, points: [Point], style: Style) {
   }
 }
 
-fn Area.draw_mark(self, edit frame: Frame, edit labels: Frame, mark: Mark) {
-  column = (@dot_column(mark.at) else return) / 2
-  for row in 0..@rows { frame.put(axis_columns + column, row, "┊", mark.style) }
+fn Area.draw_marks(self, edit frame: Frame, edit labels: Frame) {
+  var taken = List<(Int, Int)>()  // where each label starts and ends
+  for mark in @chart.marks {
+    column = (@dot_column(mark.at) else continue) / 2
+    for row in 0..@rows { frame.put(axis_columns + column, row, "┊", mark.style) }
 
-  width = tui.display_width(mark.label)
-  labels.put(axis_columns + min(column - width / 2, @columns - width), 0, mark.label, mark.style)
+    width = tui.display_width(mark.label)
+    start = axis_columns + min(column - width / 2, @columns - width)
+    if width > 0 and taken.all(((from, to)) => start + width < from or to < start) {
+      labels.put(start, 0, mark.label, mark.style)
+      taken.push((start, start + width))
+    }
+  }
 }
 
 fn Area.draw_scale(self, edit frame: Frame) {
@@ -136,7 +144,7 @@ pub fn Chart.draw(self, edit frame: Frame, falls: [Rainfall], now: Moment) {
   area.draw_scale(edit body)
   area.draw_rain(edit body, falls)
   area.draw_dates(edit body, now)
-  for mark in @marks { area.draw_mark(edit body, edit frame, mark) }
+  area.draw_marks(edit body, edit frame)
   for series in @series {
     points = if series.is_line { area.trace(series.points) } else { series.points }
     area.draw_points(edit body, points, series.style)
