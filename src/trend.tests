@@ -2,7 +2,7 @@ import ./helpers {
   day, failing_on_day_40, full_speeds, hour, pulse, simulated_readings, simulated_speeds,
 }
 import ./site { Millimeters }
-import ./track
+import ./track { Reading }
 
 const storm = [Rainfall { at: Moment.from_seconds(1_798_761_600) + 24h * 20, depth: 40 }]
 
@@ -320,4 +320,20 @@ test "a fall is uphill once it's more than twice the noise below zero, unless it
   })
 
   expect classify(speeds, [], Rules {}).behavior == expected
+}
+
+// A reading every so many days. The speed is 1 mm a day for ten of them, and then gains this many
+// microns a day at each.
+fn surveys(days: Int, gain: Int) -> List<Reading> {
+  var microns = 0
+  List.filled_by(30, at => {
+    microns += days * (1_000 + gain * max(at - 10, 0))
+    Reading { at: day(days * at), position: Millimeters.units(microns) }
+  })
+}
+
+test "one low reading doesn't give a slope that's read weekly the all clear" {
+  var readings = surveys(7, 500)
+  readings[20].position -= 20
+  expect is_speeding_up_since(readings[19].at, full_speeds(readings), [])
 }
