@@ -337,3 +337,20 @@ test "one low reading doesn't give a slope that's read weekly the all clear" {
   readings[20].position -= 20
   expect is_speeding_up_since(readings[19].at, full_speeds(readings), [])
 }
+
+type Days = Int where 1 <= it <= 14
+type Gain = Int where 500 <= it <= 2_000
+type Survey = Int where 18 <= it <= 29
+
+test "however far apart the readings are, no one bad reading gives the all clear" (
+  days: Days,
+  gain: Gain,
+  bad: Survey,
+  miss: Miss,
+) {
+  var readings = surveys(days, gain)
+  expect classify(full_speeds(readings[..bad]), [], Rules {}).behavior is :accelerating
+
+  readings[bad].position += Millimeters.units(each(-1, 1) * each(miss, miss * 7, miss * 100))
+  expect is_speeding_up_since(readings[bad - 1].at, full_speeds(readings), [])
+}
