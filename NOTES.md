@@ -55,8 +55,9 @@
 - A fall ends acceleration, or a pause, once the speed has stayed down for `speed_window`, timed from
   the first reading that's down. Down is not clearly above the speed at the onset. Until then the
   marker is paused, even if its speed is uphill, and a rise out of that keeps the onset.
-- For `sustained_after` from any reading at which a rise was sustained, only such a fall ends it.
-  Readings that are under a hundredth of that time apart aren't all looked at for this.
+- For `sustained_after` from any reading at which a rise was sustained, or for six more readings if
+  that's longer, only such a fall ends it. Readings that are under a hundredth of that time apart
+  aren't all looked at for this.
 - A sharp dip that's over within a window starts a pause's time again. Nor does one end a rise that
   began `sustained_after` ago or more, which stays "rising".
 - Swings that peak for longer than `sustained_after`, and stay clearly above where they began, are

@@ -7,6 +7,10 @@ import ./speed { Speed }
 // Each look back takes in days of speeds, so those that come minutes apart don't all get one.
 const most_looks = 100
 
+// However far apart they are, this many speeds are recent. One bad reading spoils two, and it takes
+// a few more for a rise to show again.
+const least_recent = 7
+
 pub type Behavior =
   | steady
   | rising  // faster than it was, but it's too early to tell why
@@ -296,8 +300,9 @@ fn standing_rise(speeds: [Speed], rules: Rules) -> Trend? {
   earliest
 }
 
-// Acceleration that was sustained at any speed of the last `sustained_after`, and that no fall has
-// ended. While it's only just sustained, scatter decides at which, so one peak a share won't do.
+// Acceleration that was sustained at any speed of the last `sustained_after`, or of the last few,
+// and that no fall has ended. While it's only just sustained, scatter decides at which speeds, so
+// one peak a share won't do.
 fn lately_sustained(speeds: [Speed], rules: Rules) -> Trend? {
   claim if result is some(found) { found.behavior is :accelerating | :paused }
   claim if result is some(found) { found.fits(speeds, rules) }
@@ -305,8 +310,9 @@ fn lately_sustained(speeds: [Speed], rules: Rules) -> Trend? {
 
   span = rules.sustained_after.duration()
   since = speeds[speeds.size - 1].centered_at - span
-  first = speeds.partition_point(speed => speed.centered_at < since)
-  for peak in find_peaks(speeds, first, span / most_looks) {
+  first =
+    min(speeds.partition_point(speed => speed.centered_at < since), speeds.size - least_recent)
+  for peak in find_peaks(speeds, max(first, 0), span / most_looks) {
     if rise(speeds[..peak + 1], rules) is some(found)
         and found.behavior is :accelerating
         and holds_up(speeds[peak..], speeds[found.began], rules) {
@@ -374,7 +380,8 @@ fn rise_through_dips(speeds: [Speed], rules: Rules) -> Trend? {
   claim if is_within_noise(speeds, rules) { result is none }
 
   var unproven: Trend? = none
-  for at in max(find_recent(speeds, rules), 1)..speeds.size {
+  first = min(find_recent(speeds, rules), speeds.size - least_recent)
+  for at in max(first, 1)..speeds.size {
     if not is_dip(speeds, at, rules) { continue }
     before = ongoing_rise(speeds[..at], rules) else continue
     foot = speeds[before.began]
