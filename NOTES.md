@@ -1,22 +1,7 @@
 # Notes
 
 ## Open questions
-- **In a wet season, which mistake is worse?** Both halves of rule 5 can't always be met when storms
-  come days apart and move the ground many times faster than its creep. A swing that's undone isn't
-  counted as rising. So such a slope can fail while the answer is TOO EARLY TO TELL, with no date
-  below the highest level, and it can get a NO as a storm dies away. Counting swings would find it
-  sooner, but would often say YES on steady creep. Storms that overlap can still give a false YES.
-- **What is "risen over the required number of readings"?** Taken strictly: the speed rose at every
-  one of the latest `rising_readings` readings. So one flat reading withdraws the date, though the
-  marker is still shown as accelerating. With frequent, noisy readings the date will come and go,
-  unless the team sets `rise_spacing`, which then overlooks dips between the readings that it counts.
-- **How is a reset known?** The movement file says so. A large step uphill is taken for one too, with
-  no notice. Any other unmarked step can't be told from a slip, so it counts as movement. So does a
-  reset whose row has the wrong date or a misspelled marker, until it's corrected. The screen reports
-  the row if it's in the future or its marker isn't listed. Guessing would risk hiding a real slip.
-- **What lights a warning level?** A marker's speed alone. Rain and neighbors never hold one back.
-- **What is "moving together"?** Neighbors that are both speeding up over the same time, both falling
-  back, or both creeping faster than the noise and within a factor of two. Groups are chains of those.
+None.
 
 ## Rules that must always hold
 1. No date is projected unless speed has risen over the required number of readings.
@@ -32,11 +17,15 @@
    speeds.
 10. An instrument that sticks at a warning level keeps that level and is never calm.
 
+Readings can't always settle rules 2, 5, 8 and 10. README.md gives the limits.
+
 ## Other rules that a user would notice
 - Times on the screen are in UTC. Fractions of a second are dropped, and mm are rounded to 0.001.
 - A name that would push other cells off the table loses its middle there, down to six columns.
 - Of labels on the chart that would touch, "now" is shown before "onset", and that before "reset".
 - A reading can be up to 10 km either side of zero, and a row of rain up to 10 m.
+- "Risen over the required number of readings" is strict: the speed rose at every one of the latest
+  `rising_readings`. One flat reading withdraws the date, though the marker is still accelerating.
 - Only an accelerating marker gets a date, or a rising one that's at the highest level.
 - The dates of markers that the answer doesn't name get a line of their own beneath it.
 - The spans are the whole trend and its last three quarters, half and quarter. A short one is
@@ -49,6 +38,8 @@
   ends the notice even if its row has no mm.
 - Like the answer, the notice of stuck instruments names four markers and counts the rest. Each
   one's detail says so too.
+- Neighbors move together if both are speeding up over the same time, both are falling back, or both
+  creep faster than the noise and within a factor of two. Groups are chains of those.
 - Acceleration is shared if two markers of one group are accelerating.
 - A pause ends after about twice `sustained_after`, unless the speed beneath its swings is still
   climbing. Any rise out of one carries on the same trend, however many storms there have been.
@@ -58,18 +49,20 @@
 - For `sustained_after` from any reading at which a rise was sustained, or for six more readings if
   that's longer, only such a fall ends it. Readings that are under a hundredth of that time apart
   aren't all looked at for this.
-- A sharp dip that's over within a window starts a pause's time again. Nor does one end a rise that
-  began `sustained_after` ago or more, which stays "rising".
+- A sharp dip that's over within a window starts a pause's time again. One that goes all the way down
+  doesn't end a rise that began `sustained_after` ago or more, which stays "rising".
 - Swings that peak for longer than `sustained_after`, and stay clearly above where they began, are
   "rising" even while they fall or level off.
 - A reset doesn't start the wait of a marker that's too new again.
 - A rise that gains less than the scatter in each `sustained_after` counts as steady.
 - A gap between readings, or a swing that's clearly undone, counts toward `sustained_after` as at
   most one `rising_readings`th of it.
+- A marker's speed alone lights a level. Rain and neighbors never hold one back.
 - Movement uphill lights a level too, but is never called acceleration. A marker that's both too
   new and uphill is shown as too new. Neither has an onset.
 - A speed over less than half a window is a bound, shown with ≥ or ≤. It can only raise a level.
   So a marker's last level is the highest of its last full speed's and those of any bounds since.
+- A reset is known from the movement file, or from a large step uphill, which gets no notice.
 - The interval that holds a reset is left out, with any real movement in it.
 - A listed marker's row that can't be used is taken for a reset if it's damaged or has anything under
   `event`. A damaged line that says `reset` is one for every marker that it names. With no usable

@@ -116,6 +116,15 @@ for your own instruments, and `noise_mm_per_day` above all. Write times in hours
 ## Limits
 Where the readings can't settle the truth, the program keeps to a simple rule, and can be wrong.
 
+- **Wet seasons.** When storms come days apart and move the ground many times faster than its creep,
+  a swing that's undone isn't counted as rising. So such a slope can fail while the answer is TOO
+  EARLY TO TELL, with no date below the highest level, and it can get a NO as a storm dies away.
+  Storms that overlap can give a false YES.
+- **Frequent, noisy readings** make the date come and go, unless you set `rise_spacing`, which then
+  overlooks dips between the readings that it counts.
+- **Resets.** An unmarked one can't be told from a slip, so unless it's a large step uphill it
+  counts as movement. So does one whose row has the wrong date or a misspelled marker, until it's
+  corrected. The screen reports that row if it's in the future or its marker isn't listed.
 - **Bad readings.** Ones that hold the speed down for `speed_window` look like ground that has
   slowed, and can give a NO. So can a single one in the first days of a rise, before it's known for
   acceleration, which then has to be sustained all over again. A bad reading stays in the speeds,
@@ -126,8 +135,9 @@ Where the readings can't settle the truth, the program keeps to a simple rule, a
   for that long it can lose its level, be calm or give a NO. The level then comes back, and a higher
   one that those repeats lit stays lit. One that sticks below the lowest level, flickers in its last
   digit, or is still stuck after its run is ended by a reset, looks like ground that has stopped. So
-  does one whose file is started afresh. Ground that really stops dead from a level, or an instrument
-  too coarse to change within `silent_after`, is taken for stuck until a new value or a reset.
+  does one whose file is started afresh. Ground that really stops dead from a level, or an
+  instrument too coarse to change within `silent_after`, is taken for stuck until a new value or a
+  reset.
 - **An instrument that's wired backward** never gives a YES or a date, and gets a NO whenever its
   speed is steady, even in what would be a pause. Ground that really heaves looks the same as one.
 
@@ -138,10 +148,10 @@ skipped when nothing has changed. They don't rule out a crash. src/promises.stet
 
 - **Movement.** Every step is the difference of two successive rows of that marker's own, with no
   recorded reset or large jump uphill between them. Only exact repeats that last `silent_after` may
-  be passed over. No other step is left out, and none is counted twice or before its time.
-  Ground that stands still has no speed and lights no warning, whatever
-  its instrument is reset to, if the reset is recorded with the right marker and time. Parsing the
-  rows, giving each to its marker, and finding a reset in a damaged one, is only tested.
+  be passed over. No other step is left out, and none is counted twice or before its time. Ground
+  that stands still has no speed and lights no warning, whatever its instrument is reset to, if the
+  reset is recorded with the right marker and time. Parsing the rows, giving each to its marker, and
+  finding a reset in a damaged one, is only tested.
 - **Speeds.** Each is the average of that marker's steps over its window, and is partial just if less
   than half of the window was measured. The time at which it's plotted is only tested.
 - **Dates.** A marker has dates only if its speed rose at each of the last `rising_readings` readings
@@ -153,11 +163,11 @@ skipped when nothing has changed. They don't rule out a crash. src/promises.stet
   has seen lowers a last level, so silence, a reset, a lost file or a change of the clock can't. That
   speed does bring it down, to the highest level that it or a partial speed since has reached.
 - **Silence.** A marker is never calm, and the answer is never "NO", without a reading of that
-  marker's from the last `silent_after`. Nor is either said until that marker's first and latest full
-  speeds are `sustained_after` apart. It's "NO" just if every marker has a recent full speed, and has
-  been found to be steady, slowing or a rain response. A marker whose latest rows were passed over as
-  repeats is SILENT. Which repeats those are, that it has the level at which it stuck, and that a
-  logger's stand-in isn't a reading, are only tested.
+  marker's from the last `silent_after`. Nor is either said until that marker's first and latest
+  full speeds are `sustained_after` apart. It's "NO" just if every marker has a recent full speed,
+  and has been found to be steady, slowing or a rain response. A marker whose latest rows were
+  passed over as repeats is SILENT. That those are just the repeats at a level, that it has the
+  level at which it stuck, and that a logger's stand-in isn't a reading, are only tested.
 - **Warnings.** Each time that a speed comes up to a level, a warning is raised, and none is raised
   without a speed at its level. No readings and no passing of time put it out. Only `a` does, and for
   one marker. Before a frame is drawn, every lamp has been saved or the failure has been noted, and
@@ -166,21 +176,20 @@ skipped when nothing has changed. They don't rule out a crash. src/promises.stet
 - **States.** Nothing is called ACCELERATING or paused unless its speed took at least
   `sustained_after` to climb, downhill, from one value to a higher one, staying between them. An
   ACCELERATING marker is moving downhill, and a paused one hasn't stopped doing so for a whole
-  `speed_window`. A marker whose speeds are all within the noise of each other is steady, once
-  it's no longer too new. None is slowing or a rain response if its speed is uphill by more than twice
-  the noise. What
-  rain.csv says changes no state, except from slowing to rain response. That real acceleration is
-  found, where it began, when a state ends, that one bad reading doesn't end it, and that storms
-  neither hide acceleration nor pass for it, are only tested.
+  `speed_window`. A marker whose speeds are all within the noise of each other is steady, once it's
+  no longer too new. None is slowing or a rain response if its speed is uphill by more than twice
+  the noise. What rain.csv says changes no state, except from slowing to rain response. That real
+  acceleration is found, where it began, when a state ends, that one bad reading doesn't end it, and
+  that storms neither hide acceleration nor pass for it, are only tested.
 - **Groups.** They're just the chains of neighbors that move together, going by the states that were
   found. The answer is "YES" just if two markers of one group are accelerating, and it's about just
   those markers. The distance between two markers is only tested.
 
-Also only tested are the rain's totals, the notices about rows and files that can't be used, and all
-that turns these values into words and charts. One test plays readings, resets, batches and restarts
-against the real movement of the ground. All the ground in the tests is simulated, and none is from
-records of real slides. Two years of ten-minute readings from 30 markers load in about a second, and
-take about 430 MB.
+Also only tested are the rain's totals, the notices, that saved/ is made again, and all that turns
+these values into words and charts. One test plays readings, resets, batches and restarts against
+the real movement of the ground. All the ground in the tests is simulated, and none is from records
+of real slides. Two years of ten-minute readings from 30 markers load in about a second, and take
+about 430 MB.
 
 ## The code
 | In src/ | What it does |
