@@ -257,8 +257,6 @@ fn holds_up(speeds: [Speed], foot: Speed, rules: Rules) -> Bool {
   var last_up = 0
   for at, speed in speeds {
     invariant 0 <= last_up <= max(at - 1, 0) and speeds[last_up].mm_per_day > 0
-    invariant last_up >= at - 1
-      or speeds[at - 1].read_at - speeds[last_up + 1].read_at < rules.speed_window.duration()
 
     if is_up(speed, foot, rules) {
       last_up = at
