@@ -1,7 +1,9 @@
 # Notes
 
 ## Open questions
-None.
+- Does a rising, smoothed marker get a date when only its plain speed has put it at the highest
+  level? Dates are to use the smoothed speed, but the plain one counts toward being at a level. For
+  now it gets one, if that movement is downhill. The rises and the fits are the smoothed speed's.
 
 ## Rules that must always hold
 1. No date is projected unless speed has risen over the required number of readings.
@@ -16,6 +18,12 @@ None.
 9. The answer is never NO, and a marker is never calm, on less than `sustained_after` of its full
    speeds.
 10. An instrument that sticks at a warning level keeps that level and is never calm.
+11. Smoothing hides no movement that's beyond the allowance. Such movement lights its level at the
+    reading that shows it, or within `confirm_within` if that's held back, and there's no NO
+    meanwhile.
+12. A marker whose readings only grow loses none of them as wild.
+13. A site that uses no kinds, `scatter_mm`, `smoothing` or `confirm_within` gets the same answers as
+    before there were any, as fast, and keeps its saved warnings.
 
 Readings can't always settle rules 2, 5, 8 and 10. README.md gives the limits.
 
@@ -23,6 +31,16 @@ Readings can't always settle rules 2, 5, 8 and 10. README.md gives the limits.
 - Times on the screen are in UTC. Fractions of a second are dropped, and mm are rounded to 0.001.
 - A name that would push other cells off the table loses its middle there, down to six columns.
 - Of labels on the chart that would touch, "now" is shown before "onset", and that before "reset".
+- The site's `rules` have to keep the limits by themselves, and so does a kind that no marker names.
+  A kind can't unset one of the site's rules: `null` there is the same as leaving the rule out.
+- A row that's written twice is one reading, so it can't vouch for itself as the next one.
+- Wild readings are counted in a notice, and `u` lists them after the rows that couldn't be read.
+- While a reading is held back, the marker's age is that of the last one that counted. It keeps the
+  state that it had when the held one came, even SILENT, until that one is `silent_after` old too.
+- The allowance is rounded down to 0.001 mm/day, and a mean is rounded toward zero, as speeds are.
+- Where a smoothed marker has no speed, the table shows none. Its detail still has the plain one.
+- UNKNOWN gives one reason for each marker, and being unsettled is the last that it looks for.
+- Changing a marker's rules can move the start of its past spells, which then need acknowledging.
 - A reading can be up to 10 km either side of zero, and a row of rain up to 10 m.
 - "Risen over the required number of readings" is strict: the speed rose at every one of the latest
   `rising_readings`. One flat reading withdraws the date, though the marker is still accelerating.
@@ -36,10 +54,10 @@ Readings can't always settle rules 2, 5, 8 and 10. README.md gives the limits.
   decides if it's at a level. After a reset, that's the speed at the first repeat.
 - A stuck instrument's repeats stay missing after the run ends, so the next step spans them. A reset
   ends the notice even if its row has no mm.
-- Like the answer, the notice of stuck instruments names four markers and counts the rest. Each
-  one's detail says so too.
+- Like the answer, the notices of stuck instruments and of readings that are held back name four
+  markers and count the rest. Each one's detail says so too.
 - Neighbors move together if both are speeding up over the same time, both are falling back, or both
-  creep faster than the noise and within a factor of two. Groups are chains of those.
+  creep faster than their own noise and within a factor of two. Groups are chains of those.
 - Acceleration is shared if two markers of one group are accelerating.
 - A pause ends after about twice `sustained_after`, unless the speed beneath its swings is still
   climbing. Any rise out of one carries on the same trend, however many storms there have been.
@@ -62,6 +80,7 @@ Readings can't always settle rules 2, 5, 8 and 10. README.md gives the limits.
   new and uphill is shown as too new. Neither has an onset.
 - A speed over less than half a window is a bound, shown with ≥ or ≤. It can only raise a level.
   So a marker's last level is the highest of its last full speed's and those of any bounds since.
+  With smoothing, every reading that has no smoothed speed acts as such a bound.
 - A reset is known from the movement file, or from a large step uphill, which gets no notice.
 - The interval that holds a reset is left out, with any real movement in it.
 - A listed marker's row that can't be used is taken for a reset if it's damaged or has anything under
