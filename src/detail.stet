@@ -26,17 +26,14 @@ fn sentences(watch: Watch, monitor: Monitor) -> List<Text> {
     "Reached {worst.level.name} on {words.date_and_time(worst.began, monitor.now)}."
   })
 
-  [
-    warning,
-    contact(watch, monitor),
-    movement(watch, monitor.now),
-    why_no_date(watch, monitor),
-  ].filter_map(sentence => sentence)
+  [warning, contact(watch, monitor), movement(watch, monitor.now), why_no_date(watch)].filter_map(
+    sentence => sentence
+  )
 }
 
 fn contact(watch: Watch, monitor: Monitor) -> Text? {
   last = watch.last_read_at else return "There are no readings."
-  match watch.condition(monitor.now, monitor.site.rules) {
+  match watch.condition(monitor.now) {
     :silent if monitor.seems_stuck(watch) =>
       "Possibly stuck, as its value hasn't changed since {words.date_and_time(last, monitor.now)}."
     :silent => "Silent since {words.date_and_time(last, monitor.now)}."
@@ -62,9 +59,9 @@ fn movement(watch: Watch, now: Moment) -> Text? {
   }
 }
 
-fn why_no_date(watch: Watch, monitor: Monitor) -> Text? {
+fn why_no_date(watch: Watch) -> Text? {
   match try watch.projection {
-    :too_few_rises(count) => "No date: speed has risen at {count} of the {monitor.site.rules.rising_readings} readings in a row that it takes."
+    :too_few_rises(count) => "No date: speed has risen at {count} of the {watch.rules.rising_readings} readings in a row that it takes."
     :no_line_falls => "No date: no fitted line falls to zero."
     :dated(_, _) => none
   }

@@ -9,13 +9,13 @@ pub type Group = List<Size>
 type Motion = speeding_up(from: Moment, to: Moment) | falling_back | creeping(MmPerDay)
 
 // A marker that was speeding up still counts once it's silent, since the slide may have taken it.
-fn motion(watch: Watch, now: Moment, rules: Rules) -> Motion? {
+fn motion(watch: Watch, now: Moment) -> Motion? {
   latest = try watch.speeds.last()
-  is_current = watch.condition(now, rules) is :measured(_)
+  is_current = watch.condition(now) is :measured(_)
   match try watch.trend?.behavior {
     :rising | :accelerating | :paused => :speeding_up(try watch.onset(), latest.read_at)
     :rain_response | :slowing if is_current => :falling_back
-    :steady if is_current and latest.mm_per_day > rules.noise_mm_per_day =>
+    :steady if is_current and latest.mm_per_day > watch.rules.noise_mm_per_day =>
       :creeping(latest.mm_per_day)
     else => none
   }
@@ -33,9 +33,9 @@ fn are_neighbors(a: Marker, b: Marker, rules: Rules) -> Bool {
   (a.east_m - b.east_m).hypot(a.north_m - b.north_m) <= rules.neighbor_m
 }
 
-// Both are speeding up over the same time, both are falling back, or both creep faster than the
-// noise and within a factor of two.
-spec fn move_together(a: Watch, b: Watch, now: Moment, rules: Rules) -> Bool {
+// Both are speeding up over the same time, both are falling back, or both creep faster than
+// their own noise and within a factor of two.
+spec fn move_together(a: Watch, b: Watch, now: Moment) -> Bool {
   (some(a_trend), some(b_trend)) = (a.trend, b.trend) else return false
   (some(a_last), some(b_last)) = (a.speeds.last(), b.speeds.last()) else return false
   if a.is_speeding_up() and b.is_speeding_up() {
@@ -43,14 +43,15 @@ spec fn move_together(a: Watch, b: Watch, now: Moment, rules: Rules) -> Bool {
       and b.speeds[b_trend.began].centered_at <= a_last.read_at
   }
 
-  are_current = a.is_reporting(now, rules)
-    and a.has_recent_speed(now, rules)
-    and b.is_reporting(now, rules)
-    and b.has_recent_speed(now, rules)
+  are_current = a.is_reporting(now)
+    and a.has_recent_speed(now)
+    and b.is_reporting(now)
+    and b.has_recent_speed(now)
   slower = min(a_last.mm_per_day, b_last.mm_per_day)
   are_current and match (a_trend.behavior, b_trend.behavior) {
     (:rain_response | :slowing, :rain_response | :slowing) => true
-    (:steady, :steady) => slower > rules.noise_mm_per_day
+    (:steady, :steady) => a_last.mm_per_day > a.rules.noise_mm_per_day
+      and b_last.mm_per_day > b.rules.noise_mm_per_day
       and max(a_last.mm_per_day, b_last.mm_per_day).units <= 2 * slower.units
     else => false
   }
@@ -61,7 +62,7 @@ pub spec fn are_linked(watches: [Watch], a: Int, b: Int, now: Moment, rules: Rul
   opaque
   0 <= b < a < watches.size
     and are_neighbors(watches[a].marker, watches[b].marker, rules)
-    and move_together(watches[a], watches[b], now, rules)
+    and move_together(watches[a], watches[b], now)
 }
 
 // No link leads from a marker in `side` to one outside it.
@@ -149,7 +150,8 @@ pub proof fn lamps_part_nothing(
   }
 }
 
-// Returns the groups in the order of their first markers.
+// Returns the groups in the order of their first markers. `rules` are the site's, which say who is
+// a neighbor.
 pub fn find(watches: [Watch], now: Moment, rules: Rules) -> List<Group> {
   claim are_groups_of(result, watches, now, rules)
 
@@ -171,7 +173,7 @@ fn roots(watches: [Watch], now: Moment, rules: Rules) -> List<Size> {
     }
   }
 
-  motions = watches.map(watch => motion(watch, now, rules))
+  motions = watches.map(watch => motion(watch, now))
   var joined = graph.UnionFind.new()
   for a, watch in watches {
     for b in 0..a {
@@ -309,10 +311,10 @@ pub spec fn is_yes_right(answer: Verdict, watches: [Watch], groups: [Group]) -> 
 
 // The slope is given the all clear just if every marker is reporting, and is known not to be
 // speeding up.
-pub spec fn is_all_clear(watches: [Watch], now: Moment, rules: Rules) -> Bool {
+pub spec fn is_all_clear(watches: [Watch], now: Moment) -> Bool {
   every watch in watches {
-    watch.is_reporting(now, rules)
-      and watch.has_recent_speed(now, rules)
+    watch.is_reporting(now)
+      and watch.has_recent_speed(now)
       and watch.trend?.behavior is some(:steady | :rain_response | :slowing)
   }
 }
@@ -340,11 +342,11 @@ fn sharers(group: Group, watches: [Watch]) -> List<Size> {
   if members.size >= 2 { members } else { [] }
 }
 
-pub fn verdict(watches: [Watch], groups: [Group], now: Moment, rules: Rules) -> Verdict {
+pub fn verdict(watches: [Watch], groups: [Group], now: Moment) -> Verdict {
   proved require are_separate(groups, watches.size)
 
   claim is_yes_right(result, watches, groups)
-  claim (result is :not_accelerating) == is_all_clear(watches, now, rules)
+  claim (result is :not_accelerating) == is_all_clear(watches, now)
 
   // Acceleration is never left out of the answer.
   claim (result is :shared(_) | :isolated(_))
@@ -368,7 +370,7 @@ pub fn verdict(watches: [Watch], groups: [Group], now: Moment, rules: Rules) -> 
   if not rising.is_empty() { return :too_early(rising) }
 
   in_doubt = indexes_where(watches, watch => {
-    watch.condition(now, rules) is not :measured(:steady | :rain_response | :slowing)
+    watch.condition(now) is not :measured(:steady | :rain_response | :slowing)
   })
 
   if in_doubt.is_empty() { :not_accelerating } else { :unknown(in_doubt) }

@@ -30,8 +30,8 @@ fn watch_on(ground: Ground, marker: Marker) -> Watch {
     :failed_long_ago => failing_on_day_40(at + 20.0)
   })
 
-  var watch = Watch.new(marker, Lamp.new())
-  watch.assess(readings, [Rainfall { at: day(33), depth: 40 }], test_site())
+  var watch = Watch.new(marker, Rules {}, Lamp.new())
+  watch.assess(readings, [Rainfall { at: day(33), depth: 40 }], test_site().levels)
   watch
 }
 
@@ -39,7 +39,7 @@ fn watch_on(ground: Ground, marker: Marker) -> Watch {
 fn slope(grounds: [Ground; 4]) -> (List<Group>, Verdict) {
   watches = List.filled_by(4, at => watch_on(grounds[at], test_site().markers[at]))
   groups = find(watches, day(36), Rules {})
-  (groups, verdict(watches, groups, day(36), Rules {}))
+  (groups, verdict(watches, groups, day(36)))
 }
 
 test "acceleration is shared along a chain of neighbors, and no further" {

@@ -25,30 +25,24 @@ pub type Monitor {
   next_row_due: Moment? = none,
   has_new_rows: Bool = true,
 }
-  claim @watches.size == @site.markers.size
-    and every at, watch in @watches { identical(watch.marker, @site.markers[at]) }
+  claim @watches.size == @site.markers.size and every at, watch in @watches {
+    identical(watch.marker, @site.markers[at]) and identical(watch.rules, @site.rules)
+  }
 
-  claim every watch in @watches { watch.is_sound(@site) }
+  claim every watch in @watches { watch.is_sound(@site.levels) }
   claim groups.are_groups_of(@groups, @watches, @now, @site.rules)
 
   // `advance` skips its work when nothing has changed, and that never leaves a marker out of date.
-  claim @has_new_rows or every watch in @watches {
-    follows_rows(watch, @movement, @now, @next_row_due, @site.rules)
-  }
+  claim @has_new_rows
+    or every watch in @watches { follows_rows(watch, @movement, @now, @next_row_due) }
 
 // It has been given all of its own rows up to `now`, and no others. The rest come at `due` or
 // later.
-spec fn follows_rows(
-  watch: Watch,
-  movement: MovementLog,
-  now: Moment,
-  due: Moment?,
-  rules: Rules,
-) -> Bool {
+spec fn follows_rows(watch: Watch, movement: MovementLog, now: Moment, due: Moment?) -> Bool {
   any rows: List<Reading> {
     any count in 0..=rows.size {
       movement.gives(watch.marker.name, rows)
-        and watch.follows(rows[..count], rules)
+        and watch.follows(rows[..count])
         and (every at in 0..count { rows[at].at <= now })
         and every at in count..rows.size { due is some(first) and now < first <= rows[at].at }
     }
@@ -69,7 +63,9 @@ pub fn Monitor.new(site: Site, lamps: Map<Text, Lamp> = Map()) -> Monitor {
     site,
     movement: MovementLog.new(site.markers.map(marker => marker.name), site.rules.no_reading_mm),
     rain: RainLog.new(),
-    watches: site.markers.map(marker => Watch.new(marker, lamps.get(marker.name) else Lamp.new())),
+    watches: site.markers.map(
+      marker => Watch.new(marker, site.rules, lamps.get(marker.name) else Lamp.new())
+    ),
   }
 }
 
@@ -88,7 +84,7 @@ pub fn Monitor.read_rain(edit self, contents: [u8]) {
 pub spec fn Monitor.carries_on(self, before: Monitor) -> Bool {
   identical(@site, before.site)
     and @watches.size == before.watches.size
-    and every at, watch in @watches { watch.carries_on(before.watches[at], @site) }
+    and every at, watch in @watches { watch.carries_on(before.watches[at], @site.levels) }
 }
 
 // Brings everything up to this time, which is earlier than before if the clock has been set back.
@@ -103,12 +99,12 @@ pub fn Monitor.advance(edit self, now: Moment) {
       invariant @watches.size == (old @watches).size and every at in future { now < at }
       invariant every at in done..@watches.size { identical(@watches[at], (old @watches)[at]) }
       invariant every at in 0..done {
-        @watches[at].carries_on((old @watches)[at], @site)
-          and @watches[at].is_sound(@site)
-          and follows_rows(@watches[at], @movement, now, future.min(), @site.rules)
+        @watches[at].carries_on((old @watches)[at], @site.levels)
+          and @watches[at].is_sound(@site.levels)
+          and follows_rows(@watches[at], @movement, now, future.min())
       }
 
-      assess(edit @watches[done], @movement, @falls, @site, now, edit future)
+      assess(edit @watches[done], @movement, @falls, @site.levels, now, edit future)
     }
 
     (@future_rows, @next_row_due, @has_new_rows) = (future.size, future.min(), false)
@@ -122,19 +118,19 @@ fn assess(
   edit watch: Watch,
   movement: MovementLog,
   falls: [Rainfall],
-  site: Site,
+  levels: [Level],
   now: Moment,
   edit future: List<Moment>,
 ) {
   proved require every at in future { now < at }
 
   claim (old future).is_prefix_of(future) and every at in future { now < at }
-  claim watch.carries_on(old watch, site)
-  claim watch.is_sound(site) and follows_rows(watch, movement, now, future.min(), site.rules)
+  claim watch.carries_on(old watch, levels)
+  claim watch.is_sound(levels) and follows_rows(watch, movement, now, future.min())
 
   future += movement.bare_resets(watch.marker.name).filter(at => at > now)
   readings = up_to(movement.readings(watch.marker.name), now, reading => reading.at, edit future)
-  watch.assess(readings, falls, site)
+  watch.assess(readings, falls, levels)
 }
 
 // Drops the rows at the end that come after `now`, and adds their times to `future`.
@@ -171,7 +167,7 @@ pub fn Monitor.seems_stuck(self, watch: Watch) -> Bool {
 
 pub fn Monitor.verdict(self) -> Verdict {
   claim groups.is_yes_right(result, @watches, @groups)
-  claim (result is :not_accelerating) == groups.is_all_clear(@watches, @now, @site.rules)
+  claim (result is :not_accelerating) == groups.is_all_clear(@watches, @now)
 
-  groups.verdict(@watches, @groups, @now, @site.rules)
+  groups.verdict(@watches, @groups, @now)
 }

@@ -33,7 +33,7 @@ test "a reading with a mistyped year doesn't keep a marker from going silent" {
   readings =
     simulated_readings(5, ground_speed: _ => 1.0) + [Reading { at: day(3650), position: 5 }]
   monitor = monitor_of(movement_csv([("A", readings)]), day(6))
-  expect monitor.watches[0].condition(day(6), monitor.site.rules) is :silent
+  expect monitor.watches[0].condition(day(6)) is :silent
 }
 
 test "acknowledging one marker leaves the others lit" {
@@ -235,8 +235,8 @@ test "a dead instrument whose logger writes -9999 is silent, and keeps its level
 
   var monitor = monitor_of(movement_csv([("A", readings)]), day(45), Rules {})
   monitor.acknowledge(0)
-  expect monitor.watches[0].signal(day(45), Rules {}) == :lit(test_site().levels[0])
-  expect monitor.watches[0].condition(day(45), Rules {}) is :silent
+  expect monitor.watches[0].signal(day(45)) == :lit(test_site().levels[0])
+  expect monitor.watches[0].condition(day(45)) is :silent
 }
 
 test "a logger's stand-in values give the same picture as missing rows" (
@@ -264,8 +264,8 @@ test "a stuck instrument keeps its level if its rows come one at a time, with a 
     monitor.read_movement(movement_csv(["A", "B"].map(name => (name, copy readings[..at + 1]))))
     monitor.advance(readings[at].at)
     monitor.acknowledge(0)
-    expect monitor.watches[0].signal(monitor.now, Rules {}) == :lit(pair_site().levels[0])
-    expect (monitor.watches[0].condition(monitor.now, Rules {}) is :silent) == (at >= 154)
+    expect monitor.watches[0].signal(monitor.now) == :lit(pair_site().levels[0])
+    expect (monitor.watches[0].condition(monitor.now) is :silent) == (at >= 154)
   }
 
   expect monitor.verdict() == :shared([0, 1]) and monitor.watches[0].dates() is not none
@@ -302,8 +302,8 @@ test "an instrument that sticks at a warning level keeps that level, and is neve
     live.advance(hour(ground.hours))
     live.acknowledge(0)
     if ground.hours - stuck_at >= 12 {
-      expect live.watches[0].signal(live.now, Rules {}) == :lit(level)
-      expect live.watches[0].condition(live.now, Rules {}) is :silent
+      expect live.watches[0].signal(live.now) == :lit(level)
+      expect live.watches[0].condition(live.now) is :silent
     }
   }
 }
@@ -335,5 +335,5 @@ test "still ground isn't stuck, though a bad reading's echo is at a level" {
   var readings = simulated_readings(20, ground_speed: _ => 0.0)
   readings[8].position = -8
   monitor = monitor_of(movement_csv([("A", readings)]), day(20))
-  expect monitor.watches[0].condition(day(20), Rules {}) == :measured(:steady)
+  expect monitor.watches[0].condition(day(20)) == :measured(:steady)
 }

@@ -12,7 +12,7 @@ spec fn Monitor.has_reset(self, at: Int, from: Moment, to: Moment) -> Bool {
 
 // Rule 1. A marker has no date unless the full speeds of its own steps have risen for long enough.
 pub proof fn dates_are_earned(monitor: Monitor, at: Size, rules: Rules) {
-  require at < monitor.watches.size, identical(rules, monitor.site.rules)
+  require at < monitor.watches.size, identical(rules, monitor.watches[at].rules)
   require monitor.watches[at].dates() is not none
 
   spec watch = monitor.watches[at]
@@ -72,11 +72,7 @@ pub proof fn resets_light_nothing(before: Monitor, after: Monitor, at: Size) {
     no_step_spans_a_reset(after, at, step)
   }
 
-  speed.no_distance_is_no_speed(
-    watch.all_speeds,
-    watch.steps,
-    after.site.rules.speed_window.duration(),
-  )
+  speed.no_distance_is_no_speed(watch.all_speeds, watch.steps, watch.rules.speed_window.duration())
 }
 
 // Rule 3. Once a speed has reached a level, that or a higher one is shown until there's a full
@@ -85,8 +81,7 @@ pub proof fn levels_stay_lit(monitor: Monitor, at: Size, level: Level, now: Mome
   require at < monitor.watches.size, monitor.site.levels.has(level)
   require lamp.stands_at(monitor.watches[at].all_speeds, level)
 
-  claim monitor.watches[at].signal(now, monitor.site.rules) is :lit(shown)
-    and shown.mm_per_day >= level.mm_per_day
+  claim monitor.watches[at].signal(now) is :lit(shown) and shown.mm_per_day >= level.mm_per_day
 }
 
 // A marker with no row since its lamp's latest speed keeps its level, whatever else the file holds.
@@ -107,11 +102,10 @@ pub proof fn silence_lowers_nothing(before: Monitor, after: Monitor, at: Size, l
 // do.
 pub proof fn silence_is_never_calm(monitor: Monitor, at: Size) {
   require monitor.is_current(), at < monitor.watches.size
-  require monitor.watches[at].signal(monitor.now, monitor.site.rules) is :calm
-    or monitor.verdict() is :not_accelerating
+  require monitor.watches[at].signal(monitor.now) is :calm or monitor.verdict() is :not_accelerating
 
   claim any row in monitor.rows(at) {
-    0s <= monitor.now - row.at <= monitor.site.rules.silent_after.duration()
+    0s <= monitor.now - row.at <= monitor.watches[at].rules.silent_after.duration()
   }
 }
 
@@ -135,13 +129,12 @@ pub proof fn nobody_is_grouped_alone(monitor: Monitor, group: Group, at: Size) {
 // Rule 9. Neither "calm" nor "NO" is said on less than `sustained_after` of a marker's full speeds.
 pub proof fn calm_takes_time(monitor: Monitor, at: Size) {
   require at < monitor.watches.size
-  require monitor.watches[at].signal(monitor.now, monitor.site.rules) is :calm
-    or monitor.verdict() is :not_accelerating
+  require monitor.watches[at].signal(monitor.now) is :calm or monitor.verdict() is :not_accelerating
 
   spec full = monitor.watches[at].all_speeds.filter(measured => not measured.is_partial)
   claim full.first() is some(first)
     and full.last() is some(latest)
-    and latest.read_at - first.read_at >= monitor.site.rules.sustained_after.duration()
+    and latest.read_at - first.read_at >= monitor.watches[at].rules.sustained_after.duration()
 }
 
 // "NO" is never said over a marker that's clearly moving uphill, unless it's doing so steadily.
@@ -151,5 +144,5 @@ pub proof fn uphill_is_not_slowing(monitor: Monitor, at: Size) {
   spec watch = monitor.watches[at]
   claim watch.trend?.behavior is some(:steady)
     or (watch.speeds.last() is some(latest)
-      and latest.mm_per_day.units >= -2 * monitor.site.rules.noise_mm_per_day.units)
+      and latest.mm_per_day.units >= -2 * watch.rules.noise_mm_per_day.units)
 }

@@ -1,6 +1,6 @@
 // Tells an instrument that has stuck, as at the end of its travel, from ground that stands still.
 import ./lamp
-import ./site { Rules, Site }
+import ./site { Level, Rules }
 import ./speed { Speed }
 import ./track { Reading, Step }
 
@@ -59,10 +59,10 @@ fn last_speed(readings: [Reading], rules: Rules) -> Speed? {
 
 // The readings end in a run that begins at `first`. Its first speed decides, so that still ground
 // isn't called stuck when an old wobble leaves the window. Returns the reading that it stuck at.
-fn find_stuck(readings: [Reading], first: Size, site: Site) -> Size? {
+fn find_stuck(readings: [Reading], first: Size, rules: Rules, levels: [Level]) -> Size? {
   require first < readings.size
 
-  spec limit = site.rules.silent_after.duration()
+  spec limit = rules.silent_after.duration()
   claim if result is some(at) {
     first <= at < readings.size and readings[readings.size - 1].at - readings[at].at >= limit
   }
@@ -71,10 +71,10 @@ fn find_stuck(readings: [Reading], first: Size, site: Site) -> Size? {
     if at > first and readings[at].at == readings[first].at { continue }
 
     lasted = readings[readings.size - 1].at - readings[at].at
-    if lasted < site.rules.silent_after.duration() { return none }
+    if lasted < rules.silent_after.duration() { return none }
 
-    speed = last_speed(readings[..at + 1], site.rules) else continue
-    return if site.levels.any(level => lamp.reaches(speed, level)) { at } else { none }
+    speed = last_speed(readings[..at + 1], rules) else continue
+    return if levels.any(level => lamp.reaches(speed, level)) { at } else { none }
   }
 
   none
@@ -82,17 +82,17 @@ fn find_stuck(readings: [Reading], first: Size, site: Site) -> Size? {
 
 // Leaves out the repeats of a reading whose speed is at a level, if they last for `silent_after`.
 // That speed is found without the repeats that have been left out before it.
-pub fn without_repeats(readings: [Reading], site: Site) -> Heard {
+pub fn without_repeats(readings: [Reading], rules: Rules, levels: [Level]) -> Heard {
   proved require track.are_sorted(readings)
 
-  claim result.is_from(readings, site.rules) and track.are_sorted(result.readings)
+  claim result.is_from(readings, rules) and track.are_sorted(result.readings)
 
   var kept = List<Reading>(), is_stuck = false, next = 0
   spec var rows = List<Int>()
   while next < readings.size {
     (first, end) = (kept.size, end_of_run(readings, next))
     kept.extend(readings[next..end])
-    stuck_at = find_stuck(kept, first, site)
+    stuck_at = find_stuck(kept, first, rules, levels)
     if stuck_at is some(at) { kept.truncate(at + 1) }
     spec rows = rows + range_list(next, next + kept.size - first)
     (is_stuck, next) = (stuck_at is not none, end)

@@ -108,8 +108,7 @@ fn lamps(monitor: Monitor) {
     runs.push(Run { text: " ! {waiting} to acknowledge ", style: styles.rising })
   }
 
-  silent =
-    monitor.watches.count(watch => watch.condition(monitor.now, monitor.site.rules) is :silent)
+  silent = monitor.watches.count(watch => watch.condition(monitor.now) is :silent)
   if silent > 0 {
     runs.push(Run { text: " {silent} silent", style: styles.missing })
   }
@@ -169,7 +168,7 @@ fn marker_table(edit focus: Focus, monitor: Monitor, table_width: Size, height: 
 
 fn cell(monitor: Monitor, at: Size, column: Column) -> Run {
   watch = monitor.watches[at]
-  condition = watch.condition(monitor.now, monitor.site.rules)
+  condition = watch.condition(monitor.now)
   style = if condition is :measured(_) { Style {} } else { styles.muted }
   match column {
     :marker => Run { text: watch.marker.name }
@@ -195,7 +194,7 @@ fn cell(monitor: Monitor, at: Size, column: Column) -> Run {
 }
 
 fn level_cell(monitor: Monitor, watch: Watch) -> Run {
-  match watch.signal(monitor.now, monitor.site.rules) {
+  match watch.signal(monitor.now) {
     :lit(level) => Run {
       text: "{if is_unacknowledged(watch) { "! " } else { "" }}{level.name}",
       style: styles.of_level(level, monitor.site, is_unacknowledged(watch)),

@@ -286,7 +286,7 @@ test "a latest reading that's low only pauses a failing slope, even if it points
 test "a failing slope keeps its trend and its onset after a low reading" {
   onset = pair_screen(failing_slope()).monitor.watches[0].onset() else panic("it's accelerating")
   for watch in pair_screen(with_low_reading(each(12, 36, 72, 144), 8)).monitor.watches {
-    expect watch.condition(day(40), pair_site().rules) is :measured(:accelerating | :paused)
+    expect watch.condition(day(40)) is :measured(:accelerating | :paused)
     expect watch.onset() is some(found) and (found - onset).abs() <= 24h
   }
 }

@@ -2,7 +2,7 @@
 import ./forecast { DateRange, Fit, Projection, counted }
 import ./lamp { Lamp }
 import ./rain { Rainfall }
-import ./site { Level, Marker, Rules, Site }
+import ./site { Level, Marker, Rules }
 import ./speed { Speed }
 import ./stuck { Heard }
 import ./track { Reading, Step }
@@ -10,6 +10,7 @@ import ./trend { Behavior, Trend }
 
 pub type Watch {
   pub readonly marker: Marker,
+  pub readonly rules: Rules,
   pub readonly lamp: Lamp,
   pub readonly last_read_at: Moment? = none,
   // Its rows since then only repeat that one's value, and don't count.
@@ -31,26 +32,28 @@ pub type Condition =
   | unmeasured  // It reports, but has no recent full speed, as after a start or repeated resets.
   | measured(Behavior)
 
-pub fn Watch.new(marker: Marker, lamp: Lamp) -> Watch { Watch { marker, lamp } }
+pub fn Watch.new(marker: Marker, rules: Rules, lamp: Lamp) -> Watch {
+  Watch { marker, rules, lamp }
+}
 
 // Its steps and its last contact are those of these readings, apart from long runs of repeats.
-pub spec fn Watch.follows(self, readings: [Reading], rules: Rules) -> Bool {
+pub spec fn Watch.follows(self, readings: [Reading]) -> Bool {
   are_unbroken = every step in @steps { stuck.has_no_mark(step, readings) }
   track.are_in_order(@steps) and are_unbroken and any heard: Heard {
-    heard.is_from(readings, rules)
+    heard.is_from(readings, @rules)
       and @last_read_at == heard.readings.last()?.at
       and @is_stuck == heard.is_stuck
-      and track.are_steps_of(@steps, heard.readings, rules.reset_drop_mm)
+      and track.are_steps_of(@steps, heard.readings, @rules.reset_drop_mm)
   }
 }
 
 // Its speeds are those of its steps, its lamp has been given them all, and its dates are earned.
-pub spec fn Watch.is_sound(self, site: Site) -> Bool {
-  has_risen = forecast.has_risen(counted(@speeds, site.rules.spacing()), site.rules.rising_readings)
-  speed.are_speeds_of(@all_speeds, @steps, site.rules.speed_window.duration())
-    and @lamp.covers(@all_speeds, site.levels)
+pub spec fn Watch.is_sound(self, levels: [Level]) -> Bool {
+  has_risen = forecast.has_risen(counted(@speeds, @rules.spacing()), @rules.rising_readings)
+  speed.are_speeds_of(@all_speeds, @steps, @rules.speed_window.duration())
+    and @lamp.covers(@all_speeds, levels)
     and not @lamp.is_outdated_by(@all_speeds)
-    and (if @trend is some(found) { found.fits(@speeds, site.rules) })
+    and (if @trend is some(found) { found.fits(@speeds, @rules) })
     and match @projection {
       some(:dated(_, _) | :no_line_falls) => has_risen
       some(:too_few_rises(_)) => not has_risen
@@ -59,34 +62,34 @@ pub spec fn Watch.is_sound(self, site: Site) -> Bool {
 }
 
 // It's the same marker, and its lamp has changed only as its speeds allow.
-pub spec fn Watch.carries_on(self, before: Watch, site: Site) -> Bool {
-  identical(@marker, before.marker) and @lamp.carries_on(before.lamp, @all_speeds, site.levels)
+pub spec fn Watch.carries_on(self, before: Watch, levels: [Level]) -> Bool {
+  identical(@marker, before.marker)
+    and identical(@rules, before.rules)
+    and @lamp.carries_on(before.lamp, @all_speeds, levels)
 }
 
 // Starts over from all of the marker's readings, in order of time. Only the lamp carries on.
-pub fn Watch.assess(edit self, readings: [Reading], falls: [Rainfall], site: Site) {
+pub fn Watch.assess(edit self, readings: [Reading], falls: [Rainfall], levels: [Level]) {
   proved require track.are_sorted(readings)
 
-  claim @follows(readings, site.rules) and @is_sound(site) and @carries_on(old self, site)
-  claim @speeds.is_empty() or @trend == trend.classify(@speeds, falls, site.rules)
+  claim @follows(readings) and @is_sound(levels) and @carries_on(old self, levels)
+  claim @speeds.is_empty() or @trend == trend.classify(@speeds, falls, @rules)
 
-  heard = stuck.without_repeats(readings, site)
+  heard = stuck.without_repeats(readings, @rules, levels)
   (@last_read_at, @is_stuck) = (heard.readings.last()?.at, heard.is_stuck)
-  @steps = track.steps(heard.readings, site.rules.reset_drop_mm)
-  proof stuck.skips_no_mark(heard, readings, @steps, site.rules)
-  var speeds = speed.speeds(@steps, site.rules.speed_window.duration())
-  @lamp.observe(speeds, site.levels)
+  @steps = track.steps(heard.readings, @rules.reset_drop_mm)
+  proof stuck.skips_no_mark(heard, readings, @steps, @rules)
+  var speeds = speed.speeds(@steps, @rules.speed_window.duration())
+  @lamp.observe(speeds, levels)
   @all_speeds = proof_only(speeds)
   @latest_speed = speeds.last()
 
   speeds.retain(speed => not speed.is_partial)
   @speeds = speeds
-  @trend = if @speeds.is_empty() { none } else { trend.classify(@speeds, falls, site.rules) }
+  @trend = if @speeds.is_empty() { none } else { trend.classify(@speeds, falls, @rules) }
   @projection = none
-  if @trend is some(found)
-      and deserves_date(found.behavior, @speeds[@speeds.size - 1], site.levels) {
-    @projection =
-      forecast.project(@speeds, found.began, site.rules.rising_readings, site.rules.spacing())
+  if @trend is some(found) and deserves_date(found.behavior, @speeds[@speeds.size - 1], levels) {
+    @projection = forecast.project(@speeds, found.began, @rules.rising_readings, @rules.spacing())
   }
 }
 
@@ -107,8 +110,8 @@ pub spec fn Watch.differs_only_in_lamp(self, other: Watch) -> Bool {
 pub fn Watch.acknowledge(edit self) {
   claim @lamp.unacknowledged.is_empty() and @lamp.last_level == old @lamp.last_level
   claim @differs_only_in_lamp(old self)
-  claim every site: Site {
-    if (old self).is_sound(site) { @is_sound(site) }
+  claim every levels: List<Level> {
+    if (old self).is_sound(levels) { @is_sound(levels) }
   }
 
   @lamp.acknowledge()
@@ -142,22 +145,22 @@ pub fn Watch.onset(self) -> Moment? {
 }
 
 // A reading has come in within the time that the team allows, and the instrument isn't stuck.
-pub spec fn Watch.is_reporting(self, now: Moment, rules: Rules) -> Bool {
-  not @is_stuck and @last_read_at is some(at) and now - at <= rules.silent_after.duration()
+pub spec fn Watch.is_reporting(self, now: Moment) -> Bool {
+  not @is_stuck and @last_read_at is some(at) and now - at <= @rules.silent_after.duration()
 }
 
-pub spec fn Watch.has_recent_speed(self, now: Moment, rules: Rules) -> Bool {
+pub spec fn Watch.has_recent_speed(self, now: Moment) -> Bool {
   @latest_speed is some(latest)
     and not latest.is_partial
-    and now - latest.read_at <= rules.silent_after.duration()
+    and now - latest.read_at <= @rules.silent_after.duration()
 }
 
-pub fn Watch.condition(self, now: Moment, rules: Rules) -> Condition {
-  claim (result is :silent) == (not @is_reporting(now, rules))
-  claim (result is :measured(_)) == (@is_reporting(now, rules) and @has_recent_speed(now, rules))
+pub fn Watch.condition(self, now: Moment) -> Condition {
+  claim (result is :silent) == (not @is_reporting(now))
+  claim (result is :measured(_)) == (@is_reporting(now) and @has_recent_speed(now))
   claim if result is :measured(behavior) { @trend?.behavior == behavior }
 
-  limit = rules.silent_after.duration()
+  limit = @rules.silent_after.duration()
   if @is_stuck or now - (@last_read_at else return :silent) > limit { return :silent }
 
   latest = @latest_speed else return :unmeasured
@@ -168,13 +171,10 @@ pub fn Watch.condition(self, now: Moment, rules: Rules) -> Condition {
 // What stands in the level's place on the screen.
 pub type Signal = lit(Level) | calm | unlit
 
-pub fn Watch.signal(self, now: Moment, rules: Rules) -> Signal {
-  claim if result is :calm {
-    @is_reporting(now, rules) and @lamp.unacknowledged.is_empty()
-  }
+pub fn Watch.signal(self, now: Moment) -> Signal {
+  claim if result is :calm { @is_reporting(now) and @lamp.unacknowledged.is_empty() }
 
-  claim (result is :calm)
-    == (@lamp.level() is none and @condition(now, rules) is :measured(:steady))
+  claim (result is :calm) == (@lamp.level() is none and @condition(now) is :measured(:steady))
 
   // However late it is, the last level or a higher one is shown.
   claim if @lamp.last_level is some(last) {
@@ -186,5 +186,5 @@ pub fn Watch.signal(self, now: Moment, rules: Rules) -> Signal {
   }
 
   if @lamp.level() is some(level) { return :lit(level) }
-  if @condition(now, rules) is :measured(:steady) { :calm } else { :unlit }
+  if @condition(now) is :measured(:steady) { :calm } else { :unlit }
 }

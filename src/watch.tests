@@ -4,37 +4,34 @@ import ./site { Millimeters }
 fn watch_of(readings: [Reading]) -> Watch {
   require readings.map(reading => reading.at).is_sorted()
 
-  var watch = Watch.new(test_site().markers[0], Lamp.new())
-  watch.assess(readings, [Rainfall { at: day(20), depth: 40 }], test_site())
+  var watch = Watch.new(test_site().markers[0], Rules {}, Lamp.new())
+  watch.assess(readings, [Rainfall { at: day(20), depth: 40 }], test_site().levels)
   watch
 }
 
-fn Watch.signal_at(self, now: Moment) -> Signal { @signal(now, Rules {}) }
-
 test "a creeping marker is calm until the moment that it's silent" {
   watch = watch_of(simulated_readings(10, ground_speed: _ => 1.0))
-  expect watch.signal_at(day(10) + 12h) is :calm and watch.dates() is none
-  expect watch.signal_at(day(10) + 12h + 1s) is :unlit
-  expect watch.condition(day(10) + 12h + 1s, Rules {}) is :silent
+  expect watch.signal(day(10) + 12h) is :calm and watch.dates() is none
+  expect watch.signal(day(10) + 12h + 1s) is :unlit
+  expect watch.condition(day(10) + 12h + 1s) is :silent
 }
 
 test "a marker that goes silent keeps its level and its dates, even once acknowledged" {
   var watch = watch_of(simulated_readings(36, ground_speed: failing_on_day_40))
   watch.acknowledge()
-  expect watch.signal_at(day(400)) == :lit(test_site().levels[0]) and watch.dates() is not none
+  expect watch.signal(day(400)) == :lit(test_site().levels[0]) and watch.dates() is not none
 
-  watch.assess([], [], test_site())
-  expect watch.signal_at(day(400)) == :lit(test_site().levels[0])
+  watch.assess([], [], test_site().levels)
+  expect watch.signal(day(400)) == :lit(test_site().levels[0])
 }
 
 test "a marker with no speed to go by isn't calm" {
-  expect watch_of([]).condition(hour(0), Rules {}) is :silent
-  expect watch_of(simulated_readings(1, 1, ground_speed: _ => 1.0)[..6]).signal_at(hour(5))
-    is :unlit
+  expect watch_of([]).condition(hour(0)) is :silent
+  expect watch_of(simulated_readings(1, 1, ground_speed: _ => 1.0)[..6]).signal(hour(5)) is :unlit
 
   var readings = simulated_readings(10, ground_speed: _ => 1.0)
   for edit reading in readings[30..] { reading.is_reset = true }
-  expect watch_of(readings).condition(day(10), Rules {}) is :unmeasured
+  expect watch_of(readings).condition(day(10)) is :unmeasured
 }
 
 test "a reset in the middle of acceleration keeps the trend and its dates" (at: u8, zero: i16) {

@@ -94,9 +94,7 @@ table doubt(state: Condition) -> Doubt? {
 // A sentence for each reason, which names the markers that it's true of.
 fn reasons(monitor: Monitor, markers: [Size]) -> Text {
   sentences = Doubt.all.filter_map(reason => {
-    named = markers.filter(at => {
-      doubt(monitor.watches[at].condition(monitor.now, monitor.site.rules)) == reason
-    })
+    named = markers.filter(at => { doubt(monitor.watches[at].condition(monitor.now)) == reason })
 
     if named.is_empty() { none } else { "{reason.opening} {names(monitor, named)}." }
   })

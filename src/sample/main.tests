@@ -11,7 +11,7 @@ test "the sample shows each kind of marker" {
   expect monitor.movement.feed.refused.is_empty() and monitor.rain.feed.refused.is_empty()
   expect monitor.verdict() == :shared([0, 1, 2]) and monitor.groups == [[0, 1, 2], [3, 4], [5, 6]]
   expect monitor.watches[3].trend?.behavior == :rain_response
-  expect monitor.watches[7].condition(monitor.now, monitor.site.rules) is :silent
+  expect monitor.watches[7].condition(monitor.now) is :silent
 }
 
 test "a real site isn't overwritten" {
