@@ -26,9 +26,13 @@ fn sentences(watch: Watch, monitor: Monitor) -> List<Text> {
     "Reached {worst.level.name} on {words.date_and_time(worst.began, monitor.now)}."
   })
 
-  [warning, contact(watch, monitor), movement(watch, monitor.now), why_no_date(watch)].filter_map(
-    sentence => sentence
-  )
+  [
+    warning,
+    contact(watch, monitor),
+    movement(watch, monitor.now),
+    why_no_date(watch),
+    watch.marker.instrument.map(kind => "Instrument: {kind}."),
+  ].filter_map(sentence => sentence)
 }
 
 fn contact(watch: Watch, monitor: Monitor) -> Text? {

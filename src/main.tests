@@ -284,3 +284,23 @@ test "if a second copy starts just as saved/ is deleted, only one of the two sav
     expect exit_after(second, "q") == 0
   })
 }
+
+test "it names a kind that's unknown, sets neighbor_m or breaks a limit" with scenarios {
+  on_hill(() => {
+    (named, rules, reason) = each(
+      ("prisim", "", "isn't in instruments"),
+      ("prism", `"neighbor_m": 80`, "neighbor_m"),
+      ("prism", `"speed_window": "49h"`, "at least twice"),
+      ("prism", `"rising_readings": 1`, "at least 2"),
+      ("prism", `"silent_afterr": "1h"`, "silent_afterr"),
+    )
+
+    with_kind = site_json.replace(`"east_m"`, "\"instrument\": \"{named}\", \"east_m\"")
+    write_file(
+      "hill/site.json",
+      with_kind.replace("]}", "], \"instruments\": \{\"prism\": \{{rules}}}}"),
+    )
+    message = refusal()
+    expect message.contains(named) and message.contains(reason)
+  })
+}

@@ -26,7 +26,8 @@ pub type Monitor {
   has_new_rows: Bool = true,
 }
   claim @watches.size == @site.markers.size and every at, watch in @watches {
-    identical(watch.marker, @site.markers[at]) and identical(watch.rules, @site.rules)
+    identical(watch.marker, @site.markers[at])
+      and identical(watch.rules, @site.rules_of(watch.marker))
   }
 
   claim every watch in @watches { watch.is_sound(@site.levels) }
@@ -61,10 +62,12 @@ pub fn Monitor.new(site: Site, lamps: Map<Text, Lamp> = Map()) -> Monitor {
 
   Monitor {
     site,
-    movement: MovementLog.new(site.markers.map(marker => marker.name), site.rules.no_reading_mm),
+    movement: MovementLog.new(
+      site.markers.map(marker => (marker.name, site.rules_of(marker).no_reading_mm))
+    ),
     rain: RainLog.new(),
     watches: site.markers.map(
-      marker => Watch.new(marker, site.rules, lamps.get(marker.name) else Lamp.new())
+      marker => Watch.new(marker, site.rules_of(marker), lamps.get(marker.name) else Lamp.new())
     ),
   }
 }

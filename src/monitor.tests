@@ -3,7 +3,7 @@ import ./helpers {
   day, failing_on_day_40, hour, movement_csv, pair_site, pulse, simulated_readings, stuck_slope,
   test_site,
 }
-import ./site { Millimeters }
+import ./site { Kind, Millimeters }
 
 fn monitor_of(contents: Str, now: Moment, rules: Rules = test_site().rules) -> Monitor {
   var monitor = Monitor.new(Site { ..test_site(), rules })
@@ -336,4 +336,29 @@ test "still ground isn't stuck, though a bad reading's echo is at a level" {
   readings[8].position = -8
   monitor = monitor_of(movement_csv([("A", readings)]), day(20))
   expect monitor.watches[0].condition(day(20)) == :measured(:steady)
+}
+
+// Only A is of this kind.
+fn with_kind(kind: Kind, contents: Str, now: Moment) -> Monitor {
+  var site = pair_site()
+  site.instruments["other"] = kind
+  site.markers[0].instrument = "other"
+  var monitor = Monitor.new(site)
+  monitor.read_movement(contents)
+  monitor.advance(now)
+  monitor
+}
+
+test "each kind has its own stand-ins, even once the file has been replaced" {
+  rows = ["A,7999", "B,7999", "A,-9999", "B,-9999"].map(row => "{day(1)},{row}\n").join("")
+  var monitor = with_kind(Kind { no_reading_mm: [7999] }, "time,marker,mm,event\nold\n", day(1))
+  monitor.read_movement("time,marker,mm,event\n{rows}")
+  expect monitor.movement.feed.refused.map(refused => refused.line_number) == [2, 5]
+}
+
+test "neighbors of different kinds creep together only if each is above its own noise" {
+  creep = simulated_readings(10, ground_speed: _ => 0.5)
+  contents = movement_csv([("A", creep), ("B", creep)])
+  expect with_kind(Kind { noise_mm_per_day: 0.4 }, contents, day(10)).groups == [[0, 1]]
+  expect with_kind(Kind { noise_mm_per_day: 0.7 }, contents, day(10)).groups.is_empty()
 }

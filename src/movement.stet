@@ -4,6 +4,8 @@ import ./site { Millimeters, Name }
 import ./track { Position, Reading }
 
 type Instrument {
+  // What its logger writes when it doesn't answer.
+  stand_ins: List<Millimeters>,
   readings: List<Reading> = [],  // in the file's order
   // Resets that came with no usable reading.
   bare_resets: List<Moment> = [],
@@ -11,18 +13,13 @@ type Instrument {
   is_reset_pending: Bool = false,
 }
 
-pub type MovementLog {
-  pub readonly feed: Feed,
-  instruments: Map<Text, Instrument>,
-  // What a logger writes when its instrument doesn't answer.
-  stand_ins: List<Millimeters>,
-}
+pub type MovementLog { pub readonly feed: Feed, instruments: Map<Text, Instrument> }
 
-pub fn MovementLog.new(markers: [Name], stand_ins: [Millimeters] = []) -> MovementLog {
+// Each marker comes with its logger's stand-ins.
+pub fn MovementLog.new(markers: [(Name, List<Millimeters>)]) -> MovementLog {
   MovementLog {
     feed: Feed.new(),
-    instruments: Map.of(markers, name => (name, Instrument {})),
-    stand_ins,
+    instruments: Map.of(markers, ((name, stand_ins)) => (name, Instrument { stand_ins })),
   }
 }
 
@@ -30,13 +27,15 @@ pub fn MovementLog.new(markers: [Name], stand_ins: [Millimeters] = []) -> Moveme
 pub fn MovementLog.read(edit self, contents: [u8]) {
   if not @feed.is_continued_by(contents) {
     @feed = Feed.new()
-    for _, edit instrument in @instruments { instrument = Instrument {} }
+    for _, edit instrument in @instruments {
+      instrument = Instrument { stand_ins: instrument.stand_ins }
+    }
   }
 
   @feed.read(contents, ["marker", "time", "mm", "event"], row => {
     note_stray_resets(edit @instruments, row)
     edit instrument = @instruments.get(row.cells[0]) else fail Refusal.unknown_marker
-    instrument.add_row(row, @stand_ins)
+    instrument.add_row(row)
   })
 }
 
@@ -69,7 +68,7 @@ fn parse_reading(row: Row, stand_ins: [Millimeters]) -> Reading? {
   Reading { at, position, is_reset }
 }
 
-fn Instrument.add_row(edit self, row: Row, stand_ins: [Millimeters]) {
+fn Instrument.add_row(edit self, row: Row) {
   require row.cells.size == 4
 
   // A row is used or refused, and nothing that came before it is lost.
@@ -88,7 +87,7 @@ fn Instrument.add_row(edit self, row: Row, stand_ins: [Millimeters]) {
           and @bare_resets.any(at => next.at <= at < before.at)))
   }
 
-  parsed = parse_reading(row, stand_ins) catch reason {
+  parsed = parse_reading(row, @stand_ins) catch reason {
     // If this row told of a reset, dropping it would turn the reset into movement.
     if row.is_damaged or not row.cells[3].is_empty() { @add_bare_reset(row) }
     fail reason

@@ -11,7 +11,7 @@ fn log_of(rows: [Str]) -> MovementLog {
     contents.add("{at},{rest else ""}\n")
   }
 
-  var log = MovementLog.new(["A", "B"])
+  var log = MovementLog.new([("A", []), ("B", [])])
   log.read(contents)
   log
 }
@@ -57,7 +57,7 @@ test "a bad row with no event loses no movement" {
 }
 
 test "a file with no event column is refused, since its resets would be missed" {
-  var log = MovementLog.new(["A"])
+  var log = MovementLog.new([("A", [])])
   log.read("time,marker,mm,note\n2027-01-01T00:00:00Z,A,1,reset\n")
   expect log.feed.refused[0].reason is :bad_header and log.readings("A").is_empty()
 }
@@ -143,7 +143,7 @@ test "damage to the rows of resets neither adds movement nor loses any" (
   }
 
   if is_newest_first { lines.reverse() }
-  var log = MovementLog.new(["A", "B"])
+  var log = MovementLog.new([("A", []), ("B", [])])
   log.read("{line_of("time", "marker", "mm,event", columns_are_swapped)}\n{lines.join("\n")}\n")
   steps = track.steps(log.readings("A"), 10)
   expect steps.size == expected and steps.all(step => step.distance == 1)

@@ -1,5 +1,6 @@
 // The team's description of their hillside: its markers, their warning levels and their rules.
 import json { Json }
+import system
 import time { NanoDuration }
 
 pub type Millimeters = Decimal(3)
@@ -17,7 +18,7 @@ type Meters = F64 where it >= 0.0, "can't be negative"
 // Two rises take three speeds, which are the fewest that can disagree with a straight line.
 pub type RiseCount = Size where it >= 2, "must be at least 2"
 
-pub data Marker { name: Name, east_m: F64, north_m: F64 }
+pub data Marker { name: Name, east_m: F64, north_m: F64, instrument: Text? = none }
 
 // A marker is at this level when it moves this fast, or faster.
 pub data Level { name: Name, mm_per_day: Threshold }
@@ -36,13 +37,78 @@ pub data Rules {
   rain_lag: Period = NanoDuration.of(48h),
   neighbor_m: Meters = 50.0,
 }
-  // Averaging stretches any sudden change of speed over one window, which mustn't look sustained.
-  where sustained_after.ns / 2 >= speed_window.ns,
+  where outlasts_averaging(sustained_after, speed_window),
     "sustained_after must be at least twice speed_window"
+
+// Averaging stretches any sudden change of speed over one window, which mustn't look sustained.
+fn outlasts_averaging(sustained_after: Period, speed_window: Period) -> Bool {
+  sustained_after.ns / 2 >= speed_window.ns
+}
 
 pub fn Rules.spacing(self) -> Duration? { @rise_spacing.map(period => period.duration()) }
 
-pub data Site { name: Name, markers: Markers, levels: Levels, rules: Rules = Rules {} }
+// The rules that a kind of instrument sets for itself.
+pub data Kind {
+  rising_readings: RiseCount? = none,
+  rise_spacing: Period? = none,
+  speed_window: Period? = none,
+  sustained_after: Period? = none,
+  silent_after: Period? = none,
+  noise_mm_per_day: Noise? = none,
+  reset_drop_mm: Distance? = none,
+  no_reading_mm: List<Millimeters>? = none,
+  rain_mm: Distance? = none,
+  rain_lag: Period? = none,
+  neighbor_m: Meters? = none,  // only read so that it can be refused with a reason
+}
+
+pub data BadKind { kind: Text, reason: LogLine }
+
+BadKind is Shown {
+  fn text(self) -> LogLine { "the kind of instrument {@kind} {@reason}" }
+}
+
+pub data Site {
+  name: Name,
+  markers: Markers,
+  levels: Levels,
+  rules: Rules = Rules {},
+  instruments: Map<Text, Kind> = Map(),
+}
+
+// Rule by rule, these are the kind's, or else the site's.
+fn Site.rules_of_kind(self, name: Str) -> Rules {
+  kind = @instruments.get(name) else fail BadKind { kind: name, reason: "isn't in instruments" }
+  if kind.neighbor_m is not none {
+    fail BadKind { kind: name, reason: "can't set neighbor_m, which is the whole site's" }
+  }
+
+  speed_window = kind.speed_window else @rules.speed_window
+  sustained_after = kind.sustained_after else @rules.sustained_after
+  if not outlasts_averaging(sustained_after, speed_window) {
+    fail BadKind { kind: name, reason: "needs a sustained_after of at least twice speed_window" }
+  }
+
+  Rules {
+    rising_readings: kind.rising_readings else @rules.rising_readings,
+    rise_spacing: kind.rise_spacing else @rules.rise_spacing,
+    speed_window,
+    sustained_after,
+    silent_after: kind.silent_after else @rules.silent_after,
+    noise_mm_per_day: kind.noise_mm_per_day else @rules.noise_mm_per_day,
+    reset_drop_mm: kind.reset_drop_mm else @rules.reset_drop_mm,
+    no_reading_mm: kind.no_reading_mm else @rules.no_reading_mm,
+    rain_mm: kind.rain_mm else @rules.rain_mm,
+    rain_lag: kind.rain_lag else @rules.rain_lag,
+    neighbor_m: @rules.neighbor_m,
+  }
+}
+
+// The rules that one of the site's markers is judged by.
+pub fn Site.rules_of(self, marker: Marker) -> Rules {
+  kind = marker.instrument else return @rules
+  @rules_of_kind(kind) catch _ { panic("every kind was checked when site.json was read") }
+}
 
 type Markers = List<Marker>
   where are_distinct(it.map(marker => marker.name)),
@@ -63,5 +129,18 @@ fn are_ascending(levels: [Level]) -> Bool {
 
 // A misspelled rule is refused, since it would otherwise quietly take its default.
 pub fn Site.from_json(contents: [u8]) -> Site {
-  json.decode_strict<Site>(contents, accepts_non_finite: false)
+  site = json.decode_strict<Site>(contents, accepts_non_finite: false) catch e {
+    // Its own message would have a * for the kind's name.
+    if e.path.starts_with("instruments") {
+      fail e.with_logged_path("{system.unquoted_line(e.path)}")
+    }
+
+    fail e
+  }
+
+  for kind in site.instruments.keys() + site.markers.filter_map(marker => marker.instrument) {
+    _ = site.rules_of_kind(kind)
+  }
+
+  site
 }

@@ -49,3 +49,55 @@ test "the team's stand-in values replace the usual one" {
   expect site_with().rules.no_reading_mm == [-9999]
   expect site_with(rules: `"no_reading_mm":[7999,-99.9]`).rules.no_reading_mm == [7999, -99.9]
 }
+
+fn site_with_prism(prism: Str, rules: Str = "", named: Str = "prism") -> Site {
+  marker = one_marker.replace("}", ",\"instrument\":\"{named}\"}")
+  Site.from_json(
+    "\{\"name\":\"Hill\",\"markers\":[{marker},{one_marker.replace("A", "B")}],"
+      + "\"levels\":[{one_level}],\"rules\":\{{rules}},\"instruments\":\{\"prism\":\{{prism}}}}"
+  )
+}
+
+// Two values for each rule that a kind may set, neither of them its default.
+const choices: List<(Text, Text, Text)> = [
+  ("rising_readings", "5", "6"),
+  ("rise_spacing", `"1h"`, `"2h"`),
+  ("speed_window", `"3h"`, `"4h"`),
+  ("sustained_after", `"100h"`, `"200h"`),
+  ("silent_after", `"5h"`, `"6h"`),
+  ("noise_mm_per_day", "0.5", "0.7"),
+  ("reset_drop_mm", "20", "30"),
+  ("no_reading_mm", "[7999]", "[]"),
+  ("rain_mm", "40", "50"),
+  ("rain_lag", `"7h"`, `"8h"`),
+]
+
+test "rule by rule, a marker follows its kind, then the site, then the default" (
+  is_set: [(Bool, Bool); 10],
+) {
+  var of_site: List<Text> = [`"neighbor_m":70`], of_kind = List<Text>(), expected = copy of_site
+  for at, (rule, site_value, kind_value) in choices {
+    (by_site, by_kind) = is_set[at]
+    if by_site { of_site.push("\"{rule}\":{site_value}") }
+    if by_kind { of_kind.push("\"{rule}\":{kind_value}") }
+    if by_site or by_kind {
+      expected.push("\"{rule}\":{if by_kind { kind_value } else { site_value }}")
+    }
+  }
+
+  site = site_with_prism(of_kind.join(","), of_site.join(","))
+  expect site.rules_of(site.markers[0]) == site_with(rules: expected.join(",")).rules
+  expect site.rules_of(site.markers[1]) == site_with(rules: of_site.join(",")).rules
+}
+
+test "a kind is checked against the site's rules, even if no marker names it" {
+  expect site_with_prism(`"speed_window":"49h"`, `"sustained_after":"98h"`).instruments.size == 1
+  expect site_with_prism(`"sustained_after":"50h"`, `"speed_window":"26h"`) fails BadKind {
+    kind: "prism",
+    ..,
+  }
+
+  unused =
+    json.encode(site_with()).replace(`"instruments":{}`, `"instruments":{"gps":{"neighbor_m":9}}`)
+  expect Site.from_json(unused) fails BadKind { kind: "gps", .. }
+}

@@ -1,9 +1,10 @@
 // A Session runs the view with no terminal.
+import time { NanoDuration }
 import ./helpers {
   day, failing_on_day_40, failing_slope, movement_csv, pair_site, pulse, readings_of,
   simulated_readings, stuck_slope, test_site,
 }
-import ./site { Level, Marker, Millimeters, Site }
+import ./site { Kind, Level, Marker, Millimeters, Site }
 import ./track
 
 const down = "\x1b[B"
@@ -394,4 +395,19 @@ test "whatever the names, a row has all its other cells whole, and both ends of 
 
   // It's shortened only if the row is full.
   expect name == markers[0].name or (name.contains("…") and tui.display_width(line) >= columns - 6)
+}
+
+// All that's on the screen, as one line with no borders.
+fn Screen.prose(edit self) -> Text { @after("").replace("│", " ").words().list().join(" ") }
+
+test "a marker goes silent by its own kind's rule, and its detail names the kind" {
+  var site = pair_site()
+  site.instruments["survey"] = Kind { silent_after: NanoDuration.of(192h) }
+  site.markers[0].instrument = "survey"
+
+  var screen = pair_screen(copy readings_of(at => at / 2.0)[..141], site)
+  text = screen.after("")
+  expect row(text, "A") == "A calm steady 0.50 5 d" and row(text, "B") == "B - SILENT 0.50 5 d"
+  expect screen.prose().contains("Instrument: survey.")
+  expect not screen.after(down).contains("Instrument")
 }
