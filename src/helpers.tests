@@ -1,6 +1,7 @@
 // What several files of tests share.
 import random
-import ./site { Level, Marker, Millimeters, Rules, Site }
+import time { NanoDuration }
+import ./site { Kind, Level, Marker, Millimeters, Rules, Site }
 import ./speed { Speed }
 import ./track { Reading }
 
@@ -119,4 +120,32 @@ pub fn pair_site(first: Str = "A", second: Str = "B") -> Site {
       Level { name: "Close", mm_per_day: 25 },
     ],
   }
+}
+
+pub const prism = Kind { scatter_mm: 3, noise_mm_per_day: 0.7, rise_spacing: NanoDuration.of(6h) }
+
+// Two neighbors of this kind.
+pub fn prism_site(kind: Kind = prism) -> Site {
+  var site = pair_site()
+  site.instruments["prism"] = kind
+  for edit marker in site.markers { marker.instrument = "prism" }
+  site
+}
+
+// A reading every hour up to day 40. `position` is given the days from then, which are negative.
+pub fn hourly_readings(position: fn(F64) -> F64) -> List<Reading> {
+  List.filled_by(961, at => Reading {
+    at: hour(at),
+    position: Millimeters.from_float(position(F64(at - 960) / 24.0), :half_even)
+      else panic("in range"),
+  })
+}
+
+pub fn hourly_creep() -> List<Reading> { hourly_readings(at => 100.0 + 0.48 * at) }
+
+// Puts out the readings that are so many places before the latest, each by so many mm.
+pub fn with_errors(take readings: List<Reading>, errors: [(Int, Millimeters)]) -> List<Reading> {
+  latest = readings.size - 1
+  for (back, error) in errors { readings[latest - back].position += error }
+  readings
 }

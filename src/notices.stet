@@ -10,8 +10,10 @@ fn feeds(monitor: Monitor, visit: fn(Str, Feed)) {
   visit("rain.csv", monitor.rain.feed)
 }
 
+fn wild_count(monitor: Monitor) -> Size { monitor.watches.sum(watch => watch.wild_at.size) }
+
 pub fn refused_count(monitor: Monitor) -> Size {
-  monitor.movement.feed.refused.size + monitor.rain.feed.refused.size
+  monitor.movement.feed.refused.size + monitor.rain.feed.refused.size + wild_count(monitor)
 }
 
 fn describe(file: Str, refused: Refused) -> Text {
@@ -37,6 +39,11 @@ pub fn show(monitor: Monitor, disk_problems: [Text]) {
     )
   }
 
+  wild = wild_count(monitor)
+  if wild > 0 {
+    lines.push("{wild.with_noun("reading is", "readings are")} wild, and not used")
+  }
+
   for line in lines { ui.label(line, style: styles.missing) }
 
   stuck = List
@@ -47,14 +54,31 @@ pub fn show(monitor: Monitor, disk_problems: [Text]) {
   }
 }
 
+// The wild readings are in order of marker, and then of time.
+fn describe_wild(monitor: Monitor, index: Size) -> Text {
+  var left = index
+  for watch in monitor.watches {
+    if watch.wild_at.get(left) is some(at) {
+      return "{watch.marker.name} on {words.date_and_time(at, monitor.now)}: the reading is wild"
+    }
+
+    left -= watch.wild_at.size
+  }
+
+  panic("the list is no longer than their count")
+}
+
 pub fn list_refused(monitor: Monitor) {
   movement = monitor.movement.feed.refused
+  rain = monitor.rain.feed.refused
   ui.scroll_list("refused", refused_count(monitor), at => {
     ui.label(
       if at < movement.size {
         describe("movement.csv", movement[at])
+      } else if at < movement.size + rain.size {
+        describe("rain.csv", rain[at - movement.size])
       } else {
-        describe("rain.csv", monitor.rain.feed.refused[at - movement.size])
+        describe_wild(monitor, at - movement.size - rain.size)
       }
     )
   })

@@ -36,6 +36,7 @@ pub data Rules {
   rain_mm: Distance = 10,
   rain_lag: Period = NanoDuration.of(48h),
   neighbor_m: Meters = 50.0,
+  scatter_mm: Distance? = none,
 }
   where outlasts_averaging(sustained_after, speed_window),
     "sustained_after must be at least twice speed_window"
@@ -60,6 +61,7 @@ pub data Kind {
   rain_mm: Distance? = none,
   rain_lag: Period? = none,
   neighbor_m: Meters? = none,  // only read so that it can be refused with a reason
+  scatter_mm: Distance? = none,
 }
 
 pub data BadKind { kind: Text, reason: LogLine }
@@ -101,6 +103,7 @@ fn Site.rules_of_kind(self, name: Str) -> Rules {
     rain_mm: kind.rain_mm else @rules.rain_mm,
     rain_lag: kind.rain_lag else @rules.rain_lag,
     neighbor_m: @rules.neighbor_m,
+    scatter_mm: kind.scatter_mm else @rules.scatter_mm,
   }
 }
 

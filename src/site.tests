@@ -22,6 +22,7 @@ test "a rule that's misspelled or makes no sense is refused" {
     `"noise_mm_per_day":0`,
     `"noise_mm_per_day":9000000000000000`,
     `"neighbor_m":-1`,
+    `"scatter_mm":0`,
   )
   expect site_with(rules: rule) fails json.Error { .. }
 }
@@ -70,10 +71,11 @@ const choices: List<(Text, Text, Text)> = [
   ("no_reading_mm", "[7999]", "[]"),
   ("rain_mm", "40", "50"),
   ("rain_lag", `"7h"`, `"8h"`),
+  ("scatter_mm", "1", "3"),
 ]
 
 test "rule by rule, a marker follows its kind, then the site, then the default" (
-  is_set: [(Bool, Bool); 10],
+  is_set: [(Bool, Bool); 11],
 ) {
   var of_site: List<Text> = [`"neighbor_m":70`], of_kind = List<Text>(), expected = copy of_site
   for at, (rule, site_value, kind_value) in choices {

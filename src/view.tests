@@ -1,8 +1,9 @@
 // A Session runs the view with no terminal.
 import time { NanoDuration }
 import ./helpers {
-  day, failing_on_day_40, failing_slope, movement_csv, pair_site, pulse, readings_of,
-  simulated_readings, stuck_slope, test_site,
+  day, failing_on_day_40, failing_slope, hourly_creep, hourly_readings, prism, prism_site,
+  with_errors, movement_csv, pair_site, pulse, readings_of, simulated_readings, stuck_slope,
+  test_site,
 }
 import ./site { Kind, Level, Marker, Millimeters, Site }
 import ./track
@@ -410,4 +411,55 @@ test "a marker goes silent by its own kind's rule, and its detail names the kind
   expect row(text, "A") == "A calm steady 0.50 5 d" and row(text, "B") == "B - SILENT 0.50 5 d"
   expect screen.prose().contains("Instrument: survey.")
   expect not screen.after(down).contains("Instrument")
+}
+
+// Both markers have these readings, and the latest is a minute old.
+fn Screen.receive(edit self, readings: [track.Reading]) {
+  @monitor.read_movement(movement_csv(["A", "B"].map(name => (name, copy readings))))
+  @monitor.advance(readings[readings.size - 1].at + 1m)
+}
+
+fn prism_screen(readings: [track.Reading], site: Site = prism_site()) -> Screen {
+  var screen = pair_screen([], site)
+  screen.receive(readings)
+  screen
+}
+
+test "wild readings move nothing, and u lists them by marker and time" {
+  var screen = prism_screen(with_errors(hourly_creep(), [(5, 30), (50, -30)]))
+  screen.expect_pair("NO.", "calm steady 0.48")
+  expect screen.after("").contains("4 readings are wild, and not used")
+
+  screen.monitor.read_rain("time,inches\n")
+  expect screen.after("u").count("the reading is wild") == 4
+  expect screen.after("").count("rain.csv line 1") == 2
+  expect screen.prose().contains(
+    "A on 7 Feb 22:00: the reading is wild A on 9 Feb 19:00: the reading is wild"
+      + " B on 7 Feb 22:00: the reading is wild B on 9 Feb 19:00: the reading is wild"
+  )
+}
+
+test "on still ground, a reading that's 6.001 mm high is wild, and one that's 6 mm high isn't" {
+  still = hourly_readings(_ => 100.0)
+  expect notices.refused_count(prism_screen(with_errors(still, [(5, 6.001)])).monitor) == 2
+  expect notices.refused_count(prism_screen(with_errors(still, [(5, 6)])).monitor) == 0
+}
+
+test "a warning that a wild reading raised stays until it's acknowledged" {
+  readings = with_errors(hourly_creep(), [(1, 40)])
+  var screen = prism_screen(readings[..960], prism_site(prism))
+  expect row(screen.after(""), "A").starts_with("A ! Close")
+
+  screen.receive(readings)
+  screen.expect_pair("NO.", "! Close steady 0.48")
+  _ = screen.after("ana")
+  screen.expect_pair("NO.", "calm steady 0.48")
+}
+
+test "a wild reading doesn't end a stuck run" {
+  var screen =
+    prism_screen(with_errors(hourly_readings(at => 100.0 + 4.8 * min(at, -2.0)), [(6, 30)]))
+  screen.expect_pair("UNKNOWN.", "! Watch SILENT 4.80")
+  expect screen.after("ana").contains("Possibly stuck on one value: A, B")
+  screen.expect_pair("UNKNOWN.", "Watch SILENT 4.80")
 }

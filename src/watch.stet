@@ -7,6 +7,7 @@ import ./speed { Speed }
 import ./stuck { Heard }
 import ./track { Reading, Step }
 import ./trend { Behavior, Trend }
+import ./wild { Sifted }
 
 pub type Watch {
   pub readonly marker: Marker,
@@ -15,6 +16,7 @@ pub type Watch {
   pub readonly last_read_at: Moment? = none,
   // Its rows since then only repeat that one's value, and don't count.
   pub readonly is_stuck: Bool = false,
+  pub readonly wild_at: List<Moment> = [],
   pub readonly steps: List<Step> = [],
   pub readonly all_speeds: ProofOnly<List<Speed>> = proof_only([]),
   pub readonly latest_speed: Speed? = none,
@@ -36,11 +38,13 @@ pub fn Watch.new(marker: Marker, rules: Rules, lamp: Lamp) -> Watch {
   Watch { marker, rules, lamp }
 }
 
-// Its steps and its last contact are those of these readings, apart from long runs of repeats.
+// Its steps and its last contact are those of these readings, apart from wild ones and long runs of
+// repeats.
 pub spec fn Watch.follows(self, readings: [Reading]) -> Bool {
   are_unbroken = every step in @steps { stuck.has_no_mark(step, readings) }
-  track.are_in_order(@steps) and are_unbroken and any heard: Heard {
-    heard.is_from(readings, @rules)
+  track.are_in_order(@steps) and are_unbroken and any sifted: Sifted, heard: Heard {
+    sifted.is_from(readings, @rules)
+      and heard.is_from(sifted.readings, @rules)
       and @last_read_at == heard.readings.last()?.at
       and @is_stuck == heard.is_stuck
       and track.are_steps_of(@steps, heard.readings, @rules.reset_drop_mm)
@@ -69,16 +73,18 @@ pub spec fn Watch.carries_on(self, before: Watch, levels: [Level]) -> Bool {
 }
 
 // Starts over from all of the marker's readings, in order of time. Only the lamp carries on.
-pub fn Watch.assess(edit self, readings: [Reading], falls: [Rainfall], levels: [Level]) {
+pub fn Watch.assess(edit self, take readings: List<Reading>, falls: [Rainfall], levels: [Level]) {
   proved require track.are_sorted(readings)
 
-  claim @follows(readings) and @is_sound(levels) and @carries_on(old self, levels)
+  claim @follows(old readings) and @is_sound(levels) and @carries_on(old self, levels)
   claim @speeds.is_empty() or @trend == trend.classify(@speeds, falls, @rules)
 
-  heard = stuck.without_repeats(readings, @rules, levels)
+  sifted = wild.sift(readings, @rules)
+  @wild_at = copy sifted.wild
+  heard = stuck.without_repeats(sifted.readings, @rules, levels)
   (@last_read_at, @is_stuck) = (heard.readings.last()?.at, heard.is_stuck)
   @steps = track.steps(heard.readings, @rules.reset_drop_mm)
-  proof stuck.skips_no_mark(heard, readings, @steps, @rules)
+  proof stuck.skips_no_mark(heard, sifted.readings, @steps, @rules)
   var speeds = speed.speeds(@steps, @rules.speed_window.duration())
   @lamp.observe(speeds, levels)
   @all_speeds = proof_only(speeds)
