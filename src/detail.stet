@@ -29,6 +29,7 @@ fn sentences(watch: Watch, monitor: Monitor) -> List<Text> {
   [
     warning,
     contact(watch, monitor),
+    held_back(watch, monitor.now),
     movement(watch, monitor.now),
     why_no_date(watch),
     watch.marker.instrument.map(kind => "Instrument: {kind}."),
@@ -44,6 +45,10 @@ fn contact(watch: Watch, monitor: Monitor) -> Text? {
     :unmeasured => "Too little has been measured since a start or a reset."
     :measured(_) => none
   }
+}
+
+fn held_back(watch: Watch, now: Moment) -> Text? {
+  "The reading of {words.date_and_time(try watch.held_at, now)} is a jump, and is held back."
 }
 
 // These are true of the last speeds that were measured, however long ago that was.

@@ -269,7 +269,8 @@ pub type Verdict =
   | shared(List<Size>)     // sustained acceleration, at two or more markers of one group
   | isolated(List<Size>)   // sustained acceleration that no neighbor shares
   | too_early(List<Size>)  // a rise that's not yet sustained, or has paused
-  | unknown(List<Size>)    // markers that are silent, have no speed, or are too new or uphill
+  // markers that are silent, have no speed, or are too new, uphill or unsettled
+  | unknown(List<Size>)
   | not_accelerating
 
 fn is_accelerating(watch: Watch) -> Bool { watch.trend?.behavior == :accelerating }
@@ -309,12 +310,13 @@ pub spec fn is_yes_right(answer: Verdict, watches: [Watch], groups: [Group]) -> 
     }
 }
 
-// The slope is given the all clear just if every marker is reporting, and is known not to be
-// speeding up.
+// The slope is given the all clear just if every marker is reporting, is settled, and is known not
+// to be speeding up.
 pub spec fn is_all_clear(watches: [Watch], now: Moment) -> Bool {
   every watch in watches {
     watch.is_reporting(now)
       and watch.has_recent_speed(now)
+      and not watch.is_unsettled()
       and watch.trend?.behavior is some(:steady | :rain_response | :slowing)
   }
 }
@@ -370,7 +372,8 @@ pub fn verdict(watches: [Watch], groups: [Group], now: Moment) -> Verdict {
   if not rising.is_empty() { return :too_early(rising) }
 
   in_doubt = indexes_where(watches, watch => {
-    watch.condition(now) is not :measured(:steady | :rain_response | :slowing)
+    watch.is_unsettled()
+      or watch.condition(now) is not :measured(:steady | :rain_response | :slowing)
   })
 
   if in_doubt.is_empty() { :not_accelerating } else { :unknown(in_doubt) }

@@ -31,7 +31,7 @@ fn watch_on(ground: Ground, marker: Marker) -> Watch {
   })
 
   var watch = Watch.new(marker, Rules {}, Lamp.new())
-  watch.assess(readings, [Rainfall { at: day(33), depth: 40 }], test_site().levels)
+  watch.assess(readings, [Rainfall { at: day(33), depth: 40 }], test_site().levels, day(36))
   watch
 }
 

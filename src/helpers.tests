@@ -122,7 +122,12 @@ pub fn pair_site(first: Str = "A", second: Str = "B") -> Site {
   }
 }
 
-pub const prism = Kind { scatter_mm: 3, noise_mm_per_day: 0.7, rise_spacing: NanoDuration.of(6h) }
+pub const prism = Kind {
+  scatter_mm: 3,
+  confirm_within: NanoDuration.of(2h),
+  noise_mm_per_day: 0.7,
+  rise_spacing: NanoDuration.of(6h),
+}
 
 // Two neighbors of this kind.
 pub fn prism_site(kind: Kind = prism) -> Site {

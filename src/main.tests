@@ -5,7 +5,9 @@ import server/scenarios {
   HostProcess, becomes_true, main_host, power_loss, read_file, remove_file, run_command,
   set_disk_fault, start_command, wait, write_file,
 }
-import ./helpers { day, failing_slope, movement_csv, pair_site }
+import ./helpers {
+  day, failing_slope, hourly_creep, movement_csv, pair_site, prism_site, with_errors,
+}
 import ./track { Reading }
 
 const site_json = """
@@ -291,6 +293,7 @@ test "it names a kind that's unknown, sets neighbor_m or breaks a limit" with sc
       ("prisim", "", "isn't in instruments"),
       ("prism", `"neighbor_m": 80`, "neighbor_m"),
       ("prism", `"speed_window": "49h"`, "at least twice"),
+      ("prism", `"confirm_within": "2h"`, "needs scatter_mm"),
       ("prism", `"rising_readings": 1`, "at least 2"),
       ("prism", `"silent_afterr": "1h"`, "silent_afterr"),
     )
@@ -302,5 +305,26 @@ test "it names a kind that's unknown, sets neighbor_m or breaks a limit" with sc
     )
     message = refusal()
     expect message.contains(named) and message.contains(reason)
+  })
+}
+
+test "a reading that's held back lights its level in time, with or without a restart"
+    with scenarios {
+  on_hill(() => {
+    shift = Clock.now() - day(40) - 2h + 1m
+    readings =
+      with_errors(hourly_creep(), [(0, 40)]).map(one => Reading { ..one, at: one.at + shift })
+    write_file("hill/site.json", json.encode(prism_site()))
+    write_file("hill/movement.csv", movement_csv(["A", "B"].map(name => (name, copy readings))))
+
+    var app = start_showing("held back: A, B")
+    if each(true, false) {
+      power_loss()
+      app = start_showing("held back: A, B")
+    }
+
+    expect screen(app).contains("Close 0")
+    wait(1m)
+    expect shows(app, "! Close") and screen(app).contains("Close 2") and exit_after(app, "q") == 0
   })
 }

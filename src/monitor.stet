@@ -31,6 +31,7 @@ pub type Monitor {
   }
 
   claim every watch in @watches { watch.is_sound(@site.levels) }
+  claim every watch in @watches { not watch.is_overdue(@now) }
   claim groups.are_groups_of(@groups, @watches, @now, @site.rules)
 
   // `advance` skips its work when nothing has changed, and that never leaves a marker out of date.
@@ -95,7 +96,9 @@ pub fn Monitor.advance(edit self, now: Moment) {
   claim @now == now and @is_current()
   claim @carries_on(old self)
 
-  if @has_new_rows or now < @now or (@next_row_due is some(due) and due <= now) {
+  is_due =
+    (@next_row_due is some(due) and due <= now) or @watches.any(watch => watch.is_overdue(now))
+  if @has_new_rows or now < @now or is_due {
     var future = List<Moment>()
     @falls = up_to(@rain.in_order(), now, fall => fall.at, edit future)
     for done in 0..@watches.size {
@@ -104,6 +107,7 @@ pub fn Monitor.advance(edit self, now: Moment) {
       invariant every at in 0..done {
         @watches[at].carries_on((old @watches)[at], @site.levels)
           and @watches[at].is_sound(@site.levels)
+          and not @watches[at].is_overdue(now)
           and follows_rows(@watches[at], @movement, now, future.min())
       }
 
@@ -128,12 +132,12 @@ fn assess(
   proved require every at in future { now < at }
 
   claim (old future).is_prefix_of(future) and every at in future { now < at }
-  claim watch.carries_on(old watch, levels)
+  claim watch.carries_on(old watch, levels) and not watch.is_overdue(now)
   claim watch.is_sound(levels) and follows_rows(watch, movement, now, future.min())
 
   future += movement.bare_resets(watch.marker.name).filter(at => at > now)
   readings = up_to(movement.readings(watch.marker.name), now, reading => reading.at, edit future)
-  watch.assess(readings, falls, levels)
+  watch.assess(readings, falls, levels, now)
 }
 
 // Drops the rows at the end that come after `now`, and adds their times to `future`.

@@ -3,6 +3,7 @@ import extra/term_ui as ui
 import ./feed { Feed, Refused }
 import ./monitor { Monitor }
 import ./styles
+import ./watch { Watch }
 import ./words
 
 fn feeds(monitor: Monitor, visit: fn(Str, Feed)) {
@@ -46,11 +47,15 @@ pub fn show(monitor: Monitor, disk_problems: [Text]) {
 
   for line in lines { ui.label(line, style: styles.missing) }
 
-  stuck = List
-    .filled_by(monitor.watches.size, at => Size(at))
-    .filter(at => monitor.seems_stuck(monitor.watches[at]))
-  if not stuck.is_empty() {
-    ui.text("Possibly stuck on one value: {words.names(monitor, stuck)}", style: styles.missing)
+  name_markers(monitor, "Possibly stuck on one value", watch => monitor.seems_stuck(watch))
+  name_markers(monitor, "Latest reading held back", watch => watch.held_at is not none)
+}
+
+fn name_markers(monitor: Monitor, trouble: Str, has_it: fn(Watch) -> Bool) {
+  markers =
+    List.filled_by(monitor.watches.size, at => Size(at)).filter(at => has_it(monitor.watches[at]))
+  if not markers.is_empty() {
+    ui.text("{trouble}: {words.names(monitor, markers)}", style: styles.missing)
   }
 }
 

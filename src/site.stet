@@ -37,9 +37,11 @@ pub data Rules {
   rain_lag: Period = NanoDuration.of(48h),
   neighbor_m: Meters = 50.0,
   scatter_mm: Distance? = none,
+  confirm_within: Period? = none,
 }
   where outlasts_averaging(sustained_after, speed_window),
-    "sustained_after must be at least twice speed_window"
+    "sustained_after must be at least twice speed_window",
+    scatter_mm is not none or confirm_within is none, "confirm_within needs scatter_mm"
 
 // Averaging stretches any sudden change of speed over one window, which mustn't look sustained.
 fn outlasts_averaging(sustained_after: Period, speed_window: Period) -> Bool {
@@ -62,6 +64,7 @@ pub data Kind {
   rain_lag: Period? = none,
   neighbor_m: Meters? = none,  // only read so that it can be refused with a reason
   scatter_mm: Distance? = none,
+  confirm_within: Period? = none,
 }
 
 pub data BadKind { kind: Text, reason: LogLine }
@@ -85,6 +88,12 @@ fn Site.rules_of_kind(self, name: Str) -> Rules {
     fail BadKind { kind: name, reason: "can't set neighbor_m, which is the whole site's" }
   }
 
+  scatter_mm = kind.scatter_mm else @rules.scatter_mm
+  confirm_within = kind.confirm_within else @rules.confirm_within
+  if scatter_mm is none and confirm_within is not none {
+    fail BadKind { kind: name, reason: "needs scatter_mm for its confirm_within" }
+  }
+
   speed_window = kind.speed_window else @rules.speed_window
   sustained_after = kind.sustained_after else @rules.sustained_after
   if not outlasts_averaging(sustained_after, speed_window) {
@@ -103,7 +112,8 @@ fn Site.rules_of_kind(self, name: Str) -> Rules {
     rain_mm: kind.rain_mm else @rules.rain_mm,
     rain_lag: kind.rain_lag else @rules.rain_lag,
     neighbor_m: @rules.neighbor_m,
-    scatter_mm: kind.scatter_mm else @rules.scatter_mm,
+    scatter_mm,
+    confirm_within,
   }
 }
 

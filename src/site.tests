@@ -23,6 +23,7 @@ test "a rule that's misspelled or makes no sense is refused" {
     `"noise_mm_per_day":9000000000000000`,
     `"neighbor_m":-1`,
     `"scatter_mm":0`,
+    `"confirm_within":"2h"`,
   )
   expect site_with(rules: rule) fails json.Error { .. }
 }
@@ -72,10 +73,11 @@ const choices: List<(Text, Text, Text)> = [
   ("rain_mm", "40", "50"),
   ("rain_lag", `"7h"`, `"8h"`),
   ("scatter_mm", "1", "3"),
+  ("confirm_within", `"9h"`, `"10h"`),
 ]
 
 test "rule by rule, a marker follows its kind, then the site, then the default" (
-  is_set: [(Bool, Bool); 11],
+  is_set: [(Bool, Bool); 12],
 ) {
   var of_site: List<Text> = [`"neighbor_m":70`], of_kind = List<Text>(), expected = copy of_site
   for at, (rule, site_value, kind_value) in choices {
@@ -85,6 +87,21 @@ test "rule by rule, a marker follows its kind, then the site, then the default" 
     if by_site or by_kind {
       expected.push("\"{rule}\":{if by_kind { kind_value } else { site_value }}")
     }
+  }
+
+  // The site's rules have to make sense by themselves, and so do the kind's once they're filled in.
+  lacks_scatter = [of_site, expected].map(rules => {
+    not rules.join(",").contains("scatter_mm") and rules.join(",").contains("confirm_within")
+  })
+
+  if lacks_scatter[0] {
+    expect site_with_prism(of_kind.join(","), of_site.join(",")) fails json.Error { .. }
+    return
+  }
+
+  if lacks_scatter[1] {
+    expect site_with_prism(of_kind.join(","), of_site.join(",")) fails BadKind { kind: "prism", .. }
+    return
   }
 
   site = site_with_prism(of_kind.join(","), of_site.join(","))

@@ -447,7 +447,7 @@ test "on still ground, a reading that's 6.001 mm high is wild, and one that's 6 
 
 test "a warning that a wild reading raised stays until it's acknowledged" {
   readings = with_errors(hourly_creep(), [(1, 40)])
-  var screen = prism_screen(readings[..960], prism_site(prism))
+  var screen = prism_screen(readings[..960], prism_site(Kind { ..prism, confirm_within: none }))
   expect row(screen.after(""), "A").starts_with("A ! Close")
 
   screen.receive(readings)
@@ -462,4 +462,50 @@ test "a wild reading doesn't end a stuck run" {
   screen.expect_pair("UNKNOWN.", "! Watch SILENT 4.80")
   expect screen.after("ana").contains("Possibly stuck on one value: A, B")
   screen.expect_pair("UNKNOWN.", "Watch SILENT 4.80")
+}
+
+fn creep_then_jump() -> List<track.Reading> { with_errors(hourly_creep(), [(0, 40)]) }
+
+// Creep's next reading, which is out by so much.
+fn an_hour_later(error: Millimeters) -> track.Reading {
+  track.Reading { at: day(40) + 1h, position: 100.02 + error }
+}
+
+test "a latest reading that jumps is held back, and there's no calm or NO until it proves wild" {
+  var screen = prism_screen(creep_then_jump())
+  screen.expect_pair("UNKNOWN. A jump is waiting to be confirmed at A, B.", "- steady 0.48")
+  expect screen.after("").contains("Latest reading held back: A, B")
+  expect screen.prose().contains("The reading of 10 Feb 00:00 is a jump, and is held back.")
+
+  screen.receive(creep_then_jump() + [an_hour_later(0)])
+  screen.expect_pair("NO.", "calm steady 0.48")
+  expect not screen.after("").contains("held back")
+}
+
+test "a jump lights its level once the next reading confirms it" {
+  var screen = prism_screen(creep_then_jump())
+  screen.receive(creep_then_jump() + [an_hour_later(40)])
+  screen.expect_pair("TOO EARLY TO TELL.", "! Close rising 40.48")
+}
+
+test "a jump that nothing follows lights its level once it's confirm_within old" {
+  var screen = prism_screen(creep_then_jump())
+  screen.monitor.advance(day(40) + 2h - 1s)
+  screen.expect_pair("UNKNOWN.", "- steady 0.48")
+
+  screen.monitor.advance(day(40) + 2h)
+  screen.expect_pair("TOO EARLY TO TELL.", "! Close rising 40.48")
+  expect not screen.after("").contains("held back")
+}
+
+test "a marker keeps its state while a reading is held back, until that one is old too" {
+  (gap, state) = each((12, "steady"), (13, "SILENT"))
+  readings = creep_then_jump().filter(one => one.at <= day(40) - 1h * gap or one.at == day(40))
+  var screen =
+    prism_screen(readings, prism_site(Kind { ..prism, confirm_within: NanoDuration.of(20h) }))
+  screen.monitor.advance(day(40) + 12h)
+  screen.expect_pair("UNKNOWN.", "- {state} 0.48")
+
+  screen.monitor.advance(day(40) + 12h + 1s)
+  screen.expect_pair("UNKNOWN.", "- SILENT 0.48")
 }

@@ -17,6 +17,8 @@ pub type Watch {
   // Its rows since then only repeat that one's value, and don't count.
   pub readonly is_stuck: Bool = false,
   pub readonly wild_at: List<Moment> = [],
+  // Its latest reading is a jump that waits to be confirmed, and doesn't count yet.
+  pub readonly held_at: Moment? = none,
   pub readonly steps: List<Step> = [],
   pub readonly all_speeds: ProofOnly<List<Speed>> = proof_only([]),
   pub readonly latest_speed: Speed? = none,
@@ -38,12 +40,13 @@ pub fn Watch.new(marker: Marker, rules: Rules, lamp: Lamp) -> Watch {
   Watch { marker, rules, lamp }
 }
 
-// Its steps and its last contact are those of these readings, apart from wild ones and long runs of
-// repeats.
+// Its steps and its last contact are those of these readings, apart from wild ones, one that's
+// held back and long runs of repeats.
 pub spec fn Watch.follows(self, readings: [Reading]) -> Bool {
   are_unbroken = every step in @steps { stuck.has_no_mark(step, readings) }
   track.are_in_order(@steps) and are_unbroken and any sifted: Sifted, heard: Heard {
     sifted.is_from(readings, @rules)
+      and @held_at == sifted.held_at
       and heard.is_from(sifted.readings, @rules)
       and @last_read_at == heard.readings.last()?.at
       and @is_stuck == heard.is_stuck
@@ -73,14 +76,21 @@ pub spec fn Watch.carries_on(self, before: Watch, levels: [Level]) -> Bool {
 }
 
 // Starts over from all of the marker's readings, in order of time. Only the lamp carries on.
-pub fn Watch.assess(edit self, take readings: List<Reading>, falls: [Rainfall], levels: [Level]) {
+pub fn Watch.assess(
+  edit self,
+  take readings: List<Reading>,
+  falls: [Rainfall],
+  levels: [Level],
+  now: Moment,
+) {
   proved require track.are_sorted(readings)
 
   claim @follows(old readings) and @is_sound(levels) and @carries_on(old self, levels)
+  claim not @is_overdue(now)
   claim @speeds.is_empty() or @trend == trend.classify(@speeds, falls, @rules)
 
-  sifted = wild.sift(readings, @rules)
-  @wild_at = copy sifted.wild
+  sifted = wild.sift(readings, now, @rules)
+  (@wild_at, @held_at) = (copy sifted.wild, sifted.held_at)
   heard = stuck.without_repeats(sifted.readings, @rules, levels)
   (@last_read_at, @is_stuck) = (heard.readings.last()?.at, heard.is_stuck)
   @steps = track.steps(heard.readings, @rules.reset_drop_mm)
@@ -97,6 +107,11 @@ pub fn Watch.assess(edit self, take readings: List<Reading>, falls: [Rainfall], 
   if @trend is some(found) and deserves_date(found.behavior, @speeds[@speeds.size - 1], levels) {
     @projection = forecast.project(@speeds, found.began, @rules.rising_readings, @rules.spacing())
   }
+}
+
+// The reading that was held back has waited long enough, so it's time to assess it again.
+pub fn Watch.is_overdue(self, now: Moment) -> Bool {
+  @held_at is some(at) and not wild.may_wait(at, now, @rules)
 }
 
 // A young rise is usually a response to rain, and gets no date. But a slope can fail sooner than
@@ -150,15 +165,23 @@ pub fn Watch.onset(self) -> Moment? {
   }
 }
 
+// A reading that's held back leaves the state as it was when that came, until it's old itself.
+spec fn Watch.counts_as_recent(self, at: Moment, now: Moment) -> Bool {
+  limit = @rules.silent_after.duration()
+  if @held_at is some(held) {
+    held - at <= limit and now - held <= limit
+  } else {
+    now - at <= limit
+  }
+}
+
 // A reading has come in within the time that the team allows, and the instrument isn't stuck.
 pub spec fn Watch.is_reporting(self, now: Moment) -> Bool {
-  not @is_stuck and @last_read_at is some(at) and now - at <= @rules.silent_after.duration()
+  not @is_stuck and @last_read_at is some(at) and @counts_as_recent(at, now)
 }
 
 pub spec fn Watch.has_recent_speed(self, now: Moment) -> Bool {
-  @latest_speed is some(latest)
-    and not latest.is_partial
-    and now - latest.read_at <= @rules.silent_after.duration()
+  @latest_speed is some(latest) and not latest.is_partial and @counts_as_recent(latest.read_at, now)
 }
 
 pub fn Watch.condition(self, now: Moment) -> Condition {
@@ -167,12 +190,17 @@ pub fn Watch.condition(self, now: Moment) -> Condition {
   claim if result is :measured(behavior) { @trend?.behavior == behavior }
 
   limit = @rules.silent_after.duration()
-  if @is_stuck or now - (@last_read_at else return :silent) > limit { return :silent }
+  as_of = @held_at else now
+  last = @last_read_at else return :silent
+  if @is_stuck or as_of - last > limit or now - as_of > limit { return :silent }
 
   latest = @latest_speed else return :unmeasured
-  if latest.is_partial or now - latest.read_at > limit { return :unmeasured }
+  if latest.is_partial or as_of - latest.read_at > limit { return :unmeasured }
   :measured(@trend?.behavior else return :unmeasured)
 }
+
+// It may be moving in a way that its state doesn't show yet.
+pub fn Watch.is_unsettled(self) -> Bool { @held_at is not none }
 
 // What stands in the level's place on the screen.
 pub type Signal = lit(Level) | calm | unlit
@@ -180,7 +208,8 @@ pub type Signal = lit(Level) | calm | unlit
 pub fn Watch.signal(self, now: Moment) -> Signal {
   claim if result is :calm { @is_reporting(now) and @lamp.unacknowledged.is_empty() }
 
-  claim (result is :calm) == (@lamp.level() is none and @condition(now) is :measured(:steady))
+  claim (result is :calm)
+    == (@lamp.level() is none and @condition(now) is :measured(:steady) and not @is_unsettled())
 
   // However late it is, the last level or a higher one is shown.
   claim if @lamp.last_level is some(last) {
@@ -192,5 +221,5 @@ pub fn Watch.signal(self, now: Moment) -> Signal {
   }
 
   if @lamp.level() is some(level) { return :lit(level) }
-  if @condition(now) is :measured(:steady) { :calm } else { :unlit }
+  if @condition(now) is :measured(:steady) and not @is_unsettled() { :calm } else { :unlit }
 }

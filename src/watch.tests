@@ -5,7 +5,7 @@ fn watch_of(readings: [Reading]) -> Watch {
   require readings.map(reading => reading.at).is_sorted()
 
   var watch = Watch.new(test_site().markers[0], Rules {}, Lamp.new())
-  watch.assess(readings, [Rainfall { at: day(20), depth: 40 }], test_site().levels)
+  watch.assess(readings, [Rainfall { at: day(20), depth: 40 }], test_site().levels, day(400))
   watch
 }
 
@@ -21,7 +21,7 @@ test "a marker that goes silent keeps its level and its dates, even once acknowl
   watch.acknowledge()
   expect watch.signal(day(400)) == :lit(test_site().levels[0]) and watch.dates() is not none
 
-  watch.assess([], [], test_site().levels)
+  watch.assess([], [], test_site().levels, day(400))
   expect watch.signal(day(400)) == :lit(test_site().levels[0])
 }
 

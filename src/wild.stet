@@ -1,10 +1,16 @@
-// Leaves out the wild readings that a noisy instrument gives now and then.
+// Leaves out the wild readings that a noisy instrument gives now and then, and holds back a latest
+// reading that may turn out to be one.
 import ./site { Millimeters, Rules }
 import ./track { Reading }
 
-// The readings that count, and the times of the wild ones. `rows` gives the place of each that
+// The readings that count, and the times of those that don't. `rows` gives the place of each that
 // counts among all the readings.
-pub data Sifted { readings: List<Reading>, wild: List<Moment> = [], rows: ProofOnly<List<Int>> }
+pub data Sifted {
+  readings: List<Reading>,
+  wild: List<Moment> = [],
+  held_at: Moment? = none,
+  rows: ProofOnly<List<Int>>,
+}
 
 spec fn microns_apart(a: Reading, b: Reading) -> Int {
   max(a.position.units - b.position.units, b.position.units - a.position.units)
@@ -28,25 +34,39 @@ spec fn is_wild_at(readings: [Reading], counted: Int, at: Int, rules: Rules) -> 
       < microns_apart(readings[at], readings[at + 1])
 }
 
-// After the reading at `counted`, just those before `end` are left out. Each is wild, or is there
-// again in the next row.
-spec fn skips_only_wild(readings: [Reading], counted: Int, end: Int, rules: Rules) -> Bool {
+// After the reading at `counted`, just those before `end` are left out. Each is wild, is there
+// again in the next row, or is the latest and is held back.
+spec fn skips_only_wild(
+  readings: [Reading],
+  counted: Int,
+  end: Int,
+  is_held: Bool,
+  rules: Rules,
+) -> Bool {
   0 <= counted < end <= readings.size
     and not is_wild_at(readings, counted, end, rules)
     and every at in counted + 1..end {
       not readings[at].is_reset
         and (is_wild_at(readings, counted, at, rules)
-          or (rules.scatter_mm is not none and readings.get(at + 1) == readings[at]))
+          or (rules.scatter_mm is not none and readings.get(at + 1) == readings[at])
+          or (is_held and at == readings.size - 1))
     }
 }
 
-// It has these readings in order, from the first on, apart from the wild ones.
+// It has these readings in order, from the first on, apart from the wild ones and one that's held
+// back.
 pub spec fn Sifted.is_from(self, readings: [Reading], rules: Rules) -> Bool {
   @rows.size == @readings.size
     and (@rows.first() else readings.size) == 0
+    and (if @held_at is some(held) { readings.last()?.at == held })
     and every at, row in @rows {
-      skips_only_wild(readings, row, @rows.get(at + 1) else readings.size, rules)
-        and @readings[at] == readings[row]
+      skips_only_wild(
+        readings,
+        row,
+        @rows.get(at + 1) else readings.size,
+        @held_at is not none,
+        rules,
+      ) and @readings[at] == readings[row]
     }
 }
 
@@ -64,22 +84,40 @@ fn is_wild(counted: Reading, reading: Reading, next: Reading, scatter: Millimete
     and distance(counted, next) < min(distance(counted, reading), distance(reading, next))
 }
 
-pub fn sift(take readings: List<Reading>, rules: Rules) -> Sifted {
+// A reading of this time may still be held back.
+pub fn may_wait(read_at: Moment, now: Moment, rules: Rules) -> Bool {
+  rules.confirm_within is some(limit) and now - read_at < limit.duration()
+}
+
+pub fn sift(take readings: List<Reading>, now: Moment, rules: Rules) -> Sifted {
   proved require track.are_sorted(readings)
 
   claim result.is_from(old readings, rules) and track.are_sorted(result.readings)
+  claim if result.held_at is some(held) {
+    may_wait(held, now, rules)
+      and jumps(
+        result.readings[result.readings.size - 1],
+        (old readings)[(old readings).size - 1],
+        rules,
+      )
+  }
 
   scatter = rules.scatter_mm
     else return Sifted { rows: proof_only(range_list(0, readings.size)), readings }
 
-  var kept = List<Reading>(), wild = List<Moment>()
+  var kept = List<Reading>(), wild = List<Moment>(), held_at: Moment? = none
   spec var rows = List<Int>()
   for at, reading in readings {
-    if kept.last() is some(counted) and readings.get(at + 1) is some(next) {
-      // A row that's written twice mustn't vouch for itself.
-      if next == reading and not reading.is_reset { continue }
-      if is_wild(counted, reading, next, scatter) {
-        wild.push(reading.at)
+    if kept.last() is some(counted) {
+      if readings.get(at + 1) is some(next) {
+        // A row that's written twice mustn't vouch for itself.
+        if next == reading and not reading.is_reset { continue }
+        if is_wild(counted, reading, next, scatter) {
+          wild.push(reading.at)
+          continue
+        }
+      } else if is_jump(counted, reading, scatter) and may_wait(reading.at, now, rules) {
+        held_at = reading.at
         continue
       }
     }
@@ -88,5 +126,5 @@ pub fn sift(take readings: List<Reading>, rules: Rules) -> Sifted {
     spec rows = rows + [at]
   }
 
-  Sifted { readings: kept, wild, rows: proof_only(rows) }
+  Sifted { readings: kept, wild, held_at, rows: proof_only(rows) }
 }

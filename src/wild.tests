@@ -1,3 +1,4 @@
+import time { NanoDuration }
 import ./helpers { hour }
 import ./track { Position }
 
@@ -7,10 +8,10 @@ fn hourly(positions: [Position]) -> List<Reading> {
   List.filled_by(positions.size, at => Reading { at: hour(at), position: positions[at] })
 }
 
-fn sifted(readings: [Reading], rules: Rules = noisy) -> Sifted {
+fn sifted(readings: [Reading], rules: Rules = noisy, now: Moment = hour(0)) -> Sifted {
   require readings.map(reading => reading.at).is_sorted()
 
-  sift(readings, rules)
+  sift(readings, now, rules)
 }
 
 fn wild_hours(readings: [Reading]) -> List<Int> {
@@ -67,4 +68,27 @@ test "rows that are written twice are wild just as often, and give the same step
 test "no scatter is too large" {
   expect sifted(hourly([0, 10_000_000, 0]), Rules { scatter_mm: 9_000_000_000_000_000 }).wild
     .is_empty()
+}
+
+const patient = Rules { scatter_mm: 3, confirm_within: NanoDuration.of(2h) }
+
+test "a latest jump is held back until it's confirm_within old" {
+  readings = hourly([0, each(6.001, -40)])
+  held = sifted(readings, patient, hour(3) - 1s)
+  expect held.held_at == hour(1) and held.readings == readings[..1] and held.wild.is_empty()
+  expect sifted(readings, patient, hour(3)).readings == readings
+  expect sifted(readings, noisy, hour(1)).readings == readings
+}
+
+test "nothing else is held back" {
+  var after_reset = hourly([0, 40])
+  after_reset[1].is_reset = true
+  readings =
+    each(hourly([40]), hourly([0, 6]), hourly([0, 40, 40]), hourly([0, 40, 0]), after_reset)
+  expect sifted(readings, patient, hour(2)).held_at is none
+}
+
+test "writing a row again doesn't confirm it" {
+  readings = hourly([0, 40])
+  expect sifted(readings + [readings[1]], patient, hour(1)).readings == readings[..1]
 }

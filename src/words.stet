@@ -5,7 +5,7 @@ import ./forecast { DateRange }
 import ./groups { Verdict }
 import ./monitor { Monitor }
 import ./site { MmPerDay }
-import ./watch { Condition }
+import ./watch { Condition, Watch }
 
 const most_names = 4
 
@@ -82,19 +82,23 @@ table Doubt | opening: Str {
   no_speed  | "There's no recent speed from"
   too_new   | "The readings are too new to judge at"
   uphill    | "Movement is uphill at"
+  held_back | "A jump is waiting to be confirmed at"
 }
 
-table doubt(state: Condition) -> Doubt? {
-  :silent or :unmeasured => :no_speed
-  :measured(:too_new)    => :too_new
-  :measured(:uphill)     => :uphill
-  else                   => none
+fn doubt(watch: Watch, now: Moment) -> Doubt? {
+  match watch.condition(now) {
+    :silent | :unmeasured => :no_speed
+    :measured(:too_new) => :too_new
+    :measured(:uphill) => :uphill
+    :measured(_) if watch.held_at is not none => :held_back
+    :measured(_) => none
+  }
 }
 
 // A sentence for each reason, which names the markers that it's true of.
 fn reasons(monitor: Monitor, markers: [Size]) -> Text {
   sentences = Doubt.all.filter_map(reason => {
-    named = markers.filter(at => { doubt(monitor.watches[at].condition(monitor.now)) == reason })
+    named = markers.filter(at => { doubt(monitor.watches[at], monitor.now) == reason })
 
     if named.is_empty() { none } else { "{reason.opening} {names(monitor, named)}." }
   })
