@@ -2,7 +2,7 @@
 import ./site { MmPerDay }
 import ./track { Step }
 
-const seconds_per_day = 86_400
+pub const seconds_per_day = 86_400
 
 pub data Speed {
   read_at: Moment,
