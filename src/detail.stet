@@ -33,6 +33,7 @@ fn sentences(watch: Watch, monitor: Monitor) -> List<Text> {
     movement(watch, monitor.now),
     why_no_date(watch),
     watch.marker.instrument.map(kind => "Instrument: {kind}."),
+    plain_speed(watch),
   ].filter_map(sentence => sentence)
 }
 
@@ -74,6 +75,11 @@ fn why_no_date(watch: Watch) -> Text? {
     :no_line_falls => "No date: no fitted line falls to zero."
     :dated(_, _) => none
   }
+}
+
+fn plain_speed(watch: Watch) -> Text? {
+  if watch.rules.smoothing is none { return none }
+  "Plain speed: {words.speed_or_bound(try watch.latest_plain)} mm/day."
 }
 
 // Two to a row, each in the color of its line on the chart.

@@ -124,6 +124,7 @@ pub fn pair_site(first: Str = "A", second: Str = "B") -> Site {
 
 pub const prism = Kind {
   scatter_mm: 3,
+  smoothing: NanoDuration.of(24h),
   confirm_within: NanoDuration.of(2h),
   noise_mm_per_day: 0.7,
   rise_spacing: NanoDuration.of(6h),
@@ -153,4 +154,22 @@ pub fn with_errors(take readings: List<Reading>, errors: [(Int, Millimeters)]) -
   latest = readings.size - 1
   for (back, error) in errors { readings[latest - back].position += error }
   readings
+}
+
+// It creeps at 1 mm a day until day 22, and would fail on day 42.
+pub fn hourly_failing() -> List<Reading> {
+  hourly_readings(at => if at < -18.0 {
+    100.0 + at
+  } else {
+    82.0 + 20.0 * (20.0 / (2.0 - at)).ln()
+  })
+}
+
+// Puts every reading out by up to 2 mm.
+pub fn with_scatter(readings: [Reading]) -> List<Reading> {
+  errors = List.filled_by(
+    readings.size,
+    back => (back, Millimeters.units((37 * back * back % 101 - 50) * 40)),
+  )
+  with_errors(readings, errors)
 }

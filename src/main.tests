@@ -294,6 +294,8 @@ test "it names a kind that's unknown, sets neighbor_m or breaks a limit" with sc
       ("prism", `"neighbor_m": 80`, "neighbor_m"),
       ("prism", `"speed_window": "49h"`, "at least twice"),
       ("prism", `"confirm_within": "2h"`, "needs scatter_mm"),
+      ("prism", `"smoothing": "24h"`, "needs scatter_mm"),
+      ("prism", `"scatter_mm": 3, "smoothing": "25h"`, "at least twice"),
       ("prism", `"rising_readings": 1`, "at least 2"),
       ("prism", `"silent_afterr": "1h"`, "silent_afterr"),
     )

@@ -16,8 +16,8 @@ pub proof fn dates_are_earned(monitor: Monitor, at: Size, rules: Rules) {
   require monitor.watches[at].dates() is not none
 
   spec watch = monitor.watches[at]
-  spec full = watch.all_speeds.filter(measured => not measured.is_partial)
-  claim speed.are_speeds_of(watch.all_speeds, watch.steps, rules.speed_window.duration())
+  spec full = watch.plain_speeds.filter(measured => not measured.is_partial)
+  claim speed.are_speeds_of(watch.plain_speeds, watch.steps, rules.speed_window.duration())
   claim forecast.has_risen(forecast.counted(full, rules.spacing()), rules.rising_readings)
 }
 
@@ -63,7 +63,7 @@ pub proof fn resets_light_nothing(before: Monitor, after: Monitor, at: Size) {
   require after.stands_still(at)
 
   spec watch = after.watches[at]
-  claim every measured in watch.all_speeds { measured.mm_per_day == 0 }
+  claim every measured in watch.plain_speeds { measured.mm_per_day == 0 }
   claim every warning in watch.lamp.unacknowledged {
     before.watches[at].lamp.unacknowledged.has(warning)
   }
@@ -72,14 +72,18 @@ pub proof fn resets_light_nothing(before: Monitor, after: Monitor, at: Size) {
     no_step_spans_a_reset(after, at, step)
   }
 
-  speed.no_distance_is_no_speed(watch.all_speeds, watch.steps, watch.rules.speed_window.duration())
+  speed.no_distance_is_no_speed(
+    watch.plain_speeds,
+    watch.steps,
+    watch.rules.speed_window.duration(),
+  )
 }
 
 // Rule 3. Once a speed has reached a level, that or a higher one is shown until there's a full
 // speed after it, whatever has been acknowledged, and whatever the time is.
 pub proof fn levels_stay_lit(monitor: Monitor, at: Size, level: Level, now: Moment) {
   require at < monitor.watches.size, monitor.site.levels.has(level)
-  require lamp.stands_at(monitor.watches[at].all_speeds, level)
+  require lamp.stands_at(monitor.watches[at].lamp_speeds, level)
 
   claim monitor.watches[at].signal(now) is :lit(shown) and shown.mm_per_day >= level.mm_per_day
 }
@@ -131,7 +135,7 @@ pub proof fn calm_takes_time(monitor: Monitor, at: Size) {
   require at < monitor.watches.size
   require monitor.watches[at].signal(monitor.now) is :calm or monitor.verdict() is :not_accelerating
 
-  spec full = monitor.watches[at].all_speeds.filter(measured => not measured.is_partial)
+  spec full = monitor.watches[at].plain_speeds.filter(measured => not measured.is_partial)
   claim full.first() is some(first)
     and full.last() is some(latest)
     and latest.read_at - first.read_at >= monitor.watches[at].rules.sustained_after.duration()

@@ -37,15 +37,18 @@ pub data Rules {
   rain_lag: Period = NanoDuration.of(48h),
   neighbor_m: Meters = 50.0,
   scatter_mm: Distance? = none,
+  smoothing: Period? = none,
   confirm_within: Period? = none,
 }
-  where outlasts_averaging(sustained_after, speed_window),
-    "sustained_after must be at least twice speed_window",
-    scatter_mm is not none or confirm_within is none, "confirm_within needs scatter_mm"
+  where outlasts_averaging(sustained_after, speed_window, smoothing),
+    "sustained_after must be at least twice the sum of speed_window and any smoothing",
+    scatter_mm is not none or (smoothing is none and confirm_within is none),
+    "smoothing and confirm_within each need scatter_mm"
 
-// Averaging stretches any sudden change of speed over one window, which mustn't look sustained.
-fn outlasts_averaging(sustained_after: Period, speed_window: Period) -> Bool {
-  sustained_after.ns / 2 >= speed_window.ns
+// Averaging stretches any sudden change of speed over a window and the smoothing, which mustn't
+// look sustained.
+fn outlasts_averaging(sustained_after: Period, speed_window: Period, smoothing: Period?) -> Bool {
+  sustained_after.ns / 2 - speed_window.ns >= (smoothing?.ns else 0)
 }
 
 pub fn Rules.spacing(self) -> Duration? { @rise_spacing.map(period => period.duration()) }
@@ -64,6 +67,7 @@ pub data Kind {
   rain_lag: Period? = none,
   neighbor_m: Meters? = none,  // only read so that it can be refused with a reason
   scatter_mm: Distance? = none,
+  smoothing: Period? = none,
   confirm_within: Period? = none,
 }
 
@@ -89,15 +93,19 @@ fn Site.rules_of_kind(self, name: Str) -> Rules {
   }
 
   scatter_mm = kind.scatter_mm else @rules.scatter_mm
+  smoothing = kind.smoothing else @rules.smoothing
   confirm_within = kind.confirm_within else @rules.confirm_within
-  if scatter_mm is none and confirm_within is not none {
-    fail BadKind { kind: name, reason: "needs scatter_mm for its confirm_within" }
+  if scatter_mm is none and (smoothing is not none or confirm_within is not none) {
+    fail BadKind { kind: name, reason: "needs scatter_mm to have smoothing or confirm_within" }
   }
 
   speed_window = kind.speed_window else @rules.speed_window
   sustained_after = kind.sustained_after else @rules.sustained_after
-  if not outlasts_averaging(sustained_after, speed_window) {
-    fail BadKind { kind: name, reason: "needs a sustained_after of at least twice speed_window" }
+  if not outlasts_averaging(sustained_after, speed_window, smoothing) {
+    fail BadKind {
+      kind: name,
+      reason: "needs a sustained_after of at least twice the sum of speed_window and any smoothing",
+    }
   }
 
   Rules {
@@ -113,6 +121,7 @@ fn Site.rules_of_kind(self, name: Str) -> Rules {
     rain_lag: kind.rain_lag else @rules.rain_lag,
     neighbor_m: @rules.neighbor_m,
     scatter_mm,
+    smoothing,
     confirm_within,
   }
 }

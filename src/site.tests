@@ -23,6 +23,9 @@ test "a rule that's misspelled or makes no sense is refused" {
     `"noise_mm_per_day":9000000000000000`,
     `"neighbor_m":-1`,
     `"scatter_mm":0`,
+    `"smoothing":"2h"`,
+    `"scatter_mm":3,"smoothing":"24h1s"`,
+    `"scatter_mm":3,"smoothing":"2500000h","speed_window":"2500000h"`,
     `"confirm_within":"2h"`,
   )
   expect site_with(rules: rule) fails json.Error { .. }
@@ -73,11 +76,12 @@ const choices: List<(Text, Text, Text)> = [
   ("rain_mm", "40", "50"),
   ("rain_lag", `"7h"`, `"8h"`),
   ("scatter_mm", "1", "3"),
+  ("smoothing", `"11h"`, `"12h"`),
   ("confirm_within", `"9h"`, `"10h"`),
 ]
 
 test "rule by rule, a marker follows its kind, then the site, then the default" (
-  is_set: [(Bool, Bool); 12],
+  is_set: [(Bool, Bool); 13],
 ) {
   var of_site: List<Text> = [`"neighbor_m":70`], of_kind = List<Text>(), expected = copy of_site
   for at, (rule, site_value, kind_value) in choices {
@@ -91,7 +95,9 @@ test "rule by rule, a marker follows its kind, then the site, then the default" 
 
   // The site's rules have to make sense by themselves, and so do the kind's once they're filled in.
   lacks_scatter = [of_site, expected].map(rules => {
-    not rules.join(",").contains("scatter_mm") and rules.join(",").contains("confirm_within")
+    text = rules.join(",")
+    not text.contains("scatter_mm")
+      and (text.contains("smoothing") or text.contains("confirm_within"))
   })
 
   if lacks_scatter[0] {

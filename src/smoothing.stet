@@ -121,3 +121,17 @@ pub fn for_levels(plain: Speed, mean: Speed?, rules: Rules) -> Speed {
     is_partial: mean is none,
   }
 }
+
+pub spec fn all_stand_for(judged: [Speed], plain: [Speed], means: [Speed?], rules: Rules) -> Bool {
+  judged.size == plain.size
+    and means.size == plain.size
+    and every at in 0..plain.size { stands_for(judged[at], plain[at], means[at], rules) }
+}
+
+pub fn all_for_levels(plain: [Speed], means: [Speed?], rules: Rules) -> List<Speed> {
+  require means.size == plain.size
+
+  claim all_stand_for(result, plain, means, rules)
+
+  List.filled_by(plain.size, at => for_levels(plain[at], means[at], rules))
+}

@@ -174,10 +174,9 @@ fn cell(monitor: Monitor, at: Size, column: Column) -> Run {
     :marker => Run { text: watch.marker.name }
     :level => level_cell(monitor, watch)
     :condition => Run { text: words.condition(condition), style: styles.of_condition(condition) }
-    :speed => {
-      latest = watch.latest_speed else return Run { text: "" }
-      bound = if not latest.is_partial { "" } else if latest.mm_per_day < 0 { "≤" } else { "≥" }
-      Run { text: "{bound}{words.speed(latest.mm_per_day)}", style }
+    :speed => Run {
+      text: words.speed_or_bound(watch.latest_speed else return Run { text: "" }),
+      style,
     }
     :group => {
       group = monitor.groups.find_where(members => members.has(at))

@@ -1,9 +1,9 @@
 // A Session runs the view with no terminal.
 import time { NanoDuration }
 import ./helpers {
-  day, failing_on_day_40, failing_slope, hourly_creep, hourly_readings, prism, prism_site,
-  with_errors, movement_csv, pair_site, pulse, readings_of, simulated_readings, stuck_slope,
-  test_site,
+  day, failing_on_day_40, failing_slope, hourly_creep, hourly_failing, with_scatter,
+  hourly_readings, prism, prism_site, with_errors, movement_csv, pair_site, pulse, readings_of,
+  simulated_readings, stuck_slope, test_site,
 }
 import ./site { Kind, Level, Marker, Millimeters, Site }
 import ./track
@@ -485,7 +485,8 @@ test "a latest reading that jumps is held back, and there's no calm or NO until 
 test "a jump lights its level once the next reading confirms it" {
   var screen = prism_screen(creep_then_jump())
   screen.receive(creep_then_jump() + [an_hour_later(40)])
-  screen.expect_pair("TOO EARLY TO TELL.", "! Close rising 40.48")
+  screen.expect_pair("TOO EARLY TO TELL.", "! Close rising 3.81")
+  expect screen.prose().contains("Plain speed: 40.48 mm/day.")
 }
 
 test "a jump that nothing follows lights its level once it's confirm_within old" {
@@ -494,7 +495,7 @@ test "a jump that nothing follows lights its level once it's confirm_within old"
   screen.expect_pair("UNKNOWN.", "- steady 0.48")
 
   screen.monitor.advance(day(40) + 2h)
-  screen.expect_pair("TOO EARLY TO TELL.", "! Close rising 40.48")
+  screen.expect_pair("TOO EARLY TO TELL.", "! Close rising 2.14")
   expect not screen.after("").contains("held back")
 }
 
@@ -508,4 +509,71 @@ test "a marker keeps its state while a reading is held back, until that one is o
 
   screen.monitor.advance(day(40) + 12h + 1s)
   screen.expect_pair("UNKNOWN.", "- SILENT 0.48")
+}
+
+test "a prism's scatter doesn't make creep rise or light a level" {
+  readings = with_scatter(hourly_creep())
+  var screen = prism_screen(readings), unsmoothed = prism_screen(readings, pair_site())
+  screen.expect_pair("NO.", "calm steady 0.90")  // The table rounds toward zero.
+  expect screen.prose().contains("Instrument: prism. Plain speed: 0.44 mm/day.")
+  expect notices.refused_count(screen.monitor) == 0
+
+  unsmoothed.expect_pair("TOO EARLY TO TELL.", "! Watch rising 0.44")
+  expect not unsmoothed.prose().contains("Plain speed")
+}
+
+test "a failing slope gets its dates through a prism's scatter" {
+  readings = with_scatter(hourly_failing())
+  var screen = prism_screen(readings), unsmoothed = prism_screen(readings, pair_site())
+  screen.expect_pair("YES.", "! Watch ACCELERATING 7.27 1")
+  range = words.dates_of(screen.monitor, [0, 1]) else panic("there's no date")
+  expect day(42) - 36h <= range.earliest and range.latest <= day(42) + 36h
+
+  expect unsmoothed.headline().contains("TOO EARLY TO TELL.")
+  expect words.dates_of(unsmoothed.monitor, [0, 1]) is none
+}
+
+test "a prism has no speed until its first full plain speed is a day old" {
+  var young = prism_screen(hourly_creep().last_items(36))
+  var older = prism_screen(hourly_creep().last_items(37))
+  young.expect_pair("UNKNOWN.", "- no speed 1 min")
+  older.expect_pair("UNKNOWN.", "- too new 0.48")
+}
+
+test "a new prism lights levels before it has a speed" {
+  (count, level, plain) = each((8, "Alert", "≥28.00"), (9, "Close", "≥32.00"))
+  var screen = prism_screen(hourly_readings(at => 48.0 * at).last_items(count))
+  screen.expect_pair("UNKNOWN.", "! {level} no speed 1 min")
+  expect screen.prose().contains("Plain speed: {plain} mm/day.")
+}
+
+test "a prism's last level waits for a smoothed speed, though its plain speed is full" {
+  readings = hourly_readings(at => 48.0 * min(at, -39.5) + 0.48 * at)
+  var screen = prism_screen(readings[..36])
+  _ = screen.after("ana")
+  screen.expect_pair("UNKNOWN.", "Close no speed")
+
+  screen.receive(readings[..37])
+  screen.expect_pair("UNKNOWN.", "! Alert too new 22.12")
+}
+
+test "different kinds are grouped, and each is judged by its own rules" {
+  var site = prism_site()
+  site.instruments["survey"] = Kind { silent_after: NanoDuration.of(192h) }
+  site.markers[1].instrument = none
+  site.markers.push(Marker { name: "C", east_m: 0.0, north_m: 500.0, instrument: "survey" })
+  weekly = List.filled_by(6, week => hourly_creep()[168 * week])
+
+  var screen = pair_screen([], site)
+  screen.monitor.read_movement(movement_csv([
+    ("A", hourly_failing()),
+    ("B", failing_slope()),
+    ("C", weekly),
+  ]))
+  screen.monitor.advance(day(40) + 1m)
+  text = screen.after("")
+  expect text.contains("YES. Sustained acceleration is shared by A, B.")
+  expect row(text, "A").starts_with("A ! Watch ACCELERATING 6.84 1")
+  expect row(text, "B").starts_with("B ! Alert ACCELERATING 8.11 1")
+  expect row(text, "C") == "C calm steady 0.48 5 d"
 }

@@ -3,6 +3,7 @@ import ./forecast { DateRange, Fit, Projection, counted }
 import ./lamp { Lamp }
 import ./rain { Rainfall }
 import ./site { Level, Marker, Rules }
+import ./smoothing
 import ./speed { Speed }
 import ./stuck { Heard }
 import ./track { Reading, Step }
@@ -20,15 +21,26 @@ pub type Watch {
   // Its latest reading is a jump that waits to be confirmed, and doesn't count yet.
   pub readonly held_at: Moment? = none,
   pub readonly steps: List<Step> = [],
-  pub readonly all_speeds: ProofOnly<List<Speed>> = proof_only([]),
+  pub readonly plain_speeds: ProofOnly<List<Speed>> = proof_only([]),
+  pub readonly means: ProofOnly<List<Speed?>> = proof_only([]),
+  pub readonly lamp_speeds: ProofOnly<List<Speed>> = proof_only([]),
+  pub readonly latest_plain: Speed? = none,
+  // From here on, speeds are smoothed if its rules say so.
   pub readonly latest_speed: Speed? = none,
   // The speeds that aren't partial. The trend's `began` is an index into these.
   pub readonly speeds: List<Speed> = [],
   pub readonly trend: Trend? = none,
   pub readonly projection: Projection? = none,
 }
-  claim @speeds == @all_speeds.filter(speed => not speed.is_partial)
-  claim @latest_speed == @all_speeds.last()
+  claim @latest_plain == @plain_speeds.last()
+  claim if @rules.smoothing is none {
+    @speeds == @plain_speeds.filter(speed => not speed.is_partial)
+      and @latest_speed == @latest_plain
+      and @lamp_speeds == @plain_speeds
+  } else {
+    @speeds == @means.filter_map(mean => mean) and @latest_speed == (@means.last() else none)
+  }
+
   claim if @trend is some(found) { found.began < @speeds.size } else { @speeds.is_empty() }
 
 pub type Condition =
@@ -57,9 +69,13 @@ pub spec fn Watch.follows(self, readings: [Reading]) -> Bool {
 // Its speeds are those of its steps, its lamp has been given them all, and its dates are earned.
 pub spec fn Watch.is_sound(self, levels: [Level]) -> Bool {
   has_risen = forecast.has_risen(counted(@speeds, @rules.spacing()), @rules.rising_readings)
-  speed.are_speeds_of(@all_speeds, @steps, @rules.speed_window.duration())
-    and @lamp.covers(@all_speeds, levels)
-    and not @lamp.is_outdated_by(@all_speeds)
+  speed.are_speeds_of(@plain_speeds, @steps, @rules.speed_window.duration())
+    and (if @rules.smoothing is some(span) {
+      smoothing.are_means_of(@means, @plain_speeds, span.duration())
+        and smoothing.all_stand_for(@lamp_speeds, @plain_speeds, @means, @rules)
+    })
+    and @lamp.covers(@lamp_speeds, levels)
+    and not @lamp.is_outdated_by(@lamp_speeds)
     and (if @trend is some(found) { found.fits(@speeds, @rules) })
     and match @projection {
       some(:dated(_, _) | :no_line_falls) => has_risen
@@ -72,7 +88,7 @@ pub spec fn Watch.is_sound(self, levels: [Level]) -> Bool {
 pub spec fn Watch.carries_on(self, before: Watch, levels: [Level]) -> Bool {
   identical(@marker, before.marker)
     and identical(@rules, before.rules)
-    and @lamp.carries_on(before.lamp, @all_speeds, levels)
+    and @lamp.carries_on(before.lamp, @lamp_speeds, levels)
 }
 
 // Starts over from all of the marker's readings, in order of time. Only the lamp carries on.
@@ -96,15 +112,26 @@ pub fn Watch.assess(
   @steps = track.steps(heard.readings, @rules.reset_drop_mm)
   proof stuck.skips_no_mark(heard, sifted.readings, @steps, @rules)
   var speeds = speed.speeds(@steps, @rules.speed_window.duration())
-  @lamp.observe(speeds, levels)
-  @all_speeds = proof_only(speeds)
-  @latest_speed = speeds.last()
+  (@plain_speeds, @latest_plain) = (proof_only(speeds), speeds.last())
+  means = @rules.smoothing.map(span => smoothing.means(speeds, span.duration()))
+  if means is some(smoothed) { speeds = smoothing.all_for_levels(speeds, smoothed, @rules) }
 
-  speeds.retain(speed => not speed.is_partial)
-  @speeds = speeds
+  @lamp.observe(speeds, levels)
+  @lamp_speeds = proof_only(speeds)
+  is_at_top = speeds.last_where(speed => not speed.is_partial) is some(latest)
+    and levels.all(level => latest.mm_per_day >= level.mm_per_day)
+
+  if means is some(smoothed) {
+    (@means, @latest_speed) = (proof_only(smoothed), smoothed.last() else none)
+    @speeds = smoothed.filter_map(mean => mean)
+  } else {
+    speeds.retain(speed => not speed.is_partial)
+    (@speeds, @latest_speed) = (speeds, @latest_plain)
+  }
+
   @trend = if @speeds.is_empty() { none } else { trend.classify(@speeds, falls, @rules) }
   @projection = none
-  if @trend is some(found) and deserves_date(found.behavior, @speeds[@speeds.size - 1], levels) {
+  if @trend is some(found) and deserves_date(found.behavior, is_at_top) {
     @projection = forecast.project(@speeds, found.began, @rules.rising_readings, @rules.spacing())
   }
 }
@@ -116,10 +143,10 @@ pub fn Watch.is_overdue(self, now: Moment) -> Bool {
 
 // A young rise is usually a response to rain, and gets no date. But a slope can fail sooner than
 // `sustained_after`, so at the team's highest level there's no waiting to see.
-fn deserves_date(behavior: Behavior, latest: Speed, levels: [Level]) -> Bool {
+fn deserves_date(behavior: Behavior, is_at_top: Bool) -> Bool {
   match behavior {
     :accelerating => true
-    :rising => levels.all(level => latest.mm_per_day >= level.mm_per_day)
+    :rising => is_at_top
     :steady | :paused | :rain_response | :slowing | :too_new | :uphill => false
   }
 }

@@ -5,6 +5,7 @@ import ./forecast { DateRange }
 import ./groups { Verdict }
 import ./monitor { Monitor }
 import ./site { MmPerDay }
+import ./speed { Speed }
 import ./watch { Condition, Watch }
 
 const most_names = 4
@@ -46,6 +47,12 @@ pub fn age(span: Duration) -> Text {
 
 // Rounds toward zero, so that a speed never seems to be at a level that it hasn't reached.
 pub fn speed(value: MmPerDay) -> Text { (F64(value.units / 10) / 100.0).to_fixed(2) }
+
+// A partial speed is only a bound.
+pub fn speed_or_bound(measured: Speed) -> Text {
+  bound = if not measured.is_partial { "" } else if measured.mm_per_day < 0 { "≤" } else { "≥" }
+  "{bound}{speed(measured.mm_per_day)}"
+}
 
 pub table condition(state: Condition) -> Str {
   :silent                   => "SILENT"
