@@ -90,6 +90,11 @@ fn allowance(rules: Rules) -> i128 {
     / rules.speed_window.duration().seconds()
 }
 
+// Scatter can't explain the difference, so the smoothed speed is lagging behind a real change.
+pub fn disagree(plain: Speed, mean: Speed, rules: Rules) -> Bool {
+  (plain.mm_per_day - mean.mm_per_day).abs().units > allowance(rules)
+}
+
 // The plain speed is past the level by the allowance or more, in either direction.
 pub spec fn is_well_past(plain: Speed, level: Level, rules: Rules) -> Bool {
   max(plain.mm_per_day.units, -plain.mm_per_day.units) >= level.mm_per_day.units + allowed(rules)

@@ -577,3 +577,27 @@ test "different kinds are grouped, and each is judged by its own rules" {
   expect row(text, "B").starts_with("B ! Alert ACCELERATING 8.11 1")
   expect row(text, "C") == "C calm steady 0.48 5 d"
 }
+
+test "a slip lights a level once it's past it by the allowance, and unsettles a prism before that" {
+  (slip, cells, plain) =
+    each((8.52, "! Watch steady 1.19", "9.00"), (8.50, "- steady 1.18", "8.98"))
+  error = Millimeters.from_float(slip, :half_even) else panic("it's in range")
+  var screen = prism_screen(with_errors(hourly_creep(), [(0, error), (1, error)]))
+  screen.expect_pair("UNKNOWN. The plain and smoothed speeds disagree at A, B.", cells)
+  expect screen.prose().contains("Plain speed: {plain} mm/day.")
+}
+
+test "a prism is settled until its speeds differ by more than the allowance, either way" {
+  // The plain speed has the whole slip, and the smoothed one a twelfth of it.
+  (sign, still) = (each(1, -1), hourly_readings(_ => 100.0))
+  (within, beyond) = (Millimeters.units(6545 * sign), Millimeters.units(6546 * sign))
+  var settled = prism_screen(with_errors(still, [(0, within), (1, within)]))
+  var unsettled = prism_screen(with_errors(still, [(0, beyond), (1, beyond)]))
+  settled.expect_pair("NO.", "calm steady")
+  unsettled.expect_pair("UNKNOWN.", "- steady")
+}
+
+test "with no confirm_within, a jump lights its level at once" {
+  var screen = prism_screen(creep_then_jump(), prism_site(Kind { ..prism, confirm_within: none }))
+  screen.expect_pair("TOO EARLY TO TELL.", "! Close rising 2.14")
+}

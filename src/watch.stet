@@ -227,7 +227,12 @@ pub fn Watch.condition(self, now: Moment) -> Condition {
 }
 
 // It may be moving in a way that its state doesn't show yet.
-pub fn Watch.is_unsettled(self) -> Bool { @held_at is not none }
+pub fn Watch.is_unsettled(self) -> Bool {
+  @held_at is not none
+    or (@latest_plain is some(plain)
+      and @latest_speed is some(mean)
+      and smoothing.disagree(plain, mean, @rules))
+}
 
 // What stands in the level's place on the screen.
 pub type Signal = lit(Level) | calm | unlit

@@ -90,6 +90,7 @@ table Doubt | opening: Str {
   too_new   | "The readings are too new to judge at"
   uphill    | "Movement is uphill at"
   held_back | "A jump is waiting to be confirmed at"
+  lagging   | "The plain and smoothed speeds disagree at"
 }
 
 fn doubt(watch: Watch, now: Moment) -> Doubt? {
@@ -98,6 +99,7 @@ fn doubt(watch: Watch, now: Moment) -> Doubt? {
     :measured(:too_new) => :too_new
     :measured(:uphill) => :uphill
     :measured(_) if watch.held_at is not none => :held_back
+    :measured(_) if watch.is_unsettled() => :lagging
     :measured(_) => none
   }
 }
