@@ -1,7 +1,7 @@
 import json
 import ./helpers {
-  day, failing_on_day_40, hour, movement_csv, pair_site, pulse, simulated_readings, stuck_slope,
-  test_site,
+  day, failing_on_day_40, hour, movement_csv, pair_site, prism, pulse, hourly_readings,
+  simulated_readings, stuck_slope, test_site,
 }
 import ./site { Kind, Millimeters }
 
@@ -361,4 +361,58 @@ test "neighbors of different kinds creep together only if each is above its own 
   contents = movement_csv([("A", creep), ("B", creep)])
   expect with_kind(Kind { noise_mm_per_day: 0.4 }, contents, day(10)).groups == [[0, 1]]
   expect with_kind(Kind { noise_mm_per_day: 0.7 }, contents, day(10)).groups.is_empty()
+}
+
+fn prism_monitor(readings: [Reading], kind: Kind = prism) -> Monitor {
+  with_kind(kind, movement_csv([("A", copy readings)]), readings[readings.size - 1].at)
+}
+
+// Adds a reading that repeats the last, so long after it.
+fn with_repeat(readings: [Reading], wait: Duration) -> List<Reading> {
+  last = readings[readings.size - 1]
+  readings + [Reading { at: last.at + wait, position: last.position }]
+}
+
+test "a prism sticks at a level by its smoothed speed, or by a plain one beyond the allowance" {
+  (before, lately, is_stuck) = each((0.48, 24.0, false), (0.48, 36.0, true), (4.8, 0.48, true))
+  readings = hourly_readings(at => before * min(at, -0.25) + lately * max(at, -0.25))
+  expect prism_monitor(with_repeat(readings, 12h)).watches[0].is_stuck == is_stuck
+}
+
+test "a prism that sticks soon after a long outage and a reset keeps its level" {
+  var readings = hourly_readings(at => 4.8 * at)
+  readings.remove_range(100, 945)
+  readings[100].is_reset = true
+  watch = prism_monitor(with_repeat(readings, 12h)).watches[0]
+  expect watch.is_stuck and watch.lamp.last_level == pair_site().levels[0]
+}
+
+type Move = Int where 1 <= it <= 9_000
+
+// Each of these is the wait for a reading, how many microns it grows by, and if it's a reset.
+fn growing(rows: [(Wait, Move, Bool)]) -> List<Reading> {
+  var readings: List<Reading> = [Reading { at: hour(0), position: 0 }]
+  for (wait, microns, is_reset) in rows {
+    last = readings[readings.size - 1]
+    position = last.position + Millimeters.units(microns)
+    readings.push(Reading { at: last.at + 1h * wait.hours, position, is_reset })
+  }
+
+  readings
+}
+
+test "a prism is stuck just if the reading that it repeats lit a level" (
+  history: List<(Wait, Move, Bool)>,
+  last: (Wait, Move),
+) {
+  (readings, kind) =
+    (growing(history + [(last.0, last.1, false)]), Kind { ..prism, confirm_within: none })
+  before = prism_monitor(readings, kind).watches[0]
+  plain = before.latest_plain else panic("the last step was measured")
+  is_at_level =
+    plain.mm_per_day >= 9 or (before.latest_speed is some(mean) and mean.mm_per_day >= 3)
+
+  after = prism_monitor(with_repeat(readings, 12h), kind).watches[0]
+  expect after.is_stuck == is_at_level
+  if is_at_level { expect after.lamp.last_level == before.lamp.last_level }
 }

@@ -1,6 +1,7 @@
 // Tells an instrument that has stuck, as at the end of its travel, from ground that stands still.
 import ./lamp
 import ./site { Level, Rules }
+import ./smoothing
 import ./speed { Speed }
 import ./track { Reading, Step }
 
@@ -49,18 +50,45 @@ fn end_of_run(readings: [Reading], first: Size) -> Size {
   end
 }
 
-// The speed at the last of these readings, unless it follows a start or a reset.
-fn last_speed(readings: [Reading], rules: Rules) -> Speed? {
+// The plain speed at the last of these readings, unless it follows a start or a reset.
+fn last_plain(readings: [Reading], rules: Rules) -> Speed? {
   (read_at, window) = ((try readings.last()).at, rules.speed_window.duration())
   first = readings.find_last_where(reading => read_at - reading.at >= window) else 0
   latest = try speed.at_last(track.steps(readings[first..], rules.reset_drop_mm), window)
   if latest.read_at == read_at { latest } else { none }
 }
 
+// The smoothed speed at the last of these readings, which has a full plain one. A window more than
+// `span` gives the mean, but after a gap it can take more to find a full speed that's old enough.
+fn last_mean(readings: [Reading], span: Duration, rules: Rules) -> Speed? {
+  proved require track.are_sorted(readings)
+
+  (read_at, window) = ((try readings.last()).at, rules.speed_window.duration())
+  var reach = window + span
+  loop {
+    first = readings.find_last_where(reading => read_at - reading.at >= reach) else 0
+    plain = speed.speeds(track.steps(readings[first..], rules.reset_drop_mm), window)
+    mean = try smoothing.means(plain, span).last()
+    if mean is not none or first == 0 { return mean }
+    reach *= 2
+  }
+}
+
+// The speed that levels go by, at the last of these readings.
+fn last_speed(readings: [Reading], rules: Rules) -> Speed? {
+  proved require track.are_sorted(readings)
+
+  plain = try last_plain(readings, rules)
+  span = rules.smoothing else return plain
+  mean = if plain.is_partial { none } else { last_mean(readings, span.duration(), rules) }
+  smoothing.for_levels(plain, mean, rules)
+}
+
 // The readings end in a run that begins at `first`. Its first speed decides, so that still ground
 // isn't called stuck when an old wobble leaves the window. Returns the reading that it stuck at.
 fn find_stuck(readings: [Reading], first: Size, rules: Rules, levels: [Level]) -> Size? {
   require first < readings.size
+  proved require track.are_sorted(readings)
 
   spec limit = rules.silent_after.duration()
   claim if result is some(at) {
