@@ -1,7 +1,7 @@
 import json
 import ./helpers {
-  day, failing_on_day_40, hour, movement_csv, pair_site, prism, pulse, hourly_readings,
-  simulated_readings, stuck_slope, test_site,
+  day, failing_on_day_40, hour, movement_csv, pair_site, prism_site, hourly_failing, with_errors,
+  with_scatter, prism, pulse, hourly_readings, simulated_readings, stuck_slope, test_site,
 }
 import ./site { Kind, Millimeters }
 
@@ -415,4 +415,67 @@ test "a prism is stuck just if the reading that it repeats lit a level" (
   after = prism_monitor(with_repeat(readings, 12h), kind).watches[0]
   expect after.is_stuck == is_at_level
   if is_at_level { expect after.lamp.last_level == before.lamp.last_level }
+}
+
+type Slip = Int where 1 <= it <= 40_000
+type Slips = List<(Wait, Slip, Bool)> where it.size <= 12
+
+// Ten days of creep come first, so that a NO is within reach. The program may restart at any row.
+test "smoothing hides no movement that's beyond the allowance" (slips: Slips) {
+  site = Site { ..prism_site(), markers: [prism_site().markers[0]] }
+  var readings = simulated_readings(10, ground_speed: _ => 0.5), live = Monitor.new(site)
+  for (wait, microns, is_restarted) in slips {
+    last = readings[readings.size - 1]
+    read_at = last.at + 1h * wait.hours
+    readings.push(Reading { at: read_at, position: last.position + Millimeters.units(microns) })
+    if is_restarted { live = restarted(live) }
+
+    // How far it has moved in the last day, going by just the readings from that day.
+    moved = readings[readings.size - 1].position
+      - (readings.first_where(one => read_at - one.at <= 24h) else panic("the latest is")).position
+    due = site.levels.last_where(level => moved.units >= level.mm_per_day.units + 6000)
+    live.read_movement(movement_csv([("A", copy readings)]))
+    live.advance(read_at)
+    var later = copy live
+    if microns > 6000 {
+      later.advance(read_at + 2h - 1s)
+      expect live.verdict() is not :not_accelerating and later.verdict() is not :not_accelerating
+      later.advance(read_at + 2h)
+    }
+
+    expect lamp.severity(later.watches[0].lamp.last_level) >= lamp.severity(due)
+    expect later.watches[0].wild_at.is_empty()
+  }
+}
+
+type Back = Int where 0 <= it <= 96
+
+// This slope is three times as fast as the usual one, so it's been known for acceleration for days.
+test "one bad reading never gets a failing prism a NO" (back: Back, microns: i16, is_held: Bool) {
+  kind = if is_held { prism } else { Kind { ..prism, confirm_within: none } }
+  sound = with_scatter(hourly_failing().map(one => Reading { ..one, position: one.position * 3 }))
+  expect prism_monitor(sound[..960 - back], kind).watches[0].trend?.behavior == :accelerating
+
+  readings = with_errors(sound, [(back, Millimeters.units(microns))])
+  for end in [961 - back, 961 - back / 2, 961] {
+    expect prism_monitor(readings[..end], kind).watches[0].is_speeding_up()
+  }
+}
+
+test "smoothing doesn't stretch a storm or a new steady speed into acceleration" (
+  seed: u8,
+  height: u8,
+  is_lasting: Bool,
+) {
+  readings = simulated_readings(18, 1, 1.0, seed, at => {
+    0.5 + if is_lasting and at > 10.0 { F64(height) } else { pulse(at, 10.0, F64(height)) }
+  })
+
+  // At a new steady speed, scatter that's above the noise rule can pass for more of the rise.
+  site = prism_site(if is_lasting { Kind { ..prism, noise_mm_per_day: 1.4 } } else { prism })
+  var watch = Watch.new(site.markers[0], site.rules_of(site.markers[0]), Lamp.new())
+  for end in 240..readings.size by 6 {
+    watch.assess(readings[..end], [], site.levels, readings[end - 1].at)
+    expect watch.trend?.behavior is not some(:accelerating)
+  }
 }
