@@ -40,6 +40,15 @@ spec fn begins_spell(speeds: [Speed], at: Int, level: Level) -> Bool {
     and (at == 0 or not is_at(speeds[at - 1], level))
 }
 
+// Any speed at a level is part of a spell.
+pub proof fn has_spell(speeds: [Speed], at: Size, level: Level) {
+  require at < speeds.size, is_at(speeds[at], level)
+
+  claim any first in 0..=at { begins_spell(speeds, first, level) }
+
+  if not begins_spell(speeds, at, level) { has_spell(speeds, at - 1, level) }
+}
+
 // A speed came up to this level, and no full speed has been measured since.
 pub spec fn stands_at(speeds: [Speed], level: Level) -> Bool {
   any at in 0..speeds.size {

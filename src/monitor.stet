@@ -7,6 +7,7 @@ import ./lamp { Lamp }
 import ./movement { MovementLog }
 import ./rain { RainLog, Rainfall }
 import ./site { Level, Rules, Site }
+import ./smoothing
 import ./speed
 import ./track { Reading, Step }
 import ./watch { Watch }

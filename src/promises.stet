@@ -10,7 +10,8 @@ spec fn Monitor.has_reset(self, at: Int, from: Moment, to: Moment) -> Bool {
   @watches.get(at) is some(watch) and @movement.has_reset(watch.marker.name, from, to)
 }
 
-// Rule 1. A marker has no date unless the full speeds of its own steps have risen for long enough.
+// Rule 1. A marker has no date unless the full speeds of its own steps, smoothed if its rules say
+// so, have risen for long enough.
 pub proof fn dates_are_earned(monitor: Monitor, at: Size, rules: Rules) {
   require at < monitor.watches.size, identical(rules, monitor.watches[at].rules)
   require monitor.watches[at].dates() is not none
@@ -18,7 +19,14 @@ pub proof fn dates_are_earned(monitor: Monitor, at: Size, rules: Rules) {
   spec watch = monitor.watches[at]
   spec full = watch.plain_speeds.filter(measured => not measured.is_partial)
   claim speed.are_speeds_of(watch.plain_speeds, watch.steps, rules.speed_window.duration())
-  claim forecast.has_risen(forecast.counted(full, rules.spacing()), rules.rising_readings)
+  claim if rules.smoothing is some(span) {
+    smoothing.are_means_of(watch.means, watch.plain_speeds, span.duration())
+      and watch.speeds == watch.means.filter_map(mean => mean)
+  } else {
+    watch.speeds == full
+  }
+
+  claim forecast.has_risen(forecast.counted(watch.speeds, rules.spacing()), rules.rising_readings)
 }
 
 // Rule 2. All movement is the difference of two of the marker's own rows with no reset between.
@@ -77,6 +85,16 @@ pub proof fn resets_light_nothing(before: Monitor, after: Monitor, at: Size) {
     watch.steps,
     watch.rules.speed_window.duration(),
   )
+
+  if watch.rules.smoothing is some(span) {
+    smoothing.no_speed_reaches_nothing(
+      watch.lamp_speeds,
+      watch.plain_speeds,
+      watch.means,
+      span.duration(),
+      watch.rules,
+    )
+  }
 }
 
 // Rule 3. Once a speed has reached a level, that or a higher one is shown until there's a full
@@ -111,6 +129,12 @@ pub proof fn silence_is_never_calm(monitor: Monitor, at: Size) {
   claim any row in monitor.rows(at) {
     0s <= monitor.now - row.at <= monitor.watches[at].rules.silent_after.duration()
   }
+
+  spec watch = monitor.watches[at]
+  prove watch.held_at is none and watch.has_recent_speed(monitor.now)
+  prove watch.steps.last() is some(step)
+    and monitor.now - step.to <= watch.rules.silent_after.duration()
+  no_step_spans_a_reset(monitor, at, watch.steps[watch.steps.size - 1])
 }
 
 // Rule 6. Every marker in a group moves together with a neighbor that's in it too.
@@ -135,10 +159,18 @@ pub proof fn calm_takes_time(monitor: Monitor, at: Size) {
   require at < monitor.watches.size
   require monitor.watches[at].signal(monitor.now) is :calm or monitor.verdict() is :not_accelerating
 
-  spec full = monitor.watches[at].plain_speeds.filter(measured => not measured.is_partial)
+  spec watch = monitor.watches[at]
+  spec full = watch.plain_speeds.filter(measured => not measured.is_partial)
   claim full.first() is some(first)
     and full.last() is some(latest)
-    and latest.read_at - first.read_at >= monitor.watches[at].rules.sustained_after.duration()
+    and latest.read_at - first.read_at >= watch.rules.sustained_after.duration()
+  claim watch.speeds.first() is some(first)
+    and watch.speeds.last() is some(latest)
+    and latest.read_at - first.read_at >= watch.rules.sustained_after.duration()
+
+  if watch.rules.smoothing is some(span) {
+    smoothing.means_span_no_more(watch.means, watch.plain_speeds, span.duration())
+  }
 }
 
 // "NO" is never said over a marker that's clearly moving uphill, unless it's doing so steadily.
@@ -149,4 +181,49 @@ pub proof fn uphill_is_not_slowing(monitor: Monitor, at: Size) {
   claim watch.trend?.behavior is some(:steady)
     or (watch.speeds.last() is some(latest)
       and latest.mm_per_day.units >= -2 * watch.rules.noise_mm_per_day.units)
+}
+
+// Rule 11. A plain speed that's past a level by the allowance has raised a warning by then, and
+// that level or a higher one is shown until a later reading has a smoothed speed.
+pub proof fn smoothing_hides_no_slip(monitor: Monitor, at: Size, slip: Size, level: Level) {
+  require at < monitor.watches.size, monitor.site.levels.has(level)
+  require monitor.watches[at].rules.smoothing is not none
+  require monitor.watches[at].plain_speeds.get(slip) is some(plain)
+    and smoothing.is_well_past(plain, level, monitor.watches[at].rules)
+
+  spec watch = monitor.watches[at]
+  claim any first in 0..=slip {
+    watch.lamp.knows(lamp.Warning { level, began: watch.plain_speeds[first].read_at })
+  }
+
+  claim if (every later in slip + 1..watch.means.size { watch.means[later] is none }) {
+    watch.signal(monitor.now) is :lit(shown) and shown.mm_per_day >= level.mm_per_day
+  }
+
+  prove lamp.is_at(watch.lamp_speeds[slip], level)
+  lamp.has_spell(watch.lamp_speeds, slip, level)
+}
+
+// No reading is held back once it's `confirm_within` old, or at all without that rule.
+pub proof fn waits_are_brief(monitor: Monitor, at: Size) {
+  require at < monitor.watches.size
+
+  spec watch = monitor.watches[at]
+  claim if watch.held_at is some(held) {
+    watch.rules.confirm_within is some(limit) and monitor.now - held < limit.duration()
+  }
+}
+
+// Neither "calm" nor "NO" is said while a reading is held back, or while the latest plain speed is
+// further than the allowance from the smoothed one.
+pub proof fn calm_is_settled(monitor: Monitor, at: Size) {
+  require at < monitor.watches.size
+  require monitor.watches[at].signal(monitor.now) is :calm or monitor.verdict() is :not_accelerating
+
+  spec watch = monitor.watches[at]
+  spec allowed = smoothing.allowed(watch.rules)
+  claim watch.held_at is none
+  claim watch.plain_speeds.last() is some(plain)
+    and watch.speeds.last() is some(judged)
+    and -allowed <= plain.mm_per_day.units - judged.mm_per_day.units <= allowed
 }

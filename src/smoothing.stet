@@ -54,6 +54,29 @@ fn Totals.mean(self, read_at: Moment) -> Speed {
   }
 }
 
+spec fn count_of(speed: Speed) -> Int {
+  if speed.is_partial { 0 } else { 1 }
+}
+
+spec fn microns_of(speed: Speed) -> Int {
+  if speed.is_partial { 0 } else { speed.mm_per_day.units }
+}
+
+spec fn Totals.adds_up(self, plain: [Speed]) -> Bool {
+  @count == plain.sum(speed => count_of(speed))
+    and @microns == plain.sum(speed => microns_of(speed))
+}
+
+// The speeds before `oldest` are too old for the mean at this time, and the rest aren't.
+proof fn span_sums(plain: [Speed], oldest: Int, at: Moment, span: Duration) {
+  require 0 <= oldest <= plain.size
+  require every i in 0..plain.size { (at - plain[i].read_at < span) == (i >= oldest) }
+
+  claim plain.sum(speed => weight(speed, at, span)) == plain[oldest..].sum(speed => count_of(speed))
+  claim plain.sum(speed => microns_in(speed, at, span))
+    == plain[oldest..].sum(speed => microns_of(speed))
+}
+
 // Returns the smoothed speed at each plain one, where it has one.
 pub fn means(plain: [Speed], span: Duration) -> List<Speed?> {
   require span > 0s
@@ -63,13 +86,22 @@ pub fn means(plain: [Speed], span: Duration) -> List<Speed?> {
 
   first_full = plain.first_where(speed => not speed.is_partial)
   var found = List<Speed?>(), oldest = 0, totals = Totals {}
-  for speed in plain {
+  for latest, speed in plain {
+    invariant found.size == latest and 0 <= oldest <= max(latest - 1, 0)
+    invariant every at in 0..latest { is_mean(found[at], plain[..at + 1], span) }
+    invariant totals.adds_up(plain[oldest..latest])
+    invariant oldest == 0 or plain[latest - 1].read_at - plain[oldest - 1].read_at >= span
+
     totals.add(speed)
     while speed.read_at - plain[oldest].read_at >= span {
+      invariant 0 <= oldest <= latest and totals.adds_up(plain[oldest..latest + 1])
+      invariant oldest == 0 or speed.read_at - plain[oldest - 1].read_at >= span
+
       totals.add(plain[oldest], sign: -1)
       oldest += 1
     }
 
+    proof span_sums(plain[..latest + 1], oldest, speed.read_at, span)
     is_due =
       not speed.is_partial and first_full is some(first) and speed.read_at - first.read_at >= span
     found.push(if is_due { totals.mean(speed.read_at) } else { none })
@@ -139,4 +171,36 @@ pub fn all_for_levels(plain: [Speed], means: [Speed?], rules: Rules) -> List<Spe
   claim all_stand_for(result, plain, means, rules)
 
   List.filled_by(plain.size, at => for_levels(plain[at], means[at], rules))
+}
+
+pub proof fn no_speed_reaches_nothing(
+  judged: [Speed],
+  plain: [Speed],
+  means: [Speed?],
+  span: Duration,
+  rules: Rules,
+) {
+  require are_means_of(means, plain, span), all_stand_for(judged, plain, means, rules)
+  require every speed in plain { speed.mm_per_day == 0 }
+
+  claim every level: Level {
+    every speed in judged { not lamp.is_at(speed, level) }
+  }
+
+  prove allowed(rules) >= 0
+  prove every at in 0..means.size {
+    if means[at] is some(found) { found.mm_per_day == 0 }
+  }
+}
+
+// Smoothed speeds begin no sooner than full plain ones, and end no later.
+pub proof fn means_span_no_more(means: [Speed?], plain: [Speed], span: Duration) {
+  require are_means_of(means, plain, span), speed.are_in_order(plain)
+
+  spec full = plain.filter(one => not one.is_partial)
+  claim every found in means.filter_map(mean => mean) {
+    full.first() is some(first)
+      and full.last() is some(last)
+      and first.read_at <= found.read_at <= last.read_at
+  }
 }

@@ -70,6 +70,7 @@ pub spec fn Watch.follows(self, readings: [Reading]) -> Bool {
 pub spec fn Watch.is_sound(self, levels: [Level]) -> Bool {
   has_risen = forecast.has_risen(counted(@speeds, @rules.spacing()), @rules.rising_readings)
   speed.are_speeds_of(@plain_speeds, @steps, @rules.speed_window.duration())
+    and speed.are_in_order(@plain_speeds)
     and (if @rules.smoothing is some(span) {
       smoothing.are_means_of(@means, @plain_speeds, span.duration())
         and smoothing.all_stand_for(@lamp_speeds, @plain_speeds, @means, @rules)
@@ -111,6 +112,7 @@ pub fn Watch.assess(
   (@last_read_at, @is_stuck) = (heard.readings.last()?.at, heard.is_stuck)
   @steps = track.steps(heard.readings, @rules.reset_drop_mm)
   proof stuck.skips_no_mark(heard, sifted.readings, @steps, @rules)
+  proof wild.skips_no_mark(sifted, old readings, @steps, @rules)
   var speeds = speed.speeds(@steps, @rules.speed_window.duration())
   (@plain_speeds, @latest_plain) = (proof_only(speeds), speeds.last())
   means = @rules.smoothing.map(span => smoothing.means(speeds, span.duration()))

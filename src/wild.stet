@@ -1,7 +1,8 @@
 // Leaves out the wild readings that a noisy instrument gives now and then, and holds back a latest
 // reading that may turn out to be one.
 import ./site { Millimeters, Rules }
-import ./track { Reading }
+import ./stuck
+import ./track { Reading, Step }
 
 // The readings that count, and the times of those that don't. `rows` gives the place of each that
 // counts among all the readings.
@@ -34,8 +35,16 @@ spec fn is_wild_at(readings: [Reading], counted: Int, at: Int, rules: Rules) -> 
       < microns_apart(readings[at], readings[at + 1])
 }
 
-// After the reading at `counted`, just those before `end` are left out. Each is wild, is there
-// again in the next row, or is the latest and is held back.
+// The reading at `at` is wild, is there again in the next row, or is the latest and is held back.
+spec fn may_skip(readings: [Reading], counted: Int, at: Int, is_held: Bool, rules: Rules) -> Bool {
+  0 <= at < readings.size
+    and not readings[at].is_reset
+    and (is_wild_at(readings, counted, at, rules)
+      or (rules.scatter_mm is not none and readings.get(at + 1) == readings[at])
+      or (is_held and at == readings.size - 1))
+}
+
+// Those between `counted` and `end` may all be left out, and the one at `end` isn't wild.
 spec fn skips_only_wild(
   readings: [Reading],
   counted: Int,
@@ -45,12 +54,7 @@ spec fn skips_only_wild(
 ) -> Bool {
   0 <= counted < end <= readings.size
     and not is_wild_at(readings, counted, end, rules)
-    and every at in counted + 1..end {
-      not readings[at].is_reset
-        and (is_wild_at(readings, counted, at, rules)
-          or (rules.scatter_mm is not none and readings.get(at + 1) == readings[at])
-          or (is_held and at == readings.size - 1))
-    }
+    and every at in counted + 1..end { may_skip(readings, counted, at, is_held, rules) }
 }
 
 // It has these readings in order, from the first on, apart from the wild ones and one that's held
@@ -108,6 +112,17 @@ pub fn sift(take readings: List<Reading>, now: Moment, rules: Rules) -> Sifted {
   var kept = List<Reading>(), wild = List<Moment>(), held_at: Moment? = none
   spec var rows = List<Int>()
   for at, reading in readings {
+    invariant rows.size == kept.size and (rows.first() else at) == 0
+    invariant every k, row in rows { 0 <= row < at and kept[k] == readings[row] }
+    invariant every k in 1..rows.size {
+      skips_only_wild(readings, rows[k - 1], rows[k], false, rules)
+    }
+
+    invariant if held_at is some(held) { at == readings.size and readings.last()?.at == held }
+    invariant if rows.last() is some(row) {
+      every skipped in row + 1..at { may_skip(readings, row, skipped, held_at is not none, rules) }
+    }
+
     if kept.last() is some(counted) {
       if readings.get(at + 1) is some(next) {
         // A row that's written twice mustn't vouch for itself.
@@ -127,4 +142,52 @@ pub fn sift(take readings: List<Reading>, now: Moment, rules: Rules) -> Sifted {
   }
 
   Sifted { readings: kept, wild, held_at, rows: proof_only(rows) }
+}
+
+// No reset is left out between two readings that count.
+proof fn keeps_marks(sifted: Sifted, readings: [Reading], rules: Rules, first: Int, last: Int) {
+  require sifted.is_from(readings, rules), 0 <= first < last < sifted.readings.size
+  require every at in first + 1..last + 1 { not sifted.readings[at].is_reset }
+
+  claim 0 <= sifted.rows[first] < sifted.rows[last] < readings.size
+  claim every at in sifted.rows[first] + 1..sifted.rows[last] + 1 { not readings[at].is_reset }
+
+  if first < last - 1 { keeps_marks(sifted, readings, rules, first, last - 1) }
+}
+
+pub proof fn skips_no_mark(sifted: Sifted, readings: [Reading], steps: [Step], rules: Rules) {
+  require sifted.is_from(readings, rules)
+  require every step in steps { stuck.has_no_mark(step, sifted.readings) }
+
+  claim every step in steps { stuck.has_no_mark(step, readings) }
+
+  prove every step in steps {
+    every last in 0..sifted.readings.size {
+      every first in 0..last {
+        if track.joins(step, sifted.readings[first], sifted.readings[last])
+            and (every at in first + 1..last + 1 { not sifted.readings[at].is_reset }) {
+          stuck.has_no_mark(step, readings)
+        }
+      }
+    }
+  } by {
+    keeps_marks(sifted, readings, rules, first, last)
+  }
+}
+
+// Readings that only grow all count, but for a latest one that's held back.
+pub proof fn growth_is_never_wild(sifted: Sifted, readings: [Reading], rules: Rules, at: Int) {
+  require sifted.is_from(readings, rules), 0 <= at < readings.size
+  require every later in 0..readings.size {
+    every earlier in 0..later { readings[earlier].position <= readings[later].position }
+  }
+
+  decreases readings.size - at
+
+  claim sifted.readings.has(readings[at])
+    or (sifted.held_at is not none and readings.last() == readings[at])
+
+  if at + 1 < readings.size { growth_is_never_wild(sifted, readings, rules, at + 1) }
+  prove sifted.rows.find_last_where(row => row <= at) is some(k)
+    and sifted.rows[k] <= at < (sifted.rows.get(k + 1) else readings.size)
 }
