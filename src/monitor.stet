@@ -9,6 +9,7 @@ import ./rain { RainLog, Rainfall }
 import ./site { Level, Rules, Site }
 import ./smoothing
 import ./speed
+import ./stuck
 import ./track { Reading, Step }
 import ./watch { Watch }
 

@@ -52,6 +52,11 @@ pub proof fn no_step_spans_a_reset(monitor: Monitor, at: Size, step: Step) {
   } by {
     movement.no_mark_is_no_reset(monitor.movement, name, rows, first, last)
   }
+
+  // The sorted readings that the step joins are among the file's rows.
+  prove any rows: List<Reading> {
+    monitor.movement.gives(name, rows) and stuck.has_no_mark(step, rows)
+  }
 }
 
 // The marker's value changes only where it's reset.
@@ -132,8 +137,6 @@ pub proof fn silence_is_never_calm(monitor: Monitor, at: Size) {
 
   spec watch = monitor.watches[at]
   prove watch.held_at is none and watch.has_recent_speed(monitor.now)
-  prove watch.steps.last() is some(step)
-    and monitor.now - step.to <= watch.rules.silent_after.duration()
   no_step_spans_a_reset(monitor, at, watch.steps[watch.steps.size - 1])
 }
 
@@ -200,7 +203,6 @@ pub proof fn smoothing_hides_no_slip(monitor: Monitor, at: Size, slip: Size, lev
     watch.signal(monitor.now) is :lit(shown) and shown.mm_per_day >= level.mm_per_day
   }
 
-  prove lamp.is_at(watch.lamp_speeds[slip], level)
   lamp.has_spell(watch.lamp_speeds, slip, level)
 }
 

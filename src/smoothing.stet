@@ -90,7 +90,6 @@ pub fn means(plain: [Speed], span: Duration) -> List<Speed?> {
     invariant found.size == latest and 0 <= oldest <= max(latest - 1, 0)
     invariant every at in 0..latest { is_mean(found[at], plain[..at + 1], span) }
     invariant totals.adds_up(plain[oldest..latest])
-    invariant oldest == 0 or plain[latest - 1].read_at - plain[oldest - 1].read_at >= span
 
     totals.add(speed)
     while speed.read_at - plain[oldest].read_at >= span {
@@ -185,11 +184,6 @@ pub proof fn no_speed_reaches_nothing(
 
   claim every level: Level {
     every speed in judged { not lamp.is_at(speed, level) }
-  }
-
-  prove allowed(rules) >= 0
-  prove every at in 0..means.size {
-    if means[at] is some(found) { found.mm_per_day == 0 }
   }
 }
 
