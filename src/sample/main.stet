@@ -13,7 +13,13 @@ Options is cli.Cli { folder as "FOLDER" }
 
 const site_json: [u8] = embed "site.json"
 const total_hours = 45 * 24
-const hours_between_readings = 4
+const wild_error_mm = 30.0
+
+// `error_mm` is the standard deviation of a good reading.
+table Instrument | hours_apart: Int | error_mm: F64 {
+  extensometer   | 4                | 0.02
+  prism          | 1                | 1.0
+}
 
 // When each storm began, in days from now. It rains 4 mm an hour for eight hours.
 const storm_days = [-36, -21, -3]
@@ -26,6 +32,8 @@ data Ground {
   fails_on: F64? = none,
   reset_on: Int? = none,
   silent_from: Int? = none,
+  instrument: Instrument = :extensometer,
+  wild_on: Int? = none,
 }
 
 const grounds = [
@@ -37,6 +45,7 @@ const grounds = [
   Ground { name: "Wall 1", creep: 0.8 },
   Ground { name: "Wall 2", creep: 0.7, reset_on: -10 },
   Ground { name: "Culvert", creep: 4.2, silent_from: -2 },
+  Ground { name: "Prism 1", creep: 2.8, fails_on: 4.0, instrument: :prism, wild_on: -5 },
 ]
 
 const acceleration_day = -17.0
@@ -57,11 +66,13 @@ fn movement_csv(now: Moment) -> Text {
     for at, ground in grounds {
       shown[at] += ground.speed(F64(hour) / 24.0) / 24.0
       is_silent = ground.silent_from is some(day) and hour > day * 24
-      if is_silent or hour % hours_between_readings != 0 { continue }
+      if is_silent or hour % ground.instrument.hours_apart != 0 { continue }
 
       is_reset = ground.reset_on is some(reset_day) and hour == reset_day * 24
       if is_reset { shown[at] = 500.0 }
-      mm = (shown[at] + 0.02 * errors.normal()).to_fixed(2)
+      is_wild = ground.wild_on is some(wild_day) and hour == wild_day * 24
+      error = if is_wild { wild_error_mm } else { ground.instrument.error_mm * errors.normal() }
+      mm = (shown[at] + error).to_fixed(2)
       event = if is_reset { "reset" } else { "" }
       text.add("{time.format(now + 1h * hour)},{ground.name},{mm},{event}\n")
     }

@@ -9,9 +9,11 @@ test "the sample shows each kind of marker" {
   var (files, monitor) = folder.open("hill")
   files.refresh(edit monitor)
   expect monitor.movement.feed.refused.is_empty() and monitor.rain.feed.refused.is_empty()
-  expect monitor.verdict() == :shared([0, 1, 2]) and monitor.groups == [[0, 1, 2], [3, 4], [5, 6]]
+  expect monitor.verdict() == :shared([0, 1, 2, 8])
+    and monitor.groups == [[0, 1, 2, 8], [3, 4], [5, 6]]
   expect monitor.watches[3].trend?.behavior == :rain_response
   expect monitor.watches[7].condition(monitor.now) is :silent
+  expect monitor.watches[8].wild_at.size == 1 and monitor.watches[8].dates() is not none
 }
 
 test "a real site isn't overwritten" {
