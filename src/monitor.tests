@@ -479,3 +479,28 @@ test "smoothing doesn't stretch a storm or a new steady speed into acceleration"
     expect watch.trend?.behavior is not some(:accelerating)
   }
 }
+
+// Each run is a new value and its repeats. Any repeats that are kept count toward the next speeds.
+test "a prism's runs are left out just as if each were judged afresh" (
+  runs: List<(Wait, Move, Bool, Wait?)>,
+) {
+  kind = Kind { ..prism, confirm_within: none }
+  var written: List<Reading> = [Reading { at: hour(0), position: 0 }], kept = copy written
+  for (wait, microns, is_reset, repeat) in runs {
+    last = written[written.size - 1]
+    position = last.position + Millimeters.units(microns)
+    reading = Reading { at: last.at + 1h * wait.hours, position, is_reset }
+    written.push(reading)
+    kept.push(reading)
+    if is_reset { continue }
+
+    lasted = 1h * (repeat else continue).hours
+    watch = prism_monitor(kept, kind).watches[0]
+    is_at_level = (watch.latest_plain is some(plain) and plain.mm_per_day >= 9)
+      or (watch.latest_speed is some(mean) and mean.mm_per_day >= 3)
+    written = with_repeat(written, lasted)
+    if lasted < 12h or not is_at_level { kept = with_repeat(kept, lasted) }
+  }
+
+  expect prism_monitor(written, kind).watches[0].steps == track.steps(kept, 10)
+}

@@ -58,37 +58,51 @@ fn last_plain(readings: [Reading], rules: Rules) -> Speed? {
   if latest.read_at == read_at { latest } else { none }
 }
 
-// The smoothed speed at the last of these readings, which has a full plain one. A window more than
-// `span` gives the mean, but after a gap it can take more to find a full speed that's old enough.
-fn last_mean(readings: [Reading], span: Duration, rules: Rules) -> Speed? {
-  proved require track.are_sorted(readings)
+spec fn lead_up_to(readings: [Reading], later: [Reading]) -> Bool {
+  track.are_sorted(readings) and track.are_sorted(later) and every reading in readings {
+    every next in later { reading.at <= next.at }
+  }
+}
 
-  (read_at, window) = ((try readings.last()).at, rules.speed_window.duration())
+// The speeds that a smoothed marker's levels go by. They're right from the time `from`, and go some
+// way into the `later` readings, so that the next runs can use them if nothing more is left out.
+fn speeds_ahead(
+  readings: [Reading],
+  later: [Reading],
+  from: Moment,
+  span: Duration,
+  rules: Rules,
+) -> List<Speed> {
+  proved require lead_up_to(readings, later)
+
+  // This is far enough back for a mean, but after a gap the last full speed can be further.
+  window = rules.speed_window.duration()
   var reach = window + span
   loop {
-    first = readings.find_last_where(reading => read_at - reading.at >= reach) else 0
-    plain = speed.speeds(track.steps(readings[first..], rules.reset_drop_mm), window)
-    mean = try smoothing.means(plain, span).last()
-    if mean is not none or first == 0 { return mean }
+    first = readings.find_last_where(reading => from - reading.at >= reach) else 0
+    nearby = readings[first..] + later.first_items(readings.size - first)
+    plain = speed.speeds(track.steps(nearby, rules.reset_drop_mm), window)
+    if first == 0 or plain.any(one => not one.is_partial and from - one.read_at >= span) {
+      return smoothing.all_for_levels(plain, smoothing.means(plain, span), rules)
+    }
+
     reach *= 2
   }
 }
 
-// The speed that levels go by, at the last of these readings.
-fn last_speed(readings: [Reading], rules: Rules) -> Speed? {
-  proved require track.are_sorted(readings)
-
-  plain = try last_plain(readings, rules)
-  span = rules.smoothing else return plain
-  mean = if plain.is_partial { none } else { last_mean(readings, span.duration(), rules) }
-  smoothing.for_levels(plain, mean, rules)
-}
-
 // The readings end in a run that begins at `first`. Its first speed decides, so that still ground
 // isn't called stuck when an old wobble leaves the window. Returns the reading that it stuck at.
-fn find_stuck(readings: [Reading], first: Size, rules: Rules, levels: [Level]) -> Size? {
+// `ahead` keeps what `speeds_ahead` last gave, and has to be emptied when repeats are left out.
+fn find_stuck(
+  readings: [Reading],
+  first: Size,
+  later: [Reading],
+  edit ahead: List<Speed>,
+  rules: Rules,
+  levels: [Level],
+) -> Size? {
   require first < readings.size
-  proved require track.are_sorted(readings)
+  proved require lead_up_to(readings, later)
 
   spec limit = rules.silent_after.duration()
   claim if result is some(at) {
@@ -101,7 +115,15 @@ fn find_stuck(readings: [Reading], first: Size, rules: Rules, levels: [Level]) -
     lasted = readings[readings.size - 1].at - readings[at].at
     if lasted < rules.silent_after.duration() { return none }
 
-    speed = last_speed(readings[..at + 1], rules) else continue
+    var speed = last_plain(readings[..at + 1], rules) else continue
+    if rules.smoothing is some(span) {
+      if not (ahead.last() is some(furthest) and furthest.read_at >= speed.read_at) {
+        ahead = speeds_ahead(readings, later, speed.read_at, span.duration(), rules)
+      }
+
+      speed = ahead[ahead.partition_point(one => one.read_at < speed.read_at)]
+    }
+
     return if levels.any(level => lamp.reaches(speed, level)) { at } else { none }
   }
 
@@ -115,13 +137,29 @@ pub fn without_repeats(readings: [Reading], rules: Rules, levels: [Level]) -> He
 
   claim result.is_from(readings, rules) and track.are_sorted(result.readings)
 
-  var kept = List<Reading>(), is_stuck = false, next = 0
+  var kept = List<Reading>(), ahead = List<Speed>(), is_stuck = false, next = 0
   spec var rows = List<Int>()
   while next < readings.size {
+    // The readings before `next` have been dealt with.
+    invariant 0 <= next <= readings.size
+      and rows.size == kept.size
+      and (rows.first() else next) == 0
+    invariant is_stuck == (rows.last() is some(latest) and latest < next - 1)
+    invariant every at, row in rows {
+      skips_only_repeats(readings, row, rows.get(at + 1) else next, rules)
+        and kept[at] == readings[row]
+    }
+
+    invariant lead_up_to(kept, readings[next..])
+
     (first, end) = (kept.size, end_of_run(readings, next))
     kept.extend(readings[next..end])
-    stuck_at = find_stuck(kept, first, rules, levels)
-    if stuck_at is some(at) { kept.truncate(at + 1) }
+    stuck_at = find_stuck(kept, first, readings[end..], edit ahead, rules, levels)
+    if stuck_at is some(at) {
+      kept.truncate(at + 1)
+      ahead.clear()
+    }
+
     spec rows = rows + range_list(next, next + kept.size - first)
     (is_stuck, next) = (stuck_at is not none, end)
   }
