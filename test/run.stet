@@ -1,5 +1,5 @@
 // Runs the built program, PROGRAM, on a terminal of its own, with two years of ten-minute readings
-// from 30 markers. Whole screens are tested in src/view.tests.
+// from 30 markers, first of no kind and then as prisms. Whole screens are tested in src/view.tests.
 import exec
 import io
 import net
@@ -12,11 +12,17 @@ const marker_count = 30
 const readings_per_day = 144
 const days = 730
 
-fn site_json() -> Text {
-  markers =
-    List.filled_by(marker_count, at => "\{\"name\":\"M{at}\",\"east_m\":{at * 40},\"north_m\":0}")
+const instruments = `{"prism":{"scatter_mm":3,"smoothing":"24h","confirm_within":"1m"}}`
+
+fn site_json(are_prisms: Bool) -> Text {
+  kind = if are_prisms { `,"instrument":"prism"` } else { "" }
+  markers = List.filled_by(
+    marker_count,
+    at => "\{\"name\":\"M{at}\",\"east_m\":{at * 40},\"north_m\":0{kind}}",
+  )
   levels = `[{"name":"Watch","mm_per_day":3},{"name":"Alarm","mm_per_day":50}]`
-  "\{\"name\":\"Test hill\",\"markers\":[{markers.join(",")}],\"levels\":{levels}}"
+  "\{\"name\":\"Test hill\",\"markers\":[{markers.join(",")}],\"levels\":{levels},"
+    + "\"instruments\":{instruments}}"
 }
 
 // Everything creeps at 1 mm a day. M0 and M1 began to accelerate 20 days ago, and fail in two more.
@@ -43,7 +49,7 @@ fn wait_for(terminal: net.Conn, edit screen: tui.Pane, text: Str) {
   }
 }
 
-fn main() {
+fn watch_hill(are_prisms: Bool) {
   program = settings.program("PROGRAM") else panic("PROGRAM isn't set")
   options = exec.Start {
     input: :terminal,
@@ -54,7 +60,8 @@ fn main() {
   }
 
   end = Clock.now() - 10m
-  io.save("site.json", site_json())
+  io.remove_tree("saved")
+  io.save("site.json", site_json(are_prisms))
   io.save("movement.csv", movement_csv(end), durable: false)
   io.save("rain.csv", "time,mm\n")
   :started(child) = exec.start("{program} .", options) else panic("it didn't start")
@@ -69,9 +76,18 @@ fn main() {
   at = time.format(end + 5m)
   io.append_lines("movement.csv", "{at},M2,900,reset\n{at},M3,60,\n")
   wait_for(terminal, edit screen, "Watch 2   Alarm 1")
+  if are_prisms {
+    io.append_lines("movement.csv", "{time.format(end + 6m)},M3,0,\n")
+    wait_for(terminal, edit screen, "1 reading is wild")
+  }
+
   terminal.add("q".bytes)
 
   // Read to the end, since it can't end while the terminal's buffer is full.
   while tasks.limit_waits(40s, () => terminal.next()) is not none {}
   if not exec.wait_for_end(child) is :exited(0) { panic("it didn't end cleanly") }
+}
+
+fn main() {
+  for are_prisms in [false, true] { watch_hill(are_prisms) }
 }
