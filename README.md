@@ -16,32 +16,30 @@ confidence interval: a slope can fail outside it.
     tmp/slope tmp/hill
 
 ```
-Made-up hillside above the coast road: is it accelerating?       8 Jan 21:33 UTC
-YES. Sustained acceleration is shared by Scarp 1, Scarp 2, Scarp 3.
-Projected failure: 12 Jan 09:38 to 14 Jan 09:07.
- Watch 4   Alert 1   Close road 0   ! 5 to acknowledge  1 silent
+Made-up hillside above the coast road: is it accelerating?       9 Jan 07:23 UTC
+YES. Sustained acceleration is shared by Scarp 1, Scarp 2, Scarp 3, Prism 1.
+Projected failure: 12 Jan 20:03 to 14 Jan 18:11.
+ Watch 4   Alert 2   Close road 0   ! 6 to acknowledge  1 silent
+1 reading is wild, and not used
 Marker  Level   State         mm/day Group    Age Projected
-Scarp 1 ! Alert ACCELERATING    9.53     1 33 min 12 Jan                       ┃
-Scarp 2 ! Watch ACCELERATING    7.08     1 33 min 12 Jan to 13 Jan             ┃
-Scarp 3 ! Watch ACCELERATING    4.12     1 33 min 14 Jan                       ┃
-Gully 1 ! Watch rain response   1.30     2 33 min                              ┃
-Gully 2 -       rain response   1.00     2 33 min
-Wall 1  calm    steady          0.78     3 33 min
+Scarp 1 ! Alert ACCELERATING    9.54     1 23 min 12 Jan to 13 Jan             ┃
+Scarp 2 ! Watch ACCELERATING    7.07     1 23 min 13 Jan                       ┃
+Scarp 3 ! Watch ACCELERATING    4.15     1 23 min 14 Jan
+Gully 1 ! Watch rain response   1.27     2 23 min
+Gully 2 -       rain response   0.99     2 23 min
 ╭ Scarp 1: 1/speed, days per mm ───────────────────────────────────────────────╮
-│Reached Alert on 7 Jan 21:00. Acceleration began on 25 Dec 2026 05:00.        │
+│Reached Alert on 8 Jan 07:00. Acceleration began on 25 Dec 2026 07:00.        │
 │                         onset                                  now           │
-│  0.564┤⣄⠤⡀      ⡀⢄⣀⣀⣀⣀⡀⡀  ┊                                     ┊         ┊  │
-│       │  ⠈⢢⡠⣀⠤⠎⠉⠈     ⠈⠈⠙⠑⠑⠒⠦⠤⠤⢤⣀⡀                              ┊         ┊  │
-│       │                   ┊      ⠈⠉⠉⠒⠒⠒⠢⠤⢄⣀⣀⡀                   ┊         ┊  │
-│       │                   ┊                 ⠈⠉⠑⠒⠒⠦⠤⠤⢄⣀⡀         ┊         ┊  │
-│       │                   ┊                           ⠈⠉⠑⠒⠢⠤⠤⠤⣀⡀┊         ┊  │
-│  0.000┤                   ┊                                     ⠉⠉⠉⠒⠒⠢⠤⠤⣀⣀⡀  │
-│  28 mm│  ▄▆                                             ▂█                   │
-│        └17 Dec 2026    └23 Dec 2026    └30 Dec 2026    └5 Jan                │
-│last 14 d → 12 Jan 12:07, R² 1.00     last 10 d → 12 Jan 10:56, R² 1.00       │
-│last 7 d → 12 Jan 09:38, R² 0.99      last 3 d → 12 Jan 15:51, R² 0.98        │
+│  0.564┤⠒⠒⠒⢆⡀   ⣀⡠⠤⠤⠤⠤⠤⠤⠤⠤⣄⣀⣀⣀⡀                                  ┊        ┊┊  │
+│       │    ⠈⠉⠉⠉           ┊  ⠈⠉⠉⠉⠑⠒⠒⠢⠤⠤⠤⣄⣀⣀⣀⡀                   ┊        ┊┊  │
+│       │                   ┊                 ⠈⠉⠉⠉⠉⠒⠒⠒⠦⠤⠤⠤⣀⣀⡀⡀    ┊        ┊┊  │
+│  0.000┤                   ┊                               ⠈⠉⠉⠉⠉⠑⠒⠒⠒⠤⠤⠤⠤⣀⣀⣀⡀  │
+│  28 mm│   ▂█                                             █▂                  │
+│        └17 Dec 2026    └24 Dec 2026    └30 Dec 2026    └5 Jan                │
+│last 14 d → 12 Jan 22:15, R² 1.00     last 10 d → 12 Jan 21:36, R² 1.00       │
+│last 7 d → 12 Jan 20:03, R² 0.99      last 3 d → 13 Jan 02:43, R² 0.98        │
 ╰──────────────────────────────────────────────────────────────────────────────╯
-a acknowledge  n next !  c chart  + in  - out  q quit
+a acknowledge  n next !  c chart  + in  - out  u unused  q quit
 ```
 
 | Key | What it does |
@@ -51,12 +49,12 @@ a acknowledge  n next !  c chart  + in  - out  q quit
 | n | Goes to the next marker with a `!` |
 | c | Changes the chart: 1/speed, speed, or movement with resets taken out. Rain runs beneath |
 | + - | Shows less or more time |
-| u | Lists the rows that couldn't be used, if there are any |
+| u | Lists the rows that couldn't be used and the wild readings, if there are any |
 | q | Quits |
 
 | State | Meaning |
 |-|-|
-| steady | The speed isn't changing. It's also `calm` if no level is lit |
+| steady | The speed isn't changing. It's also `calm` if no level is lit and it isn't unsettled (see below) |
 | rising | It has risen, but not yet for long, or in one swing after another that it hasn't come back from |
 | ACCELERATING | It has gone on rising for `sustained_after` |
 | paused | It has lately leveled off or fallen from that, as after a storm or a bad reading, but hasn't stayed all the way down for `speed_window` |
@@ -64,7 +62,7 @@ a acknowledge  n next !  c chart  + in  - out  q quit
 | slowing | Any other fall |
 | uphill | It would be slowing or a rain response, but is moving uphill by more than twice `noise_mm_per_day`. Check which way the instrument counts |
 | too new | It would be steady, slowing, uphill or a rain response, but its full speeds don't yet span `sustained_after` |
-| no speed | Too little has been measured since a start or a reset |
+| no speed | Too little has been measured since a start or a reset, or too little to smooth |
 | SILENT | No reading has come for `silent_after`. Exact repeats of a reading at a level count as missing once they've lasted that long, and a notice names the marker as possibly stuck |
 
 A marker that's uphill or too new still lights levels, but has no date and isn't calm or grouped.
@@ -105,13 +103,56 @@ for your own instruments, and `noise_mm_per_day` above all. Write times in hours
 | rising_readings | 4 | A date needs the speed to have risen at this many readings in a row, up to the latest |
 | rise_spacing | none | Counts those rises over readings at least this far apart. Try `"6h"` if they come every few minutes |
 | speed_window | "24h" | Speed is the average over this long |
-| sustained_after | "96h" | A rise this long is acceleration. It has to be at least two windows |
+| sustained_after | "96h" | A rise this long is acceleration. It has to be at least twice the sum of `speed_window` and any `smoothing` |
 | silent_after | "12h" | A marker is silent after this long with no reading |
 | noise_mm_per_day | 0.2 | A change of speed up to this, or up to 5%, is scatter. A clear change is twice that |
 | reset_drop_mm | 10 | A step this far uphill is taken for a reset |
 | no_reading_mm | [-9999] | What your loggers write in place of a reading. Such rows are listed as not used, so a dead instrument goes silent |
 | rain_mm, rain_lag | 10, "48h" | This much rain, within this long of a rise's start, can explain it |
 | neighbor_m | 50 | Markers this close are neighbors |
+| scatter_mm | none | How far out a good reading can be. With it, wild readings are left out |
+| smoothing | none | Speeds are averaged again over this long. It needs `scatter_mm` |
+| confirm_within | none | A latest reading that jumps waits up to this long for the next. It needs `scatter_mm` |
+
+## Noisy instruments
+A marker may name a kind of instrument. Rule by rule, it follows its kind, then the site's `rules`,
+then the default. Different kinds can be grouped, each judged by its own rules. The levels and
+`neighbor_m` are always the site's. The program won't start, and names the kind, if one is unknown,
+sets `neighbor_m` or ends up with rules that break a limit.
+
+    "markers": [{"name": "Prism 1", "east_m": 15, "north_m": 140, "instrument": "prism"}],
+    "instruments": {"prism": {"scatter_mm": 3, "smoothing": "24h", "confirm_within": "2h",
+                              "noise_mm_per_day": 0.7, "rise_spacing": "6h"}}
+
+- **Wild readings.** A *jump* is a difference of more than twice `scatter_mm`, with no recorded reset
+  between. A reading is wild if it's a jump from both the last one that counted and the next, and
+  those two are nearer each other than it is to either. It counts as a missing row, and `u` lists it.
+  A warning that it has already raised stays until it's acknowledged.
+- **Waiting.** A latest reading that's a jump is used at once, unless `confirm_within` is set. Then
+  it's held back until the next one comes or it's that old, and a notice names the marker.
+- **Smoothing.** The *plain* speed is the average over `speed_window`. A smoothed marker's speed is
+  the mean of its full plain speeds from the last `smoothing`. It has none while the plain speed is
+  only a bound, or until its first full one is `smoothing` old. The table, speed charts, states, dates
+  and groups use the smoothed speed, and the detail gives the plain one too.
+- **Levels.** The *allowance* is twice `scatter_mm` per `speed_window`, which is 6 mm/day above. A
+  smoothed marker is at a level if its speed is, or if its plain speed is past that level by the
+  allowance or more, in either direction. That also decides if it has stuck at a level. Only a
+  reading with a smoothed speed can lower its last level.
+- **Unsettled.** While a reading is held back, or the two speeds differ by more than the allowance, a
+  marker keeps its state but isn't calm, and turns a NO into UNKNOWN.
+
+Choose the rules from a few weeks of readings on quiet ground, in this order:
+
+1. **`scatter_mm`** is the furthest that a good reading strays from the line, or about three standard
+   deviations. If `u` lists readings that look ordinary, it's too low. Don't pad it, since a higher
+   one lets more bad readings through and takes a larger slip to light a level at once.
+2. **`smoothing`** should hold a dozen readings or more, and does nothing if it's no longer than the
+   time between them. `"24h"` also cancels a daily swing. For more than that, raise `sustained_after`.
+3. **`noise_mm_per_day`** should cover how far the smoothed speed wanders on the speed chart. A higher
+   one finds acceleration later, but in a kind it leaves the other instruments alone.
+4. **`confirm_within`** should be a little longer than the time between readings, and no longer than
+   you can wait for a warning. Leave it out if you'd rather have a false alarm than any delay.
+5. **`rise_spacing`** of about a quarter of `smoothing` makes the date steadier.
 
 ## Limits
 Where the readings can't settle the truth, the program keeps to a simple rule, and can be wrong.
@@ -138,6 +179,21 @@ Where the readings can't settle the truth, the program keeps to a simple rule, a
   does one whose file is started afresh. Ground that really stops dead from a level, or an
   instrument too coarse to change within `silent_after`, is taken for stuck until a new value or a
   reset.
+- **A level can come late.** The smoothed speed lags by about half of `smoothing`, so movement that's
+  past a level by less than the allowance can take all of `smoothing` to light it, and if it's brief
+  it may never. A jump waits up to `confirm_within` besides. On ground that moves more than a jump
+  between readings, every reading waits. Levels go out late too, and a new smoothed marker takes
+  `smoothing` longer to be judged.
+- **Wild readings** are found one at a time. Two in a row that agree count as movement, and can light
+  a level or be taken for a reset. Nor is one found if it's the first of a file or next to a recorded
+  reset, or if the ground moves a third as far between readings as it's out. A good reading next to
+  a bad one can be blamed in its place, and a real slip that's undone by the next reading is left out.
+  If a wild reading is used before the next one comes, its level lasts until there's a newer speed,
+  so on a stuck instrument it stays lit.
+- **Scatter that's left.** Just after a start or a long gap with a reset, there's little to average,
+  and scatter can light a level. Smoothed speeds that wander by more than `noise_mm_per_day` can make
+  a step to a new steady speed look like acceleration, and a smoothed marker's date can still come
+  and go.
 - **An instrument that's wired backward** never gives a YES or a date, and gets a NO whenever its
   speed is steady, even in what would be a pause. Ground that really heaves looks the same as one.
 
@@ -146,28 +202,38 @@ The proofs begin with each marker's rows, once they've been parsed, and end with
 screen is drawn from. They hold at every frame, for any rows and any clock, and cover the work that's
 skipped when nothing has changed. They don't rule out a crash. src/promises.stet has the main ones.
 
-- **Movement.** Every step is the difference of two successive rows of that marker's own, with no
-  recorded reset or large jump uphill between them. Only exact repeats that last `silent_after` may
-  be passed over. No other step is left out, and none is counted twice or before its time. Ground
-  that stands still has no speed and lights no warning, whatever its instrument is reset to, if the
-  reset is recorded with the right marker and time. Parsing the rows, giving each to its marker, and
-  finding a reset in a damaged one, is only tested.
-- **Speeds.** Each is the average of that marker's steps over its window, and is partial just if less
-  than half of the window was measured. The time at which it's plotted is only tested.
-- **Dates.** A marker has dates only if its speed rose at each of the last `rising_readings` readings
-  that have a full speed. With `rise_spacing`, those are the latest, the last one that's at least
-  that long before it, and so on back. The fits, the dates themselves, and that a failing slope gets
-  any, are only tested.
+- **Movement.** Every step is the difference of two of that marker's own rows that count, one after
+  the other, with no recorded reset or large step uphill between them. The only rows that may be
+  passed over are exact repeats that last `silent_after` and, with `scatter_mm`, wild ones, copies
+  of the next row and one that's held back. No other step is left out, and none is counted twice or
+  before its time. Ground that stands still has no speed and lights no warning, whatever its
+  instrument is reset to, if the reset is recorded with the right marker and time. Parsing the rows,
+  giving each to its marker, and finding a reset in a damaged one, is only tested.
+- **Wild readings and waiting.** No reading counts if it's wild beside the next row, and readings
+  that only grow lose none as wild. Only a latest reading that's a jump is held back, and never once
+  it's `confirm_within` old. Neither calm nor "NO" is said meanwhile, or while the two speeds differ
+  by more than the allowance. That a jump is held back at all, that nothing else unsettles a marker,
+  that a row's copy doesn't vouch for it, and that `u` lists the wild ones, are only tested.
+- **Speeds.** Each plain one is the average of that marker's steps over its window, and is partial
+  just if less than half of the window was measured. Each smoothed one is the mean that's described
+  above, and is there just when that says. The time at which either is plotted is only tested.
+- **Dates.** A marker has dates only if its speed rose at each of the last `rising_readings`
+  readings that have a full speed, or a smoothed one if it's smoothed. With `rise_spacing`, those
+  are the latest, the last one that's at least that long before it, and so on back. The fits, the
+  dates themselves, and that a failing slope gets any, are only tested.
 - **Levels.** Once a speed reaches a level, that or a higher one is shown until a later, full speed
   is measured, however the readings were batched. Only a full speed that's newer than any the lamp
   has seen lowers a last level, so silence, a reset, a lost file or a change of the clock can't. That
-  speed does bring it down, to the highest level that it or a partial speed since has reached.
+  speed does bring it down, to the highest level that it or a partial speed since has reached. For a
+  smoothed marker, a reading is at just the levels that are described above, and is full just if it
+  has a smoothed speed. So a plain speed that's past a level by the allowance always lights it.
 - **Silence.** A marker is never calm, and the answer is never "NO", without a reading of that
   marker's from the last `silent_after`. Nor is either said until that marker's first and latest
   full speeds are `sustained_after` apart. It's "NO" just if every marker has a recent full speed,
-  and has been found to be steady, slowing or a rain response. A marker whose latest rows were
-  passed over as repeats is SILENT. That those are just the repeats at a level, that it has the
-  level at which it stuck, and that a logger's stand-in isn't a reading, are only tested.
+  isn't unsettled, and has been found to be steady, slowing or a rain response. A marker whose
+  latest rows were passed over as repeats is SILENT. That those are just the repeats at a level,
+  that it has the level at which it stuck, and that a logger's stand-in isn't a reading, are only
+  tested.
 - **Warnings.** Each time that a speed comes up to a level, a warning is raised, and none is raised
   without a speed at its level. No readings and no passing of time put it out. Only `a` does, and for
   one marker. Before a frame is drawn, every lamp has been saved or the failure has been noted, and
@@ -185,18 +251,22 @@ skipped when nothing has changed. They don't rule out a crash. src/promises.stet
   found. The answer is "YES" just if two markers of one group are accelerating, and it's about just
   those markers. The distance between two markers is only tested.
 
-Also only tested are the rain's totals, the notices, that saved/ is made again, and all that turns
+Each marker is held to its own rules. Working those out from its kind, and refusing a bad kind, is
+only tested. So are the rain's totals, the notices, that saved/ is made again, and all that turns
 these values into words and charts. One test plays readings, resets, batches and restarts against
 the real movement of the ground. All the ground in the tests is simulated, and none is from records
 of real slides. Two years of ten-minute readings from 30 markers load in about a second, and take
-about 430 MB.
+about 430 MB, or some 40 more if they're smoothed. Coarse, smoothed instruments take longer if their
+repeats keep outlasting `silent_after`: 3 to 6 seconds for as many readings, with that at 30 minutes.
 
 ## The code
 | In src/ | What it does |
 |-|-|
 | site, feed, movement, rain | Read the three files |
+| wild | Leaves out wild readings, and holds back a jump |
 | stuck | Leaves out the repeats of an instrument that has stuck |
 | track, speed | Turn readings into steps without resets, and steps into speeds |
+| smoothing | Averages speeds again, and gives the speed that levels go by |
 | trend, forecast | Find the state and the onset, and fit the dates |
 | lamp, watch | Keep one marker's warnings, and all else that's known of it |
 | groups, monitor | Put the markers together |
