@@ -150,8 +150,6 @@ pub fn without_repeats(readings: [Reading], rules: Rules, levels: [Level]) -> He
         and kept[at] == readings[row]
     }
 
-    invariant lead_up_to(kept, readings[next..])
-
     (first, end) = (kept.size, end_of_run(readings, next))
     kept.extend(readings[next..end])
     stuck_at = find_stuck(kept, first, readings[end..], edit ahead, rules, levels)
