@@ -1,9 +1,10 @@
 # Notes
 
 ## Open questions
-- Does a rising, smoothed marker get a date when only its plain speed has put it at the highest
-  level? Dates are to use the smoothed speed, but the plain one counts toward being at a level. For
-  now it gets one, if that movement is downhill. The rises and the fits are the smoothed speed's.
+- Does a marker's zero carry over to its new name? The ticket doesn't say, and a new instrument or a
+  logger that's set up again may have a zero of its own. So by rule 2 a change of name counts as a
+  reset, marked or not, and any real movement in that one interval is left out. By rule 10 it doesn't
+  if the new name just goes on repeating the value of the last two readings.
 
 ## Rules that must always hold
 1. No date is projected unless speed has risen over the required number of readings.
@@ -24,6 +25,9 @@
 12. A marker whose readings only grow loses none of them as wild.
 13. A site that uses no kinds, `scatter_mm`, `smoothing` or `confirm_within` gets the same answers as
     before there were any, as fast, and keeps its saved warnings.
+14. A row counts for one marker at most, and one that's left out for its name is reported.
+15. A site with no `formerly` gets the same answers as before there was any, as fast, and keeps its
+    saved warnings, except that a rising, smoothed marker's date needs its plain speed to rise too.
 
 Readings can't always settle rules 2, 5, 8 and 10. README.md gives the limits.
 
@@ -44,7 +48,9 @@ Readings can't always settle rules 2, 5, 8 and 10. README.md gives the limits.
 - A reading can be up to 10 km either side of zero, and a row of rain up to 10 m.
 - "Risen over the required number of readings" is strict: the speed rose at every one of the latest
   `rising_readings`. One flat reading withdraws the date, though the marker is still accelerating.
-- Only an accelerating marker gets a date, or a rising one that's at the highest level.
+- Only an accelerating marker gets a date, or a rising one that's at the highest level, downhill. If
+  the rising one is smoothed, either speed can put it there, and both must have risen from each
+  reading that's counted to the next. The fits are the smoothed speed's.
 - The dates of markers that the answer doesn't name get a line of their own beneath it.
 - The spans are the whole trend and its last three quarters, half and quarter. A short one is
   stretched to hold `rising_readings` + 1 speeds, whatever `rise_spacing` is. A miss counts relative
@@ -86,6 +92,12 @@ Readings can't always settle rules 2, 5, 8 and 10. README.md gives the limits.
 - A listed marker's row that can't be used is taken for a reset if it's damaged or has anything under
   `event`. A damaged line that says `reset` is one for every marker that it names. With no usable
   time, a reset goes between that marker's rows on either side of it in the file.
+- A newer name takes over at its earliest usable reading, and not at a row that's refused or has no
+  mm. From that time an older name's resets aren't used either. A row is reported only once.
+- Rows that are left out for their name have a notice of their own, and `u` lists them by line.
+- A marker takes on the warnings that were saved under all of its names. One that was acknowledged
+  under any of them is acknowledged, and the rest keep their `!`. The highest of their last levels
+  stays until there's a full speed that's newer than any of theirs.
 - A second movement row for one time is just a new starting point. Of two rain rows, the last counts.
 - A row that's dated in the future waits for its time, and a last line waits for its line break.
 - A file that's edited or replaced is read again. If one can't be read, its earlier rows stand.
@@ -96,7 +108,7 @@ Readings can't always settle rules 2, 5, 8 and 10. README.md gives the limits.
 - Correcting a file or cutting it short doesn't put out a warning. It can raise a marker's last level,
   but lowering that waits for a full speed that's newer than any speed before.
 - It won't start (exit code 2) if site.json or the saved warnings can't be read, if another copy is
-  watching the folder, or if a marker with a `!` has been taken out of site.json.
+  watching the folder, or if a name with a `!` is no longer in site.json, even under `formerly`.
 - If saved/ or its file is deleted, it's made again within a second. Should a second copy start in
   that second, it's the one that saves, and the first says that it can't until the other has quit.
 - If the warnings can't be saved, it says so and keeps trying. Quitting then exits with 1.
