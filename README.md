@@ -134,6 +134,9 @@ sets `neighbor_m` or ends up with rules that break a limit.
   the mean of its full plain speeds from the last `smoothing`. It has none while the plain speed is
   only a bound, or until its first full one is `smoothing` old. The table, speed charts, states, dates
   and groups use the smoothed speed, and the detail gives the plain one too.
+- **Dates.** A smoothed marker that's only rising gets a date if either speed puts it at the highest
+  level. Smoothing spreads one slip over many rises, so its plain speed must have risen too, at each
+  reading that's counted. An accelerating one goes by the smoothed speed alone.
 - **Levels.** The *allowance* is twice `scatter_mm` per `speed_window`, which is 6 mm/day above. A
   smoothed marker is at a level if its speed is, or if its plain speed is past that level by the
   allowance or more, in either direction. That also decides if it has stuck at a level. Only a
@@ -193,7 +196,8 @@ Where the readings can't settle the truth, the program keeps to a simple rule, a
 - **Scatter that's left.** Just after a start or a long gap with a reset, there's little to average,
   and scatter can light a level. Smoothed speeds that wander by more than `noise_mm_per_day` can make
   a step to a new steady speed look like acceleration, and a smoothed marker's date can still come
-  and go.
+  and go. While it's only rising, scatter in the plain speed can withhold a date, or give one to a
+  single slip.
 - **An instrument that's wired backward** never gives a YES or a date, and gets a NO whenever its
   speed is steady, even in what would be a pause. Ground that really heaves looks the same as one.
 

@@ -72,6 +72,7 @@ fn movement(watch: Watch, now: Moment) -> Text? {
 fn why_no_date(watch: Watch) -> Text? {
   match try watch.projection {
     :too_few_rises(count) => "No date: speed has risen at {count} of the {watch.rules.rising_readings} readings in a row that it takes."
+    :too_few_plain_rises(count) => "No date: plain speed has risen at {count} of the {watch.rules.rising_readings} readings in a row that it takes."
     :no_line_falls => "No date: no fitted line falls to zero."
     :dated(_, _) => none
   }

@@ -18,7 +18,11 @@ pub data Fit {
 
 pub data DateRange { earliest: Moment, latest: Moment }
 
-pub type Projection = too_few_rises(Size) | no_line_falls | dated(DateRange, List<Fit>)
+pub type Projection =
+  | too_few_rises(Size)
+  | too_few_plain_rises(Size)  // The smoothed speed has risen enough, but that doesn't settle it.
+  | no_line_falls
+  | dated(DateRange, List<Fit>)
 
 pub fn days(span: Duration) -> F64 { span.float_seconds() / 86_400.0 }
 
@@ -145,19 +149,29 @@ fn fit_spans(trend: [Speed], required: RiseCount) -> List<Fit> {
   starts.map(start => fit_line(moving[start..]))
 }
 
-// Projects the trend that began at the index `began`.
+// Projects the trend that began at the index `began`. If `plain` is given, it has to have risen
+// too.
 pub fn project(
   speeds: [Speed],
   began: Size,
   required: RiseCount,
   spacing: Duration? = none,
+  plain: [Speed]? = none,
 ) -> Projection {
   require began < speeds.size
 
   claim (result is :too_few_rises(_)) == (not has_risen(counted(speeds, spacing), required))
+  claim (result is :too_few_plain_rises(_))
+    == (has_risen(counted(speeds, spacing), required)
+      and plain is some(full)
+      and not has_risen(counted(full, spacing), required))
 
   rises = count_rises(spaced(speeds, spacing))
   if rises < required { return :too_few_rises(rises) }
+  if plain is some(full) {
+    plain_rises = count_rises(spaced(full, spacing))
+    if plain_rises < required { return :too_few_plain_rises(plain_rises) }
+  }
 
   fits = fit_spans(speeds[min(began, speeds.size - 1 - required)..], required)
   dates = fits.filter_map(fit => fit.zero_at().map(at => DateRange { earliest: at, latest: at }))

@@ -1,7 +1,8 @@
 import json
 import ./helpers {
-  day, failing_on_day_40, hour, movement_csv, pair_site, prism_site, hourly_failing, with_errors,
-  with_scatter, prism, pulse, hourly_readings, simulated_readings, stuck_slope, test_site,
+  day, failing_on_day_40, hour, hourly_creep, movement_csv, pair_site, prism_site, hourly_failing,
+  with_errors, with_scatter, prism, pulse, hourly_readings, simulated_readings, stuck_slope,
+  test_site,
 }
 import ./site { Kind, Millimeters }
 
@@ -503,4 +504,42 @@ test "a prism's runs are left out just as if each were judged afresh" (
   }
 
   expect prism_monitor(written, kind).watches[0].steps == track.steps(kept, 10)
+}
+
+test "no single slip gets a prism a date, whatever its size and however long ago it was" (
+  back: Back,
+  mm: u8,
+  is_spaced: Bool,
+) {
+  slip = List.filled_by(back + 1, at => (at, Millimeters.units(mm * 1000)))
+  kind = Kind {
+    ..prism,
+    confirm_within: none,
+    rise_spacing: if is_spaced { prism.rise_spacing } else { none },
+  }
+
+  expect prism_monitor(with_errors(hourly_creep(), slip), kind).watches[0].dates() is none
+}
+
+// The readings that are counted are six hours apart, and the plain speed gains 5.5 mm a day in
+// that.
+test "a rising prism's plain speed has to rise at the readings that are counted, and only those" {
+  (back, error, has_date) =
+    each((6, 5.499, true), (6, 5.5, false), (18, -5.5, false), (7, 5.5, true), (1, 5.5, true))
+  rush = hourly_readings(at => 100.0 + 11.0 * max(at + 2.0, 0.0).powi(2))
+  off = Millimeters.from_float(error, :half_even) else panic("it's in range")
+  watch = prism_monitor(with_errors(rush, [(back, off)]), Kind {
+    ..prism,
+    confirm_within: none,
+  }).watches[0]
+
+  expect watch.trend?.behavior == :rising and watch.wild_at.is_empty()
+  expect watch.projection is some(:dated(_, _) | :too_few_plain_rises(_))
+  expect (watch.dates() is not none) == has_date
+}
+
+test "an accelerating prism keeps its date though its plain speed falls" {
+  watch = prism_monitor(with_errors(hourly_failing(), [(0, -3)])).watches[0]
+  expect watch.latest_plain is some(plain) and plain.mm_per_day < 6
+  expect watch.trend?.behavior == :accelerating and watch.dates() is not none
 }

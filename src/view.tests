@@ -601,3 +601,18 @@ test "with no confirm_within, a jump lights its level at once" {
   var screen = prism_screen(creep_then_jump(), prism_site(Kind { ..prism, confirm_within: none }))
   screen.expect_pair("TOO EARLY TO TELL.", "! Close rising 2.14")
 }
+
+test "one slip gives a prism no date, though its smoothed speed rises to the highest level" {
+  var screen = prism_screen(with_errors(hourly_creep(), List.filled_by(20, back => (back, 40))))
+  screen.expect_pair("TOO EARLY TO TELL.", "! Close rising 33.81")
+  expect screen.prose().contains("No date: plain speed has risen at 0 of the 4 readings in a row")
+  expect not screen.prose().contains("Projected failure")
+}
+
+test "a rising prism gets a date when only its plain speed is at the highest level" {
+  var screen =
+    prism_screen(hourly_readings(at => 100.0 + 0.48 * at + 11.0 * max(at + 2.0, 0.0).powi(2)))
+  screen.expect_pair("TOO EARLY TO TELL.", "! Close rising 22.93")  // It's 22.938.
+  expect screen.prose().contains("Plain speed: 33.48 mm/day.")
+  expect screen.prose().contains("Projected failure")
+}

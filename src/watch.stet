@@ -69,6 +69,9 @@ pub spec fn Watch.follows(self, readings: [Reading]) -> Bool {
 // Its speeds are those of its steps, its lamp has been given them all, and its dates are earned.
 pub spec fn Watch.is_sound(self, levels: [Level]) -> Bool {
   has_risen = forecast.has_risen(counted(@speeds, @rules.spacing()), @rules.rising_readings)
+  full = @plain_speeds.filter(speed => not speed.is_partial)
+  is_borne_out = @trend?.behavior is some(:accelerating)
+    or forecast.has_risen(counted(full, @rules.spacing()), @rules.rising_readings)
   speed.are_speeds_of(@plain_speeds, @steps, @rules.speed_window.duration())
     and speed.are_in_order(@plain_speeds)
     and (if @rules.smoothing is some(span) {
@@ -79,8 +82,9 @@ pub spec fn Watch.is_sound(self, levels: [Level]) -> Bool {
     and not @lamp.is_outdated_by(@lamp_speeds)
     and (if @trend is some(found) { found.fits(@speeds, @rules) })
     and match @projection {
-      some(:dated(_, _) | :no_line_falls) => has_risen
+      some(:dated(_, _) | :no_line_falls) => has_risen and is_borne_out
       some(:too_few_rises(_)) => not has_risen
+      some(:too_few_plain_rises(_)) => has_risen and not is_borne_out
       none => @trend?.behavior is not some(:accelerating)
     }
 }
@@ -113,10 +117,14 @@ pub fn Watch.assess(
   @steps = track.steps(heard.readings, @rules.reset_drop_mm)
   proof stuck.skips_no_mark(heard, sifted.readings, @steps, @rules)
   proof wild.skips_no_mark(sifted, old readings, @steps, @rules)
-  var speeds = speed.speeds(@steps, @rules.speed_window.duration())
+  var speeds = speed.speeds(@steps, @rules.speed_window.duration()), unsmoothed: List<Speed>? = none
   (@plain_speeds, @latest_plain) = (proof_only(speeds), speeds.last())
   means = @rules.smoothing.map(span => smoothing.means(speeds, span.duration()))
-  if means is some(smoothed) { speeds = smoothing.all_for_levels(speeds, smoothed, @rules) }
+  if means is some(smoothed) {
+    var plain = replace(edit speeds, smoothing.all_for_levels(speeds, smoothed, @rules))
+    plain.retain(speed => not speed.is_partial)
+    unsmoothed = plain
+  }
 
   @lamp.observe(speeds, levels)
   @lamp_speeds = proof_only(speeds)
@@ -134,7 +142,10 @@ pub fn Watch.assess(
   @trend = if @speeds.is_empty() { none } else { trend.classify(@speeds, falls, @rules) }
   @projection = none
   if @trend is some(found) and deserves_date(found.behavior, is_at_top) {
-    @projection = forecast.project(@speeds, found.began, @rules.rising_readings, @rules.spacing())
+    // Smoothing spreads one slip over many rises, which a young rise can't yet be told from.
+    if found.behavior is :accelerating { unsmoothed = none }
+    @projection =
+      forecast.project(@speeds, found.began, @rules.rising_readings, @rules.spacing(), unsmoothed)
   }
 }
 
