@@ -32,6 +32,7 @@ fn sentences(watch: Watch, monitor: Monitor) -> List<Text> {
     held_back(watch, monitor.now),
     movement(watch, monitor.now),
     why_no_date(watch),
+    former_names(watch),
     watch.marker.instrument.map(kind => "Instrument: {kind}."),
     plain_speed(watch),
   ].filter_map(sentence => sentence)
@@ -76,6 +77,11 @@ fn why_no_date(watch: Watch) -> Text? {
     :no_line_falls => "No date: no fitted line falls to zero."
     :dated(_, _) => none
   }
+}
+
+fn former_names(watch: Watch) -> Text? {
+  if watch.marker.formerly.is_empty() { return none }
+  "Formerly {watch.marker.formerly.join(", ")}."
 }
 
 fn plain_speed(watch: Watch) -> Text? {

@@ -1,7 +1,7 @@
 // What several files of tests share.
 import random
 import time { NanoDuration }
-import ./site { Kind, Level, Marker, Millimeters, Rules, Site }
+import ./site { Kind, Level, Marker, Millimeters, Name, Rules, Site }
 import ./speed { Speed }
 import ./track { Reading }
 
@@ -120,6 +120,13 @@ pub fn pair_site(first: Str = "A", second: Str = "B") -> Site {
       Level { name: "Close", mm_per_day: 25 },
     ],
   }
+}
+
+// A2 had these names before, and B is its neighbor.
+pub fn renamed_site(formerly: List<Name> = ["A"]) -> Site {
+  var site = pair_site("A2")
+  site.markers[0].formerly = formerly
+  site
 }
 
 pub const prism = Kind {

@@ -6,7 +6,7 @@ import server/scenarios {
   set_disk_fault, start_command, wait, write_file,
 }
 import ./helpers {
-  day, failing_slope, hourly_creep, movement_csv, pair_site, prism_site, with_errors,
+  day, failing_slope, hourly_creep, movement_csv, pair_site, prism_site, renamed_site, with_errors,
 }
 import ./track { Reading }
 
@@ -328,5 +328,16 @@ test "a reading that's held back lights its level in time, with or without a res
     expect screen(app).contains("Close 0")
     wait(1m)
     expect shows(app, "! Close") and screen(app).contains("Close 2") and exit_after(app, "q") == 0
+  })
+}
+
+test "it gives an earlier name that's listed twice, or is a marker's name" with scenarios {
+  on_hill(() => {
+    (of_a2, of_b, reused) =
+      each((["A", "A"], [], "A"), (["A2"], [], "A2"), (["B"], [], "B"), (["A"], ["A"], "A"))
+    var site = renamed_site(of_a2.map(name => copy name))
+    site.markers[1].formerly = of_b.map(name => copy name)
+    write_file("hill/site.json", json.encode(site))
+    expect refusal().contains("the earlier name {reused} is listed twice, or is a marker's name")
   })
 }

@@ -18,7 +18,13 @@ type Meters = F64 where it >= 0.0, "can't be negative"
 // Two rises take three speeds, which are the fewest that can disagree with a straight line.
 pub type RiseCount = Size where it >= 2, "must be at least 2"
 
-pub data Marker { name: Name, east_m: F64, north_m: F64, instrument: Text? = none }
+pub data Marker {
+  name: Name,
+  east_m: F64,
+  north_m: F64,
+  instrument: Text? = none,
+  formerly: List<Name> = [],  // oldest first
+}
 
 // A marker is at this level when it moves this fast, or faster.
 pub data Level { name: Name, mm_per_day: Threshold }
@@ -75,6 +81,14 @@ pub data BadKind { kind: Text, reason: LogLine }
 
 BadKind is Shown {
   fn text(self) -> LogLine { "the kind of instrument {@kind} {@reason}" }
+}
+
+pub data ReusedName { name: Name }
+
+ReusedName is Shown {
+  fn text(self) -> LogLine {
+    "the earlier name {@name} is listed twice, or is a marker's name"
+  }
 }
 
 pub data Site {
@@ -149,6 +163,17 @@ fn are_ascending(levels: [Level]) -> Bool {
   every i in 1..levels.size { levels[i - 1].mm_per_day < levels[i].mm_per_day }
 }
 
+// A row is known only by its name, so with one that's used twice it could count twice.
+fn refuse_reused_names(markers: [Marker]) {
+  var taken = Set.of(markers.map(marker => marker.name))
+  for marker in markers {
+    for name in marker.formerly {
+      if taken.has(name) { fail ReusedName { name } }
+      taken.add(name)
+    }
+  }
+}
+
 // A misspelled rule is refused, since it would otherwise quietly take its default.
 pub fn Site.from_json(contents: [u8]) -> Site {
   site = json.decode_strict<Site>(contents, accepts_non_finite: false) catch e {
@@ -164,5 +189,6 @@ pub fn Site.from_json(contents: [u8]) -> Site {
     _ = site.rules_of_kind(kind)
   }
 
+  refuse_reused_names(site.markers)
   site
 }

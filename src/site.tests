@@ -126,3 +126,8 @@ test "a kind is checked against the site's rules, even if no marker names it" {
     json.encode(site_with()).replace(`"instruments":{}`, `"instruments":{"gps":{"neighbor_m":9}}`)
   expect Site.from_json(unused) fails BadKind { kind: "gps", .. }
 }
+
+test "an empty list of earlier names is the same as none, and each has to be a name" {
+  expect site_with(one_marker.replace("}", `,"formerly":[]}`)).markers == site_with().markers
+  expect site_with(one_marker.replace("}", `,"formerly":["B "]}`)) fails json.Error { .. }
+}

@@ -1,7 +1,7 @@
 // A Session runs the view with no terminal.
 import time { NanoDuration }
 import ./helpers {
-  day, failing_on_day_40, failing_slope, hourly_creep, hourly_failing, with_scatter,
+  day, failing_on_day_40, failing_slope, hourly_creep, hourly_failing, renamed_site, with_scatter,
   hourly_readings, prism, prism_site, with_errors, movement_csv, pair_site, pulse, readings_of,
   simulated_readings, stuck_slope, test_site,
 }
@@ -615,4 +615,10 @@ test "a rising prism gets a date when only its plain speed is at the highest lev
   screen.expect_pair("TOO EARLY TO TELL.", "! Close rising 22.93")  // It's 22.938.
   expect screen.prose().contains("Plain speed: 33.48 mm/day.")
   expect screen.prose().contains("Projected failure")
+}
+
+test "a marker's detail gives its earlier names, oldest first" {
+  var once = pair_screen([], renamed_site()), twice = pair_screen([], renamed_site(["A0", "A"]))
+  expect once.prose().contains("Formerly A.") and twice.prose().contains("Formerly A0, A.")
+  expect not once.after(down).contains("Formerly")
 }
