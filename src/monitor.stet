@@ -66,7 +66,7 @@ pub fn Monitor.new(site: Site, lamps: Map<Text, Lamp> = Map()) -> Monitor {
   Monitor {
     site,
     movement: MovementLog.new(
-      site.markers.map(marker => (marker.name, site.rules_of(marker).no_reading_mm))
+      site.markers.map(marker => (marker.names(), site.rules_of(marker).no_reading_mm))
     ),
     rain: RainLog.new(),
     watches: site.markers.map(

@@ -1,8 +1,11 @@
 // Each marker's readings and resets, as movement.csv gives them.
+part renaming
+
 import ./feed { Feed, Refusal, Row }
 import ./site { Millimeters, Name }
 import ./track { Position, Reading }
 
+// The rows under one name, or those that count from all of a marker's names.
 type Instrument {
   // What its logger writes when it doesn't answer.
   stand_ins: List<Millimeters>,
@@ -13,14 +16,23 @@ type Instrument {
   is_reset_pending: Bool = false,
 }
 
-pub type MovementLog { pub readonly feed: Feed, instruments: Map<Text, Instrument> }
+pub type MovementLog {
+  pub readonly feed: Feed,
+  instruments: Map<Text, Instrument> = Map(),  // by the name on their rows
+  // The names of each marker that has had several, and its history, by the last of them.
+  renamed: List<List<Name>> = [],
+  histories: Map<Text, Instrument> = Map(),
+}
 
-// Each marker comes with its logger's stand-ins.
-pub fn MovementLog.new(markers: [(Name, List<Millimeters>)]) -> MovementLog {
-  MovementLog {
-    feed: Feed.new(),
-    instruments: Map.of(markers, ((name, stand_ins)) => (name, Instrument { stand_ins })),
+// Each marker comes with its names, oldest first, and its logger's stand-ins.
+pub fn MovementLog.new(markers: [(List<Name>, List<Millimeters>)]) -> MovementLog {
+  var log = MovementLog { feed: Feed.new() }
+  for (names, stand_ins) in markers {
+    for name in names { log.instruments[name] = Instrument { stand_ins } }
+    if names.size > 1 { log.renamed.push(names) }
   }
+
+  log
 }
 
 // Takes in the whole file as it is now.
@@ -37,6 +49,10 @@ pub fn MovementLog.read(edit self, contents: [u8]) {
     edit instrument = @instruments.get(row.cells[0]) else fail Refusal.unknown_marker
     instrument.add_row(row)
   })
+
+  for names in @renamed {
+    @histories[names[names.size - 1]] = join(names, @instruments)
+  }
 }
 
 // A logger that loses power in the middle of a row writes its next one on the same line. That may
@@ -125,17 +141,21 @@ fn Instrument.add_bare_reset(edit self, row: Row) {
 pub fn MovementLog.bare_resets(self, marker: Str) -> [Moment] { @instrument(marker).bare_resets }
 
 fn MovementLog.instrument(self, marker: Str) -> read Instrument {
-  @instruments.get(marker) else panic("the log was made with every marker")
+  @find(marker) else panic("the log was made with every marker")
+}
+
+fn MovementLog.find(self, marker: Str) -> read Instrument? {
+  @histories.get(marker) else @instruments.get(marker)
 }
 
 // The marker's usable rows, in the file's order.
 pub spec fn MovementLog.rows(self, marker: Str) -> [Reading] {
-  if @instruments.get(marker) is some(instrument) { instrument.readings } else { [] }
+  if @find(marker) is some(instrument) { instrument.readings } else { [] }
 }
 
 // The file tells of a reset that may have come between readings at these two times.
 pub spec fn MovementLog.has_reset(self, marker: Str, from: Moment, to: Moment) -> Bool {
-  @instruments.get(marker) is some(instrument) and instrument.has_reset(from, to)
+  @find(marker) is some(instrument) and instrument.has_reset(from, to)
 }
 
 spec fn Instrument.has_reset(self, from: Moment, to: Moment) -> Bool {
@@ -153,7 +173,7 @@ spec fn Instrument.is_from_new_zero(self, reading: Reading) -> Bool {
 // These are the marker's rows, and no other's, in order of time. Wherever time passes between two
 // of them, the later is marked just if the file tells of a reset in between.
 pub spec fn MovementLog.gives(self, marker: Str, readings: [Reading]) -> Bool {
-  instrument = @instruments.get(marker) else return false
+  instrument = @find(marker) else return false
   track.are_sorted(readings)
     and are_same_rows(readings, instrument.readings)
     and every i in 1..readings.size {

@@ -3,7 +3,7 @@ import ./helpers { hour }
 import ./site { Millimeters }
 
 // Each row starts with an hour, which is turned into a time if it's a number.
-fn log_of(rows: [Str]) -> MovementLog {
+fn contents_of(rows: [Str]) -> Text {
   var contents = "time,marker,mm,event\n"
   for row in rows {
     (first, rest) = row.cut(',')
@@ -11,8 +11,12 @@ fn log_of(rows: [Str]) -> MovementLog {
     contents.add("{at},{rest else ""}\n")
   }
 
-  var log = MovementLog.new([("A", []), ("B", [])])
-  log.read(contents)
+  contents
+}
+
+fn log_of(rows: [Str]) -> MovementLog {
+  var log = MovementLog.new([(["A"], []), (["B"], [])])
+  log.read(contents_of(rows))
   log
 }
 
@@ -57,7 +61,7 @@ test "a bad row with no event loses no movement" {
 }
 
 test "a file with no event column is refused, since its resets would be missed" {
-  var log = MovementLog.new([("A", [])])
+  var log = MovementLog.new([(["A"], [])])
   log.read("time,marker,mm,note\n2027-01-01T00:00:00Z,A,1,reset\n")
   expect log.feed.refused[0].reason is :bad_header and log.readings("A").is_empty()
 }
@@ -143,7 +147,7 @@ test "damage to the rows of resets neither adds movement nor loses any" (
   }
 
   if is_newest_first { lines.reverse() }
-  var log = MovementLog.new([("A", []), ("B", [])])
+  var log = MovementLog.new([(["A"], []), (["B"], [])])
   log.read("{line_of("time", "marker", "mm,event", columns_are_swapped)}\n{lines.join("\n")}\n")
   steps = track.steps(log.readings("A"), 10)
   expect steps.size == expected and steps.all(step => step.distance == 1)
@@ -151,4 +155,44 @@ test "damage to the rows of resets neither adds movement nor loses any" (
 
 fn line_of(when: Str, marker: Str, rest: Str, is_swapped: Bool) -> Text {
   if is_swapped { "{marker},{when},{rest}" } else { "{when},{marker},{rest}" }
+}
+
+// A2 was A, and A0 before that.
+fn renamed_log(rows: [Str]) -> MovementLog {
+  var log = MovementLog.new([(["A0", "A", "A2"], [-9999]), (["B"], [])])
+  log.read(contents_of(rows))
+  log
+}
+
+fn moves_of_a2(rows: [Str]) -> List<Millimeters> {
+  track.steps(renamed_log(rows).readings("A2"), 10).map(step => step.distance)
+}
+
+test "a new name's zero isn't movement, whether or not it's marked as a reset" {
+  (zero, event) = (each(-5, 0, 1, 2, 500), each("", "reset"))
+  expect moves_of_a2(["0,A,0", "1,A,1", "2,A2,{zero},{event}", "3,A2,{zero + 2}"]) == [1, 2]
+}
+
+test "a reset on a new name's first row is trusted over another row of that time" {
+  expect moves_of_a2(["0,A,0", "1,A,1", "2,A2,500,reset", "2,A2,2", "3,A2,502"]) == [1, 2]
+}
+
+test "a run of repeats goes on under a new name, unless any of its first rows says otherwise" {
+  run: List<Str> = ["0,A,7", "1,A,7", "2,A2,7", "3,A2,9"]
+  expect moves_of_a2(run) == [0, 0, 2]
+  expect moves_of_a2([each("2,A2,500", "2,A2,7,reset")] + run) == [0, 2]
+  expect moves_of_a2(["1,A,7"] + run[1..]) == [2]
+}
+
+test "only a usable reading takes over, and from every older name" {
+  older: List<Str> = ["0,A0,0", "1,A0,1", "2,A0,3", "3,A0,6"]
+  unusable = each("1,A2,oops", "1,A2,-9999", "noon,A2,5")
+  expect moves_of_a2(older + [unusable]) == [1, 2, 3]
+  expect moves_of_a2(older + ["2,A2,50", "4,A2,57", "3,A,90", "5,A,99"]) == [1, 7]
+}
+
+test "an older name's resets count only until a newer one takes over" {
+  reset = each("4,A,,reset", "4,A,0,reset", "4,A,oops,reset", "noon,A,0,reset")
+  rows: List<Str> = ["0,A,0", "1,A,,reset", "2,A,70", "3,A2,50", reset, "5,A,1", "5,A2,52"]
+  expect moves_of_a2(rows) == [2]
 }

@@ -26,6 +26,8 @@ pub data Marker {
   formerly: List<Name> = [],  // oldest first
 }
 
+pub fn Marker.names(self) -> List<Name> { @formerly + [@name] }
+
 // A marker is at this level when it moves this fast, or faster.
 pub data Level { name: Name, mm_per_day: Threshold }
 

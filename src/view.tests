@@ -267,7 +267,9 @@ fn pair_screen(readings: List<track.Reading>, site: Site = pair_site()) -> Scree
 fn Screen.expect_pair(edit self, answer: Str, cells: Str) {
   text = @after("")
   expect text.lines()[1].starts_with(answer)
-  for marker in ["A", "B"] { expect row(text, marker).starts_with("{marker} {cells}") }
+  for marker in @monitor.site.markers {
+    expect row(text, marker.name).starts_with("{marker.name} {cells}")
+  }
 }
 
 fn with_low_reading(hours_ago: Int, by: Millimeters) -> List<track.Reading> {
@@ -621,4 +623,58 @@ test "a marker's detail gives its earlier names, oldest first" {
   var once = pair_screen([], renamed_site()), twice = pair_screen([], renamed_site(["A0", "A"]))
   expect once.prose().contains("Formerly A.") and twice.prose().contains("Formerly A0, A.")
   expect not once.after(down).contains("Formerly")
+}
+
+// B has all of these readings. So does A2, under each name for a range of their places, of which
+// 152 is two days ago and 160 is a minute ago.
+fn renamed_screen(
+  readings: [track.Reading],
+  ranges: [(Str, Int, Int)] = [("A", 0, 152), ("A2", 152, 161)],
+  site: Site = renamed_site(),
+) -> Screen {
+  var screen = pair_screen([], site)
+  rows = ranges.map(((name, first, end)) => (name, copy readings[first..end]))
+  screen.monitor.read_movement(movement_csv(rows + [("B", copy readings)]))
+  screen.monitor.advance(day(40) + 1m)
+  screen
+}
+
+fn creep() -> List<track.Reading> { readings_of(at => 100.0 + 0.48 * (at - 40.0)) }
+
+test "creep is one marker's, whichever of its names the rows are under" {
+  var screen = match each("two", "the old one", "three") {
+    "two" => renamed_screen(creep())
+    "the old one" => renamed_screen(creep(), [("A", 0, 161)])
+    else => renamed_screen(
+      creep(),
+      [("A0", 0, 80), ("A", 80, 152), ("A2", 152, 161)],
+      renamed_site(["A0", "A"]),
+    )
+  }
+
+  screen.expect_pair("NO.", "calm steady 0.48")
+  expect screen.after("").count("steady ") == 2 and not screen.after("").contains("used")
+  expect screen.monitor.watches[0].steps[0].from == day(0)
+}
+
+test "a failing slope keeps its YES and its dates under a new name" {
+  var screen = renamed_screen(failing_slope())
+  screen.expect_pair(
+    "YES. Sustained acceleration is shared by A2, B.",
+    "! Alert ACCELERATING 8.11 1",
+  )
+  range = words.dates_of(screen.monitor, [0, 1]) else panic("there's no date")
+  expect day(42) - 3h <= range.earliest and range.latest <= day(42) + 3h
+  expect screen.monitor.watches[0].dates() is not none
+
+  text = renamed_screen(failing_slope(), site: renamed_site([])).after("")
+  expect text.contains("IN PLACES.") and text.contains("152 not used.")
+  expect row(text, "A2").starts_with("A2 ! Alert rising")
+}
+
+test "an instrument that's stuck stays stuck under a new name" {
+  readings = readings_of(at => 100.0 + 4.8 * min(at, 35.0))
+  var screen = renamed_screen(readings)
+  screen.expect_pair("UNKNOWN.", "! Watch SILENT 4.80")
+  expect screen.after("").contains("Possibly stuck on one value: A2, B")
 }

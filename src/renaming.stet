@@ -1,0 +1,41 @@
+// Joins the rows under a marker's names into one history.
+part of movement
+
+// Returns the history of a marker with these names, which go from oldest to newest.
+fn join(names: [Name], instruments: Map<Text, Instrument>) -> Instrument {
+  var history = Instrument { stand_ins: [] }
+  for name in reverse names {
+    history.take_over_from(instruments.get(name) else panic("the log was made with every name"))
+  }
+
+  history
+}
+
+// Adds an older name's rows, up to the time of the first reading that's here already.
+fn Instrument.take_over_from(edit self, older: Instrument) {
+  start = @readings.map(reading => reading.at).min()
+  earlier = older.readings.filter(reading => precedes(reading.at, start))
+  firsts = @readings.filter(reading => reading.at == start)
+
+  // A new name may have a zero of its own. If one of these rows is a reset, it's the one to trust.
+  if not firsts.any(reading => reading.is_reset) and not goes_on_repeating(earlier, firsts) {
+    for edit reading in @readings {
+      if reading.at == start { reading.is_reset = true }
+    }
+  }
+
+  @readings = earlier + @readings
+  @bare_resets += older.bare_resets.filter(at => precedes(at, start))
+}
+
+fn precedes(at: Moment, start: Moment?) -> Bool { at < (start else return true) }
+
+// The readings of the last two times and the `next` ones all have one value. A reset there would
+// end the run of an instrument that's still stuck, and let it pass for still ground.
+fn goes_on_repeating(earlier: [Reading], next: [Reading]) -> Bool {
+  times = earlier.map(reading => reading.at)
+  last = times.max() else return false
+  before = times.filter(at => at < last).max() else return false
+  run = earlier.filter(reading => reading.at >= before) + next
+  run.all(reading => reading.position == run[0].position)
+}
