@@ -12,13 +12,14 @@ pub table Refusal | message: Str {
   no_reading      | "mm is the logger's stand-in for no reading"
   unknown_marker  | "the marker isn't in site.json"
   unknown_event   | "the event isn't blank or reset"
+  superseded      | "a newer name of the marker has taken over"
 }
 
 pub data Refused { line_number: Size, reason: Refusal }
 
 // `cells` has the columns that were asked for, in that order. In a damaged row, they're a guess,
 // so `all_cells` then has everything on the line.
-pub data Row { cells: List<Text>, is_damaged: Bool, all_cells: List<Text> = [] }
+pub data Row { line_number: Size, cells: List<Text>, is_damaged: Bool, all_cells: List<Text> = [] }
 
 type Header = awaited | unusable | found(Columns)
 data Columns { wanted: List<Size>, count: Size }
@@ -50,7 +51,7 @@ pub fn Feed.read(edit self, contents: [u8], names: [Str], use: fn(Row) fails Ref
     @line_count += 1
     content = without_marks(line)
     if content.is_empty() { continue }
-    @read_row(parse_line(edit reader, content), names, use) catch reason {
+    @read_row(parse_line(edit reader, content, @line_count), names, use) catch reason {
       @refused.push(Refused { line_number: @line_count, reason })
     }
   }
@@ -69,11 +70,14 @@ fn without_marks(line: [u8]) -> [u8] {
 }
 
 // A row is always one line, so that a stray quote can't swallow the readings after it.
-fn parse_line(edit reader: csv.LineReader, line: [u8]) -> Row {
-  if reader.add_line(line) is :row { return Row { cells: reader.row, is_damaged: false } }
+fn parse_line(edit reader: csv.LineReader, line: [u8], line_number: Size) -> Row {
+  if reader.add_line(line) is :row {
+    return Row { line_number, cells: reader.row, is_damaged: false }
+  }
 
   reader = csv.line_reader(',')
   Row {
+    line_number,
     cells: line.utf8_lossy().replace("\"", "").split(',').map(cell => copy cell),
     is_damaged: true,
   }
@@ -93,6 +97,7 @@ fn Feed.read_row(edit self, row: Row, names: [Str], use: fn(Row) fails Refusal) 
 fn Columns.pick(self, row: Row) -> Row {
   is_damaged = row.is_damaged or row.cells.size > @count
   Row {
+    line_number: row.line_number,
     // A row may leave out the blank cells at its end.
     cells: @wanted.map(at => if at < row.cells.size { copy row.cells[at].trim() } else { "" }),
     is_damaged,

@@ -1,7 +1,7 @@
 // Each marker's readings and resets, as movement.csv gives them.
 part renaming
 
-import ./feed { Feed, Refusal, Row }
+import ./feed { Feed, Refusal, Refused, Row }
 import ./site { Millimeters, Name }
 import ./track { Position, Reading }
 
@@ -14,10 +14,18 @@ type Instrument {
   bare_resets: List<Moment> = [],
   // One that came with no usable time either, which waits for the next reading in the file.
   is_reset_pending: Bool = false,
+  // Only an earlier name keeps the lines of its usable rows, since only those may be left out
+  // later.
+  is_former: Bool = false,
+  lines: List<Line> = [],
 }
+
+data Line { number: Size, at: Moment }
 
 pub type MovementLog {
   pub readonly feed: Feed,
+  // The usable rows that were left out for their name, in the file's order.
+  pub readonly superseded: List<Refused> = [],
   instruments: Map<Text, Instrument> = Map(),  // by the name on their rows
   // The names of each marker that has had several, and its history, by the last of them.
   renamed: List<List<Name>> = [],
@@ -28,7 +36,10 @@ pub type MovementLog {
 pub fn MovementLog.new(markers: [(List<Name>, List<Millimeters>)]) -> MovementLog {
   var log = MovementLog { feed: Feed.new() }
   for (names, stand_ins) in markers {
-    for name in names { log.instruments[name] = Instrument { stand_ins } }
+    for at, name in names {
+      log.instruments[name] = Instrument { stand_ins, is_former: at < names.size - 1 }
+    }
+
     if names.size > 1 { log.renamed.push(names) }
   }
 
@@ -40,7 +51,7 @@ pub fn MovementLog.read(edit self, contents: [u8]) {
   if not @feed.is_continued_by(contents) {
     @feed = Feed.new()
     for _, edit instrument in @instruments {
-      instrument = Instrument { stand_ins: instrument.stand_ins }
+      instrument = Instrument { stand_ins: instrument.stand_ins, is_former: instrument.is_former }
     }
   }
 
@@ -48,11 +59,19 @@ pub fn MovementLog.read(edit self, contents: [u8]) {
     note_stray_resets(edit @instruments, row)
     edit instrument = @instruments.get(row.cells[0]) else fail Refusal.unknown_marker
     instrument.add_row(row)
+    if instrument.is_former { instrument.lines.push(line_of_usable(row)) }
   })
 
+  @superseded.clear()
   for names in @renamed {
-    @histories[names[names.size - 1]] = join(names, @instruments)
+    @histories[names[names.size - 1]] = join(names, @instruments, edit @superseded)
   }
+
+  @superseded.sort_by_int(row => row.line_number)
+}
+
+fn line_of_usable(row: Row) -> Line {
+  Line { number: row.line_number, at: feed.parse_time(row.cells[1]) else panic("it was usable") }
 }
 
 // A logger that loses power in the middle of a row writes its next one on the same line. That may

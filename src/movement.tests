@@ -196,3 +196,56 @@ test "an older name's resets count only until a newer one takes over" {
   rows: List<Str> = ["0,A,0", "1,A,,reset", "2,A,70", "3,A2,50", reset, "5,A,1", "5,A2,52"]
   expect moves_of_a2(rows) == [2]
 }
+
+type Alias = oldest | middle | newest | other
+type Content = reading | reset_with_reading | reset_alone | junk
+type Hour = Int where 0 <= it <= 12
+
+// Every name has a zero of its own, and the ground moves 1 mm an hour. The file grows by a row at a
+// time, in place of another that was read first.
+test "each row counts for its own marker or is reported, and no step joins two names" (
+  rows: List<(Alias, Hour, Content)>,
+) {
+  var log = renamed_log(["0,A2,5", "1,A,5"]), written = List<Text>()
+  log.read(contents_of([]))
+  for (alias, at, content) in rows {
+    (name, mm) = (["A0", "A", "A2", "B"][Int(alias)], 100 * Int(alias) + at)
+    written.push(match content {
+      :reading => "{at},{name},{mm}"
+      :reset_with_reading => "{at},{name},{mm},reset"
+      :reset_alone => "{at},{name},,reset"
+      :junk => "{at},{name},oops"
+    })
+
+    log.read(contents_of(written.map(row => row[..])))
+  }
+
+  var of_a2 = List<(Moment, Int)>(), of_b = copy of_a2, late = List<Int>(), junk = copy late
+  for index, (alias, at, content) in rows {
+    is_late = rows.any(((newer, since, what)) => {
+      newer is not :other
+        and Int(newer) > Int(alias)
+        and since <= at
+        and what is :reading | :reset_with_reading
+    })
+
+    if content is :junk {
+      junk.push(index + 2)
+    } else if is_late {
+      late.push(index + 2)
+    } else if content is not :reset_alone {
+      edit used = if alias is :other { of_b } else { of_a2 }
+      used.push((hour(at), 100 * Int(alias) + at))
+    }
+  }
+
+  expect log.superseded.map(row => Int(row.line_number)) == late
+  expect log.feed.refused.map(row => Int(row.line_number)) == junk
+  for (marker, used) in [("A2", of_a2), ("B", of_b)] {
+    readings = log.readings(marker)
+    expect readings.map(one => (one.at, one.position.units / 1000)) == used.sorted()
+    for step in track.steps(readings, 1000) {
+      expect step.distance.units == 1000 * ((step.to - step.from) / 1h)
+    }
+  }
+}

@@ -14,26 +14,32 @@ fn feeds(monitor: Monitor, visit: fn(Str, Feed)) {
 fn wild_count(monitor: Monitor) -> Size { monitor.watches.sum(watch => watch.wild_at.size) }
 
 pub fn refused_count(monitor: Monitor) -> Size {
-  monitor.movement.feed.refused.size + monitor.rain.feed.refused.size + wild_count(monitor)
+  monitor.movement.feed.refused.size
+    + monitor.movement.superseded.size
+    + monitor.rain.feed.refused.size
+    + wild_count(monitor)
 }
 
 fn describe(file: Str, refused: Refused) -> Text {
   "{file} line {refused.line_number}: {refused.reason.message}"
 }
 
+fn summarize(file: Str, rows: [Refused]) -> Text? {
+  "{rows.size} not used. {describe(file, try rows.last())}"
+}
+
 // One line for each kind of trouble, starting with what the caller met on the disk.
 pub fn show(monitor: Monitor, disk_problems: [Text]) {
   var lines = copy disk_problems
   feeds(monitor, (file, feed) => {
-    if feed.refused.last() is some(latest) {
-      lines.push("{feed.refused.size} not used. {describe(file, latest)}")
-    }
-
+    if summarize(file, feed.refused) is some(line) { lines.push(line) }
     if feed.has_unfinished_line {
       lines.push("The last line of {file} is waiting for its line break")
     }
   })
 
+  // These have their own line, or an old logger that's still running would hide other trouble.
+  if summarize("movement.csv", monitor.movement.superseded) is some(line) { lines.push(line) }
   if monitor.future_rows > 0 {
     lines.push(
       "{monitor.future_rows.with_noun("row is", "rows are")} dated in the future, and not used yet"
@@ -73,18 +79,20 @@ fn describe_wild(monitor: Monitor, index: Size) -> Text {
   panic("the list is no longer than their count")
 }
 
+fn describe_unused(monitor: Monitor, index: Size) -> Text {
+  var left = index
+  for (file, rows) in [
+    ("movement.csv", monitor.movement.feed.refused[..]),
+    ("movement.csv", monitor.movement.superseded[..]),
+    ("rain.csv", monitor.rain.feed.refused[..]),
+  ] {
+    if rows.get(left) is some(row) { return describe(file, row) }
+    left -= rows.size
+  }
+
+  describe_wild(monitor, left)
+}
+
 pub fn list_refused(monitor: Monitor) {
-  movement = monitor.movement.feed.refused
-  rain = monitor.rain.feed.refused
-  ui.scroll_list("refused", refused_count(monitor), at => {
-    ui.label(
-      if at < movement.size {
-        describe("movement.csv", movement[at])
-      } else if at < movement.size + rain.size {
-        describe("rain.csv", rain[at - movement.size])
-      } else {
-        describe_wild(monitor, at - movement.size - rain.size)
-      }
-    )
-  })
+  ui.scroll_list("refused", refused_count(monitor), at => ui.label(describe_unused(monitor, at)))
 }

@@ -2,17 +2,24 @@
 part of movement
 
 // Returns the history of a marker with these names, which go from oldest to newest.
-fn join(names: [Name], instruments: Map<Text, Instrument>) -> Instrument {
+fn join(
+  names: [Name],
+  instruments: Map<Text, Instrument>,
+  edit superseded: List<Refused>,
+) -> Instrument {
   var history = Instrument { stand_ins: [] }
   for name in reverse names {
-    history.take_over_from(instruments.get(name) else panic("the log was made with every name"))
+    older = instruments.get(name) else panic("the log was made with every name")
+    left_out = history.take_over_from(older)
+    superseded += left_out.map(line => Refused { line_number: line.number, reason: :superseded })
   }
 
   history
 }
 
-// Adds an older name's rows, up to the time of the first reading that's here already.
-fn Instrument.take_over_from(edit self, older: Instrument) {
+// Adds an older name's rows, up to the time of the first reading that's here already, and returns
+// the lines of the rest.
+fn Instrument.take_over_from(edit self, older: Instrument) -> List<Line> {
   start = @readings.map(reading => reading.at).min()
   earlier = older.readings.filter(reading => precedes(reading.at, start))
   firsts = @readings.filter(reading => reading.at == start)
@@ -26,6 +33,7 @@ fn Instrument.take_over_from(edit self, older: Instrument) {
 
   @readings = earlier + @readings
   @bare_resets += older.bare_resets.filter(at => precedes(at, start))
+  older.lines.filter(line => not precedes(line.at, start))
 }
 
 fn precedes(at: Moment, start: Moment?) -> Bool { at < (start else return true) }

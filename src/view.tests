@@ -678,3 +678,22 @@ test "an instrument that's stuck stays stuck under a new name" {
   screen.expect_pair("UNKNOWN.", "! Watch SILENT 4.80")
   expect screen.after("").contains("Possibly stuck on one value: A2, B")
 }
+
+test "an older name's rows aren't used once a newer one has a reading, and u lists them" {
+  var screen = renamed_screen(creep(), [("A", 0, 157), ("A2", 152, 161)])
+  screen.expect_pair("NO.", "calm steady 0.48")
+  expect screen.after("").contains("5 not used. movement.csv line 158: a newer name")
+
+  screen.monitor.read_rain("time,inches\n")
+  listed = screen.after("u").lines().filter(line => line.starts_with("│")).join("\n")
+  expect listed.count("has taken over") == 5 and listed.count("rain.csv line 1:") == 1
+  for line in 154..=158 {
+    expect listed.contains("movement.csv line {line}: a newer name")
+  }
+}
+
+test "a marker whose new name goes silent isn't kept calm by its old one" {
+  text = renamed_screen(creep(), [("A", 0, 161), ("A2", 152, 157)]).after("")
+  expect text.contains("UNKNOWN. There's no recent speed from A2.") and text.contains("9 not used.")
+  expect row(text, "A2").starts_with("A2 - SILENT")
+}
