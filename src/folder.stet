@@ -3,7 +3,7 @@ import file_details
 import io
 import json { Json }
 import ./lamp { Lamp }
-import ./monitor { Monitor }
+import ./monitor { Monitor, starts_from }
 import ./site { Site }
 
 // A file that someone else writes. `problem` says why it couldn't be read at the last try.
@@ -29,11 +29,9 @@ pub type Folder {
 pub data Unusable { message: LogLine }
 
 pub fn open(path: Path) -> (Folder, Monitor) {
-  // Each marker starts with the lamp that was loaded for it.
+  // Each marker starts with the lamps that were loaded for its names.
   claim if succeeds {
-    every watch in result.1.watches {
-      if result.0.saved.lamps.get(watch.marker.name) is some(lamp) { identical(watch.lamp, lamp) }
-    }
+    every watch in result.1.watches { starts_from(watch, result.0.saved.lamps) }
   }
 
   site = Site.from_json(read_file("{path}/site.json")) catch e {
@@ -48,7 +46,8 @@ pub fn open(path: Path) -> (Folder, Monitor) {
   }
 
   for name, lamp in saved.lamps {
-    if not lamp.unacknowledged.is_empty() and not site.markers.any(marker => marker.name == name) {
+    is_listed = site.markers.any(marker => marker.name == name or marker.formerly.has(name))
+    if not lamp.unacknowledged.is_empty() and not is_listed {
       fail Unusable {
         message: "{name} has a warning lit. Put it back in site.json, and acknowledge that first",
       }

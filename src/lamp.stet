@@ -91,6 +91,43 @@ pub fn Lamp.acknowledge(edit self) {
   @unacknowledged = Set()
 }
 
+// It has just the warnings of these lamps, of which those are lit that none of them acknowledged.
+// Its last level and its latest speed's time are the highest of theirs.
+pub spec fn Lamp.combines(self, lamps: [Lamp]) -> Bool {
+  has_warnings = every warning: Warning {
+    @knows(warning) == (any lamp in lamps { lamp.knows(warning) })
+      and @acknowledged.has(warning) == (any lamp in lamps { lamp.acknowledged.has(warning) })
+      and (if @unacknowledged.has(warning) { lamps.size == 1 or not @acknowledged.has(warning) })
+  }
+
+  has_warnings
+    and (every lamp in lamps { severity(@last_level) >= severity(lamp.last_level) })
+    and (@last_level is none or any lamp in lamps { lamp.last_level == @last_level })
+    and @last_read_at == lamps.filter_map(lamp => lamp.last_read_at).max()
+}
+
+// Makes one lamp of those that were saved under a marker's names. It has several if the team
+// watched its old and new instruments side by side.
+pub fn Lamp.combining(lamps: [Lamp]) -> Lamp {
+  claim result.combines(lamps)
+  claim if lamps is [only] { identical(result, only) }
+
+  if lamps is [only] { return only }
+
+  var raised = Set<Warning>(), acknowledged = Set<Warning>()
+  for lamp in lamps {
+    raised.add_all(lamp.unacknowledged)
+    acknowledged.add_all(lamp.acknowledged)
+  }
+
+  Lamp {
+    unacknowledged: raised.difference(acknowledged),
+    acknowledged,
+    last_level: lamps.filter_map(lamp => lamp.last_level).max_by(level => level.mm_per_day),
+    last_read_at: lamps.filter_map(lamp => lamp.last_read_at).max(),
+  }
+}
+
 // The lamp shows all that these speeds call for.
 pub spec fn Lamp.covers(self, speeds: [Speed], levels: [Level]) -> Bool {
   @knows_spells(speeds, levels) and @holds_level(speeds, levels)

@@ -126,3 +126,15 @@ test "the last level is the same however the speeds are batched" (values: List<(
     }
   }
 }
+
+test "combined lamps light what none acknowledged, and hold the highest level for a newer speed" {
+  var older = Lamp.new(), newer = Lamp.new()
+  _ = older.after([(0, 60)])
+  older.acknowledge()
+  _ = newer.after([(0, 6), (1, 1), (2, 6), (3, 1)])
+
+  var both = Lamp.combining(each([older, newer], [newer, older]))
+  expect both.unacknowledged.keys() == [Warning { level: levels[0], began: hour(2) }]
+  both.acknowledge()
+  expect both.after([(3, 1)]) == "Alarm" and both.after([(3, 1), (4, 1)]) == "off"
+}

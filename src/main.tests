@@ -6,8 +6,10 @@ import server/scenarios {
   set_disk_fault, start_command, wait, write_file,
 }
 import ./helpers {
-  day, failing_slope, hourly_creep, movement_csv, pair_site, prism_site, renamed_site, with_errors,
+  day, failing_slope, hourly_creep, movement_csv, pair_site, prism_site, readings_of, renamed_site,
+  with_errors,
 }
+import ./site { Site }
 import ./track { Reading }
 
 const site_json = """
@@ -339,5 +341,50 @@ test "it gives an earlier name that's listed twice, or is a marker's name" with 
     site.markers[1].formerly = of_b.map(name => copy name)
     write_file("hill/site.json", json.encode(site))
     expect refusal().contains("the earlier name {reused} is listed twice, or is a marker's name")
+  })
+}
+
+// Ground that moves 4.8 mm a day, up to a minute ago. The last nine readings are from two days on.
+fn even_readings() -> List<Reading> {
+  shift = Clock.now() - 1m - day(40)
+  readings_of(at => 4.8 * at).map(one => Reading { ..one, at: one.at + shift })
+}
+
+fn write_hill(site: Site, markers: [(Str, List<Reading>)]) {
+  write_file("hill/site.json", json.encode(site))
+  write_file("hill/movement.csv", movement_csv(markers))
+}
+
+test "a warning is lit or acknowledged under a new name, just as it was under the old"
+    with scenarios {
+  on_hill(() => {
+    (keys, cells) = each(("anaq", "A2 Watch steady 4.80"), ("naq", "A2 ! Watch steady 4.80"))
+    readings = even_readings()
+    early = copy readings[..152]
+    write_hill(pair_site(), [("A", early), ("B", early)])
+    expect exit_after(start_showing("2 to acknowledge"), keys) == 0
+
+    write_hill(renamed_site(), [("A", early), ("A2", copy readings[152..]), ("B", readings)])
+    for _ in 0..2 {
+      expect screen(start_showing("Formerly A.")).words().list().join(" ").contains(cells)
+      power_loss()
+    }
+  })
+}
+
+test "markers that become one keep both their warnings, even with no rows" with scenarios {
+  on_hill(() => {
+    readings = even_readings()
+    fast = readings[152..].map(one => Reading { ..one, position: one.position * 2 })
+    write_hill(pair_site("A", "A2"), [("A", copy readings[..152]), ("A2", fast)])
+    expect exit_after(start_showing("2 to acknowledge"), "naq") == 0
+
+    write_hill(renamed_site(), [])
+    app = start_showing("! Alert SILENT")
+    expect screen(app).contains("Reached Watch") and exit_after(app, "aq") == 0
+
+    // Nothing is left under the old name, so it can be dropped.
+    write_hill(renamed_site([]), [])
+    expect exit_after(start_showing("A2     Alert SILENT"), "q") == 0
   })
 }

@@ -6,7 +6,7 @@ import ./groups { Group, Verdict }
 import ./lamp { Lamp }
 import ./movement { MovementLog }
 import ./rain { RainLog, Rainfall }
-import ./site { Level, Rules, Site }
+import ./site { Level, Marker, Rules, Site }
 import ./smoothing
 import ./speed
 import ./stuck
@@ -56,12 +56,23 @@ spec fn follows_rows(watch: Watch, movement: MovementLog, now: Moment, due: Mome
 // Every row that has been read and whose time has come has been taken in.
 pub spec fn Monitor.is_current(self) -> Bool { not @has_new_rows }
 
-// `lamps` holds what an earlier run saved, by marker.
+// The lamps that were saved under any of the marker's names.
+pub fn lamps_of(marker: Marker, lamps: Map<Text, Lamp>) -> List<Lamp> {
+  marker.names().filter_map(name => lamps.get(name))
+}
+
+// Its lamp combines those of all its names, and if it has just one name, is that one's unchanged.
+pub spec fn starts_from(watch: Watch, lamps: Map<Text, Lamp>) -> Bool {
+  watch.lamp.combines(lamps_of(watch.marker, lamps))
+    and if watch.marker.formerly.is_empty() and lamps.get(watch.marker.name) is some(saved) {
+      identical(watch.lamp, saved)
+    }
+}
+
+// `lamps` holds what an earlier run saved, by the names that the markers had then.
 pub fn Monitor.new(site: Site, lamps: Map<Text, Lamp> = Map()) -> Monitor {
   claim identical(result.site, site)
-  claim every watch in result.watches {
-    if lamps.get(watch.marker.name) is some(saved) { identical(watch.lamp, saved) }
-  }
+  claim every watch in result.watches { starts_from(watch, lamps) }
 
   Monitor {
     site,
@@ -70,7 +81,7 @@ pub fn Monitor.new(site: Site, lamps: Map<Text, Lamp> = Map()) -> Monitor {
     ),
     rain: RainLog.new(),
     watches: site.markers.map(
-      marker => Watch.new(marker, site.rules_of(marker), lamps.get(marker.name) else Lamp.new())
+      marker => Watch.new(marker, site.rules_of(marker), Lamp.combining(lamps_of(marker, lamps)))
     ),
   }
 }
