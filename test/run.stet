@@ -1,5 +1,6 @@
 // Runs the built program, PROGRAM, on a terminal of its own, with two years of ten-minute readings
-// from 30 markers, first of no kind and then as prisms. Whole screens are tested in src/view.tests.
+// from 30 markers, first of no kind, then as prisms, and then renamed. Whole screens are tested in
+// src/view.tests.
 import exec
 import io
 import net
@@ -14,19 +15,27 @@ const days = 730
 
 const instruments = `{"prism":{"scatter_mm":3,"smoothing":"24h","confirm_within":"1m"}}`
 
-fn site_json(are_prisms: Bool) -> Text {
-  kind = if are_prisms { `,"instrument":"prism"` } else { "" }
-  markers = List.filled_by(
-    marker_count,
-    at => "\{\"name\":\"M{at}\",\"east_m\":{at * 40},\"north_m\":0{kind}}",
-  )
+type Hill = plain | prisms | renamed
+
+fn site_json(hill: Hill) -> Text {
+  markers = List.filled_by(marker_count, at => {
+    extra = match hill {
+      :plain => ""
+      :prisms => `,"instrument":"prism"`
+      :renamed => ",\"formerly\":[\"L{at}\"]"
+    }
+
+    "\{\"name\":\"M{at}\",\"east_m\":{at * 40},\"north_m\":0{extra}}"
+  })
+
   levels = `[{"name":"Watch","mm_per_day":3},{"name":"Alarm","mm_per_day":50}]`
   "\{\"name\":\"Test hill\",\"markers\":[{markers.join(",")}],\"levels\":{levels},"
     + "\"instruments\":{instruments}}"
 }
 
 // Everything creeps at 1 mm a day. M0 and M1 began to accelerate 20 days ago, and fail in two more.
-fn movement_csv(end: Moment) -> Text {
+// Renamed markers got their names two days ago, and the old ones went on for a day after that.
+fn movement_csv(end: Moment, hill: Hill) -> Text {
   var text = "time,marker,mm,event\n"
   for back in reverse 0..=days * readings_per_day {
     at = time.format(end - 10m * back)
@@ -34,7 +43,9 @@ fn movement_csv(end: Moment) -> Text {
     failing = if day < -20.0 { day } else { -20.0 + 22.0 * (22.0 / (2.0 - day)).ln() }
     (fast, slow) = (failing.to_fixed(3), day.to_fixed(3))
     for marker in 0..marker_count {
-      text.add("{at},M{marker},{if marker < 2 { fast } else { slow }},\n")
+      mm = if marker < 2 { fast } else { slow }
+      if hill is :renamed and day < -1.0 { text.add("{at},L{marker},{mm},\n") }
+      if hill is not :renamed or day >= -2.0 { text.add("{at},M{marker},{mm},\n") }
     }
   }
 
@@ -49,7 +60,7 @@ fn wait_for(terminal: net.Conn, edit screen: tui.Pane, text: Str) {
   }
 }
 
-fn watch_hill(are_prisms: Bool) {
+fn watch_hill(hill: Hill) {
   program = settings.program("PROGRAM") else panic("PROGRAM isn't set")
   options = exec.Start {
     input: :terminal,
@@ -61,8 +72,8 @@ fn watch_hill(are_prisms: Bool) {
 
   end = Clock.now() - 10m
   io.remove_tree("saved")
-  io.save("site.json", site_json(are_prisms))
-  io.save("movement.csv", movement_csv(end), durable: false)
+  io.save("site.json", site_json(hill))
+  io.save("movement.csv", movement_csv(end, hill), durable: false)
   io.save("rain.csv", "time,mm\n")
   :started(child) = exec.start("{program} .", options) else panic("it didn't start")
   terminal = Exec.stream(child, :input) else panic("it has no terminal")
@@ -76,7 +87,8 @@ fn watch_hill(are_prisms: Bool) {
   at = time.format(end + 5m)
   io.append_lines("movement.csv", "{at},M2,900,reset\n{at},M3,60,\n")
   wait_for(terminal, edit screen, "Watch 2   Alarm 1")
-  if are_prisms {
+  if hill is :renamed { wait_for(terminal, edit screen, "4320 not used") }
+  if hill is :prisms {
     io.append_lines("movement.csv", "{time.format(end + 6m)},M3,0,\n")
     wait_for(terminal, edit screen, "1 reading is wild")
   }
@@ -89,5 +101,5 @@ fn watch_hill(are_prisms: Bool) {
 }
 
 fn main() {
-  for are_prisms in [false, true] { watch_hill(are_prisms) }
+  for hill in Hill.all { watch_hill(hill) }
 }
