@@ -46,7 +46,7 @@ pub fn open(path: Path) -> (Folder, Monitor) {
   }
 
   for name, lamp in saved.lamps {
-    is_listed = site.markers.any(marker => marker.name == name or marker.formerly.has(name))
+    is_listed = site.markers.any(marker => marker.names().any(own => own == name))
     if not lamp.unacknowledged.is_empty() and not is_listed {
       fail Unusable {
         message: "{name} has a warning lit. Put it back in site.json, and acknowledge that first",

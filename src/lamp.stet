@@ -115,7 +115,13 @@ pub fn Lamp.combining(lamps: [Lamp]) -> Lamp {
   if lamps is [only] { return only }
 
   var raised = Set<Warning>(), acknowledged = Set<Warning>()
-  for lamp in lamps {
+  for done, lamp in lamps {
+    invariant every warning: Warning {
+      raised.has(warning) == (any earlier in lamps[..done] { earlier.unacknowledged.has(warning) })
+        and acknowledged.has(warning)
+          == (any earlier in lamps[..done] { earlier.acknowledged.has(warning) })
+    }
+
     raised.add_all(lamp.unacknowledged)
     acknowledged.add_all(lamp.acknowledged)
   }

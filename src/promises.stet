@@ -11,7 +11,7 @@ spec fn Monitor.has_reset(self, at: Int, from: Moment, to: Moment) -> Bool {
 }
 
 // Rule 1. A marker has no date unless the full speeds of its own steps, smoothed if its rules say
-// so, have risen for long enough.
+// so, have risen for long enough. Unless it's accelerating, so have its plain ones.
 pub proof fn dates_are_earned(monitor: Monitor, at: Size, rules: Rules) {
   require at < monitor.watches.size, identical(rules, monitor.watches[at].rules)
   require monitor.watches[at].dates() is not none
@@ -27,6 +27,8 @@ pub proof fn dates_are_earned(monitor: Monitor, at: Size, rules: Rules) {
   }
 
   claim forecast.has_risen(forecast.counted(watch.speeds, rules.spacing()), rules.rising_readings)
+  claim watch.trend?.behavior is some(:accelerating)
+    or forecast.has_risen(forecast.counted(full, rules.spacing()), rules.rising_readings)
 }
 
 // Rule 2. All movement is the difference of two of the marker's own rows with no reset between.

@@ -20,6 +20,28 @@ fn join(
 // Adds an older name's rows, up to the time of the first reading that's here already, and returns
 // the lines of the rest.
 fn Instrument.take_over_from(edit self, older: Instrument) -> List<Line> {
+  spec newer = old @readings
+  spec kept = older.readings.filter(reading => comes_before(reading.at, newer))
+
+  // No newer row is lost, and an older one is kept just if it comes before them all.
+  claim @readings.size == kept.size + newer.size and @readings[..kept.size] == kept
+  claim differ_only_in_marks(@readings[kept.size..], newer)
+  claim result == older.lines.filter(line => not comes_before(line.at, newer))
+
+  // Nor is any of those rows' resets lost.
+  claim every at, reading in newer { not reading.is_reset or @readings[kept.size + at].is_reset }
+  claim @bare_resets == old @bare_resets + older.bare_resets.filter(at => comes_before(at, newer))
+
+  // Whatever the two names' zeros are, the ground isn't seen to move from one to the other.
+  claim every last in kept {
+    every first in newer {
+      if (every other in kept { other.at <= last.at })
+          and every other in newer { first.at <= other.at } {
+        last.position == first.position or @has_reset(last.at, first.at)
+      }
+    }
+  }
+
   start = @readings.map(reading => reading.at).min()
   earlier = older.readings.filter(reading => precedes(reading.at, start))
   firsts = @readings.filter(reading => reading.at == start)
@@ -34,6 +56,10 @@ fn Instrument.take_over_from(edit self, older: Instrument) -> List<Line> {
   @readings = earlier + @readings
   @bare_resets += older.bare_resets.filter(at => precedes(at, start))
   older.lines.filter(line => not precedes(line.at, start))
+}
+
+spec fn comes_before(at: Moment, readings: [Reading]) -> Bool {
+  every reading in readings { at < reading.at }
 }
 
 fn precedes(at: Moment, start: Moment?) -> Bool { at < (start else return true) }
