@@ -57,6 +57,7 @@ pub fn MovementLog.read(edit self, contents: [u8]) {
 
   @feed.read(contents, ["marker", "time", "mm", "event"], row => {
     note_stray_resets(edit @instruments, row)
+    pass_back_resets(edit @instruments, @renamed, row)
     edit instrument = @instruments.get(row.cells[0]) else fail Refusal.unknown_marker
     instrument.add_row(row)
     if instrument.is_former { instrument.lines.push(line_of_usable(row)) }
@@ -77,13 +78,17 @@ fn line_of_usable(row: Row) -> Line {
 // A logger that loses power in the middle of a row writes its next one on the same line. That may
 // be another marker's reset, with the torn row's end in front of its first cell.
 fn note_stray_resets(edit instruments: Map<Text, Instrument>, row: Row) {
-  if not row.all_cells.any(cell => cell.equals_no_case_ascii("reset")) { return }
+  if not row.is_damaged { return }
 
   for name, edit instrument in instruments {
-    if name != row.cells[0] and row.all_cells.any(cell => cell.ends_with(name)) {
-      instrument.is_reset_pending = true
-    }
+    if has_stray_reset(row, name) { instrument.is_reset_pending = true }
   }
+}
+
+fn has_stray_reset(row: Row, name: Str) -> Bool {
+  name != row.cells[0]
+    and row.all_cells.any(cell => cell.equals_no_case_ascii("reset"))
+    and row.all_cells.any(cell => cell.ends_with(name))
 }
 
 // Returns none for a row that only records a reset.

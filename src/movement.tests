@@ -249,3 +249,8 @@ test "each row counts for its own marker or is reported, and no step joins two n
     }
   }
 }
+
+test "a reset under a new name is honored while the readings still come under an old one" {
+  reset = each("2,A2,,reset", "noon,A2,,reset", "noon,A,500,reset", "1,B,7.{hour(2)},A2,500,reset")
+  expect moves_of_a2(["0,A0,0", "1,A0,1", reset, "3,A0,500", "4,A0,502"]) == [1, 2]
+}
