@@ -58,6 +58,8 @@ pub spec fn Monitor.is_current(self) -> Bool { not @has_new_rows }
 
 // The lamps that were saved under any of the marker's names.
 pub fn lamps_of(marker: Marker, lamps: Map<Text, Lamp>) -> List<Lamp> {
+  claim result == (marker.formerly + [marker.name]).filter_map(name => lamps.get(name))
+
   marker.names().filter_map(name => lamps.get(name))
 }
 
