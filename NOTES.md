@@ -94,6 +94,7 @@ Readings can't always settle rules 2, 5, 8 and 10. README.md gives the limits.
   time, a reset goes between that marker's rows on either side of it in the file.
 - A newer name takes over at its earliest usable reading, and not at a row that's refused or has no
   mm. From that time an older name's resets aren't used either. A row is reported only once.
+- Until then, a reset under the newer name counts for the older one's readings too.
 - Rows that are left out for their name have a notice of their own, and `u` lists them by line.
 - A marker takes on the warnings that were saved under all of its names. One that was acknowledged
   under any of them is acknowledged, and the rest keep their `!`. The highest of their last levels

@@ -114,6 +114,24 @@ for your own instruments, and `noise_mm_per_day` above all. Write times in hours
 | smoothing | none | Speeds are averaged again over this long. It needs `scatter_mm` |
 | confirm_within | none | A latest reading that jumps waits up to this long for the next. It needs `scatter_mm` |
 
+## Renaming a marker
+When a marker's rows start coming under a new name, quit, and in one edit of site.json change its
+`name` and list its earlier names under `formerly`, oldest first. Leave its old rows as they are.
+
+    {"name": "A", "east_m": 0, "north_m": 0}                        before
+    {"name": "A2", "east_m": 0, "north_m": 0, "formerly": ["A"]}    after
+
+It then has one line, one history and one trend, all by the rules that it has now, and keeps its
+warnings and acknowledgments. If both names were listed as markers, take the old one out, and the
+new one gets the warnings of both. The program won't start, and gives the name, if an earlier name
+is listed twice anywhere or is some marker's `name`.
+
+- **The newer name takes over** at the time of its first reading. Rows under older names from then
+  on aren't used, even if the newer one goes silent, and `u` lists them.
+- **A change of name counts as a reset,** so the new instrument can start from any value. The
+  exception is a first reading that exactly repeats the two before it, since that instrument may
+  still be stuck. If it's really a new one, write `reset` on that row.
+
 ## Noisy instruments
 A marker may name a kind of instrument. Rule by rule, it follows its kind, then the site's `rules`,
 then the default. Different kinds can be grouped, each judged by its own rules. The levels and
@@ -169,6 +187,11 @@ Where the readings can't settle the truth, the program keeps to a simple rule, a
 - **Resets.** An unmarked one can't be told from a slip, so unless it's a large step uphill it
   counts as movement. So does one whose row has the wrong date or a misspelled marker, until it's
   corrected. The screen reports that row if it's in the future or its marker isn't listed.
+- **Renaming.** Any real movement between the last reading under one name and the first under the
+  next is left out. A level may need acknowledging again after a long gap there, or if the marker's
+  rules change too. So may one whose old name was left out of site.json for a run, which drops what
+  was saved under it. A new name's reading that's dated too early takes over from that date, until
+  it's corrected. A reset that's written under an old name after the takeover isn't used.
 - **Bad readings.** Ones that hold the speed down for `speed_window` look like ground that has
   slowed, and can give a NO. So can a single one in the first days of a rise, before it's known for
   acceleration, which then has to be sustained all over again. A bad reading stays in the speeds,
@@ -213,6 +236,11 @@ skipped when nothing has changed. They don't rule out a crash. src/promises.stet
   before its time. Ground that stands still has no speed and lights no warning, whatever its
   instrument is reset to, if the reset is recorded with the right marker and time. Parsing the rows,
   giving each to its marker, and finding a reset in a damaged one, is only tested.
+- **Earlier names.** When an older name's rows are joined to newer ones, no newer reading or reset is
+  lost, and the older ones are kept just if they come before every newer reading. The last one kept
+  and the first newer one have the same value or a reset between them, which counts as recorded
+  here. That all of a marker's names are joined in order, that `u` lists just the rows that were left
+  out, that no other reset is added, and that a name that's used twice is refused, are only tested.
 - **Wild readings and waiting.** No reading counts if it's wild beside the next row, and readings
   that only grow lose none as wild. Only a latest reading that's a jump is held back, and never once
   it's `confirm_within` old. Neither calm nor "NO" is said meanwhile, or while the two speeds differ
@@ -223,8 +251,9 @@ skipped when nothing has changed. They don't rule out a crash. src/promises.stet
   above, and is there just when that says. The time at which either is plotted is only tested.
 - **Dates.** A marker has dates only if its speed rose at each of the last `rising_readings`
   readings that have a full speed, or a smoothed one if it's smoothed. With `rise_spacing`, those
-  are the latest, the last one that's at least that long before it, and so on back. The fits, the
-  dates themselves, and that a failing slope gets any, are only tested.
+  are the latest, the last one that's at least that long before it, and so on back. Unless it's
+  accelerating, the same goes for its full plain speeds. The fits, the dates themselves, and that a
+  failing slope gets any, are only tested.
 - **Levels.** Once a speed reaches a level, that or a higher one is shown until a later, full speed
   is measured, however the readings were batched. Only a full speed that's newer than any the lamp
   has seen lowers a last level, so silence, a reset, a lost file or a change of the clock can't. That
@@ -241,8 +270,10 @@ skipped when nothing has changed. They don't rule out a crash. src/promises.stet
 - **Warnings.** Each time that a speed comes up to a level, a warning is raised, and none is raised
   without a speed at its level. No readings and no passing of time put it out. Only `a` does, and for
   one marker. Before a frame is drawn, every lamp has been saved or the failure has been noted, and
-  each marker starts with the lamp that was loaded for it. That the saved file reads back after a
-  restart, a kill or a power cut, and that `a` goes to the selected marker, is only tested.
+  each marker starts with the lamp that was loaded for it. If it has several names, it starts with
+  the warnings of them all, lit unless they were acknowledged under one, and with the highest of
+  their last levels. That the saved file reads back after a restart, a kill or a power cut, and that
+  `a` goes to the selected marker, is only tested.
 - **States.** Nothing is called ACCELERATING or paused unless its speed took at least
   `sustained_after` to climb, downhill, from one value to a higher one, staying between them. An
   ACCELERATING marker is moving downhill, and a paused one hasn't stopped doing so for a whole
@@ -260,13 +291,15 @@ only tested. So are the rain's totals, the notices, that saved/ is made again, a
 these values into words and charts. One test plays readings, resets, batches and restarts against
 the real movement of the ground. All the ground in the tests is simulated, and none is from records
 of real slides. Two years of ten-minute readings from 30 markers load in about a second, and take
-about 430 MB, or some 40 more if they're smoothed. Coarse, smoothed instruments take longer if their
-repeats keep outlasting `silent_after`: 3 to 6 seconds for as many readings, with that at 30 minutes.
+about 430 MB, or some 40 more if they're smoothed, and 100 more if they're all under earlier names.
+Coarse, smoothed instruments take longer if their repeats keep outlasting `silent_after`: 3 to 6
+seconds for as many readings, with that at 30 minutes.
 
 ## The code
 | In src/ | What it does |
 |-|-|
 | site, feed, movement, rain | Read the three files |
+| renaming | Joins the rows under a marker's names |
 | wild | Leaves out wild readings, and holds back a jump |
 | stuck | Leaves out the repeats of an instrument that has stuck |
 | track, speed | Turn readings into steps without resets, and steps into speeds |
