@@ -226,74 +226,84 @@ Where the readings can't settle the truth, the program keeps to a simple rule, a
 
 ## What's proved
 The proofs begin with each marker's rows, once they've been parsed, and end with the values that the
-screen is drawn from. They hold at every frame, for any rows and any clock, and cover the work that's
-skipped when nothing has changed. They don't rule out a crash. src/promises.stet has the main ones.
+screen is drawn from. They hold for any rows and any clock, but don't rule out a crash.
+src/promises.stet has the main ones.
 
-- **Movement.** Every step is the difference of two of that marker's own rows that count, one after
-  the other, with no recorded reset or large step uphill between them. The only rows that may be
-  passed over are exact repeats that last `silent_after` and, with `scatter_mm`, wild ones, copies
-  of the next row and one that's held back. No other step is left out, and none is counted twice or
-  before its time. Ground that stands still has no speed and lights no warning, whatever its
-  instrument is reset to, if the reset is recorded with the right marker and time. Parsing the rows,
-  giving each to its marker, and finding a reset in a damaged one, is only tested.
-- **Earlier names.** When an older name's rows are joined to newer ones, no newer reading or reset is
-  lost, and the older ones are kept just if they come before every newer reading. The last one kept
-  and the first newer one have the same value or a reset between them, which counts as recorded
-  here. That all of a marker's names are joined in order, that `u` lists just the rows that were left
-  out, that no other reset is added, and that a name that's used twice is refused, are only tested.
-- **Wild readings and waiting.** No reading counts if it's wild beside the next row, and readings
-  that only grow lose none as wild. Only a latest reading that's a jump is held back, and never once
-  it's `confirm_within` old. Neither calm nor "NO" is said meanwhile, or while the two speeds differ
-  by more than the allowance. That a jump is held back at all, that nothing else unsettles a marker,
-  that a row's copy doesn't vouch for it, and that `u` lists the wild ones, are only tested.
-- **Speeds.** Each plain one is the average of that marker's steps over its window, and is partial
-  just if less than half of the window was measured. Each smoothed one is the mean that's described
-  above, and is there just when that says. The time at which either is plotted is only tested.
+**That a failing slope is found, and never gets a NO, isn't proved.** It's only tested, on simulated
+ground and not on records of real slides, and the limits above give cases where it doesn't hold.
+
+A *step* is the movement from one reading to the next. A speed is *full* if at least half of its
+window was measured, and otherwise *partial*. A marker's *last level* is the one that stays lit once
+its warnings are acknowledged.
+
+- **Movement.** Each step is the difference of two of the marker's own readings, with no recorded
+  reset or large step uphill between them. No other step is left out, and none is counted twice or
+  before its time. The only readings that may be skipped are exact repeats that last `silent_after`
+  and, with `scatter_mm`, wild ones, copies of the next row and one that's held back. Ground that
+  stands still has a speed of zero and raises no warning, whatever its instrument is reset to, if
+  the reset is recorded with the right marker and time.
+  *Only tested:* parsing the rows, giving each to its marker, and finding a reset in a damaged one.
+- **Earlier names.** When two names' rows are joined, no newer reading or reset is lost, and an older
+  reading is kept just if it comes before all the newer ones. No movement is seen across the join.
+  *Only tested:* that all of a marker's names are joined in order, that the join adds no reset
+  anywhere else, and that a name that's used twice is refused.
+- **Wild readings and waiting.** No wild reading counts once the next row has come, and readings that
+  only grow lose none as wild. Only a latest reading that's a jump is held back, and never once it's
+  `confirm_within` old. There's no calm or NO meanwhile, or while the plain and smoothed speeds
+  differ by more than the allowance.
+  *Only tested:* that a jump is held back at all, that nothing else unsettles a marker, and that a row
+  that's written twice doesn't confirm itself.
+- **Speeds.** A plain speed is the average of the marker's steps over its window, or over the latest
+  step if that's longer. A partial one spreads them over half a window. Smoothed speeds are just as
+  "Noisy instruments" says.
+  *Only tested:* the time at which a speed is plotted.
 - **Dates.** A marker has dates only if its speed rose at each of the last `rising_readings`
-  readings that have a full speed, or a smoothed one if it's smoothed. With `rise_spacing`, those
-  are the latest, the last one that's at least that long before it, and so on back. Unless it's
-  accelerating, the same goes for its full plain speeds. The fits, the dates themselves, and that a
-  failing slope gets any, are only tested.
-- **Levels.** Once a speed reaches a level, that or a higher one is shown until a later, full speed
-  is measured, however the readings were batched. Only a full speed that's newer than any the lamp
-  has seen lowers a last level, so silence, a reset, a lost file or a change of the clock can't. That
-  speed does bring it down, to the highest level that it or a partial speed since has reached. For a
-  smoothed marker, a reading is at just the levels that are described above, and is full just if it
-  has a smoothed speed. So a plain speed that's past a level by the allowance always lights it.
-- **Silence.** A marker is never calm, and the answer is never "NO", without a reading of that
-  marker's from the last `silent_after`. Nor is either said until that marker's first and latest
-  full speeds are `sustained_after` apart. It's "NO" just if every marker has a recent full speed,
-  isn't unsettled, and has been found to be steady, slowing or a rain response. A marker whose
-  latest rows were passed over as repeats is SILENT. That those are just the repeats at a level,
-  that it has the level at which it stuck, and that a logger's stand-in isn't a reading, are only
-  tested.
-- **Warnings.** Each time that a speed comes up to a level, a warning is raised, and none is raised
-  without a speed at its level. No readings and no passing of time put it out. Only `a` does, and for
-  one marker. Before a frame is drawn, every lamp has been saved or the failure has been noted, and
-  each marker starts with the lamp that was loaded for it. If it has several names, it starts with
-  the warnings of them all, lit unless they were acknowledged under one, and with the highest of
-  their last levels. That the saved file reads back after a restart, a kill or a power cut, and that
-  `a` goes to the selected marker, is only tested.
-- **States.** Nothing is called ACCELERATING or paused unless its speed took at least
-  `sustained_after` to climb, downhill, from one value to a higher one, staying between them. An
-  ACCELERATING marker is moving downhill, and a paused one hasn't stopped doing so for a whole
-  `speed_window`. A marker whose speeds are all within the noise of each other is steady, once it's
-  no longer too new. None is slowing or a rain response if its speed is uphill by more than twice
-  the noise. What rain.csv says changes no state, except from slowing to rain response. That real
-  acceleration is found, where it began, when a state ends, that one bad reading doesn't end it, and
-  that storms neither hide acceleration nor pass for it, are only tested.
+  readings, spaced by any `rise_spacing`. Only full speeds count, or smoothed ones if it's smoothed.
+  Unless it's accelerating, its full plain speeds must have risen in the same way.
+  *Only tested:* the fits, the dates themselves, and that a failing slope gets any.
+- **Levels.** Once a speed reaches a level, that level or a higher one is shown until a later, full
+  speed is measured. Only a full speed that's newer than any before it lowers the last level, so
+  silence, a reset, a lost file or a change of the clock can't. It then drops to the highest level
+  that this speed, or a partial one since, has reached. A smoothed marker's levels are just as
+  "Noisy instruments" says, so a plain speed that's past a level by the allowance always lights it.
+- **Silence.** A marker is never calm, and the answer is never NO, unless that marker has a reading
+  from the last `silent_after`, and its first and latest full speeds are `sustained_after` apart.
+  The answer is NO just if every marker has a recent full speed, isn't unsettled, and was found to
+  be steady, slowing or a rain response. A marker whose latest rows were skipped as repeats is SILENT.
+  *Only tested:* that repeats are skipped just if they begin at a level, that the marker keeps that
+  level, and that a value in `no_reading_mm` isn't a reading.
+- **Warnings.** A warning is raised each time that a speed comes up to a level, and never without a
+  speed at that level. Only `a` puts one out, and for one marker. Each change is saved before the
+  next frame is drawn, or the failure is noted. A marker starts with the warnings that were loaded
+  under any of its names, lit unless they were acknowledged under one, and with the highest of their
+  last levels.
+  *Only tested:* that the saved file reads back after a restart, a kill or a power cut, and that `a`
+  goes to the selected marker.
+  *Not always true* (see REVIEWS.md): that the file still holds what was saved if
+  something else writes over it, and that an acknowledged level isn't raised again after a rename.
+- **States.** A marker is ACCELERATING or paused only if its speed has at some time taken
+  `sustained_after` or longer to climb, downhill, from one value to a higher one, staying between
+  them. An ACCELERATING marker is moving downhill, and a paused one hasn't stopped doing so for a
+  whole `speed_window`. A marker whose speeds have all been within `noise_mm_per_day` of each other
+  is steady, once it's no longer too new. None is slowing or a rain response if its speed is uphill
+  by more than twice that noise. Rain changes no state, except from slowing to rain response.
+  *Only tested:* that the climb is recent and more than scatter, where it began, when a state ends,
+  and what bad readings and storms do to it.
 - **Groups.** They're just the chains of neighbors that move together, going by the states that were
-  found. The answer is "YES" just if two markers of one group are accelerating, and it's about just
-  those markers. The distance between two markers is only tested.
+  found. The answer is YES just if two markers of one group are accelerating, and it's about just
+  those markers. A silent one counts if it was accelerating when it was last measured.
+  *Only tested:* the distance between two markers.
 
 Each marker is held to its own rules. Working those out from its kind, and refusing a bad kind, is
-only tested. So are the rain's totals, the notices, that saved/ is made again, and all that turns
-these values into words and charts. One test plays readings, resets, batches and restarts against
-the real movement of the ground. All the ground in the tests is simulated, and none is from records
-of real slides. Two years of ten-minute readings from 30 markers load in about a second, and take
-about 430 MB, or some 40 more if they're smoothed, and 100 more if they're all under earlier names.
-Coarse, smoothed instruments take longer if their repeats keep outlasting `silent_after`: 3 to 6
-seconds for as many readings, with that at 30 minutes.
+only tested. So are the rain's totals, the notices, the list under `u`, that saved/ is made again,
+and all that turns these values into words and charts. One test plays readings, resets, batches and
+restarts against the real movement of the ground.
+
+## Time and memory
+Two years of ten-minute readings from 30 markers load in about a second, and take about 430 MB, or
+some 40 more if they're smoothed, and 100 more if they're all under earlier names. Coarse, smoothed
+instruments take longer if their repeats keep outlasting `silent_after`: 3 to 6 seconds for as many
+readings, with that at 30 minutes.
 
 ## The code
 | In src/ | What it does |
