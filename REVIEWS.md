@@ -73,3 +73,91 @@ README.md or NOTES.md allows each of these, but they could hurt.
 9. **False alarms.** On creep, each of these lights Close: one reading of 0, an unmarked reset 50 mm
    upward, such a reset that's marked only under the old name, two readings in a row 40 mm high on a
    prism, and one 40 mm high that's corrected by adding a second row for its time.
+
+## 9 January 2027, a second review, at b959b64
+Six more bugs were found. The first gives a NO less than a day from failure. The code hasn't changed
+since the review above, so its two bugs stand, and its terms and defaults apply here. *The failing
+slope* is the ticket's case 2, which fails at d = 2. A and B are 30 m apart and read the same.
+
+### What was tried
+All of it was on the built program, in a terminal.
+- Outages of 2 to 20 days on failing slopes, with and without a reset, at some 3,000 moments.
+- Brief storms after one stray reading, and after random scatter. The scatter alone gave no
+  acceleration on any of 2,400 markers.
+- Coordinates with decimals, notes under `event`, wrong clocks, years from 0 on, odd numbers, other
+  line endings and encodings, and a run of NUL bytes.
+- The whole folder replaced, restored or relinked while in use, and `u`'s list emptied while open.
+- Keys pressed while the files are being read, and dense readings with short windows.
+- 1,500 random sites with extreme rules, readings, screens and keys, each started twice. None
+  panicked, or couldn't read back its warnings.
+
+### Bugs
+**1. After an outage that ends in a reset or a rename, a failing slope is "steady", and gets a NO.**
+- Input: A and B are prisms on the failing slope, with no scatter. There are no rows after h = −96
+  until h = −24, where they start again from 0, with `reset` or under new names with `formerly`.
+- Right answer: anything but NO, as SPEC.md is about finding just this. The ground has gone from 3.3
+  to 10 mm/day since the outage began, and every reading is good. With no outage it's a YES.
+- What it did: "NO. Every marker is reporting, and none is speeding up." Both were steady at 7.68,
+  with Watch lit and no notice. After an outage of five days, the NO lasted from 18 to 36 hours after
+  their return. When they came back later in the slide, it was NO at 22.29, 12 hours from failure.
+- With the default rules it takes a longer outage. Ten days gave a NO five days from failure, or
+  three with hourly readings. So did ten days on prisms with no reset at all, three days from it.
+
+**2. `a` acknowledges a warning that hasn't been shown yet.**
+- Input: 30 markers have two years of ten-minute readings, and the first shows `! Watch`. Add a
+  reading for it that's 60 mm higher, and press `a` while the program is reading the file.
+- Right answer: `! Close`. The key was for Watch, and nobody had seen Close (NOTES.md, rule 4).
+- What it did: the line went straight from `! Watch` to Close with no `!`, and Close was saved as
+  acknowledged. The chance lasts as long as the reading does, which was a quarter of a second here.
+  In bug 6's 18 seconds, an `a` with nothing lit at all did the same.
+
+**3. One reading that's 0.3 mm out turns a brief response to rain into a YES.**
+- Input: creep, plus 2 (d + 1)² after d = −1, with 25 mm of rain at h = −30. A's and B's readings at
+  h = −120 are 0.3 mm high.
+- Right answer: TOO EARLY TO TELL, as it is without that 0.3 mm. The rise is one day old (NOTES.md,
+  rule 5), and README.md's limits don't say that a bad reading can give acceleration.
+- What it did: YES, with acceleration since h = −108 and a projected failure that's "already due", at
+  2.48 mm/day. It did the same with 1 mm, and with readings as low at h = −96. With just A's reading
+  out, it was IN PLACES, with such a date.
+
+**4. Markers that are exactly `neighbor_m` apart may not be neighbors.**
+- Input: the failing slope, with A's `east_m` at 14.4 and B's at 64.4.
+- Right answer: YES, since they're 50 m apart and "markers this close are neighbors". That's the
+  answer at 0 and 50, and at 14.5 and 64.5.
+- What it did: "IN PLACES. No neighbor shares the acceleration of A, B."
+
+**5. A damaged reset row hides a slip at another marker, whose name is the end of that one's.**
+- Input: P1 and SP1 creep, and P1's last reading is 60 mm higher. Just before that row comes
+  `TIME,SP1,0,reset,new wire`, at h = −3, and SP1's last reading is from its new zero.
+- Right answer: `! Close` at P1, as when SP1 is called Q2. NOTES.md makes such a line a reset only for
+  the markers that it names.
+- What it did: P1 was calm, and the answer was NO. The damaged row was reported.
+
+**6. Scatter beyond `noise_mm_per_day` can freeze the screen for minutes.**
+- Input: 30 markers creep for 14 days, and are read every minute, with a standard deviation of
+  0.01 mm. `speed_window` is "10m", and the noise is left at its default.
+- Right answer: a second or so. The same rows take 0.3 s with the default window, or a noise of 8.
+- What it did: it took 95 s to start. With a window of "1h" it took 18 s, and as long again to show
+  one more row, which lit Close. No key is answered meanwhile.
+  Ninety days of ten-minute readings, with 0.02 mm, "1h" and a `sustained_after` of "720h", took 68 s.
+
+### For the owner to decide
+README.md or NOTES.md allows each of these, but they could hurt.
+
+1. **A wire that snaps can give a NO, and then calm.** On the failing slope, read every 12 hours
+   (`silent_after` 24h), every reading after d = 0 is 0. Alert goes out within a day if it was
+   acknowledged, the answer is NO at d = 2, and both are calm by d = 5, with no notice. Daily readings
+   get their NO at d = 3. Steady ground at Close ends up calm too. With readings every 6 hours,
+   4 mm/day goes from Watch to calm, and 30 mm/day is found stuck, but at Alert. Should the level
+   before the drop decide?
+2. **A note under `event` hides the slip that it's about.** On hourly creep, the first reading after a
+   slip of 60 mm says "crack opened". That's taken for a reset, so three hours later the marker is
+   calm, with a NO. The notice says only that one row wasn't used. A row with just the note does it too.
+3. **A logger on local time delays every warning.** With hourly rows dated ten hours ahead, a slip of
+   60 mm that's been in the file for six hours leaves the marker calm, "1 min" old, with a NO. A notice
+   counts the rows that are in the future.
+4. **Old rows stand in for a new marker's wait.** With two rows dated in 2000 and a reset after them,
+   12 hours of creep are enough for calm and NO. So a marker that comes back after months is judged at
+   once: one that moved 12 mm/day in July was "slowing", with a NO, two days from failure.
+5. **A last line with no line break isn't used.** So a logger that writes its line break before each
+   row is always one reading late, and its last reading before it's lost never counts.
