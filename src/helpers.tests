@@ -180,3 +180,22 @@ pub fn with_scatter(readings: [Reading]) -> List<Reading> {
   )
   with_errors(readings, errors)
 }
+
+// Where a slope is, so many days from now, if it fails `days_left` from now. It creeps at 1 mm a
+// day until 20 days before that.
+pub fn failing_in(days_left: F64, at: F64) -> F64 {
+  if at < days_left - 20.0 { return 100.0 + at }
+  80.0 + days_left + 20.0 * (20.0 / (days_left - at)).ln()
+}
+
+// There are no readings between these two times. After a reset, they start again from 0.
+pub fn with_outage(readings: [Reading], from: Moment, to: Moment, is_reset: Bool) -> List<Reading> {
+  var later = readings.filter(reading => reading.at >= to)
+  if is_reset {
+    zero = later[0].position
+    for edit reading in later { reading.position -= zero }
+    later[0].is_reset = true
+  }
+
+  readings.filter(reading => reading.at <= from) + later
+}

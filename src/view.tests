@@ -3,7 +3,7 @@ import time { NanoDuration }
 import ./helpers {
   day, failing_on_day_40, failing_slope, hourly_creep, hourly_failing, renamed_site, with_scatter,
   hourly_readings, prism, prism_site, with_errors, movement_csv, pair_site, pulse, readings_of,
-  simulated_readings, stuck_slope, test_site,
+  simulated_readings, stuck_slope, test_site, failing_in, with_outage,
 }
 import ./site { Kind, Level, Marker, Millimeters, Site }
 import ./track
@@ -696,4 +696,51 @@ test "a marker whose new name goes silent isn't kept calm by its old one" {
   text = renamed_screen(creep(), [("A", 0, 161), ("A2", 152, 157)]).after("")
   expect text.contains("UNKNOWN. There's no recent speed from A2.") and text.contains("9 not used.")
   expect row(text, "A2").starts_with("A2 - SILENT")
+}
+
+test "a failing slope gets no NO a day after an outage, though its prisms are reset or renamed" {
+  is_renamed = each(false, true)
+  readings = with_outage(hourly_readings(at => failing_in(2.0, at)), day(36), day(39), true)
+  var site = prism_site(), rows = List<(Str, List<track.Reading>)>()
+  for at, (name, former) in [("A", "A0"), ("B", "B0")] {
+    if is_renamed { site.markers[at].formerly = [former] }
+    rows.push((if is_renamed { former } else { name }, readings.filter(one => one.at < day(39))))
+    back = readings.filter(one => one.at >= day(39))
+    rows.push(
+      (name, back.map(one => track.Reading { ..one, is_reset: one.is_reset and not is_renamed }))
+    )
+  }
+
+  var screen = pair_screen([], site)
+  screen.monitor.read_movement(movement_csv(rows))
+  screen.monitor.advance(day(40) + 1m)
+  screen.expect_pair("UNKNOWN. The readings are too new to judge at A, B.", "! Watch too new 7.68")
+}
+
+test "prisms that come back from an outage with their old zero show the acceleration" {
+  var screen =
+    prism_screen(with_outage(hourly_readings(at => failing_in(2.0, at)), day(36), day(39), false))
+  screen.expect_pair("YES.", "! Watch ACCELERATING")
+}
+
+test "creep is too new after a long outage, until it has been measured again" {
+  (from, to, answer, cells) = each(
+    (-144, -72, "UNKNOWN.", "- too new 0.48"),
+    (-204, -132, "NO.", "calm steady 0.48"),
+    (-72, -24, "NO.", "calm steady 0.48"),
+  )
+
+  var screen =
+    pair_screen(with_outage(creep(), day(40) + 1h * from, day(40) + 1h * to, each(false, true)))
+  screen.expect_pair(answer, cells)
+}
+
+test "rows from years ago don't stand in for the wait of a marker that's back" {
+  long_ago = List.filled_by(3, at => track.Reading {
+    at: Moment.from_seconds(946_684_800) + 6h * at,
+    position: creep()[at].position,
+  })
+
+  var screen = pair_screen(with_outage(long_ago + creep(), day(-1), day(40) - 12h, true))
+  screen.expect_pair("UNKNOWN.", "- too new 0.48")
 }
