@@ -1,10 +1,12 @@
 import json
+import time { NanoDuration }
 import ./helpers {
   day, failing_on_day_40, hour, hourly_creep, movement_csv, pair_site, prism_site, hourly_failing,
   with_errors, with_scatter, prism, pulse, hourly_readings, simulated_readings, stuck_slope,
-  test_site,
+  test_site, with_outage,
 }
 import ./site { Kind, Millimeters }
+import ./trend
 
 fn monitor_of(contents: Str, now: Moment, rules: Rules = test_site().rules) -> Monitor {
   var monitor = Monitor.new(Site { ..test_site(), rules })
@@ -542,4 +544,58 @@ test "an accelerating prism keeps its date though its plain speed falls" {
   watch = prism_monitor(with_errors(hourly_failing(), [(0, -3)])).watches[0]
   expect watch.latest_plain is some(plain) and plain.mm_per_day < 6
   expect watch.trend?.behavior == :accelerating and watch.dates() is not none
+}
+
+// So many hours without a row, then whether it's reset, and then so many hours of readings.
+type Outage = Int where 1 <= it <= 100
+type Outages = List<(Outage, Bool, u8)> where it.size <= 3
+
+test "a marker waits again after just the gaps that are long, and keeps any rise" (
+  outages: Outages,
+  is_prism: Bool,
+  silent_hours: Outage,
+) {
+  kind = Kind {
+    ..if is_prism { prism } else { Kind {} },
+    silent_after: NanoDuration.of(1h * silent_hours),
+  }
+
+  change = each(0.0, -0.4, 0.4)  // It creeps, slows down to go uphill, or speeds up.
+  var readings = simulated_readings(55, 1, ground_speed: at => 2.0 + change * max(at - 8.0, 0.0))
+  var end = day(8), waits_from = day(0)
+  for (hours, is_reset, watched) in outages {
+    readings = with_outage(readings, end, end + 1h * hours, is_reset)
+    if hours > silent_hours and hours > 48 { waits_from = end + 1h * hours }
+    end += 1h * (hours + watched)
+  }
+
+  monitor = prism_monitor(readings.filter(reading => reading.at <= end), kind)
+  watch = monitor.watches[0]
+  since = watch.speeds.filter(speed => speed.read_at >= waits_from)
+  has_waited = since is [first, .., latest] and latest.read_at - first.read_at >= 96h
+  regardless = trend.classify(watch.speeds, [], watch.rules)
+  if has_waited or trend.is_speeding_up(regardless.behavior) {
+    expect watch.trend == regardless
+  } else {
+    expect watch.trend?.behavior == :too_new and watch.signal(end) is not :calm
+  }
+}
+
+test "a gap that's as long as silent_after, or half of sustained_after, isn't an outage" {
+  (silent_hours, limit) = each((12, 48h), (60, 60h))
+  (beyond, behavior) = each((0s, trend.Behavior.steady), (1s, trend.Behavior.too_new))
+  readings = with_outage(hourly_creep(), day(39) - limit, day(39), each(false, true))
+    .map(one => Reading { ..one, at: if one.at < day(39) { one.at - beyond } else { one.at } })
+  monitor = prism_monitor(readings, Kind { silent_after: NanoDuration.of(1h * silent_hours) })
+  expect monitor.watches[0].trend?.behavior == behavior
+}
+
+test "repeats that were left out are an outage too, and so are wild readings" {
+  stuck =
+    hourly_readings(at => 4.8 * min(at, -5.0) + if at < -2.0 { 0.0 } else { 0.48 * (at + 5.0) })
+  expect prism_monitor(stuck, Kind {}).watches[0].trend?.behavior == :too_new
+
+  sparse = with_errors(hourly_creep(), [(60, 40)])
+    .filter(one => one.at <= day(36) or one.at == day(37) + 12h or one.at >= day(39))
+  expect prism_monitor(sparse).watches[0].trend?.behavior == :too_new
 }

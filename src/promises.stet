@@ -178,6 +178,23 @@ pub proof fn calm_takes_time(monitor: Monitor, at: Size) {
   }
 }
 
+// Rule 9, after an outage. If a marker had no row from one that's `before` until it was `back`, and
+// that's a long time, all of those speeds were read since.
+pub proof fn outages_are_waited_out(monitor: Monitor, at: Size, before: Reading, back: Moment) {
+  require monitor.is_current(), at < monitor.watches.size
+  require monitor.watches[at].signal(monitor.now) is :calm or monitor.verdict() is :not_accelerating
+  require monitor.rows(at).has(before), back <= monitor.now
+  require every row in monitor.rows(at) { row.at <= before.at or back <= row.at }
+  require back - before.at > monitor.watches[at].rules.silent_after.duration()
+  require back - before.at > monitor.watches[at].rules.sustained_after.duration() / 2
+
+  spec watch = monitor.watches[at]
+  claim watch.speeds.last() is some(latest) and any first in watch.speeds {
+    back <= first.read_at
+      and latest.read_at - first.read_at >= watch.rules.sustained_after.duration()
+  }
+}
+
 // "NO" is never said over a marker that's clearly moving uphill, unless it's doing so steadily.
 pub proof fn uphill_is_not_slowing(monitor: Monitor, at: Size) {
   require at < monitor.watches.size, monitor.verdict() is :not_accelerating
