@@ -1,10 +1,7 @@
 # Notes
 
 ## Open questions
-- Does a marker's zero carry over to its new name? The ticket doesn't say, and a new instrument or a
-  logger that's set up again may have a zero of its own. So by rule 2 a change of name counts as a
-  reset, marked or not, and any real movement in that one interval is left out. By rule 10 it doesn't
-  if the new name just goes on repeating the value of the last two readings.
+None.
 
 ## Rules that must always hold
 1. No date is projected unless speed has risen over the required number of readings.
@@ -17,7 +14,7 @@
 7. A row or a file that can't be used is reported, and never passed over in silence.
 8. One bad reading never turns sustained acceleration into a NO.
 9. The answer is never NO, and a marker is never calm, on less than `sustained_after` of its full
-   speeds.
+   speeds. After a long outage, those have to be measured all over again.
 10. An instrument that sticks at a warning level keeps that level and is never calm.
 11. Smoothing hides no movement that's beyond the allowance. Such movement lights its level at the
     reading that shows it, or within `confirm_within` if that's held back, and there's no NO
@@ -77,7 +74,9 @@ Readings can't always settle rules 2, 5, 8 and 10. README.md gives the limits.
   doesn't end a rise that began `sustained_after` ago or more, which stays "rising".
 - Swings that peak for longer than `sustained_after`, and stay clearly above where they began, are
   "rising" even while they fall or level off.
-- A reset doesn't start the wait of a marker that's too new again.
+- A reset doesn't start the wait of a marker that's too new again, unless it comes with an outage.
+- The speeds since an outage are those read at its end or later, so with no reset, the average over
+  the outage itself is the first. A smoothed marker's are its smoothed ones.
 - A rise that gains less than the scatter in each `sustained_after` counts as steady.
 - A gap between readings, or a swing that's clearly undone, counts toward `sustained_after` as at
   most one `rising_readings`th of it.

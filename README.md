@@ -61,12 +61,15 @@ a acknowledge  n next !  c chart  + in  - out  u unused  q quit
 | rain response | It rose briefly around rain, and has turned |
 | slowing | Any other fall |
 | uphill | It would be slowing or a rain response, but is moving uphill by more than twice `noise_mm_per_day`. Check which way the instrument counts |
-| too new | It would be steady, slowing, uphill or a rain response, but its full speeds don't yet span `sustained_after` |
+| too new | It would be steady, slowing, uphill or a rain response, but its full speeds since its start, or since its latest outage, don't yet span `sustained_after` |
 | no speed | Too little has been measured since a start or a reset, or too little to smooth |
 | SILENT | No reading has come for `silent_after`. Exact repeats of a reading at a level count as missing once they've lasted that long, and a notice names the marker as possibly stuck |
 
 A marker that's uphill or too new still lights levels, but has no date and isn't calm or grouped.
 Like one that's silent or has no speed, it turns a NO into UNKNOWN, which gives the reason for each.
+
+An *outage* is a gap between the readings that count that's longer than both `silent_after` and half
+of `sustained_after`, with or without a reset. The marker keeps its history, its levels and any rise.
 
 ## The folder
 The program checks the two CSV files every second, and writes only in `saved/`, where it keeps the
@@ -196,8 +199,12 @@ Where the readings can't settle the truth, the program keeps to a simple rule, a
   slowed, and can give a NO. So can a single one in the first days of a rise, before it's known for
   acceleration, which then has to be sustained all over again. A bad reading stays in the speeds,
   the levels and the fits until it's corrected in the file, and can put the dates late.
-- **A new file.** The wait is only from the first full speed to the latest, whatever gaps lie
-  between. A trend from before the file began is forgotten, and has to be found again.
+- **Outages.** Nothing tells what the ground did in one, and a rise may have to be found all over
+  again, so a slope can fail while it's too new or only rising. Once the wait is over, one that's
+  speeding up gently can get a NO. Shorter gaps count toward the wait, however many there are, and a
+  rise in one that ends in a reset isn't seen. If every gap is an outage, as with weekly surveys and
+  the default `silent_after`, the marker is never calm, so give it a longer one.
+- **A new file.** A trend from before the file began is forgotten, and has to be found again.
 - **A stuck instrument.** Until its repeats have lasted `silent_after` they're ordinary readings, so
   for that long it can lose its level, be calm or give a NO. The level then comes back, and a higher
   one that those repeats lit stays lit. One that sticks below the lowest level, flickers in its last
@@ -267,7 +274,7 @@ its warnings are acknowledged.
   that this speed, or a partial one since, has reached. A smoothed marker's levels are just as
   "Noisy instruments" says, so a plain speed that's past a level by the allowance always lights it.
 - **Silence.** A marker is never calm, and the answer is never NO, unless that marker has a reading
-  from the last `silent_after`, and its first and latest full speeds are `sustained_after` apart.
+  from the last `silent_after`, and its full speeds since any outage span `sustained_after`.
   The answer is NO just if every marker has a recent full speed, isn't unsettled, and was found to
   be steady, slowing or a rain response. A marker whose latest rows were skipped as repeats is SILENT.
   *Only tested:* that repeats are skipped just if they begin at a level, that the marker keeps that

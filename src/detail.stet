@@ -65,6 +65,7 @@ fn movement(watch: Watch, now: Moment) -> Text? {
     :paused => "Acceleration began on {since}{cause}. It has eased, and may resume."
     :rain_response => "A brief rise began on {since}{cause}, and has turned."
     :slowing => "It began to slow on {since}."
+    :too_new if watch.back_at is some(back) => "It's too new to judge, as it only came back from an outage on {words.date_and_time(back, now)}."
     :too_new => "It's too new to judge, as its speeds only go back to {since}."
     :uphill => "Its last speed was uphill. Check which way the instrument counts."
   }

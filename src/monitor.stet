@@ -11,7 +11,7 @@ import ./smoothing
 import ./speed
 import ./stuck
 import ./track { Reading, Step }
-import ./watch { Watch }
+import ./watch { Watch, gap_is_outage }
 
 pub type Monitor {
   pub readonly site: Site,

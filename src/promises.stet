@@ -193,6 +193,20 @@ pub proof fn outages_are_waited_out(monitor: Monitor, at: Size, before: Reading,
     back <= first.read_at
       and latest.read_at - first.read_at >= watch.rules.sustained_after.duration()
   }
+
+  prove watch.held_at is none and watch.is_reporting(monitor.now)
+  prove every rows: List<Reading> {
+    every count in 0..=rows.size {
+      if monitor.movement.gives(watch.marker.name, rows) and watch.follows(rows[..count]) {
+        watch.back_at is some(resumed) and resumed >= back
+      }
+    }
+  } by {
+    prove count > 0 and rows[0].at <= before.at
+    gap_is_outage(watch, rows[..count], before.at, back)
+  }
+
+  prove watch.back_at is some(resumed) and resumed >= back
 }
 
 // "NO" is never said over a marker that's clearly moving uphill, unless it's doing so steadily.

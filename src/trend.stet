@@ -162,10 +162,10 @@ spec fn is_lately_downhill(speeds: [Speed], rules: Rules) -> Bool {
   }
 }
 
-// The first and the latest speed were read at least `sustained_after` apart.
-spec fn are_enough(speeds: [Speed], rules: Rules) -> Bool {
-  speeds.size > 0
-    and speeds[speeds.size - 1].read_at - speeds[0].read_at >= rules.sustained_after.duration()
+// The first speed since any outage and the latest were read at least `sustained_after` apart.
+spec fn are_enough(speeds: [Speed], rules: Rules, back_at: Moment?) -> Bool {
+  speeds.first_where(speed => speed.read_at >= (back_at else speed.read_at)) is some(first)
+    and speeds[speeds.size - 1].read_at - first.read_at >= rules.sustained_after.duration()
 }
 
 spec fn ends_uphill(speeds: [Speed], rules: Rules) -> Bool {
@@ -175,14 +175,15 @@ spec fn ends_uphill(speeds: [Speed], rules: Rules) -> Bool {
 // Nothing is called acceleration, or a pause in it, unless it has had a long rise downhill since
 // it's said to begin. Only a pause can be moving uphill, and not for long. Nothing reassuring is
 // said on too few speeds, or of a fall that ends uphill.
-pub spec fn Trend.fits(self, speeds: [Speed], rules: Rules) -> Bool {
+pub spec fn Trend.fits(self, speeds: [Speed], rules: Rules, back_at: Moment?) -> Bool {
+  has_waited = are_enough(speeds, rules, back_at)
   @began < speeds.size and match @behavior {
     :accelerating => speeds[speeds.size - 1].mm_per_day > 0 and has_long_rise(speeds, @began, rules)
     :paused => is_lately_downhill(speeds, rules) and has_long_rise(speeds, @began, rules)
-    :steady => are_enough(speeds, rules)
-    :rain_response | :slowing => are_enough(speeds, rules) and not ends_uphill(speeds, rules)
-    :uphill => are_enough(speeds, rules) and ends_uphill(speeds, rules)
-    :too_new => not are_enough(speeds, rules)
+    :steady => has_waited
+    :rain_response | :slowing => has_waited and not ends_uphill(speeds, rules)
+    :uphill => has_waited and ends_uphill(speeds, rules)
+    :too_new => not has_waited
     :rising => true
   }
 }
@@ -198,7 +199,7 @@ spec fn is_within_noise(speeds: [Speed], rules: Rules) -> Bool {
 // The rise that the speeds end in, if there is one.
 fn rise(speeds: [Speed], rules: Rules) -> Trend? {
   claim if result is some(found) { found.behavior is :rising | :accelerating }
-  claim if result is some(found) { found.fits(speeds, rules) }
+  claim if result is some(found) { found.fits(speeds, rules, none) }
   claim if is_within_noise(speeds, rules) { result is none }
 
   began = try find_onset(speeds, :faster, rules)
@@ -281,7 +282,7 @@ fn carry_on(began: Size, speeds: [Speed], rules: Rules) -> Trend {
 // this looks past any number of those.
 fn standing_rise(speeds: [Speed], rules: Rules) -> Trend? {
   claim if result is some(found) { found.behavior is :rising | :accelerating | :paused }
-  claim if result is some(found) { found.fits(speeds, rules) }
+  claim if result is some(found) { found.fits(speeds, rules, none) }
   claim if is_within_noise(speeds, rules) { result is none }
 
   var earliest: Trend? = none
@@ -303,7 +304,7 @@ fn standing_rise(speeds: [Speed], rules: Rules) -> Trend? {
 // one peak a share won't do.
 fn lately_sustained(speeds: [Speed], rules: Rules) -> Trend? {
   claim if result is some(found) { found.behavior is :accelerating | :paused }
-  claim if result is some(found) { found.fits(speeds, rules) }
+  claim if result is some(found) { found.fits(speeds, rules, none) }
   claim if is_within_noise(speeds, rules) { result is none }
 
   span = rules.sustained_after.duration()
@@ -324,7 +325,7 @@ fn lately_sustained(speeds: [Speed], rules: Rules) -> Trend? {
 // If the speeds end in a rise, or in one that isn't known to be over, returns that.
 fn ongoing_rise(speeds: [Speed], rules: Rules) -> Trend? {
   claim if result is some(found) { found.behavior is :rising | :accelerating | :paused }
-  claim if result is some(found) { found.fits(speeds, rules) }
+  claim if result is some(found) { found.fits(speeds, rules, none) }
   claim if is_within_noise(speeds, rules) { result is none }
 
   latest = rise(speeds, rules)
@@ -374,7 +375,7 @@ fn is_dip(speeds: [Speed], at: Size, rules: Rules) -> Bool {
 // speed would take that dip for the foot of a new rise.
 fn rise_through_dips(speeds: [Speed], rules: Rules) -> Trend? {
   claim if result is some(found) { found.behavior is :rising | :accelerating | :paused }
-  claim if result is some(found) { found.fits(speeds, rules) }
+  claim if result is some(found) { found.fits(speeds, rules, none) }
   claim if is_within_noise(speeds, rules) { result is none }
 
   var unproven: Trend? = none
@@ -411,15 +412,21 @@ fn fall(speeds: [Speed], falls: [Rainfall], rules: Rules) -> Trend? {
   Trend { behavior: :slowing, began: turn }
 }
 
-// Describes what the speeds are doing at their end. They have to be in order of time.
-pub fn classify(speeds: [Speed], falls: [Rainfall], rules: Rules) -> Trend {
+// Describes what the speeds are doing at their end. They have to be in order of time. `back_at` is
+// when the marker's latest outage ended, if it has had one.
+pub fn classify(
+  speeds: [Speed],
+  falls: [Rainfall],
+  rules: Rules,
+  back_at: Moment? = none,
+) -> Trend {
   require not speeds.is_empty()
 
-  claim result.fits(speeds, rules)
+  claim result.fits(speeds, rules, back_at)
 
   // Creep whose speeds all lie within the noise of each other is steady, at any speed.
   claim if is_within_noise(speeds, rules) {
-    result.behavior == if are_enough(speeds, rules) { Behavior.steady } else { :too_new }
+    result.behavior == if are_enough(speeds, rules, back_at) { Behavior.steady } else { :too_new }
   }
 
   if rise_through_dips(speeds, rules) is some(found) {
@@ -427,7 +434,8 @@ pub fn classify(speeds: [Speed], falls: [Rainfall], rules: Rules) -> Trend {
   }
 
   last = speeds[speeds.size - 1]
-  if last.read_at - speeds[0].read_at < rules.sustained_after.duration() {
+  first = speeds.first_where(speed => speed.read_at >= (back_at else speed.read_at))
+  if last.read_at - (first else last).read_at < rules.sustained_after.duration() {
     return Trend { behavior: :too_new, began: 0 }
   }
 
@@ -440,10 +448,17 @@ pub fn classify(speeds: [Speed], falls: [Rainfall], rules: Rules) -> Trend {
 }
 
 // Rain can only turn "slowing" into "rain response", so it never hides a rise or moves its onset.
-pub proof fn rain_hides_nothing(speeds: [Speed], wet: [Rainfall], dry: [Rainfall], rules: Rules) {
+pub proof fn rain_hides_nothing(
+  speeds: [Speed],
+  wet: [Rainfall],
+  dry: [Rainfall],
+  rules: Rules,
+  back_at: Moment?,
+) {
   require not speeds.is_empty()
 
-  claim if classify(speeds, dry, rules) returns a and classify(speeds, wet, rules) returns b {
+  claim if classify(speeds, dry, rules, back_at) returns a
+      and classify(speeds, wet, rules, back_at) returns b {
     (a.behavior == b.behavior and a.began == b.began)
       or (a.behavior is :slowing | :rain_response and b.behavior is :slowing | :rain_response)
   }

@@ -715,6 +715,7 @@ test "a failing slope gets no NO a day after an outage, though its prisms are re
   screen.monitor.read_movement(movement_csv(rows))
   screen.monitor.advance(day(40) + 1m)
   screen.expect_pair("UNKNOWN. The readings are too new to judge at A, B.", "! Watch too new 7.68")
+  expect screen.prose().contains("it only came back from an outage on 9 Feb 00:00.")
 }
 
 test "prisms that come back from an outage with their old zero show the acceleration" {
