@@ -745,3 +745,44 @@ test "rows from years ago don't stand in for the wait of a marker that's back" {
   var screen = pair_screen(with_outage(long_ago + creep(), day(-1), day(40) - 12h, true))
   screen.expect_pair("UNKNOWN.", "- too new 0.48")
 }
+
+// Both markers were read every so many hours, and go silent after two of those, or 12 at least.
+// Their warnings have been acknowledged.
+fn acknowledged_screen(hours: Int, position: fn(F64) -> F64) -> Screen {
+  var site = pair_site()
+  site.rules.silent_after = NanoDuration.of(1h * max(2 * hours, 12))
+  readings = hourly_readings(position).filter(one => (day(40) - one.at) / 1h % hours == 0)
+  var screen = prism_screen(readings, site)
+  for key in ["", "a", "n", "a"] { _ = screen.after(key) }
+  screen
+}
+
+fn Screen.expect_stuck_at(edit self, level: Str) {
+  text = @after("")
+  expect text.contains("Possibly stuck on one value: A, B") and not text.contains("NO.")
+  for marker in ["A", "B"] {
+    expect row(text, marker).starts_with("{marker} {level} SILENT")
+  }
+}
+
+test "an instrument whose last step is cut short is stuck at the level that it had" {
+  (hours, speed, until, last_step, level) =
+    each((6, 3.6, -5.0, 0.1, "Watch"), (24, 30.0, -7.0, 2.0, "Close"))
+  var screen = acknowledged_screen(hours, at => {
+    2000.0 + speed * min(at, until) + if at > until { last_step } else { 0.0 }
+  })
+
+  screen.expect_stuck_at(level)
+}
+
+test "an instrument that drops to zero is stuck at the level that it had" {
+  (speed, level) = each((4.0, "Watch"), (30.0, "Close"))
+  var screen = acknowledged_screen(6, at => if at > -5.0 { 0.0 } else { 2000.0 + speed * at })
+  screen.expect_stuck_at(level)
+}
+
+test "a wire that snaps on a failing slope leaves its level lit" {
+  var screen =
+    acknowledged_screen(12, at => if at > -5.0 { 0.0 } else { failing_in(2.0, at + 5.0) })
+  screen.expect_stuck_at("Alert")
+}
