@@ -3,7 +3,7 @@ import time { NanoDuration }
 import ./helpers {
   day, failing_on_day_40, hour, hourly_creep, movement_csv, pair_site, prism_site, hourly_failing,
   with_errors, with_scatter, prism, pulse, hourly_readings, simulated_readings, stuck_slope,
-  test_site, with_outage,
+  test_site, with_outage, readings_of, renamed_site,
 }
 import ./site { Kind, Millimeters }
 import ./trend
@@ -161,7 +161,11 @@ fn unless_stuck(steps: [Step]) -> (List<Step>, Bool) {
       if later.from == until and later.distance == 0 { until = later.to }
     }
 
-    is_stuck = until - step.to >= 12h and speed.speeds(kept, 24h)[kept.size - 1].mm_per_day >= 3
+    // A step of zero that begins a run is the first repeat after a start or a reset.
+    speeds = speed.speeds(kept, 24h)
+    last_full = speeds[..kept.size - 1].find_last_where(one => not one.is_partial) else 0
+    deciding = speeds[if step.distance == 0 { kept.size - 1 } else { last_full }..]
+    is_stuck = until - step.to >= 12h and deciding.any(one => one.mm_per_day >= 3)
   }
 
   (kept, is_stuck)
@@ -404,7 +408,7 @@ fn growing(rows: [(Wait, Move, Bool)]) -> List<Reading> {
   readings
 }
 
-test "a prism is stuck just if the reading that it repeats lit a level" (
+test "a prism is stuck just if the reading that it repeats lit a level, or it had one before" (
   history: List<(Wait, Move, Bool)>,
   last: (Wait, Move),
 ) {
@@ -416,8 +420,76 @@ test "a prism is stuck just if the reading that it repeats lit a level" (
     plain.mm_per_day >= 9 or (before.latest_speed is some(mean) and mean.mm_per_day >= 3)
 
   after = prism_monitor(with_repeat(readings, 12h), kind).watches[0]
-  expect after.is_stuck == is_at_level
-  if is_at_level { expect after.lamp.last_level == before.lamp.last_level }
+  earlier = last_level(readings[..readings.size - 1], kind)
+  expect after.is_stuck == (is_at_level or earlier is not none)
+  if after.is_stuck {
+    expect lamp.severity(after.lamp.last_level)
+      == max(lamp.severity(before.lamp.last_level), lamp.severity(earlier))
+  }
+}
+
+fn last_level(readings: [Reading], kind: Kind) -> Level? {
+  prism_monitor(readings, kind).watches[0].lamp.last_level
+}
+
+type Fault = cut_short | snapped | cut_short_and_later_snapped
+
+// Whatever it did before, its level is the one that it had at the last reading before the fault.
+test "an instrument that runs out of travel or snaps at a level keeps it, and is never calm" (
+  history: List<(Wait, Move, Bool)>,
+  last_step: (Wait, Move),
+  repeats: List<(Wait, Delivery)>,
+  is_prism: Bool,
+) {
+  kind = if is_prism { Kind { ..prism, confirm_within: none } } else { Kind {} }
+  var readings = growing(history + [(last_step.0, last_step.1, false)])
+    .map(one => Reading { ..one, position: one.position + 100 })
+  level = last_level(readings[..readings.size - 1], kind) else return
+  fault = each(Fault.all)
+  if fault is :cut_short_and_later_snapped {
+    readings = with_repeat(with_repeat(readings, 12h), 1h)
+  }
+
+  edit repeated = readings[readings.size - 1]
+  if fault is not :cut_short { repeated.position = 0 }
+
+  var live = prism_monitor(readings, kind)
+  since = live.now
+  for (wait, delivery) in repeats + [(Wait.half_window, Delivery.at_once)] {
+    readings = with_repeat(readings, 1h * wait.hours)
+    if delivery is :with_the_next { continue }
+    if delivery is :after_a_restart { live = restarted(live) }
+
+    live.read_movement(movement_csv([("A", copy readings)]))
+    live.advance(readings[readings.size - 1].at)
+    live.acknowledge(0)
+    if live.now - since >= 12h {
+      expect live.watches[0].signal(live.now) is :lit(shown)
+        and shown.mm_per_day >= level.mm_per_day
+      expect live.watches[0].condition(live.now) is :silent and live.seems_stuck(live.watches[0])
+    }
+  }
+}
+
+test "a level from before a recorded reset or a change of name doesn't make a run stuck" {
+  readings = readings_of(at => if at > 35.0 { 0.0 } else { 2000.0 + 4.0 * at })
+  (early, late) = (copy readings[..141], copy readings[141..])
+  var monitor = Monitor.new(renamed_site())
+  monitor.read_movement(match each("renamed", "reset", "reset on a row of its own") {
+    "renamed" => movement_csv([("A", early), ("A2", late)])
+    "reset" => movement_csv([("A2", readings + [Reading { ..late[0], is_reset: true }])])
+    else => "{movement_csv([("A2", readings)])}{day(35) + 1h},A2,,reset\n"
+  })
+
+  monitor.advance(day(40))
+  expect not monitor.watches[0].is_stuck and monitor.watches[0].lamp.last_level is none
+}
+
+test "a level isn't handed on from one run to the next, when a coarse instrument's ground slows" {
+  // It's read every six hours, but only shows a new value once a day.
+  (speed, level) = each((4.0, some("Watch")), (0.5, none))
+  readings = readings_of(at => 30.0 * min(at.floor(), 30.0) + speed * max(at.floor() - 30.0, 0.0))
+  expect last_level(readings[..160], Kind {}).map(one => one.name[..]) == level
 }
 
 type Slip = Int where 1 <= it <= 40_000
@@ -501,6 +573,7 @@ test "a prism's runs are left out just as if each were judged afresh" (
     watch = prism_monitor(kept, kind).watches[0]
     is_at_level = (watch.latest_plain is some(plain) and plain.mm_per_day >= 9)
       or (watch.latest_speed is some(mean) and mean.mm_per_day >= 3)
+      or last_level(kept[..kept.size - 1], kind) is not none
     written = with_repeat(written, lasted)
     if lasted < 12h or not is_at_level { kept = with_repeat(kept, lasted) }
   }
