@@ -1,7 +1,10 @@
 # Notes
 
 ## Open questions
-None.
+- If a stuck instrument gives one new value and then repeats that, is the level that it only kept
+  handed on to the new run? The ticket doesn't say. It isn't, or one slip would leave a coarse
+  instrument SILENT and lit for good. So the new run goes by the speeds at the two values. A drop
+  that's taken for a reset measures nothing, so it does hand the level on.
 
 ## Rules that must always hold
 1. No date is projected unless speed has risen over the required number of readings.
@@ -15,7 +18,8 @@ None.
 8. One bad reading never turns sustained acceleration into a NO.
 9. The answer is never NO, and a marker is never calm, on less than `sustained_after` of its full
    speeds. After a long outage, those have to be measured all over again.
-10. An instrument that sticks at a warning level keeps that level and is never calm.
+10. An instrument that stops or snaps at a warning level keeps that level, and is never calm once its
+    repeats have lasted `silent_after`.
 11. Smoothing hides no movement that's beyond the allowance. Such movement lights its level at the
     reading that shows it, or within `confirm_within` if that's held back, and there's no NO
     meanwhile.
@@ -54,7 +58,10 @@ Readings can't always settle rules 2, 5, 8 and 10. README.md gives the limits.
   to the size of its value.
 - A silent marker keeps its dates, and if it was speeding up, its group and its part in the answer.
 - A run of repeats is timed from the reading that it repeats. The run's first speed, partial or full,
-  decides if it's at a level. After a reset, that's the speed at the first repeat.
+  can put it at a level. After a reset, that's the speed at the first repeat. So can the last level at
+  the reading before the repeated one, even if that reading has no speed of its own.
+- A stuck marker keeps the higher of those two levels, and shows its last speed, even if that was cut
+  short. The level stays after a reset too, until there's a new full speed.
 - A stuck instrument's repeats stay missing after the run ends, so the next step spans them. A reset
   ends the notice even if its row has no mm.
 - Like the answer, the notices of stuck instruments and of readings that are held back name four

@@ -63,13 +63,17 @@ a acknowledge  n next !  c chart  + in  - out  u unused  q quit
 | uphill | It would be slowing or a rain response, but is moving uphill by more than twice `noise_mm_per_day`. Check which way the instrument counts |
 | too new | It would be steady, slowing, uphill or a rain response, but its full speeds since its start, or since its latest outage, don't yet span `sustained_after` |
 | no speed | Too little has been measured since a start or a reset, or too little to smooth |
-| SILENT | No reading has come for `silent_after`. Exact repeats of a reading at a level count as missing once they've lasted that long, and a notice names the marker as possibly stuck |
+| SILENT | No reading has come for `silent_after`. Exact repeats that begin at a level count as missing once they've lasted that long, and a notice names the marker as possibly stuck |
 
 A marker that's uphill or too new still lights levels, but has no date and isn't calm or grouped.
 Like one that's silent or has no speed, it turns a NO into UNKNOWN, which gives the reason for each.
 
 An *outage* is a gap between the readings that count that's longer than both `silent_after` and half
 of `sustained_after`, with or without a reset. The marker keeps its history, its levels and any rise.
+
+Repeats *begin at a level* if the marker was at one at the reading that they repeat, or at the one
+just before it, with no recorded reset or change of name between those two. So an instrument keeps its
+level if its last step is cut short, or if its wire snaps and it reads 0 from then on.
 
 ## The folder
 The program checks the two CSV files every second, and writes only in `saved/`, where it keeps the
@@ -207,11 +211,12 @@ Where the readings can't settle the truth, the program keeps to a simple rule, a
 - **A new file.** A trend from before the file began is forgotten, and has to be found again.
 - **A stuck instrument.** Until its repeats have lasted `silent_after` they're ordinary readings, so
   for that long it can lose its level, be calm or give a NO. The level then comes back, and a higher
-  one that those repeats lit stays lit. One that sticks below the lowest level, flickers in its last
-  digit, or is still stuck after its run is ended by a reset, looks like ground that has stopped. So
-  does one whose file is started afresh. Ground that really stops dead from a level, or an
-  instrument too coarse to change within `silent_after`, is taken for stuck until a new value or a
-  reset.
+  one that those repeats lit stays lit. One that sticks below the lowest level, grinds to a halt over
+  several readings, flickers in its last digit, or is still stuck after its run is ended by a reset,
+  looks like ground that has stopped. So does one whose file is started afresh, or that fails just at
+  a recorded reset or a rename. Ground that really stops dead from a level, still ground straight
+  after a bad reading at one, or an instrument too coarse to change within `silent_after`, is taken
+  for stuck until a new value or a reset.
 - **A level can come late.** The smoothed speed lags by about half of `smoothing`, so movement that's
   past a level by less than the allowance can take all of `smoothing` to light it, and if it's brief
   it may never. A jump waits up to `confirm_within` besides. On ground that moves more than a jump
@@ -271,14 +276,15 @@ its warnings are acknowledged.
 - **Levels.** Once a speed reaches a level, that level or a higher one is shown until a later, full
   speed is measured. Only a full speed that's newer than any before it lowers the last level, so
   silence, a reset, a lost file or a change of the clock can't. It then drops to the highest level
-  that this speed, or a partial one since, has reached. A smoothed marker's levels are just as
+  that this speed, or a partial one since, has reached. If the instrument was found stuck at that
+  reading, it also keeps the last level from before it. A smoothed marker's levels are just as
   "Noisy instruments" says, so a plain speed that's past a level by the allowance always lights it.
 - **Silence.** A marker is never calm, and the answer is never NO, unless that marker has a reading
   from the last `silent_after`, and its full speeds since any outage span `sustained_after`.
   The answer is NO just if every marker has a recent full speed, isn't unsettled, and was found to
   be steady, slowing or a rain response. A marker whose latest rows were skipped as repeats is SILENT.
-  *Only tested:* that repeats are skipped just if they begin at a level, that the marker keeps that
-  level, and that a value in `no_reading_mm` isn't a reading.
+  *Only tested:* that repeats are skipped just if they begin at a level, which reading it's then stuck
+  at, and that a value in `no_reading_mm` isn't a reading.
 - **Warnings.** A warning is raised each time that a speed comes up to a level, and never without a
   speed at that level. Only `a` puts one out, and for one marker. Each change is saved before the
   next frame is drawn, or the failure is noted. A marker starts with the warnings that were loaded

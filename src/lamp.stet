@@ -148,7 +148,7 @@ spec fn Lamp.knows_spells(self, speeds: [Speed], levels: [Level]) -> Bool {
   }
 }
 
-spec fn Lamp.holds_level(self, speeds: [Speed], levels: [Level]) -> Bool {
+pub spec fn Lamp.holds_level(self, speeds: [Speed], levels: [Level]) -> Bool {
   every level in levels {
     if stands_at(speeds, level) { severity(@last_level) >= level.mm_per_day }
   }
@@ -166,8 +166,15 @@ spec fn is_due(warning: Warning, speeds: [Speed], levels: [Level]) -> Bool {
   }
 }
 
-// All that these speeds may do to a lamp.
-pub spec fn Lamp.carries_on(self, before: Lamp, speeds: [Speed], levels: [Level]) -> Bool {
+// All that these speeds may do to a lamp, if the level of the `earlier` ones is restored after
+// them.
+pub spec fn Lamp.carries_on(
+  self,
+  before: Lamp,
+  speeds: [Speed],
+  earlier: [Speed],
+  levels: [Level],
+) -> Bool {
   // No readings put a warning out, and none is lit without a speed that's at its level.
   keeps_warnings = identical(@acknowledged, before.acknowledged)
     and (every warning in before.unacknowledged { @unacknowledged.has(warning) })
@@ -180,7 +187,7 @@ pub spec fn Lamp.carries_on(self, before: Lamp, speeds: [Speed], levels: [Level]
   keeps_warnings
     and (is_outdated or severity(@last_level) >= severity(before.last_level))
     and if @last_level is some(level) {
-      (levels.has(level) and stands_at(speeds, level))
+      (levels.has(level) and (stands_at(speeds, level) or stands_at(earlier, level)))
         or (level == before.last_level and not is_outdated)
     }
 }
@@ -195,7 +202,7 @@ spec fn Lamp.follows_only(self, speeds: [Speed]) -> Bool {
 // Takes in all of a marker's speeds, in order of time.
 pub fn Lamp.observe(edit self, speeds: [Speed], levels: [Level]) {
   claim @covers(speeds, levels)
-  claim @carries_on(old self, speeds, levels)
+  claim @carries_on(old self, speeds, [], levels)
   claim if are_in_order(speeds) { not @is_outdated_by(speeds) }
 
   // It makes no difference how many of these speeds the lamp had been given already.
@@ -210,15 +217,25 @@ pub fn Lamp.observe(edit self, speeds: [Speed], levels: [Level]) {
 
   for level in levels { @light_spells(speeds, level) }
 
-  // Partial speeds may have come along with the last full one, and mustn't hide it.
   latest = speeds.last() else return
   last_full = speeds.find_last_where(speed => not speed.is_partial)
-  reached = highest_level(speeds[(last_full else 0)..], levels)
+  reached = standing_level(speeds, levels)
   if severity(reached) > severity(@last_level) or (last_full is some(at) and @is_news(speeds[at])) {
     @last_level = reached
   }
 
   if @is_news(latest) { @last_read_at = latest.read_at }
+}
+
+// Brings back the last level that these earlier speeds left, if that's higher.
+pub fn Lamp.restore(edit self, earlier: [Speed], levels: [Level]) {
+  claim identical(self, Lamp { ..old self, last_level: @last_level })
+  claim @holds_level(earlier, levels) and severity(@last_level) >= severity(old @last_level)
+  claim @last_level == old @last_level
+    or (@last_level is some(level) and levels.has(level) and stands_at(earlier, level))
+
+  reached = standing_level(earlier, levels)
+  if severity(reached) > severity(@last_level) { @last_level = reached }
 }
 
 fn Lamp.light_spells(edit self, speeds: [Speed], level: Level) {
@@ -238,6 +255,16 @@ fn Lamp.light_spells(edit self, speeds: [Speed], level: Level) {
       if not @acknowledged.has(warning) { @unacknowledged.add(warning) }
     }
   }
+}
+
+// The last level that these speeds leave. Partial ones after the last full one mustn't hide it.
+pub fn standing_level(speeds: [Speed], levels: [Level]) -> Level? {
+  claim if result is some(level) { levels.has(level) and stands_at(speeds, level) }
+  claim every level in levels {
+    if stands_at(speeds, level) { severity(result) >= level.mm_per_day }
+  }
+
+  highest_level(speeds[(speeds.find_last_where(speed => not speed.is_partial) else 0)..], levels)
 }
 
 fn highest_level(speeds: [Speed], levels: [Level]) -> Level? {

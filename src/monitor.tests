@@ -294,11 +294,14 @@ test "an instrument that sticks at a warning level keeps that level, and is neve
     ground.apply(:reading(:a, wait, pace))
   }
 
+  had_alarm = monitor_of(ground.contents, hour(ground.hours)).watches[0].lamp.last_level
+    == test_site().levels[1]
   moved = if is_uphill { -min(rush, 9_999) } else { rush }
   ground.hours += 24
   ground.shown[0] += moved
   ground.write_reading(:a, "")
-  (stuck_at, level) = (ground.hours, test_site().levels[if moved >= 50_000 { 1 } else { 0 }])
+  (stuck_at, level) =
+    (ground.hours, test_site().levels[if had_alarm or moved >= 50_000 { 1 } else { 0 }])
 
   for (wait, delivery) in repeats + [(Wait.half_window, Delivery.at_once)] {
     ground.apply(:reading(:a, wait, :still))
@@ -341,8 +344,15 @@ test "an instrument whose wire snaps, so that it drops to zero and stays there, 
 test "still ground isn't stuck, though a bad reading's echo is at a level" {
   var readings = simulated_readings(20, ground_speed: _ => 0.0)
   readings[8].position = -8
+  readings[9].position = 0.01
   monitor = monitor_of(movement_csv([("A", readings)]), day(20))
   expect monitor.watches[0].condition(day(20)) == :measured(:steady)
+}
+
+test "repeats that come straight after a bad reading at a level are taken for stuck" {
+  var readings = simulated_readings(20, ground_speed: _ => 0.0)
+  readings[8].position = -8
+  expect monitor_of(movement_csv([("A", readings)]), day(20)).watches[0].is_stuck
 }
 
 // Only A is of this kind.

@@ -6,8 +6,14 @@ import ./speed { Speed }
 import ./track { Reading, Step }
 
 // The readings that count. `is_stuck` says that repeats of the last of them were left out, and
-// `rows` gives the place of each among all the readings.
-pub data Heard { readings: List<Reading>, is_stuck: Bool, rows: ProofOnly<List<Int>> }
+// `rows` gives the place of each among all the readings. `faults` has the times of the new values
+// that it stuck at, whose steps may have been cut short.
+pub data Heard {
+  readings: List<Reading>,
+  is_stuck: Bool,
+  faults: List<Moment>,
+  rows: ProofOnly<List<Int>>,
+}
 
 // Each reading after the one at `first`, and before `end`, repeats its value with no reset.
 pub spec fn is_run(readings: [Reading], first: Int, end: Int) -> Bool {
@@ -24,11 +30,23 @@ spec fn skips_only_repeats(readings: [Reading], kept: Int, end: Int, rules: Rule
       or readings[end - 1].at - readings[kept].at >= rules.silent_after.duration())
 }
 
+// A reading of this time was repeated for `silent_after`.
+spec fn begins_long_run(readings: [Reading], at: Moment, rules: Rules) -> Bool {
+  any end in 0..=readings.size {
+    any first in 0..end {
+      is_run(readings, first, end)
+        and readings[first].at == at
+        and readings[end - 1].at - at >= rules.silent_after.duration()
+    }
+  }
+}
+
 // It has these readings in order, from the first on, apart from long runs of repeats.
 pub spec fn Heard.is_from(self, readings: [Reading], rules: Rules) -> Bool {
   @rows.size == @readings.size
     and (@rows.first() else readings.size) == 0
     and @is_stuck == (@rows.last() is some(latest) and latest < readings.size - 1)
+    and (every at in @faults { begins_long_run(readings, at, rules) })
     and every at, row in @rows {
       skips_only_repeats(readings, row, @rows.get(at + 1) else readings.size, rules)
         and @readings[at] == readings[row]
@@ -64,29 +82,46 @@ spec fn lead_up_to(readings: [Reading], later: [Reading]) -> Bool {
   }
 }
 
-// The speeds that a smoothed marker's levels go by. They're right from the time `from`, and go some
-// way into the `later` readings, so that the next runs can use them if nothing more is left out.
-fn speeds_ahead(
-  readings: [Reading],
-  later: [Reading],
-  from: Moment,
-  span: Duration,
-  rules: Rules,
-) -> List<Speed> {
+// The speeds that levels go by. They're right from the last full one up to the time `from`, and go
+// some way into the `later` readings, so that the next runs can use them if nothing more is left
+// out.
+fn speeds_ahead(readings: [Reading], later: [Reading], from: Moment, rules: Rules) -> List<Speed> {
   proved require lead_up_to(readings, later)
 
-  // This is far enough back for a mean, but after a gap the last full speed can be further.
+  // This is far enough back for one speed, but after a gap the last full one can be further.
   window = rules.speed_window.duration()
-  var reach = window + span
+  needed = window + (rules.smoothing?.duration() else 0s)
+  var reach = needed
   loop {
     first = readings.find_last_where(reading => from - reading.at >= reach) else 0
     nearby = readings[first..] + later.first_items(readings.size - first)
-    plain = speed.speeds(track.steps(nearby, rules.reset_drop_mm), window)
-    if first == 0 or plain.any(one => not one.is_partial and from - one.read_at >= span) {
-      return smoothing.all_for_levels(plain, smoothing.means(plain, span), rules)
+    var speeds = speed.speeds(track.steps(nearby, rules.reset_drop_mm), window)
+    if rules.smoothing is some(span) {
+      speeds = smoothing.all_for_levels(speeds, smoothing.means(speeds, span.duration()), rules)
+    }
+
+    if first == 0
+        or speeds.any(one => not one.is_partial and nearby[0].at + needed <= one.read_at <= from) {
+      return speeds
     }
 
     reach *= 2
+  }
+}
+
+// Has `ahead` cover the run that the readings end in, from the reading before its `first`.
+fn look_ahead(
+  readings: [Reading],
+  first: Size,
+  later: [Reading],
+  edit ahead: List<Speed>,
+  rules: Rules,
+) {
+  require first < readings.size
+  proved require lead_up_to(readings, later)
+
+  if not (ahead.last() is some(furthest) and furthest.read_at >= readings[readings.size - 1].at) {
+    ahead = speeds_ahead(readings, later, readings[max(first - 1, 0)].at, rules)
   }
 }
 
@@ -116,11 +151,8 @@ fn find_stuck(
     if lasted < rules.silent_after.duration() { return none }
 
     var speed = last_plain(readings[..at + 1], rules) else continue
-    if rules.smoothing is some(span) {
-      if not (ahead.last() is some(furthest) and furthest.read_at >= speed.read_at) {
-        ahead = speeds_ahead(readings, later, speed.read_at, span.duration(), rules)
-      }
-
+    if rules.smoothing is not none {
+      look_ahead(readings, first, later, edit ahead, rules)
       speed = ahead[ahead.partition_point(one => one.read_at < speed.read_at)]
     }
 
@@ -130,14 +162,45 @@ fn find_stuck(
   none
 }
 
-// Leaves out the repeats of a reading whose speed is at a level, if they last for `silent_after`.
-// That speed is found without the repeats that have been left out before it.
+// The readings end in a long run, and the marker had a level at the reading before its `first`,
+// with no recorded reset between. A step that's cut short, or a drop, takes that level away by
+// itself.
+fn follows_level(
+  readings: [Reading],
+  first: Size,
+  was_stuck: Bool,
+  later: [Reading],
+  edit ahead: List<Speed>,
+  rules: Rules,
+  levels: [Level],
+) -> Bool {
+  require first < readings.size
+  proved require lead_up_to(readings, later)
+
+  lasted = readings[readings.size - 1].at - readings[first].at
+  if lasted < rules.silent_after.duration() or first == 0 or readings[first].is_reset {
+    return false
+  }
+
+  // A wire may snap once its travel has run out. That measures nothing, so its level still stands.
+  if was_stuck and track.steps(readings[first - 1..first + 1], rules.reset_drop_mm).is_empty() {
+    return true
+  }
+
+  look_ahead(readings, first, later, edit ahead, rules)
+  before = ahead[..ahead.partition_point(one => one.read_at <= readings[first - 1].at)]
+  lamp.standing_level(before, levels) is not none
+}
+
+// Leaves out repeats that begin at a level, if they last for `silent_after`. The speeds that decide
+// that are found without the repeats that have been left out before them.
 pub fn without_repeats(readings: [Reading], rules: Rules, levels: [Level]) -> Heard {
   proved require track.are_sorted(readings)
 
   claim result.is_from(readings, rules) and track.are_sorted(result.readings)
 
   var kept = List<Reading>(), ahead = List<Speed>(), is_stuck = false, next = 0
+  var faults = List<Moment>()
   spec var rows = List<Int>()
   while next < readings.size {
     // The readings before `next` have been dealt with.
@@ -145,6 +208,7 @@ pub fn without_repeats(readings: [Reading], rules: Rules, levels: [Level]) -> He
       and rows.size == kept.size
       and (rows.first() else next) == 0
     invariant is_stuck == (rows.last() is some(latest) and latest < next - 1)
+    invariant every at in faults { begins_long_run(readings, at, rules) }
     invariant every at, row in rows {
       skips_only_repeats(readings, row, rows.get(at + 1) else next, rules)
         and kept[at] == readings[row]
@@ -152,8 +216,14 @@ pub fn without_repeats(readings: [Reading], rules: Rules, levels: [Level]) -> He
 
     (first, end) = (kept.size, end_of_run(readings, next))
     kept.extend(readings[next..end])
-    stuck_at = find_stuck(kept, first, readings[end..], edit ahead, rules, levels)
+    var stuck_at = find_stuck(kept, first, readings[end..], edit ahead, rules, levels)
+    if stuck_at != first
+        and follows_level(kept, first, is_stuck, readings[end..], edit ahead, rules, levels) {
+      stuck_at = first
+    }
+
     if stuck_at is some(at) {
+      if at == first { faults.push(kept[at].at) }
       kept.truncate(at + 1)
       ahead.clear()
     }
@@ -162,7 +232,7 @@ pub fn without_repeats(readings: [Reading], rules: Rules, levels: [Level]) -> He
     (is_stuck, next) = (stuck_at is not none, end)
   }
 
-  Heard { readings: kept, is_stuck, rows: proof_only(rows) }
+  Heard { readings: kept, is_stuck, faults, rows: proof_only(rows) }
 }
 
 // The step joins two of these readings, and none after the first of them is marked as a reset.
