@@ -786,3 +786,31 @@ test "a wire that snaps on a failing slope leaves its level lit" {
     acknowledged_screen(12, at => if at > -5.0 { 0.0 } else { failing_in(2.0, at + 5.0) })
   screen.expect_stuck_at("Alert")
 }
+
+// Creep, and then a rise that's so many days old and came six hours after rain. Both markers have
+// one reading that's out by `error`, so many hours ago.
+fn stormy_screen(age: Int, hours_ago: Int, error: Millimeters) -> Screen {
+  readings = readings_of(at => {
+    100.0 + 0.48 * (at - 40.0) + 2.0 * max(at - 40.0 + F64(age), 0.0).powi(2)
+  })
+
+  var screen = pair_screen(with_errors(readings, [(hours_ago / 6, error)]))
+  screen.monitor.read_rain("time,mm\n{day(40 - age) - 6h},25\n")
+  screen.monitor.advance(day(40) + 1m)
+  screen
+}
+
+test "one stray reading on creep doesn't turn a brief response to rain into a YES" {
+  (age, cells) = each((1, "- rising 2.48 1 1 min"), (2, "! Watch rising 6.48 1 1 min"))
+  var screen =
+    stormy_screen(age, 6 * each(12..=28), Millimeters.units(each(300, -300, 1000, -1000)))
+  screen.expect_pair("TOO EARLY TO TELL.", cells)
+  expect not screen.prose().contains("Projected failure")
+}
+
+test "a slope that fails in ten days is a YES, and so are prisms on one that fails in four" {
+  var plain = pair_screen(readings_of(at => failing_in(10.0, at - 40.0)))
+  var prisms = prism_screen(hourly_readings(at => failing_in(4.0, at)))
+  plain.expect_pair("YES.", "- ACCELERATING")
+  prisms.expect_pair("YES.", "! Watch ACCELERATING")
+}
