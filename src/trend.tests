@@ -1,7 +1,9 @@
+import time { NanoDuration }
 import ./helpers {
   day, failing_on_day_40, full_speeds, hour, pulse, simulated_readings, simulated_speeds,
 }
 import ./site { Millimeters }
+import ./smoothing
 import ./track { Reading }
 
 const storm = [Rainfall { at: Moment.from_seconds(1_798_761_600) + 24h * 20, depth: 40 }]
@@ -353,4 +355,48 @@ test "however far apart the readings are, no one bad reading gives the all clear
 
   readings[bad].position += Millimeters.units(each(-1, 1) * each(miss, miss * 7, miss * 100))
   expect is_speeding_up_since(readings[bad - 1].at, full_speeds(readings), [])
+}
+
+type Hours = Int where 1 <= it <= 24
+type Stray = Int where 200 <= it <= 9_900
+type Reset = nowhere | before_it | after_it
+
+// The ground creeps, and then speeds up for two days. The stray reading comes on any of the last
+// ten.
+test "no stray reading makes a rise of a day or two sustained, on any creep" (
+  hours: Hours,
+  creep: u8,
+  gain: u8,
+  stray: Stray,
+  reset: Reset,
+  is_smoothed: Bool,
+) {
+  rules = if is_smoothed {
+    Rules { scatter_mm: 5, smoothing: NanoDuration.of(24h) }
+  } else {
+    Rules {}
+  }
+
+  // With few readings to smooth, a stray one can run straight into the rise, as README.md says.
+  interval = if is_smoothed { 1 + hours % 6 } else { hours }
+  sound = simulated_readings(20, interval, ground_speed: at => {
+    F64(creep) / 10.0 + (1.0 + F64(gain) / 10.0) * max(at - 18.0, 0.0)
+  })
+
+  for days_ago in 0..10 {
+    for microns in [stray, -stray, stray / 7, -stray / 7] {
+      var readings = copy sound
+      bad = readings.size - 1 - 24 * days_ago / interval
+      readings[bad].position += Millimeters.units(microns)
+      readings[bad].is_reset = reset is :before_it
+      if edit readings.get(bad + 1) is some(next) { next.is_reset = reset is :after_it }
+
+      var speeds = full_speeds(readings)
+      if is_smoothed {
+        speeds = smoothing.means(speeds, 24h).filter_map(mean => mean)
+      }
+
+      expect classify(speeds, [], rules).behavior is not :accelerating | :paused
+    }
+  }
 }
