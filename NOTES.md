@@ -79,6 +79,9 @@ Readings can't always settle rules 2, 5, 8 and 10. README.md gives the limits.
   aren't all looked at for this.
 - A sharp dip that's over within a window starts a pause's time again. One that goes all the way down
   doesn't end a rise that began `sustained_after` ago or more, which stays "rising".
+- A dip in even creep that's shorter than `speed_window` and any `smoothing` doesn't start the time of
+  a rise, which has to be sustained from the speed of that creep. If it isn't, it begins where it
+  left that speed. Creep is even if three quarters of its speeds are within scatter of their median.
 - Swings that peak for longer than `sustained_after`, and stay clearly above where they began, are
   "rising" even while they fall or level off.
 - A reset doesn't start the wait of a marker that's too new again, unless it comes with an outage.

@@ -203,6 +203,11 @@ Where the readings can't settle the truth, the program keeps to a simple rule, a
   slowed, and can give a NO. So can a single one in the first days of a rise, before it's known for
   acceleration, which then has to be sustained all over again. A bad reading stays in the speeds,
   the levels and the fits until it's corrected in the file, and can put the dates late.
+- **A stray reading before a brief rise** is seen through only if there was even creep before it, and
+  the speed came back to that. So it can still give a false YES if it's one of a marker's first
+  readings, comes among storms or with other bad ones, or runs straight into the rise on a smoothed
+  marker that's seldom read. So can one that comes days after a step to a new steady speed, since it
+  looks like a second step. A real lull that's as brief is taken for a stray, which can delay a YES.
 - **Outages.** Nothing tells what the ground did in one, and a rise may have to be found all over
   again, so a slope can fail while it's too new or only rising. Once the wait is over, one that's
   speeding up gently can get a NO. Shorter gaps count toward the wait, however many there are, and a

@@ -11,6 +11,9 @@ const most_looks = 100
 // a few more for a rise to show again.
 const least_recent = 7
 
+// Creep is even if at most a quarter of its speeds stray. One bad reading can lift two of them.
+const least_even = 8
+
 pub type Behavior =
   | steady
   | rising  // faster than it was, but it's too early to tell why
@@ -64,11 +67,14 @@ fn find_origin(speeds: [Speed], direction: Direction, rules: Rules) -> Size {
   origin
 }
 
-// The median speed over the time that leads up to the last of these.
-fn usual_speed(speeds: [Speed], rules: Rules) -> MmPerDay {
+// The speeds over the time that leads up to the last of these.
+fn lead_up(speeds: [Speed], rules: Rules) -> [Speed] {
   since = speeds[speeds.size - 1].centered_at - rules.sustained_after.duration()
-  recent = speeds[speeds.partition_point(speed => speed.centered_at < since)..]
-  recent.map(speed => speed.mm_per_day).sorted()[recent.size / 2]
+  speeds[speeds.partition_point(speed => speed.centered_at < since)..]
+}
+
+fn median(speeds: [Speed]) -> MmPerDay {
+  speeds.map(speed => speed.mm_per_day).sorted()[speeds.size / 2]
 }
 
 // If the speeds end in a clear change in this direction, returns the last index before it at which
@@ -80,12 +86,15 @@ fn find_onset(speeds: [Speed], direction: Direction, rules: Rules) -> Size? {
 
   // After an earlier swing, the usual speed says nothing about where this one started from.
   scatter = margin(start, rules)
-  usual = usual_speed(speeds[..origin + 1], rules).clamp(start - scatter, start + scatter)
+  usual = median(lead_up(speeds[..origin + 1], rules)).clamp(start - scatter, start + scatter)
+  last_at(usual, speeds, direction, scatter) else origin
+}
 
-  // Half of all steady speeds are above the median, so without some slack, a run of them would put
-  // the onset days early.
+// The last index at which the speed was at its usual value. Half of all steady speeds are above the
+// median, so without some slack, a run of them would put the onset days early.
+fn last_at(usual: MmPerDay, speeds: [Speed], direction: Direction, scatter: MmPerDay) -> Size? {
   slack = scatter.div(8, :down)
-  speeds.find_last_where(speed => direction.gain(usual, speed.mm_per_day) <= slack) else origin
+  speeds.find_last_where(speed => direction.gain(usual, speed.mm_per_day) <= slack)
 }
 
 // From the speed at `from` to the one at `to` took at least `sustained_after`, and all that time
@@ -114,16 +123,21 @@ fn share(rules: Rules) -> Duration {
 // A rise from an uphill speed is only the ground coming to rest, until it passes zero.
 fn downhill(speed: Speed) -> MmPerDay { max(speed.mm_per_day, 0) }
 
+// The fastest speed that's still near the foot of a rise.
+fn near(foot: MmPerDay, rules: Rules) -> MmPerDay { foot + margin(foot, rules) }
+
 // A rise is timed from when it last was near its foot until it first came near its top, so that
 // neither scatter before a brief rise nor a new steady speed after one makes it look long.
-fn is_sustained(rise: [Speed], rules: Rules) -> Bool {
+fn is_sustained(rise: [Speed], foot: MmPerDay, rules: Rules) -> Bool {
+  require foot >= downhill(rise[0])
+
   claim if result {
     rise[rise.size - 1].mm_per_day > 0 and has_long_rise(rise, 0, rules)
   }
 
   if rise[rise.size - 1].mm_per_day <= 0 { return false }
 
-  near_foot = downhill(rise[0]) + margin(downhill(rise[0]), rules)
+  near_foot = near(foot, rules)
   departure = rise.find_last_where(speed => speed.mm_per_day <= near_foot) else panic("it's near")
   top = rise.map(speed => speed.mm_per_day).max() else panic("a rise has speeds")
   near_top = top - margin(top, rules)
@@ -196,6 +210,29 @@ spec fn is_within_noise(speeds: [Speed], rules: Rules) -> Bool {
   }
 }
 
+// The speed of the creep from which these speeds set out, if that was even but for a stray reading.
+fn even_creep(speeds: [Speed], rules: Rules) -> MmPerDay? {
+  before = speeds[..find_origin(speeds, :faster, rules) + 1]
+  creep = before.last_items(max(lead_up(before, rules).size, least_even))
+  usual = median(creep)
+  strays = creep.count(speed => (speed.mm_per_day - usual).abs() > margin(usual, rules))
+  if 4 * strays <= creep.size { usual } else { none }
+}
+
+// If the speed at `at` is in a dip in even creep that one stray reading could have left, returns
+// the speed of that creep. Such a reading pulls on the speeds for less than a window and any
+// smoothing.
+fn creep_around_dip(speeds: [Speed], at: Size, rules: Rules) -> MmPerDay? {
+  pull = rules.speed_window.duration() + (rules.smoothing?.duration() else 0s)
+  before = speeds[..at].find_last_where(speed => speeds[at].read_at - speed.read_at >= pull) else 0
+  creep = try even_creep(speeds[..before + 1], rules)
+  if near(downhill(speeds[at]), rules) >= creep { return none }
+
+  first = (try speeds[..at].find_last_where(speed => near(downhill(speed), rules) >= creep)) + 1
+  last = at + (try speeds[at..].find_where(speed => near(downhill(speed), rules) >= creep)) - 1
+  if speeds[last].read_at - speeds[first].read_at < pull { creep } else { none }
+}
+
 // The rise that the speeds end in, if there is one.
 fn rise(speeds: [Speed], rules: Rules) -> Trend? {
   claim if result is some(found) { found.behavior is :rising | :accelerating }
@@ -203,10 +240,20 @@ fn rise(speeds: [Speed], rules: Rules) -> Trend? {
   claim if is_within_noise(speeds, rules) { result is none }
 
   began = try find_onset(speeds, :faster, rules)
-  Trend {
-    behavior: if is_sustained(speeds[began..], rules) { :accelerating } else { :rising },
-    began,
+  if not is_sustained(speeds[began..], downhill(speeds[began]), rules) {
+    return Trend { behavior: :rising, began }
   }
+
+  // Coming back out of a dip isn't part of a rise, and nor is the even creep that may follow.
+  if creep_around_dip(speeds, began, rules) is some(creep)
+      and not is_sustained(speeds[began..], creep, rules) {
+    return Trend {
+      behavior: :rising,
+      began: last_at(creep, speeds, :faster, margin(creep, rules)) else began,
+    }
+  }
+
+  Trend { behavior: :accelerating, began }
 }
 
 // Where the recent past begins. That's twice `sustained_after` ago, or if the speed beneath its

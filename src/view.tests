@@ -814,3 +814,10 @@ test "a slope that fails in ten days is a YES, and so are prisms on one that fai
   plain.expect_pair("YES.", "- ACCELERATING")
   prisms.expect_pair("YES.", "! Watch ACCELERATING")
 }
+
+test "a rise isn't said to begin at a stray reading that would have made it sustained" {
+  var screen = stormy_screen(1, 120, 0.3), sound = stormy_screen(1, 120, 0)
+  for text in [screen.prose(), sound.prose()] {
+    expect text.contains("A rise began on 8 Feb 12:00, around rain")
+  }
+}
