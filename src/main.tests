@@ -388,3 +388,48 @@ test "markers that become one keep both their warnings, even with no rows" with 
     expect exit_after(start_showing("A2     Alert SILENT"), "q") == 0
   })
 }
+
+// The program is held up in reading the readings until `meanwhile` has returned.
+fn while_reading(meanwhile: fn()) {
+  set_disk_fault(:stalled("hill/movement.csv"))
+  wait(2s)
+  meanwhile()
+  set_disk_fault(:ok)
+  wait(2s)
+}
+
+test "an a that's pressed while the files are being read doesn't acknowledge what they hold"
+    with scenarios {
+  on_hill(() => {
+    write_movement([0, 6, 12])
+    app = start_showing("! Watch")
+    while_reading(() => {
+      wait(1m)
+      write_file(
+        "hill/movement.csv",
+        "{read_file("hill/movement.csv") else ""}{Clock.now()},A,72\n",
+      )
+      app.type_text("a")
+    })
+
+    expect screen(app).contains("! Alarm") and exit_after(app, "q") == 0
+
+    again = start_showing("! Alarm")
+    again.type_text("a")
+    expect becomes_true(5s, () => not screen(again).contains("to acknowledge"))
+    expect screen(again).contains(" Alarm rising") and exit_after(again, "q") == 0
+  })
+}
+
+test "nor does one that's pressed before the first screen" with scenarios {
+  on_hill(() => {
+    write_movement([0, 60, 61])
+    set_disk_fault(:stalled("hill/movement.csv"))
+    app = start_command("hill", has_terminal: true)
+    wait(2s)
+    app.type_text("a")
+    set_disk_fault(:ok)
+    wait(2s)
+    expect screen(app).contains("! Alarm") and exit_after(app, "q") == 0
+  })
+}
