@@ -9,7 +9,7 @@ import ./helpers {
   day, failing_slope, hourly_creep, movement_csv, pair_site, prism_site, readings_of, renamed_site,
   with_errors,
 }
-import ./site { Site }
+import ./site { Marker, Site }
 import ./track { Reading }
 
 const site_json = """
@@ -431,5 +431,55 @@ test "nor does one that's pressed before the first screen" with scenarios {
     set_disk_fault(:ok)
     wait(2s)
     expect screen(app).contains("! Alarm") and exit_after(app, "q") == 0
+  })
+}
+
+type Key = acknowledge | next | down | unused
+type Place = Int where 0 <= it <= 9
+type Keys = List<Key> where it.size <= 12
+
+// Keys that are typed together, perhaps while the program reads of a slip at one of the markers.
+type Bursts = List<(Keys, Place?)> where it.size <= 4
+
+// Ten markers are at Watch, and the table has room for seven. One row is junk, so u hides them all.
+test "whenever keys are typed, only warnings that were on the screen at an a are acknowledged" (
+  bursts: Bursts,
+) with scenarios {
+  on_hill(() => {
+    markers = List.filled_by(10, at => Marker { name: "M{at}", east_m: 0.0, north_m: 0.0 })
+    readings = copy even_readings().last_items(5)
+    var rows = movement_csv(markers.map(marker => (marker.name[..], copy readings))) + "junk\n"
+    write_file("hill/site.json", json.encode(Site { ..pair_site(), markers }))
+    write_file("hill/movement.csv", rows)
+
+    app = start_showing("10 to acknowledge")
+    var seen = Set<(Text, Text)>()
+    for (keys, slip) in bursts {
+      typed = keys.map(key => ["a", "n", "\x1b[B", "u"][Int(key)]).join("")
+      for line in screen(app).lines() {
+        if keys.has(:acknowledge) and line.words().list() is [marker, "!", level, ..] {
+          for name in ["Watch", if level == "Close" { "Alert" } else { level }, level] {
+            seen.add((marker, name))
+          }
+        }
+      }
+
+      if slip is some(at) {
+        while_reading(() => {
+          rows.add("{Clock.now()},M{at},{readings[4].position + 60},\n")
+          write_file("hill/movement.csv", rows)
+          app.type_text(typed)
+        })
+      } else {
+        app.type_text(typed)
+        wait(2s)
+      }
+    }
+
+    expect exit_after(app, "q") == 0
+    saved = json.decode<Map<Text, Map<Text, Lamp>>>(read_file(saved_file) else panic("it's saved"))
+    for marker, lamp in saved.get("lamps") else panic("it has lamps") {
+      for warning in lamp.acknowledged { expect seen.has((marker, warning.level.name)) }
+    }
   })
 }
