@@ -10,7 +10,8 @@
 1. No date is projected unless speed has risen over the required number of readings.
 2. Resetting an instrument never counts as ground movement.
 3. A marker that goes silent keeps its last warning level and is never shown as calm.
-4. A warning stays lit until someone acknowledges it, even if the program is restarted.
+4. A warning stays lit until someone acknowledges it, even if the program is restarted. Only a
+   warning that has been shown can be acknowledged.
 5. Steady creep and a brief response to rain aren't called sustained acceleration, and rain never
    hides acceleration that goes on.
 6. Only neighbors that move together are grouped.
@@ -114,6 +115,9 @@ Readings can't always settle rules 2, 5, 8 and 10. README.md gives the limits.
 - A named pipe, a socket or a device in place of any of the files is one that can't be read.
 - The first start lights every level that the file's history reached. Each new spell at a level needs
   its own acknowledgment, even if it's in readings that arrive late.
+- A row that shows a `!` stands for all of that marker's warnings at the time, lower ones too. An `a`
+  does nothing for a row that was out of sight when it was pressed, as when it's typed along with the
+  key that scrolls to that row, or before the first screen.
 - A bound that's below a level ends a spell, so after a reset the level may need acknowledging again.
 - Correcting a file or cutting it short doesn't put out a warning. It can raise a marker's last level,
   but lowering that waits for a full speed that's newer than any speed before.

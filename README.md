@@ -45,7 +45,7 @@ a acknowledge  n next !  c chart  + in  - out  u unused  q quit
 | Key | What it does |
 |-|-|
 | ↑ ↓ | Selects a marker |
-| a | Acknowledges its warnings, which are marked `!`. The level that it's at now stays lit |
+| a | Acknowledges its warnings that were on the screen, marked `!`, when the key was pressed. The level that it's at now stays lit |
 | n | Goes to the next marker with a `!` |
 | c | Changes the chart: 1/speed, speed, or movement with resets taken out. Rain runs beneath |
 | + - | Shows less or more time |
@@ -238,6 +238,8 @@ Where the readings can't settle the truth, the program keeps to a simple rule, a
   a step to a new steady speed look like acceleration, and a smoothed marker's date can still come
   and go. While it's only rising, scatter in the plain speed can withhold a date, or give one to a
   single slip.
+- **A slow terminal.** A warning counts as shown once it's been sent. Over a slow link, an `a` that's
+  pressed while it's on its way acknowledges it.
 - **An instrument that's wired backward** never gives a YES or a date, and gets a NO whenever its
   speed is steady, even in what would be a pause. Ground that really heaves looks the same as one.
 
@@ -291,12 +293,13 @@ its warnings are acknowledged.
   *Only tested:* that repeats are skipped just if they begin at a level, which reading it's then stuck
   at, and that a value in `no_reading_mm` isn't a reading.
 - **Warnings.** A warning is raised each time that a speed comes up to a level, and never without a
-  speed at that level. Only `a` puts one out, and for one marker. Each change is saved before the
+  speed at that level. Only `a` puts one out, for one marker, and only if it's among those that were
+  noted as on the screen at that key. Each change is saved before the
   next frame is drawn, or the failure is noted. A marker starts with the warnings that were loaded
   under any of its names, lit unless they were acknowledged under one, and with the highest of their
   last levels.
-  *Only tested:* that the saved file reads back after a restart, a kill or a power cut, and that `a`
-  goes to the selected marker.
+  *Only tested:* that the saved file reads back after a restart, a kill or a power cut, that `a`
+  goes to the selected marker, and noting what was on the screen when it was pressed.
   *Not always true* (see REVIEWS.md): that the file still holds what was saved if
   something else writes over it, and that an acknowledged level isn't raised again after a rename.
 - **States.** A marker is ACCELERATING or paused only if its speed has at some time taken
@@ -336,6 +339,7 @@ readings, with that at 30 minutes.
 | lamp, watch | Keep one marker's warnings, and all else that's known of it |
 | groups, monitor | Put the markers together |
 | promises | State the main rules in terms of the rows, for the prover |
+| sight | Knows which warnings were on the screen when a key was pressed |
 | folder, main | Reach the disk, the clock and the terminal |
 | view, detail, plots, chart, notices, words, styles | Draw the screen |
 | sample/ | Makes up a hillside |

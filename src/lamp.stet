@@ -81,14 +81,24 @@ pub fn Lamp.level(self) -> Level? {
   if severity(waiting) > severity(@last_level) { waiting } else { @last_level }
 }
 
-// The lamp then follows the marker's last level, so it stays lit for as long as that does.
-pub fn Lamp.acknowledge(edit self) {
-  claim @unacknowledged.is_empty()
+// Puts out just the warnings that were `seen`. The marker's last level stays lit.
+pub fn Lamp.acknowledge(edit self, seen: Set<Warning>) {
+  claim @has_put_out(seen, old self)
   claim @last_level == old @last_level and @last_read_at == old @last_read_at
-  claim every warning: Warning { @acknowledged.has(warning) == (old self).knows(warning) }
 
-  @acknowledged.add_all(@unacknowledged)
-  @unacknowledged = Set()
+  @acknowledged.add_all(@unacknowledged.intersection(seen))
+  @unacknowledged = @unacknowledged.difference(seen)
+}
+
+// Of the warnings that were lit before, those that were seen are acknowledged and the rest still
+// lit.
+pub spec fn Lamp.has_put_out(self, seen: Set<Warning>, before: Lamp) -> Bool {
+  every warning: Warning {
+    @unacknowledged.has(warning) == (before.unacknowledged.has(warning) and not seen.has(warning))
+      and @acknowledged.has(warning)
+        == (before.acknowledged.has(warning)
+          or (before.unacknowledged.has(warning) and seen.has(warning)))
+  }
 }
 
 // It has just the warnings of these lamps, of which those are lit that none of them acknowledged.

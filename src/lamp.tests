@@ -13,6 +13,8 @@ fn speeds(values: [(Int, Int)]) -> List<Speed> {
 
 fn Lamp.shown(self) -> Text { "{@level()?.name else "off"}" }
 
+fn Lamp.acknowledge_all(edit self) { @acknowledge(@unacknowledged) }
+
 fn Lamp.after(edit self, values: [(Int, Int)]) -> Text {
   @observe(speeds(values), levels)
   @shown()
@@ -27,14 +29,14 @@ test "a level is lit at exactly its speed, in either direction" {
 test "a warning that has passed stays lit until it's acknowledged, and then stays out" {
   var lamp = Lamp.new()
   expect lamp.after([(0, 1), (1, 60), (2, 1)]) == "Alarm"
-  lamp.acknowledge()
+  lamp.acknowledge_all()
   expect lamp.after([(0, 1), (1, 60), (2, 1), (3, 1)]) == "off"
 }
 
 test "an acknowledged warning stays lit while it lasts, and a higher one is new" {
   var lamp = Lamp.new()
   _ = lamp.after([(0, 6)])
-  lamp.acknowledge()
+  lamp.acknowledge_all()
   expect lamp.after([(0, 6), (1, 7)]) == "Watch" and lamp.unacknowledged.is_empty()
   expect lamp.after([(0, 6), (1, 7), (2, 60)]) == "Alarm"
   expect lamp.worst_unacknowledged() == Warning { level: levels[1], began: hour(2) }
@@ -43,14 +45,14 @@ test "an acknowledged warning stays lit while it lasts, and a higher one is new"
 test "a spell in readings that arrive late is lit" {
   var lamp = Lamp.new()
   _ = lamp.after([(0, 6), (1, 1), (9, 1)])
-  lamp.acknowledge()
+  lamp.acknowledge_all()
   expect lamp.after([(0, 6), (1, 1), (4, 6), (9, 1)]) == "Watch"
 }
 
 test "the last level outlasts a file that's emptied or rolled back" {
   var lamp = Lamp.new()
   _ = lamp.after([(0, 1), (1, 60)])
-  lamp.acknowledge()
+  lamp.acknowledge_all()
   expect lamp.after([]) == "Alarm" and lamp.after([(0, 1)]) == "Alarm"
   expect lamp.after([(0, 1), (1, 60), (2, 1)]) == "off"
 }
@@ -58,7 +60,7 @@ test "the last level outlasts a file that's emptied or rolled back" {
 test "a partial speed can't lower a level" {
   var lamp = Lamp.new()
   _ = lamp.after([(0, 60)])
-  lamp.acknowledge()
+  lamp.acknowledge_all()
   lamp.observe(speeds([(1, 0)]).map(speed => Speed { ..speed, is_partial: true }), levels)
   expect lamp.shown() == "Alarm"
 }
@@ -75,7 +77,7 @@ test "the lamp shows the fastest speed since it was last acknowledged" (events: 
         fastest = max(fastest, latest)
       }
     } else {
-      lamp.acknowledge()
+      lamp.acknowledge_all()
       (fastest, standing) = (0, latest)
     }
 
@@ -130,11 +132,11 @@ test "the last level is the same however the speeds are batched" (values: List<(
 test "combined lamps light what none acknowledged, and hold the highest level for a newer speed" {
   var older = Lamp.new(), newer = Lamp.new()
   _ = older.after([(0, 60)])
-  older.acknowledge()
+  older.acknowledge_all()
   _ = newer.after([(0, 6), (1, 1), (2, 6), (3, 1)])
 
   var both = Lamp.combining(each([older, newer], [newer, older]))
   expect both.unacknowledged.keys() == [Warning { level: levels[0], began: hour(2) }]
-  both.acknowledge()
+  both.acknowledge_all()
   expect both.after([(3, 1)]) == "Alarm" and both.after([(3, 1), (4, 1)]) == "off"
 }

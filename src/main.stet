@@ -9,6 +9,7 @@ import extra/term_ui as ui
 import ./folder { Folder }
 import ./lamp { Lamp }
 import ./monitor { Monitor }
+import ./sight { Frames, Sight, Witness }
 import ./view
 
 // Watches a hillside for acceleration. FOLDER holds site.json, movement.csv and rain.csv.
@@ -30,7 +31,8 @@ fn update(edit focus: view.Focus, edit files: Folder, edit monitor: Monitor) {
   claim are_in_step(files, monitor)
 
   if ui.every("poll", poll_interval) { files.refresh(edit monitor) }
-  if view.show(edit focus, edit monitor, files.problems()) { files.save(monitor) }
+  if view.show(edit focus, edit monitor, files.problems(), Sight.seen()) { files.save(monitor) }
+  Sight.prepare(focus.in_view)
 }
 
 // No marker lags the rows that were read, and no lamp is unsaved unless that has been noted.
@@ -44,12 +46,16 @@ fn run_on_screen(edit files: Folder, edit monitor: Monitor) -> ui.Ending {
 
   var focus = view.Focus {}
   (ending, received) = terminal.full_screen(time_to_stop, screen => with ScreenIo = screen.io() {
-    // `ui.run` would carry on after a panic, with an old picture that might look calm.
-    ui.run_without_undo((edit provider) => {
-      invariant are_in_step(files, monitor)
+    with Sight = Frames.new() {
+      with ScreenIo = Witness {} {
+        // `ui.run` would carry on after a panic, with an old picture that might look calm.
+        ui.run_without_undo((edit provider) => {
+          invariant are_in_step(files, monitor)
 
-      with ui.View = edit provider { update(edit focus, edit files, edit monitor) }
-    })
+          with ui.View = edit provider { update(edit focus, edit files, edit monitor) }
+        })
+      }
+    }
   })
 
   // If a signal stopped the program, it exits by that signal once main has returned.

@@ -3,7 +3,7 @@ part promises
 
 import ./forecast
 import ./groups { Group, Verdict }
-import ./lamp { Lamp }
+import ./lamp { Lamp, Warning }
 import ./movement { MovementLog }
 import ./rain { RainLog, Rainfall }
 import ./site { Level, Marker, Rules, Site }
@@ -168,15 +168,16 @@ fn up_to<T: Owned>(
   rows
 }
 
-pub fn Monitor.acknowledge(edit self, marker: Size) {
+pub fn Monitor.acknowledge(edit self, marker: Size, seen: Set<Warning>) {
   require marker < @watches.size
 
   // It's for one marker only, and leaves that one's last level lit.
   claim @watches.size == (old @watches).size
   claim every at in 0..@watches.size { at == marker or identical(@watches[at], (old @watches)[at]) }
   claim @watches[marker].lamp.last_level == (old @watches)[marker].lamp.last_level
+  claim @watches[marker].lamp.has_put_out(seen, (old @watches)[marker].lamp)
 
-  @watches[marker].acknowledge()
+  @watches[marker].acknowledge(seen)
   proof groups.lamps_part_nothing(@groups, old @watches, @watches, @now, @site.rules)
 }
 

@@ -15,6 +15,10 @@ fn monitor_of(contents: Str, now: Moment, rules: Rules = test_site().rules) -> M
   monitor
 }
 
+fn Monitor.acknowledge_all(edit self, marker: Size) {
+  @acknowledge(marker, @watches[marker].lamp.unacknowledged)
+}
+
 fn two_failing() -> Text {
   failing = simulated_readings(36, ground_speed: failing_on_day_40)
   creeping = simulated_readings(36, ground_speed: _ => 1.0)
@@ -41,7 +45,7 @@ test "a reading with a mistyped year doesn't keep a marker from going silent" {
 
 test "acknowledging one marker leaves the others lit" {
   var monitor = monitor_of(two_failing(), day(36))
-  monitor.acknowledge(0)
+  monitor.acknowledge_all(0)
   expect monitor.watches.map(watch => watch.lamp.unacknowledged.size) == [0, 1, 0, 0]
 }
 
@@ -199,7 +203,7 @@ test "batches, restarts and rows that come early make no difference" (
   for event in events + [Event.refresh] {
     ground.apply(event)
     match event {
-      :acknowledge(who) => live.acknowledge(Int(who))
+      :acknowledge(who) => live.acknowledge_all(Int(who))
       :restart => live = restarted(live)
       :refresh => {
         live.read_movement(if is_written_ahead { whole.contents } else { ground.contents })
@@ -241,7 +245,7 @@ test "a dead instrument whose logger writes -9999 is silent, and keeps its level
   }
 
   var monitor = monitor_of(movement_csv([("A", readings)]), day(45), Rules {})
-  monitor.acknowledge(0)
+  monitor.acknowledge_all(0)
   expect monitor.watches[0].signal(day(45)) == :lit(test_site().levels[0])
   expect monitor.watches[0].condition(day(45)) is :silent
 }
@@ -270,7 +274,7 @@ test "a stuck instrument keeps its level if its rows come one at a time, with a 
     if at == restart_at { monitor = restarted(monitor) }
     monitor.read_movement(movement_csv(["A", "B"].map(name => (name, copy readings[..at + 1]))))
     monitor.advance(readings[at].at)
-    monitor.acknowledge(0)
+    monitor.acknowledge_all(0)
     expect monitor.watches[0].signal(monitor.now) == :lit(pair_site().levels[0])
     expect (monitor.watches[0].condition(monitor.now) is :silent) == (at >= 154)
   }
@@ -310,7 +314,7 @@ test "an instrument that sticks at a warning level keeps that level, and is neve
 
     live.read_movement(ground.contents)
     live.advance(hour(ground.hours))
-    live.acknowledge(0)
+    live.acknowledge_all(0)
     if ground.hours - stuck_at >= 12 {
       expect live.watches[0].signal(live.now) == :lit(level)
       expect live.watches[0].condition(live.now) is :silent
@@ -472,7 +476,7 @@ test "an instrument that runs out of travel or snaps at a level keeps it, and is
 
     live.read_movement(movement_csv([("A", copy readings)]))
     live.advance(readings[readings.size - 1].at)
-    live.acknowledge(0)
+    live.acknowledge_all(0)
     if live.now - since >= 12h {
       expect live.watches[0].signal(live.now) is :lit(shown)
         and shown.mm_per_day >= level.mm_per_day

@@ -5,6 +5,7 @@ import ./detail
 import ./monitor { Monitor }
 import ./notices
 import ./plots { Plot, Zoom, most_zoom }
+import ./sight { InView }
 import ./styles
 import ./watch { Watch }
 import ./words
@@ -17,6 +18,7 @@ pub data Focus {
   plot: Plot = :inverse_speed,
   zoom: Zoom = 0,
   shows_refused: Bool = false,
+  in_view: InView = Map(),
 }
 
 table Column | title: Str  | align: ui.Align {
@@ -29,15 +31,21 @@ table Column | title: Str  | align: ui.Align {
   dates      | "Projected" | :left
 }
 
-// Returns true if the user has just acknowledged a warning.
-pub fn show(edit focus: Focus, edit monitor: Monitor, disk_problems: [Text]) -> Bool {
+// Returns true if the user has just acknowledged a warning. `seen` is what was in view when they
+// pressed any key that's being handled.
+pub fn show(edit focus: Focus, edit monitor: Monitor, disk_problems: [Text], seen: InView) -> Bool {
   claim result or identical(monitor, old monitor)
   claim monitor.is_current() == (old monitor).is_current()
   claim Monitor.acknowledge.calls.size <= 1
-  claim before Monitor.acknowledge(_, _) {
+  claim before Monitor.acknowledge(_, _, _) {
     last ui.is_pressed(key, _, _) returned true and key is :char('a')
   }
 
+  claim before Monitor.acknowledge(_, marker, warnings) {
+    every warning in warnings { seen.get(marker) is some(shown) and shown.has(warning) }
+  }
+
+  focus.in_view = Map()
   heading(monitor)
   lamps(monitor)
   notices.show(monitor, disk_problems)
@@ -53,7 +61,10 @@ pub fn show(edit focus: Focus, edit monitor: Monitor, disk_problems: [Text]) -> 
   })
 
   is_acknowledged = ui.is_pressed(:char('a'), help: "acknowledge")
-  if is_acknowledged { monitor.acknowledge(focus.selected) }
+  if is_acknowledged {
+    monitor.acknowledge(focus.selected, seen.get(focus.selected) else Set())
+  }
+
   if ui.is_pressed(:char('n'), help: "next !") { select_next_unacknowledged(edit focus, monitor) }
   if ui.is_pressed(:char('c'), help: "chart") { focus.plot = focus.plot.next() }
   if ui.is_pressed(:char('+'), help: "in") { focus.zoom = min(focus.zoom + 1, most_zoom) }
@@ -164,6 +175,9 @@ fn marker_table(edit focus: Focus, monitor: Monitor, table_width: Size, height: 
       )
     },
   )
+
+  (first, end) = ui.visible_items("markers")
+  for at in first..end { focus.in_view[at] = monitor.watches[at].lamp.unacknowledged }
 }
 
 fn cell(monitor: Monitor, at: Size, column: Column) -> Run {

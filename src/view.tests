@@ -23,10 +23,14 @@ fn screen_on(now: Moment, size: (Int, Int) = (80, 24)) -> Screen {
   Screen { session: ui.Session.new(size), focus: Focus {}, monitor }
 }
 
+// The user looks at the screen, and then types these keys together.
 fn Screen.after(edit self, keys: Str) -> Text {
+  if not keys.is_empty() { _ = @after("") }
+
+  seen = @focus.in_view
   @session.send_keys(keys)
   frame = @session.render((edit provider) => with ui.View = edit provider {
-    _ = show(edit @focus, edit @monitor, [])
+    _ = show(edit @focus, edit @monitor, [], seen)
   })
 
   frame.text()
@@ -820,4 +824,26 @@ test "a rise isn't said to begin at a stray reading that would have made it sust
   for text in [screen.prose(), sound.prose()] {
     expect text.contains("A rise began on 8 Feb 12:00, around rain")
   }
+}
+
+test "a doesn't acknowledge a marker whose row was scrolled out of sight when it was typed" {
+  markers = List.filled_by(9, at => Marker { name: "M{at}", east_m: 0.0, north_m: 0.0 })
+  var screen = pair_screen(failing_slope(), Site { ..pair_site(), markers })
+  text = screen.after("")
+  visible = markers.count(
+    marker => text.contains("{marker.name} ") and row(text, marker.name).contains("!")
+  )
+  _ = screen.after("an".repeat(8) + "a")
+  expect visible < 9
+    and screen.monitor.watches.map(is_unacknowledged) == List.filled_by(9, at => at >= visible)
+  expect row(screen.after("a"), markers[screen.focus.selected].name).contains(" Alert ")
+  expect screen.monitor.watches.count(is_unacknowledged) == 8 - visible
+}
+
+test "nor one that was hidden by the list of unused rows" {
+  var screen = screen_on(day(36))
+  screen.monitor.read_rain("time,inches\n")
+  _ = screen.after("u")
+  expect screen.after("ua").contains("2 to acknowledge")
+  expect screen.after("a").contains("1 to acknowledge")
 }

@@ -1,6 +1,6 @@
 // All that's known about one marker, and what may be said of it at a given time.
 import ./forecast { DateRange, Fit, Projection, counted }
-import ./lamp { Lamp }
+import ./lamp { Lamp, Warning }
 import ./rain { Rainfall }
 import ./site { Level, Marker, Rules }
 import ./smoothing
@@ -248,14 +248,14 @@ pub spec fn Watch.differs_only_in_lamp(self, other: Watch) -> Bool {
   identical(self, Watch { ..other, lamp: @lamp })
 }
 
-pub fn Watch.acknowledge(edit self) {
-  claim @lamp.unacknowledged.is_empty() and @lamp.last_level == old @lamp.last_level
+pub fn Watch.acknowledge(edit self, seen: Set<Warning>) {
+  claim @lamp.has_put_out(seen, old @lamp) and @lamp.last_level == old @lamp.last_level
   claim @differs_only_in_lamp(old self)
   claim every levels: List<Level> {
     if (old self).is_sound(levels) { @is_sound(levels) }
   }
 
-  @lamp.acknowledge()
+  @lamp.acknowledge(seen)
 }
 
 pub fn Watch.dates(self) -> DateRange? {

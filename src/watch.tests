@@ -18,7 +18,7 @@ test "a creeping marker is calm until the moment that it's silent" {
 
 test "a marker that goes silent keeps its level and its dates, even once acknowledged" {
   var watch = watch_of(simulated_readings(36, ground_speed: failing_on_day_40))
-  watch.acknowledge()
+  watch.acknowledge(copy watch.lamp.unacknowledged)
   expect watch.signal(day(400)) == :lit(test_site().levels[0]) and watch.dates() is not none
 
   watch.assess([], [], test_site().levels, day(400))
