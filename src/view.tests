@@ -847,3 +847,19 @@ test "nor one that was hidden by the list of unused rows" {
   expect screen.after("ua").contains("2 to acknowledge")
   expect screen.after("a").contains("1 to acknowledge")
 }
+
+test "a damaged reset row doesn't hide a slip at a marker whose name is the end of its own" {
+  (slipped, reset) = each(("P1", "SP1"), ("Scarp 1", "Upper Scarp 1"), ("1", "11"), ("P1", "Q2"))
+  earlier = copy creep()[..160]
+  var screen = pair_screen([], pair_site(slipped, reset))
+  screen.monitor.read_movement(
+    movement_csv([(slipped, earlier), (reset, earlier)])
+      + "{day(40) - 3h},{reset},0,reset,new wire\n{day(40)},{slipped},160,\n{day(40)},{reset},0.06,\n"
+  )
+
+  screen.monitor.advance(day(40) + 1m)
+  text = screen.prose()
+  expect text.contains("TOO EARLY TO TELL.") and text.contains("1 not used.")
+  expect text.contains(" {slipped} ! Close rising 60.48 ")
+    and text.contains(" {reset} calm steady 0.48 ")
+}
