@@ -254,3 +254,57 @@ test "a reset under a new name is honored while the readings still come under an
   reset = each("2,A2,,reset", "noon,A2,,reset", "noon,A,500,reset", "1,B,7.{hour(2)},A2,500,reset")
   expect moves_of_a2(["0,A0,0", "1,A0,1", reset, "3,A0,500", "4,A0,502"]) == [1, 2]
 }
+
+// Some are the ends of others, and of the times, numbers and notes on a line.
+table Label | text: Str {
+  short     | "P1"
+  longer    | "SP1"
+  words     | "Upper P1"
+  digit     | "1"
+  digits    | "11"
+  zone      | "Z"
+}
+
+type Flaw = extra_cell | note_about(Label) | stray_quote | after_torn_row(Label, kept_cells: u8)
+
+// Every marker slips 60 mm across the line. The row of a reset is written onto a torn one that has
+// lost some whole cells, and so ends in the last that it kept.
+test "a damaged line resets just the markers whose rows are on it" (
+  reset: Label,
+  flaw: Flaw,
+  zero: Label,
+) {
+  (is_swapped, when) = (each(false, true), time.format(hour(1)))
+  mm = if zero is :digit | :digits { zero.text } else { "0.1" }
+  row = line_of(when, reset.text, "{mm},reset", is_swapped)
+  var line = "", torn: Label? = none
+  match flaw {
+    :extra_cell => line = "{row},new wire"
+    :note_about(other) => line = "{row},new wire like {other.text}"
+    :stray_quote => line = "\"{row}"
+    :after_torn_row(other, kept_cells) => {
+      cells = line_of(when, other.text, "7.25,", is_swapped).split(',').map(cell => copy cell)
+      (line, torn) = (cells[..3 + kept_cells % 2].join(",") + row, other)
+    }
+  }
+
+  var contents = "{line_of("time", "marker", "mm,event", is_swapped)}\n"
+  for at in [0, 2] {
+    for label in Label.all {
+      contents.add("{line_of(time.format(hour(at)), label.text, "{30 * at}", is_swapped)}\n")
+    }
+
+    if at == 0 { contents.add("{line}\n") }
+  }
+
+  var log = MovementLog.new(Label.all.map(label => ([copy label.text], [])))
+  log.read(contents)
+  expect log.feed.refused.size == 1
+  for label in Label.all {
+    // "7.2511" may be 7.25 and the marker 11, or 7.251 and the marker 1.
+    is_in_doubt = is_swapped and line.contains("7.2511,") and label is :digit
+    is_reset = label == reset or label == torn or is_in_doubt
+    moves = track.steps(log.readings(label.text), 10).map(step => step.distance.units)
+    expect (label, moves) == (label, if is_reset { [] } else { [60_000] })
+  }
+}
