@@ -102,6 +102,9 @@ Readings can't always settle rules 2, 5, 8 and 10. README.md gives the limits.
 - A listed marker's row that can't be used is taken for a reset if it's damaged or has anything under
   `event`. A damaged line that says `reset` is one for every marker that it names. With no usable
   time, a reset goes between that marker's rows on either side of it in the file.
+- It takes a whole cell to name a marker there, and a number only does so where a row would have its
+  marker. If markers are the first column, such a cell may have a torn row's end in front, and it
+  names the longest that it ends in. Where that only adds digits, as in `7.2511`, it names both.
 - A newer name takes over at its earliest usable reading, and not at a row that's refused or has no
   mm. From that time an older name's resets aren't used either. A row is reported only once.
 - Until then, a reset under the newer name counts for the older one's readings too.

@@ -18,8 +18,14 @@ pub table Refusal | message: Str {
 pub data Refused { line_number: Size, reason: Refusal }
 
 // `cells` has the columns that were asked for, in that order. In a damaged row, they're a guess,
-// so `all_cells` then has everything on the line.
-pub data Row { line_number: Size, cells: List<Text>, is_damaged: Bool, all_cells: List<Text> = [] }
+// so `all_cells` then has everything on the line, and `places` says where the header has them.
+pub data Row {
+  line_number: Size,
+  cells: List<Text>,
+  is_damaged: Bool,
+  all_cells: List<Text> = [],
+  places: List<Size> = [],
+}
 
 type Header = awaited | unusable | found(Columns)
 data Columns { wanted: List<Size>, count: Size }
@@ -102,6 +108,7 @@ fn Columns.pick(self, row: Row) -> Row {
     cells: @wanted.map(at => if at < row.cells.size { copy row.cells[at].trim() } else { "" }),
     is_damaged,
     all_cells: if is_damaged { row.cells.map(cell => copy cell.trim()) } else { [] },
+    places: if is_damaged { @wanted } else { [] },
   }
 }
 

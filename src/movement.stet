@@ -56,8 +56,9 @@ pub fn MovementLog.read(edit self, contents: [u8]) {
   }
 
   @feed.read(contents, ["marker", "time", "mm", "event"], row => {
-    note_stray_resets(edit @instruments, row)
-    pass_back_resets(edit @instruments, @renamed, row)
+    strays = stray_resets(row, @instruments)
+    for name in strays { note_reset(edit @instruments, name) }
+    pass_back_resets(edit @instruments, @renamed, row, strays)
     edit instrument = @instruments.get(row.cells[0]) else fail Refusal.unknown_marker
     instrument.add_row(row)
     if instrument.is_former { instrument.lines.push(line_of_usable(row)) }
@@ -75,20 +76,48 @@ fn line_of_usable(row: Row) -> Line {
   Line { number: row.line_number, at: feed.parse_time(row.cells[1]) else panic("it was usable") }
 }
 
-// A logger that loses power in the middle of a row writes its next one on the same line. That may
-// be another marker's reset, with the torn row's end in front of its first cell.
-fn note_stray_resets(edit instruments: Map<Text, Instrument>, row: Row) {
-  if not row.is_damaged { return }
+// A logger that loses power in the middle of a row writes its next one on the same line, and that
+// may be another marker's reset. Returns the other names that such a line may tell of a reset for.
+fn stray_resets(row: Row, instruments: Map<Text, Instrument>) -> List<Text> {
+  if not row.all_cells.any(is_reset_word) { return [] }
 
-  for name, edit instrument in instruments {
-    if has_stray_reset(row, name) { instrument.is_reset_pending = true }
-  }
+  names = instruments.keys()
+  names.filter(name => {
+    name != row.cells[0] and any at in 0..row.all_cells.size { is_named_at(row, at, name, names) }
+  })
 }
 
-fn has_stray_reset(row: Row, name: Str) -> Bool {
-  name != row.cells[0]
-    and row.all_cells.any(cell => cell.equals_no_case_ascii("reset"))
-    and row.all_cells.any(cell => cell.ends_with(name))
+fn note_reset(edit instruments: Map<Text, Instrument>, name: Str) {
+  edit instrument = instruments.get(name) else panic("the log was made with every name")
+  instrument.is_reset_pending = true
+}
+
+fn is_reset_word(cell: Str) -> Bool { cell.equals_no_case_ascii("reset") }
+
+fn is_named_at(row: Row, at: Size, name: Str, names: [Text]) -> Bool {
+  cell = row.all_cells[at]
+  if cell == name and name.to_float() is none { return true }
+
+  // A number may be a reading, and a note may end in anything, so those need a row around them.
+  [marker_place, time_place, _, event_place] = row.places else panic("four columns were asked for")
+  time = row.all_cells.get(at - marker_place + time_place) else return false
+  has_event =
+    row.all_cells.get(at - marker_place + event_place) is some(event) and is_reset_word(event)
+  is_in_row = time.contains(":") or (has_event and not names.has(time))
+
+  // Only a row's first cell can have a torn row's end in front of it.
+  is_in_row and if marker_place == 0 { ends_in_name(cell, name, names) } else { cell == name }
+}
+
+// A longer name that the cell ends in is the one that's meant, unless what it adds could be the end
+// of a torn number, as with 7.2511 and the names 1 and 11.
+fn ends_in_name(cell: Str, name: Str, names: [Text]) -> Bool {
+  cell.ends_with(name) and names.all(other => {
+    added = other.strip_suffix(name) else return true
+    added.is_empty()
+      or not cell.ends_with(other)
+      or (cell != other and added.bytes.all(byte => byte.is_digit()))
+  })
 }
 
 // Returns none for a row that only records a reset.
@@ -97,7 +126,7 @@ fn parse_reading(row: Row, stand_ins: [Millimeters]) -> Reading? {
   if row.is_damaged { fail Refusal.damaged }
 
   at = feed.parse_time(time) else fail Refusal.bad_time
-  is_reset = event.equals_no_case_ascii("reset")
+  is_reset = is_reset_word(event)
   if not is_reset and not event.is_empty() { fail Refusal.unknown_event }
   if is_reset and mm.is_empty() { return none }
 

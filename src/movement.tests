@@ -308,3 +308,22 @@ test "a damaged line resets just the markers whose rows are on it" (
     expect (label, moves) == (label, if is_reset { [] } else { [60_000] })
   }
 }
+
+test "a reset on the end of a torn row is honored though its time is mistyped too" {
+  name = each("A", "1")
+  var log = MovementLog.new([([name], []), (["B"], [])])
+  log.read(
+    "marker,time,mm,event\n{name},{hour(0)},0\nB,{hour(1)},7.2{name},noon,500,reset\n{name},{hour(2)},500\n"
+  )
+  expect track.steps(log.readings(name), 10).is_empty()
+}
+
+test "a reset row with its cells out of place isn't one for a marker that's named like its mm" {
+  var log = MovementLog.new([(["1"], []), (["11"], [])])
+  log.read(contents_of([
+    "0,1,0",
+    each("1,11,1,,reset", "1,11,0,1,reset", "1,11,1,1,reset"),
+    "2,1,60",
+  ]))
+  expect track.steps(log.readings("1"), 10).size == 1
+}

@@ -75,17 +75,19 @@ fn goes_on_repeating(earlier: [Reading], next: [Reading]) -> Bool {
 }
 
 // A reset with no time waits for the next reading, which may still come under an older name.
-fn pass_back_resets(edit instruments: Map<Text, Instrument>, renamed: [List<Name>], row: Row) {
+fn pass_back_resets(
+  edit instruments: Map<Text, Instrument>,
+  renamed: [List<Name>],
+  row: Row,
+  strays: [Text],
+) {
   if not row.is_damaged and row.cells[3].is_empty() { return }
 
   for names in renamed {
     named = names.find_last_where(name => {
-      has_stray_reset(row, name) or (name == row.cells[0] and feed.parse_time(row.cells[1]) is none)
+      strays.has(name) or (name == row.cells[0] and feed.parse_time(row.cells[1]) is none)
     }) else continue
 
-    for name in names[..named] {
-      edit older = instruments.get(name) else panic("the log was made with every name")
-      older.is_reset_pending = true
-    }
+    for name in names[..named] { note_reset(edit instruments, name) }
   }
 }
