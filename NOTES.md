@@ -25,11 +25,10 @@
     reading that shows it, or within `confirm_within` if that's held back, and there's no NO
     meanwhile.
 12. A marker whose readings only grow loses none of them as wild.
-13. A site that uses no kinds, `scatter_mm`, `smoothing` or `confirm_within` gets the same answers as
-    before there were any, as fast, and keeps its saved warnings.
+13. Kinds, `scatter_mm`, `smoothing` and `confirm_within` change nothing for a site that uses none of
+    them: not its answers, its speed or its saved warnings.
 14. A row counts for one marker at most, and one that's left out for its name is reported.
-15. A site with no `formerly` gets the same answers as before there was any, as fast, and keeps its
-    saved warnings, except that a rising, smoothed marker's date needs its plain speed to rise too.
+15. `formerly` changes nothing for a site that doesn't use it, in the same way.
 
 Readings can't always settle rules 2, 5, 8 and 10. README.md gives the limits.
 
@@ -88,7 +87,6 @@ Readings can't always settle rules 2, 5, 8 and 10. README.md gives the limits.
 - A reset doesn't start the wait of a marker that's too new again, unless it comes with an outage.
 - The speeds since an outage are those read at its end or later, so with no reset, the average over
   the outage itself is the first. A smoothed marker's are its smoothed ones.
-- A rise that gains less than the scatter in each `sustained_after` counts as steady.
 - A gap between readings, or a swing that's clearly undone, counts toward `sustained_after` as at
   most one `rising_readings`th of it.
 - A marker's speed alone lights a level. Rain and neighbors never hold one back.

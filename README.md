@@ -185,6 +185,16 @@ Choose the rules from a few weeks of readings on quiet ground, in this order:
 ## Limits
 Where the readings can't settle the truth, the program keeps to a simple rule, and can be wrong.
 
+- **Long, gentle acceleration counts as steady, and gets a NO.** That's a rise that gains less than
+  the scatter in each `sustained_after`, where the scatter is `noise_mm_per_day` or 5% of the speed,
+  whichever is more. A speed that grows evenly from 0 to 40 mm/day over 200 days is steady at the end,
+  with its levels lit, and so can prisms be ten days from failure. Two rules make the program more
+  sensitive to it:
+  - **A longer `sustained_after`** helps at any speed, and `"288h"` finds that 200-day rise. But every
+    rise then takes that long to be a YES, and a new marker to be calm.
+  - **A lower `noise_mm_per_day`** helps only while it's above 5% of the speed, and 0.4 finds those
+    prisms' rise. Below the real scatter it gives false alarms, so a noisy instrument may need more
+    `smoothing` first.
 - **Wet seasons.** When storms come days apart and move the ground many times faster than its creep,
   a swing that's undone isn't counted as rising. So such a slope can fail while the answer is TOO
   EARLY TO TELL, with no date below the highest level, and it can get a NO as a storm dies away.
@@ -193,16 +203,23 @@ Where the readings can't settle the truth, the program keeps to a simple rule, a
   overlooks dips between the readings that it counts.
 - **Resets.** An unmarked one can't be told from a slip, so unless it's a large step uphill it
   counts as movement. So does one whose row has the wrong date or a misspelled marker, until it's
-  corrected. The screen reports that row if it's in the future or its marker isn't listed.
+  corrected. The screen reports that row if it's in the future or its marker isn't listed. If markers are
+  the first column, a damaged row may be put down to one whose name is the end of that cell.
+- **A note under `event`,** such as "crack opened", is taken for a reset, so it hides the slip that
+  it's about. The notice says only that a row wasn't used. Keep notes in a column of their own.
 - **Renaming.** Any real movement between the last reading under one name and the first under the
-  next is left out. A level may need acknowledging again after a long gap there, or if the marker's
+  next is left out, so a slip there leaves the marker calm, with no notice. A level may need
+  acknowledging again after a long gap there, if the two names' rows overlap, or if the marker's
   rules change too. So may one whose old name was left out of site.json for a run, which drops what
   was saved under it. A new name's reading that's dated too early takes over from that date, until
-  it's corrected. A reset that's written under an old name after the takeover isn't used.
+  it's corrected, and `u` lists the history that's lost but not that row. A reset that's written
+  under an old name after the takeover isn't used.
 - **Bad readings.** Ones that hold the speed down for `speed_window` look like ground that has
   slowed, and can give a NO. So can a single one in the first days of a rise, before it's known for
-  acceleration, which then has to be sustained all over again. A bad reading stays in the speeds,
-  the levels and the fits until it's corrected in the file, and can put the dates late.
+  acceleration, which then has to be sustained all over again. Just before a reset or a rename, that
+  has given a NO four days from failure. A bad reading stays in the speeds, the levels and the fits
+  until it's corrected in the file, and can put the dates late. One reading of 0 can light the highest
+  level, and adding a second row for its time doesn't correct it.
 - **A stray reading before a brief rise** is seen through only if there was even creep before it, and
   the speed came back to that. So it can still give a false YES if it's one of a marker's first
   readings, comes among storms or with other bad ones, or runs straight into the rise on a smoothed
@@ -224,9 +241,12 @@ Where the readings can't settle the truth, the program keeps to a simple rule, a
   for stuck until a new value or a reset.
 - **A level can come late.** The smoothed speed lags by about half of `smoothing`, so movement that's
   past a level by less than the allowance can take all of `smoothing` to light it, and if it's brief
-  it may never. A jump waits up to `confirm_within` besides. On ground that moves more than a jump
-  between readings, every reading waits. Levels go out late too, and a new smoothed marker takes
-  `smoothing` longer to be judged.
+  it may never. So a prism that has just slipped 5 mm can be calm, with a NO. A jump waits up to
+  `confirm_within` besides. On ground that moves more than a jump between readings, every reading
+  waits. Levels go out late too, and a new smoothed marker takes `smoothing` longer to be judged.
+- **Rows can count late.** If a logger writes local time as UTC, and is ahead, every warning is that
+  many hours late, with only a notice of rows in the future. A last line with no line break isn't
+  used, so a logger that writes its line break first is always a reading behind.
 - **Wild readings** are found one at a time. Two in a row that agree count as movement, and can light
   a level or be taken for a reset. Nor is one found if it's the first of a file or next to a recorded
   reset, or if the ground moves a third as far between readings as it's out. A good reading next to
@@ -242,6 +262,13 @@ Where the readings can't settle the truth, the program keeps to a simple rule, a
   pressed while it's on its way acknowledges it.
 - **An instrument that's wired backward** never gives a YES or a date, and gets a NO whenever its
   speed is steady, even in what would be a pause. Ground that really heaves looks the same as one.
+  A large slip on one is taken for a reset, with no notice.
+- **Neighbors** that are exactly `neighbor_m` apart may not count if their coordinates have decimals,
+  which turns a YES into IN PLACES. Leave a little to spare.
+- **Replacing saved/warnings.json** while the program runs, as a restore or a sync tool might, isn't
+  noticed, and can lose a lit warning at the next start. If it's emptied, that start is refused.
+- **Scatter beyond `noise_mm_per_day`,** with frequent readings and a short `speed_window`, can freeze
+  the screen for a minute or more at each new row. Raise either of those rules.
 
 ## What's proved
 The proofs begin with each marker's rows, once they've been parsed, and end with the values that the

@@ -5,7 +5,7 @@ import ./helpers {
   hourly_readings, prism, prism_site, with_errors, movement_csv, pair_site, pulse, readings_of,
   simulated_readings, stuck_slope, test_site, failing_in, with_outage,
 }
-import ./site { Kind, Level, Marker, Millimeters, Site }
+import ./site { Kind, Level, Marker, Millimeters, MmPerDay, Site }
 import ./track
 
 const down = "\x1b[B"
@@ -862,4 +862,36 @@ test "a damaged reset row doesn't hide a slip at a marker whose name is the end 
   expect text.contains("TOO EARLY TO TELL.") and text.contains("1 not used.")
   expect text.contains(" {slipped} ! Close rising 60.48 ")
     and text.contains(" {reset} calm steady 0.48 ")
+}
+
+test "gentle acceleration is steady, and a longer sustained_after finds it at any speed" {
+  readings = simulated_readings(200, ground_speed: at => at / 5.0)
+  (hours, noise, answer, cells) = each(
+    (96, 200, "NO.", "! Close steady"),
+    (96, 10, "NO.", "! Close steady"),
+    (288, 200, "YES.", "! Close ACCELERATING"),
+  )
+
+  var site = pair_site()
+  site.rules.sustained_after = NanoDuration.of(1h * hours)
+  site.rules.noise_mm_per_day = MmPerDay.units(noise)
+  var screen = prism_screen(readings, site)
+  screen.expect_pair(answer, cells)
+}
+
+test "on slow ground, a lower noise_mm_per_day finds gentle acceleration too" {
+  readings = hourly_readings(at => if at < -30.0 {
+    100.0 + at
+  } else {
+    70.0 + 40.0 * (40.0 / (10.0 - at)).ln()
+  })
+
+  (kind, answer) = each(
+    (prism, "NO."),
+    (Kind { ..prism, noise_mm_per_day: 0.4 }, "YES."),
+    (Kind { ..prism, sustained_after: NanoDuration.of(168h) }, "TOO EARLY TO TELL."),
+  )
+
+  var screen = prism_screen(readings, prism_site(kind))
+  screen.expect_pair(answer, "! Watch")
 }
