@@ -208,7 +208,6 @@ pub fn without_repeats(readings: [Reading], rules: Rules, levels: [Level]) -> He
       and rows.size == kept.size
       and (rows.first() else next) == 0
     invariant is_stuck == (rows.last() is some(latest) and latest < next - 1)
-    invariant every at in faults { begins_long_run(readings, at, rules) }
     invariant every at, row in rows {
       skips_only_repeats(readings, row, rows.get(at + 1) else next, rules)
         and kept[at] == readings[row]

@@ -220,9 +220,7 @@ pub proof fn gap_is_outage(watch: Watch, readings: [Reading], from: Moment, to: 
       watch.back_at is some(back) and back >= to
     }
   } by {
-    prove every reading in sifted.readings { reading.at <= from or to <= reading.at }
     prove every reading in heard.readings { reading.at <= from or to <= reading.at }
-    prove heard.readings[0].at <= from
     prove heard.readings.find_where(reading => reading.at > from) is some(i)
       and i > 0
       and is_outage(heard.readings[i - 1].at, heard.readings[i].at, watch.rules)
