@@ -318,13 +318,12 @@ its warnings are acknowledged.
   The answer is NO just if every marker has a recent full speed, isn't unsettled, and was found to
   be steady, slowing or a rain response. A marker whose latest rows were skipped as repeats is SILENT.
   *Only tested:* that repeats are skipped just if they begin at a level, which reading it's then stuck
-  at, and that a value in `no_reading_mm` isn't a reading.
+  at, and so that it keeps its level. Also that a value in `no_reading_mm` isn't a reading.
 - **Warnings.** A warning is raised each time that a speed comes up to a level, and never without a
-  speed at that level. Only `a` puts one out, for one marker, and only if it's among those that were
-  noted as on the screen at that key. Each change is saved before the
-  next frame is drawn, or the failure is noted. A marker starts with the warnings that were loaded
-  under any of its names, lit unless they were acknowledged under one, and with the highest of their
-  last levels.
+  speed at that level. Only `a` puts one out, for one marker, and only if it was noted as being on the
+  screen at that key. Each change is saved before the next frame is drawn, or the failure is noted. A
+  marker starts with the warnings that were loaded under any of its names, lit unless they were
+  acknowledged under one, and with the highest of their last levels.
   *Only tested:* that the saved file reads back after a restart, a kill or a power cut, that `a`
   goes to the selected marker, and noting what was on the screen when it was pressed.
   *Not always true* (see REVIEWS.md): that the file still holds what was saved if
