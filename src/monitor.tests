@@ -656,7 +656,14 @@ test "a marker waits again after just the gaps that are long, and keeps any rise
     end += 1h * (hours + watched)
   }
 
-  monitor = prism_monitor(readings.filter(reading => reading.at <= end), kind)
+  var monitor = prism_monitor(readings.filter(reading => reading.at <= end), kind)
+
+  // A reading that's held back doesn't count yet, so it can't end an outage until its wait is over.
+  if monitor.watches[0].held_at is not none {
+    expect monitor.watches[0].signal(end) is not :calm
+    monitor.advance(end + 2h)
+  }
+
   watch = monitor.watches[0]
   since = watch.speeds.filter(speed => speed.read_at >= waits_from)
   has_waited = since is [first, .., latest] and latest.read_at - first.read_at >= 96h
