@@ -238,7 +238,8 @@ Where the readings can't settle the truth, the program keeps to a simple rule, a
   looks like ground that has stopped. So does one whose file is started afresh, or that fails just at
   a recorded reset or a rename. Ground that really stops dead from a level, still ground straight
   after a bad reading at one, or an instrument too coarse to change within `silent_after`, is taken
-  for stuck until a new value or a reset.
+  for stuck until a new value or a reset. A level that was only kept isn't handed on to the next run,
+  so one whose last step was cut short, and that then slips by a digit, loses its level and gets a NO.
 - **A level can come late.** The smoothed speed lags by about half of `smoothing`, so movement that's
   past a level by less than the allowance can take all of `smoothing` to light it, and if it's brief
   it may never. So a prism that has just slipped 5 mm can be calm, with a NO. A jump waits up to

@@ -219,7 +219,7 @@ pub proof fn uphill_is_not_slowing(monitor: Monitor, at: Size) {
       and latest.mm_per_day.units >= -2 * watch.rules.noise_mm_per_day.units)
 }
 
-// Rule 11. A plain speed that's past a level by the allowance has raised a warning by then, and
+// Rule 10. A plain speed that's past a level by the allowance has raised a warning by then, and
 // that level or a higher one is shown until a later reading has a smoothed speed.
 pub proof fn smoothing_hides_no_slip(monitor: Monitor, at: Size, slip: Size, level: Level) {
   require at < monitor.watches.size, monitor.site.levels.has(level)

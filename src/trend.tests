@@ -168,7 +168,7 @@ test "a lull between storms isn't the end of a rise that has gone on through the
   expect is_speeding_up_since(day(36), speeds, rain_of(storms))
 }
 
-// The pulses are up to six times its creep. Larger ones can mask it for longer, as NOTES.md says.
+// The pulses are up to six times its creep. Larger ones can mask it for longer, as README.md says.
 test "a slope that fails in a wet season doesn't get the all clear in its last days" (
   seed: u8,
   hours: Interval,
