@@ -84,17 +84,30 @@ pub fn movement_csv(markers: [(Str, List<Reading>)]) -> Text {
   text
 }
 
-// A reading every six hours up to day 40, from where the ground is on each day.
-pub fn readings_of(position: fn(F64) -> F64) -> List<Reading> {
-  List.filled_by(161, at => Reading {
-    at: hour(6 * at),
-    position: Millimeters.from_float(position(F64(at) / 4.0), :half_even) else panic("in range"),
+// A reading every so many hours, from day 0 to day 40. `position` is given the days from day 40,
+// which are negative.
+pub fn readings_every(hours: Int, position: fn(F64) -> F64) -> List<Reading> {
+  List.filled_by(960 / hours + 1, at => Reading {
+    at: hour(hours * at),
+    position: Millimeters.from_float(position(F64(hours * at - 960) / 24.0), :half_even)
+      else panic("it's in range"),
   })
 }
 
-// It creeps at 1 mm a day until day 22, and would fail on day 42.
-pub fn failing_slope() -> List<Reading> {
-  readings_of(at => if at < 22.0 { 60.0 + at } else { 82.0 + 20.0 * (20.0 / (42.0 - at)).ln() })
+pub fn creep(every_hours: Int = 6) -> List<Reading> {
+  readings_every(every_hours, at => 100.0 + 0.48 * at)
+}
+
+// Where a slope is, `at` days from now, if it fails `days_left` from now. It creeps at 1 mm a day
+// until 20 days before that.
+pub fn failing_in(days_left: F64, at: F64) -> F64 {
+  if at < days_left - 20.0 { return 100.0 + at }
+  80.0 + days_left + 20.0 * (20.0 / (days_left - at)).ln()
+}
+
+// It creeps until day 22, and would fail on day 42.
+pub fn failing_slope(every_hours: Int = 6) -> List<Reading> {
+  readings_every(every_hours, at => failing_in(2.0, at))
 }
 
 // Its instrument reaches the end of its travel on day 38.
@@ -145,31 +158,11 @@ pub fn prism_site(kind: Kind = prism) -> Site {
   site
 }
 
-// A reading every hour up to day 40. `position` is given the days from then, which are negative.
-pub fn hourly_readings(position: fn(F64) -> F64) -> List<Reading> {
-  List.filled_by(961, at => Reading {
-    at: hour(at),
-    position: Millimeters.from_float(position(F64(at - 960) / 24.0), :half_even)
-      else panic("in range"),
-  })
-}
-
-pub fn hourly_creep() -> List<Reading> { hourly_readings(at => 100.0 + 0.48 * at) }
-
 // Puts out the readings that are so many places before the latest, each by so many mm.
 pub fn with_errors(take readings: List<Reading>, errors: [(Int, Millimeters)]) -> List<Reading> {
   latest = readings.size - 1
   for (back, error) in errors { readings[latest - back].position += error }
   readings
-}
-
-// It creeps at 1 mm a day until day 22, and would fail on day 42.
-pub fn hourly_failing() -> List<Reading> {
-  hourly_readings(at => if at < -18.0 {
-    100.0 + at
-  } else {
-    82.0 + 20.0 * (20.0 / (2.0 - at)).ln()
-  })
 }
 
 // Puts every reading out by up to 2 mm.
@@ -179,13 +172,6 @@ pub fn with_scatter(readings: [Reading]) -> List<Reading> {
     back => (back, Millimeters.units((37 * back * back % 101 - 50) * 40)),
   )
   with_errors(readings, errors)
-}
-
-// Where a slope is, so many days from now, if it fails `days_left` from now. It creeps at 1 mm a
-// day until 20 days before that.
-pub fn failing_in(days_left: F64, at: F64) -> F64 {
-  if at < days_left - 20.0 { return 100.0 + at }
-  80.0 + days_left + 20.0 * (20.0 / (days_left - at)).ln()
 }
 
 // There are no readings between these two times. After a reset, they start again from 0.

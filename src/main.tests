@@ -6,7 +6,7 @@ import server/scenarios {
   set_disk_fault, start_command, wait, write_file,
 }
 import ./helpers {
-  day, failing_slope, hourly_creep, movement_csv, pair_site, prism_site, readings_of, renamed_site,
+  creep, day, failing_slope, movement_csv, pair_site, prism_site, readings_every, renamed_site,
   with_errors,
 }
 import ./site { Marker, Site }
@@ -316,8 +316,8 @@ test "a reading that's held back lights its level in time, with or without a res
     with scenarios {
   on_hill(() => {
     shift = Clock.now() - day(40) - 2h + 1m
-    readings =
-      with_errors(hourly_creep(), [(0, 40)]).map(one => Reading { ..one, at: one.at + shift })
+    readings = with_errors(creep(every_hours: 1), [(0, 40)])
+      .map(one => Reading { ..one, at: one.at + shift })
     write_file("hill/site.json", json.encode(prism_site()))
     write_file("hill/movement.csv", movement_csv(["A", "B"].map(name => (name, copy readings))))
 
@@ -347,7 +347,7 @@ test "it gives an earlier name that's listed twice, or is a marker's name" with 
 // Ground that moves 4.8 mm a day, up to a minute ago. The last nine readings are from two days on.
 fn even_readings() -> List<Reading> {
   shift = Clock.now() - 1m - day(40)
-  readings_of(at => 4.8 * at).map(one => Reading { ..one, at: one.at + shift })
+  readings_every(6, at => 192.0 + 4.8 * at).map(one => Reading { ..one, at: one.at + shift })
 }
 
 fn write_hill(site: Site, markers: [(Str, List<Reading>)]) {

@@ -1,9 +1,9 @@
 import json
 import time { NanoDuration }
 import ./helpers {
-  day, failing_on_day_40, hour, hourly_creep, movement_csv, pair_site, prism_site, hourly_failing,
-  with_errors, with_scatter, prism, pulse, hourly_readings, simulated_readings, stuck_slope,
-  test_site, with_outage, readings_of, renamed_site,
+  creep, day, failing_on_day_40, failing_slope, hour, movement_csv, pair_site, prism, prism_site,
+  pulse, readings_every, renamed_site, simulated_readings, stuck_slope, test_site, with_errors,
+  with_outage, with_scatter,
 }
 import ./site { Kind, Millimeters }
 import ./trend
@@ -378,8 +378,8 @@ test "each kind has its own stand-ins, even once the file has been replaced" {
 }
 
 test "neighbors of different kinds creep together only if each is above its own noise" {
-  creep = simulated_readings(10, ground_speed: _ => 0.5)
-  contents = movement_csv([("A", creep), ("B", creep)])
+  readings = simulated_readings(10, ground_speed: _ => 0.5)
+  contents = movement_csv([("A", readings), ("B", readings)])
   expect with_kind(Kind { noise_mm_per_day: 0.4 }, contents, day(10)).groups == [[0, 1]]
   expect with_kind(Kind { noise_mm_per_day: 0.7 }, contents, day(10)).groups.is_empty()
 }
@@ -396,12 +396,12 @@ fn with_repeat(readings: [Reading], wait: Duration) -> List<Reading> {
 
 test "a prism sticks at a level by its smoothed speed, or by a plain one beyond the allowance" {
   (before, lately, is_stuck) = each((0.48, 24.0, false), (0.48, 36.0, true), (4.8, 0.48, true))
-  readings = hourly_readings(at => before * min(at, -0.25) + lately * max(at, -0.25))
+  readings = readings_every(1, at => before * min(at, -0.25) + lately * max(at, -0.25))
   expect prism_monitor(with_repeat(readings, 12h)).watches[0].is_stuck == is_stuck
 }
 
 test "a prism that sticks soon after a long outage and a reset keeps its level" {
-  var readings = hourly_readings(at => 4.8 * at)
+  var readings = readings_every(1, at => 4.8 * at)
   readings.remove_range(100, 945)
   readings[100].is_reset = true
   watch = prism_monitor(with_repeat(readings, 12h)).watches[0]
@@ -486,7 +486,7 @@ test "an instrument that runs out of travel or snaps at a level keeps it, and is
 }
 
 test "a level from before a recorded reset or a change of name doesn't make a run stuck" {
-  readings = readings_of(at => if at > 35.0 { 0.0 } else { 2000.0 + 4.0 * at })
+  readings = readings_every(6, at => if at > -5.0 { 0.0 } else { 2160.0 + 4.0 * at })
   (early, late) = (copy readings[..141], copy readings[141..])
   var monitor = Monitor.new(renamed_site())
   monitor.read_movement(match each("renamed", "reset", "reset on a row of its own") {
@@ -502,7 +502,10 @@ test "a level from before a recorded reset or a change of name doesn't make a ru
 test "a level isn't handed on from one run to the next, when a coarse instrument's ground slows" {
   // It's read every six hours, but only shows a new value once a day.
   (speed, level) = each((4.0, some("Watch")), (0.5, none))
-  readings = readings_of(at => 30.0 * min(at.floor(), 30.0) + speed * max(at.floor() - 30.0, 0.0))
+  readings = readings_every(6, at => {
+    1200.0 + 30.0 * min(at.floor(), -10.0) + speed * max(at.floor() + 10.0, 0.0)
+  })
+
   expect last_level(readings[..160], Kind {}).map(one => one.name[..]) == level
 }
 
@@ -542,7 +545,8 @@ type Back = Int where 0 <= it <= 96
 // This slope is three times as fast as the usual one, so it's been known for acceleration for days.
 test "one bad reading never gets a failing prism a NO" (back: Back, microns: i16, is_held: Bool) {
   kind = if is_held { prism } else { Kind { ..prism, confirm_within: none } }
-  sound = with_scatter(hourly_failing().map(one => Reading { ..one, position: one.position * 3 }))
+  sound = with_scatter(failing_slope(every_hours: 1)
+    .map(one => Reading { ..one, position: one.position * 3 }))
   expect prism_monitor(sound[..960 - back], kind).watches[0].trend?.behavior == :accelerating
 
   readings = with_errors(sound, [(back, Millimeters.units(microns))])
@@ -607,7 +611,7 @@ test "no single slip gets a prism a date, whatever its size and however long ago
     rise_spacing: if is_spaced { prism.rise_spacing } else { none },
   }
 
-  expect prism_monitor(with_errors(hourly_creep(), slip), kind).watches[0].dates() is none
+  expect prism_monitor(with_errors(creep(every_hours: 1), slip), kind).watches[0].dates() is none
 }
 
 // The readings that are counted are six hours apart, and the plain speed gains 5.5 mm a day in
@@ -615,7 +619,7 @@ test "no single slip gets a prism a date, whatever its size and however long ago
 test "a rising prism's plain speed has to rise at the readings that are counted, and only those" {
   (back, error, has_date) =
     each((6, 5.499, true), (6, 5.5, false), (18, -5.5, false), (7, 5.5, true), (1, 5.5, true))
-  rush = hourly_readings(at => 100.0 + 11.0 * max(at + 2.0, 0.0).powi(2))
+  rush = readings_every(1, at => 100.0 + 11.0 * max(at + 2.0, 0.0).powi(2))
   off = Millimeters.from_float(error, :half_even) else panic("it's in range")
   watch = prism_monitor(with_errors(rush, [(back, off)]), Kind {
     ..prism,
@@ -628,7 +632,7 @@ test "a rising prism's plain speed has to rise at the readings that are counted,
 }
 
 test "an accelerating prism keeps its date though its plain speed falls" {
-  watch = prism_monitor(with_errors(hourly_failing(), [(0, -3)])).watches[0]
+  watch = prism_monitor(with_errors(failing_slope(every_hours: 1), [(0, -3)])).watches[0]
   expect watch.latest_plain is some(plain) and plain.mm_per_day < 6
   expect watch.trend?.behavior == :accelerating and watch.dates() is not none
 }
@@ -678,7 +682,7 @@ test "a marker waits again after just the gaps that are long, and keeps any rise
 test "a gap that's as long as silent_after, or half of sustained_after, isn't an outage" {
   (silent_hours, limit) = each((12, 48h), (60, 60h))
   (beyond, behavior) = each((0s, trend.Behavior.steady), (1s, trend.Behavior.too_new))
-  readings = with_outage(hourly_creep(), day(39) - limit, day(39), each(false, true))
+  readings = with_outage(creep(every_hours: 1), day(39) - limit, day(39), each(false, true))
     .map(one => Reading { ..one, at: if one.at < day(39) { one.at - beyond } else { one.at } })
   monitor = prism_monitor(readings, Kind { silent_after: NanoDuration.of(1h * silent_hours) })
   expect monitor.watches[0].trend?.behavior == behavior
@@ -686,10 +690,10 @@ test "a gap that's as long as silent_after, or half of sustained_after, isn't an
 
 test "repeats that were left out are an outage too, and so are wild readings" {
   stuck =
-    hourly_readings(at => 4.8 * min(at, -5.0) + if at < -2.0 { 0.0 } else { 0.48 * (at + 5.0) })
+    readings_every(1, at => 4.8 * min(at, -5.0) + if at < -2.0 { 0.0 } else { 0.48 * (at + 5.0) })
   expect prism_monitor(stuck, Kind {}).watches[0].trend?.behavior == :too_new
 
-  sparse = with_errors(hourly_creep(), [(60, 40)])
+  sparse = with_errors(creep(every_hours: 1), [(60, 40)])
     .filter(one => one.at <= day(36) or one.at == day(37) + 12h or one.at >= day(39))
   expect prism_monitor(sparse).watches[0].trend?.behavior == :too_new
 }

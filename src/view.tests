@@ -1,9 +1,9 @@
 // A Session runs the view with no terminal.
 import time { NanoDuration }
 import ./helpers {
-  day, failing_on_day_40, failing_slope, hourly_creep, hourly_failing, renamed_site, with_scatter,
-  hourly_readings, prism, prism_site, with_errors, movement_csv, pair_site, pulse, readings_of,
-  simulated_readings, stuck_slope, test_site, failing_in, with_outage,
+  creep, day, failing_in, failing_on_day_40, failing_slope, movement_csv, pair_site, prism,
+  prism_site, pulse, readings_every, renamed_site, simulated_readings, stuck_slope, test_site,
+  with_errors, with_outage, with_scatter,
 }
 import ./site { Kind, Level, Marker, Millimeters, MmPerDay, Site }
 import ./track
@@ -306,8 +306,9 @@ test "a failing slope whose file is started afresh is too new to judge" {
 }
 
 test "creep is too new until its full speeds are 96 hours apart" {
-  creep = readings_of(at => at / 2.0)
-  var young = pair_screen(copy creep.last_items(18)), older = pair_screen(copy creep.last_items(19))
+  readings = readings_every(6, at => 20.0 + at / 2.0)
+  var young = pair_screen(copy readings.last_items(18))
+  var older = pair_screen(copy readings.last_items(19))
   young.expect_pair("UNKNOWN.", "- too new 0.50 0 min")
   older.expect_pair("NO.", "calm steady 0.50 1 0 min")
 }
@@ -327,9 +328,9 @@ test "UNKNOWN gives each marker its own reason, and any rise outranks it" {
 }
 
 test "a reset doesn't make a marker too new again" {
-  var creep = readings_of(at => at / 2.0)
-  for edit reading in creep[150..158] { reading.is_reset = true }
-  var screen = pair_screen(creep)
+  var readings = readings_every(6, at => 20.0 + at / 2.0)
+  for edit reading in readings[150..158] { reading.is_reset = true }
+  var screen = pair_screen(readings)
   screen.expect_pair("NO.", "calm steady 0.50 1")
 }
 
@@ -346,7 +347,7 @@ test "an instrument that sticks at a level is silent, keeps that level and is na
 
 test "ground that stands still, or creeps uphill, is calm" {
   (speed, shown) = each((0.0, "0.00"), (-2.0, "-2.00"))
-  var screen = pair_screen(readings_of(at => 100.0 + speed * at))
+  var screen = pair_screen(readings_every(6, at => 100.0 + speed * (at + 40.0)))
   screen.expect_pair("NO.", "calm steady {shown}")
   expect not screen.after("").contains("stuck")
 }
@@ -412,7 +413,7 @@ test "a marker goes silent by its own kind's rule, and its detail names the kind
   site.instruments["survey"] = Kind { silent_after: NanoDuration.of(192h) }
   site.markers[0].instrument = "survey"
 
-  var screen = pair_screen(copy readings_of(at => at / 2.0)[..141], site)
+  var screen = pair_screen(copy readings_every(6, at => 20.0 + at / 2.0)[..141], site)
   text = screen.after("")
   expect row(text, "A") == "A calm steady 0.50 5 d" and row(text, "B") == "B - SILENT 0.50 5 d"
   expect screen.prose().contains("Instrument: survey.")
@@ -432,7 +433,7 @@ fn prism_screen(readings: [track.Reading], site: Site = prism_site()) -> Screen 
 }
 
 test "wild readings move nothing, and u lists them by marker and time" {
-  var screen = prism_screen(with_errors(hourly_creep(), [(5, 30), (50, -30)]))
+  var screen = prism_screen(with_errors(creep(every_hours: 1), [(5, 30), (50, -30)]))
   screen.expect_pair("NO.", "calm steady 0.48")
   expect screen.after("").contains("4 readings are wild, and not used")
 
@@ -446,13 +447,13 @@ test "wild readings move nothing, and u lists them by marker and time" {
 }
 
 test "on still ground, a reading that's 6.001 mm high is wild, and one that's 6 mm high isn't" {
-  still = hourly_readings(_ => 100.0)
+  still = readings_every(1, _ => 100.0)
   expect notices.refused_count(prism_screen(with_errors(still, [(5, 6.001)])).monitor) == 2
   expect notices.refused_count(prism_screen(with_errors(still, [(5, 6)])).monitor) == 0
 }
 
 test "a warning that a wild reading raised stays until it's acknowledged" {
-  readings = with_errors(hourly_creep(), [(1, 40)])
+  readings = with_errors(creep(every_hours: 1), [(1, 40)])
   var screen = prism_screen(readings[..960], prism_site(Kind { ..prism, confirm_within: none }))
   expect row(screen.after(""), "A").starts_with("A ! Close")
 
@@ -464,13 +465,13 @@ test "a warning that a wild reading raised stays until it's acknowledged" {
 
 test "a wild reading doesn't end a stuck run" {
   var screen =
-    prism_screen(with_errors(hourly_readings(at => 100.0 + 4.8 * min(at, -2.0)), [(6, 30)]))
+    prism_screen(with_errors(readings_every(1, at => 100.0 + 4.8 * min(at, -2.0)), [(6, 30)]))
   screen.expect_pair("UNKNOWN.", "! Watch SILENT 4.80")
   expect screen.after("ana").contains("Possibly stuck on one value: A, B")
   screen.expect_pair("UNKNOWN.", "Watch SILENT 4.80")
 }
 
-fn creep_then_jump() -> List<track.Reading> { with_errors(hourly_creep(), [(0, 40)]) }
+fn creep_then_jump() -> List<track.Reading> { with_errors(creep(every_hours: 1), [(0, 40)]) }
 
 // Creep's next reading, which is out by so much.
 fn an_hour_later(error: Millimeters) -> track.Reading {
@@ -518,7 +519,7 @@ test "a marker keeps its state while a reading is held back, until that one is o
 }
 
 test "a prism's scatter doesn't make creep rise or light a level" {
-  readings = with_scatter(hourly_creep())
+  readings = with_scatter(creep(every_hours: 1))
   var screen = prism_screen(readings), unsmoothed = prism_screen(readings, pair_site())
   screen.expect_pair("NO.", "calm steady 0.90")  // The table rounds toward zero.
   expect screen.prose().contains("Instrument: prism. Plain speed: 0.44 mm/day.")
@@ -529,7 +530,7 @@ test "a prism's scatter doesn't make creep rise or light a level" {
 }
 
 test "a failing slope gets its dates through a prism's scatter" {
-  readings = with_scatter(hourly_failing())
+  readings = with_scatter(failing_slope(every_hours: 1))
   var screen = prism_screen(readings), unsmoothed = prism_screen(readings, pair_site())
   screen.expect_pair("YES.", "! Watch ACCELERATING 7.27 1")
   range = words.dates_of(screen.monitor, [0, 1]) else panic("there's no date")
@@ -540,21 +541,21 @@ test "a failing slope gets its dates through a prism's scatter" {
 }
 
 test "a prism has no speed until its first full plain speed is a day old" {
-  var young = prism_screen(hourly_creep().last_items(36))
-  var older = prism_screen(hourly_creep().last_items(37))
+  var young = prism_screen(creep(every_hours: 1).last_items(36))
+  var older = prism_screen(creep(every_hours: 1).last_items(37))
   young.expect_pair("UNKNOWN.", "- no speed 1 min")
   older.expect_pair("UNKNOWN.", "- too new 0.48")
 }
 
 test "a new prism lights levels before it has a speed" {
   (count, level, plain) = each((8, "Alert", "≥28.00"), (9, "Close", "≥32.00"))
-  var screen = prism_screen(hourly_readings(at => 48.0 * at).last_items(count))
+  var screen = prism_screen(readings_every(1, at => 48.0 * at).last_items(count))
   screen.expect_pair("UNKNOWN.", "! {level} no speed 1 min")
   expect screen.prose().contains("Plain speed: {plain} mm/day.")
 }
 
 test "a prism's last level waits for a smoothed speed, though its plain speed is full" {
-  readings = hourly_readings(at => 48.0 * min(at, -39.5) + 0.48 * at)
+  readings = readings_every(1, at => 48.0 * min(at, -39.5) + 0.48 * at)
   var screen = prism_screen(readings[..36])
   _ = screen.after("ana")
   screen.expect_pair("UNKNOWN.", "Close no speed")
@@ -568,11 +569,11 @@ test "different kinds are grouped, and each is judged by its own rules" {
   site.instruments["survey"] = Kind { silent_after: NanoDuration.of(192h) }
   site.markers[1].instrument = none
   site.markers.push(Marker { name: "C", east_m: 0.0, north_m: 500.0, instrument: "survey" })
-  weekly = List.filled_by(6, week => hourly_creep()[168 * week])
+  weekly = List.filled_by(6, week => creep(every_hours: 1)[168 * week])
 
   var screen = pair_screen([], site)
   screen.monitor.read_movement(movement_csv([
-    ("A", hourly_failing()),
+    ("A", failing_slope(every_hours: 1)),
     ("B", failing_slope()),
     ("C", weekly),
   ]))
@@ -588,14 +589,14 @@ test "a slip lights a level once it's past it by the allowance, and unsettles a 
   (slip, cells, plain) =
     each((8.52, "! Watch steady 1.19", "9.00"), (8.50, "- steady 1.18", "8.98"))
   error = Millimeters.from_float(slip, :half_even) else panic("it's in range")
-  var screen = prism_screen(with_errors(hourly_creep(), [(0, error), (1, error)]))
+  var screen = prism_screen(with_errors(creep(every_hours: 1), [(0, error), (1, error)]))
   screen.expect_pair("UNKNOWN. The plain and smoothed speeds disagree at A, B.", cells)
   expect screen.prose().contains("Plain speed: {plain} mm/day.")
 }
 
 test "a prism is settled until its speeds differ by more than the allowance, either way" {
   // The plain speed has the whole slip, and the smoothed one a twelfth of it.
-  (sign, still) = (each(1, -1), hourly_readings(_ => 100.0))
+  (sign, still) = (each(1, -1), readings_every(1, _ => 100.0))
   (within, beyond) = (Millimeters.units(6545 * sign), Millimeters.units(6546 * sign))
   var settled = prism_screen(with_errors(still, [(0, within), (1, within)]))
   var unsettled = prism_screen(with_errors(still, [(0, beyond), (1, beyond)]))
@@ -609,7 +610,8 @@ test "with no confirm_within, a jump lights its level at once" {
 }
 
 test "one slip gives a prism no date, though its smoothed speed rises to the highest level" {
-  var screen = prism_screen(with_errors(hourly_creep(), List.filled_by(20, back => (back, 40))))
+  var screen =
+    prism_screen(with_errors(creep(every_hours: 1), List.filled_by(20, back => (back, 40))))
   screen.expect_pair("TOO EARLY TO TELL.", "! Close rising 33.81")
   expect screen.prose().contains("No date: plain speed has risen at 0 of the 4 readings in a row")
   expect not screen.prose().contains("Projected failure")
@@ -617,7 +619,7 @@ test "one slip gives a prism no date, though its smoothed speed rises to the hig
 
 test "a rising prism gets a date when only its plain speed is at the highest level" {
   var screen =
-    prism_screen(hourly_readings(at => 100.0 + 0.48 * at + 11.0 * max(at + 2.0, 0.0).powi(2)))
+    prism_screen(readings_every(1, at => 100.0 + 0.48 * at + 11.0 * max(at + 2.0, 0.0).powi(2)))
   screen.expect_pair("TOO EARLY TO TELL.", "! Close rising 22.93")  // It's 22.938.
   expect screen.prose().contains("Plain speed: 33.48 mm/day.")
   expect screen.prose().contains("Projected failure")
@@ -642,8 +644,6 @@ fn renamed_screen(
   screen.monitor.advance(day(40) + 1m)
   screen
 }
-
-fn creep() -> List<track.Reading> { readings_of(at => 100.0 + 0.48 * (at - 40.0)) }
 
 test "creep is one marker's, whichever of its names the rows are under" {
   var screen = match each("two", "the old one", "three") {
@@ -677,7 +677,7 @@ test "a failing slope keeps its YES and its dates under a new name" {
 }
 
 test "an instrument that's stuck stays stuck under a new name" {
-  readings = readings_of(at => 100.0 + 4.8 * min(at, 35.0))
+  readings = readings_every(6, at => 292.0 + 4.8 * min(at, -5.0))
   var screen = renamed_screen(readings)
   screen.expect_pair("UNKNOWN.", "! Watch SILENT 4.80")
   expect screen.after("").contains("Possibly stuck on one value: A2, B")
@@ -704,7 +704,7 @@ test "a marker whose new name goes silent isn't kept calm by its old one" {
 
 test "a failing slope gets no NO a day after an outage, though its prisms are reset or renamed" {
   is_renamed = each(false, true)
-  readings = with_outage(hourly_readings(at => failing_in(2.0, at)), day(36), day(39), true)
+  readings = with_outage(failing_slope(every_hours: 1), day(36), day(39), true)
   var site = prism_site(), rows = List<(Str, List<track.Reading>)>()
   for at, (name, former) in [("A", "A0"), ("B", "B0")] {
     if is_renamed { site.markers[at].formerly = [former] }
@@ -723,8 +723,7 @@ test "a failing slope gets no NO a day after an outage, though its prisms are re
 }
 
 test "prisms that come back from an outage with their old zero show the acceleration" {
-  var screen =
-    prism_screen(with_outage(hourly_readings(at => failing_in(2.0, at)), day(36), day(39), false))
+  var screen = prism_screen(with_outage(failing_slope(every_hours: 1), day(36), day(39), false))
   screen.expect_pair("YES.", "! Watch ACCELERATING")
 }
 
@@ -755,7 +754,7 @@ test "rows from years ago don't stand in for the wait of a marker that's back" {
 fn acknowledged_screen(hours: Int, position: fn(F64) -> F64) -> Screen {
   var site = pair_site()
   site.rules.silent_after = NanoDuration.of(1h * max(2 * hours, 12))
-  readings = hourly_readings(position).filter(one => (day(40) - one.at) / 1h % hours == 0)
+  readings = readings_every(hours, position)
   var screen = prism_screen(readings, site)
   for key in ["", "a", "n", "a"] { _ = screen.after(key) }
   screen
@@ -794,10 +793,7 @@ test "a wire that snaps on a failing slope leaves its level lit" {
 // Creep, and then a rise that's so many days old and came six hours after rain. Both markers have
 // one reading that's out by `error`, so many hours ago.
 fn stormy_screen(age: Int, hours_ago: Int, error: Millimeters) -> Screen {
-  readings = readings_of(at => {
-    100.0 + 0.48 * (at - 40.0) + 2.0 * max(at - 40.0 + F64(age), 0.0).powi(2)
-  })
-
+  readings = readings_every(6, at => 100.0 + 0.48 * at + 2.0 * max(at + F64(age), 0.0).powi(2))
   var screen = pair_screen(with_errors(readings, [(hours_ago / 6, error)]))
   screen.monitor.read_rain("time,mm\n{day(40 - age) - 6h},25\n")
   screen.monitor.advance(day(40) + 1m)
@@ -813,8 +809,8 @@ test "one stray reading on creep doesn't turn a brief response to rain into a YE
 }
 
 test "a slope that fails in ten days is a YES, and so are prisms on one that fails in four" {
-  var plain = pair_screen(readings_of(at => failing_in(10.0, at - 40.0)))
-  var prisms = prism_screen(hourly_readings(at => failing_in(4.0, at)))
+  var plain = pair_screen(readings_every(6, at => failing_in(10.0, at)))
+  var prisms = prism_screen(readings_every(1, at => failing_in(4.0, at)))
   plain.expect_pair("YES.", "- ACCELERATING")
   prisms.expect_pair("YES.", "! Watch ACCELERATING")
 }
@@ -880,7 +876,7 @@ test "gentle acceleration is steady, and a longer sustained_after finds it at an
 }
 
 test "on slow ground, a lower noise_mm_per_day finds gentle acceleration too" {
-  readings = hourly_readings(at => if at < -30.0 {
+  readings = readings_every(1, at => if at < -30.0 {
     100.0 + at
   } else {
     70.0 + 40.0 * (40.0 / (10.0 - at)).ln()
