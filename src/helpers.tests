@@ -150,11 +150,22 @@ pub const prism = Kind {
   rise_spacing: NanoDuration.of(6h),
 }
 
+// It uses a reading that jumps at once.
+pub const prompt_prism = Kind { ..prism, confirm_within: none }
+
 // Two neighbors of this kind.
 pub fn prism_site(kind: Kind = prism) -> Site {
   var site = pair_site()
   site.instruments["prism"] = kind
   for edit marker in site.markers { marker.instrument = "prism" }
+  site
+}
+
+// Two neighbors, of which only A is of this kind.
+pub fn mixed_site(kind: Kind) -> Site {
+  var site = pair_site()
+  site.instruments["other"] = kind
+  site.markers[0].instrument = "other"
   site
 }
 

@@ -1,23 +1,12 @@
-import json
 import time { NanoDuration }
+import ./harness { acknowledge_all, monitor_of, monitor_of_kind, restarted, watch_of_kind }
 import ./helpers {
-  creep, day, failing_on_day_40, failing_slope, hour, movement_csv, pair_site, prism, prism_site,
-  pulse, readings_every, renamed_site, simulated_readings, stuck_slope, test_site, with_errors,
-  with_outage, with_scatter,
+  creep, day, failing_on_day_40, failing_slope, hour, mixed_site, movement_csv, pair_site, prism,
+  prism_site, prompt_prism, pulse, readings_every, renamed_site, simulated_readings, stuck_slope,
+  test_site, with_errors, with_outage, with_scatter,
 }
 import ./site { Kind, Millimeters }
 import ./trend
-
-fn monitor_of(contents: Str, now: Moment, rules: Rules = test_site().rules) -> Monitor {
-  var monitor = Monitor.new(Site { ..test_site(), rules })
-  monitor.read_movement(contents)
-  monitor.advance(now)
-  monitor
-}
-
-fn Monitor.acknowledge_all(edit self, marker: Size) {
-  @acknowledge(marker, @watches[marker].lamp.unacknowledged)
-}
 
 fn two_failing() -> Text {
   failing = simulated_readings(36, ground_speed: failing_on_day_40)
@@ -45,7 +34,7 @@ test "a reading with a mistyped year doesn't keep a marker from going silent" {
 
 test "acknowledging one marker leaves the others lit" {
   var monitor = monitor_of(two_failing(), day(36))
-  monitor.acknowledge_all(0)
+  acknowledge_all(edit monitor, 0)
   expect monitor.watches.map(watch => watch.lamp.unacknowledged.size) == [0, 1, 0, 0]
 }
 
@@ -175,12 +164,6 @@ fn unless_stuck(steps: [Step]) -> (List<Step>, Bool) {
   (kept, is_stuck)
 }
 
-// Starts again with nothing but the lamps, as they'd be saved.
-fn restarted(monitor: Monitor) -> Monitor {
-  lamps = Map.of(monitor.watches, watch => (watch.marker.name, watch.lamp))
-  Monitor.new(monitor.site, json.decode<Map<Text, Lamp>>(json.encode(lamps)))
-}
-
 fn expect_same_picture(live: Monitor, fresh: Monitor) {
   expect live.groups == fresh.groups and live.verdict() == fresh.verdict()
   for at, watch in live.watches {
@@ -203,7 +186,7 @@ test "batches, restarts and rows that come early make no difference" (
   for event in events + [Event.refresh] {
     ground.apply(event)
     match event {
-      :acknowledge(who) => live.acknowledge_all(Int(who))
+      :acknowledge(who) => acknowledge_all(edit live, Int(who))
       :restart => live = restarted(live)
       :refresh => {
         live.read_movement(if is_written_ahead { whole.contents } else { ground.contents })
@@ -244,8 +227,9 @@ test "a dead instrument whose logger writes -9999 is silent, and keeps its level
     if reading.at > day(37) { reading.position = -9999 }
   }
 
-  var monitor = monitor_of(movement_csv([("A", readings)]), day(45), Rules {})
-  monitor.acknowledge_all(0)
+  var monitor =
+    monitor_of(movement_csv([("A", readings)]), day(45), Site { ..test_site(), rules: Rules {} })
+  acknowledge_all(edit monitor, 0)
   expect monitor.watches[0].signal(day(45)) == :lit(test_site().levels[0])
   expect monitor.watches[0].condition(day(45)) is :silent
 }
@@ -262,7 +246,7 @@ test "a logger's stand-in values give the same picture as missing rows" (
     if not is_lost { measured.add(row) }
   }
 
-  monitor = monitor_of(written, hour(hours), Rules {})
+  monitor = monitor_of(written, hour(hours), Site { ..test_site(), rules: Rules {} })
   expect_same_picture(monitor, monitor_of(measured, hour(hours)))
   expect monitor.movement.feed.refused.size == rows.count(row => row.2)
 }
@@ -274,7 +258,7 @@ test "a stuck instrument keeps its level if its rows come one at a time, with a 
     if at == restart_at { monitor = restarted(monitor) }
     monitor.read_movement(movement_csv(["A", "B"].map(name => (name, copy readings[..at + 1]))))
     monitor.advance(readings[at].at)
-    monitor.acknowledge_all(0)
+    acknowledge_all(edit monitor, 0)
     expect monitor.watches[0].signal(monitor.now) == :lit(pair_site().levels[0])
     expect (monitor.watches[0].condition(monitor.now) is :silent) == (at >= 154)
   }
@@ -314,7 +298,7 @@ test "an instrument that sticks at a warning level keeps that level, and is neve
 
     live.read_movement(ground.contents)
     live.advance(hour(ground.hours))
-    live.acknowledge_all(0)
+    acknowledge_all(edit live, 0)
     if ground.hours - stuck_at >= 12 {
       expect live.watches[0].signal(live.now) == :lit(level)
       expect live.watches[0].condition(live.now) is :silent
@@ -359,20 +343,10 @@ test "repeats that come straight after a bad reading at a level are taken for st
   expect monitor_of(movement_csv([("A", readings)]), day(20)).watches[0].is_stuck
 }
 
-// Only A is of this kind.
-fn with_kind(kind: Kind, contents: Str, now: Moment) -> Monitor {
-  var site = pair_site()
-  site.instruments["other"] = kind
-  site.markers[0].instrument = "other"
-  var monitor = Monitor.new(site)
-  monitor.read_movement(contents)
-  monitor.advance(now)
-  monitor
-}
-
 test "each kind has its own stand-ins, even once the file has been replaced" {
   rows = ["A,7999", "B,7999", "A,-9999", "B,-9999"].map(row => "{day(1)},{row}\n").join("")
-  var monitor = with_kind(Kind { no_reading_mm: [7999] }, "time,marker,mm,event\nold\n", day(1))
+  var monitor =
+    monitor_of("time,marker,mm,event\nold\n", day(1), mixed_site(Kind { no_reading_mm: [7999] }))
   monitor.read_movement("time,marker,mm,event\n{rows}")
   expect monitor.movement.feed.refused.map(refused => refused.line_number) == [2, 5]
 }
@@ -380,12 +354,9 @@ test "each kind has its own stand-ins, even once the file has been replaced" {
 test "neighbors of different kinds creep together only if each is above its own noise" {
   readings = simulated_readings(10, ground_speed: _ => 0.5)
   contents = movement_csv([("A", readings), ("B", readings)])
-  expect with_kind(Kind { noise_mm_per_day: 0.4 }, contents, day(10)).groups == [[0, 1]]
-  expect with_kind(Kind { noise_mm_per_day: 0.7 }, contents, day(10)).groups.is_empty()
-}
-
-fn prism_monitor(readings: [Reading], kind: Kind = prism) -> Monitor {
-  with_kind(kind, movement_csv([("A", copy readings)]), readings[readings.size - 1].at)
+  expect monitor_of(contents, day(10), mixed_site(Kind { noise_mm_per_day: 0.4 })).groups
+    == [[0, 1]]
+  expect monitor_of(contents, day(10), mixed_site(Kind { noise_mm_per_day: 0.7 })).groups.is_empty()
 }
 
 // Adds a reading that repeats the last, so long after it.
@@ -397,14 +368,14 @@ fn with_repeat(readings: [Reading], wait: Duration) -> List<Reading> {
 test "a prism sticks at a level by its smoothed speed, or by a plain one beyond the allowance" {
   (before, lately, is_stuck) = each((0.48, 24.0, false), (0.48, 36.0, true), (4.8, 0.48, true))
   readings = readings_every(1, at => before * min(at, -0.25) + lately * max(at, -0.25))
-  expect prism_monitor(with_repeat(readings, 12h)).watches[0].is_stuck == is_stuck
+  expect watch_of_kind(prism, with_repeat(readings, 12h)).is_stuck == is_stuck
 }
 
 test "a prism that sticks soon after a long outage and a reset keeps its level" {
   var readings = readings_every(1, at => 4.8 * at)
   readings.remove_range(100, 945)
   readings[100].is_reset = true
-  watch = prism_monitor(with_repeat(readings, 12h)).watches[0]
+  watch = watch_of_kind(prism, with_repeat(readings, 12h))
   expect watch.is_stuck and watch.lamp.last_level == pair_site().levels[0]
 }
 
@@ -426,15 +397,14 @@ test "a prism is stuck just if the reading that it repeats lit a level, or it ha
   history: List<(Wait, Move, Bool)>,
   last: (Wait, Move),
 ) {
-  (readings, kind) =
-    (growing(history + [(last.0, last.1, false)]), Kind { ..prism, confirm_within: none })
-  before = prism_monitor(readings, kind).watches[0]
+  readings = growing(history + [(last.0, last.1, false)])
+  before = watch_of_kind(prompt_prism, readings)
   plain = before.latest_plain else panic("the last step was measured")
   is_at_level =
     plain.mm_per_day >= 9 or (before.latest_speed is some(mean) and mean.mm_per_day >= 3)
 
-  after = prism_monitor(with_repeat(readings, 12h), kind).watches[0]
-  earlier = last_level(readings[..readings.size - 1], kind)
+  after = watch_of_kind(prompt_prism, with_repeat(readings, 12h))
+  earlier = last_level(prompt_prism, readings[..readings.size - 1])
   expect after.is_stuck == (is_at_level or earlier is not none)
   if after.is_stuck {
     expect lamp.severity(after.lamp.last_level)
@@ -442,8 +412,8 @@ test "a prism is stuck just if the reading that it repeats lit a level, or it ha
   }
 }
 
-fn last_level(readings: [Reading], kind: Kind) -> Level? {
-  prism_monitor(readings, kind).watches[0].lamp.last_level
+fn last_level(kind: Kind, readings: [Reading]) -> Level? {
+  watch_of_kind(kind, readings).lamp.last_level
 }
 
 type Fault = cut_short | snapped | cut_short_and_later_snapped
@@ -455,10 +425,10 @@ test "an instrument that runs out of travel or snaps at a level keeps it, and is
   repeats: List<(Wait, Delivery)>,
   is_prism: Bool,
 ) {
-  kind = if is_prism { Kind { ..prism, confirm_within: none } } else { Kind {} }
+  kind = if is_prism { prompt_prism } else { Kind {} }
   var readings = growing(history + [(last_step.0, last_step.1, false)])
     .map(one => Reading { ..one, position: one.position + 100 })
-  level = last_level(readings[..readings.size - 1], kind) else return
+  level = last_level(kind, readings[..readings.size - 1]) else return
   fault = each(Fault.all)
   if fault is :cut_short_and_later_snapped {
     readings = with_repeat(with_repeat(readings, 12h), 1h)
@@ -467,7 +437,7 @@ test "an instrument that runs out of travel or snaps at a level keeps it, and is
   edit repeated = readings[readings.size - 1]
   if fault is not :cut_short { repeated.position = 0 }
 
-  var live = prism_monitor(readings, kind)
+  var live = monitor_of_kind(kind, readings)
   since = live.now
   for (wait, delivery) in repeats + [(Wait.half_window, Delivery.at_once)] {
     readings = with_repeat(readings, 1h * wait.hours)
@@ -476,7 +446,7 @@ test "an instrument that runs out of travel or snaps at a level keeps it, and is
 
     live.read_movement(movement_csv([("A", copy readings)]))
     live.advance(readings[readings.size - 1].at)
-    live.acknowledge_all(0)
+    acknowledge_all(edit live, 0)
     if live.now - since >= 12h {
       expect live.watches[0].signal(live.now) is :lit(shown)
         and shown.mm_per_day >= level.mm_per_day
@@ -506,7 +476,7 @@ test "a level isn't handed on from one run to the next, when a coarse instrument
     1200.0 + 30.0 * min(at.floor(), -10.0) + speed * max(at.floor() + 10.0, 0.0)
   })
 
-  expect last_level(readings[..160], Kind {}).map(one => one.name[..]) == level
+  expect last_level(Kind {}, readings[..160]).map(one => one.name[..]) == level
 }
 
 type Slip = Int where 1 <= it <= 40_000
@@ -544,14 +514,14 @@ type Back = Int where 0 <= it <= 96
 
 // This slope is three times as fast as the usual one, so it's been known for acceleration for days.
 test "one bad reading never gets a failing prism a NO" (back: Back, microns: i16, is_held: Bool) {
-  kind = if is_held { prism } else { Kind { ..prism, confirm_within: none } }
+  kind = if is_held { prism } else { prompt_prism }
   sound = with_scatter(failing_slope(every_hours: 1)
     .map(one => Reading { ..one, position: one.position * 3 }))
-  expect prism_monitor(sound[..960 - back], kind).watches[0].trend?.behavior == :accelerating
+  expect watch_of_kind(kind, sound[..960 - back]).trend?.behavior == :accelerating
 
   readings = with_errors(sound, [(back, Millimeters.units(microns))])
   for end in [961 - back, 961 - back / 2, 961] {
-    expect prism_monitor(readings[..end], kind).watches[0].is_speeding_up()
+    expect watch_of_kind(kind, readings[..end]).is_speeding_up()
   }
 }
 
@@ -577,7 +547,7 @@ test "smoothing doesn't stretch a storm or a new steady speed into acceleration"
 test "a prism's runs are left out just as if each were judged afresh" (
   runs: List<(Wait, Move, Bool, Wait?)>,
 ) {
-  kind = Kind { ..prism, confirm_within: none }
+  kind = prompt_prism
   var written: List<Reading> = [Reading { at: hour(0), position: 0 }], kept = copy written
   for (wait, microns, is_reset, repeat) in runs {
     last = written[written.size - 1]
@@ -588,15 +558,15 @@ test "a prism's runs are left out just as if each were judged afresh" (
     if is_reset { continue }
 
     lasted = 1h * (repeat else continue).hours
-    watch = prism_monitor(kept, kind).watches[0]
+    watch = watch_of_kind(kind, kept)
     is_at_level = (watch.latest_plain is some(plain) and plain.mm_per_day >= 9)
       or (watch.latest_speed is some(mean) and mean.mm_per_day >= 3)
-      or last_level(kept[..kept.size - 1], kind) is not none
+      or last_level(kind, kept[..kept.size - 1]) is not none
     written = with_repeat(written, lasted)
     if lasted < 12h or not is_at_level { kept = with_repeat(kept, lasted) }
   }
 
-  expect prism_monitor(written, kind).watches[0].steps == track.steps(kept, 10)
+  expect watch_of_kind(kind, written).steps == track.steps(kept, 10)
 }
 
 test "no single slip gets a prism a date, whatever its size and however long ago it was" (
@@ -605,13 +575,8 @@ test "no single slip gets a prism a date, whatever its size and however long ago
   is_spaced: Bool,
 ) {
   slip = List.filled_by(back + 1, at => (at, Millimeters.units(mm * 1000)))
-  kind = Kind {
-    ..prism,
-    confirm_within: none,
-    rise_spacing: if is_spaced { prism.rise_spacing } else { none },
-  }
-
-  expect prism_monitor(with_errors(creep(every_hours: 1), slip), kind).watches[0].dates() is none
+  kind = if is_spaced { prompt_prism } else { Kind { ..prompt_prism, rise_spacing: none } }
+  expect watch_of_kind(kind, with_errors(creep(every_hours: 1), slip)).dates() is none
 }
 
 // The readings that are counted are six hours apart, and the plain speed gains 5.5 mm a day in
@@ -621,18 +586,14 @@ test "a rising prism's plain speed has to rise at the readings that are counted,
     each((6, 5.499, true), (6, 5.5, false), (18, -5.5, false), (7, 5.5, true), (1, 5.5, true))
   rush = readings_every(1, at => 100.0 + 11.0 * max(at + 2.0, 0.0).powi(2))
   off = Millimeters.from_float(error, :half_even) else panic("it's in range")
-  watch = prism_monitor(with_errors(rush, [(back, off)]), Kind {
-    ..prism,
-    confirm_within: none,
-  }).watches[0]
-
+  watch = watch_of_kind(prompt_prism, with_errors(rush, [(back, off)]))
   expect watch.trend?.behavior == :rising and watch.wild_at.is_empty()
   expect watch.projection is some(:dated(_, _) | :too_few_plain_rises(_))
   expect (watch.dates() is not none) == has_date
 }
 
 test "an accelerating prism keeps its date though its plain speed falls" {
-  watch = prism_monitor(with_errors(failing_slope(every_hours: 1), [(0, -3)])).watches[0]
+  watch = watch_of_kind(prism, with_errors(failing_slope(every_hours: 1), [(0, -3)]))
   expect watch.latest_plain is some(plain) and plain.mm_per_day < 6
   expect watch.trend?.behavior == :accelerating and watch.dates() is not none
 }
@@ -660,7 +621,7 @@ test "a marker waits again after just the gaps that are long, and keeps any rise
     end += 1h * (hours + watched)
   }
 
-  var monitor = prism_monitor(readings.filter(reading => reading.at <= end), kind)
+  var monitor = monitor_of_kind(kind, readings.filter(reading => reading.at <= end))
 
   // A reading that's held back doesn't count yet, so it can't end an outage until its wait is over.
   if monitor.watches[0].held_at is not none {
@@ -684,16 +645,16 @@ test "a gap that's as long as silent_after, or half of sustained_after, isn't an
   (beyond, behavior) = each((0s, trend.Behavior.steady), (1s, trend.Behavior.too_new))
   readings = with_outage(creep(every_hours: 1), day(39) - limit, day(39), each(false, true))
     .map(one => Reading { ..one, at: if one.at < day(39) { one.at - beyond } else { one.at } })
-  monitor = prism_monitor(readings, Kind { silent_after: NanoDuration.of(1h * silent_hours) })
+  monitor = monitor_of_kind(Kind { silent_after: NanoDuration.of(1h * silent_hours) }, readings)
   expect monitor.watches[0].trend?.behavior == behavior
 }
 
 test "repeats that were left out are an outage too, and so are wild readings" {
   stuck =
     readings_every(1, at => 4.8 * min(at, -5.0) + if at < -2.0 { 0.0 } else { 0.48 * (at + 5.0) })
-  expect prism_monitor(stuck, Kind {}).watches[0].trend?.behavior == :too_new
+  expect watch_of_kind(Kind {}, stuck).trend?.behavior == :too_new
 
   sparse = with_errors(creep(every_hours: 1), [(60, 40)])
     .filter(one => one.at <= day(36) or one.at == day(37) + 12h or one.at >= day(39))
-  expect prism_monitor(sparse).watches[0].trend?.behavior == :too_new
+  expect watch_of_kind(prism, sparse).trend?.behavior == :too_new
 }

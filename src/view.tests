@@ -2,8 +2,8 @@
 import time { NanoDuration }
 import ./helpers {
   creep, day, failing_in, failing_on_day_40, failing_slope, movement_csv, pair_site, prism,
-  prism_site, pulse, readings_every, renamed_site, simulated_readings, stuck_slope, test_site,
-  with_errors, with_outage, with_scatter,
+  prism_site, prompt_prism, pulse, readings_every, renamed_site, simulated_readings, stuck_slope,
+  test_site, with_errors, with_outage, with_scatter,
 }
 import ./site { Kind, Level, Marker, Millimeters, MmPerDay, Site }
 import ./track
@@ -454,7 +454,7 @@ test "on still ground, a reading that's 6.001 mm high is wild, and one that's 6 
 
 test "a warning that a wild reading raised stays until it's acknowledged" {
   readings = with_errors(creep(every_hours: 1), [(1, 40)])
-  var screen = prism_screen(readings[..960], prism_site(Kind { ..prism, confirm_within: none }))
+  var screen = prism_screen(readings[..960], prism_site(prompt_prism))
   expect row(screen.after(""), "A").starts_with("A ! Close")
 
   screen.receive(readings)
@@ -605,7 +605,7 @@ test "a prism is settled until its speeds differ by more than the allowance, eit
 }
 
 test "with no confirm_within, a jump lights its level at once" {
-  var screen = prism_screen(creep_then_jump(), prism_site(Kind { ..prism, confirm_within: none }))
+  var screen = prism_screen(creep_then_jump(), prism_site(prompt_prism))
   screen.expect_pair("TOO EARLY TO TELL.", "! Close rising 2.14")
 }
 
