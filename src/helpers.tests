@@ -84,6 +84,11 @@ pub fn movement_csv(markers: [(Str, List<Reading>)]) -> Text {
   text
 }
 
+// Writes movement.csv with the same readings for each of the site's markers.
+pub fn alike_csv(readings: [Reading], site: Site = pair_site()) -> Text {
+  movement_csv(site.markers.map(marker => (marker.name[..], copy readings)))
+}
+
 // A reading every so many hours, from day 0 to day 40. `position` is given the days from day 40,
 // which are negative.
 pub fn readings_every(hours: Int, position: fn(F64) -> F64) -> List<Reading> {

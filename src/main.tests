@@ -6,8 +6,8 @@ import server/scenarios {
   set_disk_fault, start_command, wait, write_file,
 }
 import ./helpers {
-  creep, day, failing_slope, movement_csv, pair_site, prism_site, readings_every, renamed_site,
-  with_errors,
+  alike_csv, creep, day, failing_slope, movement_csv, pair_site, prism_site, readings_every,
+  renamed_site, with_errors,
 }
 import ./site { Marker, Site }
 import ./track { Reading }
@@ -226,10 +226,7 @@ test "an acknowledgment is saved though saved/ has been deleted" with scenarios 
     (site, shift) = (pair_site("{name} 01", "{name} 02"), Clock.now() - day(40))
     readings = failing_slope().map(reading => Reading { ..reading, at: reading.at + shift })
     write_file("hill/site.json", json.encode(site))
-    write_file(
-      "hill/movement.csv",
-      movement_csv(site.markers.map(marker => (marker.name[..], copy readings))),
-    )
+    write_file("hill/movement.csv", alike_csv(readings, site))
 
     first = start_showing("2 to acknowledge")
     delete("hill/saved")
@@ -319,7 +316,7 @@ test "a reading that's held back lights its level in time, with or without a res
     readings = with_errors(creep(every_hours: 1), [(0, 40)])
       .map(one => Reading { ..one, at: one.at + shift })
     write_file("hill/site.json", json.encode(prism_site()))
-    write_file("hill/movement.csv", movement_csv(["A", "B"].map(name => (name, copy readings))))
+    write_file("hill/movement.csv", alike_csv(readings))
 
     var app = start_showing("held back: A, B")
     if each(true, false) {

@@ -1,9 +1,9 @@
 import time { NanoDuration }
 import ./harness { acknowledge_all, monitor_of, monitor_of_kind, restarted, watch_of_kind }
 import ./helpers {
-  creep, day, failing_on_day_40, failing_slope, hour, mixed_site, movement_csv, pair_site, prism,
-  prism_site, prompt_prism, pulse, readings_every, renamed_site, simulated_readings, stuck_slope,
-  test_site, with_errors, with_outage, with_scatter,
+  alike_csv, creep, day, failing_on_day_40, failing_slope, hour, mixed_site, movement_csv,
+  pair_site, prism, prism_site, prompt_prism, pulse, readings_every, renamed_site,
+  simulated_readings, stuck_slope, test_site, with_errors, with_outage, with_scatter,
 }
 import ./site { Kind, Millimeters }
 import ./trend
@@ -256,7 +256,7 @@ test "a stuck instrument keeps its level if its rows come one at a time, with a 
   var monitor = Monitor.new(pair_site())
   for at in 152..161 {
     if at == restart_at { monitor = restarted(monitor) }
-    monitor.read_movement(movement_csv(["A", "B"].map(name => (name, copy readings[..at + 1]))))
+    monitor.read_movement(alike_csv(readings[..at + 1]))
     monitor.advance(readings[at].at)
     acknowledge_all(edit monitor, 0)
     expect monitor.watches[0].signal(monitor.now) == :lit(pair_site().levels[0])

@@ -1,56 +1,29 @@
-// A Session runs the view with no terminal.
 import time { NanoDuration }
+import ./harness { Screen, down, row, screen_of }
 import ./helpers {
-  creep, day, failing_in, failing_on_day_40, failing_slope, movement_csv, pair_site, prism,
-  prism_site, prompt_prism, pulse, readings_every, renamed_site, simulated_readings, stuck_slope,
-  test_site, with_errors, with_outage, with_scatter,
+  alike_csv, creep, day, failing_in, failing_on_day_40, failing_slope, movement_csv, pair_site,
+  prism, prism_site, prompt_prism, pulse, readings_every, renamed_site, simulated_readings,
+  stuck_slope, test_site, with_errors, with_outage, with_scatter,
 }
 import ./site { Kind, Level, Marker, Millimeters, MmPerDay, Site }
 import ./track
 
-const down = "\x1b[B"
-
-type Screen { session: ui.Session, focus: Focus, monitor: Monitor }
-
 // A and B are failing, C creeps, and D crept until day 30.
-fn screen_on(now: Moment, size: (Int, Int) = (80, 24)) -> Screen {
+fn hill_csv() -> Text {
   failing = simulated_readings(36, ground_speed: failing_on_day_40)
   creeping = simulated_readings(36, ground_speed: _ => 1.0)
-  markers = [("A"[..], failing), ("B", failing), ("C", creeping), ("D", copy creeping[..121])]
-  var monitor = Monitor.new(test_site())
-  monitor.read_movement(movement_csv(markers))
-  monitor.advance(now)
-  Screen { session: ui.Session.new(size), focus: Focus {}, monitor }
-}
-
-// The user looks at the screen, and then types these keys together.
-fn Screen.after(edit self, keys: Str) -> Text {
-  if not keys.is_empty() { _ = @after("") }
-
-  seen = @focus.in_view
-  @session.send_keys(keys)
-  frame = @session.render((edit provider) => with ui.View = edit provider {
-    _ = show(edit @focus, edit @monitor, [], seen)
-  })
-
-  frame.text()
-}
-
-// A marker's row in the table, with single spaces.
-fn row(text: Str, marker: Str) -> Text {
-  line = text.lines().first_where(line => line.words().first() == marker) else panic("no such row")
-  line.words().list().join(" ")
+  movement_csv([("A", failing), ("B", failing), ("C", creeping), ("D", copy creeping[..121])])
 }
 
 test "a quiet slope is calm, and has no dates" {
-  var screen = screen_on(day(15))
+  var screen = Screen(hill_csv(), day(15))
   text = screen.after("")
   expect text.contains("NO. Every marker is reporting") and not text.contains("Projected failure")
   expect row(text, "A") == "A calm steady 1.00 1 0 min"
 }
 
 test "shared acceleration is named, with its dates" {
-  var screen = screen_on(day(36))
+  var screen = Screen(hill_csv(), day(36))
   text = screen.after("")
   expect text.contains("YES. Sustained acceleration is shared by A, B.")
   expect text.contains("Projected failure: 9 Feb") and text.contains("! 2 to acknowledge")
@@ -59,14 +32,14 @@ test "shared acceleration is named, with its dates" {
 }
 
 test "once all are silent, the levels stay and nothing is calm" {
-  var screen = screen_on(day(45))
+  var screen = Screen(hill_csv(), day(45))
   text = screen.after("a")
   expect row(text, "A") == "A Watch SILENT 4.46 1 9 d 9 Feb"
   expect text.contains("4 silent") and text.contains("already due") and not text.contains("calm")
 }
 
 test "a acknowledges the selected marker, and n finds the next that's waiting" {
-  var screen = screen_on(day(36))
+  var screen = Screen(hill_csv(), day(36))
   text = screen.after("{down}a")
   expect row(text, "A").starts_with("A ! Watch") and row(text, "B").starts_with("B Watch")
   expect not screen.after("na").contains("to acknowledge")
@@ -76,7 +49,8 @@ test "no key but a puts a warning out, on a screen of any size" (
   choices: List<u8>,
   size: (u8, u8),
 ) {
-  var screen = screen_on(day(36), (Int(size.0), Int(size.1)))
+  var screen = Screen(hill_csv(), day(36))
+  screen.session = ui.Session.new((Int(size.0), Int(size.1)))
   _ = screen.after("")
   for choice in choices.first_items(20) {
     events = screen.session.active_events().filter(event => event is not :key(:char('a'), _))
@@ -88,7 +62,7 @@ test "no key but a puts a warning out, on a screen of any size" (
 }
 
 test "rows that aren't used are counted on the screen, and u lists them" {
-  var screen = screen_on(day(36))
+  var screen = Screen(hill_csv(), day(36))
   screen.monitor.read_movement("time,marker,mm,event\nnoon,A,1\n{day(1)},Z,1\n{day(99)},A,1\n2027")
   screen.monitor.read_rain("time,inches\n")
   screen.monitor.advance(day(36))
@@ -104,7 +78,7 @@ test "rows that aren't used are counted on the screen, and u lists them" {
 }
 
 test "the panel gives the onset and each span's date, and c goes round the charts" {
-  var screen = screen_on(day(36))
+  var screen = Screen(hill_csv(), day(36))
   text = screen.after("")
   expect text.contains("A: 1/speed") and text.contains("Acceleration began on 21 Jan")
   expect text.contains(" onset ") and text.count("→ 9 Feb") == 4
@@ -113,7 +87,7 @@ test "the panel gives the onset and each span's date, and c goes round the chart
 }
 
 test "when a reading fails to rise, every date goes, and the panel says why" {
-  var screen = screen_on(day(36))
+  var screen = Screen(hill_csv(), day(36))
   var readings = simulated_readings(36, ground_speed: failing_on_day_40)
   readings[readings.size - 1].position -= 0.4
   screen.monitor.read_movement(movement_csv([("A", readings)]))
@@ -124,22 +98,19 @@ test "when a reading fails to rise, every date goes, and the panel says why" {
 }
 
 test "any readings can be drawn" (rows: List<(u8, i16, Bool)>, zoom: Zoom, plot: Plot) {
-  var readings = List<track.Reading>(), at = day(0), screen = screen_on(day(0))
+  var readings = List<track.Reading>(), at = day(0)
   for (hours, mm, is_reset) in rows {
     at += 1h * hours
     readings.push(track.Reading { at, position: track.Position.units(mm * 1000), is_reset })
   }
 
-  screen.monitor.read_movement(movement_csv([("A", readings)]))
-  screen.monitor.advance(at)
+  var screen = Screen(movement_csv([("A", readings)]), at)
   screen.focus = Focus { plot, zoom }
   expect screen.after("").contains(plot.title)
 }
 
 test "a logger whose clock has gone back to the year 1 can be drawn" {
-  var screen = screen_on(day(0))
-  screen.monitor.read_movement("time,marker,mm,event\n0001-01-01T00:00:00Z,A,0\n")
-  screen.monitor.advance(day(0))
+  var screen = Screen("time,marker,mm,event\n0001-01-01T00:00:00Z,A,0\n", day(0))
   expect screen.after("--------").contains("Silent since 1 Jan 1 00:00")
 }
 
@@ -173,29 +144,25 @@ fn readings_on(ground: Ground) -> List<track.Reading> {
   readings
 }
 
-// It's day 36, and it rained on day 33.
-fn screen_of(a: [track.Reading], others: Ground = :creep) -> Screen {
-  var screen = screen_on(day(0))
+fn among_others_csv(a: [track.Reading], others: Ground = :creep) -> Text {
   rest = readings_on(others)
-  screen.monitor.read_movement(movement_csv([("A", copy a), ("B", rest), ("C", rest), ("D", rest)]))
-  screen.monitor.read_rain("time,mm\n{day(33)},40\n")
-  screen.monitor.advance(day(36))
-  screen
+  movement_csv([("A", copy a), ("B", rest), ("C", rest), ("D", rest)])
 }
 
 test "each kind of ground has its own answer, row and account" {
   ground = each(Ground.all)
-  var screen = screen_of(readings_on(ground))
+  var screen = Screen(among_others_csv(readings_on(ground)), day(36))
+  screen.receive_rain(day(33), 40)
   text = screen.after("")
   answer = text.lines()[1]
   expect answer.starts_with(ground.answer) and (ground.answer == "NO." or answer.ends_with(" A."))
   expect row(text, "A").starts_with(ground.cells)
-  expect text.replace("│", " ").words().list().join(" ").contains(ground.account)
+  expect screen.prose().contains(ground.account)
   expect text.contains("Projected failure") == (ground is :failing)
 }
 
 test "a marker that isn't known to be calm doesn't have calm's color either" {
-  screen = screen_of(readings_on(each(Ground.lost, Ground.just_reset)))
+  screen = Screen(among_others_csv(readings_on(each(Ground.lost, Ground.just_reset))), day(36))
   expect cell(screen.monitor, 1, :level).style == styles.calm
   for column in Column.all {
     expect cell(screen.monitor, 0, column).style.color != styles.calm.color
@@ -204,13 +171,13 @@ test "a marker that isn't known to be calm doesn't have calm's color either" {
 
 test "the answer's dates cover those of all the markers that it names" {
   later = simulated_readings(36, ground_speed: at => failing_on_day_40(at - 5.0))
-  var screen = screen_of(later, :failing)
+  var screen = Screen(among_others_csv(later, :failing), day(36))
   line = screen.after("").lines()[2]
   expect line.starts_with("Projected failure: 9 Feb") and line.contains(" to 14 Feb")
 }
 
 test "an acknowledged level is still counted, even if it has left site.json" {
-  var screen = screen_on(day(45))
+  var screen = Screen(hill_csv(), day(45))
   expect screen.after("ana").contains(" Watch 2   Alarm 0 ")
 
   site = Site { ..test_site(), levels: [Level { name: "Stop", mm_per_day: 90 }] }
@@ -224,19 +191,9 @@ fn collapsing() -> List<track.Reading> {
   simulated_readings(36, 1, ground_speed: at => if at < 34.0 { 1.0 } else { 60.0 / (36.5 - at) })
 }
 
-fn screen_with(markers: [(Str, List<track.Reading>)]) -> Screen {
-  var screen = screen_on(day(0))
-  screen.monitor.read_movement(movement_csv(markers))
-  screen.monitor.advance(day(36))
-  screen
-}
-
-// What's said above the lamps, as one line.
-fn Screen.headline(edit self) -> Text { @after("").cut_text(" Watch ").0.words().list().join(" ") }
-
 test "a failure that's projected for today isn't left out for one that's days away" {
   failing = readings_on(:failing)
-  var screen = screen_with([("A", failing), ("B", failing), ("D", collapsing())])
+  var screen = Screen(movement_csv([("A", failing), ("B", failing), ("D", collapsing())]), day(36))
   text = screen.headline()
   expect text.contains("YES.") and text.contains("Projected failure: 9 Feb")
   expect text.contains("Projected failure at D: 5 Feb")
@@ -245,34 +202,20 @@ test "a failure that's projected for today isn't left out for one that's days aw
 test "whatever the answer is, the soonest and the latest of all dates are given with it" {
   later = simulated_readings(36, ground_speed: at => failing_on_day_40(at - 5.0))
   grounds = [readings_on(:creep), readings_on(:failing), later, collapsing()]
-  var screen = screen_with([
-    ("A", grounds[each(0..4)]),
-    ("B", grounds[each(0..4)]),
-    ("D", grounds[each(0..4)]),
-  ])
+  var screen = Screen(
+    movement_csv([
+      ("A", grounds[each(0..4)]),
+      ("B", grounds[each(0..4)]),
+      ("D", grounds[each(0..4)]),
+    ]),
+    day(36),
+  )
 
   text = screen.headline()
   range = words.dates_of(screen.monitor, [0, 1, 2, 3])
   expect text.contains("Projected failure") == (range is not none)
   if range is some(all) {
     for at in [all.earliest, all.latest] { expect text.contains(words.date_and_time(at, day(36))) }
-  }
-}
-
-// It's day 40, and both markers have these readings.
-fn pair_screen(readings: List<track.Reading>, site: Site = pair_site()) -> Screen {
-  var monitor = Monitor.new(site)
-  monitor.read_movement(movement_csv(site.markers.map(marker => (marker.name[..], copy readings))))
-  monitor.advance(day(40))
-  Screen { session: ui.Session.new((80, 24)), focus: Focus {}, monitor }
-}
-
-// The answer and both markers' rows begin like this.
-fn Screen.expect_pair(edit self, answer: Str, cells: Str) {
-  text = @after("")
-  expect text.lines()[1].starts_with(answer)
-  for marker in @monitor.site.markers {
-    expect row(text, marker.name).starts_with("{marker.name} {cells}")
   }
 }
 
@@ -283,59 +226,64 @@ fn with_low_reading(hours_ago: Int, by: Millimeters) -> List<track.Reading> {
 }
 
 test "a latest reading that's low only pauses a failing slope, even if it points uphill" {
-  var sound = pair_screen(failing_slope())
+  var sound = screen_of(failing_slope())
   sound.expect_pair("YES.", "! Alert ACCELERATING 8.11 1")
 
-  var low = pair_screen(with_low_reading(0, 8)), lower = pair_screen(with_low_reading(0, 9.9))
+  var low = screen_of(with_low_reading(0, 8)), lower = screen_of(with_low_reading(0, 9.9))
   low.expect_pair("TOO EARLY TO TELL.", "! Watch paused 0.11 1")
   lower.expect_pair("TOO EARLY TO TELL.", "! Watch paused -1.79 1")
 }
 
 test "a failing slope keeps its trend and its onset after a low reading" {
-  onset = pair_screen(failing_slope()).monitor.watches[0].onset() else panic("it's accelerating")
-  for watch in pair_screen(with_low_reading(each(12, 36, 72, 144), 8)).monitor.watches {
+  onset = screen_of(failing_slope()).monitor.watches[0].onset() else panic("it's accelerating")
+  for watch in screen_of(with_low_reading(each(12, 36, 72, 144), 8)).monitor.watches {
     expect watch.condition(day(40)) is :measured(:accelerating | :paused)
     expect watch.onset() is some(found) and (found - onset).abs() <= 24h
   }
 }
 
 test "a failing slope whose file is started afresh is too new to judge" {
-  var screen = pair_screen(copy failing_slope().last_items(3))
-  screen.expect_pair("UNKNOWN.", "! Alert too new 8.92 0 min")
+  var screen = screen_of(failing_slope().last_items(3))
+  screen.expect_pair("UNKNOWN.", "! Alert too new 8.92 1 min")
   expect screen.monitor.groups.is_empty()
 }
 
 test "creep is too new until its full speeds are 96 hours apart" {
   readings = readings_every(6, at => 20.0 + at / 2.0)
-  var young = pair_screen(copy readings.last_items(18))
-  var older = pair_screen(copy readings.last_items(19))
-  young.expect_pair("UNKNOWN.", "- too new 0.50 0 min")
-  older.expect_pair("NO.", "calm steady 0.50 1 0 min")
+  var young = screen_of(readings.last_items(18))
+  var older = screen_of(readings.last_items(19))
+  young.expect_pair("UNKNOWN.", "- too new 0.50 1 min")
+  older.expect_pair("NO.", "calm steady 0.50 1 1 min")
 }
 
 test "UNKNOWN gives each marker its own reason, and any rise outranks it" {
   fresh = copy readings_on(:creep).last_items(8)
   backward = simulated_readings(36, ground_speed: at => -failing_on_day_40(at))
-  var screen = screen_with([("A", fresh), ("B", readings_on(:lost)), ("C", backward), ("D", fresh)])
+  var screen = Screen(
+    movement_csv([("A", fresh), ("B", readings_on(:lost)), ("C", backward), ("D", fresh)]),
+    day(36),
+  )
   expect screen.headline().ends_with(
     "UNKNOWN. There's no recent speed from B. The readings are too new to judge at A, D."
       + " Movement is uphill at C."
   )
   expect screen.after("").contains("It's too new to judge, as its speeds only go back to 4 Feb")
 
-  screen = screen_with([("A", fresh), ("B", readings_on(:just_rising)), ("C", backward)])
+  screen =
+    Screen(movement_csv([("A", fresh), ("B", readings_on(:just_rising)), ("C", backward)]), day(36))
   expect screen.headline().ends_with("TOO EARLY TO TELL. Speed has risen at B.")
 }
 
 test "a reset doesn't make a marker too new again" {
   var readings = readings_every(6, at => 20.0 + at / 2.0)
   for edit reading in readings[150..158] { reading.is_reset = true }
-  var screen = pair_screen(readings)
+  var screen = screen_of(readings)
   screen.expect_pair("NO.", "calm steady 0.50 1")
 }
 
 test "an instrument that sticks at a level is silent, keeps that level and is named" {
-  var screen = pair_screen(stuck_slope()), cut_short = pair_screen(copy failing_slope()[..153])
+  var screen = screen_of(stuck_slope())
+  var cut_short = Screen(alike_csv(failing_slope()[..153]), day(40) + 1m, pair_site())
   screen.expect_pair("YES.", "! Watch SILENT 4.46 1 2 d")
   expect screen.after("").contains("Possibly stuck on one value: A, B")
   expect screen.after("").lines()[2] == cut_short.after("").lines()[2]
@@ -347,27 +295,22 @@ test "an instrument that sticks at a level is silent, keeps that level and is na
 
 test "ground that stands still, or creeps uphill, is calm" {
   (speed, shown) = each((0.0, "0.00"), (-2.0, "-2.00"))
-  var screen = pair_screen(readings_every(6, at => 100.0 + speed * (at + 40.0)))
+  var screen = screen_of(readings_every(6, at => 100.0 + speed * (at + 40.0)))
   screen.expect_pair("NO.", "calm steady {shown}")
   expect not screen.after("").contains("stuck")
 }
 
 test "a failing slope whose instruments are wired backward is uphill, and isn't cleared" {
-  var screen = pair_screen(failing_slope()
+  var screen = screen_of(failing_slope()
     .map(reading => track.Reading { ..reading, position: -reading.position }))
-  screen.expect_pair("UNKNOWN. Movement is uphill at A, B.", "! Alert uphill -8.11 0 min")
-  text = screen.after("")
-  expect text.replace("│", " ")
-    .words()
-    .list()
-    .join(" ")
-    .contains("Check which way the instrument counts.")
+  screen.expect_pair("UNKNOWN. Movement is uphill at A, B.", "! Alert uphill -8.11 1 min")
+  expect screen.prose().contains("Check which way the instrument counts.")
   expect screen.monitor.groups.is_empty() and screen.monitor.watches[0].dates() is none
 }
 
 test "long names are shortened in the table, so that the dates show" {
   name = "Upper scarp north side - extensometer"
-  var screen = pair_screen(failing_slope(), pair_site("{name} 01", "{name} 02"))
+  var screen = screen_of(failing_slope(), pair_site("{name} 01", "{name} 02"))
   rows =
     screen.after("").lines().filter(line => line.contains("ACCELERATING")).map(line => copy line)
   expect rows.size == 2
@@ -392,7 +335,7 @@ test "whatever the names, a row has all its other cells whole, and both ends of 
     Marker { name: "<{letter.repeat(letters)}{at}>", east_m: 0.0, north_m: 0.0 }
   })
 
-  var screen = pair_screen(with_low_reading(72, 8), Site { ..pair_site(), markers })
+  var screen = screen_of(with_low_reading(72, 8), Site { ..pair_site(), markers })
   screen.session = ui.Session.new((columns, 30))
   text = screen.after("")
   line = text.lines().first_where(one => one.contains("ACCELERATING")) else panic("it has no row")
@@ -405,35 +348,20 @@ test "whatever the names, a row has all its other cells whole, and both ends of 
   expect name == markers[0].name or (name.contains("…") and tui.display_width(line) >= columns - 6)
 }
 
-// All that's on the screen, as one line with no borders.
-fn Screen.prose(edit self) -> Text { @after("").replace("│", " ").words().list().join(" ") }
-
 test "a marker goes silent by its own kind's rule, and its detail names the kind" {
   var site = pair_site()
   site.instruments["survey"] = Kind { silent_after: NanoDuration.of(192h) }
   site.markers[0].instrument = "survey"
 
-  var screen = pair_screen(copy readings_every(6, at => 20.0 + at / 2.0)[..141], site)
+  var screen = Screen(alike_csv(readings_every(6, at => 20.0 + at / 2.0)[..141]), day(40), site)
   text = screen.after("")
   expect row(text, "A") == "A calm steady 0.50 5 d" and row(text, "B") == "B - SILENT 0.50 5 d"
   expect screen.prose().contains("Instrument: survey.")
   expect not screen.after(down).contains("Instrument")
 }
 
-// Both markers have these readings, and the latest is a minute old.
-fn Screen.receive(edit self, readings: [track.Reading]) {
-  @monitor.read_movement(movement_csv(["A", "B"].map(name => (name, copy readings))))
-  @monitor.advance(readings[readings.size - 1].at + 1m)
-}
-
-fn prism_screen(readings: [track.Reading], site: Site = prism_site()) -> Screen {
-  var screen = pair_screen([], site)
-  screen.receive(readings)
-  screen
-}
-
 test "wild readings move nothing, and u lists them by marker and time" {
-  var screen = prism_screen(with_errors(creep(every_hours: 1), [(5, 30), (50, -30)]))
+  var screen = screen_of(with_errors(creep(every_hours: 1), [(5, 30), (50, -30)]), prism_site())
   screen.expect_pair("NO.", "calm steady 0.48")
   expect screen.after("").contains("4 readings are wild, and not used")
 
@@ -448,13 +376,14 @@ test "wild readings move nothing, and u lists them by marker and time" {
 
 test "on still ground, a reading that's 6.001 mm high is wild, and one that's 6 mm high isn't" {
   still = readings_every(1, _ => 100.0)
-  expect notices.refused_count(prism_screen(with_errors(still, [(5, 6.001)])).monitor) == 2
-  expect notices.refused_count(prism_screen(with_errors(still, [(5, 6)])).monitor) == 0
+  expect notices.refused_count(screen_of(with_errors(still, [(5, 6.001)]), prism_site()).monitor)
+    == 2
+  expect notices.refused_count(screen_of(with_errors(still, [(5, 6)]), prism_site()).monitor) == 0
 }
 
 test "a warning that a wild reading raised stays until it's acknowledged" {
   readings = with_errors(creep(every_hours: 1), [(1, 40)])
-  var screen = prism_screen(readings[..960], prism_site(prompt_prism))
+  var screen = screen_of(readings[..960], prism_site(prompt_prism))
   expect row(screen.after(""), "A").starts_with("A ! Close")
 
   screen.receive(readings)
@@ -464,8 +393,10 @@ test "a warning that a wild reading raised stays until it's acknowledged" {
 }
 
 test "a wild reading doesn't end a stuck run" {
-  var screen =
-    prism_screen(with_errors(readings_every(1, at => 100.0 + 4.8 * min(at, -2.0)), [(6, 30)]))
+  var screen = screen_of(
+    with_errors(readings_every(1, at => 100.0 + 4.8 * min(at, -2.0)), [(6, 30)]),
+    prism_site(),
+  )
   screen.expect_pair("UNKNOWN.", "! Watch SILENT 4.80")
   expect screen.after("ana").contains("Possibly stuck on one value: A, B")
   screen.expect_pair("UNKNOWN.", "Watch SILENT 4.80")
@@ -479,7 +410,7 @@ fn an_hour_later(error: Millimeters) -> track.Reading {
 }
 
 test "a latest reading that jumps is held back, and there's no calm or NO until it proves wild" {
-  var screen = prism_screen(creep_then_jump())
+  var screen = screen_of(creep_then_jump(), prism_site())
   screen.expect_pair("UNKNOWN. A jump is waiting to be confirmed at A, B.", "- steady 0.48")
   expect screen.after("").contains("Latest reading held back: A, B")
   expect screen.prose().contains("The reading of 10 Feb 00:00 is a jump, and is held back.")
@@ -490,14 +421,14 @@ test "a latest reading that jumps is held back, and there's no calm or NO until 
 }
 
 test "a jump lights its level once the next reading confirms it" {
-  var screen = prism_screen(creep_then_jump())
+  var screen = screen_of(creep_then_jump(), prism_site())
   screen.receive(creep_then_jump() + [an_hour_later(40)])
   screen.expect_pair("TOO EARLY TO TELL.", "! Close rising 3.81")
   expect screen.prose().contains("Plain speed: 40.48 mm/day.")
 }
 
 test "a jump that nothing follows lights its level once it's confirm_within old" {
-  var screen = prism_screen(creep_then_jump())
+  var screen = screen_of(creep_then_jump(), prism_site())
   screen.monitor.advance(day(40) + 2h - 1s)
   screen.expect_pair("UNKNOWN.", "- steady 0.48")
 
@@ -510,7 +441,7 @@ test "a marker keeps its state while a reading is held back, until that one is o
   (gap, state) = each((12, "steady"), (13, "SILENT"))
   readings = creep_then_jump().filter(one => one.at <= day(40) - 1h * gap or one.at == day(40))
   var screen =
-    prism_screen(readings, prism_site(Kind { ..prism, confirm_within: NanoDuration.of(20h) }))
+    screen_of(readings, prism_site(Kind { ..prism, confirm_within: NanoDuration.of(20h) }))
   screen.monitor.advance(day(40) + 12h)
   screen.expect_pair("UNKNOWN.", "- {state} 0.48")
 
@@ -520,7 +451,7 @@ test "a marker keeps its state while a reading is held back, until that one is o
 
 test "a prism's scatter doesn't make creep rise or light a level" {
   readings = with_scatter(creep(every_hours: 1))
-  var screen = prism_screen(readings), unsmoothed = prism_screen(readings, pair_site())
+  var screen = screen_of(readings, prism_site()), unsmoothed = screen_of(readings)
   screen.expect_pair("NO.", "calm steady 0.90")  // The table rounds toward zero.
   expect screen.prose().contains("Instrument: prism. Plain speed: 0.44 mm/day.")
   expect notices.refused_count(screen.monitor) == 0
@@ -531,7 +462,7 @@ test "a prism's scatter doesn't make creep rise or light a level" {
 
 test "a failing slope gets its dates through a prism's scatter" {
   readings = with_scatter(failing_slope(every_hours: 1))
-  var screen = prism_screen(readings), unsmoothed = prism_screen(readings, pair_site())
+  var screen = screen_of(readings, prism_site()), unsmoothed = screen_of(readings)
   screen.expect_pair("YES.", "! Watch ACCELERATING 7.27 1")
   range = words.dates_of(screen.monitor, [0, 1]) else panic("there's no date")
   expect day(42) - 36h <= range.earliest and range.latest <= day(42) + 36h
@@ -541,22 +472,22 @@ test "a failing slope gets its dates through a prism's scatter" {
 }
 
 test "a prism has no speed until its first full plain speed is a day old" {
-  var young = prism_screen(creep(every_hours: 1).last_items(36))
-  var older = prism_screen(creep(every_hours: 1).last_items(37))
+  var young = screen_of(creep(every_hours: 1).last_items(36), prism_site())
+  var older = screen_of(creep(every_hours: 1).last_items(37), prism_site())
   young.expect_pair("UNKNOWN.", "- no speed 1 min")
   older.expect_pair("UNKNOWN.", "- too new 0.48")
 }
 
 test "a new prism lights levels before it has a speed" {
   (count, level, plain) = each((8, "Alert", "≥28.00"), (9, "Close", "≥32.00"))
-  var screen = prism_screen(readings_every(1, at => 48.0 * at).last_items(count))
+  var screen = screen_of(readings_every(1, at => 48.0 * at).last_items(count), prism_site())
   screen.expect_pair("UNKNOWN.", "! {level} no speed 1 min")
   expect screen.prose().contains("Plain speed: {plain} mm/day.")
 }
 
 test "a prism's last level waits for a smoothed speed, though its plain speed is full" {
   readings = readings_every(1, at => 48.0 * min(at, -39.5) + 0.48 * at)
-  var screen = prism_screen(readings[..36])
+  var screen = screen_of(readings[..36], prism_site())
   _ = screen.after("ana")
   screen.expect_pair("UNKNOWN.", "Close no speed")
 
@@ -571,13 +502,8 @@ test "different kinds are grouped, and each is judged by its own rules" {
   site.markers.push(Marker { name: "C", east_m: 0.0, north_m: 500.0, instrument: "survey" })
   weekly = List.filled_by(6, week => creep(every_hours: 1)[168 * week])
 
-  var screen = pair_screen([], site)
-  screen.monitor.read_movement(movement_csv([
-    ("A", failing_slope(every_hours: 1)),
-    ("B", failing_slope()),
-    ("C", weekly),
-  ]))
-  screen.monitor.advance(day(40) + 1m)
+  rows = movement_csv([("A", failing_slope(every_hours: 1)), ("B", failing_slope()), ("C", weekly)])
+  var screen = Screen(rows, day(40) + 1m, site)
   text = screen.after("")
   expect text.contains("YES. Sustained acceleration is shared by A, B.")
   expect row(text, "A").starts_with("A ! Watch ACCELERATING 6.84 1")
@@ -589,7 +515,7 @@ test "a slip lights a level once it's past it by the allowance, and unsettles a 
   (slip, cells, plain) =
     each((8.52, "! Watch steady 1.19", "9.00"), (8.50, "- steady 1.18", "8.98"))
   error = Millimeters.from_float(slip, :half_even) else panic("it's in range")
-  var screen = prism_screen(with_errors(creep(every_hours: 1), [(0, error), (1, error)]))
+  var screen = screen_of(with_errors(creep(every_hours: 1), [(0, error), (1, error)]), prism_site())
   screen.expect_pair("UNKNOWN. The plain and smoothed speeds disagree at A, B.", cells)
   expect screen.prose().contains("Plain speed: {plain} mm/day.")
 }
@@ -598,71 +524,72 @@ test "a prism is settled until its speeds differ by more than the allowance, eit
   // The plain speed has the whole slip, and the smoothed one a twelfth of it.
   (sign, still) = (each(1, -1), readings_every(1, _ => 100.0))
   (within, beyond) = (Millimeters.units(6545 * sign), Millimeters.units(6546 * sign))
-  var settled = prism_screen(with_errors(still, [(0, within), (1, within)]))
-  var unsettled = prism_screen(with_errors(still, [(0, beyond), (1, beyond)]))
+  var settled = screen_of(with_errors(still, [(0, within), (1, within)]), prism_site())
+  var unsettled = screen_of(with_errors(still, [(0, beyond), (1, beyond)]), prism_site())
   settled.expect_pair("NO.", "calm steady")
   unsettled.expect_pair("UNKNOWN.", "- steady")
 }
 
 test "with no confirm_within, a jump lights its level at once" {
-  var screen = prism_screen(creep_then_jump(), prism_site(prompt_prism))
+  var screen = screen_of(creep_then_jump(), prism_site(prompt_prism))
   screen.expect_pair("TOO EARLY TO TELL.", "! Close rising 2.14")
 }
 
 test "one slip gives a prism no date, though its smoothed speed rises to the highest level" {
-  var screen =
-    prism_screen(with_errors(creep(every_hours: 1), List.filled_by(20, back => (back, 40))))
+  var screen = screen_of(
+    with_errors(creep(every_hours: 1), List.filled_by(20, back => (back, 40))),
+    prism_site(),
+  )
   screen.expect_pair("TOO EARLY TO TELL.", "! Close rising 33.81")
   expect screen.prose().contains("No date: plain speed has risen at 0 of the 4 readings in a row")
   expect not screen.prose().contains("Projected failure")
 }
 
 test "a rising prism gets a date when only its plain speed is at the highest level" {
-  var screen =
-    prism_screen(readings_every(1, at => 100.0 + 0.48 * at + 11.0 * max(at + 2.0, 0.0).powi(2)))
+  var screen = screen_of(
+    readings_every(1, at => 100.0 + 0.48 * at + 11.0 * max(at + 2.0, 0.0).powi(2)),
+    prism_site(),
+  )
   screen.expect_pair("TOO EARLY TO TELL.", "! Close rising 22.93")  // It's 22.938.
   expect screen.prose().contains("Plain speed: 33.48 mm/day.")
   expect screen.prose().contains("Projected failure")
 }
 
 test "a marker's detail gives its earlier names, oldest first" {
-  var once = pair_screen([], renamed_site()), twice = pair_screen([], renamed_site(["A0", "A"]))
+  var once = Screen(movement_csv([]), day(40), renamed_site())
+  var twice = Screen(movement_csv([]), day(40), renamed_site(["A0", "A"]))
   expect once.prose().contains("Formerly A.") and twice.prose().contains("Formerly A0, A.")
   expect not once.after(down).contains("Formerly")
 }
 
 // B has all of these readings. So does A2, under each name for a range of their places, of which
-// 152 is two days ago and 160 is a minute ago.
-fn renamed_screen(
+// 152 is on day 38 and 160 on day 40.
+fn renamed_csv(
   readings: [track.Reading],
   ranges: [(Str, Int, Int)] = [("A", 0, 152), ("A2", 152, 161)],
-  site: Site = renamed_site(),
-) -> Screen {
-  var screen = pair_screen([], site)
+) -> Text {
   rows = ranges.map(((name, first, end)) => (name, copy readings[first..end]))
-  screen.monitor.read_movement(movement_csv(rows + [("B", copy readings)]))
-  screen.monitor.advance(day(40) + 1m)
-  screen
+  movement_csv(rows + [("B", copy readings)])
 }
 
 test "creep is one marker's, whichever of its names the rows are under" {
-  var screen = match each("two", "the old one", "three") {
-    "two" => renamed_screen(creep())
-    "the old one" => renamed_screen(creep(), [("A", 0, 161)])
-    else => renamed_screen(
-      creep(),
-      [("A0", 0, 80), ("A", 80, 152), ("A2", 152, 161)],
+  (rows, site) = each(
+    (renamed_csv(creep()), renamed_site()),
+    (renamed_csv(creep(), [("A", 0, 161)]), renamed_site()),
+    (
+      renamed_csv(creep(), [("A0", 0, 80), ("A", 80, 152), ("A2", 152, 161)]),
       renamed_site(["A0", "A"]),
-    )
-  }
+    ),
+  )
 
+  var screen = Screen(rows, day(40) + 1m, site)
   screen.expect_pair("NO.", "calm steady 0.48")
   expect screen.after("").count("steady ") == 2 and not screen.after("").contains("used")
   expect screen.monitor.watches[0].steps[0].from == day(0)
 }
 
 test "a failing slope keeps its YES and its dates under a new name" {
-  var screen = renamed_screen(failing_slope())
+  var screen = Screen(renamed_csv(failing_slope()), day(40) + 1m, renamed_site())
   screen.expect_pair(
     "YES. Sustained acceleration is shared by A2, B.",
     "! Alert ACCELERATING 8.11 1",
@@ -671,20 +598,21 @@ test "a failing slope keeps its YES and its dates under a new name" {
   expect day(42) - 3h <= range.earliest and range.latest <= day(42) + 3h
   expect screen.monitor.watches[0].dates() is not none
 
-  text = renamed_screen(failing_slope(), site: renamed_site([])).after("")
+  text = Screen(renamed_csv(failing_slope()), day(40) + 1m, renamed_site([])).after("")
   expect text.contains("IN PLACES.") and text.contains("152 not used.")
   expect row(text, "A2").starts_with("A2 ! Alert rising")
 }
 
 test "an instrument that's stuck stays stuck under a new name" {
   readings = readings_every(6, at => 292.0 + 4.8 * min(at, -5.0))
-  var screen = renamed_screen(readings)
+  var screen = Screen(renamed_csv(readings), day(40) + 1m, renamed_site())
   screen.expect_pair("UNKNOWN.", "! Watch SILENT 4.80")
   expect screen.after("").contains("Possibly stuck on one value: A2, B")
 }
 
 test "an older name's rows aren't used once a newer one has a reading, and u lists them" {
-  var screen = renamed_screen(creep(), [("A", 0, 157), ("A2", 152, 161)])
+  var screen =
+    Screen(renamed_csv(creep(), [("A", 0, 157), ("A2", 152, 161)]), day(40) + 1m, renamed_site())
   screen.expect_pair("NO.", "calm steady 0.48")
   expect screen.after("").contains("5 not used. movement.csv line 158: a newer name")
 
@@ -697,7 +625,11 @@ test "an older name's rows aren't used once a newer one has a reading, and u lis
 }
 
 test "a marker whose new name goes silent isn't kept calm by its old one" {
-  text = renamed_screen(creep(), [("A", 0, 161), ("A2", 152, 157)]).after("")
+  text = Screen(
+    renamed_csv(creep(), [("A", 0, 161), ("A2", 152, 157)]),
+    day(40) + 1m,
+    renamed_site(),
+  ).after("")
   expect text.contains("UNKNOWN. There's no recent speed from A2.") and text.contains("9 not used.")
   expect row(text, "A2").starts_with("A2 - SILENT")
 }
@@ -715,15 +647,14 @@ test "a failing slope gets no NO a day after an outage, though its prisms are re
     )
   }
 
-  var screen = pair_screen([], site)
-  screen.monitor.read_movement(movement_csv(rows))
-  screen.monitor.advance(day(40) + 1m)
+  var screen = Screen(movement_csv(rows), day(40) + 1m, site)
   screen.expect_pair("UNKNOWN. The readings are too new to judge at A, B.", "! Watch too new 7.68")
   expect screen.prose().contains("it only came back from an outage on 9 Feb 00:00.")
 }
 
 test "prisms that come back from an outage with their old zero show the acceleration" {
-  var screen = prism_screen(with_outage(failing_slope(every_hours: 1), day(36), day(39), false))
+  var screen =
+    screen_of(with_outage(failing_slope(every_hours: 1), day(36), day(39), false), prism_site())
   screen.expect_pair("YES.", "! Watch ACCELERATING")
 }
 
@@ -735,7 +666,7 @@ test "creep is too new after a long outage, until it has been measured again" {
   )
 
   var screen =
-    pair_screen(with_outage(creep(), day(40) + 1h * from, day(40) + 1h * to, each(false, true)))
+    screen_of(with_outage(creep(), day(40) + 1h * from, day(40) + 1h * to, each(false, true)))
   screen.expect_pair(answer, cells)
 }
 
@@ -745,23 +676,19 @@ test "rows from years ago don't stand in for the wait of a marker that's back" {
     position: creep()[at].position,
   })
 
-  var screen = pair_screen(with_outage(long_ago + creep(), day(-1), day(40) - 12h, true))
+  var screen = screen_of(with_outage(long_ago + creep(), day(-1), day(40) - 12h, true))
   screen.expect_pair("UNKNOWN.", "- too new 0.48")
 }
 
-// Both markers were read every so many hours, and go silent after two of those, or 12 at least.
-// Their warnings have been acknowledged.
-fn acknowledged_screen(hours: Int, position: fn(F64) -> F64) -> Screen {
+// Both markers are read every so many hours, and go silent after two of those, or 12 at least. They
+// show this level once their warnings have been acknowledged.
+fn expect_stuck_at(level: Str, hours: Int, position: fn(F64) -> F64) {
   var site = pair_site()
   site.rules.silent_after = NanoDuration.of(1h * max(2 * hours, 12))
-  readings = readings_every(hours, position)
-  var screen = prism_screen(readings, site)
-  for key in ["", "a", "n", "a"] { _ = screen.after(key) }
-  screen
-}
+  var screen = screen_of(readings_every(hours, position), site)
+  for key in ["a", "n", "a"] { _ = screen.after(key) }
 
-fn Screen.expect_stuck_at(edit self, level: Str) {
-  text = @after("")
+  text = screen.after("")
   expect text.contains("Possibly stuck on one value: A, B") and not text.contains("NO.")
   for marker in ["A", "B"] {
     expect row(text, marker).starts_with("{marker} {level} SILENT")
@@ -771,60 +698,50 @@ fn Screen.expect_stuck_at(edit self, level: Str) {
 test "an instrument whose last step is cut short is stuck at the level that it had" {
   (hours, speed, until, last_step, level) =
     each((6, 3.6, -5.0, 0.1, "Watch"), (24, 30.0, -7.0, 2.0, "Close"))
-  var screen = acknowledged_screen(hours, at => {
+  expect_stuck_at(level, hours, at => {
     2000.0 + speed * min(at, until) + if at > until { last_step } else { 0.0 }
   })
-
-  screen.expect_stuck_at(level)
 }
 
 test "an instrument that drops to zero is stuck at the level that it had" {
   (speed, level) = each((4.0, "Watch"), (30.0, "Close"))
-  var screen = acknowledged_screen(6, at => if at > -5.0 { 0.0 } else { 2000.0 + speed * at })
-  screen.expect_stuck_at(level)
+  expect_stuck_at(level, 6, at => if at > -5.0 { 0.0 } else { 2000.0 + speed * at })
 }
 
 test "a wire that snaps on a failing slope leaves its level lit" {
-  var screen =
-    acknowledged_screen(12, at => if at > -5.0 { 0.0 } else { failing_in(2.0, at + 5.0) })
-  screen.expect_stuck_at("Alert")
+  expect_stuck_at("Alert", 12, at => if at > -5.0 { 0.0 } else { failing_in(2.0, at + 5.0) })
 }
 
-// Creep, and then a rise that's so many days old and came six hours after rain. Both markers have
-// one reading that's out by `error`, so many hours ago.
-fn stormy_screen(age: Int, hours_ago: Int, error: Millimeters) -> Screen {
-  readings = readings_every(6, at => 100.0 + 0.48 * at + 2.0 * max(at + F64(age), 0.0).powi(2))
-  var screen = pair_screen(with_errors(readings, [(hours_ago / 6, error)]))
-  screen.monitor.read_rain("time,mm\n{day(40 - age) - 6h},25\n")
-  screen.monitor.advance(day(40) + 1m)
-  screen
+// It creeps, and then has a rise that's so many days old.
+fn creep_then_rise(age: Int) -> List<track.Reading> {
+  readings_every(6, at => 100.0 + 0.48 * at + 2.0 * max(at + F64(age), 0.0).powi(2))
 }
 
 test "one stray reading on creep doesn't turn a brief response to rain into a YES" {
   (age, cells) = each((1, "- rising 2.48 1 1 min"), (2, "! Watch rising 6.48 1 1 min"))
-  var screen =
-    stormy_screen(age, 6 * each(12..=28), Millimeters.units(each(300, -300, 1000, -1000)))
+  stray = (each(12..=28), Millimeters.units(each(300, -300, 1000, -1000)))
+  var screen = screen_of(with_errors(creep_then_rise(age), [stray]))
+  screen.receive_rain(day(40 - age) - 6h, 25)
   screen.expect_pair("TOO EARLY TO TELL.", cells)
   expect not screen.prose().contains("Projected failure")
 }
 
 test "a slope that fails in ten days is a YES, and so are prisms on one that fails in four" {
-  var plain = pair_screen(readings_every(6, at => failing_in(10.0, at)))
-  var prisms = prism_screen(readings_every(1, at => failing_in(4.0, at)))
+  var plain = screen_of(readings_every(6, at => failing_in(10.0, at)))
+  var prisms = screen_of(readings_every(1, at => failing_in(4.0, at)), prism_site())
   plain.expect_pair("YES.", "- ACCELERATING")
   prisms.expect_pair("YES.", "! Watch ACCELERATING")
 }
 
 test "a rise isn't said to begin at a stray reading that would have made it sustained" {
-  var screen = stormy_screen(1, 120, 0.3), sound = stormy_screen(1, 120, 0)
-  for text in [screen.prose(), sound.prose()] {
-    expect text.contains("A rise began on 8 Feb 12:00, around rain")
-  }
+  var screen = screen_of(with_errors(creep_then_rise(1), [(20, Millimeters.units(each(300, 0)))]))
+  screen.receive_rain(day(39) - 6h, 25)
+  expect screen.prose().contains("A rise began on 8 Feb 12:00, around rain")
 }
 
 test "a doesn't acknowledge a marker whose row was scrolled out of sight when it was typed" {
   markers = List.filled_by(9, at => Marker { name: "M{at}", east_m: 0.0, north_m: 0.0 })
-  var screen = pair_screen(failing_slope(), Site { ..pair_site(), markers })
+  var screen = screen_of(failing_slope(), Site { ..pair_site(), markers })
   text = screen.after("")
   visible = markers.count(
     marker => text.contains("{marker.name} ") and row(text, marker.name).contains("!")
@@ -837,7 +754,7 @@ test "a doesn't acknowledge a marker whose row was scrolled out of sight when it
 }
 
 test "nor one that was hidden by the list of unused rows" {
-  var screen = screen_on(day(36))
+  var screen = Screen(hill_csv(), day(36))
   screen.monitor.read_rain("time,inches\n")
   _ = screen.after("u")
   expect screen.after("ua").contains("2 to acknowledge")
@@ -847,13 +764,10 @@ test "nor one that was hidden by the list of unused rows" {
 test "a damaged reset row doesn't hide a slip at a marker whose name is the end of its own" {
   (slipped, reset) = each(("P1", "SP1"), ("Scarp 1", "Upper Scarp 1"), ("1", "11"), ("P1", "Q2"))
   earlier = copy creep()[..160]
-  var screen = pair_screen([], pair_site(slipped, reset))
-  screen.monitor.read_movement(
-    movement_csv([(slipped, earlier), (reset, earlier)])
-      + "{day(40) - 3h},{reset},0,reset,new wire\n{day(40)},{slipped},160,\n{day(40)},{reset},0.06,\n"
-  )
+  rows = movement_csv([(slipped, earlier), (reset, earlier)])
+    + "{day(40) - 3h},{reset},0,reset,new wire\n{day(40)},{slipped},160,\n{day(40)},{reset},0.06,\n"
 
-  screen.monitor.advance(day(40) + 1m)
+  var screen = Screen(rows, day(40) + 1m, pair_site(slipped, reset))
   text = screen.prose()
   expect text.contains("TOO EARLY TO TELL.") and text.contains("1 not used.")
   expect text.contains(" {slipped} ! Close rising 60.48 ")
@@ -871,7 +785,7 @@ test "gentle acceleration is steady, and a longer sustained_after finds it at an
   var site = pair_site()
   site.rules.sustained_after = NanoDuration.of(1h * hours)
   site.rules.noise_mm_per_day = MmPerDay.units(noise)
-  var screen = prism_screen(readings, site)
+  var screen = screen_of(readings, site)
   screen.expect_pair(answer, cells)
 }
 
@@ -888,6 +802,6 @@ test "on slow ground, a lower noise_mm_per_day finds gentle acceleration too" {
     (Kind { ..prism, sustained_after: NanoDuration.of(168h) }, "TOO EARLY TO TELL."),
   )
 
-  var screen = prism_screen(readings, prism_site(kind))
+  var screen = screen_of(readings, prism_site(kind))
   screen.expect_pair(answer, "! Watch")
 }
