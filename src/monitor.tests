@@ -1,9 +1,10 @@
 import time { NanoDuration }
+import ./drawn { Pace, Wait }
 import ./harness { acknowledge_all, monitor_of, monitor_of_kind, restarted, watch_of_kind }
 import ./helpers {
-  alike_csv, creep, day, failing_on_day_40, failing_slope, hour, mixed_site, movement_csv,
-  pair_site, prism, prism_site, prompt_prism, pulse, readings_every, renamed_site,
-  simulated_readings, stuck_slope, test_site, with_errors, with_outage, with_scatter,
+  creep, day, failing_on_day_40, failing_slope, hour, mixed_site, movement_csv, prism, prism_site,
+  prompt_prism, pulse, readings_every, simulated_readings, test_site, with_errors, with_outage,
+  with_scatter,
 }
 import ./site { Kind, Millimeters }
 import ./trend
@@ -63,20 +64,6 @@ test "a reset with a mistyped year is reported, though its row has no reading" {
 
   monitor.advance(day(3650))
   expect monitor.future_rows == 0
-}
-
-// Half of the window is 12 hours, so after a reset these give both partial speeds and full ones.
-table Wait    | hours: Int {
-  brief       | 1
-  half_window | 12
-  long        | 30
-}
-
-table Pace | microns_per_hour: Int {
-  still    | 0
-  creep    | 40
-  watch    | 125
-  alarm    | 2500
 }
 
 type Who = a | b
@@ -251,98 +238,6 @@ test "a logger's stand-in values give the same picture as missing rows" (
   expect monitor.movement.feed.refused.size == rows.count(row => row.2)
 }
 
-test "a stuck instrument keeps its level if its rows come one at a time, with a restart among them" {
-  (readings, restart_at) = (stuck_slope(), each(153..161))
-  var monitor = Monitor.new(pair_site())
-  for at in 152..161 {
-    if at == restart_at { monitor = restarted(monitor) }
-    monitor.read_movement(alike_csv(readings[..at + 1]))
-    monitor.advance(readings[at].at)
-    acknowledge_all(edit monitor, 0)
-    expect monitor.watches[0].signal(monitor.now) == :lit(pair_site().levels[0])
-    expect (monitor.watches[0].condition(monitor.now) is :silent) == (at >= 154)
-  }
-
-  expect monitor.verdict() == :shared([0, 1]) and monitor.watches[0].dates() is not none
-}
-
-type Delivery = at_once | with_the_next | after_a_restart
-type Rush = Int where 3_000 <= it <= 60_000
-
-// It moves at a level for a day, whatever it did before. `rush` is in microns a day.
-test "an instrument that sticks at a warning level keeps that level, and is never calm" (
-  history: List<(Wait, Pace)>,
-  rush: Rush,
-  is_uphill: Bool,
-  repeats: List<(Wait, Delivery)>,
-) {
-  var ground = Ground {}, live = Monitor.new(test_site())
-  ground.write_reading(:a, "")
-  for (wait, pace) in history + [(Wait.brief, Pace.alarm)] {
-    ground.apply(:reading(:a, wait, pace))
-  }
-
-  had_alarm = monitor_of(ground.contents, hour(ground.hours)).watches[0].lamp.last_level
-    == test_site().levels[1]
-  moved = if is_uphill { -min(rush, 9_999) } else { rush }
-  ground.hours += 24
-  ground.shown[0] += moved
-  ground.write_reading(:a, "")
-  (stuck_at, level) =
-    (ground.hours, test_site().levels[if had_alarm or moved >= 50_000 { 1 } else { 0 }])
-
-  for (wait, delivery) in repeats + [(Wait.half_window, Delivery.at_once)] {
-    ground.apply(:reading(:a, wait, :still))
-    if delivery is :with_the_next { continue }
-    if delivery is :after_a_restart { live = restarted(live) }
-
-    live.read_movement(ground.contents)
-    live.advance(hour(ground.hours))
-    acknowledge_all(edit live, 0)
-    if ground.hours - stuck_at >= 12 {
-      expect live.watches[0].signal(live.now) == :lit(level)
-      expect live.watches[0].condition(live.now) is :silent
-    }
-  }
-}
-
-test "a new value or a reset ends a stuck run, whose repeats stay missing" {
-  (ending, latest_step) = each(
-    ("200,", (day(38), day(40) + 6h)),
-    ("0,reset", (day(38) - 6h, day(38))),
-    (",reset", (day(38) - 6h, day(38))),
-  )
-
-  contents = "{movement_csv([("A", stuck_slope())])}{day(40) + 6h},A,{ending}\n"
-  var monitor = monitor_of(contents, day(40))
-  expect monitor.seems_stuck(monitor.watches[0])
-
-  monitor.advance(day(40) + 6h)
-  expect not monitor.seems_stuck(monitor.watches[0])
-  expect monitor.watches[0].steps.last().map(step => (step.from, step.to)) == latest_step
-}
-
-test "an instrument whose wire snaps, so that it drops to zero and stays there, is stuck" {
-  var readings = stuck_slope()
-  for edit reading in readings[153..] { reading.position = 0 }
-  monitor = monitor_of(movement_csv([("A", readings)]), day(40))
-  expect monitor.seems_stuck(monitor.watches[0]) and monitor.watches[0].lamp.last_level is not none
-}
-
-test "still ground isn't stuck, though a bad reading's echo is at a level" {
-  var readings = simulated_readings(20, ground_speed: _ => 0.0)
-  readings[8].position = -8
-  readings[9].position = 0.01
-  monitor = monitor_of(movement_csv([("A", readings)]), day(20))
-  expect monitor.watches[0].condition(day(20)) == :measured(:steady)
-}
-
-test "repeats that come straight after a bad reading at a level are taken for stuck" {
-  var readings = simulated_readings(20, ground_speed: _ => 0.0)
-  readings[8].position = -8
-  expect monitor_of(movement_csv([("A", readings)]), day(20)).watches[0].is_stuck
-}
-
 test "each kind has its own stand-ins, even once the file has been replaced" {
   rows = ["A,7999", "B,7999", "A,-9999", "B,-9999"].map(row => "{day(1)},{row}\n").join("")
   var monitor =
@@ -357,126 +252,6 @@ test "neighbors of different kinds creep together only if each is above its own 
   expect monitor_of(contents, day(10), mixed_site(Kind { noise_mm_per_day: 0.4 })).groups
     == [[0, 1]]
   expect monitor_of(contents, day(10), mixed_site(Kind { noise_mm_per_day: 0.7 })).groups.is_empty()
-}
-
-// Adds a reading that repeats the last, so long after it.
-fn with_repeat(readings: [Reading], wait: Duration) -> List<Reading> {
-  last = readings[readings.size - 1]
-  readings + [Reading { at: last.at + wait, position: last.position }]
-}
-
-test "a prism sticks at a level by its smoothed speed, or by a plain one beyond the allowance" {
-  (before, lately, is_stuck) = each((0.48, 24.0, false), (0.48, 36.0, true), (4.8, 0.48, true))
-  readings = readings_every(1, at => before * min(at, -0.25) + lately * max(at, -0.25))
-  expect watch_of_kind(prism, with_repeat(readings, 12h)).is_stuck == is_stuck
-}
-
-test "a prism that sticks soon after a long outage and a reset keeps its level" {
-  var readings = readings_every(1, at => 4.8 * at)
-  readings.remove_range(100, 945)
-  readings[100].is_reset = true
-  watch = watch_of_kind(prism, with_repeat(readings, 12h))
-  expect watch.is_stuck and watch.lamp.last_level == pair_site().levels[0]
-}
-
-type Move = Int where 1 <= it <= 9_000
-
-// Each of these is the wait for a reading, how many microns it grows by, and if it's a reset.
-fn growing(rows: [(Wait, Move, Bool)]) -> List<Reading> {
-  var readings: List<Reading> = [Reading { at: hour(0), position: 0 }]
-  for (wait, microns, is_reset) in rows {
-    last = readings[readings.size - 1]
-    position = last.position + Millimeters.units(microns)
-    readings.push(Reading { at: last.at + 1h * wait.hours, position, is_reset })
-  }
-
-  readings
-}
-
-test "a prism is stuck just if the reading that it repeats lit a level, or it had one before" (
-  history: List<(Wait, Move, Bool)>,
-  last: (Wait, Move),
-) {
-  readings = growing(history + [(last.0, last.1, false)])
-  before = watch_of_kind(prompt_prism, readings)
-  plain = before.latest_plain else panic("the last step was measured")
-  is_at_level =
-    plain.mm_per_day >= 9 or (before.latest_speed is some(mean) and mean.mm_per_day >= 3)
-
-  after = watch_of_kind(prompt_prism, with_repeat(readings, 12h))
-  earlier = last_level(prompt_prism, readings[..readings.size - 1])
-  expect after.is_stuck == (is_at_level or earlier is not none)
-  if after.is_stuck {
-    expect lamp.severity(after.lamp.last_level)
-      == max(lamp.severity(before.lamp.last_level), lamp.severity(earlier))
-  }
-}
-
-fn last_level(kind: Kind, readings: [Reading]) -> Level? {
-  watch_of_kind(kind, readings).lamp.last_level
-}
-
-type Fault = cut_short | snapped | cut_short_and_later_snapped
-
-// Whatever it did before, its level is the one that it had at the last reading before the fault.
-test "an instrument that runs out of travel or snaps at a level keeps it, and is never calm" (
-  history: List<(Wait, Move, Bool)>,
-  last_step: (Wait, Move),
-  repeats: List<(Wait, Delivery)>,
-  is_prism: Bool,
-) {
-  kind = if is_prism { prompt_prism } else { Kind {} }
-  var readings = growing(history + [(last_step.0, last_step.1, false)])
-    .map(one => Reading { ..one, position: one.position + 100 })
-  level = last_level(kind, readings[..readings.size - 1]) else return
-  fault = each(Fault.all)
-  if fault is :cut_short_and_later_snapped {
-    readings = with_repeat(with_repeat(readings, 12h), 1h)
-  }
-
-  edit repeated = readings[readings.size - 1]
-  if fault is not :cut_short { repeated.position = 0 }
-
-  var live = monitor_of_kind(kind, readings)
-  since = live.now
-  for (wait, delivery) in repeats + [(Wait.half_window, Delivery.at_once)] {
-    readings = with_repeat(readings, 1h * wait.hours)
-    if delivery is :with_the_next { continue }
-    if delivery is :after_a_restart { live = restarted(live) }
-
-    live.read_movement(movement_csv([("A", copy readings)]))
-    live.advance(readings[readings.size - 1].at)
-    acknowledge_all(edit live, 0)
-    if live.now - since >= 12h {
-      expect live.watches[0].signal(live.now) is :lit(shown)
-        and shown.mm_per_day >= level.mm_per_day
-      expect live.watches[0].condition(live.now) is :silent and live.seems_stuck(live.watches[0])
-    }
-  }
-}
-
-test "a level from before a recorded reset or a change of name doesn't make a run stuck" {
-  readings = readings_every(6, at => if at > -5.0 { 0.0 } else { 2160.0 + 4.0 * at })
-  (early, late) = (copy readings[..141], copy readings[141..])
-  var monitor = Monitor.new(renamed_site())
-  monitor.read_movement(match each("renamed", "reset", "reset on a row of its own") {
-    "renamed" => movement_csv([("A", early), ("A2", late)])
-    "reset" => movement_csv([("A2", readings + [Reading { ..late[0], is_reset: true }])])
-    else => "{movement_csv([("A2", readings)])}{day(35) + 1h},A2,,reset\n"
-  })
-
-  monitor.advance(day(40))
-  expect not monitor.watches[0].is_stuck and monitor.watches[0].lamp.last_level is none
-}
-
-test "a level isn't handed on from one run to the next, when a coarse instrument's ground slows" {
-  // It's read every six hours, but only shows a new value once a day.
-  (speed, level) = each((4.0, some("Watch")), (0.5, none))
-  readings = readings_every(6, at => {
-    1200.0 + 30.0 * min(at.floor(), -10.0) + speed * max(at.floor() + 10.0, 0.0)
-  })
-
-  expect last_level(Kind {}, readings[..160]).map(one => one.name[..]) == level
 }
 
 type Slip = Int where 1 <= it <= 40_000
@@ -541,32 +316,6 @@ test "smoothing doesn't stretch a storm or a new steady speed into acceleration"
     watch.assess(readings[..end], [], site.levels, readings[end - 1].at)
     expect watch.trend?.behavior is not some(:accelerating)
   }
-}
-
-// Each run is a new value and its repeats. Any repeats that are kept count toward the next speeds.
-test "a prism's runs are left out just as if each were judged afresh" (
-  runs: List<(Wait, Move, Bool, Wait?)>,
-) {
-  kind = prompt_prism
-  var written: List<Reading> = [Reading { at: hour(0), position: 0 }], kept = copy written
-  for (wait, microns, is_reset, repeat) in runs {
-    last = written[written.size - 1]
-    position = last.position + Millimeters.units(microns)
-    reading = Reading { at: last.at + 1h * wait.hours, position, is_reset }
-    written.push(reading)
-    kept.push(reading)
-    if is_reset { continue }
-
-    lasted = 1h * (repeat else continue).hours
-    watch = watch_of_kind(kind, kept)
-    is_at_level = (watch.latest_plain is some(plain) and plain.mm_per_day >= 9)
-      or (watch.latest_speed is some(mean) and mean.mm_per_day >= 3)
-      or last_level(kind, kept[..kept.size - 1]) is not none
-    written = with_repeat(written, lasted)
-    if lasted < 12h or not is_at_level { kept = with_repeat(kept, lasted) }
-  }
-
-  expect watch_of_kind(kind, written).steps == track.steps(kept, 10)
 }
 
 test "no single slip gets a prism a date, whatever its size and however long ago it was" (

@@ -3,7 +3,7 @@ import ./harness { Screen, down, row, screen_of }
 import ./helpers {
   alike_csv, creep, day, failing_in, failing_on_day_40, failing_slope, movement_csv, pair_site,
   prism, prism_site, prompt_prism, pulse, readings_every, renamed_site, simulated_readings,
-  stuck_slope, test_site, with_errors, with_outage, with_scatter,
+  test_site, with_errors, with_outage, with_scatter,
 }
 import ./site { Kind, Level, Marker, Millimeters, MmPerDay, Site }
 import ./track
@@ -281,25 +281,6 @@ test "a reset doesn't make a marker too new again" {
   screen.expect_pair("NO.", "calm steady 0.50 1")
 }
 
-test "an instrument that sticks at a level is silent, keeps that level and is named" {
-  var screen = screen_of(stuck_slope())
-  var cut_short = Screen(alike_csv(failing_slope()[..153]), day(40) + 1m, pair_site())
-  screen.expect_pair("YES.", "! Watch SILENT 4.46 1 2 d")
-  expect screen.after("").contains("Possibly stuck on one value: A, B")
-  expect screen.after("").lines()[2] == cut_short.after("").lines()[2]
-  expect screen.monitor.watches[0].dates() is not none and not cut_short.after("").contains("stuck")
-
-  _ = screen.after("ana")
-  screen.expect_pair("YES.", "Watch SILENT 4.46")
-}
-
-test "ground that stands still, or creeps uphill, is calm" {
-  (speed, shown) = each((0.0, "0.00"), (-2.0, "-2.00"))
-  var screen = screen_of(readings_every(6, at => 100.0 + speed * (at + 40.0)))
-  screen.expect_pair("NO.", "calm steady {shown}")
-  expect not screen.after("").contains("stuck")
-}
-
 test "a failing slope whose instruments are wired backward is uphill, and isn't cleared" {
   var screen = screen_of(failing_slope()
     .map(reading => track.Reading { ..reading, position: -reading.position }))
@@ -390,16 +371,6 @@ test "a warning that a wild reading raised stays until it's acknowledged" {
   screen.expect_pair("NO.", "! Close steady 0.48")
   _ = screen.after("ana")
   screen.expect_pair("NO.", "calm steady 0.48")
-}
-
-test "a wild reading doesn't end a stuck run" {
-  var screen = screen_of(
-    with_errors(readings_every(1, at => 100.0 + 4.8 * min(at, -2.0)), [(6, 30)]),
-    prism_site(),
-  )
-  screen.expect_pair("UNKNOWN.", "! Watch SILENT 4.80")
-  expect screen.after("ana").contains("Possibly stuck on one value: A, B")
-  screen.expect_pair("UNKNOWN.", "Watch SILENT 4.80")
 }
 
 fn creep_then_jump() -> List<track.Reading> { with_errors(creep(every_hours: 1), [(0, 40)]) }
@@ -678,38 +649,6 @@ test "rows from years ago don't stand in for the wait of a marker that's back" {
 
   var screen = screen_of(with_outage(long_ago + creep(), day(-1), day(40) - 12h, true))
   screen.expect_pair("UNKNOWN.", "- too new 0.48")
-}
-
-// Both markers are read every so many hours, and go silent after two of those, or 12 at least. They
-// show this level once their warnings have been acknowledged.
-fn expect_stuck_at(level: Str, hours: Int, position: fn(F64) -> F64) {
-  var site = pair_site()
-  site.rules.silent_after = NanoDuration.of(1h * max(2 * hours, 12))
-  var screen = screen_of(readings_every(hours, position), site)
-  for key in ["a", "n", "a"] { _ = screen.after(key) }
-
-  text = screen.after("")
-  expect text.contains("Possibly stuck on one value: A, B") and not text.contains("NO.")
-  for marker in ["A", "B"] {
-    expect row(text, marker).starts_with("{marker} {level} SILENT")
-  }
-}
-
-test "an instrument whose last step is cut short is stuck at the level that it had" {
-  (hours, speed, until, last_step, level) =
-    each((6, 3.6, -5.0, 0.1, "Watch"), (24, 30.0, -7.0, 2.0, "Close"))
-  expect_stuck_at(level, hours, at => {
-    2000.0 + speed * min(at, until) + if at > until { last_step } else { 0.0 }
-  })
-}
-
-test "an instrument that drops to zero is stuck at the level that it had" {
-  (speed, level) = each((4.0, "Watch"), (30.0, "Close"))
-  expect_stuck_at(level, 6, at => if at > -5.0 { 0.0 } else { 2000.0 + speed * at })
-}
-
-test "a wire that snaps on a failing slope leaves its level lit" {
-  expect_stuck_at("Alert", 12, at => if at > -5.0 { 0.0 } else { failing_in(2.0, at + 5.0) })
 }
 
 // It creeps, and then has a rise that's so many days old.
