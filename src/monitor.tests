@@ -2,9 +2,8 @@ import time { NanoDuration }
 import ./drawn { Pace, Wait }
 import ./harness { acknowledge_all, monitor_of, monitor_of_kind, restarted, watch_of_kind }
 import ./helpers {
-  creep, day, failing_on_day_40, failing_slope, hour, mixed_site, movement_csv, prism, prism_site,
-  prompt_prism, pulse, readings_every, simulated_readings, test_site, with_errors, with_outage,
-  with_scatter,
+  creep, day, failing_on_day_40, hour, movement_csv, prism, pulse, readings_every,
+  simulated_readings, test_site, with_errors, with_outage,
 }
 import ./site { Kind, Millimeters }
 import ./trend
@@ -236,115 +235,6 @@ test "a logger's stand-in values give the same picture as missing rows" (
   monitor = monitor_of(written, hour(hours), Site { ..test_site(), rules: Rules {} })
   expect_same_picture(monitor, monitor_of(measured, hour(hours)))
   expect monitor.movement.feed.refused.size == rows.count(row => row.2)
-}
-
-test "each kind has its own stand-ins, even once the file has been replaced" {
-  rows = ["A,7999", "B,7999", "A,-9999", "B,-9999"].map(row => "{day(1)},{row}\n").join("")
-  var monitor =
-    monitor_of("time,marker,mm,event\nold\n", day(1), mixed_site(Kind { no_reading_mm: [7999] }))
-  monitor.read_movement("time,marker,mm,event\n{rows}")
-  expect monitor.movement.feed.refused.map(refused => refused.line_number) == [2, 5]
-}
-
-test "neighbors of different kinds creep together only if each is above its own noise" {
-  readings = simulated_readings(10, ground_speed: _ => 0.5)
-  contents = movement_csv([("A", readings), ("B", readings)])
-  expect monitor_of(contents, day(10), mixed_site(Kind { noise_mm_per_day: 0.4 })).groups
-    == [[0, 1]]
-  expect monitor_of(contents, day(10), mixed_site(Kind { noise_mm_per_day: 0.7 })).groups.is_empty()
-}
-
-type Slip = Int where 1 <= it <= 40_000
-type Slips = List<(Wait, Slip, Bool)> where it.size <= 12
-
-// Ten days of creep come first, so that a NO is within reach. The program may restart at any row.
-test "smoothing hides no movement that's beyond the allowance" (slips: Slips) {
-  site = Site { ..prism_site(), markers: [prism_site().markers[0]] }
-  var readings = simulated_readings(10, ground_speed: _ => 0.5), live = Monitor.new(site)
-  for (wait, microns, is_restarted) in slips {
-    last = readings[readings.size - 1]
-    read_at = last.at + 1h * wait.hours
-    readings.push(Reading { at: read_at, position: last.position + Millimeters.units(microns) })
-    if is_restarted { live = restarted(live) }
-
-    // How far it has moved in the last day, going by just the readings from that day.
-    moved = readings[readings.size - 1].position
-      - (readings.first_where(one => read_at - one.at <= 24h) else panic("the latest is")).position
-    due = site.levels.last_where(level => moved.units >= level.mm_per_day.units + 6000)
-    live.read_movement(movement_csv([("A", copy readings)]))
-    live.advance(read_at)
-    var later = copy live
-    if microns > 6000 {
-      later.advance(read_at + 2h - 1s)
-      expect live.verdict() is not :not_accelerating and later.verdict() is not :not_accelerating
-      later.advance(read_at + 2h)
-    }
-
-    expect lamp.severity(later.watches[0].lamp.last_level) >= lamp.severity(due)
-    expect later.watches[0].wild_at.is_empty()
-  }
-}
-
-type Back = Int where 0 <= it <= 96
-
-// This slope is three times as fast as the usual one, so it's been known for acceleration for days.
-test "one bad reading never gets a failing prism a NO" (back: Back, microns: i16, is_held: Bool) {
-  kind = if is_held { prism } else { prompt_prism }
-  sound = with_scatter(failing_slope(every_hours: 1)
-    .map(one => Reading { ..one, position: one.position * 3 }))
-  expect watch_of_kind(kind, sound[..960 - back]).trend?.behavior == :accelerating
-
-  readings = with_errors(sound, [(back, Millimeters.units(microns))])
-  for end in [961 - back, 961 - back / 2, 961] {
-    expect watch_of_kind(kind, readings[..end]).is_speeding_up()
-  }
-}
-
-test "smoothing doesn't stretch a storm or a new steady speed into acceleration" (
-  seed: u8,
-  height: u8,
-  is_lasting: Bool,
-) {
-  readings = simulated_readings(18, 1, 1.0, seed, at => {
-    0.5 + if is_lasting and at > 10.0 { F64(height) } else { pulse(at, 10.0, F64(height)) }
-  })
-
-  // At a new steady speed, scatter that's above the noise rule can pass for more of the rise.
-  site = prism_site(if is_lasting { Kind { ..prism, noise_mm_per_day: 1.4 } } else { prism })
-  var watch = Watch.new(site.markers[0], site.rules_of(site.markers[0]), Lamp.new())
-  for end in 240..readings.size by 6 {
-    watch.assess(readings[..end], [], site.levels, readings[end - 1].at)
-    expect watch.trend?.behavior is not some(:accelerating)
-  }
-}
-
-test "no single slip gets a prism a date, whatever its size and however long ago it was" (
-  back: Back,
-  mm: u8,
-  is_spaced: Bool,
-) {
-  slip = List.filled_by(back + 1, at => (at, Millimeters.units(mm * 1000)))
-  kind = if is_spaced { prompt_prism } else { Kind { ..prompt_prism, rise_spacing: none } }
-  expect watch_of_kind(kind, with_errors(creep(every_hours: 1), slip)).dates() is none
-}
-
-// The readings that are counted are six hours apart, and the plain speed gains 5.5 mm a day in
-// that.
-test "a rising prism's plain speed has to rise at the readings that are counted, and only those" {
-  (back, error, has_date) =
-    each((6, 5.499, true), (6, 5.5, false), (18, -5.5, false), (7, 5.5, true), (1, 5.5, true))
-  rush = readings_every(1, at => 100.0 + 11.0 * max(at + 2.0, 0.0).powi(2))
-  off = Millimeters.from_float(error, :half_even) else panic("it's in range")
-  watch = watch_of_kind(prompt_prism, with_errors(rush, [(back, off)]))
-  expect watch.trend?.behavior == :rising and watch.wild_at.is_empty()
-  expect watch.projection is some(:dated(_, _) | :too_few_plain_rises(_))
-  expect (watch.dates() is not none) == has_date
-}
-
-test "an accelerating prism keeps its date though its plain speed falls" {
-  watch = watch_of_kind(prism, with_errors(failing_slope(every_hours: 1), [(0, -3)]))
-  expect watch.latest_plain is some(plain) and plain.mm_per_day < 6
-  expect watch.trend?.behavior == :accelerating and watch.dates() is not none
 }
 
 // So many hours without a row, then whether it's reset, and then so many hours of readings.

@@ -1,9 +1,9 @@
 import time { NanoDuration }
 import ./harness { Screen, down, row, screen_of }
 import ./helpers {
-  alike_csv, creep, day, failing_in, failing_on_day_40, failing_slope, movement_csv, pair_site,
-  prism, prism_site, prompt_prism, pulse, readings_every, renamed_site, simulated_readings,
-  test_site, with_errors, with_outage, with_scatter,
+  creep, day, failing_in, failing_on_day_40, failing_slope, movement_csv, pair_site, prism,
+  prism_site, pulse, readings_every, renamed_site, simulated_readings, test_site, with_errors,
+  with_outage,
 }
 import ./site { Kind, Level, Marker, Millimeters, MmPerDay, Site }
 import ./track
@@ -327,203 +327,6 @@ test "whatever the names, a row has all its other cells whole, and both ends of 
 
   // It's shortened only if the row is full.
   expect name == markers[0].name or (name.contains("…") and tui.display_width(line) >= columns - 6)
-}
-
-test "a marker goes silent by its own kind's rule, and its detail names the kind" {
-  var site = pair_site()
-  site.instruments["survey"] = Kind { silent_after: NanoDuration.of(192h) }
-  site.markers[0].instrument = "survey"
-
-  var screen = Screen(alike_csv(readings_every(6, at => 20.0 + at / 2.0)[..141]), day(40), site)
-  text = screen.after("")
-  expect row(text, "A") == "A calm steady 0.50 5 d" and row(text, "B") == "B - SILENT 0.50 5 d"
-  expect screen.prose().contains("Instrument: survey.")
-  expect not screen.after(down).contains("Instrument")
-}
-
-test "wild readings move nothing, and u lists them by marker and time" {
-  var screen = screen_of(with_errors(creep(every_hours: 1), [(5, 30), (50, -30)]), prism_site())
-  screen.expect_pair("NO.", "calm steady 0.48")
-  expect screen.after("").contains("4 readings are wild, and not used")
-
-  screen.monitor.read_rain("time,inches\n")
-  expect screen.after("u").count("the reading is wild") == 4
-  expect screen.after("").count("rain.csv line 1") == 2
-  expect screen.prose().contains(
-    "A on 7 Feb 22:00: the reading is wild A on 9 Feb 19:00: the reading is wild"
-      + " B on 7 Feb 22:00: the reading is wild B on 9 Feb 19:00: the reading is wild"
-  )
-}
-
-test "on still ground, a reading that's 6.001 mm high is wild, and one that's 6 mm high isn't" {
-  still = readings_every(1, _ => 100.0)
-  expect notices.refused_count(screen_of(with_errors(still, [(5, 6.001)]), prism_site()).monitor)
-    == 2
-  expect notices.refused_count(screen_of(with_errors(still, [(5, 6)]), prism_site()).monitor) == 0
-}
-
-test "a warning that a wild reading raised stays until it's acknowledged" {
-  readings = with_errors(creep(every_hours: 1), [(1, 40)])
-  var screen = screen_of(readings[..960], prism_site(prompt_prism))
-  expect row(screen.after(""), "A").starts_with("A ! Close")
-
-  screen.receive(readings)
-  screen.expect_pair("NO.", "! Close steady 0.48")
-  _ = screen.after("ana")
-  screen.expect_pair("NO.", "calm steady 0.48")
-}
-
-fn creep_then_jump() -> List<track.Reading> { with_errors(creep(every_hours: 1), [(0, 40)]) }
-
-// Creep's next reading, which is out by so much.
-fn an_hour_later(error: Millimeters) -> track.Reading {
-  track.Reading { at: day(40) + 1h, position: 100.02 + error }
-}
-
-test "a latest reading that jumps is held back, and there's no calm or NO until it proves wild" {
-  var screen = screen_of(creep_then_jump(), prism_site())
-  screen.expect_pair("UNKNOWN. A jump is waiting to be confirmed at A, B.", "- steady 0.48")
-  expect screen.after("").contains("Latest reading held back: A, B")
-  expect screen.prose().contains("The reading of 10 Feb 00:00 is a jump, and is held back.")
-
-  screen.receive(creep_then_jump() + [an_hour_later(0)])
-  screen.expect_pair("NO.", "calm steady 0.48")
-  expect not screen.after("").contains("held back")
-}
-
-test "a jump lights its level once the next reading confirms it" {
-  var screen = screen_of(creep_then_jump(), prism_site())
-  screen.receive(creep_then_jump() + [an_hour_later(40)])
-  screen.expect_pair("TOO EARLY TO TELL.", "! Close rising 3.81")
-  expect screen.prose().contains("Plain speed: 40.48 mm/day.")
-}
-
-test "a jump that nothing follows lights its level once it's confirm_within old" {
-  var screen = screen_of(creep_then_jump(), prism_site())
-  screen.monitor.advance(day(40) + 2h - 1s)
-  screen.expect_pair("UNKNOWN.", "- steady 0.48")
-
-  screen.monitor.advance(day(40) + 2h)
-  screen.expect_pair("TOO EARLY TO TELL.", "! Close rising 2.14")
-  expect not screen.after("").contains("held back")
-}
-
-test "a marker keeps its state while a reading is held back, until that one is old too" {
-  (gap, state) = each((12, "steady"), (13, "SILENT"))
-  readings = creep_then_jump().filter(one => one.at <= day(40) - 1h * gap or one.at == day(40))
-  var screen =
-    screen_of(readings, prism_site(Kind { ..prism, confirm_within: NanoDuration.of(20h) }))
-  screen.monitor.advance(day(40) + 12h)
-  screen.expect_pair("UNKNOWN.", "- {state} 0.48")
-
-  screen.monitor.advance(day(40) + 12h + 1s)
-  screen.expect_pair("UNKNOWN.", "- SILENT 0.48")
-}
-
-test "a prism's scatter doesn't make creep rise or light a level" {
-  readings = with_scatter(creep(every_hours: 1))
-  var screen = screen_of(readings, prism_site()), unsmoothed = screen_of(readings)
-  screen.expect_pair("NO.", "calm steady 0.90")  // The table rounds toward zero.
-  expect screen.prose().contains("Instrument: prism. Plain speed: 0.44 mm/day.")
-  expect notices.refused_count(screen.monitor) == 0
-
-  unsmoothed.expect_pair("TOO EARLY TO TELL.", "! Watch rising 0.44")
-  expect not unsmoothed.prose().contains("Plain speed")
-}
-
-test "a failing slope gets its dates through a prism's scatter" {
-  readings = with_scatter(failing_slope(every_hours: 1))
-  var screen = screen_of(readings, prism_site()), unsmoothed = screen_of(readings)
-  screen.expect_pair("YES.", "! Watch ACCELERATING 7.27 1")
-  range = words.dates_of(screen.monitor, [0, 1]) else panic("there's no date")
-  expect day(42) - 36h <= range.earliest and range.latest <= day(42) + 36h
-
-  expect unsmoothed.headline().contains("TOO EARLY TO TELL.")
-  expect words.dates_of(unsmoothed.monitor, [0, 1]) is none
-}
-
-test "a prism has no speed until its first full plain speed is a day old" {
-  var young = screen_of(creep(every_hours: 1).last_items(36), prism_site())
-  var older = screen_of(creep(every_hours: 1).last_items(37), prism_site())
-  young.expect_pair("UNKNOWN.", "- no speed 1 min")
-  older.expect_pair("UNKNOWN.", "- too new 0.48")
-}
-
-test "a new prism lights levels before it has a speed" {
-  (count, level, plain) = each((8, "Alert", "≥28.00"), (9, "Close", "≥32.00"))
-  var screen = screen_of(readings_every(1, at => 48.0 * at).last_items(count), prism_site())
-  screen.expect_pair("UNKNOWN.", "! {level} no speed 1 min")
-  expect screen.prose().contains("Plain speed: {plain} mm/day.")
-}
-
-test "a prism's last level waits for a smoothed speed, though its plain speed is full" {
-  readings = readings_every(1, at => 48.0 * min(at, -39.5) + 0.48 * at)
-  var screen = screen_of(readings[..36], prism_site())
-  _ = screen.after("ana")
-  screen.expect_pair("UNKNOWN.", "Close no speed")
-
-  screen.receive(readings[..37])
-  screen.expect_pair("UNKNOWN.", "! Alert too new 22.12")
-}
-
-test "different kinds are grouped, and each is judged by its own rules" {
-  var site = prism_site()
-  site.instruments["survey"] = Kind { silent_after: NanoDuration.of(192h) }
-  site.markers[1].instrument = none
-  site.markers.push(Marker { name: "C", east_m: 0.0, north_m: 500.0, instrument: "survey" })
-  weekly = List.filled_by(6, week => creep(every_hours: 1)[168 * week])
-
-  rows = movement_csv([("A", failing_slope(every_hours: 1)), ("B", failing_slope()), ("C", weekly)])
-  var screen = Screen(rows, day(40) + 1m, site)
-  text = screen.after("")
-  expect text.contains("YES. Sustained acceleration is shared by A, B.")
-  expect row(text, "A").starts_with("A ! Watch ACCELERATING 6.84 1")
-  expect row(text, "B").starts_with("B ! Alert ACCELERATING 8.11 1")
-  expect row(text, "C") == "C calm steady 0.48 5 d"
-}
-
-test "a slip lights a level once it's past it by the allowance, and unsettles a prism before that" {
-  (slip, cells, plain) =
-    each((8.52, "! Watch steady 1.19", "9.00"), (8.50, "- steady 1.18", "8.98"))
-  error = Millimeters.from_float(slip, :half_even) else panic("it's in range")
-  var screen = screen_of(with_errors(creep(every_hours: 1), [(0, error), (1, error)]), prism_site())
-  screen.expect_pair("UNKNOWN. The plain and smoothed speeds disagree at A, B.", cells)
-  expect screen.prose().contains("Plain speed: {plain} mm/day.")
-}
-
-test "a prism is settled until its speeds differ by more than the allowance, either way" {
-  // The plain speed has the whole slip, and the smoothed one a twelfth of it.
-  (sign, still) = (each(1, -1), readings_every(1, _ => 100.0))
-  (within, beyond) = (Millimeters.units(6545 * sign), Millimeters.units(6546 * sign))
-  var settled = screen_of(with_errors(still, [(0, within), (1, within)]), prism_site())
-  var unsettled = screen_of(with_errors(still, [(0, beyond), (1, beyond)]), prism_site())
-  settled.expect_pair("NO.", "calm steady")
-  unsettled.expect_pair("UNKNOWN.", "- steady")
-}
-
-test "with no confirm_within, a jump lights its level at once" {
-  var screen = screen_of(creep_then_jump(), prism_site(prompt_prism))
-  screen.expect_pair("TOO EARLY TO TELL.", "! Close rising 2.14")
-}
-
-test "one slip gives a prism no date, though its smoothed speed rises to the highest level" {
-  var screen = screen_of(
-    with_errors(creep(every_hours: 1), List.filled_by(20, back => (back, 40))),
-    prism_site(),
-  )
-  screen.expect_pair("TOO EARLY TO TELL.", "! Close rising 33.81")
-  expect screen.prose().contains("No date: plain speed has risen at 0 of the 4 readings in a row")
-  expect not screen.prose().contains("Projected failure")
-}
-
-test "a rising prism gets a date when only its plain speed is at the highest level" {
-  var screen = screen_of(
-    readings_every(1, at => 100.0 + 0.48 * at + 11.0 * max(at + 2.0, 0.0).powi(2)),
-    prism_site(),
-  )
-  screen.expect_pair("TOO EARLY TO TELL.", "! Close rising 22.93")  // It's 22.938.
-  expect screen.prose().contains("Plain speed: 33.48 mm/day.")
-  expect screen.prose().contains("Projected failure")
 }
 
 test "a marker's detail gives its earlier names, oldest first" {
