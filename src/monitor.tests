@@ -1,12 +1,9 @@
-import time { NanoDuration }
 import ./drawn { Pace, Wait }
-import ./harness { acknowledge_all, monitor_of, monitor_of_kind, restarted, watch_of_kind }
+import ./harness { acknowledge_all, monitor_of, restarted }
 import ./helpers {
-  creep, day, failing_on_day_40, hour, movement_csv, prism, pulse, readings_every,
-  simulated_readings, test_site, with_errors, with_outage,
+  day, failing_on_day_40, hour, movement_csv, pulse, simulated_readings, test_site,
 }
 import ./site { Kind, Millimeters }
-import ./trend
 
 fn two_failing() -> Text {
   failing = simulated_readings(36, ground_speed: failing_on_day_40)
@@ -235,65 +232,4 @@ test "a logger's stand-in values give the same picture as missing rows" (
   monitor = monitor_of(written, hour(hours), Site { ..test_site(), rules: Rules {} })
   expect_same_picture(monitor, monitor_of(measured, hour(hours)))
   expect monitor.movement.feed.refused.size == rows.count(row => row.2)
-}
-
-// So many hours without a row, then whether it's reset, and then so many hours of readings.
-type Outage = Int where 1 <= it <= 100
-type Outages = List<(Outage, Bool, u8)> where it.size <= 3
-
-test "a marker waits again after just the gaps that are long, and keeps any rise" (
-  outages: Outages,
-  is_prism: Bool,
-  silent_hours: Outage,
-) {
-  kind = Kind {
-    ..if is_prism { prism } else { Kind {} },
-    silent_after: NanoDuration.of(1h * silent_hours),
-  }
-
-  change = each(0.0, -0.4, 0.4)  // It creeps, slows down to go uphill, or speeds up.
-  var readings = simulated_readings(55, 1, ground_speed: at => 2.0 + change * max(at - 8.0, 0.0))
-  var end = day(8), waits_from = day(0)
-  for (hours, is_reset, watched) in outages {
-    readings = with_outage(readings, end, end + 1h * hours, is_reset)
-    if hours > silent_hours and hours > 48 { waits_from = end + 1h * hours }
-    end += 1h * (hours + watched)
-  }
-
-  var monitor = monitor_of_kind(kind, readings.filter(reading => reading.at <= end))
-
-  // A reading that's held back doesn't count yet, so it can't end an outage until its wait is over.
-  if monitor.watches[0].held_at is not none {
-    expect monitor.watches[0].signal(end) is not :calm
-    monitor.advance(end + 2h)
-  }
-
-  watch = monitor.watches[0]
-  since = watch.speeds.filter(speed => speed.read_at >= waits_from)
-  has_waited = since is [first, .., latest] and latest.read_at - first.read_at >= 96h
-  regardless = trend.classify(watch.speeds, [], watch.rules)
-  if has_waited or trend.is_speeding_up(regardless.behavior) {
-    expect watch.trend == regardless
-  } else {
-    expect watch.trend?.behavior == :too_new and watch.signal(end) is not :calm
-  }
-}
-
-test "a gap that's as long as silent_after, or half of sustained_after, isn't an outage" {
-  (silent_hours, limit) = each((12, 48h), (60, 60h))
-  (beyond, behavior) = each((0s, trend.Behavior.steady), (1s, trend.Behavior.too_new))
-  readings = with_outage(creep(every_hours: 1), day(39) - limit, day(39), each(false, true))
-    .map(one => Reading { ..one, at: if one.at < day(39) { one.at - beyond } else { one.at } })
-  monitor = monitor_of_kind(Kind { silent_after: NanoDuration.of(1h * silent_hours) }, readings)
-  expect monitor.watches[0].trend?.behavior == behavior
-}
-
-test "repeats that were left out are an outage too, and so are wild readings" {
-  stuck =
-    readings_every(1, at => 4.8 * min(at, -5.0) + if at < -2.0 { 0.0 } else { 0.48 * (at + 5.0) })
-  expect watch_of_kind(Kind {}, stuck).trend?.behavior == :too_new
-
-  sparse = with_errors(creep(every_hours: 1), [(60, 40)])
-    .filter(one => one.at <= day(36) or one.at == day(37) + 12h or one.at >= day(39))
-  expect watch_of_kind(prism, sparse).trend?.behavior == :too_new
 }

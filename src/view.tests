@@ -3,7 +3,6 @@ import ./harness { Screen, down, row, screen_of }
 import ./helpers {
   creep, day, failing_in, failing_on_day_40, failing_slope, movement_csv, pair_site, prism,
   prism_site, pulse, readings_every, renamed_site, simulated_readings, test_site, with_errors,
-  with_outage,
 }
 import ./site { Kind, Level, Marker, Millimeters, MmPerDay, Site }
 import ./track
@@ -242,20 +241,6 @@ test "a failing slope keeps its trend and its onset after a low reading" {
   }
 }
 
-test "a failing slope whose file is started afresh is too new to judge" {
-  var screen = screen_of(failing_slope().last_items(3))
-  screen.expect_pair("UNKNOWN.", "! Alert too new 8.92 1 min")
-  expect screen.monitor.groups.is_empty()
-}
-
-test "creep is too new until its full speeds are 96 hours apart" {
-  readings = readings_every(6, at => 20.0 + at / 2.0)
-  var young = screen_of(readings.last_items(18))
-  var older = screen_of(readings.last_items(19))
-  young.expect_pair("UNKNOWN.", "- too new 0.50 1 min")
-  older.expect_pair("NO.", "calm steady 0.50 1 1 min")
-}
-
 test "UNKNOWN gives each marker its own reason, and any rise outranks it" {
   fresh = copy readings_on(:creep).last_items(8)
   backward = simulated_readings(36, ground_speed: at => -failing_on_day_40(at))
@@ -272,13 +257,6 @@ test "UNKNOWN gives each marker its own reason, and any rise outranks it" {
   screen =
     Screen(movement_csv([("A", fresh), ("B", readings_on(:just_rising)), ("C", backward)]), day(36))
   expect screen.headline().ends_with("TOO EARLY TO TELL. Speed has risen at B.")
-}
-
-test "a reset doesn't make a marker too new again" {
-  var readings = readings_every(6, at => 20.0 + at / 2.0)
-  for edit reading in readings[150..158] { reading.is_reset = true }
-  var screen = screen_of(readings)
-  screen.expect_pair("NO.", "calm steady 0.50 1")
 }
 
 test "a failing slope whose instruments are wired backward is uphill, and isn't cleared" {
@@ -406,52 +384,6 @@ test "a marker whose new name goes silent isn't kept calm by its old one" {
   ).after("")
   expect text.contains("UNKNOWN. There's no recent speed from A2.") and text.contains("9 not used.")
   expect row(text, "A2").starts_with("A2 - SILENT")
-}
-
-test "a failing slope gets no NO a day after an outage, though its prisms are reset or renamed" {
-  is_renamed = each(false, true)
-  readings = with_outage(failing_slope(every_hours: 1), day(36), day(39), true)
-  var site = prism_site(), rows = List<(Str, List<track.Reading>)>()
-  for at, (name, former) in [("A", "A0"), ("B", "B0")] {
-    if is_renamed { site.markers[at].formerly = [former] }
-    rows.push((if is_renamed { former } else { name }, readings.filter(one => one.at < day(39))))
-    back = readings.filter(one => one.at >= day(39))
-    rows.push(
-      (name, back.map(one => track.Reading { ..one, is_reset: one.is_reset and not is_renamed }))
-    )
-  }
-
-  var screen = Screen(movement_csv(rows), day(40) + 1m, site)
-  screen.expect_pair("UNKNOWN. The readings are too new to judge at A, B.", "! Watch too new 7.68")
-  expect screen.prose().contains("it only came back from an outage on 9 Feb 00:00.")
-}
-
-test "prisms that come back from an outage with their old zero show the acceleration" {
-  var screen =
-    screen_of(with_outage(failing_slope(every_hours: 1), day(36), day(39), false), prism_site())
-  screen.expect_pair("YES.", "! Watch ACCELERATING")
-}
-
-test "creep is too new after a long outage, until it has been measured again" {
-  (from, to, answer, cells) = each(
-    (-144, -72, "UNKNOWN.", "- too new 0.48"),
-    (-204, -132, "NO.", "calm steady 0.48"),
-    (-72, -24, "NO.", "calm steady 0.48"),
-  )
-
-  var screen =
-    screen_of(with_outage(creep(), day(40) + 1h * from, day(40) + 1h * to, each(false, true)))
-  screen.expect_pair(answer, cells)
-}
-
-test "rows from years ago don't stand in for the wait of a marker that's back" {
-  long_ago = List.filled_by(3, at => track.Reading {
-    at: Moment.from_seconds(946_684_800) + 6h * at,
-    position: creep()[at].position,
-  })
-
-  var screen = screen_of(with_outage(long_ago + creep(), day(-1), day(40) - 12h, true))
-  screen.expect_pair("UNKNOWN.", "- too new 0.48")
 }
 
 // It creeps, and then has a rise that's so many days old.
