@@ -3,7 +3,7 @@ import ./helpers { hour }
 import ./site { Millimeters }
 
 // Each row starts with an hour, which is turned into a time if it's a number.
-fn contents_of(rows: [Str]) -> Text {
+pub fn contents_of(rows: [Str]) -> Text {
   var contents = "time,marker,mm,event\n"
   for row in rows {
     (first, rest) = row.cut(',')
@@ -155,104 +155,6 @@ test "damage to the rows of resets neither adds movement nor loses any" (
 
 fn line_of(when: Str, marker: Str, rest: Str, is_swapped: Bool) -> Text {
   if is_swapped { "{marker},{when},{rest}" } else { "{when},{marker},{rest}" }
-}
-
-// A2 was A, and A0 before that.
-fn renamed_log(rows: [Str]) -> MovementLog {
-  var log = MovementLog.new([(["A0", "A", "A2"], [-9999]), (["B"], [])])
-  log.read(contents_of(rows))
-  log
-}
-
-fn moves_of_a2(rows: [Str]) -> List<Millimeters> {
-  track.steps(renamed_log(rows).readings("A2"), 10).map(step => step.distance)
-}
-
-test "a new name's zero isn't movement, whether or not it's marked as a reset" {
-  (zero, event) = (each(-5, 0, 1, 2, 500), each("", "reset"))
-  expect moves_of_a2(["0,A,0", "1,A,1", "2,A2,{zero},{event}", "3,A2,{zero + 2}"]) == [1, 2]
-}
-
-test "a reset on a new name's first row is trusted over another row of that time" {
-  expect moves_of_a2(["0,A,0", "1,A,1", "2,A2,500,reset", "2,A2,2", "3,A2,502"]) == [1, 2]
-}
-
-test "a run of repeats goes on under a new name, unless any of its first rows says otherwise" {
-  run: List<Str> = ["0,A,7", "1,A,7", "2,A2,7", "3,A2,9"]
-  expect moves_of_a2(run) == [0, 0, 2]
-  expect moves_of_a2([each("2,A2,500", "2,A2,7,reset")] + run) == [0, 2]
-  expect moves_of_a2(["1,A,7"] + run[1..]) == [2]
-}
-
-test "only a usable reading takes over, and from every older name" {
-  older: List<Str> = ["0,A0,0", "1,A0,1", "2,A0,3", "3,A0,6"]
-  unusable = each("1,A2,oops", "1,A2,-9999", "noon,A2,5")
-  expect moves_of_a2(older + [unusable]) == [1, 2, 3]
-  expect moves_of_a2(older + ["2,A2,50", "4,A2,57", "3,A,90", "5,A,99"]) == [1, 7]
-}
-
-test "an older name's resets count only until a newer one takes over" {
-  reset = each("4,A,,reset", "4,A,0,reset", "4,A,oops,reset", "noon,A,0,reset")
-  rows: List<Str> = ["0,A,0", "1,A,,reset", "2,A,70", "3,A2,50", reset, "5,A,1", "5,A2,52"]
-  expect moves_of_a2(rows) == [2]
-}
-
-type Alias = oldest | middle | newest | other
-type Content = reading | reset_with_reading | reset_alone | junk
-type Hour = Int where 0 <= it <= 12
-
-// Every name has a zero of its own, and the ground moves 1 mm an hour. The file grows by a row at a
-// time, in place of another that was read first.
-test "each row counts for its own marker or is reported, and no step joins two names" (
-  rows: List<(Alias, Hour, Content)>,
-) {
-  var log = renamed_log(["0,A2,5", "1,A,5"]), written = List<Text>()
-  log.read(contents_of([]))
-  for (alias, at, content) in rows {
-    (name, mm) = (["A0", "A", "A2", "B"][Int(alias)], 100 * Int(alias) + at)
-    written.push(match content {
-      :reading => "{at},{name},{mm}"
-      :reset_with_reading => "{at},{name},{mm},reset"
-      :reset_alone => "{at},{name},,reset"
-      :junk => "{at},{name},oops"
-    })
-
-    log.read(contents_of(written.map(row => row[..])))
-  }
-
-  var of_a2 = List<(Moment, Int)>(), of_b = copy of_a2, late = List<Int>(), junk = copy late
-  for index, (alias, at, content) in rows {
-    is_late = rows.any(((newer, since, what)) => {
-      newer is not :other
-        and Int(newer) > Int(alias)
-        and since <= at
-        and what is :reading | :reset_with_reading
-    })
-
-    if content is :junk {
-      junk.push(index + 2)
-    } else if is_late {
-      late.push(index + 2)
-    } else if content is not :reset_alone {
-      edit used = if alias is :other { of_b } else { of_a2 }
-      used.push((hour(at), 100 * Int(alias) + at))
-    }
-  }
-
-  expect log.superseded.map(row => Int(row.line_number)) == late
-  expect log.feed.refused.map(row => Int(row.line_number)) == junk
-  for (marker, used) in [("A2", of_a2), ("B", of_b)] {
-    readings = log.readings(marker)
-    expect readings.map(one => (one.at, one.position.units / 1000)) == used.sorted()
-    for step in track.steps(readings, 1000) {
-      expect step.distance.units == 1000 * ((step.to - step.from) / 1h)
-    }
-  }
-}
-
-test "a reset under a new name is honored while the readings still come under an old one" {
-  reset = each("2,A2,,reset", "noon,A2,,reset", "noon,A,500,reset", "1,B,7.{hour(2)},A2,500,reset")
-  expect moves_of_a2(["0,A0,0", "1,A0,1", reset, "3,A0,500", "4,A0,502"]) == [1, 2]
 }
 
 // Some are the ends of others, and of the times, numbers and notes on a line.

@@ -2,7 +2,7 @@ import time { NanoDuration }
 import ./harness { Screen, down, row, screen_of }
 import ./helpers {
   creep, day, failing_in, failing_on_day_40, failing_slope, movement_csv, pair_site, prism,
-  prism_site, pulse, readings_every, renamed_site, simulated_readings, test_site, with_errors,
+  prism_site, pulse, readings_every, simulated_readings, test_site, with_errors,
 }
 import ./site { Kind, Level, Marker, Millimeters, MmPerDay, Site }
 import ./track
@@ -305,85 +305,6 @@ test "whatever the names, a row has all its other cells whole, and both ends of 
 
   // It's shortened only if the row is full.
   expect name == markers[0].name or (name.contains("…") and tui.display_width(line) >= columns - 6)
-}
-
-test "a marker's detail gives its earlier names, oldest first" {
-  var once = Screen(movement_csv([]), day(40), renamed_site())
-  var twice = Screen(movement_csv([]), day(40), renamed_site(["A0", "A"]))
-  expect once.prose().contains("Formerly A.") and twice.prose().contains("Formerly A0, A.")
-  expect not once.after(down).contains("Formerly")
-}
-
-// B has all of these readings. So does A2, under each name for a range of their places, of which
-// 152 is on day 38 and 160 on day 40.
-fn renamed_csv(
-  readings: [track.Reading],
-  ranges: [(Str, Int, Int)] = [("A", 0, 152), ("A2", 152, 161)],
-) -> Text {
-  rows = ranges.map(((name, first, end)) => (name, copy readings[first..end]))
-  movement_csv(rows + [("B", copy readings)])
-}
-
-test "creep is one marker's, whichever of its names the rows are under" {
-  (rows, site) = each(
-    (renamed_csv(creep()), renamed_site()),
-    (renamed_csv(creep(), [("A", 0, 161)]), renamed_site()),
-    (
-      renamed_csv(creep(), [("A0", 0, 80), ("A", 80, 152), ("A2", 152, 161)]),
-      renamed_site(["A0", "A"]),
-    ),
-  )
-
-  var screen = Screen(rows, day(40) + 1m, site)
-  screen.expect_pair("NO.", "calm steady 0.48")
-  expect screen.after("").count("steady ") == 2 and not screen.after("").contains("used")
-  expect screen.monitor.watches[0].steps[0].from == day(0)
-}
-
-test "a failing slope keeps its YES and its dates under a new name" {
-  var screen = Screen(renamed_csv(failing_slope()), day(40) + 1m, renamed_site())
-  screen.expect_pair(
-    "YES. Sustained acceleration is shared by A2, B.",
-    "! Alert ACCELERATING 8.11 1",
-  )
-  range = words.dates_of(screen.monitor, [0, 1]) else panic("there's no date")
-  expect day(42) - 3h <= range.earliest and range.latest <= day(42) + 3h
-  expect screen.monitor.watches[0].dates() is not none
-
-  text = Screen(renamed_csv(failing_slope()), day(40) + 1m, renamed_site([])).after("")
-  expect text.contains("IN PLACES.") and text.contains("152 not used.")
-  expect row(text, "A2").starts_with("A2 ! Alert rising")
-}
-
-test "an instrument that's stuck stays stuck under a new name" {
-  readings = readings_every(6, at => 292.0 + 4.8 * min(at, -5.0))
-  var screen = Screen(renamed_csv(readings), day(40) + 1m, renamed_site())
-  screen.expect_pair("UNKNOWN.", "! Watch SILENT 4.80")
-  expect screen.after("").contains("Possibly stuck on one value: A2, B")
-}
-
-test "an older name's rows aren't used once a newer one has a reading, and u lists them" {
-  var screen =
-    Screen(renamed_csv(creep(), [("A", 0, 157), ("A2", 152, 161)]), day(40) + 1m, renamed_site())
-  screen.expect_pair("NO.", "calm steady 0.48")
-  expect screen.after("").contains("5 not used. movement.csv line 158: a newer name")
-
-  screen.monitor.read_rain("time,inches\n")
-  listed = screen.after("u").lines().filter(line => line.starts_with("│")).join("\n")
-  expect listed.count("has taken over") == 5 and listed.count("rain.csv line 1:") == 1
-  for line in 154..=158 {
-    expect listed.contains("movement.csv line {line}: a newer name")
-  }
-}
-
-test "a marker whose new name goes silent isn't kept calm by its old one" {
-  text = Screen(
-    renamed_csv(creep(), [("A", 0, 161), ("A2", 152, 157)]),
-    day(40) + 1m,
-    renamed_site(),
-  ).after("")
-  expect text.contains("UNKNOWN. There's no recent speed from A2.") and text.contains("9 not used.")
-  expect row(text, "A2").starts_with("A2 - SILENT")
 }
 
 // It creeps, and then has a rise that's so many days old.
