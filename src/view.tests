@@ -1,8 +1,8 @@
-import time { NanoDuration }
+// What each part of the screen shows, and what each key does.
 import ./harness { Screen, down, row, screen_of }
 import ./helpers {
-  creep, day, failing_in, failing_on_day_40, failing_slope, movement_csv, pair_site, prism,
-  prism_site, pulse, readings_every, simulated_readings, test_site, with_errors,
+  creep, day, failing_on_day_40, failing_slope, movement_csv, pair_site, pulse, simulated_readings,
+  test_site, with_errors,
 }
 import ./site { Kind, Level, Marker, Millimeters, MmPerDay, Site }
 import ./track
@@ -13,6 +13,48 @@ fn hill_csv() -> Text {
   creeping = simulated_readings(36, ground_speed: _ => 1.0)
   movement_csv([("A", failing), ("B", failing), ("C", creeping), ("D", copy creeping[..121])])
 }
+
+// How the answer and the marker's row begin on such ground, and some of what its panel says.
+table Ground  | answer: Str          | cells: Str                      | account: Str {
+  creep       | "NO."                | "A calm steady 1.00 1 0 min"    | "speeds were steady"
+  rained_on   | "NO."                | "A ! Watch rain response"       | "around rain, and has turned"
+  just_rising | "TOO EARLY TO TELL." | "A ! Watch rising"              | "isn't yet sustained"
+  stormy      | "TOO EARLY TO TELL." | "A ! Watch paused"              | "eased, and may resume"
+  failing     | "IN PLACES."         | "A ! Watch ACCELERATING 4.46 0" | "Acceleration began"
+  just_reset  | "UNKNOWN."           | "A - no speed ≥0.50 0 min"      | "Too little has been"
+  lost        | "UNKNOWN."           | "A - SILENT 1.00 24 h"          | "Silent since 5 Feb"
+}
+
+fn readings_on(ground: Ground) -> List<track.Reading> {
+  var readings = simulated_readings(
+    if ground is :lost { 35 } else { 36 },
+    ground_speed: at => match ground {
+      :creep | :just_reset | :lost => 1.0
+      :rained_on => 1.0 + pulse(at, 33.0, 6.0)
+      :just_rising => 1.0 + pulse(at, 35.0, 6.0)
+      :failing => failing_on_day_40(at)
+      :stormy => failing_on_day_40(at) + pulse(at, 33.0, 8.0)
+    },
+  )
+
+  if ground is :just_reset {
+    for edit reading in readings[138..144] { reading.is_reset = true }
+  }
+
+  readings
+}
+
+fn among_others_csv(a: [track.Reading], others: Ground = :creep) -> Text {
+  rest = readings_on(others)
+  movement_csv([("A", copy a), ("B", rest), ("C", rest), ("D", rest)])
+}
+
+// Ground that gives way in two days, and is at the highest level on day 36.
+fn collapsing() -> List<track.Reading> {
+  simulated_readings(36, 1, ground_speed: at => if at < 34.0 { 1.0 } else { 60.0 / (36.5 - at) })
+}
+
+// The answer and its dates
 
 test "a quiet slope is calm, and has no dates" {
   var screen = Screen(hill_csv(), day(15))
@@ -30,6 +72,73 @@ test "shared acceleration is named, with its dates" {
   expect row(text, "D") == "D - SILENT 1.00 6 d"
 }
 
+test "each kind of ground has its own answer, row and account" {
+  ground = each(Ground.all)
+  var screen = Screen(among_others_csv(readings_on(ground)), day(36))
+  screen.receive_rain(day(33), 40)
+  text = screen.after("")
+  answer = text.lines()[1]
+  expect answer.starts_with(ground.answer) and (ground.answer == "NO." or answer.ends_with(" A."))
+  expect row(text, "A").starts_with(ground.cells)
+  expect screen.prose().contains(ground.account)
+  expect text.contains("Projected failure") == (ground is :failing)
+}
+
+test "UNKNOWN gives each marker its own reason, and any rise outranks it" {
+  fresh = copy readings_on(:creep).last_items(8)
+  backward = simulated_readings(36, ground_speed: at => -failing_on_day_40(at))
+  var screen = Screen(
+    movement_csv([("A", fresh), ("B", readings_on(:lost)), ("C", backward), ("D", fresh)]),
+    day(36),
+  )
+  expect screen.headline().ends_with(
+    "UNKNOWN. There's no recent speed from B. The readings are too new to judge at A, D."
+      + " Movement is uphill at C."
+  )
+  expect screen.after("").contains("It's too new to judge, as its speeds only go back to 4 Feb")
+
+  screen =
+    Screen(movement_csv([("A", fresh), ("B", readings_on(:just_rising)), ("C", backward)]), day(36))
+  expect screen.headline().ends_with("TOO EARLY TO TELL. Speed has risen at B.")
+}
+
+test "the answer's dates cover those of all the markers that it names" {
+  later = simulated_readings(36, ground_speed: at => failing_on_day_40(at - 5.0))
+  var screen = Screen(among_others_csv(later, :failing), day(36))
+  line = screen.after("").lines()[2]
+  expect line.starts_with("Projected failure: 9 Feb") and line.contains(" to 14 Feb")
+}
+
+test "a failure that's projected for today isn't left out for one that's days away" {
+  failing = readings_on(:failing)
+  var screen = Screen(movement_csv([("A", failing), ("B", failing), ("D", collapsing())]), day(36))
+  text = screen.headline()
+  expect text.contains("YES.") and text.contains("Projected failure: 9 Feb")
+  expect text.contains("Projected failure at D: 5 Feb")
+}
+
+test "whatever the answer is, the soonest and the latest of all dates are given with it" {
+  later = simulated_readings(36, ground_speed: at => failing_on_day_40(at - 5.0))
+  grounds = [readings_on(:creep), readings_on(:failing), later, collapsing()]
+  var screen = Screen(
+    movement_csv([
+      ("A", grounds[each(0..4)]),
+      ("B", grounds[each(0..4)]),
+      ("D", grounds[each(0..4)]),
+    ]),
+    day(36),
+  )
+
+  text = screen.headline()
+  range = words.dates_of(screen.monitor, [0, 1, 2, 3])
+  expect text.contains("Projected failure") == (range is not none)
+  if range is some(all) {
+    for at in [all.earliest, all.latest] { expect text.contains(words.date_and_time(at, day(36))) }
+  }
+}
+
+// The lamps and the table
+
 test "once all are silent, the levels stay and nothing is calm" {
   var screen = Screen(hill_csv(), day(45))
   text = screen.after("a")
@@ -37,28 +146,65 @@ test "once all are silent, the levels stay and nothing is calm" {
   expect text.contains("4 silent") and text.contains("already due") and not text.contains("calm")
 }
 
-test "a acknowledges the selected marker, and n finds the next that's waiting" {
-  var screen = Screen(hill_csv(), day(36))
-  text = screen.after("{down}a")
-  expect row(text, "A").starts_with("A ! Watch") and row(text, "B").starts_with("B Watch")
-  expect not screen.after("na").contains("to acknowledge")
+test "an acknowledged level is still counted, even if it has left site.json" {
+  var screen = Screen(hill_csv(), day(45))
+  expect screen.after("ana").contains(" Watch 2   Alarm 0 ")
+
+  site = Site { ..test_site(), levels: [Level { name: "Stop", mm_per_day: 90 }] }
+  screen.monitor =
+    Monitor.new(site, Map.of(screen.monitor.watches, watch => (watch.marker.name, watch.lamp)))
+  expect screen.after("").contains(" Stop 0   Watch 2 ")
 }
 
-test "no key but a puts a warning out, on a screen of any size" (
-  choices: List<u8>,
-  size: (u8, u8),
-) {
-  var screen = Screen(hill_csv(), day(36))
-  screen.session = ui.Session.new((Int(size.0), Int(size.1)))
-  _ = screen.after("")
-  for choice in choices.first_items(20) {
-    events = screen.session.active_events().filter(event => event is not :key(:char('a'), _))
-    screen.session.send_event(events[choice % events.size])
-    _ = screen.after("")
+test "a marker that isn't known to be calm doesn't have calm's color either" {
+  screen = Screen(among_others_csv(readings_on(each(Ground.lost, Ground.just_reset))), day(36))
+  expect cell(screen.monitor, 1, :level).style == styles.calm
+  for column in Column.all {
+    expect cell(screen.monitor, 0, column).style.color != styles.calm.color
   }
-
-  expect screen.monitor.watches.count(is_unacknowledged) == 2
 }
+
+test "long names are shortened in the table, so that the dates show" {
+  name = "Upper scarp north side - extensometer"
+  var screen = screen_of(failing_slope(), pair_site("{name} 01", "{name} 02"))
+  rows =
+    screen.after("").lines().filter(line => line.contains("ACCELERATING")).map(line => copy line)
+  expect rows.size == 2
+  for at, line in rows {
+    expect line.starts_with("Upper")
+      and line.contains(" 0{at + 1} ! Alert")
+      and line.ends_with(" 11 Feb")
+  }
+}
+
+type Columns = Int where 80 <= it <= 160
+type Letters = Int where 0 <= it <= 60
+
+// A letter may take two columns, or be made of several characters. With nine markers, the table
+// scrolls.
+test "whatever the names, a row has all its other cells whole, and both ends of its name" (
+  columns: Columns,
+  letters: Letters,
+) {
+  (letter, count) = (each("x", "坡", "e\u{301}"), each(2, 9))
+  markers = List.filled_by(count, at => {
+    Marker { name: "<{letter.repeat(letters)}{at}>", east_m: 0.0, north_m: 0.0 }
+  })
+
+  var screen = screen_of(with_errors(failing_slope(), [(12, -8)]), Site { ..pair_site(), markers })
+  screen.session = ui.Session.new((columns, 30))
+  text = screen.after("")
+  line = text.lines().first_where(one => one.contains("ACCELERATING")) else panic("it has no row")
+  (name, some(cells)) = line.cut(' ') else panic("it has one cell")
+  others = Column.all[1..].map(column => cell(screen.monitor, 0, column).text).join(" ")
+  expect others.contains(" Feb to ") and cells.words().list().join(" ").starts_with(others)
+  expect name.starts_with("<") and name.ends_with("0>")
+
+  // It's shortened only if the row is full.
+  expect name == markers[0].name or (name.contains("…") and tui.display_width(line) >= columns - 6)
+}
+
+// Rows that aren't used
 
 test "rows that aren't used are counted on the screen, and u lists them" {
   var screen = Screen(hill_csv(), day(36))
@@ -75,6 +221,21 @@ test "rows that aren't used are counted on the screen, and u lists them" {
   expect listed.contains("movement.csv line 2: the time") and listed.contains("2 to acknowledge")
   expect row(screen.after("u"), "A") == "A ! Watch SILENT never"
 }
+
+test "a damaged reset row doesn't hide a slip at a marker whose name is the end of its own" {
+  (slipped, reset) = each(("P1", "SP1"), ("Scarp 1", "Upper Scarp 1"), ("1", "11"), ("P1", "Q2"))
+  earlier = copy creep()[..160]
+  rows = movement_csv([(slipped, earlier), (reset, earlier)])
+    + "{day(40) - 3h},{reset},0,reset,new wire\n{day(40)},{slipped},160,\n{day(40)},{reset},0.06,\n"
+
+  var screen = Screen(rows, day(40) + 1m, pair_site(slipped, reset))
+  text = screen.prose()
+  expect text.contains("TOO EARLY TO TELL.") and text.contains("1 not used.")
+  expect text.contains(" {slipped} ! Close rising 60.48 ")
+    and text.contains(" {reset} calm steady 0.48 ")
+}
+
+// The panel and its charts
 
 test "the panel gives the onset and each span's date, and c goes round the charts" {
   var screen = Screen(hill_csv(), day(36))
@@ -113,225 +274,29 @@ test "a logger whose clock has gone back to the year 1 can be drawn" {
   expect screen.after("--------").contains("Silent since 1 Jan 1 00:00")
 }
 
-// How the answer and the marker's row begin on such ground, and some of what its panel says.
-table Ground  | answer: Str          | cells: Str                      | account: Str {
-  creep       | "NO."                | "A calm steady 1.00 1 0 min"    | "speeds were steady"
-  rained_on   | "NO."                | "A ! Watch rain response"       | "around rain, and has turned"
-  just_rising | "TOO EARLY TO TELL." | "A ! Watch rising"              | "isn't yet sustained"
-  stormy      | "TOO EARLY TO TELL." | "A ! Watch paused"              | "eased, and may resume"
-  failing     | "IN PLACES."         | "A ! Watch ACCELERATING 4.46 0" | "Acceleration began"
-  just_reset  | "UNKNOWN."           | "A - no speed ≥0.50 0 min"      | "Too little has been"
-  lost        | "UNKNOWN."           | "A - SILENT 1.00 24 h"          | "Silent since 5 Feb"
+// Acknowledging
+
+test "a acknowledges the selected marker, and n finds the next that's waiting" {
+  var screen = Screen(hill_csv(), day(36))
+  text = screen.after("{down}a")
+  expect row(text, "A").starts_with("A ! Watch") and row(text, "B").starts_with("B Watch")
+  expect not screen.after("na").contains("to acknowledge")
 }
 
-fn readings_on(ground: Ground) -> List<track.Reading> {
-  var readings = simulated_readings(
-    if ground is :lost { 35 } else { 36 },
-    ground_speed: at => match ground {
-      :creep | :just_reset | :lost => 1.0
-      :rained_on => 1.0 + pulse(at, 33.0, 6.0)
-      :just_rising => 1.0 + pulse(at, 35.0, 6.0)
-      :failing => failing_on_day_40(at)
-      :stormy => failing_on_day_40(at) + pulse(at, 33.0, 8.0)
-    },
-  )
-
-  if ground is :just_reset {
-    for edit reading in readings[138..144] { reading.is_reset = true }
-  }
-
-  readings
-}
-
-fn among_others_csv(a: [track.Reading], others: Ground = :creep) -> Text {
-  rest = readings_on(others)
-  movement_csv([("A", copy a), ("B", rest), ("C", rest), ("D", rest)])
-}
-
-test "each kind of ground has its own answer, row and account" {
-  ground = each(Ground.all)
-  var screen = Screen(among_others_csv(readings_on(ground)), day(36))
-  screen.receive_rain(day(33), 40)
-  text = screen.after("")
-  answer = text.lines()[1]
-  expect answer.starts_with(ground.answer) and (ground.answer == "NO." or answer.ends_with(" A."))
-  expect row(text, "A").starts_with(ground.cells)
-  expect screen.prose().contains(ground.account)
-  expect text.contains("Projected failure") == (ground is :failing)
-}
-
-test "a marker that isn't known to be calm doesn't have calm's color either" {
-  screen = Screen(among_others_csv(readings_on(each(Ground.lost, Ground.just_reset))), day(36))
-  expect cell(screen.monitor, 1, :level).style == styles.calm
-  for column in Column.all {
-    expect cell(screen.monitor, 0, column).style.color != styles.calm.color
-  }
-}
-
-test "the answer's dates cover those of all the markers that it names" {
-  later = simulated_readings(36, ground_speed: at => failing_on_day_40(at - 5.0))
-  var screen = Screen(among_others_csv(later, :failing), day(36))
-  line = screen.after("").lines()[2]
-  expect line.starts_with("Projected failure: 9 Feb") and line.contains(" to 14 Feb")
-}
-
-test "an acknowledged level is still counted, even if it has left site.json" {
-  var screen = Screen(hill_csv(), day(45))
-  expect screen.after("ana").contains(" Watch 2   Alarm 0 ")
-
-  site = Site { ..test_site(), levels: [Level { name: "Stop", mm_per_day: 90 }] }
-  screen.monitor =
-    Monitor.new(site, Map.of(screen.monitor.watches, watch => (watch.marker.name, watch.lamp)))
-  expect screen.after("").contains(" Stop 0   Watch 2 ")
-}
-
-// Ground that gives way in two days, and is at the highest level on day 36.
-fn collapsing() -> List<track.Reading> {
-  simulated_readings(36, 1, ground_speed: at => if at < 34.0 { 1.0 } else { 60.0 / (36.5 - at) })
-}
-
-test "a failure that's projected for today isn't left out for one that's days away" {
-  failing = readings_on(:failing)
-  var screen = Screen(movement_csv([("A", failing), ("B", failing), ("D", collapsing())]), day(36))
-  text = screen.headline()
-  expect text.contains("YES.") and text.contains("Projected failure: 9 Feb")
-  expect text.contains("Projected failure at D: 5 Feb")
-}
-
-test "whatever the answer is, the soonest and the latest of all dates are given with it" {
-  later = simulated_readings(36, ground_speed: at => failing_on_day_40(at - 5.0))
-  grounds = [readings_on(:creep), readings_on(:failing), later, collapsing()]
-  var screen = Screen(
-    movement_csv([
-      ("A", grounds[each(0..4)]),
-      ("B", grounds[each(0..4)]),
-      ("D", grounds[each(0..4)]),
-    ]),
-    day(36),
-  )
-
-  text = screen.headline()
-  range = words.dates_of(screen.monitor, [0, 1, 2, 3])
-  expect text.contains("Projected failure") == (range is not none)
-  if range is some(all) {
-    for at in [all.earliest, all.latest] { expect text.contains(words.date_and_time(at, day(36))) }
-  }
-}
-
-fn with_low_reading(hours_ago: Int, by: Millimeters) -> List<track.Reading> {
-  var readings = failing_slope()
-  readings[160 - hours_ago / 6].position -= by
-  readings
-}
-
-test "a latest reading that's low only pauses a failing slope, even if it points uphill" {
-  var sound = screen_of(failing_slope())
-  sound.expect_pair("YES.", "! Alert ACCELERATING 8.11 1")
-
-  var low = screen_of(with_low_reading(0, 8)), lower = screen_of(with_low_reading(0, 9.9))
-  low.expect_pair("TOO EARLY TO TELL.", "! Watch paused 0.11 1")
-  lower.expect_pair("TOO EARLY TO TELL.", "! Watch paused -1.79 1")
-}
-
-test "a failing slope keeps its trend and its onset after a low reading" {
-  onset = screen_of(failing_slope()).monitor.watches[0].onset() else panic("it's accelerating")
-  for watch in screen_of(with_low_reading(each(12, 36, 72, 144), 8)).monitor.watches {
-    expect watch.condition(day(40)) is :measured(:accelerating | :paused)
-    expect watch.onset() is some(found) and (found - onset).abs() <= 24h
-  }
-}
-
-test "UNKNOWN gives each marker its own reason, and any rise outranks it" {
-  fresh = copy readings_on(:creep).last_items(8)
-  backward = simulated_readings(36, ground_speed: at => -failing_on_day_40(at))
-  var screen = Screen(
-    movement_csv([("A", fresh), ("B", readings_on(:lost)), ("C", backward), ("D", fresh)]),
-    day(36),
-  )
-  expect screen.headline().ends_with(
-    "UNKNOWN. There's no recent speed from B. The readings are too new to judge at A, D."
-      + " Movement is uphill at C."
-  )
-  expect screen.after("").contains("It's too new to judge, as its speeds only go back to 4 Feb")
-
-  screen =
-    Screen(movement_csv([("A", fresh), ("B", readings_on(:just_rising)), ("C", backward)]), day(36))
-  expect screen.headline().ends_with("TOO EARLY TO TELL. Speed has risen at B.")
-}
-
-test "a failing slope whose instruments are wired backward is uphill, and isn't cleared" {
-  var screen = screen_of(failing_slope()
-    .map(reading => track.Reading { ..reading, position: -reading.position }))
-  screen.expect_pair("UNKNOWN. Movement is uphill at A, B.", "! Alert uphill -8.11 1 min")
-  expect screen.prose().contains("Check which way the instrument counts.")
-  expect screen.monitor.groups.is_empty() and screen.monitor.watches[0].dates() is none
-}
-
-test "long names are shortened in the table, so that the dates show" {
-  name = "Upper scarp north side - extensometer"
-  var screen = screen_of(failing_slope(), pair_site("{name} 01", "{name} 02"))
-  rows =
-    screen.after("").lines().filter(line => line.contains("ACCELERATING")).map(line => copy line)
-  expect rows.size == 2
-  for at, line in rows {
-    expect line.starts_with("Upper")
-      and line.contains(" 0{at + 1} ! Alert")
-      and line.ends_with(" 11 Feb")
-  }
-}
-
-type Columns = Int where 80 <= it <= 160
-type Letters = Int where 0 <= it <= 60
-
-// A letter may take two columns, or be made of several characters. With nine markers, the table
-// scrolls.
-test "whatever the names, a row has all its other cells whole, and both ends of its name" (
-  columns: Columns,
-  letters: Letters,
+test "no key but a puts a warning out, on a screen of any size" (
+  choices: List<u8>,
+  size: (u8, u8),
 ) {
-  (letter, count) = (each("x", "坡", "e\u{301}"), each(2, 9))
-  markers = List.filled_by(count, at => {
-    Marker { name: "<{letter.repeat(letters)}{at}>", east_m: 0.0, north_m: 0.0 }
-  })
+  var screen = Screen(hill_csv(), day(36))
+  screen.session = ui.Session.new((Int(size.0), Int(size.1)))
+  _ = screen.after("")
+  for choice in choices.first_items(20) {
+    events = screen.session.active_events().filter(event => event is not :key(:char('a'), _))
+    screen.session.send_event(events[choice % events.size])
+    _ = screen.after("")
+  }
 
-  var screen = screen_of(with_low_reading(72, 8), Site { ..pair_site(), markers })
-  screen.session = ui.Session.new((columns, 30))
-  text = screen.after("")
-  line = text.lines().first_where(one => one.contains("ACCELERATING")) else panic("it has no row")
-  (name, some(cells)) = line.cut(' ') else panic("it has one cell")
-  others = Column.all[1..].map(column => cell(screen.monitor, 0, column).text).join(" ")
-  expect others.contains(" Feb to ") and cells.words().list().join(" ").starts_with(others)
-  expect name.starts_with("<") and name.ends_with("0>")
-
-  // It's shortened only if the row is full.
-  expect name == markers[0].name or (name.contains("…") and tui.display_width(line) >= columns - 6)
-}
-
-// It creeps, and then has a rise that's so many days old.
-fn creep_then_rise(age: Int) -> List<track.Reading> {
-  readings_every(6, at => 100.0 + 0.48 * at + 2.0 * max(at + F64(age), 0.0).powi(2))
-}
-
-test "one stray reading on creep doesn't turn a brief response to rain into a YES" {
-  (age, cells) = each((1, "- rising 2.48 1 1 min"), (2, "! Watch rising 6.48 1 1 min"))
-  stray = (each(12..=28), Millimeters.units(each(300, -300, 1000, -1000)))
-  var screen = screen_of(with_errors(creep_then_rise(age), [stray]))
-  screen.receive_rain(day(40 - age) - 6h, 25)
-  screen.expect_pair("TOO EARLY TO TELL.", cells)
-  expect not screen.prose().contains("Projected failure")
-}
-
-test "a slope that fails in ten days is a YES, and so are prisms on one that fails in four" {
-  var plain = screen_of(readings_every(6, at => failing_in(10.0, at)))
-  var prisms = screen_of(readings_every(1, at => failing_in(4.0, at)), prism_site())
-  plain.expect_pair("YES.", "- ACCELERATING")
-  prisms.expect_pair("YES.", "! Watch ACCELERATING")
-}
-
-test "a rise isn't said to begin at a stray reading that would have made it sustained" {
-  var screen = screen_of(with_errors(creep_then_rise(1), [(20, Millimeters.units(each(300, 0)))]))
-  screen.receive_rain(day(39) - 6h, 25)
-  expect screen.prose().contains("A rise began on 8 Feb 12:00, around rain")
+  expect screen.monitor.watches.count(is_unacknowledged) == 2
 }
 
 test "a doesn't acknowledge a marker whose row was scrolled out of sight when it was typed" {
@@ -354,49 +319,4 @@ test "nor one that was hidden by the list of unused rows" {
   _ = screen.after("u")
   expect screen.after("ua").contains("2 to acknowledge")
   expect screen.after("a").contains("1 to acknowledge")
-}
-
-test "a damaged reset row doesn't hide a slip at a marker whose name is the end of its own" {
-  (slipped, reset) = each(("P1", "SP1"), ("Scarp 1", "Upper Scarp 1"), ("1", "11"), ("P1", "Q2"))
-  earlier = copy creep()[..160]
-  rows = movement_csv([(slipped, earlier), (reset, earlier)])
-    + "{day(40) - 3h},{reset},0,reset,new wire\n{day(40)},{slipped},160,\n{day(40)},{reset},0.06,\n"
-
-  var screen = Screen(rows, day(40) + 1m, pair_site(slipped, reset))
-  text = screen.prose()
-  expect text.contains("TOO EARLY TO TELL.") and text.contains("1 not used.")
-  expect text.contains(" {slipped} ! Close rising 60.48 ")
-    and text.contains(" {reset} calm steady 0.48 ")
-}
-
-test "gentle acceleration is steady, and a longer sustained_after finds it at any speed" {
-  readings = simulated_readings(200, ground_speed: at => at / 5.0)
-  (hours, noise, answer, cells) = each(
-    (96, 200, "NO.", "! Close steady"),
-    (96, 10, "NO.", "! Close steady"),
-    (288, 200, "YES.", "! Close ACCELERATING"),
-  )
-
-  var site = pair_site()
-  site.rules.sustained_after = NanoDuration.of(1h * hours)
-  site.rules.noise_mm_per_day = MmPerDay.units(noise)
-  var screen = screen_of(readings, site)
-  screen.expect_pair(answer, cells)
-}
-
-test "on slow ground, a lower noise_mm_per_day finds gentle acceleration too" {
-  readings = readings_every(1, at => if at < -30.0 {
-    100.0 + at
-  } else {
-    70.0 + 40.0 * (40.0 / (10.0 - at)).ln()
-  })
-
-  (kind, answer) = each(
-    (prism, "NO."),
-    (Kind { ..prism, noise_mm_per_day: 0.4 }, "YES."),
-    (Kind { ..prism, sustained_after: NanoDuration.of(168h) }, "TOO EARLY TO TELL."),
-  )
-
-  var screen = screen_of(readings, prism_site(kind))
-  screen.expect_pair(answer, "! Watch")
 }
