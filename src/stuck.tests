@@ -148,6 +148,30 @@ test "a level isn't handed on from one run to the next, when a coarse instrument
   expect last_level(Kind {}, readings[..160]).map(one => one.name[..]) == level
 }
 
+test "an instrument that sticks at a level, slips by a digit and sticks again is still at that level" {
+  readings =
+    readings_every(6, at => if at < -5.0 { 2000.0 + 30.0 * min(at, -10.0) } else { 1700.1 })
+  var screen = screen_of(readings)
+  _ = screen.after("ana")
+  screen.expect_pair("UNKNOWN.", "Close SILENT 0.02 5 d")
+  expect screen.after("").contains("Possibly stuck on one value: A, B")
+  expect screen.prose().contains("Possibly stuck, as its value hasn't changed since 5 Feb 00:00.")
+}
+
+// README.md gives this limit.
+test "one that only kept its level, as its last step was cut short, loses it by such a slip" {
+  readings = readings_every(24, at => {
+    2000.0 + 30.0 * min(at, -15.0) + if at > -10.0 { 0.2 } else if at > -15.0 { 0.1 } else { 0.0 }
+  })
+
+  var screen = screen_of(readings[..31])
+  _ = screen.after("ana")
+  screen.expect_pair("UNKNOWN.", "Close SILENT")
+
+  screen.receive(readings)
+  screen.expect_pair("NO.", "calm steady 0.00")
+}
+
 test "a prism sticks at a level by its smoothed speed, or by a plain one beyond the allowance" {
   (before, lately, is_stuck) = each((0.48, 24.0, false), (0.48, 36.0, true), (4.8, 0.48, true))
   readings = readings_every(1, at => before * min(at, -0.25) + lately * max(at, -0.25))

@@ -1,10 +1,10 @@
 // What each part of the screen shows, and what each key does.
 import ./harness { Screen, down, row, screen_of }
 import ./helpers {
-  creep, day, failing_on_day_40, failing_slope, movement_csv, pair_site, pulse, simulated_readings,
-  test_site, with_errors,
+  alike_csv, creep, day, failing_on_day_40, failing_slope, movement_csv, pair_site, pulse,
+  simulated_readings, test_site, with_errors, with_outage,
 }
-import ./site { Kind, Level, Marker, Millimeters, MmPerDay, Site }
+import ./site { Level, Marker, Site }
 import ./track
 
 // A and B are failing, C creeps, and D crept until day 30.
@@ -70,6 +70,16 @@ test "shared acceleration is named, with its dates" {
   expect text.contains("Projected failure: 9 Feb") and text.contains("! 2 to acknowledge")
   expect row(text, "B") == "B ! Watch ACCELERATING 4.46 1 0 min 9 Feb"
   expect row(text, "D") == "D - SILENT 1.00 6 d"
+}
+
+test "the answer names four markers, and counts the rest" {
+  markers = List.filled_by(6, at => {
+    Marker { name: "ABCDEF"[at..at + 1], east_m: F64(30 * at), north_m: 0.0 }
+  })
+
+  var screen = screen_of(failing_slope(), Site { ..pair_site(), markers })
+  expect screen.after("").lines()[1]
+    == "YES. Sustained acceleration is shared by A, B, C, D and 2 more."
 }
 
 test "each kind of ground has its own answer, row and account" {
@@ -164,6 +174,36 @@ test "a marker that isn't known to be calm doesn't have calm's color either" {
   }
 }
 
+test "an age is in minutes up to two hours, and in hours up to two days" {
+  (now, names) = (day(40), ["A", "B", "C", "D", "E"])
+  markers = List.filled_by(5, at => Marker { name: names[at], east_m: F64(30 * at), north_m: 0.0 })
+  ages = [119m, 2h, 47h + 50m, 48h]
+  rows = List.filled_by(4, at => {
+    (names[at], creep().map(one => track.Reading { ..one, at: one.at - ages[at] }))
+  })
+
+  var screen = Screen(movement_csv(rows), now, Site { ..pair_site(), markers })
+  text = screen.after("")
+  expect text.lines()[1] == "UNKNOWN. There's no recent speed from C, D, E."
+  expect names.map(name => row(text, name)) == [
+    "A calm steady 0.48 1 119 min",
+    "B calm steady 0.48 1 2 h",
+    "C - SILENT 0.48 47 h",
+    "D - SILENT 0.48 2 d",
+    "E - SILENT never",
+  ]
+  expect screen.after(down.repeat(4)).contains("There are no readings.")
+}
+
+test "a partial speed uphill is shown as an upper bound, and lights its level" {
+  var screen = screen_of([
+    track.Reading { at: day(40) - 1h, position: 100 },
+    track.Reading { at: day(40), position: 95 },
+  ])
+
+  screen.expect_pair("UNKNOWN.", "! Alert no speed ≤-10.00")
+}
+
 test "long names are shortened in the table, so that the dates show" {
   name = "Upper scarp north side - extensometer"
   var screen = screen_of(failing_slope(), pair_site("{name} 01", "{name} 02"))
@@ -222,6 +262,16 @@ test "rows that aren't used are counted on the screen, and u lists them" {
   expect row(screen.after("u"), "A") == "A ! Watch SILENT never"
 }
 
+fn creep_and_unlisted_csv() -> Text { "{alike_csv(creep())}{day(40)},Z,1,\n" }
+
+test "their list takes the table's place, until Escape is pressed" {
+  var screen = Screen(creep_and_unlisted_csv(), day(40) + 1m, pair_site())
+  (usual, listed) = (screen.after(""), screen.after("u"))
+  expect usual.contains("Marker ") and not usual.contains("Rows that weren't used")
+  expect listed.contains("Rows that weren't used") and not listed.contains("Marker ")
+  expect screen.after("\x1b") == usual
+}
+
 test "a damaged reset row doesn't hide a slip at a marker whose name is the end of its own" {
   (slipped, reset) = each(("P1", "SP1"), ("Scarp 1", "Upper Scarp 1"), ("1", "11"), ("P1", "Q2"))
   earlier = copy creep()[..160]
@@ -244,6 +294,28 @@ test "the panel gives the onset and each span's date, and c goes round the chart
   expect text.contains(" onset ") and text.count("→ 9 Feb") == 4
   expect screen.after("c").contains("A: speed") and screen.after("c").contains("A: movement")
   expect screen.after("c").contains("A: 1/speed")
+}
+
+test "the chart of movement marks a reset, and + and - halve and double the time that it shows" {
+  var screen = screen_of(with_outage(creep(), day(35) - 6h, day(35), is_reset: true))
+  for (keys, top, has_mark) in [
+    ("cc", "15.84", true),
+    ("+", "7.92", true),
+    ("+", "3.96", true),
+    ("+", "2.11", false),
+    ("-", "3.96", true),
+  ] {
+    text = screen.after(keys)
+    expect text.contains(" {top}┤") and text.contains(" reset ") == has_mark
+  }
+}
+
+test "a short screen keeps its answer, and says that there's no room for the chart" {
+  var screen = Screen(creep_and_unlisted_csv(), day(40) + 1m, pair_site())
+  screen.session = ui.Session.new((80, 12))
+  text = screen.after("")
+  expect text.lines()[1].starts_with("NO.") and text.contains("A: 1/speed")
+  expect text.contains("There's no room for the chart.")
 }
 
 test "when a reading fails to rise, every date goes, and the panel says why" {
