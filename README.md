@@ -360,6 +360,7 @@ readings, with that at 30 minutes.
 | renaming | Joins the rows under a marker's names |
 | wild | Leaves out wild readings, and holds back a jump |
 | stuck | Leaves out the repeats of an instrument that has stuck |
+| outage | Finds the long gaps after which a marker is too new again |
 | track, speed | Turn readings into steps without resets, and steps into speeds |
 | smoothing | Averages speeds again, and gives the speed that levels go by |
 | trend, forecast | Find the state and the onset, and fit the dates |

@@ -5,13 +5,15 @@ import ./forecast
 import ./groups { Group, Verdict }
 import ./lamp { Lamp, Warning }
 import ./movement { MovementLog }
+import ./outage
 import ./rain { RainLog, Rainfall }
 import ./site { Level, Marker, Rules, Site }
 import ./smoothing
 import ./speed
-import ./stuck
+import ./stuck { Heard }
 import ./track { Reading, Step }
-import ./watch { Watch, gap_is_outage }
+import ./watch { Watch }
+import ./wild { Sifted }
 
 pub type Monitor {
   pub readonly site: Site,

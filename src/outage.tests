@@ -6,7 +6,6 @@ import ./helpers {
   with_errors, with_outage,
 }
 import ./site { Kind }
-import ./track { Reading }
 import ./trend
 
 test "creep is too new until its full speeds are 96 hours apart" {

@@ -209,6 +209,30 @@ pub proof fn outages_are_waited_out(monitor: Monitor, at: Size, before: Reading,
   prove watch.back_at is some(resumed) and resumed >= back
 }
 
+// A long gap in a marker's rows is an outage, whichever of them are left out.
+proof fn gap_is_outage(watch: Watch, readings: [Reading], from: Moment, to: Moment) {
+  require watch.follows(readings), outage.is_outage(from, to, watch.rules)
+  require every reading in readings { reading.at <= from or to <= reading.at }
+  require readings.first() is some(first) and first.at <= from
+  require watch.last_read_at is some(last) and last > from
+
+  claim watch.back_at is some(back) and back >= to
+
+  prove every sifted: Sifted, heard: Heard {
+    if sifted.is_from(readings, watch.rules)
+        and heard.is_from(sifted.readings, watch.rules)
+        and watch.last_read_at == heard.readings.last()?.at
+        and outage.ends_last_outage(watch.back_at, heard.readings, watch.rules) {
+      watch.back_at is some(back) and back >= to
+    }
+  } by {
+    prove every reading in heard.readings { reading.at <= from or to <= reading.at }
+    prove heard.readings.find_where(reading => reading.at > from) is some(i)
+      and i > 0
+      and outage.is_outage(heard.readings[i - 1].at, heard.readings[i].at, watch.rules)
+  }
+}
+
 // "NO" is never said over a marker that's clearly moving uphill, unless it's doing so steadily.
 pub proof fn uphill_is_not_slowing(monitor: Monitor, at: Size) {
   require at < monitor.watches.size, monitor.verdict() is :not_accelerating

@@ -1,6 +1,7 @@
 // All that's known about one marker, and what may be said of it at a given time.
 import ./forecast { DateRange, Fit, Projection, counted }
 import ./lamp { Lamp, Warning }
+import ./outage
 import ./rain { Rainfall }
 import ./site { Level, Marker, Rules }
 import ./smoothing
@@ -66,7 +67,7 @@ pub spec fn Watch.follows(self, readings: [Reading]) -> Bool {
       and @last_read_at == heard.readings.last()?.at
       and @is_stuck == heard.is_stuck
       and @faults == heard.faults
-      and ends_last_outage(@back_at, heard.readings, @rules)
+      and outage.ends_last_outage(@back_at, heard.readings, @rules)
       and track.are_steps_of(@steps, heard.readings, @rules.reset_drop_mm)
   }
 }
@@ -126,7 +127,7 @@ pub fn Watch.assess(
   (@wild_at, @held_at) = (copy sifted.wild, sifted.held_at)
   heard = stuck.without_repeats(sifted.readings, @rules, levels)
   (@last_read_at, @is_stuck) = (heard.readings.last()?.at, heard.is_stuck)
-  @back_at = end_of_last_outage(heard.readings, @rules)
+  @back_at = outage.end_of_last_outage(heard.readings, @rules)
   @steps = track.steps(heard.readings, @rules.reset_drop_mm)
   proof stuck.skips_no_mark(heard, sifted.readings, @steps, @rules)
   proof wild.skips_no_mark(sifted, old readings, @steps, @rules)
@@ -166,64 +167,6 @@ pub fn Watch.assess(
     if found.behavior is :accelerating { unsmoothed = none }
     @projection =
       forecast.project(@speeds, found.began, @rules.rising_readings, @rules.spacing(), unsmoothed)
-  }
-}
-
-pub spec fn is_outage(from: Moment, to: Moment, rules: Rules) -> Bool {
-  to - from > rules.silent_after.duration() and to - from > rules.sustained_after.duration() / 2
-}
-
-// An outage ended at this time, and there has been none since. With no time, there's none at all.
-spec fn ends_last_outage(back_at: Moment?, readings: [Reading], rules: Rules) -> Bool {
-  is_last = every i in 1..readings.size {
-    if is_outage(readings[i - 1].at, readings[i].at, rules) {
-      back_at is some(back) and readings[i].at <= back
-    }
-  }
-
-  is_last
-    and if back_at is some(back) {
-      any i in 1..readings.size {
-        readings[i].at == back and is_outage(readings[i - 1].at, back, rules)
-      }
-    }
-}
-
-// Readings can't tell what the ground did in so long a gap, so the marker has to be watched afresh.
-fn end_of_last_outage(readings: [Reading], rules: Rules) -> Moment? {
-  proved require track.are_sorted(readings)
-
-  claim ends_last_outage(result, readings, rules)
-
-  longest = max(rules.silent_after.duration(), rules.sustained_after.duration() / 2)
-  for at in reverse 1..readings.size {
-    if readings[at].at - readings[at - 1].at > longest { return readings[at].at }
-  }
-
-  none
-}
-
-// A long gap in a marker's rows is an outage, whichever of them are left out.
-pub proof fn gap_is_outage(watch: Watch, readings: [Reading], from: Moment, to: Moment) {
-  require watch.follows(readings), is_outage(from, to, watch.rules)
-  require every reading in readings { reading.at <= from or to <= reading.at }
-  require readings.first() is some(first) and first.at <= from
-  require watch.last_read_at is some(last) and last > from
-
-  claim watch.back_at is some(back) and back >= to
-
-  prove every sifted: Sifted, heard: Heard {
-    if sifted.is_from(readings, watch.rules)
-        and heard.is_from(sifted.readings, watch.rules)
-        and watch.last_read_at == heard.readings.last()?.at
-        and ends_last_outage(watch.back_at, heard.readings, watch.rules) {
-      watch.back_at is some(back) and back >= to
-    }
-  } by {
-    prove every reading in heard.readings { reading.at <= from or to <= reading.at }
-    prove heard.readings.find_where(reading => reading.at > from) is some(i)
-      and i > 0
-      and is_outage(heard.readings[i - 1].at, heard.readings[i].at, watch.rules)
   }
 }
 
