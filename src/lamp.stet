@@ -56,6 +56,17 @@ pub spec fn stands_at(speeds: [Speed], level: Level) -> Bool {
   }
 }
 
+// If the instrument stuck at the reading of the last full speed, these are the speeds before that.
+spec fn before_sticking(speeds: [Speed], stuck_at: [Moment]) -> [Speed] {
+  at = speeds.find_last_where(speed => not speed.is_partial) else return []
+  if stuck_at.has(speeds[at].read_at) { speeds[..at] } else { [] }
+}
+
+// The level stands, or did until the instrument stuck.
+spec fn is_held(speeds: [Speed], level: Level, stuck_at: [Moment]) -> Bool {
+  stands_at(speeds, level) or stands_at(before_sticking(speeds, stuck_at), level)
+}
+
 pub spec fn Lamp.knows(self, warning: Warning) -> Bool {
   @unacknowledged.has(warning) or @acknowledged.has(warning)
 }
@@ -145,8 +156,10 @@ pub fn Lamp.combining(lamps: [Lamp]) -> Lamp {
 }
 
 // The lamp shows all that these speeds call for.
-pub spec fn Lamp.covers(self, speeds: [Speed], levels: [Level]) -> Bool {
-  @knows_spells(speeds, levels) and @holds_level(speeds, levels)
+pub spec fn Lamp.covers(self, speeds: [Speed], levels: [Level], stuck_at: [Moment]) -> Bool {
+  @knows_spells(speeds, levels) and every level in levels {
+    if is_held(speeds, level, stuck_at) { severity(@last_level) >= level.mm_per_day }
+  }
 }
 
 // Each time that the speed came up to a level, that was lit, though it may have been acknowledged.
@@ -155,12 +168,6 @@ spec fn Lamp.knows_spells(self, speeds: [Speed], levels: [Level]) -> Bool {
     every at in 0..speeds.size {
       if begins_spell(speeds, at, level) { @knows(Warning { level, began: speeds[at].read_at }) }
     }
-  }
-}
-
-pub spec fn Lamp.holds_level(self, speeds: [Speed], levels: [Level]) -> Bool {
-  every level in levels {
-    if stands_at(speeds, level) { severity(@last_level) >= level.mm_per_day }
   }
 }
 
@@ -176,14 +183,13 @@ spec fn is_due(warning: Warning, speeds: [Speed], levels: [Level]) -> Bool {
   }
 }
 
-// All that these speeds may do to a lamp, if the level of the `earlier` ones is restored after
-// them.
+// All that these speeds may do to a lamp.
 pub spec fn Lamp.carries_on(
   self,
   before: Lamp,
   speeds: [Speed],
-  earlier: [Speed],
   levels: [Level],
+  stuck_at: [Moment],
 ) -> Bool {
   // No readings put a warning out, and none is lit without a speed that's at its level.
   keeps_warnings = identical(@acknowledged, before.acknowledged)
@@ -197,27 +203,30 @@ pub spec fn Lamp.carries_on(
   keeps_warnings
     and (is_outdated or severity(@last_level) >= severity(before.last_level))
     and if @last_level is some(level) {
-      (levels.has(level) and (stands_at(speeds, level) or stands_at(earlier, level)))
+      (levels.has(level) and is_held(speeds, level, stuck_at))
         or (level == before.last_level and not is_outdated)
     }
 }
 
 // Nothing in the last level comes from other speeds than these. With `covers`, that leaves just one
 // level that it can be.
-spec fn Lamp.follows_only(self, speeds: [Speed]) -> Bool {
+spec fn Lamp.follows_only(self, speeds: [Speed], stuck_at: [Moment]) -> Bool {
   @last_read_at == speeds.last()?.read_at
-    and if @last_level is some(level) { stands_at(speeds, level) }
+    and if @last_level is some(level) { is_held(speeds, level, stuck_at) }
 }
 
-// Takes in all of a marker's speeds, in order of time.
-pub fn Lamp.observe(edit self, speeds: [Speed], levels: [Level]) {
-  claim @covers(speeds, levels)
-  claim @carries_on(old self, speeds, [], levels)
+// Takes in all of a marker's speeds, in order of time. `stuck_at` has the times of any readings
+// that its instrument stuck at.
+pub fn Lamp.observe(edit self, speeds: [Speed], levels: [Level], stuck_at: [Moment] = []) {
+  claim @covers(speeds, levels, stuck_at)
+  claim @carries_on(old self, speeds, levels, stuck_at)
   claim if are_in_order(speeds) { not @is_outdated_by(speeds) }
 
   // It makes no difference how many of these speeds the lamp had been given already.
   claim every seen in 0..=speeds.size {
-    if are_in_order(speeds) and (old self).follows_only(speeds[..seen]) { @follows_only(speeds) }
+    if are_in_order(speeds) and (old self).follows_only(speeds[..seen], stuck_at) {
+      @follows_only(speeds, stuck_at)
+    }
   }
 
   claim match speeds.last() {
@@ -229,23 +238,12 @@ pub fn Lamp.observe(edit self, speeds: [Speed], levels: [Level]) {
 
   latest = speeds.last() else return
   last_full = speeds.find_last_where(speed => not speed.is_partial)
-  reached = standing_level(speeds, levels)
+  reached = held_level(speeds, levels, stuck_at)
   if severity(reached) > severity(@last_level) or (last_full is some(at) and @is_news(speeds[at])) {
     @last_level = reached
   }
 
   if @is_news(latest) { @last_read_at = latest.read_at }
-}
-
-// Brings back the last level that these earlier speeds left, if that's higher.
-pub fn Lamp.restore(edit self, earlier: [Speed], levels: [Level]) {
-  claim identical(self, Lamp { ..old self, last_level: @last_level })
-  claim @holds_level(earlier, levels) and severity(@last_level) >= severity(old @last_level)
-  claim @last_level == old @last_level
-    or (@last_level is some(level) and levels.has(level) and stands_at(earlier, level))
-
-  reached = standing_level(earlier, levels)
-  if severity(reached) > severity(@last_level) { @last_level = reached }
 }
 
 fn Lamp.light_spells(edit self, speeds: [Speed], level: Level) {
@@ -265,6 +263,22 @@ fn Lamp.light_spells(edit self, speeds: [Speed], level: Level) {
       if not @acknowledged.has(warning) { @unacknowledged.add(warning) }
     }
   }
+}
+
+// The step at which an instrument stuck may have been cut short. It says nothing of the ground, so
+// it can't lower the level.
+fn held_level(speeds: [Speed], levels: [Level], stuck_at: [Moment]) -> Level? {
+  claim if result is some(level) { levels.has(level) and is_held(speeds, level, stuck_at) }
+  claim every level in levels {
+    if is_held(speeds, level, stuck_at) { severity(result) >= level.mm_per_day }
+  }
+
+  standing = standing_level(speeds, levels)
+  last_full = speeds.find_last_where(speed => not speed.is_partial) else return standing
+  if not stuck_at.has(speeds[last_full].read_at) { return standing }
+
+  before = standing_level(speeds[..last_full], levels)
+  if severity(before) > severity(standing) { before } else { standing }
 }
 
 // The last level that these speeds leave. Partial ones after the last full one mustn't hide it.

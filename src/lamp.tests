@@ -117,6 +117,15 @@ test "a newer partial speed doesn't let a corrected full one lower the level" {
   expect lamp.last_level == levels[1]
 }
 
+test "the speed at which an instrument stuck can't lower the level, and the next full one can" {
+  var lamp = Lamp.new()
+  lamp.observe(hourly([(60, false), (6, false)]), levels, stuck_at: [hour(1)])
+  expect lamp.last_level == levels[1]
+
+  lamp.observe(hourly([(60, false), (6, false), (1, false)]), levels, stuck_at: [hour(1)])
+  expect lamp.last_level is none
+}
+
 test "the last level is the same however the speeds are batched" (values: List<(i8, Bool, Bool)>) {
   all_speeds = hourly(values.map(((value, is_partial, _)) => (Int(value), is_partial)))
   var lamp = Lamp.new(), held = 0

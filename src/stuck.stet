@@ -6,12 +6,12 @@ import ./speed { Speed }
 import ./track { Reading, Step }
 
 // The readings that count. `is_stuck` says that repeats of the last of them were left out, and
-// `rows` gives the place of each among all the readings. `faults` has the times of the new values
+// `rows` gives the place of each among all the readings. `stuck_at` has the times of the new values
 // that it stuck at, whose steps may have been cut short.
 pub data Heard {
   readings: List<Reading>,
   is_stuck: Bool,
-  faults: List<Moment>,
+  stuck_at: List<Moment>,
   rows: ProofOnly<List<Int>>,
 }
 
@@ -46,7 +46,7 @@ pub spec fn Heard.is_from(self, readings: [Reading], rules: Rules) -> Bool {
   @rows.size == @readings.size
     and (@rows.first() else readings.size) == 0
     and @is_stuck == (@rows.last() is some(latest) and latest < readings.size - 1)
-    and (every at in @faults { begins_long_run(readings, at, rules) })
+    and (every at in @stuck_at { begins_long_run(readings, at, rules) })
     and every at, row in @rows {
       skips_only_repeats(readings, row, @rows.get(at + 1) else readings.size, rules)
         and @readings[at] == readings[row]
@@ -200,7 +200,7 @@ pub fn without_repeats(readings: [Reading], rules: Rules, levels: [Level]) -> He
   claim result.is_from(readings, rules) and track.are_sorted(result.readings)
 
   var kept = List<Reading>(), ahead = List<Speed>(), is_stuck = false, next = 0
-  var faults = List<Moment>()
+  var stuck_times = List<Moment>()
   spec var rows = List<Int>()
   while next < readings.size {
     // The readings before `next` have been dealt with.
@@ -222,7 +222,7 @@ pub fn without_repeats(readings: [Reading], rules: Rules, levels: [Level]) -> He
     }
 
     if stuck_at is some(at) {
-      if at == first { faults.push(kept[at].at) }
+      if at == first { stuck_times.push(kept[at].at) }
       kept.truncate(at + 1)
       ahead.clear()
     }
@@ -231,7 +231,7 @@ pub fn without_repeats(readings: [Reading], rules: Rules, levels: [Level]) -> He
     (is_stuck, next) = (stuck_at is not none, end)
   }
 
-  Heard { readings: kept, is_stuck, faults, rows: proof_only(rows) }
+  Heard { readings: kept, is_stuck, stuck_at: stuck_times, rows: proof_only(rows) }
 }
 
 // The step joins two of these readings, and none after the first of them is marked as a reset.

@@ -27,7 +27,7 @@ pub type Watch {
   pub readonly plain_speeds: ProofOnly<List<Speed>> = proof_only([]),
   pub readonly means: ProofOnly<List<Speed?>> = proof_only([]),
   pub readonly lamp_speeds: ProofOnly<List<Speed>> = proof_only([]),
-  pub readonly faults: ProofOnly<List<Moment>> = proof_only([]),
+  pub readonly stuck_at: ProofOnly<List<Moment>> = proof_only([]),
   pub readonly latest_plain: Speed? = none,
   // From here on, speeds are smoothed if its rules say so.
   pub readonly latest_speed: Speed? = none,
@@ -66,16 +66,10 @@ pub spec fn Watch.follows(self, readings: [Reading]) -> Bool {
       and heard.is_from(sifted.readings, @rules)
       and @last_read_at == heard.readings.last()?.at
       and @is_stuck == heard.is_stuck
-      and @faults == heard.faults
+      and @stuck_at == heard.stuck_at
       and outage.ends_last_outage(@back_at, heard.readings, @rules)
       and track.are_steps_of(@steps, heard.readings, @rules.reset_drop_mm)
   }
-}
-
-// If the instrument stuck at the reading of its last full speed, these are the speeds before that.
-spec fn Watch.before_fault(self) -> [Speed] {
-  at = @lamp_speeds.find_last_where(speed => not speed.is_partial) else return []
-  if @faults.has(@lamp_speeds[at].read_at) { @lamp_speeds[..at] } else { [] }
 }
 
 // Its speeds are those of its steps, its lamp has been given them all, and its dates are earned.
@@ -90,8 +84,7 @@ pub spec fn Watch.is_sound(self, levels: [Level]) -> Bool {
       smoothing.are_means_of(@means, @plain_speeds, span.duration())
         and smoothing.all_stand_for(@lamp_speeds, @plain_speeds, @means, @rules)
     })
-    and @lamp.covers(@lamp_speeds, levels)
-    and @lamp.holds_level(@before_fault(), levels)
+    and @lamp.covers(@lamp_speeds, levels, @stuck_at)
     and not @lamp.is_outdated_by(@lamp_speeds)
     and (if @trend is some(found) { found.fits(@speeds, @rules, @back_at) })
     and match @projection {
@@ -106,7 +99,7 @@ pub spec fn Watch.is_sound(self, levels: [Level]) -> Bool {
 pub spec fn Watch.carries_on(self, before: Watch, levels: [Level]) -> Bool {
   identical(@marker, before.marker)
     and identical(@rules, before.rules)
-    and @lamp.carries_on(before.lamp, @lamp_speeds, @before_fault(), levels)
+    and @lamp.carries_on(before.lamp, @lamp_speeds, levels, @stuck_at)
 }
 
 // Starts over from all of the marker's readings, in order of time. Only the lamp carries on.
@@ -140,14 +133,8 @@ pub fn Watch.assess(
     unsmoothed = plain
   }
 
-  @lamp.observe(speeds, levels)
-  (@lamp_speeds, @faults) = (proof_only(speeds), proof_only(heard.faults))
-
-  // A step that a fault cut short says nothing of the ground, so it can't lower the level.
-  if speeds.find_last_where(speed => not speed.is_partial) is some(at)
-      and heard.faults.has(speeds[at].read_at) {
-    @lamp.restore(speeds[..at], levels)
-  }
+  @lamp.observe(speeds, levels, heard.stuck_at)
+  (@lamp_speeds, @stuck_at) = (proof_only(speeds), proof_only(heard.stuck_at))
 
   is_at_top = speeds.last_where(speed => not speed.is_partial) is some(latest)
     and levels.all(level => latest.mm_per_day >= level.mm_per_day)
