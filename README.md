@@ -363,6 +363,7 @@ readings, with that at 30 minutes.
 | outage | Finds the long gaps after which a marker is too new again |
 | track, speed | Turn readings into steps without resets, and steps into speeds |
 | smoothing | Averages speeds again, and gives the speed that levels go by |
+| estimates | Gives a marker's speeds in each form: plain, for levels and for the trend |
 | trend, forecast | Find the state and the onset, and fit the dates |
 | lamp, watch | Keep one marker's warnings, and all else that's known of it |
 | groups, monitor | Put the markers together |

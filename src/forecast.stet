@@ -149,31 +149,45 @@ fn fit_spans(trend: [Speed], required: RiseCount) -> List<Fit> {
   starts.map(start => fit_line(moving[start..]))
 }
 
-// Projects the trend that began at the index `began`. If `plain` is given, it has to have risen
-// too.
+// Projects the trend that began at the index `began`.
 pub fn project(
   speeds: [Speed],
   began: Size,
   required: RiseCount,
   spacing: Duration? = none,
-  plain: [Speed]? = none,
+) -> Projection {
+  require began < speeds.size
+
+  claim (result is :too_few_rises(_)) == (not has_risen(counted(speeds, spacing), required))
+  claim result is not :too_few_plain_rises(_)
+
+  rises = count_rises(spaced(speeds, spacing))
+  if rises < required { return :too_few_rises(rises) }
+
+  fits = fit_spans(speeds[min(began, speeds.size - 1 - required)..], required)
+  dates = fits.filter_map(fit => fit.zero_at().map(at => DateRange { earliest: at, latest: at }))
+  :dated(DateRange.covering(dates) else return :no_line_falls, fits)
+}
+
+// Projects a rise that isn't yet sustained. Smoothing spreads one slip over many rises, which such
+// a rise can't be told from, so the full `plain` speeds have to have risen too.
+pub fn project_young(
+  speeds: [Speed],
+  plain: [Speed],
+  began: Size,
+  required: RiseCount,
+  spacing: Duration?,
 ) -> Projection {
   require began < speeds.size
 
   claim (result is :too_few_rises(_)) == (not has_risen(counted(speeds, spacing), required))
   claim (result is :too_few_plain_rises(_))
     == (has_risen(counted(speeds, spacing), required)
-      and plain is some(full)
-      and not has_risen(counted(full, spacing), required))
+      and not has_risen(counted(plain, spacing), required))
 
-  rises = count_rises(spaced(speeds, spacing))
-  if rises < required { return :too_few_rises(rises) }
-  if plain is some(full) {
-    plain_rises = count_rises(spaced(full, spacing))
-    if plain_rises < required { return :too_few_plain_rises(plain_rises) }
-  }
+  projection = project(speeds, began, required, spacing)
+  if projection is :too_few_rises(_) { return projection }
 
-  fits = fit_spans(speeds[min(began, speeds.size - 1 - required)..], required)
-  dates = fits.filter_map(fit => fit.zero_at().map(at => DateRange { earliest: at, latest: at }))
-  :dated(DateRange.covering(dates) else return :no_line_falls, fits)
+  plain_rises = count_rises(spaced(plain, spacing))
+  if plain_rises < required { :too_few_plain_rises(plain_rises) } else { projection }
 }

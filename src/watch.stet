@@ -1,4 +1,5 @@
 // All that's known about one marker, and what may be said of it at a given time.
+import ./estimates { Estimates }
 import ./forecast { DateRange, Fit, Projection, counted }
 import ./lamp { Lamp, Warning }
 import ./outage
@@ -124,52 +125,49 @@ pub fn Watch.assess(
   @steps = track.steps(heard.readings, @rules.reset_drop_mm)
   proof stuck.skips_no_mark(heard, sifted.readings, @steps, @rules)
   proof wild.skips_no_mark(sifted, old readings, @steps, @rules)
-  var speeds = speed.speeds(@steps, @rules.speed_window.duration()), unsmoothed: List<Speed>? = none
-  (@plain_speeds, @latest_plain) = (proof_only(speeds), speeds.last())
-  means = @rules.smoothing.map(span => smoothing.means(speeds, span.duration()))
-  if means is some(smoothed) {
-    var plain = replace(edit speeds, smoothing.all_for_levels(speeds, smoothed, @rules))
-    plain.retain(speed => not speed.is_partial)
-    unsmoothed = plain
-  }
 
-  @lamp.observe(speeds, levels, heard.stuck_at)
-  (@lamp_speeds, @stuck_at) = (proof_only(speeds), proof_only(heard.stuck_at))
-
-  is_at_top = speeds.last_where(speed => not speed.is_partial) is some(latest)
-    and levels.all(level => latest.mm_per_day >= level.mm_per_day)
-
-  if means is some(smoothed) {
-    (@means, @latest_speed) = (proof_only(smoothed), smoothed.last() else none)
-    @speeds = smoothed.filter_map(mean => mean)
-  } else {
-    speeds.retain(speed => not speed.is_partial)
-    (@speeds, @latest_speed) = (speeds, @latest_plain)
-  }
+  estimates = Estimates(@steps, @rules)
+  @lamp.observe(estimates.for_levels(), levels, heard.stuck_at)
+  (@plain_speeds, @means) = (proof_only(estimates.plain), proof_only(estimates.means()))
+  (@lamp_speeds, @stuck_at) = (proof_only(estimates.for_levels()), proof_only(heard.stuck_at))
+  (@latest_plain, @latest_speed) = (estimates.plain.last(), estimates.latest())
+  @speeds = estimates.for_trend()
 
   @trend = if @speeds.is_empty() { none } else { trend.classify(@speeds, falls, @rules, @back_at) }
-  @projection = none
-  if @trend is some(found) and deserves_date(found.behavior, is_at_top) {
-    // Smoothing spreads one slip over many rises, which a young rise can't yet be told from.
-    if found.behavior is :accelerating { unsmoothed = none }
-    @projection =
-      forecast.project(@speeds, found.began, @rules.rising_readings, @rules.spacing(), unsmoothed)
+  @projection = if @trend is some(found) {
+    project(found, @speeds, estimates, @rules, levels)
+  } else {
+    none
   }
+}
+
+// A young rise is usually a response to rain, and gets no date. But a slope can fail sooner than
+// `sustained_after`, so at the team's highest level there's no waiting to see.
+fn project(
+  found: Trend,
+  speeds: [Speed],
+  estimates: Estimates,
+  rules: Rules,
+  levels: [Level],
+) -> Projection? {
+  (required, spacing) = (rules.rising_readings, rules.spacing())
+  match found.behavior {
+    :accelerating => forecast.project(speeds, found.began, required, spacing)
+    :rising if is_at_top(estimates.for_levels(), levels) =>
+      forecast.project_young(speeds, estimates.full_plain(), found.began, required, spacing)
+    :rising | :steady | :paused | :rain_response | :slowing | :too_new | :uphill => none
+  }
+}
+
+// The last full speed is at the highest level, downhill.
+fn is_at_top(speeds: [Speed], levels: [Level]) -> Bool {
+  speeds.last_where(speed => not speed.is_partial) is some(latest)
+    and levels.all(level => latest.mm_per_day >= level.mm_per_day)
 }
 
 // The reading that was held back has waited long enough, so it's time to assess it again.
 pub fn Watch.is_overdue(self, now: Moment) -> Bool {
   @held_at is some(at) and not wild.may_wait(at, now, @rules)
-}
-
-// A young rise is usually a response to rain, and gets no date. But a slope can fail sooner than
-// `sustained_after`, so at the team's highest level there's no waiting to see.
-fn deserves_date(behavior: Behavior, is_at_top: Bool) -> Bool {
-  match behavior {
-    :accelerating => true
-    :rising => is_at_top
-    :steady | :paused | :rain_response | :slowing | :too_new | :uphill => false
-  }
 }
 
 pub spec fn Watch.differs_only_in_lamp(self, other: Watch) -> Bool {
