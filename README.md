@@ -359,7 +359,7 @@ readings, with that at 30 minutes.
 | site, feed, movement, rain | Read the three files |
 | renaming | Joins the rows under a marker's names |
 | wild | Leaves out wild readings, and holds back a jump |
-| stuck | Leaves out the repeats of an instrument that has stuck |
+| stuck, kept | Leave out the repeats of an instrument that has stuck, going by the readings that are kept |
 | outage | Finds the long gaps after which a marker is too new again |
 | track, speed | Turn readings into steps without resets, and steps into speeds |
 | smoothing | Averages speeds again, and gives the speed that levels go by |
