@@ -364,7 +364,8 @@ readings, with that at 30 minutes.
 | track, speed | Turn readings into steps without resets, and steps into speeds |
 | smoothing | Averages speeds again, and gives the speed that levels go by |
 | estimates | Gives a marker's speeds in each form: plain, for levels and for the trend |
-| trend, forecast | Find the state and the onset, and fit the dates |
+| trend, onset, rise, ongoing | Find the state and the onset. trend.stet begins with a map |
+| forecast | Fits the dates |
 | lamp, watch | Keep one marker's warnings, and all else that's known of it |
 | groups, monitor | Put the markers together |
 | promises | State the main rules in terms of the rows, for the prover |
