@@ -17,7 +17,7 @@ pub fn show(monitor: Monitor, selected: Size, plot: Plot, zoom: Zoom) {
       chart.draw(edit frame, monitor.falls, monitor.now)
     })
 
-    list_fits(watch.fits(), monitor.now)
+    list_fits(watch.fitted_lines(), monitor.now)
   })
 }
 

@@ -8,6 +8,47 @@ const most_looks = 100
 // a few more for a rise to show again.
 const least_recent = 7
 
+// If the speeds end in a rise, or in one that isn't known to be over, returns that. trend.stet says
+// why the ways of finding one are ranked like this.
+fn ongoing_rise(speeds: [Speed], rules: Rules) -> Trend? {
+  claim if result is some(found) { found.is_rise_in(speeds, rules) }
+  claim if is_within_noise(speeds, rules) { result is none }
+
+  before_drop = rise_through_drops(speeds, rules)
+  if has_been_sustained(before_drop) { return before_drop }
+
+  strongest_rise(speeds, rules) else before_drop
+}
+
+// The same, but for what a sharp drop may have hidden.
+fn strongest_rise(speeds: [Speed], rules: Rules) -> Trend? {
+  claim if result is some(found) { found.is_rise_in(speeds, rules) }
+  claim if is_within_noise(speeds, rules) { result is none }
+
+  latest = last_rise(speeds, rules)
+  if has_been_sustained(latest) { return latest }
+
+  among_storms = rise_through_storms(speeds, rules)
+  if has_been_sustained(among_storms) { return among_storms }
+  if rise_through_scatter(speeds, rules) is some(found) { return found }
+  if latest is not none { return latest }
+
+  swings = try among_storms
+  if took_long_to_turn(swings.began, speeds, rules) { swings } else { none }
+}
+
+fn has_been_sustained(rise: Trend?) -> Bool { rise?.behavior is some(:accelerating | :paused) }
+
+// One swing after another can hide acceleration, so only a brief rise is over once it turns or
+// levels off.
+fn took_long_to_turn(began: Size, speeds: [Speed], rules: Rules) -> Bool {
+  last = speeds[speeds.size - 1].mm_per_day
+  turn = find_onset(speeds, :slower, rules)
+    else speeds.find_last_where(speed => Direction.faster.is_clear(speed.mm_per_day, last, rules))
+    else return false
+  speeds[turn].centered_at - speeds[began].centered_at >= rules.sustained_after.duration()
+}
+
 // Where the recent past begins. That's twice `sustained_after` ago, or if the speed beneath its
 // swings has been climbing, that long before it last stood still.
 fn find_recent(speeds: [Speed], rules: Rules) -> Size {
@@ -79,14 +120,13 @@ fn carry_on(began: Size, speeds: [Speed], rules: Rules) -> Trend {
 // A recent rise that the speed hasn't come back from: a sustained one, or else the earliest.
 // Storms on an accelerating slope leave falls and lulls behind them while it goes on beneath, so
 // this looks past any number of those.
-fn standing_rise(speeds: [Speed], rules: Rules) -> Trend? {
-  claim if result is some(found) { found.behavior is :rising | :accelerating | :paused }
-  claim if result is some(found) { found.fits(speeds, rules, none) }
+fn rise_through_storms(speeds: [Speed], rules: Rules) -> Trend? {
+  claim if result is some(found) { found.is_rise_in(speeds, rules) }
   claim if is_within_noise(speeds, rules) { result is none }
 
   var earliest: Trend? = none
   for peak in find_peaks(speeds, find_recent(speeds, rules), share(rules)) {
-    found = rise(speeds[..peak + 1], rules) else continue
+    found = last_rise(speeds[..peak + 1], rules) else continue
     foot = speeds[found.began]
     if found.behavior is :accelerating {
       if holds_up(speeds[peak..], foot, rules) { return carry_on(found.began, speeds, rules) }
@@ -101,9 +141,9 @@ fn standing_rise(speeds: [Speed], rules: Rules) -> Trend? {
 // Acceleration that was sustained at any speed of the last `sustained_after`, or of the last few,
 // and that no fall has ended. While it's only just sustained, scatter decides at which speeds, so
 // one peak a share won't do.
-fn lately_sustained(speeds: [Speed], rules: Rules) -> Trend? {
+fn rise_through_scatter(speeds: [Speed], rules: Rules) -> Trend? {
   claim if result is some(found) { found.behavior is :accelerating | :paused }
-  claim if result is some(found) { found.fits(speeds, rules, none) }
+  claim if result is some(found) { found.is_rise_in(speeds, rules) }
   claim if is_within_noise(speeds, rules) { result is none }
 
   span = rules.sustained_after.duration()
@@ -111,7 +151,7 @@ fn lately_sustained(speeds: [Speed], rules: Rules) -> Trend? {
   first =
     min(speeds.partition_point(speed => speed.centered_at < since), speeds.size - least_recent)
   for peak in find_peaks(speeds, max(first, 0), span / most_looks) {
-    if rise(speeds[..peak + 1], rules) is some(found)
+    if last_rise(speeds[..peak + 1], rules) is some(found)
         and found.behavior is :accelerating
         and holds_up(speeds[peak..], speeds[found.began], rules) {
       return carry_on(found.began, speeds, rules)
@@ -121,77 +161,51 @@ fn lately_sustained(speeds: [Speed], rules: Rules) -> Trend? {
   none
 }
 
-// If the speeds end in a rise, or in one that isn't known to be over, returns that.
-fn ongoing_rise(speeds: [Speed], rules: Rules) -> Trend? {
-  claim if result is some(found) { found.behavior is :rising | :accelerating | :paused }
-  claim if result is some(found) { found.fits(speeds, rules, none) }
-  claim if is_within_noise(speeds, rules) { result is none }
-
-  latest = rise(speeds, rules)
-  if latest?.behavior == :accelerating { return latest }
-
-  earlier = standing_rise(speeds, rules)
-  if earlier?.behavior is some(:accelerating | :paused) { return earlier }
-  if (lately_sustained(speeds, rules) else latest) is some(found) { return found }
-
-  standing = try earlier
-
-  // One swing after another can hide acceleration, so only a brief rise is over once it turns or
-  // levels off.
-  last = speeds[speeds.size - 1].mm_per_day
-  turn = find_onset(speeds, :slower, rules) else try speeds.find_last_where(
-    speed => Direction.faster.is_clear(speed.mm_per_day, last, rules)
-  )
-  took = speeds[turn].centered_at - speeds[standing.began].centered_at
-  if took >= rules.sustained_after.duration() { standing } else { none }
-}
-
 // The speed drops clearly here, below all those of the window before, and comes up again within a
-// window, or still may. One bad reading leaves such a dip: at once if it's low, and a window later
+// window, or still may. One bad reading leaves such a drop: at once if it's low, and a window later
 // if it's high.
-fn is_dip(speeds: [Speed], at: Size, rules: Rules) -> Bool {
+fn is_sharp_drop(speeds: [Speed], at: Size, rules: Rules) -> Bool {
   require 0 < at < speeds.size
 
-  (dip, window) = (speeds[at], rules.speed_window.duration())
-  if not Direction.slower.is_clear(speeds[at - 1].mm_per_day, dip.mm_per_day, rules) {
+  (drop, window) = (speeds[at], rules.speed_window.duration())
+  if not Direction.slower.is_clear(speeds[at - 1].mm_per_day, drop.mm_per_day, rules) {
     return false
   }
 
   as_low = speeds[..at].find_last_where(
-    speed => speed.mm_per_day <= dip.mm_per_day or dip.read_at - speed.read_at > window
+    speed => speed.mm_per_day <= drop.mm_per_day or drop.read_at - speed.read_at > window
   )
-  if as_low is some(earlier) and dip.read_at - speeds[earlier].read_at <= window { return false }
+  if as_low is some(earlier) and drop.read_at - speeds[earlier].read_at <= window { return false }
 
   for later in speeds[at..] {
-    if Direction.faster.is_clear(dip.mm_per_day, later.mm_per_day, rules) { return true }
-    if later.read_at - dip.read_at >= window { return false }
+    if Direction.faster.is_clear(drop.mm_per_day, later.mm_per_day, rules) { return true }
+    if later.read_at - drop.read_at >= window { return false }
   }
 
   true
 }
 
-// The ongoing rise, or one that a recent dip broke into and didn't end. Looking back from the last
-// speed would take that dip for the foot of a new rise.
-fn rise_through_dips(speeds: [Speed], rules: Rules) -> Trend? {
-  claim if result is some(found) { found.behavior is :rising | :accelerating | :paused }
-  claim if result is some(found) { found.fits(speeds, rules, none) }
+// A rise that a recent sharp drop broke into and didn't end: a sustained one, or else one that's
+// old enough to have been.
+fn rise_through_drops(speeds: [Speed], rules: Rules) -> Trend? {
+  claim if result is some(found) { found.is_rise_in(speeds, rules) }
   claim if is_within_noise(speeds, rules) { result is none }
 
   var unproven: Trend? = none
   first = min(find_recent(speeds, rules), speeds.size - least_recent)
   for at in max(first, 1)..speeds.size {
-    if not is_dip(speeds, at, rules) { continue }
-    before = ongoing_rise(speeds[..at], rules) else continue
+    if not is_sharp_drop(speeds, at, rules) { continue }
+    before = strongest_rise(speeds[..at], rules) else continue
     foot = speeds[before.began]
     if not holds_up(speeds[at - 1..], foot, rules) { continue }
     if before.behavior is not :rising { return carry_on(before.began, speeds, rules) }
 
-    // But for a dip to its foot, a rise this long might have been known for acceleration by now.
+    // But for a drop to its foot, a rise this long might have been known for acceleration by now.
     age = speeds[speeds.size - 1].centered_at - foot.centered_at
     if age >= rules.sustained_after.duration() and not is_up(speeds[at], foot, rules) {
       unproven = before
     }
   }
 
-  ongoing_rise(speeds, rules) else unproven
+  unproven
 }

@@ -67,7 +67,7 @@ fn inverse_speed_chart(watch: Watch, shown: Span, marks: List<Mark>) -> Chart {
   }
 
   var series = List<Series>()
-  for index, fit in watch.fits() { series.push(fit_series(fit, index)) }
+  for index, fit in watch.fitted_lines() { series.push(fit_series(fit, index)) }
   series.push(Series { points, style: Style { bold: true } })
   Chart { from: shown.from, to: shown.to, low: 0.0, high: 1.1 * top, series, marks }
 }

@@ -59,9 +59,9 @@ fn even_creep(speeds: [Speed], rules: Rules) -> MmPerDay? {
   if 4 * strays <= creep.size { usual } else { none }
 }
 
-// If the speed at `at` is in a dip in even creep that one stray reading could have left, returns
-// the speed of that creep. Such a reading pulls on the speeds for less than a window and any
-// smoothing.
+// A dip is a spell below the speed of even creep, however shallow. If the speed at `at` is in one
+// that a stray reading could have left, returns the speed of that creep. Such a reading pulls on
+// the speeds for less than a window and any smoothing.
 fn creep_around_dip(speeds: [Speed], at: Size, rules: Rules) -> MmPerDay? {
   pull = rules.speed_window.duration() + (rules.smoothing?.duration() else 0s)
   before = speeds[..at].find_last_where(speed => speeds[at].read_at - speed.read_at >= pull) else 0
@@ -74,9 +74,9 @@ fn creep_around_dip(speeds: [Speed], at: Size, rules: Rules) -> MmPerDay? {
 }
 
 // The rise that the speeds end in, if there is one.
-fn rise(speeds: [Speed], rules: Rules) -> Trend? {
+fn last_rise(speeds: [Speed], rules: Rules) -> Trend? {
   claim if result is some(found) { found.behavior is :rising | :accelerating }
-  claim if result is some(found) { found.fits(speeds, rules, none) }
+  claim if result is some(found) { found.is_rise_in(speeds, rules) }
   claim if is_within_noise(speeds, rules) { result is none }
 
   began = try find_onset(speeds, :faster, rules)

@@ -1,5 +1,26 @@
 // Tells steady creep and brief responses to rain from sustained acceleration, and finds where a
-// trend began.
+// trend began. `classify` gives the first of these that fits:
+//
+// 1. Rising, accelerating or paused, if there's an `ongoing_rise`. A rise is never waited for.
+// 2. Too new, if the speeds don't yet span `sustained_after`.
+// 3. Uphill, a rain response or slowing, if they end in a `fall`.
+// 4. Steady.
+//
+// A rise is the hard part. onset.stet finds where a change began, and `last_rise`, in rise.stet,
+// judges the rise that some speeds end in. By itself that would lose a failing slope whenever its
+// speed dropped for a while. So ongoing.stet also asks it about earlier moments, in three ways:
+//
+// - `rise_through_storms` looks at the recent peaks, since a storm leaves a fall behind it.
+// - `rise_through_scatter` looks at nearly every recent speed, since a rise that's only just
+//   sustained may be so at some of them and not at others.
+// - `rise_through_drops` looks just before each sharp drop, since one bad reading leaves such a
+//   drop, which the others would take for the foot of a new rise.
+//
+// A sustained rise that any of them finds wins over one that isn't, so that nothing brief can hide
+// acceleration. Of sustained ones, the one from before a drop wins, since the others may have its
+// onset wrong. Then come the last rise, storms and scatter, in that order, which is from the least
+// searching to the most. If none is sustained, the last rise wins, since it's what the speeds are
+// doing now. Then comes a long one among storms, and then a long one that a drop broke into.
 part onset, rise, ongoing
 
 import ./rain { Rainfall }
@@ -57,18 +78,26 @@ spec fn ends_uphill(speeds: [Speed], rules: Rules) -> Bool {
 }
 
 // Nothing is called acceleration, or a pause in it, unless it has had a long rise downhill since
-// it's said to begin. Only a pause can be moving uphill, and not for long. Nothing reassuring is
-// said on too few speeds, or of a fall that ends uphill.
-pub spec fn Trend.fits(self, speeds: [Speed], rules: Rules, back_at: Moment?) -> Bool {
-  has_waited = are_enough(speeds, rules, back_at)
+// it's said to begin. Only a pause can be moving uphill, and not for long.
+spec fn Trend.is_rise_in(self, speeds: [Speed], rules: Rules) -> Bool {
   @began < speeds.size and match @behavior {
     :accelerating => speeds[speeds.size - 1].mm_per_day > 0 and has_long_rise(speeds, @began, rules)
     :paused => is_lately_downhill(speeds, rules) and has_long_rise(speeds, @began, rules)
+    :rising => true
+    :steady | :rain_response | :slowing | :uphill | :too_new => false
+  }
+}
+
+// Any rise is in these speeds. Nothing reassuring is said on too few of them since the outage that
+// ended at `back_at`, or of a fall that ends uphill.
+pub spec fn Trend.describes(self, speeds: [Speed], rules: Rules, back_at: Moment?) -> Bool {
+  has_waited = are_enough(speeds, rules, back_at)
+  @began < speeds.size and match @behavior {
+    :rising | :accelerating | :paused => @is_rise_in(speeds, rules)
     :steady => has_waited
     :rain_response | :slowing => has_waited and not ends_uphill(speeds, rules)
     :uphill => has_waited and ends_uphill(speeds, rules)
     :too_new => not has_waited
-    :rising => true
   }
 }
 
@@ -92,7 +121,7 @@ fn fall(speeds: [Speed], falls: [Rainfall], rules: Rules) -> Trend? {
   claim if result is some(found) { found.began < speeds.size }
 
   turn = try find_onset(speeds, :slower, rules)
-  if rise(speeds[..turn + 1], rules) is some(before)
+  if last_rise(speeds[..turn + 1], rules) is some(before)
       and before.behavior is :rising
       and follows_rain(speeds[before.began], falls, rules) {
     return Trend { behavior: :rain_response, began: before.began, follows_rain: true }
@@ -111,14 +140,14 @@ pub fn classify(
 ) -> Trend {
   require not speeds.is_empty()
 
-  claim result.fits(speeds, rules, back_at)
+  claim result.describes(speeds, rules, back_at)
 
   // Creep whose speeds all lie within the noise of each other is steady, at any speed.
   claim if is_within_noise(speeds, rules) {
     result.behavior == if are_enough(speeds, rules, back_at) { Behavior.steady } else { :too_new }
   }
 
-  if rise_through_dips(speeds, rules) is some(found) {
+  if ongoing_rise(speeds, rules) is some(found) {
     return Trend { ..found, follows_rain: follows_rain(speeds[found.began], falls, rules) }
   }
 

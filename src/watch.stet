@@ -87,7 +87,7 @@ pub spec fn Watch.is_sound(self, levels: [Level]) -> Bool {
     })
     and @lamp.covers(@lamp_speeds, levels, @stuck_at)
     and not @lamp.is_outdated_by(@lamp_speeds)
-    and (if @trend is some(found) { found.fits(@speeds, @rules, @back_at) })
+    and (if @trend is some(found) { found.describes(@speeds, @rules, @back_at) })
     and match @projection {
       some(:dated(_, _) | :no_line_falls) => has_risen and is_borne_out
       some(:too_few_rises(_)) => not has_risen
@@ -189,7 +189,7 @@ pub fn Watch.dates(self) -> DateRange? {
 }
 
 // The lines that the dates come from.
-pub fn Watch.fits(self) -> List<Fit> {
+pub fn Watch.fitted_lines(self) -> List<Fit> {
   claim if @dates() is none { result.is_empty() }
 
   if @projection is some(:dated(_, fits)) { fits } else { [] }
