@@ -357,6 +357,7 @@ readings, with that at 30 minutes.
 | In src/ | What it does |
 |-|-|
 | site, feed, movement, rain | Read the three files |
+| movement_row, damaged | Read one row of movement.csv, and guess whose resets a damaged one tells of |
 | renaming | Joins the rows under a marker's names |
 | wild | Leaves out wild readings, and holds back a jump |
 | stuck, kept | Leave out the repeats of an instrument that has stuck, going by the readings that are kept |

@@ -17,15 +17,14 @@ pub table Refusal | message: Str {
 
 pub data Refused { line_number: Size, reason: Refusal }
 
-// `cells` has the columns that were asked for, in that order. In a damaged row, they're a guess,
-// so `all_cells` then has everything on the line, and `places` says where the header has them.
-pub data Row {
-  line_number: Size,
-  cells: List<Text>,
-  is_damaged: Bool,
-  all_cells: List<Text> = [],
-  places: List<Size> = [],
-}
+// `cells` has the columns that were asked for, in that order. In a damaged row, they're a guess.
+pub data Row { line_number: Size, cells: List<Text>, damage: DamagedLine? }
+
+// Everything that's on the line, and where the header has each of the columns that were asked for.
+pub data DamagedLine { cells: List<Text>, places: List<Size> }
+
+// A line of the file, before its columns are picked out.
+data Line { number: Size, cells: List<Text>, is_valid: Bool }
 
 type Header = awaited | unusable | found(Columns)
 data Columns { wanted: List<Size>, count: Size }
@@ -76,43 +75,39 @@ fn without_marks(line: [u8]) -> [u8] {
 }
 
 // A row is always one line, so that a stray quote can't swallow the readings after it.
-fn parse_line(edit reader: csv.LineReader, line: [u8], line_number: Size) -> Row {
-  if reader.add_line(line) is :row {
-    return Row { line_number, cells: reader.row, is_damaged: false }
-  }
+fn parse_line(edit reader: csv.LineReader, text: [u8], number: Size) -> Line {
+  if reader.add_line(text) is :row { return Line { number, cells: reader.row, is_valid: true } }
 
   reader = csv.line_reader(',')
-  Row {
-    line_number,
-    cells: line.utf8_lossy().replace("\"", "").split(',').map(cell => copy cell),
-    is_damaged: true,
-  }
+  cells = text.utf8_lossy().replace("\"", "").split(',').map(cell => copy cell)
+  Line { number, cells, is_valid: false }
 }
 
-fn Feed.read_row(edit self, row: Row, names: [Str], use: fn(Row) fails Refusal) {
+fn Feed.read_row(edit self, line: Line, names: [Str], use: fn(Row) fails Refusal) {
   match @header {
     :awaited => {
       @header = :unusable
-      @header = :found(find_columns(row, names))
+      @header = :found(find_columns(line, names))
     }
     :unusable => {}
-    :found(columns) => use(columns.pick(row))
+    :found(columns) => use(columns.pick(line))
   }
 }
 
-fn Columns.pick(self, row: Row) -> Row {
-  is_damaged = row.is_damaged or row.cells.size > @count
+fn Columns.pick(self, line: Line) -> Row {
   Row {
-    line_number: row.line_number,
+    line_number: line.number,
     // A row may leave out the blank cells at its end.
-    cells: @wanted.map(at => if at < row.cells.size { copy row.cells[at].trim() } else { "" }),
-    is_damaged,
-    all_cells: if is_damaged { row.cells.map(cell => copy cell.trim()) } else { [] },
-    places: if is_damaged { @wanted } else { [] },
+    cells: @wanted.map(at => if at < line.cells.size { copy line.cells[at].trim() } else { "" }),
+    damage: if line.is_valid and line.cells.size <= @count {
+      none
+    } else {
+      DamagedLine { cells: line.cells.map(cell => copy cell.trim()), places: @wanted }
+    },
   }
 }
 
-fn find_columns(header: Row, names: [Str]) -> Columns {
+fn find_columns(header: Line, names: [Str]) -> Columns {
   titles = header.cells.map(cell => cell.trim().lower_ascii())
   wanted: List<Size> = names.map(name => {
     if titles.count(title => title == name) > 1 { fail Refusal.bad_header }

@@ -1,9 +1,11 @@
 // Each marker's readings and resets, as movement.csv gives them.
 part renaming
 
-import ./feed { Feed, Refusal, Refused, Row }
+import ./damaged
+import ./feed { Feed, Refusal, Refused }
+import ./movement_row { Column, MovementRow }
 import ./site { Millimeters, Name }
-import ./track { Position, Reading }
+import ./track { Reading }
 
 // The rows under one name, or those that count from all of a marker's names.
 type Instrument {
@@ -55,13 +57,24 @@ pub fn MovementLog.read(edit self, contents: [u8]) {
     }
   }
 
-  @feed.read(contents, ["marker", "time", "mm", "event"], row => {
-    strays = stray_resets(row, @instruments)
-    for name in strays { note_reset(edit @instruments, name) }
-    pass_back_resets(edit @instruments, @renamed, row, strays)
-    edit instrument = @instruments.get(row.cells[0]) else fail Refusal.unknown_marker
+  all_names = @instruments.keys()
+  @feed.read(contents, Column.all.map(column => column.name), line => {
+    row = MovementRow(line)
+    if row.may_be_reset() {
+      named = if line.damage is some(damage) { damaged.names_reset(damage, all_names) } else { [] }
+      strays = named.filter(name => name != row.marker)
+      for name in strays { note_reset(edit @instruments, name) }
+      pass_back_resets(edit @instruments, @renamed, row, strays)
+    }
+
+    edit instrument = @instruments.get(row.marker) else fail Refusal.unknown_marker
     instrument.add_row(row)
-    if instrument.is_former { instrument.lines.push(line_of_usable(row)) }
+    if instrument.is_former {
+      instrument.lines.push(Line {
+        number: line.line_number,
+        at: row.at() else panic("it was usable"),
+      })
+    }
   })
 
   @superseded.clear()
@@ -72,80 +85,18 @@ pub fn MovementLog.read(edit self, contents: [u8]) {
   @superseded.sort_by_int(row => row.line_number)
 }
 
-fn line_of_usable(row: Row) -> Line {
-  Line { number: row.line_number, at: feed.parse_time(row.cells[1]) else panic("it was usable") }
-}
-
-// A logger that loses power in the middle of a row writes its next one on the same line, and that
-// may be another marker's reset. Returns the other names that such a line may tell of a reset for.
-fn stray_resets(row: Row, instruments: Map<Text, Instrument>) -> List<Text> {
-  if not row.all_cells.any(is_reset_word) { return [] }
-
-  names = instruments.keys()
-  names.filter(name => {
-    name != row.cells[0] and any at in 0..row.all_cells.size { is_named_at(row, at, name, names) }
-  })
-}
-
 fn note_reset(edit instruments: Map<Text, Instrument>, name: Str) {
   edit instrument = instruments.get(name) else panic("the log was made with every name")
   instrument.is_reset_pending = true
 }
 
-fn is_reset_word(cell: Str) -> Bool { cell.equals_no_case_ascii("reset") }
-
-fn is_named_at(row: Row, at: Size, name: Str, names: [Text]) -> Bool {
-  cell = row.all_cells[at]
-  if cell == name and name.to_float() is none { return true }
-
-  // A number may be a reading, and a note may end in anything, so those need a row around them.
-  [marker_place, time_place, _, event_place] = row.places else panic("four columns were asked for")
-  time = row.all_cells.get(at - marker_place + time_place) else return false
-  has_event =
-    row.all_cells.get(at - marker_place + event_place) is some(event) and is_reset_word(event)
-  is_in_row = time.contains(":") or (has_event and not names.has(time))
-
-  // Only a row's first cell can have a torn row's end in front of it.
-  is_in_row and if marker_place == 0 { ends_in_name(cell, name, names) } else { cell == name }
-}
-
-// A longer name that the cell ends in is the one that's meant, unless what it adds could be the end
-// of a torn number, as with 7.2511 and the names 1 and 11.
-fn ends_in_name(cell: Str, name: Str, names: [Text]) -> Bool {
-  cell.ends_with(name) and names.all(other => {
-    added = other.strip_suffix(name) else return true
-    added.is_empty()
-      or not cell.ends_with(other)
-      or (cell != other and added.bytes.all(byte => byte.is_digit()))
-  })
-}
-
-// Returns none for a row that only records a reset.
-fn parse_reading(row: Row, stand_ins: [Millimeters]) -> Reading? {
-  [_, time, mm, event] = row.cells else panic("four columns were asked for")
-  if row.is_damaged { fail Refusal.damaged }
-
-  at = feed.parse_time(time) else fail Refusal.bad_time
-  is_reset = is_reset_word(event)
-  if not is_reset and not event.is_empty() { fail Refusal.unknown_event }
-  if is_reset and mm.is_empty() { return none }
-
-  shown = feed.parse_millimeters(mm)
-  if stand_ins.has(shown) { fail Refusal.no_reading }
-
-  position = Position.of(shown) else fail Refusal.out_of_range
-  Reading { at, position, is_reset }
-}
-
-fn Instrument.add_row(edit self, row: Row) {
-  require row.cells.size == 4
-
+fn Instrument.add_row(edit self, row: MovementRow) {
   // A row is used or refused, and nothing that came before it is lost.
   claim fails or @readings.size > old @readings.size or @has_newer_reset(old self)
   claim (old @readings).is_prefix_of(@readings) and (old @bare_resets).is_prefix_of(@bare_resets)
 
   // Any row that may tell of a reset leaves one on record, whether it can be used or not.
-  claim if row.is_damaged or not row.cells[3].is_empty() { @has_newer_reset(old self) }
+  claim if row.is_damaged or not row.event.is_empty() { @has_newer_reset(old self) }
 
   // A reset with no time goes between the readings on either side of it, in whichever order.
   claim if old @is_reset_pending and not @is_reset_pending {
@@ -156,9 +107,8 @@ fn Instrument.add_row(edit self, row: Row) {
           and @bare_resets.any(at => next.at <= at < before.at)))
   }
 
-  parsed = parse_reading(row, @stand_ins) catch reason {
-    // If this row told of a reset, dropping it would turn the reset into movement.
-    if row.is_damaged or not row.cells[3].is_empty() { @add_bare_reset(row) }
+  parsed = row.reading(@stand_ins) catch reason {
+    if row.may_be_reset() { @add_bare_reset(row) }
     fail reason
   }
 
@@ -183,8 +133,8 @@ spec fn Instrument.has_newer_reset(self, before: Instrument) -> Bool {
     or any i in before.readings.size..@readings.size { @readings[i].is_reset }
 }
 
-fn Instrument.add_bare_reset(edit self, row: Row) {
-  match feed.parse_time(row.cells[1]) {
+fn Instrument.add_bare_reset(edit self, row: MovementRow) {
+  match row.at() {
     some(at) => @bare_resets.push(at)
     none => @is_reset_pending = true
   }

@@ -19,10 +19,12 @@ pub fn RainLog.read(edit self, contents: [u8]) {
 }
 
 fn parse_row(row: Row) -> Rainfall {
-  if row.is_damaged { fail Refusal.damaged }
+  [time, mm] = row.cells else panic("two columns were asked for")
+  if row.damage is not none { fail Refusal.damaged }
+
   Rainfall {
-    at: feed.parse_time(row.cells[0]) else fail Refusal.bad_time,
-    depth: Depth.of(feed.parse_millimeters(row.cells[1])) else fail Refusal.out_of_range,
+    at: feed.parse_time(time) else fail Refusal.bad_time,
+    depth: Depth.of(feed.parse_millimeters(mm)) else fail Refusal.out_of_range,
   }
 }
 

@@ -75,17 +75,16 @@ fn goes_on_repeating(earlier: [Reading], next: [Reading]) -> Bool {
 }
 
 // A reset with no time waits for the next reading, which may still come under an older name.
+// `row` may be a reset, and `strays` are the other names that its line may tell of one for.
 fn pass_back_resets(
   edit instruments: Map<Text, Instrument>,
   renamed: [List<Name>],
-  row: Row,
+  row: MovementRow,
   strays: [Text],
 ) {
-  if not row.is_damaged and row.cells[3].is_empty() { return }
-
   for names in renamed {
     named = names.find_last_where(name => {
-      strays.has(name) or (name == row.cells[0] and feed.parse_time(row.cells[1]) is none)
+      strays.has(name) or (name == row.marker and row.at() is none)
     }) else continue
 
     for name in names[..named] { note_reset(edit instruments, name) }

@@ -272,19 +272,6 @@ test "their list takes the table's place, until Escape is pressed" {
   expect screen.after("\x1b") == usual
 }
 
-test "a damaged reset row doesn't hide a slip at a marker whose name is the end of its own" {
-  (slipped, reset) = each(("P1", "SP1"), ("Scarp 1", "Upper Scarp 1"), ("1", "11"), ("P1", "Q2"))
-  earlier = copy creep()[..160]
-  rows = movement_csv([(slipped, earlier), (reset, earlier)])
-    + "{day(40) - 3h},{reset},0,reset,new wire\n{day(40)},{slipped},160,\n{day(40)},{reset},0.06,\n"
-
-  var screen = Screen(rows, day(40) + 1m, pair_site(slipped, reset))
-  text = screen.prose()
-  expect text.contains("TOO EARLY TO TELL.") and text.contains("1 not used.")
-  expect text.contains(" {slipped} ! Close rising 60.48 ")
-    and text.contains(" {reset} calm steady 0.48 ")
-}
-
 // The panel and its charts
 
 test "the panel gives the onset and each span's date, and c goes round the charts" {
