@@ -358,7 +358,7 @@ readings, with that at 30 minutes.
 |-|-|
 | site, feed, movement, rain | Read the three files |
 | movement_row, damaged | Read one row of movement.csv, and guess whose resets a damaged one tells of |
-| renaming | Joins the rows under a marker's names |
+| history, renaming | Put a marker's rows in order, and join those under its names |
 | wild | Leaves out wild readings, and holds back a jump |
 | stuck, kept | Leave out the repeats of an instrument that has stuck, going by the readings that are kept |
 | outage | Finds the long gaps after which a marker is too new again |

@@ -2,14 +2,10 @@
 part of movement
 
 // Returns the history of a marker with these names, which go from oldest to newest.
-fn join(
-  names: [Name],
-  instruments: Map<Text, Instrument>,
-  edit superseded: List<Refused>,
-) -> Instrument {
-  var history = Instrument { stand_ins: [] }
+fn join(names: [Name], by_name: Map<Text, NameLog>, edit superseded: List<Refused>) -> History {
+  var history = History {}
   for name in reverse names {
-    older = instruments.get(name) else panic("the log was made with every name")
+    older = by_name.get(name) else panic("the log was made with every name")
     left_out = history.take_over_from(older)
     superseded += left_out.map(line => Refused { line_number: line.number, reason: :superseded })
   }
@@ -19,9 +15,9 @@ fn join(
 
 // Adds an older name's rows, up to the time of the first reading that's here already, and returns
 // the lines of the rest.
-fn Instrument.take_over_from(edit self, older: Instrument) -> List<Line> {
+fn History.take_over_from(edit self, older: NameLog) -> List<Line> {
   spec newer = old @readings
-  spec kept = older.readings.filter(reading => comes_before(reading.at, newer))
+  spec kept = older.history.readings.filter(reading => comes_before(reading.at, newer))
 
   // No newer row is lost, and an older one is kept just if it comes before them all.
   claim @readings.size == kept.size + newer.size and @readings[..kept.size] == kept
@@ -30,7 +26,8 @@ fn Instrument.take_over_from(edit self, older: Instrument) -> List<Line> {
 
   // Nor is any of those rows' resets lost.
   claim every at, reading in newer { not reading.is_reset or @readings[kept.size + at].is_reset }
-  claim @bare_resets == old @bare_resets + older.bare_resets.filter(at => comes_before(at, newer))
+  claim @bare_resets
+    == old @bare_resets + older.history.bare_resets.filter(at => comes_before(at, newer))
 
   // Whatever the two names' zeros are, the ground isn't seen to move from one to the other.
   claim every last in kept {
@@ -43,7 +40,7 @@ fn Instrument.take_over_from(edit self, older: Instrument) -> List<Line> {
   }
 
   start = @readings.map(reading => reading.at).min()
-  earlier = older.readings.filter(reading => precedes(reading.at, start))
+  earlier = older.history.readings.filter(reading => precedes(reading.at, start))
   firsts = @readings.filter(reading => reading.at == start)
 
   // A new name may have a zero of its own. If one of these rows is a reset, it's the one to trust.
@@ -54,7 +51,7 @@ fn Instrument.take_over_from(edit self, older: Instrument) -> List<Line> {
   }
 
   @readings = earlier + @readings
-  @bare_resets += older.bare_resets.filter(at => precedes(at, start))
+  @bare_resets += older.history.bare_resets.filter(at => precedes(at, start))
   older.lines.filter(line => not precedes(line.at, start))
 }
 
@@ -77,7 +74,7 @@ fn goes_on_repeating(earlier: [Reading], next: [Reading]) -> Bool {
 // A reset with no time waits for the next reading, which may still come under an older name.
 // `row` may be a reset, and `strays` are the other names that its line may tell of one for.
 fn pass_back_resets(
-  edit instruments: Map<Text, Instrument>,
+  edit by_name: Map<Text, NameLog>,
   renamed: [List<Name>],
   row: MovementRow,
   strays: [Text],
@@ -87,6 +84,6 @@ fn pass_back_resets(
       strays.has(name) or (name == row.marker and row.at() is none)
     }) else continue
 
-    for name in names[..named] { note_reset(edit instruments, name) }
+    for name in names[..named] { note_reset(edit by_name, name) }
   }
 }
