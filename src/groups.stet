@@ -275,7 +275,7 @@ pub type Verdict =
 
 fn is_accelerating(watch: Watch) -> Bool { watch.trend?.behavior == :accelerating }
 
-fn indexes_where(watches: [Watch], test: fn(Watch) -> Bool) -> List<Size> {
+pub fn indexes_where(watches: [Watch], test: fn(Watch) -> Bool) -> List<Size> {
   claim result.is_empty() == every watch in watches { not test(watch) }
 
   var found = List<Size>()

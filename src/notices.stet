@@ -1,45 +1,52 @@
 // Tells the user about anything that keeps the picture from being complete.
 import extra/term_ui as ui
 import ./feed { Feed, Refused }
+import ./groups
 import ./monitor { Monitor }
 import ./styles
 import ./watch { Watch }
 import ./words
 
-fn feeds(monitor: Monitor, visit: fn(Str, Feed)) {
-  visit("movement.csv", monitor.movement.feed)
-  visit("rain.csv", monitor.rain.feed)
+// Some lines of a file that aren't used.
+data Source { file: Str, rows: [Refused], has_unfinished_line: Bool = false }
+
+fn Source.of(file: Str, feed: Feed) -> Source {
+  Source { file, rows: feed.refused, has_unfinished_line: feed.has_unfinished_line }
+}
+
+// These and the wild readings are all that's unused. They're in the order of their notices.
+fn sources(monitor: Monitor) -> List<Source> {
+  [
+    Source.of("movement.csv", monitor.movement.feed),
+    Source.of("rain.csv", monitor.rain.feed),
+    // These have their own notice, or an old logger that's still running would hide other trouble.
+    Source { file: "movement.csv", rows: monitor.movement.superseded },
+  ]
+}
+
+fn Source.describe(self, row: Refused) -> Text {
+  "{@file} line {row.line_number}: {row.reason.message}"
 }
 
 fn wild_count(monitor: Monitor) -> Size { monitor.watches.sum(watch => watch.wild_at.size) }
 
-pub fn refused_count(monitor: Monitor) -> Size {
-  monitor.movement.feed.refused.size
-    + monitor.movement.superseded.size
-    + monitor.rain.feed.refused.size
-    + wild_count(monitor)
-}
-
-fn describe(file: Str, refused: Refused) -> Text {
-  "{file} line {refused.line_number}: {refused.reason.message}"
-}
-
-fn summarize(file: Str, rows: [Refused]) -> Text? {
-  "{rows.size} not used. {describe(file, try rows.last())}"
+pub fn unused_count(monitor: Monitor) -> Size {
+  sources(monitor).sum(source => source.rows.size) + wild_count(monitor)
 }
 
 // One line for each kind of trouble, starting with what the caller met on the disk.
 pub fn show(monitor: Monitor, disk_problems: [Text]) {
   var lines = copy disk_problems
-  feeds(monitor, (file, feed) => {
-    if summarize(file, feed.refused) is some(line) { lines.push(line) }
-    if feed.has_unfinished_line {
-      lines.push("The last line of {file} is waiting for its line break")
+  for source in sources(monitor) {
+    if source.rows.last() is some(latest) {
+      lines.push("{source.rows.size} not used. {source.describe(latest)}")
     }
-  })
 
-  // These have their own line, or an old logger that's still running would hide other trouble.
-  if summarize("movement.csv", monitor.movement.superseded) is some(line) { lines.push(line) }
+    if source.has_unfinished_line {
+      lines.push("The last line of {source.file} is waiting for its line break")
+    }
+  }
+
   if monitor.future_rows > 0 {
     lines.push(
       "{monitor.future_rows.with_noun("row is", "rows are")} dated in the future, and not used yet"
@@ -58,8 +65,7 @@ pub fn show(monitor: Monitor, disk_problems: [Text]) {
 }
 
 fn name_markers(monitor: Monitor, trouble: Str, has_it: fn(Watch) -> Bool) {
-  markers =
-    List.filled_by(monitor.watches.size, at => Size(at)).filter(at => has_it(monitor.watches[at]))
+  markers = groups.indexes_where(monitor.watches, has_it)
   if not markers.is_empty() {
     ui.text("{trouble}: {words.names(monitor, markers)}", style: styles.missing)
   }
@@ -79,20 +85,17 @@ fn describe_wild(monitor: Monitor, index: Size) -> Text {
   panic("the list is no longer than their count")
 }
 
+// The list goes file by file, and ends with the wild readings.
 fn describe_unused(monitor: Monitor, index: Size) -> Text {
   var left = index
-  for (file, rows) in [
-    ("movement.csv", monitor.movement.feed.refused[..]),
-    ("movement.csv", monitor.movement.superseded[..]),
-    ("rain.csv", monitor.rain.feed.refused[..]),
-  ] {
-    if rows.get(left) is some(row) { return describe(file, row) }
-    left -= rows.size
+  for source in sources(monitor).sorted_by(one => one.file) {
+    if source.rows.get(left) is some(row) { return source.describe(row) }
+    left -= source.rows.size
   }
 
   describe_wild(monitor, left)
 }
 
-pub fn list_refused(monitor: Monitor) {
-  ui.scroll_list("refused", refused_count(monitor), at => ui.label(describe_unused(monitor, at)))
+pub fn list_unused(monitor: Monitor) {
+  ui.scroll_list("unused", unused_count(monitor), at => ui.label(describe_unused(monitor, at)))
 }

@@ -34,9 +34,9 @@ test "wild readings move nothing, and u lists them by marker and time" {
 
 test "on still ground, a reading that's 6.001 mm high is wild, and one that's 6 mm high isn't" {
   still = readings_every(1, _ => 100.0)
-  expect notices.refused_count(screen_of(with_errors(still, [(5, 6.001)]), prism_site()).monitor)
+  expect notices.unused_count(screen_of(with_errors(still, [(5, 6.001)]), prism_site()).monitor)
     == 2
-  expect notices.refused_count(screen_of(with_errors(still, [(5, 6)]), prism_site()).monitor) == 0
+  expect notices.unused_count(screen_of(with_errors(still, [(5, 6)]), prism_site()).monitor) == 0
 }
 
 test "a warning that a wild reading raised stays until it's acknowledged" {
@@ -120,7 +120,7 @@ test "a prism's scatter doesn't make creep rise or light a level" {
   var screen = screen_of(readings, prism_site()), unsmoothed = screen_of(readings)
   screen.expect_pair("NO.", "calm steady 0.90")  // The table rounds toward zero.
   expect screen.prose().contains("Instrument: prism. Plain speed: 0.44 mm/day.")
-  expect notices.refused_count(screen.monitor) == 0
+  expect notices.unused_count(screen.monitor) == 0
 
   unsmoothed.expect_pair("TOO EARLY TO TELL.", "! Watch rising 0.44")
   expect not unsmoothed.prose().contains("Plain speed")

@@ -17,7 +17,7 @@ pub data Focus {
   selected: Size = 0,
   plot: Plot = :inverse_speed,
   zoom: Zoom = 0,
-  shows_refused: Bool = false,
+  shows_unused: Bool = false,
   in_view: InView = Map(),
 }
 
@@ -49,8 +49,8 @@ pub fn show(edit focus: Focus, edit monitor: Monitor, disk_problems: [Text], see
   heading(monitor)
   lamps(monitor)
   notices.show(monitor, disk_problems)
-  if focus.shows_refused {
-    refused_page(edit focus, monitor)
+  if focus.shows_unused {
+    unused_page(edit focus, monitor)
     return false
   }
 
@@ -69,8 +69,8 @@ pub fn show(edit focus: Focus, edit monitor: Monitor, disk_problems: [Text], see
   if ui.is_pressed(:char('c'), help: "chart") { focus.plot = focus.plot.next() }
   if ui.is_pressed(:char('+'), help: "in") { focus.zoom = min(focus.zoom + 1, most_zoom) }
   if ui.is_pressed(:char('-'), help: "out") { focus.zoom = max(focus.zoom - 1, -most_zoom) }
-  if notices.refused_count(monitor) > 0 and ui.is_pressed(:char('u'), help: "unused") {
-    focus.shows_refused = true
+  if notices.unused_count(monitor) > 0 and ui.is_pressed(:char('u'), help: "unused") {
+    focus.shows_unused = true
   }
 
   footer()
@@ -84,10 +84,10 @@ fn footer() {
 
 // This takes the table's place and isn't a dialog, so that it never covers the verdict or the
 // lamps.
-fn refused_page(edit focus: Focus, monitor: Monitor) {
-  ui.panel("Rows that weren't used", () => notices.list_refused(monitor))
+fn unused_page(edit focus: Focus, monitor: Monitor) {
+  ui.panel("Rows that weren't used", () => notices.list_unused(monitor))
   if ui.is_pressed(:char('u'), help: "back") or ui.is_pressed(:escape) {
-    focus.shows_refused = false
+    focus.shows_unused = false
   }
 
   footer()

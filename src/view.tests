@@ -1,8 +1,8 @@
 // What each part of the screen shows, and what each key does.
 import ./harness { Screen, down, row, screen_of }
 import ./helpers {
-  alike_csv, creep, day, failing_on_day_40, failing_slope, movement_csv, pair_site, pulse,
-  simulated_readings, test_site, with_errors, with_outage,
+  alike_csv, creep, day, failing_on_day_40, failing_slope, movement_csv, pair_site, prism_site,
+  pulse, simulated_readings, test_site, with_errors, with_outage,
 }
 import ./site { Level, Marker, Site }
 import ./track
@@ -260,6 +260,31 @@ test "rows that aren't used are counted on the screen, and u lists them" {
   listed = screen.after("ua")
   expect listed.contains("movement.csv line 2: the time") and listed.contains("2 to acknowledge")
   expect row(screen.after("u"), "A") == "A ! Watch SILENT never"
+}
+
+test "each kind of trouble has a notice, and the list goes file by file and ends with wild readings" {
+  var site = prism_site()
+  site.markers[0].formerly = ["A0"]
+  rows = alike_csv(with_errors(creep(every_hours: 1), [(5, 30)]))
+    + "{day(40)},A0,1,\n{day(40)},Z,1,\n{day(99)},A,1,\n2027"
+  var screen = Screen(rows, day(40), site)
+  screen.monitor.read_rain("time,mm\nnoon,1\n2027")
+
+  unknown = "movement.csv line 1925: the marker isn't in site.json"
+  superseded = "movement.csv line 1924: a newer name of the marker has taken over"
+  bad_time = "rain.csv line 2: the time isn't like 2027-01-08T06:00:00Z"
+  expect screen.after("").lines()[3..10] == [
+    "1 not used. {unknown}",
+    "The last line of movement.csv is waiting for its line break",
+    "1 not used. {bad_time}",
+    "The last line of rain.csv is waiting for its line break",
+    "1 not used. {superseded}",
+    "1 row is dated in the future, and not used yet",
+    "2 readings are wild, and not used",
+  ]
+
+  _ = screen.after("u")
+  expect screen.prose().contains("{unknown} {superseded} {bad_time} A on 9 Feb 19:00: the reading")
 }
 
 fn creep_and_unlisted_csv() -> Text { "{alike_csv(creep())}{day(40)},Z,1,\n" }

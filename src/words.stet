@@ -132,9 +132,8 @@ pub fn verdict(monitor: Monitor, answer: Verdict) -> List<Text> {
   }
 
   // A marker that the answer isn't about may be the first to fail.
-  others = List
-    .filled_by(monitor.watches.size, at => Size(at))
-    .filter(at => not markers.has(at) and monitor.watches[at].dates() is not none)
+  dated = groups.indexes_where(monitor.watches, watch => watch.dates() is not none)
+  others = dated.filter(at => not markers.has(at))
   if dates_of(monitor, others) is some(range) {
     lines.push("Projected failure at {names(monitor, others)}: {times_of(range, monitor.now)}.")
   }
