@@ -185,91 +185,98 @@ Choose the rules from a few weeks of readings on quiet ground, in this order:
 ## Limits
 Where the readings can't settle the truth, the program keeps to a simple rule, and can be wrong.
 
-- **Long, gentle acceleration counts as steady, and gets a NO.** That's a rise that gains less than
-  the scatter in each `sustained_after`, where the scatter is `noise_mm_per_day` or 5% of the speed,
-  whichever is more. A speed that grows evenly from 0 to 40 mm/day over 200 days is steady at the end,
-  with its levels lit, and so can prisms be ten days from failure. Two rules make the program more
-  sensitive to it:
-  - **A longer `sustained_after`** helps at any speed, and `"288h"` finds that 200-day rise. But every
+### A false NO, or a false calm
+- **Long, gentle acceleration counts as steady.** That's a rise that gains less in each
+  `sustained_after` than `noise_mm_per_day` or 5% of the speed, whichever is more. A speed that grows
+  evenly from 0 to 40 mm/day over 200 days is steady at the end, with its levels lit, and so can
+  prisms be ten days from failure. Two rules help:
+  - A longer `sustained_after` helps at any speed, and `"288h"` finds that 200-day rise. But every
     rise then takes that long to be a YES, and a new marker to be calm.
-  - **A lower `noise_mm_per_day`** helps only while it's above 5% of the speed, and 0.4 finds those
+  - A lower `noise_mm_per_day` helps only while it's above 5% of the speed, and 0.4 finds those
     prisms' rise. Below the real scatter it gives false alarms, so a noisy instrument may need more
     `smoothing` first.
-- **Wet seasons.** When storms come days apart and move the ground many times faster than its creep,
-  a swing that's undone isn't counted as rising. So such a slope can fail while the answer is TOO
-  EARLY TO TELL, with no date below the highest level, and it can get a NO as a storm dies away.
-  Storms that overlap can give a false YES.
-- **Frequent, noisy readings** make the date come and go, unless you set `rise_spacing`, which then
-  overlooks dips between the readings that it counts.
-- **Resets.** An unmarked one can't be told from a slip, so unless it's a large step uphill it
-  counts as movement. So does one whose row has the wrong date or a misspelled marker, until it's
-  corrected. The screen reports that row if it's in the future or its marker isn't listed. If markers are
-  the first column, a damaged row may be put down to one whose name is the end of that cell.
-- **A note under `event`,** such as "crack opened", is taken for a reset, so it hides the slip that
-  it's about. The notice says only that a row wasn't used. Keep notes in a column of their own.
-- **Renaming.** Any real movement between the last reading under one name and the first under the
-  next is left out, so a slip there leaves the marker calm, with no notice. A level may need
-  acknowledging again after a long gap there, if the two names' rows overlap, or if the marker's
-  rules change too. So may one whose old name was left out of site.json for a run, which drops what
-  was saved under it. A new name's reading that's dated too early takes over from that date, until
-  it's corrected, and `u` lists the history that's lost but not that row. A reset that's written
-  under an old name after the takeover isn't used.
-- **Bad readings.** Ones that hold the speed down for `speed_window` look like ground that has
-  slowed, and can give a NO. So can a single one in the first days of a rise, before it's known for
-  acceleration, which then has to be sustained all over again. Just before a reset or a rename, that
-  has given a NO four days from failure. A bad reading stays in the speeds, the levels and the fits
-  until it's corrected in the file, and can put the dates late. One reading of 0 can light the highest
-  level, and adding a second row for its time doesn't correct it.
-- **A stray reading before a brief rise** is seen through only if there was even creep before it, and
-  the speed came back to that. So it can still give a false YES if it's one of a marker's first
-  readings, comes among storms or with other bad ones, or runs straight into the rise on a smoothed
-  marker that's seldom read. So can one that comes days after a step to a new steady speed, since it
-  looks like a second step. A real lull that's as brief is taken for a stray, which can delay a YES.
-- **Outages.** Nothing tells what the ground did in one, and a rise may have to be found all over
-  again, so a slope can fail while it's too new or only rising. Once the wait is over, one that's
-  speeding up gently can get a NO. Shorter gaps count toward the wait, however many there are, and a
-  rise in one that ends in a reset isn't seen. If every gap is an outage, as with weekly surveys and
-  the default `silent_after`, the marker is never calm, so give it a longer one.
-- **A new file.** A trend from before the file began is forgotten, and has to be found again.
-- **A stuck instrument.** Until its repeats have lasted `silent_after` they're ordinary readings, so
-  for that long it can lose its level, be calm or give a NO. The level then comes back, and a higher
-  one that those repeats lit stays lit. One that sticks below the lowest level, grinds to a halt over
-  several readings, flickers in its last digit, or is still stuck after its run is ended by a reset,
-  looks like ground that has stopped. So does one whose file is started afresh, or that fails just at
-  a recorded reset or a rename. Ground that really stops dead from a level, still ground straight
-  after a bad reading at one, or an instrument too coarse to change within `silent_after`, is taken
-  for stuck until a new value or a reset. A level that was only kept isn't handed on to the next run,
-  so one whose last step was cut short, and that then slips by a digit, loses its level and gets a NO.
-- **A level can come late.** The smoothed speed lags by about half of `smoothing`, so movement that's
-  past a level by less than the allowance can take all of `smoothing` to light it, and if it's brief
-  it may never. So a prism that has just slipped 5 mm can be calm, with a NO. A jump waits up to
-  `confirm_within` besides. On ground that moves more than a jump between readings, every reading
-  waits. Levels go out late too, and a new smoothed marker takes `smoothing` longer to be judged.
+- **Storms can mask acceleration** when they come days apart and move the ground many times faster
+  than its creep, since a swing that's undone isn't counted as rising. Such a slope can get a NO as a
+  storm dies away. It can also fail while the answer is TOO EARLY TO TELL, with no date below the
+  highest level.
+- **Bad readings can look like ground that has slowed,** if they hold the speed down for
+  `speed_window`. So can a single one in the first days of a rise, which then has to be sustained all
+  over again. Just before a reset or a rename, that has given a NO four days from failure.
+- **A stuck instrument can look like ground that has stopped.** That's always so until its repeats
+  have lasted `silent_after`, when its level comes back. It's so for good if it sticks below the
+  lowest level, grinds to a halt over several readings, flickers in its last digit, fails just at a
+  recorded reset or a rename, is still stuck after a reset, or has its file started afresh.
+- **A level that a stuck instrument only kept isn't handed on** to its next run of repeats. If its
+  last step was cut short, and it later slips by one digit and sticks again, it can go from SILENT at
+  the highest level to calm, with a NO. Otherwise one slip would leave a coarse instrument lit for good.
+- **Nothing tells what the ground did in an outage,** or before a new file began, so a rise may have to
+  be found all over again. A slope can fail while it's too new or only rising, and once the wait is
+  over, one that's speeding up gently can get a NO. Shorter gaps count toward the wait, however many
+  there are, and a rise in one that ends in a reset isn't seen.
+- **A note under `event` is taken for a reset,** even on a row of its own, so "crack opened" hides the
+  slip that it's about. The notice says only that a row wasn't used. Give notes their own column.
+- **A slip at a rename is left out,** with no notice, if it comes between the last reading under one
+  name and the first under the next.
+- **Smoothing can hide a small slip.** Movement that's past a level by less than the allowance can take
+  all of `smoothing` to light it, and if it's brief it may never. So a prism that has just slipped
+  5 mm can be calm. A real slip that the next reading undoes is left out as wild.
+- **An instrument that's wired backward never gives a YES or a date.** It gets a NO whenever its speed
+  is steady, even in what would be a pause, and a large slip on it is taken for a reset, with no
+  notice. Ground that really heaves looks the same.
 - **Rows can count late.** If a logger writes local time as UTC, and is ahead, every warning is that
   many hours late, with only a notice of rows in the future. A last line with no line break isn't
-  used, so a logger that writes its line break first is always a reading behind.
-- **Wild readings** are found one at a time. Two in a row that agree count as movement, and can light
+  used, so a logger that writes its line break first is a reading behind, and its last never counts.
+
+### A YES, a date or a warning that's late or lost
+- **Neighbors that are exactly `neighbor_m` apart may not count** if their coordinates have decimals,
+  which turns a YES into IN PLACES. Leave a little to spare.
+- **A real lull can delay a YES,** if it's brief enough to be taken for a stray reading.
+- **A noisy instrument's levels come late.** The smoothed speed lags by about half of `smoothing`, and
+  a jump waits up to `confirm_within` besides. On ground that moves more than a jump between
+  readings, every reading waits. Levels go out late too, and a new smoothed marker takes `smoothing`
+  longer to be judged.
+- **Frequent, noisy readings make the date come and go,** unless you set `rise_spacing`, which then
+  overlooks dips between the readings that it counts. A smoothed marker's date can still do so. While
+  it's only rising, scatter in its plain speed can withhold a date, or give one to a single slip.
+- **A bad reading can put the dates late,** since it stays in the speeds, the levels and the fits until
+  it's corrected in the file. Adding a second row for its time doesn't correct it.
+- **A new name's reading that's dated too early takes over from that date,** until it's corrected. `u`
+  lists the history that's lost, but not that row.
+- **Replacing saved/warnings.json can lose a lit warning** at the next start, since the running program
+  doesn't notice what a restore or a sync tool does to it. If it's emptied, that start is refused.
+- **On a slow link, `a` can acknowledge a warning that's still on its way,** since a warning counts as
+  shown once it's been sent.
+
+### False alarms
+- **A reset that isn't recorded counts as movement,** unless it's a large step uphill. So does one
+  whose row has the wrong date or a misspelled marker, or is under an old name after the new one has
+  taken over. The screen reports such a row unless its date is just wrongly in the past. If markers
+  are the first column, a damaged row may be put down to one whose name is the end of that cell.
+- **One bad reading can light the highest level,** as a reading of 0 does.
+- **A stray reading can make a brief rise a YES.** It's seen through only if there was even creep before
+  it, and the speed came back to that. So it isn't if it's one of a marker's first readings, comes
+  among storms or with other bad ones, runs straight into the rise on a smoothed marker that's seldom
+  read, or comes days after a step to a new steady speed. Storms that overlap can give a false YES too.
+- **Wild readings are found one at a time.** Two in a row that agree count as movement, and can light
   a level or be taken for a reset. Nor is one found if it's the first of a file or next to a recorded
   reset, or if the ground moves a third as far between readings as it's out. A good reading next to
-  a bad one can be blamed in its place, and a real slip that's undone by the next reading is left out.
-  If a wild reading is used before the next one comes, its level lasts until there's a newer speed,
-  so on a stuck instrument it stays lit.
-- **Scatter that's left.** Just after a start or a long gap with a reset, there's little to average,
-  and scatter can light a level. Smoothed speeds that wander by more than `noise_mm_per_day` can make
-  a step to a new steady speed look like acceleration, and a smoothed marker's date can still come
-  and go. While it's only rising, scatter in the plain speed can withhold a date, or give one to a
-  single slip.
-- **A slow terminal.** A warning counts as shown once it's been sent. Over a slow link, an `a` that's
-  pressed while it's on its way acknowledges it.
-- **An instrument that's wired backward** never gives a YES or a date, and gets a NO whenever its
-  speed is steady, even in what would be a pause. Ground that really heaves looks the same as one.
-  A large slip on one is taken for a reset, with no notice.
-- **Neighbors** that are exactly `neighbor_m` apart may not count if their coordinates have decimals,
-  which turns a YES into IN PLACES. Leave a little to spare.
-- **Replacing saved/warnings.json** while the program runs, as a restore or a sync tool might, isn't
-  noticed, and can lose a lit warning at the next start. If it's emptied, that start is refused.
-- **Scatter beyond `noise_mm_per_day`,** with frequent readings and a short `speed_window`, can freeze
-  the screen for a minute or more at each new row. Raise either of those rules.
+  a bad one can be blamed in its place. If a wild reading is used before the next one comes, its level
+  lasts until there's a newer speed, so on a stuck instrument it stays lit.
+- **Scatter can light a level** just after a start or a long gap with a reset, when there's little to
+  average. Smoothed speeds that wander by more than `noise_mm_per_day` can make a step to a new steady
+  speed look like acceleration.
+- **Still ground can be taken for a stuck instrument,** until a new value or a reset, if it stops dead
+  from a level or comes straight after a bad reading at one. So can an instrument that's too coarse to
+  change within `silent_after`. A higher level that a stuck instrument's first repeats lit stays lit.
+
+### Nuisances
+- **A marker is never calm if every gap is an outage,** as with weekly surveys and the default
+  `silent_after`. Give it a longer one.
+- **A level may need acknowledging again after a rename,** if there's a long gap there, the two names'
+  rows overlap, or the marker's rules change too. So may one whose old name was left out of site.json
+  for a run, which drops what was saved under it.
+- **Scatter beyond `noise_mm_per_day` can freeze the screen** for a minute or more at each new row, if
+  readings are frequent and `speed_window` is short. Raise either of those rules.
 
 ## What's proved
 The proofs begin with each marker's rows, once they've been parsed, and end with the values that the
@@ -327,8 +334,8 @@ its warnings are acknowledged.
   acknowledged under one, and with the highest of their last levels.
   *Only tested:* that the saved file reads back after a restart, a kill or a power cut, that `a`
   goes to the selected marker, and noting what was on the screen when it was pressed.
-  *Not always true* (see REVIEWS.md): that the file still holds what was saved if
-  something else writes over it, and that an acknowledged level isn't raised again after a rename.
+  As the limits say, the file may not hold what was saved if something else writes over it, and an
+  acknowledged level can be raised again after a rename.
 - **States.** A marker is ACCELERATING or paused only if its speed has at some time taken
   `sustained_after` or longer to climb, downhill, from one value to a higher one, staying between
   them. An ACCELERATING marker is moving downhill, and a paused one hasn't stopped doing so for a
