@@ -47,10 +47,15 @@ README.md gives the limits.
   in. Where that only adds digits, as in `7.2511`, it names both.
 - A newer name doesn't take over at a row that's refused or has no mm. Until it does, a reset under
   it counts for the older name's readings too.
+- A warning that was acknowledged under any of a marker's names is acknowledged, and the rest keep
+  their `!`. The marker starts with the highest of their last levels.
 
 ### Speeds
-- A partial speed is a bound, shown with ≥ or ≤. For a smoothed marker's levels, every reading that
-  has no smoothed speed acts as such a bound.
+- A partial speed spreads its movement over half a window, so it's a bound, shown with ≥ or ≤. It can
+  only raise a level. A marker's *last level*, which stays lit once its warnings are acknowledged, is
+  the highest of its last full speed's and those of any bounds since. With smoothing, every reading
+  that has no smoothed speed acts as such a bound.
+- A row that's written twice is one reading, so it can't vouch for itself as the next one.
 - The allowance is rounded down to 0.001 mm/day, and a mean is rounded toward zero, as speeds are.
 - While a reading is held back, the marker's age is that of the last one that counted. It keeps the
   state that it had when the held one came, even SILENT, until that one is `silent_after` old too.
@@ -88,7 +93,8 @@ README.md gives the limits.
   down doesn't end a rise that began `sustained_after` ago or more, which stays "rising".
 - Swings that peak for longer than `sustained_after`, and stay clearly above where they began, are
   "rising" even while they fall or level off.
-- A marker that's both too new and uphill is shown as too new. Neither has an onset.
+- Movement uphill is never called acceleration. A marker that's both too new and uphill is shown as
+  too new. Neither has an onset.
 
 ### Dates and groups
 - Only an accelerating marker gets a date, or a rising one that's at the highest level, downhill. One

@@ -1,34 +1,40 @@
 # Is the Slope Accelerating
 
-A landslide monitor for the terminal. It follows growing files of marker movement and rainfall, and
-tells steady creep and brief responses to rain from sustained acceleration that neighbors share. It
-plots 1/speed, finds where a trend began, fits it over up to four spans and shows the range of dates
-at which those lines reach zero. The team's warning levels stay lit until they're acknowledged.
+This is a landslide monitor for the terminal, for geologists who watch a hillside above a road. It
+follows growing files of marker movement and rainfall, and tells steady creep and brief responses to
+rain from sustained acceleration that neighbors share. When a slope keeps accelerating, 1/speed falls
+toward zero, so the program fits lines to that and shows the dates that they point to. The team's own
+warning levels stay lit until someone acknowledges them.
 
-The dates are where straight lines point. Their range is the spread of the fits, and not a
-confidence interval: a slope can fail outside it.
+It can be wrong, so read [its limits](#limits) before you rely on a NO. The range of dates is only the
+spread of the fits, and a slope can fail outside it.
 
 ## Try it
+Run these from the project's top folder. The third makes up a hillside whose readings end now, and
+the fourth watches it until you press `q`.
 
     stet build src/main.stet -o tmp/slope
     stet build src/sample/main.stet -o tmp/sample
-    tmp/sample tmp/hill     # makes up a hillside whose readings end now
+    tmp/sample tmp/hill
     tmp/slope tmp/hill
 
+On a terminal of 80 by 24 you'll see this, with times that follow your clock. The markers go silent
+12 hours later, so delete tmp/hill and make it again if you come back to it.
+
 ```
-Made-up hillside above the coast road: is it accelerating?       9 Jan 07:23 UTC
+Made-up hillside above the coast road: is it accelerating?       9 Jan 11:57 UTC
 YES. Sustained acceleration is shared by Scarp 1, Scarp 2, Scarp 3, Prism 1.
-Projected failure: 12 Jan 20:03 to 14 Jan 18:11.
+Projected failure: 13 Jan 00:03 to 14 Jan 22:11.
  Watch 4   Alert 2   Close road 0   ! 6 to acknowledge  1 silent
 1 reading is wild, and not used
 Marker  Level   State         mm/day Group    Age Projected
-Scarp 1 ! Alert ACCELERATING    9.54     1 23 min 12 Jan to 13 Jan             ┃
-Scarp 2 ! Watch ACCELERATING    7.07     1 23 min 13 Jan                       ┃
-Scarp 3 ! Watch ACCELERATING    4.15     1 23 min 14 Jan
-Gully 1 ! Watch rain response   1.27     2 23 min
-Gully 2 -       rain response   0.99     2 23 min
+Scarp 1 ! Alert ACCELERATING    9.54     1 57 min 13 Jan                       ┃
+Scarp 2 ! Watch ACCELERATING    7.07     1 57 min 13 Jan                       ┃
+Scarp 3 ! Watch ACCELERATING    4.15     1 57 min 14 Jan
+Gully 1 ! Watch rain response   1.27     2 57 min
+Gully 2 -       rain response   0.99     2 57 min
 ╭ Scarp 1: 1/speed, days per mm ───────────────────────────────────────────────╮
-│Reached Alert on 8 Jan 07:00. Acceleration began on 25 Dec 2026 07:00.        │
+│Reached Alert on 8 Jan 11:00. Acceleration began on 25 Dec 2026 11:00.        │
 │                         onset                                  now           │
 │  0.564┤⠒⠒⠒⢆⡀   ⣀⡠⠤⠤⠤⠤⠤⠤⠤⠤⣄⣀⣀⣀⡀                                  ┊        ┊┊  │
 │       │    ⠈⠉⠉⠉           ┊  ⠈⠉⠉⠉⠑⠒⠒⠢⠤⠤⠤⣄⣀⣀⣀⡀                   ┊        ┊┊  │
@@ -36,8 +42,8 @@ Gully 2 -       rain response   0.99     2 23 min
 │  0.000┤                   ┊                               ⠈⠉⠉⠉⠉⠑⠒⠒⠒⠤⠤⠤⠤⣀⣀⣀⡀  │
 │  28 mm│   ▂█                                             █▂                  │
 │        └17 Dec 2026    └24 Dec 2026    └30 Dec 2026    └5 Jan                │
-│last 14 d → 12 Jan 22:15, R² 1.00     last 10 d → 12 Jan 21:36, R² 1.00       │
-│last 7 d → 12 Jan 20:03, R² 0.99      last 3 d → 13 Jan 02:43, R² 0.98        │
+│last 14 d → 13 Jan 02:15, R² 1.00     last 10 d → 13 Jan 01:36, R² 1.00       │
+│last 7 d → 13 Jan 00:03, R² 0.99      last 3 d → 13 Jan 06:43, R² 0.98        │
 ╰──────────────────────────────────────────────────────────────────────────────╯
 a acknowledge  n next !  c chart  + in  - out  u unused  q quit
 ```
@@ -52,47 +58,46 @@ a acknowledge  n next !  c chart  + in  - out  u unused  q quit
 | u | Lists the rows that couldn't be used and the wild readings, if there are any |
 | q | Quits |
 
+## Reading the screen
+The answer is at the top, and is the first of these that's true.
+
+| Answer | Meaning |
+|-|-|
+| YES | Two or more markers of one *group*, which is a chain of neighbors that move together, are accelerating |
+| IN PLACES | A marker is accelerating, but no other in its group is |
+| TOO EARLY TO TELL | A marker is rising or paused |
+| UNKNOWN | A marker is silent, has no speed, or is too new, uphill or [unsettled](#noisy-instruments). The answer says which |
+| NO | Every marker is steady, slowing or responding to rain |
+
+Each marker's row shows the highest warning level that's lit, with a `!` until it's acknowledged, and
+the marker's state. Names such as `sustained_after` are [rules](#rules) that you can set.
+
 | State | Meaning |
 |-|-|
-| steady | The speed isn't changing. It's also `calm` if no level is lit and it isn't unsettled (see below) |
+| steady | The speed isn't changing. It's also `calm` if no level is lit and it isn't unsettled |
 | rising | It has risen, but not yet for long, or in one swing after another that it hasn't come back from |
-| ACCELERATING | It has gone on rising for `sustained_after` |
+| ACCELERATING | It has gone on rising for `sustained_after`, which is four days by default |
 | paused | It has lately leveled off or fallen from that, as after a storm or a bad reading, but hasn't stayed all the way down for `speed_window` |
 | rain response | It rose briefly around rain, and has turned |
-| slowing | Any other fall |
-| uphill | It would be slowing or a rain response, but is moving uphill by more than twice `noise_mm_per_day`. Check which way the instrument counts |
-| too new | It would be steady, slowing, uphill or a rain response, but its full speeds since its start, or since its latest outage, don't yet span `sustained_after` |
+| slowing | It has fallen in any other way |
+| uphill | It has fallen, and is moving uphill by more than twice `noise_mm_per_day`. Check which way the instrument counts |
+| too new | No rise is seen, but its speeds since its start, or since its latest outage, don't yet span `sustained_after` |
 | no speed | Too little has been measured since a start or a reset, or too little to smooth |
-| SILENT | No reading has come for `silent_after`. Exact repeats that begin at a level count as missing once they've lasted that long, and a notice names the marker as possibly stuck |
+| SILENT | No reading has come for `silent_after`, or its instrument is possibly stuck |
 
-A marker that's uphill or too new still lights levels, but has no date and isn't calm or grouped.
-Like one that's silent or has no speed, it turns a NO into UNKNOWN, which gives the reason for each.
+A marker that's uphill or too new still lights levels, but has no date and isn't grouped. An *outage*
+is a gap between the readings that count that's longer than both `silent_after` and half of
+`sustained_after`, with or without a reset. The marker keeps its history, its levels and any rise.
 
-An *outage* is a gap between the readings that count that's longer than both `silent_after` and half
-of `sustained_after`, with or without a reset. The marker keeps its history, its levels and any rise.
+An instrument is *possibly stuck* if it repeats one value for `silent_after`, and the marker was at a
+level at that reading, or at the one just before with no recorded reset or change of name between.
+The repeats then count as missing, and a notice names the marker. So it keeps its level if its last
+step is cut short, or if its wire snaps and it reads 0 from then on.
 
-Repeats *begin at a level* if the marker was at one at the reading that they repeat, or at the one
-just before it, with no recorded reset or change of name between those two. So an instrument keeps its
-level if its last step is cut short, or if its wire snaps and it reads 0 from then on.
+## Watching your own hillside
+Put these three files in a folder, and run `tmp/slope FOLDER`.
 
-## The folder
-The program checks the two CSV files every second, and writes only in `saved/`, where it keeps the
-warnings. Columns are found by name, and rows may come in any order. Keep the earlier rows in the
-files, since trends are found from them. A link that leads out of the folder isn't followed.
-
-**movement.csv** has what each instrument shows, in mm that grow downhill. Write `reset` on the first
-reading after an instrument is reset, or on a row with no mm at the time that it happened.
-
-    time,marker,mm,event
-    2027-01-08T06:00:00Z,Scarp 1,212.40,
-    2027-01-08T12:00:00Z,Scarp 1,0.00,reset
-
-**rain.csv** has the rain since the row before.
-
-    time,mm
-    2027-01-08T06:00:00Z,3.2
-
-**site.json** is read at the start. Levels go from slowest to fastest.
+**site.json** lists the markers, and the levels from slowest to fastest. It's read at the start.
 
     {
       "name": "Coast road",
@@ -101,9 +106,30 @@ reading after an instrument is reset, or on a row with no mm at the time that it
       "rules": {"rising_readings": 4, "silent_after": "12h"}
     }
 
+**movement.csv** has what each instrument shows, in mm that grow downhill. Write `reset` on the first
+reading after an instrument is reset, or on a row with no mm at the time that it happened.
+
+    time,marker,mm,event
+    2027-01-07T06:00:00Z,Scarp 1,208.40,
+    2027-01-08T06:00:00Z,Scarp 1,212.40,
+    2027-01-08T12:00:00Z,Scarp 1,0.00,reset
+
+**rain.csv** has the mm of rain since the row before.
+
+    time,mm
+    2027-01-08T06:00:00Z,3.2
+
+With just these rows, Scarp 1 shows `! Watch` at 4.00 mm/day. It's SILENT, and the answer is UNKNOWN,
+since they're old. With the default rules, a marker needs about five days of readings to be calm.
+
+Have your loggers add to the two CSV files, which the program checks every second. Columns are found
+by name, and rows may come in any order. Keep the earlier rows, since trends are found from them. The
+program writes only in `saved/`, where it keeps the warnings, and follows no link out of the folder.
+
+### Rules
 Every rule is optional. The defaults suit an extensometer that's read every few hours, so set them
 for your own instruments, and `noise_mm_per_day` above all. Write times in hours and minutes, as in
-`"168h"` or `"1h30m"`.
+`"168h"` or `"1h30m"`. The last three rules are for [noisy instruments](#noisy-instruments).
 
 | Rule | Default | Meaning |
 |-|-|-|
@@ -120,67 +146,6 @@ for your own instruments, and `noise_mm_per_day` above all. Write times in hours
 | scatter_mm | none | How far out a good reading can be. With it, wild readings are left out |
 | smoothing | none | Speeds are averaged again over this long. It needs `scatter_mm` |
 | confirm_within | none | A latest reading that jumps waits up to this long for the next. It needs `scatter_mm` |
-
-## Renaming a marker
-When a marker's rows start coming under a new name, quit, and in one edit of site.json change its
-`name` and list its earlier names under `formerly`, oldest first. Leave its old rows as they are.
-
-    {"name": "A", "east_m": 0, "north_m": 0}                        before
-    {"name": "A2", "east_m": 0, "north_m": 0, "formerly": ["A"]}    after
-
-It then has one line, one history and one trend, all by the rules that it has now, and keeps its
-warnings and acknowledgments. If both names were listed as markers, take the old one out, and the
-new one gets the warnings of both. The program won't start, and gives the name, if an earlier name
-is listed twice anywhere or is some marker's `name`.
-
-- **The newer name takes over** at the time of its first reading. Rows under older names from then
-  on aren't used, even if the newer one goes silent, and `u` lists them.
-- **A change of name counts as a reset,** so the new instrument can start from any value. The
-  exception is a first reading that exactly repeats the two before it, since that instrument may
-  still be stuck. If it's really a new one, write `reset` on that row.
-
-## Noisy instruments
-A marker may name a kind of instrument. Rule by rule, it follows its kind, then the site's `rules`,
-then the default. Different kinds can be grouped, each judged by its own rules. The levels and
-`neighbor_m` are always the site's. The program won't start, and names the kind, if one is unknown,
-sets `neighbor_m` or ends up with rules that break a limit.
-
-    "markers": [{"name": "Prism 1", "east_m": 15, "north_m": 140, "instrument": "prism"}],
-    "instruments": {"prism": {"scatter_mm": 3, "smoothing": "24h", "confirm_within": "2h",
-                              "noise_mm_per_day": 0.7, "rise_spacing": "6h"}}
-
-- **Wild readings.** A *jump* is a difference of more than twice `scatter_mm`, with no recorded reset
-  between. A reading is wild if it's a jump from both the last one that counted and the next, and
-  those two are nearer each other than it is to either. It counts as a missing row, and `u` lists it.
-  A warning that it has already raised stays until it's acknowledged.
-- **Waiting.** A latest reading that's a jump is used at once, unless `confirm_within` is set. Then
-  it's held back until the next one comes or it's that old, and a notice names the marker.
-- **Smoothing.** The *plain* speed is the average over `speed_window`. A smoothed marker's speed is
-  the mean of its full plain speeds from the last `smoothing`. It has none while the plain speed is
-  only a bound, or until its first full one is `smoothing` old. The table, speed charts, states, dates
-  and groups use the smoothed speed, and the detail gives the plain one too.
-- **Dates.** A smoothed marker that's only rising gets a date if either speed puts it at the highest
-  level. Smoothing spreads one slip over many rises, so its plain speed must have risen too, at each
-  reading that's counted. An accelerating one goes by the smoothed speed alone.
-- **Levels.** The *allowance* is twice `scatter_mm` per `speed_window`, which is 6 mm/day above. A
-  smoothed marker is at a level if its speed is, or if its plain speed is past that level by the
-  allowance or more, in either direction. That also decides if it has stuck at a level. Only a
-  reading with a smoothed speed can lower its last level.
-- **Unsettled.** While a reading is held back, or the two speeds differ by more than the allowance, a
-  marker keeps its state but isn't calm, and turns a NO into UNKNOWN.
-
-Choose the rules from a few weeks of readings on quiet ground, in this order:
-
-1. **`scatter_mm`** is the furthest that a good reading strays from the line, or about three standard
-   deviations. If `u` lists readings that look ordinary, it's too low. Don't pad it, since a higher
-   one lets more bad readings through and takes a larger slip to light a level at once.
-2. **`smoothing`** should hold a dozen readings or more, and does nothing if it's no longer than the
-   time between them. `"24h"` also cancels a daily swing. For more than that, raise `sustained_after`.
-3. **`noise_mm_per_day`** should cover how far the smoothed speed wanders on the speed chart. A higher
-   one finds acceleration later, but in a kind it leaves the other instruments alone.
-4. **`confirm_within`** should be a little longer than the time between readings, and no longer than
-   you can wait for a warning. Leave it out if you'd rather have a false alarm than any delay.
-5. **`rise_spacing`** of about a quarter of `smoothing` makes the date steadier.
 
 ## Limits
 Where the readings can't settle the truth, the program keeps to a simple rule, and can be wrong.
@@ -250,8 +215,9 @@ Where the readings can't settle the truth, the program keeps to a simple rule, a
 ### False alarms
 - **A reset that isn't recorded counts as movement,** unless it's a large step uphill. So does one
   whose row has the wrong date or a misspelled marker, or is under an old name after the new one has
-  taken over. The screen reports such a row unless its date is just wrongly in the past. If markers
-  are the first column, a damaged row may be put down to one whose name is the end of that cell.
+  taken over. The screen reports that row only if it's in the future, its marker isn't listed or its
+  name is out of date. If markers are the first column, a damaged row may be put down to one whose
+  name is the end of that cell.
 - **One bad reading can light the highest level,** as a reading of 0 does.
 - **A stray reading can make a brief rise a YES.** It's seen through only if there was even creep before
   it, and the speed came back to that. So it isn't if it's one of a marker's first readings, comes
@@ -278,106 +244,139 @@ Where the readings can't settle the truth, the program keeps to a simple rule, a
 - **Scatter beyond `noise_mm_per_day` can freeze the screen** for a minute or more at each new row, if
   readings are frequent and `speed_window` is short. Raise either of those rules.
 
-## What's proved
-The proofs begin with each marker's rows, once they've been parsed, and end with the values that the
-screen is drawn from. They hold for any rows and any clock, but don't rule out a crash.
-src/promises.stet has the main ones.
-
+## What's proved, and what's only tested
 **That a failing slope is found, and never gets a NO, isn't proved.** It's only tested, on simulated
-ground and not on records of real slides, and the limits above give cases where it doesn't hold.
+ground and not on real slides, and the limits above give cases where it doesn't hold.
 
-A *step* is the movement from one reading to the next. A speed is *full* if at least half of its
-window was measured, and otherwise *partial*. A marker's *last level* is the one that stays lit once
-its warnings are acknowledged.
+The proofs run from each marker's parsed rows to the values that the screen is drawn from. They hold
+for any rows and any clock, but don't rule out a crash. src/promises.stet has the main ones. A speed
+is *full* if at least half of its window was measured, and otherwise *partial*.
 
-- **Movement.** Each step is the difference of two of the marker's own readings, with no recorded
-  reset or large step uphill between them. No other step is left out, and none is counted twice or
-  before its time. The only readings that may be skipped are exact repeats that last `silent_after`
-  and, with `scatter_mm`, wild ones, copies of the next row and one that's held back. Ground that
-  stands still has a speed of zero and raises no warning, whatever its instrument is reset to, if
-  the reset is recorded with the right marker and time.
-  *Only tested:* parsing the rows, giving each to its marker, and finding a reset in a damaged one.
-- **Earlier names.** When two names' rows are joined, no newer reading or reset is lost, and an older
-  reading is kept just if it comes before all the newer ones. No movement is seen across the join.
-  *Only tested:* that all of a marker's names are joined in order, that the join adds no reset
-  anywhere else, and that a name that's used twice is refused.
-- **Wild readings and waiting.** No wild reading counts once the next row has come, and readings that
-  only grow lose none as wild. Only a latest reading that's a jump is held back, and never once it's
-  `confirm_within` old. There's no calm or NO meanwhile, or while the plain and smoothed speeds
-  differ by more than the allowance.
-  *Only tested:* that a jump is held back at all, that nothing else unsettles a marker, and that a row
-  that's written twice doesn't confirm itself.
-- **Speeds.** A plain speed is the average of the marker's steps over its window, or over the latest
-  step if that's longer. A partial one spreads them over half a window. Smoothed speeds are just as
-  "Noisy instruments" says.
-  *Only tested:* the time at which a speed is plotted.
-- **Dates.** A marker has dates only if its speed rose at each of the last `rising_readings`
-  readings, spaced by any `rise_spacing`. Only full speeds count, or smoothed ones if it's smoothed.
-  Unless it's accelerating, its full plain speeds must have risen in the same way.
-  *Only tested:* the fits, the dates themselves, and that a failing slope gets any.
-- **Levels.** Once a speed reaches a level, that level or a higher one is shown until a later, full
-  speed is measured. Only a full speed that's newer than any before it lowers the last level, so
-  silence, a reset, a lost file or a change of the clock can't. It then drops to the highest level
-  that this speed, or a partial one since, has reached. If the instrument was found stuck at that
-  reading, it also keeps the last level from before it. A smoothed marker's levels are just as
-  "Noisy instruments" says, so a plain speed that's past a level by the allowance always lights it.
-- **Silence.** A marker is never calm, and the answer is never NO, unless that marker has a reading
-  from the last `silent_after`, and its full speeds since any outage span `sustained_after`.
-  The answer is NO just if every marker has a recent full speed, isn't unsettled, and was found to
-  be steady, slowing or a rain response. A marker whose latest rows were skipped as repeats is SILENT.
-  *Only tested:* that repeats are skipped just if they begin at a level, which reading it's then stuck
-  at, and so that it keeps its level. Also that a value in `no_reading_mm` isn't a reading.
-- **Warnings.** A warning is raised each time that a speed comes up to a level, and never without a
-  speed at that level. Only `a` puts one out, for one marker, and only if it was noted as being on the
-  screen at that key. Each change is saved before the next frame is drawn, or the failure is noted. A
-  marker starts with the warnings that were loaded under any of its names, lit unless they were
-  acknowledged under one, and with the highest of their last levels.
-  *Only tested:* that the saved file reads back after a restart, a kill or a power cut, that `a`
-  goes to the selected marker, and noting what was on the screen when it was pressed.
-  As the limits say, the file may not hold what was saved if something else writes over it, and an
-  acknowledged level can be raised again after a rename.
-- **States.** A marker is ACCELERATING or paused only if its speed has at some time taken
-  `sustained_after` or longer to climb, downhill, from one value to a higher one, staying between
-  them. An ACCELERATING marker is moving downhill, and a paused one hasn't stopped doing so for a
-  whole `speed_window`. A marker whose speeds have all been within `noise_mm_per_day` of each other
-  is steady, once it's no longer too new. None is slowing or a rain response if its speed is uphill
-  by more than twice that noise. Rain changes no state, except from slowing to rain response.
-  *Only tested:* that the climb is recent and more than scatter, where it began, when a state ends,
-  and what bad readings and storms do to it.
-- **Groups.** They're just the chains of neighbors that move together, going by the states that were
-  found. The answer is YES just if two markers of one group are accelerating, and it's about just
-  those markers. A silent one counts if it was accelerating when it was last measured.
-  *Only tested:* the distance between two markers.
+- **A reset is never movement,** if it's recorded with the right marker and time. All movement is the
+  difference of two of the marker's own readings, and none is counted twice or early. Nothing is left
+  out but resets, large steps uphill, long runs of repeats, copies of a row, wild readings and one
+  that's held back. Finding a reset in a damaged row is only tested.
+- **Joining two names** loses no newer reading or reset, and shows no movement across the join. That
+  all of a marker's names are joined in order, with no other reset added, is only tested.
+- **No wild reading counts** once the next row has come, and readings that only grow lose none as
+  wild. Only a latest jump is held back, and for less than `confirm_within`. It's only tested that a
+  jump is held back at all.
+- **A full speed is the average movement** over its window, or since the reading before if that's
+  longer. Smoothed speeds and their levels are just as "Noisy instruments" says.
+- **There's no date unless speed rose** at each of the last `rising_readings` full or smoothed speeds,
+  spaced by any `rise_spacing`. The fits and dates are only tested, as is whether a slope gets any.
+- **A level stays lit** until there's a newer, full speed, whatever happens to the file or the clock.
+  The speed at which an instrument stuck doesn't lower it. Finding that it stuck is only tested.
+- **A silent marker is never calm.** Neither calm nor NO is said unless the marker has a reading from
+  the last `silent_after`, isn't unsettled, and has full speeds since any outage that span
+  `sustained_after`. The answer is NO just if every marker has a recent full speed, isn't stuck or
+  unsettled, and was found to be steady, slowing or a rain response.
+- **A warning is raised** each time that a speed comes up to a level, and never without a speed at that
+  level. Only `a` puts one out, for one marker, and only if it was noted as being on the screen. Each
+  change is saved before the next frame, or the failure is noted, and a marker starts with the
+  warnings loaded under all its names. Noting what was on the screen, which marker `a` goes to, and
+  reading the file back after a restart or a power cut are only tested.
+- **Acceleration takes time.** A marker is ACCELERATING or paused only if its speed has at some time
+  taken `sustained_after` to climb, downhill. Speeds that are all within `noise_mm_per_day` of each
+  other are steady, or too new. Rain only turns slowing into a rain response. That the climb is recent
+  and more than scatter is only tested, as are its onset, its end, and what bad readings and storms do.
+- **Groups are just the chains of neighbors** that move together, going by the states that were found.
+  The answer is YES just if two markers of one group are accelerating, or were when they went silent.
+  The distance between two markers is only tested.
 
-Each marker is held to its own rules. Working those out from its kind, and refusing a bad kind, is
-only tested. So are the rain's totals, the notices, the list under `u`, that saved/ is made again,
-and all that turns these values into words and charts. One test plays readings, resets, batches and
-restarts against the real movement of the ground.
+Everything else is only tested, including reading the files, giving each marker its rows and its
+rules, the rain's totals, the notices, and all the words and charts.
+
+## Noisy instruments
+A marker may name a kind of instrument. Rule by rule, it follows its kind, then the site's `rules`,
+then the default. Different kinds can be grouped, each judged by its own rules. The levels and
+`neighbor_m` are always the site's. The program won't start, and names the kind, if one is unknown,
+sets `neighbor_m` or ends up with rules that break a limit.
+
+    "markers": [{"name": "Prism 1", "east_m": 15, "north_m": 140, "instrument": "prism"}],
+    "instruments": {"prism": {"scatter_mm": 3, "smoothing": "24h", "confirm_within": "2h",
+                              "noise_mm_per_day": 0.7, "rise_spacing": "6h"}}
+
+- **Wild readings.** A *jump* is a difference of more than twice `scatter_mm`, with no recorded reset
+  between. A reading is wild if it's a jump from both the last one that counted and the next, and
+  those two are nearer each other than it is to either. It counts as a missing row, and `u` lists it.
+  A warning that it has already raised stays until it's acknowledged.
+- **Waiting.** A latest reading that's a jump is used at once, unless `confirm_within` is set. Then
+  it's held back until the next one comes or it's that old, and a notice names the marker.
+- **Smoothing.** The *plain* speed is the average over `speed_window`. A smoothed marker's speed is
+  the mean of its full plain speeds from the last `smoothing`. It has none while the plain speed is
+  only a bound, or until its first full one is `smoothing` old. The table, speed charts, states, dates
+  and groups use the smoothed speed, and the detail gives the plain one too.
+- **Dates.** A smoothed marker that's only rising gets a date if either speed puts it at the highest
+  level. Smoothing spreads one slip over many rises, so its plain speed must have risen too, at each
+  reading that's counted. An accelerating one goes by the smoothed speed alone.
+- **Levels.** The *allowance* is twice `scatter_mm` per `speed_window`, which is 6 mm/day above. A
+  smoothed marker is at a level if its speed is, or if its plain speed is past that level by the
+  allowance or more, in either direction. That also decides if it has stuck at a level. Only a
+  reading with a smoothed speed can lower its level.
+- **Unsettled.** While a reading is held back, or the two speeds differ by more than the allowance, a
+  marker keeps its state but isn't calm, and turns a NO into UNKNOWN.
+
+Choose the rules from a few weeks of readings on quiet ground, in this order:
+
+1. **`scatter_mm`** is the furthest that a good reading strays from the line, or about three standard
+   deviations. If `u` lists readings that look ordinary, it's too low. Don't pad it, since a higher
+   one lets more bad readings through and takes a larger slip to light a level at once.
+2. **`smoothing`** should hold a dozen readings or more, and does nothing if it's no longer than the
+   time between them. `"24h"` also cancels a daily swing. For more than that, raise `sustained_after`.
+3. **`noise_mm_per_day`** should cover how far the smoothed speed wanders on the speed chart. A higher
+   one finds acceleration later, but in a kind it leaves the other instruments alone.
+4. **`confirm_within`** should be a little longer than the time between readings, and no longer than
+   you can wait for a warning. Leave it out if you'd rather have a false alarm than any delay.
+5. **`rise_spacing`** of about a quarter of `smoothing` makes the date steadier.
+
+## Renaming a marker
+When a marker's rows start coming under a new name, quit, and in one edit of site.json change its
+`name` and list its earlier names under `formerly`, oldest first. Leave its old rows as they are.
+
+    {"name": "A", "east_m": 0, "north_m": 0}                        before
+    {"name": "A2", "east_m": 0, "north_m": 0, "formerly": ["A"]}    after
+
+It then has one line, one history and one trend, all by the rules that it has now, and keeps its
+warnings and acknowledgments. If both names were listed as markers, take the old one out, and the
+new one gets the warnings of both. The program won't start, and gives the name, if an earlier name
+is listed twice anywhere or is some marker's `name`.
+
+- **The newer name takes over** at the time of its first reading. Rows under older names from then
+  on aren't used, even if the newer one goes silent, and `u` lists them.
+- **A change of name counts as a reset,** so the new instrument can start from any value. The
+  exception is a first reading that exactly repeats the two before it, since that instrument may
+  still be stuck. If it's really a new one, write `reset` on that row.
 
 ## Time and memory
-Two years of ten-minute readings from 30 markers load in about a second, and take about 430 MB, or
-some 40 more if they're smoothed, and 100 more if they're all under earlier names. Coarse, smoothed
-instruments take longer if their repeats keep outlasting `silent_after`: 3 to 6 seconds for as many
-readings, with that at 30 minutes.
+These were measured on two years of ten-minute readings from 30 markers, a file of 110 MB. They load
+in under a second, and each new batch of rows takes about half of that. The program's memory peaks at
+about 450 MB, or 550 MB if the rows are all under earlier names.
+
+Coarse, smoothed instruments take longer if their repeats keep outlasting `silent_after`. With that at
+30 minutes, as many readings took 1 to 7 seconds, at the start and at each new batch. The slowest were
+on ground at a level, with a value that changed about every 35 minutes.
 
 ## The code
 | In src/ | What it does |
 |-|-|
-| site, feed, movement, rain | Read the three files |
-| movement_row, damaged | Read one row of movement.csv, and guess whose resets a damaged one tells of |
+| site, feed, movement, movement_row, rain | Read the three files |
+| damaged | Guesses whose resets a damaged line tells of |
 | history, renaming | Put a marker's rows in order, and join those under its names |
 | wild | Leaves out wild readings, and holds back a jump |
-| stuck, kept | Leave out the repeats of an instrument that has stuck, going by the readings that are kept |
-| outage | Finds the long gaps after which a marker is too new again |
+| stuck, kept | Leave out the repeats of an instrument that has stuck |
+| outage | Finds the long gaps |
 | track, speed | Turn readings into steps without resets, and steps into speeds |
-| smoothing | Averages speeds again, and gives the speed that levels go by |
-| estimates | Gives a marker's speeds in each form: plain, for levels and for the trend |
-| trend, onset, rise, ongoing | Find the state and the onset. trend.stet begins with a map |
+| smoothing, estimates | Average speeds again, and choose those that levels and trends go by |
+| trend, onset, rise, ongoing | Find the state and the onset, as the top of trend.stet explains |
 | forecast | Fits the dates |
 | lamp, watch | Keep one marker's warnings, and all else that's known of it |
 | groups, monitor | Put the markers together |
-| promises | State the main rules in terms of the rows, for the prover |
+| promises | States the main rules of NOTES.md for the prover |
 | sight | Knows which warnings were on the screen when a key was pressed |
 | folder, main | Reach the disk, the clock and the terminal |
 | view, detail, plots, chart, notices, words, styles | Draw the screen |
 | sample/ | Makes up a hillside |
+
+Each .tests file covers one module or subject, and helpers, harness and drawn hold what they share.
+Check a change with `stet prove --thorough`, and then `stet test --thorough --scripts`.
